@@ -1,0 +1,20 @@
+# Notes
+
+## Open questions about the spec
+- **What if a new feed doesn't fit on the way to someone who already wants it?** The feed is
+  refused, and the full cable is named. So one listener on a thin cable can keep a new source off
+  the air until its subscription is narrowed. The other choice is to leave that listener out.
+- **Is a subscription granted in part?** No. It gets every source that it asks for, or it's refused
+  and the device keeps the subscription that it had.
+- **How long do subscriptions take to settle?** They have settled when the call returns. Control
+  messages are never late or lost. Each port has one neighbor, so a switch checks for remaining
+  listeners by looking at its other ports, with no query or timer.
+
+## Rules that must always hold
+1. Each listener gets exactly the sources that it was granted.
+2. A packet crosses a cable at most once.
+3. One listener leaving, or changing its mind, never interrupts another.
+4. No cable is ever pushed beyond its capacity.
+5. A request for bandwidth is only refused if a cable can't carry it. The refusal names that cable,
+   and changes nothing.
+6. Past its source's own cable, a feed only takes up cables that lead to one of its listeners.
