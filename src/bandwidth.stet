@@ -1,0 +1,48 @@
+// How much each link can carry, and how much of that is reserved.
+import ./tree { Link }
+
+// Bits per second.
+pub type Rate = Int where it > 0
+
+pub type Load { pub readonly capacity: Rate, pub readonly reserved: Int = 0 }
+  claim @reserved <= @capacity
+
+// How much more each link should carry, or less if it's negative. Several Rates may not fit an Int.
+internal type Demands = Map<Link, i128>
+
+// `needed` is all that the link would have had to carry.
+internal data Overload { link: Link, needed: i128 }
+
+internal type Ledger { loads: List<Load> }
+
+internal fn Ledger.new() -> Ledger { Ledger { loads: [] } }
+
+// Adds the two links of the cable that the tree has just gained.
+internal fn Ledger.add_cable(edit self, capacity: Rate) { @loads.grow_by(2, Load { capacity }) }
+
+internal fn Ledger.load(self, link: Link) -> Load { @loads[link.index] }
+
+// Meets all of the demands or none of them. It fails with the first that doesn't fit.
+internal fn Ledger.adjust(edit self, demands: Demands) fails Overload {
+  claim fails == any link, extra in demands { (old self).is_overloaded_by(link, extra) }
+  claim if fails { identical(self, old self) }
+
+  claim if fails Overload { link, .. } {
+    demands.get(link) is some(extra) and @is_overloaded_by(link, extra)
+  }
+
+  for link, extra in demands {
+    load = @load(link)
+    needed = load.reserved + extra
+    if needed > load.capacity { fail Overload { link, needed } }
+  }
+
+  for link, extra in demands {
+    edit load = @loads[link.index]
+    load.reserved = Int(load.reserved + extra)
+  }
+}
+
+spec fn Ledger.is_overloaded_by(self, link: Link, extra: i128) -> Bool {
+  @loads.get(link.index) is some(load) and extra > load.capacity - load.reserved
+}
