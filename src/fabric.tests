@@ -1,0 +1,54 @@
+import ./forwarding { Group }
+import ./tree { root }
+
+test "two listeners share a trunk, and it's cut when the last one leaves" {
+  var fabric = Fabric("core")
+  camera = fabric.add_device("camera", root, 100)
+  wings = fabric.add_switch("wings", root, 100)
+  left = fabric.add_device("left", wings, 100)
+  right = fabric.add_device("right", wings, 100)
+  trunk = wings.downlink() else panic("only the root has no parent")
+  feed = Feed { source: camera, group: Group(1) }
+  stream = Stream { feed, rate: 60, bearings: fabric.tree.bearings(camera) }
+
+  var plan = Plan()
+  fabric.plan_start(edit plan, stream, [left])
+  fabric.apply(plan)
+  expect fabric.follow(feed) == [camera.uplink(), trunk, left.downlink()]
+
+  plan = Plan()
+  fabric.plan_join(edit plan, stream, right)
+  expect plan.grafts == [(feed, right.downlink())]
+  fabric.apply(plan)
+
+  plan = Plan()
+  fabric.plan_leave(edit plan, stream, left)
+  expect plan.cuts == [(feed, left.downlink())]
+  fabric.release(plan)
+  expect fabric.follow(feed) == [camera.uplink(), trunk, right.downlink()]
+  expect fabric.ledger.load(trunk).reserved == 60
+
+  plan = Plan()
+  fabric.plan_leave(edit plan, stream, right)
+  fabric.release(plan)
+  expect fabric.follow(feed) == [camera.uplink()]
+  expect fabric.ledger.load(trunk).reserved == 0
+
+  plan = Plan()
+  fabric.plan_stop(edit plan, stream)
+  fabric.release(plan)
+  expect fabric.follow(feed).is_empty()
+  expect fabric.ledger.load(camera.uplink()).reserved == 0
+}
+
+test "a plan that overloads one cable opens no ports" {
+  var fabric = Fabric("core"), plan = Plan()
+  camera = fabric.add_device("camera", root, 100)
+  desk = fabric.add_device("desk", root, 10)
+  feed = Feed { source: camera, group: Group(1) }
+  stream = Stream { feed, rate: 60, bearings: fabric.tree.bearings(camera) }
+
+  fabric.plan_start(edit plan, stream, [desk])
+  expect fabric.apply(plan) fails CableFull { from: "core", to: "desk", needed: 60, .. }
+  expect fabric.follow(feed).is_empty()
+}
