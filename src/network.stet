@@ -1,0 +1,137 @@
+// The calls that users make. This keeps who sends to and listens to each group, and turns each
+// request into one plan for the fabric.
+import ./bandwidth { Load, Rate }
+import ./fabric { CableFull, Fabric, Plan, Stream }
+import ./forwarding { Feed, Group }
+import ./ports { Port, PortMask }
+import ./tree { Device, Link, NoFreePort, Switch }
+
+// A group is only in one of these maps while it has a source or a listener to put there.
+pub type Network {
+  fabric: Fabric,
+  streams: Map<Group, Map<Device, Stream>> = Map(),
+  listeners: Map<Group, Set<Device>> = Map(),
+}
+
+// Where one packet went, nearest first.
+pub data Delivery { receivers: List<Device>, crossed: List<Link> }
+
+// Makes a network of one switch.
+pub fn Network.new(root_name: Str) -> Network { Network { fabric: Fabric(root_name) } }
+
+pub fn Network.root(self) -> Switch { tree.root }
+
+// Plugs a switch into the parent's next port, by a cable that carries `capacity` in each direction.
+pub fn Network.add_switch(edit self, name: Str, parent: Switch, capacity: Rate) -> Switch
+    fails NoFreePort {
+  @fabric.add_switch(name, parent, capacity)
+}
+
+// Plugs in a device in the same way. It may send, listen or do both.
+pub fn Network.add_device(edit self, name: Str, parent: Switch, capacity: Rate) -> Device
+    fails NoFreePort {
+  @fabric.add_device(name, parent, capacity)
+}
+
+// Puts a feed on the air, or changes its rate. It has to fit on the source's own cable, and on the
+// way to everyone whose subscription wants it.
+pub fn Network.announce(edit self, feed: Feed, rate: Rate) fails CableFull {
+  claim if fails { identical(self, old self) }
+
+  stream = Stream { feed, rate, bearings: @fabric.tree.bearings(feed.source) }
+  var plan = Plan()
+  @fabric.plan_start(edit plan, stream, @audience(feed))
+  if @stream(feed) is some(replaced) { @fabric.plan_stop(edit plan, replaced) }
+  @fabric.apply(plan)
+  @streams.get_or_insert(feed.group, Map()).put(feed.source, stream)
+}
+
+// Takes a feed off the air, if it's on. Its listeners stay subscribed, and get it if it comes back.
+pub fn Network.withdraw(edit self, feed: Feed) {
+  edit streams = @streams.get(feed.group) else return
+  stream = streams.swap_remove(feed.source) else return
+  if streams.is_empty() { @streams.swap_remove(feed.group) }
+
+  var plan = Plan()
+  @fabric.plan_stop(edit plan, stream)
+  @fabric.release(plan)
+}
+
+// Subscribes a device to a group.
+pub fn Network.subscribe(edit self, listener: Device, group: Group) fails CableFull {
+  claim if fails { identical(self, old self) }
+
+  var plan = Plan()
+  if @streams.get(group) is some(streams) {
+    for source, stream in streams {
+      if source != listener { @fabric.plan_join(edit plan, stream, listener) }
+    }
+  }
+
+  @fabric.apply(plan)
+  @listeners.get_or_insert(group, Set()).add(listener)
+}
+
+// Ends a device's subscription to a group, if it has one.
+pub fn Network.unsubscribe(edit self, listener: Device, group: Group) {
+  edit listeners = @listeners.get(group) else return
+  if not listeners.swap_remove(listener) { return }
+  if listeners.is_empty() { @listeners.swap_remove(group) }
+
+  var plan = Plan()
+  if @streams.get(group) is some(streams) {
+    for source, stream in streams {
+      if source != listener { @fabric.plan_leave(edit plan, stream, listener) }
+    }
+  }
+
+  @fabric.release(plan)
+}
+
+// The ports by which a switch sends a feed's packets on, found by one lookup.
+pub fn Network.forward(self, switch: Switch, feed: Feed) -> PortMask {
+  claim never allocates
+
+  @fabric.ports(switch.node, feed)
+}
+
+// Simulates one packet, by following the switches' port masks from its source.
+pub fn Network.send(self, feed: Feed) -> Delivery {
+  crossed = @fabric.follow(feed)
+  Delivery { receivers: crossed.filter_map(link => @device_at_end(link)), crossed }
+}
+
+// The link that leaves a switch by a port, or none if nothing is plugged in there.
+pub fn Network.link_at(self, switch: Switch, port: Port) -> Link? {
+  @fabric.tree.links_from(switch.node).get(port)
+}
+
+// The device that a link leads to, or none if it leads to a switch.
+pub fn Network.device_at_end(self, link: Link) -> Device? {
+  node = @fabric.tree.ends(link).to
+  if @fabric.tree.is_device(node) { Device { node } } else { none }
+}
+
+// The switch that a link leads to, or none if it leads to a device.
+pub fn Network.switch_at_end(self, link: Link) -> Switch? {
+  node = @fabric.tree.ends(link).to
+  if @fabric.tree.is_device(node) { none } else { Switch { node } }
+}
+
+pub fn Network.load(self, link: Link) -> Load {
+  claim result.reserved <= result.capacity
+
+  @fabric.ledger.load(link)
+}
+
+pub fn Network.name(self, device: Device) -> Str { @fabric.tree.name(device.node) }
+
+fn Network.stream(self, feed: Feed) -> read Stream? {
+  (try @streams.get(feed.group)).get(feed.source)
+}
+
+// The devices whose subscriptions want a feed.
+fn Network.audience(self, feed: Feed) -> List<Device> {
+  listeners = @listeners.get(feed.group) else return []
+  listeners.filter_map(listener => if listener != feed.source { listener } else { none })
+}
