@@ -10,6 +10,7 @@ import ./src/fabric
 import ./src/forwarding
 import ./src/network
 import ./src/ports
+import ./src/sources
 import ./src/tree
 
 pub type Network = network.Network
@@ -24,6 +25,7 @@ pub type Load = bandwidth.Load
 // Subscriptions
 pub type Group = forwarding.Group
 pub type Feed = forwarding.Feed
+pub type Sources = sources.Sources
 
 // Forwarding
 pub type Port = ports.Port

@@ -4,13 +4,14 @@ import ./bandwidth { Load, Rate }
 import ./fabric { CableFull, Fabric, Plan, Stream }
 import ./forwarding { Feed, Group }
 import ./ports { Port, PortMask }
+import ./sources { Filter, Sources }
 import ./tree { Device, Link, NoFreePort, Switch }
 
 // A group is only in one of these maps while it has a source or a listener to put there.
 pub type Network {
   fabric: Fabric,
   streams: Map<Group, Map<Device, Stream>> = Map(),
-  listeners: Map<Group, Set<Device>> = Map(),
+  listeners: Map<Group, Map<Device, Filter>> = Map(),
 }
 
 // Where one packet went, nearest first.
@@ -57,35 +58,29 @@ pub fn Network.withdraw(edit self, feed: Feed) {
   @fabric.release(plan)
 }
 
-// Subscribes a device to a group.
-pub fn Network.subscribe(edit self, listener: Device, group: Group) fails CableFull {
+// Subscribes a device to a group, in place of any subscription that it had to that group. Bandwidth
+// that the old one gives up is available to the new one. If it's refused, the old one stays.
+pub fn Network.subscribe(edit self, listener: Device, group: Group, sources: Sources = :all)
+    fails CableFull {
   claim if fails { identical(self, old self) }
 
-  var plan = Plan()
-  if @streams.get(group) is some(streams) {
-    for source, stream in streams {
-      if source != listener { @fabric.plan_join(edit plan, stream, listener) }
-    }
-  }
-
-  @fabric.apply(plan)
-  @listeners.get_or_insert(group, Set()).add(listener)
+  filter = Filter(listener, sources)
+  @fabric.apply(@plan_subscription(listener, group, filter))
+  @keep_filter(listener, group, filter)
 }
 
 // Ends a device's subscription to a group, if it has one.
 pub fn Network.unsubscribe(edit self, listener: Device, group: Group) {
-  edit listeners = @listeners.get(group) else return
-  if not listeners.swap_remove(listener) { return }
-  if listeners.is_empty() { @listeners.swap_remove(group) }
+  nothing = Filter(listener, :only([]))
+  @fabric.release(@plan_subscription(listener, group, nothing))
+  @keep_filter(listener, group, nothing)
+}
 
-  var plan = Plan()
-  if @streams.get(group) is some(streams) {
-    for source, stream in streams {
-      if source != listener { @fabric.plan_leave(edit plan, stream, listener) }
-    }
-  }
-
-  @fabric.release(plan)
+// The sources that a device has been granted in a group: those on the air that it has asked for.
+pub fn Network.granted(self, listener: Device, group: Group) -> List<Device> {
+  filter = @filter(listener, group) else return []
+  streams = @streams.get(group) else return []
+  streams.keys().filter(source => filter.wants(source))
 }
 
 // The ports by which a switch sends a feed's packets on, found by one lookup.
@@ -130,8 +125,41 @@ fn Network.stream(self, feed: Feed) -> read Stream? {
   (try @streams.get(feed.group)).get(feed.source)
 }
 
+fn Network.filter(self, listener: Device, group: Group) -> read Filter? {
+  (try @listeners.get(group)).get(listener)
+}
+
 // The devices whose subscriptions want a feed.
 fn Network.audience(self, feed: Feed) -> List<Device> {
   listeners = @listeners.get(feed.group) else return []
-  listeners.filter_map(listener => if listener != feed.source { listener } else { none })
+  listeners.filter_map((listener, filter) => if filter.wants(feed.source) {
+    listener
+  } else {
+    none
+  })
+}
+
+// Plans a join for each source that a listener's new filter gains, and a leave for each it loses.
+fn Network.plan_subscription(self, listener: Device, group: Group, after: Filter) -> Plan {
+  var plan = Plan()
+  streams = @streams.get(group) else return plan
+  nothing = Filter(listener, :only([]))
+  before = @filter(listener, group) else nothing
+
+  for source in before.differences(after) else streams.keys() {
+    stream = streams.get(source) else continue
+    match (before.wants(source), after.wants(source)) {
+      (false, true) => @fabric.plan_join(edit plan, stream, listener)
+      (true, false) => @fabric.plan_leave(edit plan, stream, listener)
+      (false, false) | (true, true) => {}
+    }
+  }
+
+  plan
+}
+
+fn Network.keep_filter(edit self, listener: Device, group: Group, take filter: Filter) {
+  edit listeners = @listeners.get_or_insert(group, Map())
+  if filter.is_empty() { listeners.swap_remove(listener) } else { listeners.put(listener, filter) }
+  if listeners.is_empty() { @listeners.swap_remove(group) }
 }

@@ -1,0 +1,53 @@
+// Which of a group's sources a listener wants.
+import ./tree { Device }
+
+// `all` and `all_but` cover the sources that go on the air later, too.
+pub type Sources = all | only(List<Device>) | all_but(List<Device>)
+
+// A listener's wish, in a form that's quick to test.
+internal type Filter { listener: Device, wants_by_default: Bool, exceptions: Set<Device> }
+
+internal fn Filter.new(listener: Device, sources: Sources) -> Filter {
+  claim every source: Device {
+    result.wants(source) == (source != listener and asks_for(sources, source))
+  }
+
+  match sources {
+    :all => Filter { listener, wants_by_default: true, exceptions: Set() }
+    :only(named) => Filter { listener, wants_by_default: false, exceptions: Set.of(named) }
+    :all_but(named) => Filter { listener, wants_by_default: true, exceptions: Set.of(named) }
+  }
+}
+
+// No device gets its own packets back, since they would cross its cable twice.
+internal fn Filter.wants(self, source: Device) -> Bool {
+  source != @listener and @exceptions.has(source) != @wants_by_default
+}
+
+internal fn Filter.is_empty(self) -> Bool {
+  claim if result {
+    every source: Device { not @wants(source) }
+  }
+
+  not @wants_by_default and @exceptions.is_empty()
+}
+
+// The sources that two of a listener's filters may disagree on, or none if that could be any.
+internal fn Filter.differences(self, other: Filter) -> List<Device>? {
+  require @listener == other.listener
+
+  claim if result is some(listed) {
+    every source: Device { listed.has(source) or @wants(source) == other.wants(source) }
+  }
+
+  if @wants_by_default != other.wants_by_default { return none }
+  @exceptions.union(other.exceptions).into_list()
+}
+
+spec fn asks_for(sources: Sources, source: Device) -> Bool {
+  match sources {
+    :all => true
+    :only(named) => named.has(source)
+    :all_but(named) => not named.has(source)
+  }
+}
