@@ -1,0 +1,74 @@
+// A slow, plain version of the spec, which uses nothing from the package. It stores only what was
+// asked for, and works out every path and load afresh. Nodes are numbers, and the root is 0.
+
+pub data Hop { from: Int, to: Int }
+pub data Cable { parent: Int, capacity: Int }
+
+// A source's or a listener's part in a group.
+pub data Member { device: Int, group: Int }
+
+pub type Wish = everyone | just(List<Int>) | everyone_but(List<Int>)
+
+// `cables` has the cable above each node but the root.
+pub data Model {
+  cables: Map<Int, Cable> = Map(),
+  rates: Map<Member, Int> = Map(),
+  wishes: Map<Member, Wish> = Map(),
+}
+
+pub fn Model.is_granted(self, device: Int, feed: Member) -> Bool {
+  wish = @wishes.get(Member { device, group: feed.group }) else return false
+  if device == feed.device { return false }
+
+  match wish {
+    :everyone => true
+    :just(sources) => sources.has(feed.device)
+    :everyone_but(sources) => not sources.has(feed.device)
+  }
+}
+
+pub fn Model.receivers(self, feed: Member) -> List<Int> {
+  @cables.keys().filter(device => @rates.has(feed) and @is_granted(device, feed))
+}
+
+// A parent has a lower number than its child, so the higher end is the one that has to climb.
+fn Model.path(self, from: Int, to: Int) -> List<Hop> {
+  if from == to { return [] }
+
+  parent = @cables[max(from, to)].parent
+  if from > to {
+    @path(parent, to) + [Hop { from, to: parent }]
+  } else {
+    @path(from, parent) + [Hop { from: parent, to }]
+  }
+}
+
+// The source's own cable, and the path to each receiver.
+pub fn Model.hops(self, feed: Member) -> Set<Hop> {
+  if not @rates.has(feed) { return Set() }
+
+  var hops = Set.of([Hop { from: feed.device, to: @cables[feed.device].parent }])
+  for receiver in @receivers(feed) { hops.extend(@path(feed.device, receiver)) }
+  hops
+}
+
+// What each direction of each cable carries.
+pub fn Model.loads(self) -> Map<Hop, Int> {
+  var loads = Map<Hop, Int>()
+  for node, cable in @cables {
+    loads[Hop { from: node, to: cable.parent }] = 0
+    loads[Hop { from: cable.parent, to: node }] = 0
+  }
+
+  for feed, rate in @rates {
+    for hop in @hops(feed) { loads[hop] += rate }
+  }
+
+  loads
+}
+
+pub fn Model.capacity(self, hop: Hop) -> Int { @cables[max(hop.from, hop.to)].capacity }
+
+pub fn Model.overloads(self) -> Map<Hop, Int> {
+  @loads().filter((hop, load) => load > @capacity(hop))
+}
