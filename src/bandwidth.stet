@@ -46,3 +46,17 @@ internal fn Ledger.adjust(edit self, demands: Demands) fails Overload {
 spec fn Ledger.is_overloaded_by(self, link: Link, extra: i128) -> Bool {
   @loads.get(link.index) is some(load) and extra > load.capacity - load.reserved
 }
+
+// Writes a rate in the largest unit that it reaches. It isn't rounded, since a cable that's over by
+// one bit would then seem to have room.
+internal fn rate_text(bits: i128) -> Text {
+  for (prefix, digits) in [("G", 9), ("M", 6), ("k", 3)] {
+    unit = 10.pow(digits)
+    if bits >= unit {
+      number = "{bits / unit}.{Int(bits % unit).zero_pad(digits)}"
+      return "{number.without_trailing_zeros()} {prefix}bit/s"
+    }
+  }
+
+  "{bits} bit/s"
+}

@@ -25,3 +25,12 @@ test "nothing is reserved if a later demand doesn't fit" {
   expect ledger.adjust(demands(60, 101)) fails Overload { link: Link { index: 1 }, needed: 101 }
   expect ledger == one_cable(100)
 }
+
+test "a rate is written exactly, in a readable unit" {
+  expect rate_text(999) == "999 bit/s"
+  expect rate_text(1000) == "1 kbit/s"
+  expect rate_text(100_000_000) == "100 Mbit/s"
+  expect rate_text(1_200_000_000) == "1.2 Gbit/s"
+  expect rate_text(1_000_000_001) == "1.000000001 Gbit/s"
+  expect rate_text(2 * i128(Int.max_value())) == "18446744073.709551614 Gbit/s"
+}

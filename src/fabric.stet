@@ -1,6 +1,6 @@
 // The tree together with what flows over it. This grows and prunes each feed's branches, and keeps
 // the forwarding tables and the reservations in step.
-import ./bandwidth { Demands, Ledger, Overload, Rate }
+import ./bandwidth { Demands, Ledger, Overload, Rate, rate_text }
 import ./forwarding { Feed, Table }
 import ./ports { PortMask }
 import ./tree { Bearings, Device, Link, Node, Switch, Tree }
@@ -24,8 +24,8 @@ pub data CableFull { link: Link, from: Text, to: Text, capacity: Rate, reserved:
 
 CableFull is Shown {
   fn text(self) -> Text {
-    "the cable from {@from} to {@to} is full: it carries {@reserved} of {@capacity} bit/s, "
-      + "and would need {@needed}"
+    "the cable from {@from} to {@to} is full: it carries {rate_text(@reserved)} "
+      + "of {rate_text(@capacity)}, and would need {rate_text(@needed)}"
   }
 }
 

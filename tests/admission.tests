@@ -6,7 +6,7 @@ test "a refusal names the full cable" {
   t.net.announce(t.wide, 60)
   t.net.subscribe(t.desk, picture) catch full { message = "{full}" }
   expect message
-    == "the cable from booth to desk is full: it carries 0 of 10 bit/s, and would need 60"
+    == "the cable from booth to desk is full: it carries 0 bit/s of 10 bit/s, and would need 60 bit/s"
   expect t.net.load(t.trunk).reserved == 0
 }
 
