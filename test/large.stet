@@ -1,0 +1,61 @@
+// Tries the two shapes that would show up recursion or quadratic work: a very deep tree, and a
+// group with very many sources.
+import stagecast { Device, Feed, Group, Network, Switch }
+
+const size = 100_000
+const group = Group(1)
+
+fn verify(is_true: Bool, rule: Str) {
+  if not is_true { panic("expected that {rule}") }
+}
+
+// One camera is at the far end of a chain of switches, each of which has a listener.
+fn long_chain() {
+  var net = Network("first"), last = net.root(), listeners = List<Device>()
+  for n in 0..size {
+    listeners.push(net.add_device("monitor {n}", last, 1))
+    last = net.add_switch("switch {n}", last, 1)
+  }
+
+  feed = Feed { source: net.add_device("camera", last, 1), group }
+  for listener in listeners[..size / 2] { net.subscribe(listener, group) }
+  net.announce(feed, 1)
+  for listener in listeners[size / 2..] { net.subscribe(listener, group) }
+  verify(net.send(feed).receivers == listeners.reversed(), "every monitor gets one copy")
+
+  for listener in listeners[1..] { net.unsubscribe(listener, group) }
+  verify(net.send(feed).receivers == [listeners[0]], "the farthest monitor keeps its picture")
+
+  net.unsubscribe(listeners[0], group)
+  verify(net.send(feed).crossed.size == 1, "the whole chain is pruned")
+}
+
+// Microphones fill all 63 spare ports of each switch, and a mixer listens to each and then to all.
+fn many_sources() {
+  var net = Network("core"), switches: List<Switch> = [net.root()], feeds = List<Feed>()
+  mixer = net.add_device("mixer", net.root(), size)
+  for n in 0..63 * 64 {
+    switches.push(net.add_switch("switch {n}", switches[n / 63], size))
+  }
+
+  for n in 0..size {
+    feeds.push(Feed { source: net.add_device("microphone {n}", switches[64 + n / 63], 1), group })
+  }
+
+  for feed in feeds { net.announce(feed, 1) }
+  for feed in feeds {
+    net.subscribe(mixer, group, :only([feed.source]))
+    verify(net.load(mixer.downlink()).reserved == 1, "the mixer gets one microphone at a time")
+  }
+
+  net.subscribe(mixer, group)
+  verify(feeds.all(feed => net.send(feed).receivers == [mixer]), "the mixer gets them all")
+
+  for feed in feeds { net.withdraw(feed) }
+  verify(net.load(mixer.downlink()).reserved == 0, "the bandwidth is freed")
+}
+
+fn main() {
+  long_chain()
+  many_sources()
+}
