@@ -31,6 +31,10 @@ internal fn Ledger.adjust(edit self, demands: Demands) fails Overload {
     demands.get(link) is some(extra) and @is_overloaded_by(link, extra)
   }
 
+  claim if succeeds {
+    every link: Link { @has_grown_by(old self, link, demands.get(link) else 0) }
+  }
+
   for link, extra in demands {
     load = @load(link)
     needed = load.reserved + extra
@@ -38,6 +42,10 @@ internal fn Ledger.adjust(edit self, demands: Demands) fails Overload {
   }
 
   for link, extra in demands {
+    invariant every other: Link {
+      @has_grown_by(old self, other, if _rest.has(other) { 0 } else { demands.get(other) else 0 })
+    }
+
     edit load = @loads[link.index]
     load.reserved = Int(load.reserved + extra)
   }
@@ -59,4 +67,11 @@ internal fn rate_text(bits: i128) -> Text {
   }
 
   "{bits} bit/s"
+}
+
+spec fn Ledger.has_grown_by(self, before: Ledger, link: Link, extra: i128) -> Bool {
+  earlier = before.loads.get(link.index) else return true
+  @loads.get(link.index) is some(now)
+    and now.capacity == earlier.capacity
+    and now.reserved == earlier.reserved + extra
 }

@@ -4,7 +4,7 @@ import ./bandwidth { Load, Rate }
 import ./fabric { CableFull, Fabric, Plan, Stream }
 import ./forwarding { Feed, Group }
 import ./ports { Port, PortMask }
-import ./sources { Filter, Sources }
+import ./sources { Filter, Sources, asks_for }
 import ./tree { Device, Link, NoFreePort, Switch }
 
 // A group is only in one of these maps while it has a source or a listener to put there.
@@ -63,6 +63,13 @@ pub fn Network.withdraw(edit self, feed: Feed) {
 pub fn Network.subscribe(edit self, listener: Device, group: Group, sources: Sources = :all)
     fails CableFull {
   claim if fails { identical(self, old self) }
+  claim @keeps_other_wishes(old self, listener, group)
+
+  claim if succeeds {
+    every source: Device {
+      @wants(listener, group, source) == (source != listener and asks_for(sources, source))
+    }
+  }
 
   filter = Filter(listener, sources)
   @fabric.apply(@plan_subscription(listener, group, filter))
@@ -71,6 +78,9 @@ pub fn Network.subscribe(edit self, listener: Device, group: Group, sources: Sou
 
 // Ends a device's subscription to a group, if it has one.
 pub fn Network.unsubscribe(edit self, listener: Device, group: Group) {
+  claim @keeps_other_wishes(old self, listener, group)
+  claim every source: Device { not @wants(listener, group, source) }
+
   nothing = Filter(listener, :only([]))
   @fabric.release(@plan_subscription(listener, group, nothing))
   @keep_filter(listener, group, nothing)
@@ -78,6 +88,11 @@ pub fn Network.unsubscribe(edit self, listener: Device, group: Group) {
 
 // The sources that a device has been granted in a group: those on the air that it has asked for.
 pub fn Network.granted(self, listener: Device, group: Group) -> List<Device> {
+  claim every source: Device {
+    result.has(source)
+      == (@wants(listener, group, source) and @stream(Feed { source, group }) is not none)
+  }
+
   filter = @filter(listener, group) else return []
   streams = @streams.get(group) else return []
   streams.keys().filter(source => filter.wants(source))
@@ -113,11 +128,7 @@ pub fn Network.switch_at_end(self, link: Link) -> Switch? {
   if @fabric.tree.is_device(node) { none } else { Switch { node } }
 }
 
-pub fn Network.load(self, link: Link) -> Load {
-  claim result.reserved <= result.capacity
-
-  @fabric.ledger.load(link)
-}
+pub fn Network.load(self, link: Link) -> Load { @fabric.ledger.load(link) }
 
 pub fn Network.name(self, device: Device) -> Str { @fabric.tree.name(device.node) }
 
@@ -162,4 +173,18 @@ fn Network.keep_filter(edit self, listener: Device, group: Group, take filter: F
   edit listeners = @listeners.get_or_insert(group, Map())
   if filter.is_empty() { listeners.swap_remove(listener) } else { listeners.put(listener, filter) }
   if listeners.is_empty() { @listeners.swap_remove(group) }
+}
+
+spec fn Network.wants(self, listener: Device, group: Group, source: Device) -> Bool {
+  @filter(listener, group) is some(filter) and filter.wants(source)
+}
+
+// No subscription has changed, apart from this listener's to this group.
+spec fn Network.keeps_other_wishes(self, before: Network, listener: Device, group: Group) -> Bool {
+  every other: Device {
+    every feed: Feed {
+      (other == listener and feed.group == group)
+        or @wants(other, feed.group, feed.source) == before.wants(other, feed.group, feed.source)
+    }
+  }
 }

@@ -44,7 +44,7 @@ internal fn Filter.differences(self, other: Filter) -> List<Device>? {
   @exceptions.union(other.exceptions).into_list()
 }
 
-spec fn asks_for(sources: Sources, source: Device) -> Bool {
+internal spec fn asks_for(sources: Sources, source: Device) -> Bool {
   match sources {
     :all => true
     :only(named) => named.has(source)
