@@ -18,3 +18,14 @@
 5. A request for bandwidth is only refused if a cable can't carry it. The refusal names that cable,
    and changes nothing.
 6. Past its source's own cable, a feed only takes up cables that lead to one of its listeners.
+
+## Other rules that a user would notice
+- A feed takes up its source's own cable from when it's announced, even with no listeners.
+- A feed that hasn't been announced goes nowhere. Nothing checks that a source keeps to its rate.
+- A device never gets its own packets back.
+- Subscribing to `:only([])` is the same as unsubscribing.
+- Withdrawing a feed that's off the air, or leaving a group that wasn't joined, does nothing.
+- If several cables would be overloaded, the refusal names one: the first that's found on the way
+  from a listener toward a source.
+- Rates and capacities must be above 0. Names are only labels, and needn't be unique.
+- Switches and devices can be added at any time, but not unplugged.

@@ -42,10 +42,6 @@ internal fn Ledger.adjust(edit self, demands: Demands) fails Overload {
   }
 
   for link, extra in demands {
-    invariant every other: Link {
-      @has_grown_by(old self, other, if _rest.has(other) { 0 } else { demands.get(other) else 0 })
-    }
-
     edit load = @loads[link.index]
     load.reserved = Int(load.reserved + extra)
   }
