@@ -23,6 +23,7 @@
 - A feed takes up its source's own cable from when it's announced, even with no listeners.
 - A feed that hasn't been announced goes nowhere. Nothing checks that a source keeps to its rate.
 - A device never gets its own packets back.
+- A new subscription may use the bandwidth that's freed by the one that it replaces.
 - Subscribing to `:only([])` is the same as unsubscribing.
 - Withdrawing a feed that's off the air, or leaving a group that wasn't joined, does nothing.
 - If several cables would be overloaded, the refusal names one: the first that's found on the way

@@ -60,13 +60,14 @@ all fit in the cache. Subscribing to a group of four sources took about 2.5 µs,
 
 ## What's proved
 These hold for every call that doesn't panic.
-- The bandwidth reserved on a cable never exceeds its capacity. Given the bandwidth that a request
-  needs on each link, it's refused exactly when one of them lacks room, and otherwise exactly that
-  much is reserved. Working out those needs is only tested.
+- The bandwidth reserved on a cable never exceeds its capacity.
+- The bandwidth ledger refuses a change exactly when a link lacks room for it, and otherwise
+  reserves exactly what it's asked to. Working out what to ask it for is only tested.
 - A refused subscription or announcement changes nothing.
 - After a subscription succeeds, `granted` lists exactly the sources that it asked for and that are
   on the air, apart from the device itself.
-- Subscribing or unsubscribing changes nobody else's subscription.
+- Subscribing or unsubscribing changes nobody else's grants. That packets follow the grants is only
+  tested.
 - `forward` never allocates.
 
 ## What's only tested

@@ -64,6 +64,7 @@ pub fn Network.subscribe(edit self, listener: Device, group: Group, sources: Sou
     fails CableFull {
   claim if fails { identical(self, old self) }
   claim @keeps_other_wishes(old self, listener, group)
+  claim identical(@streams, old @streams)
 
   claim if succeeds {
     every source: Device {
@@ -79,6 +80,7 @@ pub fn Network.subscribe(edit self, listener: Device, group: Group, sources: Sou
 // Ends a device's subscription to a group, if it has one.
 pub fn Network.unsubscribe(edit self, listener: Device, group: Group) {
   claim @keeps_other_wishes(old self, listener, group)
+  claim identical(@streams, old @streams)
   claim every source: Device { not @wants(listener, group, source) }
 
   nothing = Filter(listener, :only([]))
