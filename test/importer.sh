@@ -1,6 +1,6 @@
 #!/bin/sh
-# Adds the package to a separate project, as README.md shows, and tests it from there. Code in this
-# folder can compare records that have private fields, so it doesn't show what a user can do.
+# Adds the package to a separate project, as README.md shows, and runs all of tests/ from there.
+# Inside the package, tests can compare records that have private fields, where a user can't.
 set -eu
 
 package=$PWD
@@ -11,5 +11,7 @@ stet new . tool empty
 stet add "$package" stage/stagecast
 
 mkdir tests
-sed 's|^import stagecast|import stage/stagecast|' "$package/tests/two_cameras.tests" > tests/two_cameras.tests
+for file in "$package"/tests/*.tests; do
+  sed 's|^import stagecast|import stage/stagecast|' "$file" > "tests/$(basename "$file")"
+done
 stet test
