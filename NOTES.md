@@ -18,6 +18,9 @@
 5. A request for bandwidth is only refused if a cable can't carry it. The refusal names that cable,
    and changes nothing.
 6. Past its source's own cable, a feed only takes up cables that lead to one of its listeners.
+7. A program that imports the package can tell which of its own devices, switches, cables and feeds
+   an answer is about.
+8. Such a program can't make up a device, a switch or a link.
 
 ## Other rules that a user would notice
 - A feed takes up its source's own cable from when it's announced, even with no listeners.

@@ -53,6 +53,11 @@ A `Link` is one direction of a cable. Get one from a device's or a switch's `upl
 from: in another, it means something else or causes a panic. Every change has settled by the time
 its call returns.
 
+Two switches or devices of a network are equal (`==`) exactly when they're the same one, whatever
+their names. Two links are equal when they're the same direction of the same cable, and two feeds
+when they have the same source and group. All four can be keys of a `Map` or members of a `Set`, and
+the reports that `send` returns can be compared too.
+
 ## Speed
 bench/main.stet has 256 switches, 10,240 devices, 16,000 feeds and 200,000 subscriptions. On one
 core, `forward` took about 6 ns at a single switch, and 30 ns at random switches, whose tables don't

@@ -12,6 +12,11 @@ pub type Device { internal node: Node }
 // One direction of a cable. The cable above node n is links 2n - 2, going down, and 2n - 1.
 pub type Link { internal index: u32 }
 
+// Other packages can compare these and use them as keys, but can't read or choose their numbers.
+Switch is Equal
+Device is Equal
+Link is Equal
+
 // A link leaves `from` by this port.
 internal data Ends { from: Node, port: Port, to: Node }
 
