@@ -29,7 +29,8 @@
 - A new subscription may use the bandwidth that's freed by the one that it replaces.
 - Subscribing to `:only([])` is the same as unsubscribing.
 - Withdrawing a feed that's off the air, or leaving a group that wasn't joined, does nothing.
-- If several cables would be overloaded, the refusal names one: the first that's found on the way
-  from a listener toward a source.
+- If several cables would be overloaded, the refusal names one. An announcement that overloads its
+  source's own cable names that one. Otherwise it's the first that's found on the way from a
+  listener toward a source.
 - Rates and capacities must be above 0. Names are only labels, and needn't be unique.
 - Switches and devices can be added at any time, but not unplugged.

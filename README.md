@@ -82,5 +82,7 @@ requests on random trees (tests/rehearsal.tests). That tests that:
 - a packet crosses a cable at most once and, past its source's cable, only on its way to a listener
 - each cable's reservation equals the feeds that really cross it
 - a request is refused only if it would overload a cable, and the refusal's cable and figures are right
+- of several full cables, a refusal names the announcing source's own, or else the first on the way
+  from a listener toward a source
 
 test/large.stet tries a chain of 100,000 switches, and a group of 100,000 sources.

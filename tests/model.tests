@@ -31,7 +31,8 @@ pub fn Model.receivers(self, feed: Member) -> List<Int> {
   @cables.keys().filter(device => @rates.has(feed) and @is_granted(device, feed))
 }
 
-// A parent has a lower number than its child, so the higher end is the one that has to climb.
+// The hops that a packet takes, last first. A parent has a lower number than its child, so the
+// higher end is the one that has to climb.
 fn Model.path(self, from: Int, to: Int) -> List<Hop> {
   if from == to { return [] }
 
@@ -39,15 +40,17 @@ fn Model.path(self, from: Int, to: Int) -> List<Hop> {
   if from > to {
     @path(parent, to) + [Hop { from, to: parent }]
   } else {
-    @path(from, parent) + [Hop { from: parent, to }]
+    [Hop { from: parent, to }] + @path(from, parent)
   }
 }
+
+fn Model.uplink(self, device: Int) -> Hop { Hop { from: device, to: @cables[device].parent } }
 
 // The source's own cable, and the path to each receiver.
 pub fn Model.hops(self, feed: Member) -> Set<Hop> {
   if not @rates.has(feed) { return Set() }
 
-  var hops = Set.of([Hop { from: feed.device, to: @cables[feed.device].parent }])
+  var hops = Set.of([@uplink(feed.device)])
   for receiver in @receivers(feed) { hops.extend(@path(feed.device, receiver)) }
   hops
 }
@@ -71,4 +74,21 @@ pub fn Model.capacity(self, hop: Hop) -> Int { @cables[max(hop.from, hop.to)].ca
 
 pub fn Model.overloads(self) -> Map<Hop, Int> {
   @loads().filter((hop, load) => load > @capacity(hop))
+}
+
+// The overloaded hops that a refusal may name. That's a source's own cable, which only its
+// announcement can overload, or else the first on the way from any listener toward a source.
+pub fn Model.hops_to_blame(self) -> List<Hop> {
+  overloads = @overloads()
+  var nearest = List<Hop>()
+  for feed, _ in @rates {
+    if overloads.has(@uplink(feed.device)) { return [@uplink(feed.device)] }
+
+    for receiver in @receivers(feed) {
+      path = @path(feed.device, receiver)
+      if path.first_where(hop => overloads.has(hop)) is some(first) { nearest.push(first) }
+    }
+  }
+
+  nearest
 }

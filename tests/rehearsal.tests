@@ -81,6 +81,7 @@ fn Rig.ask_both(edit self, request: Request) {
 
   @ask_network(request) catch full {
     @expect_true_reason(full, wanted.overloads())
+    expect wanted.hops_to_blame().any(hop => @links[hop] == full.link)
     return
   }
 
