@@ -1,15 +1,5 @@
 # Notes
 
-## Open questions about the spec
-- **What if a new feed doesn't fit on the way to someone who already wants it?** The feed is
-  refused, and the full cable is named. So one listener on a thin cable can keep a new source off
-  the air until its subscription is narrowed. The other choice is to leave that listener out.
-- **Is a subscription granted in part?** No. It gets every source that it asks for, or it's refused
-  and the device keeps the subscription that it had.
-- **How long do subscriptions take to settle?** They have settled when the call returns. Control
-  messages are never late or lost. Each port has one neighbor, so a switch checks for remaining
-  listeners by looking at its other ports, with no query or timer.
-
 ## Rules that must always hold
 1. Each listener gets exactly the sources that it was granted.
 2. A packet crosses a cable at most once.
@@ -23,6 +13,11 @@
 8. Such a program can't make up a device, a switch or a link.
 
 ## Other rules that a user would notice
+- A feed that doesn't fit on the way to a subscriber is refused. So one listener on a thin cable can
+  keep a new source off the air until its subscription is narrowed.
+- No subscription is granted in part. It gets every source that it asks for, or it's refused and the
+  device keeps the subscription that it had.
+- Every change has settled when its call returns.
 - A feed takes up its source's own cable from when it's announced, even with no listeners.
 - A feed that hasn't been announced goes nowhere. Nothing checks that a source keeps to its rate.
 - A device never gets its own packets back.
