@@ -85,4 +85,8 @@ requests on random trees (tests/rehearsal.tests). That tests that:
 - of several full cables, a refusal names the announcing source's own, or else the first on the way
   from a listener toward a source
 
+test/importer.sh adds the package to a separate project, and runs all of tests/ again from there. It
+tests that such a project can tell its switches, devices, links and feeds apart, and that it can't
+make up a switch, a device or a link.
+
 test/large.stet tries a chain of 100,000 switches, and a group of 100,000 sources.
