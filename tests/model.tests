@@ -55,6 +55,12 @@ pub fn Model.hops(self, feed: Member) -> Set<Hop> {
   hops
 }
 
+// Where each of a switch's ports leads: to its parent, and then to its children as they were added.
+pub fn Model.neighbors(self, switch: Int) -> List<Int> {
+  children = @cables.keys().filter(node => @cables[node].parent == switch)
+  if @cables.get(switch) is some(cable) { [cable.parent] + children } else { children }
+}
+
 // What each direction of each cable carries.
 pub fn Model.loads(self) -> Map<Hop, Int> {
   var loads = Map<Hop, Int>()

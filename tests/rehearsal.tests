@@ -117,6 +117,7 @@ fn Rig.expect_agreement(self) {
   for device, _ in @devices {
     for group in 0..group_count {
       @expect_delivery(Member { device, group })
+      @expect_masks(Member { device, group })
       @expect_grants(Member { device, group })
     }
   }
@@ -135,6 +136,21 @@ fn Rig.expect_delivery(self, feed: Member) {
   // Whatever the model says, no cable is crossed twice, even in opposite directions.
   for link in delivery.crossed {
     expect delivery.crossed.count(other => other == link or other == link.reversed()) == 1
+  }
+}
+
+// A switch's mask has a bit for each hop that the feed takes from it, and no other bit.
+fn Rig.expect_masks(self, feed: Member) {
+  hops = @model.hops(feed)
+  for from, switch in @switches {
+    var bits: u64 = 0
+    for hop in hops.filter(hop => hop.from == from) {
+      port = @model.neighbors(from).find(hop.to) else panic("a hop joins two neighbors")
+      bits |= u64(1) << port
+      expect @net.link_at(switch, port) == @links[hop]
+    }
+
+    expect @net.forward(switch, @feed(feed)).bits == bits
   }
 }
 
