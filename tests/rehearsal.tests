@@ -1,24 +1,24 @@
-// Makes random requests of a Network and of the model, and compares the two after each one.
+// Makes random requests of a Network and of the model, and compares the two.
 import random { Rng }
 import stagecast { CableFull, Device, Feed, Group, Link, Network, Sources, Switch }
 import ./model { Cable, Hop, Member, Model, Wish }
-
-const group_count = 2
 
 type Request = announce(Member, Int) | withdraw(Member) | subscribe(Member, Wish) | leave(Member)
 
 // The maps translate the model's numbers. Each node is named after its number.
 type Rig {
   net: Network,
+  groups: List<Int>,
   switches: Map<Int, Switch>,
   devices: Map<Int, Device> = Map(),
   links: Map<Hop, Link> = Map(),
   model: Model = Model {},
+  refusal_count: Int = 0,
 }
 
 test "a network agrees with the model through a random rehearsal" (seed: u32) {
   set_time_limit(120s)
-  var rng = random.new(seed), rig = Rig()
+  var rng = random.new(seed), rig = Rig([0, 1])
   for _ in 0..rng.below(6) { rig.plug_in(edit rng, is_device: false) }
   for _ in 0..2 + rng.below(4) { rig.plug_in(edit rng, is_device: true) }
 
@@ -28,14 +28,53 @@ test "a network agrees with the model through a random rehearsal" (seed: u32) {
       rig.plug_in(edit rng, is_device)
     }
 
-    rig.ask_both(random_request(edit rng, rig.devices.keys()))
+    rig.ask_both(random_request(edit rng, rig.devices.keys(), rig.groups))
     rig.expect_agreement()
   }
 }
 
-fn random_request(edit rng: Rng, devices: [Int]) -> Request {
-  member = Member { device: devices[rng.below(devices.size)], group: rng.below(group_count) }
-  named = List.filled_by(rng.below(4), _ => devices[rng.below(devices.size)])
+// The model is too slow for many seeds at this size. It judges every request, but the whole network
+// is only compared with it after each hundred.
+test "a network agrees with the model when its ports are all in use and its tables are large" {
+  set_time_limit(120s)
+  var rng = random.new(each(0..3))
+  var rig = Rig([0, 1, 1 << 8, 1 << 16, 1 << 24, 1 << 31, 0xe000_0001, 0xffff_ffff])
+  rig.fill_three_switches(edit rng)
+  on_last_port = Member { device: rig.model.cables.size, group: 0xffff_ffff }
+  for _ in 0..8 {
+    for _ in 0..100 {
+      rig.ask_both(random_request(edit rng, rig.devices.keys(), rig.groups))
+    }
+
+    rig.ask_both(:subscribe(on_last_port, :everyone))  // A random request may have undone this.
+    rig.expect_agreement()
+  }
+
+  // The rehearsal has to have reached what it's here for.
+  var feeds = rig.model.rates.keys(), listeners = rig.model.wishes.keys()
+  expect rig.refusal_count >= 20
+  for _, switch in rig.switches {
+    masks = feeds.map(feed => rig.net.forward(switch, rig.feed(feed)))
+    expect masks.count(mask => not mask.is_empty()) > 128
+    expect masks.any(mask => mask.has(63))
+  }
+
+  rng.shuffle(edit listeners)
+  for listener in listeners[..listeners.size / 2] { rig.ask_both(:leave(listener)) }
+  rig.expect_agreement()
+
+  rng.shuffle(edit feeds)
+  for batch in feeds.chunks(100) {
+    for feed in batch { rig.ask_both(:withdraw(feed)) }
+    rig.expect_agreement()
+  }
+}
+
+fn pick(edit rng: Rng, numbers: [Int]) -> Int { numbers[rng.below(numbers.size)] }
+
+fn random_request(edit rng: Rng, devices: [Int], groups: [Int]) -> Request {
+  member = Member { device: pick(edit rng, devices), group: pick(edit rng, groups) }
+  named = List.filled_by(rng.below(4), _ => pick(edit rng, devices))
   match rng.below(10) {
     0..=2 => :announce(member, 1 + rng.below(6))
     3 => :withdraw(member)
@@ -46,15 +85,30 @@ fn random_request(edit rng: Rng, devices: [Int]) -> Request {
   }
 }
 
-fn Rig.new() -> Rig {
+fn Rig.new(take groups: List<Int>) -> Rig {
   net = Network("0")
-  Rig { switches: Map.of_pairs([(0, net.root())]), net }
+  Rig { switches: Map.of_pairs([(0, net.root())]), net, groups }
 }
 
 fn Rig.plug_in(edit self, edit rng: Rng, is_device: Bool) {
+  parent = pick(edit rng, @switches.keys())
+  @add_node(parent, 4 + rng.below(10), is_device)
+}
+
+// Makes a chain in which each switch hangs from its parent's last port.
+fn Rig.fill_three_switches(edit self, edit rng: Rng) {
+  for depth in 0..3 {
+    parent = @switches.key_at(depth)
+    for _ in @model.neighbors(parent).size..63 {
+      @add_node(parent, 100 + rng.below(400), is_device: true)
+    }
+
+    @add_node(parent, 400, is_device: depth == 2)
+  }
+}
+
+fn Rig.add_node(edit self, parent: Int, capacity: Int, is_device: Bool) {
   node = @model.cables.size + 1
-  parent = @switches.key_at(rng.below(@switches.size))
-  capacity = 4 + rng.below(10)
   down = if is_device {
     @devices[node] = @net.add_device("{node}", @switches[parent], capacity)
     @devices[node].downlink()
@@ -82,6 +136,7 @@ fn Rig.ask_both(edit self, request: Request) {
   @ask_network(request) catch full {
     @expect_true_reason(full, wanted.overloads())
     expect wanted.hops_to_blame().any(hop => @links[hop] == full.link)
+    @refusal_count += 1
     return
   }
 
@@ -115,7 +170,7 @@ fn Rig.expect_true_reason(self, full: CableFull, overloads: Map<Hop, Int>) {
 
 fn Rig.expect_agreement(self) {
   for device, _ in @devices {
-    for group in 0..group_count {
+    for group in @groups {
       @expect_delivery(Member { device, group })
       @expect_masks(Member { device, group })
       @expect_grants(Member { device, group })
