@@ -19,22 +19,52 @@ type Slot { key: u64 = 0, ports: PortMask = PortMask {} }
 const min_slots_per_feed = 4
 
 internal type Table { slots: List<Slot>, feed_count: Size = 0 } where slots.size.is_power_of_two()
+  claim has_unique_keys(@slots) and is_searchable(@slots)
+  claim @feed_count == entry_count(@slots) and @feed_count * min_slots_per_feed <= @slots.size
 
-internal fn Table.new() -> Table { Table { slots: [Slot {}] } }
+// What a table holds, wherever in its slots that may be.
+internal spec fn Table.is_open(self, feed: Feed, port: Port) -> Bool {
+  opaque
+
+  holds(@slots, key_of(feed), port)
+}
+
+internal fn Table.new() -> Table {
+  claim every feed: Feed {
+    every port: Port { not result.is_open(feed, port) }
+  }
+
+  Table { slots: [Slot {}] }
+}
 
 // The mask is empty for a feed that the table doesn't have.
 internal fn Table.ports(self, feed: Feed) -> PortMask {
+  claim every port: Port { result.has(port) == @is_open(feed, port) }
+  claim terminates
+
   @slots[find_slot(@slots, key_of(feed))].ports
 }
 
 internal fn Table.open(edit self, feed: Feed, port: Port) {
+  claim every other: Feed {
+    every exit: Port {
+      @is_open(other, exit) == ((old self).is_open(other, exit) or (other == feed and exit == port))
+    }
+  }
+
   key = key_of(feed)
   var at = find_slot(@slots, key)
   if @slots[at].is_vacant() {
+    prove every exit: Port { not holds(@slots, key, exit) }
     @feed_count += 1
     while @feed_count * min_slots_per_feed > @slots.size {
+      invariant has_unique_keys(@slots) and is_searchable(@slots)
+      invariant entry_count(@slots) == old @feed_count and @slots[at].is_vacant()
+      invariant holds_the_same(@slots, old @slots) and is_slot_for(@slots, key, at)
+
       @slots = doubled(@slots)
       at = find_slot(@slots, key)
+      prove @slots[at].is_vacant() or holds(@slots, key, @slots[at].ports.bits.trailing_zeros())
     }
   }
 
@@ -42,6 +72,12 @@ internal fn Table.open(edit self, feed: Feed, port: Port) {
 }
 
 internal fn Table.close(edit self, feed: Feed, port: Port) {
+  claim every other: Feed {
+    every exit: Port {
+      @is_open(other, exit) == ((old self).is_open(other, exit) and (other != feed or exit != port))
+    }
+  }
+
   at = find_slot(@slots, key_of(feed))
   if @slots[at].is_vacant() { return }
 
@@ -65,25 +101,74 @@ fn hash(key: u64) -> u64 {
 fn fold(a: u64, b: u64) -> u64 { (a *% b) ^ a.mul_high(b) }
 
 // Where the search for a key starts.
-fn home_slot(slots: [Slot], key: u64) -> Size {
-  require slots.size > 0
+fn home_slot(size: Size, key: u64) -> Size {
+  require size > 0
 
-  Int(hash(key) & u64(slots.size - 1))
+  Int(hash(key) & u64(size - 1))
+}
+
+fn next_slot(size: Size, at: Size) -> Size {
+  require at < size
+  claim result < size
+  claim if size.is_power_of_two() {
+    result == if at + 1 == size { 0 } else { at + 1 }
+  }
+
+  (at + 1) & (size - 1)
+}
+
+// How many steps a search takes from one slot to another.
+fn distance(size: Size, from: Size, to: Size) -> Int {
+  proved require size.is_power_of_two() and from < size and to < size
+  claim result == if from <= to { to - from } else { size + to - from }
+
+  (size + to - from) & (size - 1)
 }
 
 // The slot that has the key, or else the vacant one where it belongs.
 fn find_slot(slots: [Slot], key: u64) -> Size {
   require slots.size > 0
+  proved require slots.size.is_power_of_two() and is_searchable(slots)
+  proved require entry_count(slots) < slots.size
+  claim terminates
   claim result < slots.size
+  claim is_slot_for(slots, key, result)
 
-  var at = home_slot(slots, key)
-  while (slots[at].key != key) & (not slots[at].is_vacant()) { at = (at + 1) & (slots.size - 1) }
+  spec vacancy = slots.find_where(slot => slot.is_vacant()) else 0
+  prove slots[vacancy].is_vacant()
+  var at = home_slot(slots.size, key)
+  while (slots[at].key != key) & (not slots[at].is_vacant()) {
+    decreases if at <= vacancy { vacancy - at } else { slots.size + vacancy - at }
+    invariant 0 <= at < slots.size
+    invariant every passed in 0..slots.size {
+      if is_between(home_slot(slots.size, key), passed, at) {
+        not slots[passed].is_vacant() and slots[passed].key != key
+      }
+    }
+
+    at = next_slot(slots.size, at)
+  }
+
   at
 }
 
 fn doubled(slots: [Slot]) -> List<Slot> {
+  proved require slots.size.is_power_of_two() and has_unique_keys(slots)
+  claim result.size.is_power_of_two() and has_unique_keys(result) and is_searchable(result)
+  claim holds_the_same(result, slots) and entry_count(result) == entry_count(slots)
+
   var larger = List.filled(2 * slots.size, Slot {})
-  for slot in slots {
+  for done, slot in slots {
+    invariant larger.size == 2 * slots.size and has_unique_keys(larger) and is_searchable(larger)
+    invariant holds_the_same(larger, slots[..done])
+    invariant every moved in larger {
+      moved.is_vacant() or every later in done..slots.size {
+        slots[later].is_vacant() or slots[later].key != moved.key
+      }
+    }
+
+    invariant entry_count(larger) == entry_count(slots[..done])
+
     if not slot.is_vacant() { larger[find_slot(larger, slot.key)] = slot }
   }
 
@@ -92,16 +177,90 @@ fn doubled(slots: [Slot]) -> List<Slot> {
 
 // A search stops at a vacant slot, so this moves back the entries that a new gap would hide.
 fn close_gap(edit slots: [Slot], vacated: Size) {
-  wrap = slots.size - 1
-  var gap = vacated, at = (vacated + 1) & wrap
+  proved require slots.size.is_power_of_two() and has_unique_keys(slots)
+  proved require is_searchable_across(slots, vacated)
+  claim has_unique_keys(slots) and is_searchable(slots) and holds_the_same(slots, old slots)
+  claim entry_count(slots) == entry_count(old slots)
+
+  var gap = vacated, at = next_slot(slots.size, vacated)
   while not slots[at].is_vacant() {
-    steps_from_home = (at - home_slot(slots, slots[at].key)) & wrap
-    steps_from_gap = (at - gap) & wrap
-    if steps_from_home >= steps_from_gap {
+    invariant 0 <= at < slots.size and is_searchable_across(slots, gap)
+    invariant has_unique_keys(slots) and holds_the_same(slots, old slots)
+    invariant entry_count(slots) == entry_count(old slots)
+
+    // The gap hides none of the entries that have been passed over.
+    invariant every kept in 0..slots.size {
+      if kept != gap and (at == gap or is_between(gap, kept, at)) {
+        not is_between(home_slot(slots.size, slots[kept].key), gap, kept)
+      }
+    }
+
+    if distance(slots.size, home_slot(slots.size, slots[at].key), at)
+        >= distance(slots.size, gap, at) {
       slots.swap(gap, at)
       gap = at
     }
 
-    at = (at + 1) & wrap
+    at = next_slot(slots.size, at)
   }
+}
+
+spec fn holds(slots: [Slot], key: u64, port: Port) -> Bool {
+  any slot in slots { slot.key == key and slot.ports.has(port) }
+}
+
+spec fn holds_the_same(slots: [Slot], others: [Slot]) -> Bool {
+  every key: u64 {
+    every port: Port { holds(slots, key, port) == holds(others, key, port) }
+  }
+}
+
+spec fn entry_count(slots: [Slot]) -> Int { slots.count(slot => not slot.is_vacant()) }
+
+spec fn has_unique_keys(slots: [Slot]) -> Bool {
+  every i, a in slots {
+    every j, b in slots { i == j or a.is_vacant() or b.is_vacant() or a.key != b.key }
+  }
+}
+
+// Whether a search that starts at `from` passes `at` before it gets to `to`. It may wrap around.
+spec fn is_between(from: Int, at: Int, to: Int) -> Bool {
+  if from <= to { from <= at < to } else { from <= at or at < to }
+}
+
+// No vacant slot lies on the way to an entry from its home.
+spec fn is_searchable(slots: [Slot]) -> Bool {
+  every at, slot in slots {
+    every passed, other in slots {
+      slot.is_vacant()
+        or not other.is_vacant()
+        or not is_between(home_slot(slots.size, slot.key), passed, at)
+    }
+  }
+}
+
+// The same, apart from one vacant slot.
+spec fn is_searchable_across(slots: [Slot], gap: Int) -> Bool {
+  0 <= gap < slots.size and slots[gap].is_vacant() and every at, slot in slots {
+    every passed, other in slots {
+      passed == gap
+        or slot.is_vacant()
+        or not other.is_vacant()
+        or not is_between(home_slot(slots.size, slot.key), passed, at)
+    }
+  }
+}
+
+// A search for the key gets to this slot and stops there, and it only finds it vacant if no slot
+// has the key.
+spec fn is_slot_for(slots: [Slot], key: u64, at: Int) -> Bool {
+  0 <= at < slots.size
+    and (every passed, other in slots {
+      not other.is_vacant() or not is_between(home_slot(slots.size, key), passed, at)
+    })
+    and if slots[at].is_vacant() {
+      every slot in slots { slot.is_vacant() or slot.key != key }
+    } else {
+      slots[at].key == key
+    }
 }

@@ -22,7 +22,7 @@ test "closing a feed doesn't hide those that collided with it, past the table's 
   slots = List.filled(16, Slot {})
   colliding = List
     .filled_by(1000, n => feed(1, u32(n)))
-    .filter(candidate => home_slot(slots, key_of(candidate)) == 15)
+    .filter(candidate => home_slot(slots.size, key_of(candidate)) == 15)
 
   var table = Table()
   for port in 0..4 { table.open(colliding[port], port) }

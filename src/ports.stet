@@ -9,7 +9,12 @@ pub data PortMask { bits: u64 = 0 }
 
 pub fn PortMask.has(self, port: Port) -> Bool { ((@bits >> port) & 1) == 1 }
 
-pub fn PortMask.is_empty(self) -> Bool { @bits == 0 }
+pub fn PortMask.is_empty(self) -> Bool {
+  claim result == every port: Port { not @has(port) }
+
+  prove @bits == 0 or @has(@bits.trailing_zeros())
+  @bits == 0
+}
 
 pub fn PortMask.including(self, port: Port) -> PortMask {
   claim every other: Port { result.has(other) == (@has(other) or other == port) }
