@@ -37,6 +37,7 @@ pub fn Network.add_device(edit self, name: Str, parent: Switch, capacity: Rate) 
 // Puts a feed on the air, or changes its rate. It has to fit on the source's own cable, and on the
 // way to everyone whose subscription wants it.
 pub fn Network.announce(edit self, feed: Feed, rate: Rate) fails CableFull {
+  require @fabric.tree.is_device(feed.source.node)
   claim if fails { identical(self, old self) }
 
   stream = Stream { feed, rate, bearings: @fabric.tree.bearings(feed.source) }
@@ -62,6 +63,7 @@ pub fn Network.withdraw(edit self, feed: Feed) {
 // that the old one gives up is available to the new one. If it's refused, the old one stays.
 pub fn Network.subscribe(edit self, listener: Device, group: Group, sources: Sources = :all)
     fails CableFull {
+  require @fabric.tree.is_device(listener.node)
   claim if fails { identical(self, old self) }
   claim @keeps_other_wishes(old self, listener, group)
   claim identical(@streams, old @streams)

@@ -69,6 +69,8 @@ internal fn Tree.add_device(edit self, name: Str, parent: Switch) -> Device {
 }
 
 fn Tree.plug_in(edit self, name: Str, parent: Switch, is_device: Bool) -> Node {
+  require not @is_device(parent.node)
+
   node = Node(u32(@places.size))
   down = downlink_to(node)
   edit above = @place(parent.node)
@@ -86,7 +88,9 @@ fn Tree.place(self, node: Node) -> edit Place { @places[u32(node)] }
 
 internal fn Tree.name(self, node: Node) -> Str { @place(node).name }
 
-internal fn Tree.is_device(self, node: Node) -> Bool { @place(node).is_device }
+internal fn Tree.is_device(self, node: Node) -> Bool {
+  @places.get(u32(node)) is some(place) and place.is_device
+}
 
 internal fn Tree.ends(self, link: Link) -> Ends { @links[link.index] }
 

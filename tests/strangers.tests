@@ -1,0 +1,42 @@
+// Uses a switch or a device with a network that it didn't come from.
+import sim
+import stagecast { Device, Feed, Network }
+import tasks
+import ./theater { picture, theater }
+
+// The theater's parts are numbered as they're added: 2 is the booth, 3 a camera, and 8 is unused.
+fn device_of_another_network(number: Int) -> Device {
+  var other = Network("other")
+  for _ in 1..number { _ = other.add_device("filler", other.root(), 1) }
+  other.add_device("stranger", other.root(), 1)
+}
+
+// If this were let through, the stranger's leaving would cut the trunk, and the director's picture.
+test "a device can't subscribe where its number is a switch's, or may yet become one" {
+  sim.allow_panics(1)
+  stranger = device_of_another_network(each(2, 8))
+  expect tasks.isolated(() => {
+    var t = theater()
+    t.net.subscribe(t.director, picture)
+    t.net.subscribe(stranger, picture)
+  }) fails tasks.StopReport { reason: :panic, .. }
+}
+
+test "a device can't announce a feed where its number is a switch's" {
+  sim.allow_panics(1)
+  feed = Feed { source: device_of_another_network(2), group: picture }
+  expect tasks.isolated(() => {
+    var t = theater()
+    t.net.announce(feed, 1)
+  }) fails tasks.StopReport { reason: :panic, .. }
+}
+
+test "nothing can be plugged into a switch where its number is a device's" {
+  sim.allow_panics(1)
+  var other = Network("other"), stranger = other.root()
+  for _ in 0..3 { stranger = other.add_switch("stranger", stranger, 1) }
+  expect tasks.isolated(() => {
+    var t = theater()
+    _ = t.net.add_device("lamp", stranger, 1)
+  }) fails tasks.StopReport { reason: :panic, .. }
+}
