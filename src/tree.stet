@@ -1,5 +1,7 @@
 // The switches, devices and cables. Each new node is plugged into one that's already there, so the
 // cables can't form a loop.
+part proofs/paths, proofs/tree
+
 import ./ports { Port, port_count }
 
 // A switch or a device. Nodes are numbered in the order they were added, so the root is 0.
@@ -24,6 +26,10 @@ internal data Ends { from: Node, port: Port, to: Node }
 type Place { name: Text, is_device: Bool, depth: Size, ports: List<Link> }
 
 internal type Tree { places: List<Place>, links: List<Ends> = [] }
+  claim @links.size == 2 * (@places.size - 1) and @links.size <= 1 << 32
+  claim not @places[0].is_device and @places[0].depth == 0
+  claim every node in 1..@places.size { hangs_from_a_switch(@places, @links, node) }
+  claim ports_match_links(@places, @links)
 
 pub data NoFreePort { switch_name: Text }
 
@@ -35,12 +41,17 @@ internal const root = Switch { node: Node(0) }
 
 fn downlink_to(node: Node) -> Link {
   require node != root.node
+  claim result.index == 2 * number(node) - 2
 
   Link { index: 2 * (u32(node) - 1) }
 }
 
 // The same cable's other direction.
-pub fn Link.reversed(self) -> Link { Link { index: @index ^ 1 } }
+pub fn Link.reversed(self) -> Link {
+  claim result.index == if @index % 2 == 0 { @index + 1 } else { @index - 1 }
+
+  Link { index: @index ^ 1 }
+}
 
 // The link from a device's switch to the device.
 pub fn Device.downlink(self) -> Link { downlink_to(@node) }
@@ -57,23 +68,38 @@ pub fn Switch.downlink(self) -> Link? {
 pub fn Switch.uplink(self) -> Link? { (try @downlink()).reversed() }
 
 internal fn Tree.new(root_name: Str) -> Tree {
+  claim result.node_count() == 1 and result.link_count() == 0
+
   Tree { places: [Place { name: root_name, is_device: false, depth: 0, ports: [] }] }
 }
 
 internal fn Tree.add_switch(edit self, name: Str, parent: Switch) -> Switch {
+  claim if fails { identical(self, old self) } else { @has_grown_from(old self) }
+
   Switch { node: @plug_in(name, parent, false) }
 }
 
 internal fn Tree.add_device(edit self, name: Str, parent: Switch) -> Device {
+  claim if fails {
+    identical(self, old self)
+  } else {
+    @has_grown_from(old self) and @is_device(result.node)
+  }
+
   Device { node: @plug_in(name, parent, true) }
 }
 
 fn Tree.plug_in(edit self, name: Str, parent: Switch, is_device: Bool) -> Node {
   require not @is_device(parent.node)
+  claim if fails {
+    identical(self, old self)
+  } else {
+    @has_grown_from(old self) and @is_device(result) == is_device
+  }
 
   node = Node(u32(@places.size))
   down = downlink_to(node)
-  edit above = @place(parent.node)
+  edit above = @places[u32(parent.node)]
   port = Port.of(above.ports.size) else fail NoFreePort { switch_name: above.name }
   above.ports.push(down)
   depth = above.depth + 1
@@ -81,6 +107,7 @@ fn Tree.plug_in(edit self, name: Str, parent: Switch, is_device: Bool) -> Node {
   @places.push(Place { name, is_device, depth, ports: [down.reversed()] })
   @links.push(Ends { from: parent.node, port, to: node })
   @links.push(Ends { from: node, port: 0, to: parent.node })
+  proof growing_keeps_ancestors(old @links, @links)
   node
 }
 
@@ -95,15 +122,40 @@ internal fn Tree.is_device(self, node: Node) -> Bool {
 internal fn Tree.ends(self, link: Link) -> Ends { @links[link.index] }
 
 // The links that leave a node, in the order of their ports.
-internal fn Tree.links_from(self, node: Node) -> [Link] { @place(node).ports }
+internal fn Tree.links_from(self, node: Node) -> [Link] {
+  claim every port, link in result {
+    @has_link(link) and @start(link) == node and @port(link) == port
+  }
+
+  claim every link: Link {
+    if @has_link(link) and @start(link) == node { result.get(@port(link)) == link }
+  }
+
+  @place(node).ports
+}
 
 // Says which way a source lies from any node, in constant time. `descent` has the links that lead
 // down from the root to the source, so the one at index n leaves a switch of depth n.
 internal type Bearings { descent: List<Link> }
 
 internal fn Tree.bearings(self, source: Device) -> Bearings {
+  proved require @has_node(source.node)
+  claim @points_to(result, source.node)
+
   var descent = List<Link>(), node = source.node
   while node != root.node {
+    invariant @has_node(node) and is_under(@links, number(source.node), number(node))
+    invariant descent.size + @depth(number(node)) == @depth(number(source.node))
+    invariant every at, down in descent {
+      @descends_to(down, source.node, @depth(number(source.node)) - at - 1)
+    }
+
+    proof ancestors_form_a_chain(
+      @links,
+      number(source.node),
+      number(node),
+      parent_of(@links, number(node)),
+    )
     link = downlink_to(node)
     descent.push(link)
     node = @ends(link).from
@@ -116,9 +168,93 @@ internal fn Tree.bearings(self, source: Device) -> Bearings {
 // The link by which a source's packets reach another node. That comes from below if the source is
 // under the node, and otherwise from its parent.
 internal fn Tree.link_into(self, node: Node, source: Bearings) -> Link {
+  claim every from: Node {
+    if @points_to(source, from) and node != from {
+      @end(result) == node and @is_on_path(result, from, node)
+    }
+  } by {
+    bearings_show_the_way(self, source, from, node)
+  }
+
   if source.descent.get(@place(node).depth) is some(down) and @ends(down).from == node {
     down.reversed()
   } else {
     downlink_to(node)
+  }
+}
+
+internal spec fn Tree.node_count(self) -> Int { @places.size }
+
+internal spec fn Tree.link_count(self) -> Int { @links.size }
+
+internal spec fn Tree.has_node(self, node: Node) -> Bool { u32(node) < @node_count() }
+
+internal spec fn Tree.has_link(self, link: Link) -> Bool { link.index < @link_count() }
+
+// The parts of `ends`, for any link at all.
+internal spec fn Tree.start(self, link: Link) -> Node {
+  @links.get(link.index)?.from else root.node
+}
+
+internal spec fn Tree.end(self, link: Link) -> Node { @links.get(link.index)?.to else root.node }
+
+internal spec fn Tree.port(self, link: Link) -> Port { @links.get(link.index)?.port else 0 }
+
+// Each cable splits the tree in two. A link is on the path between two nodes if it leaves the first
+// one's side for the second one's.
+internal spec fn Tree.is_on_path(self, link: Link, from: Node, to: Node) -> Bool {
+  opaque
+
+  claim if result { @has_link(link) and from != to }
+
+  @has_link(link) and not @is_ahead(link, from) and @is_ahead(link, to)
+}
+
+spec fn Tree.is_ahead(self, link: Link, node: Node) -> Bool {
+  is_under(@links, number(node), lower_end(link)) == goes_down(link)
+}
+
+internal spec fn Tree.leads_away(self, link: Link, from: Node) -> Bool {
+  @is_on_path(link, from, @end(link))
+}
+
+internal spec fn Tree.points_to(self, bearings: Bearings, source: Node) -> Bool {
+  opaque
+
+  @has_node(source)
+    and bearings.descent.size == @depth(number(source))
+    and every depth, down in bearings.descent { @descends_to(down, source, depth) }
+}
+
+// There's one more node, and nothing has changed for the others.
+internal spec fn Tree.has_grown_from(self, before: Tree) -> Bool {
+  @node_count() == before.node_count() + 1
+    and (every node: Node {
+      if before.has_node(node) { @is_device(node) == before.is_device(node) }
+    })
+    and (every link: Link {
+      if before.has_link(link) {
+        @start(link) == before.start(link)
+          and @port(link) == before.port(link)
+          and @end(link) == before.end(link)
+      }
+    })
+    and @keeps_paths_of(before)
+    and every bearings: Bearings {
+      every source: Node {
+        if before.points_to(bearings, source) { @points_to(bearings, source) }
+      }
+    }
+}
+
+spec fn Tree.keeps_paths_of(self, before: Tree) -> Bool {
+  every link: Link {
+    every from: Node {
+      every to: Node {
+        if before.has_node(from) and before.has_node(to) {
+          @is_on_path(link, from, to) == before.is_on_path(link, from, to)
+        }
+      }
+    }
   }
 }
