@@ -1,12 +1,15 @@
 // The tree together with what flows over it. This grows and prunes each feed's branches, and keeps
 // the forwarding tables and the reservations in step.
+part proofs/fabric
+
 import ./bandwidth { Demands, Ledger, Overload, Rate, rate_text }
 import ./forwarding { Feed, Table }
-import ./ports { PortMask }
-import ./tree { Bearings, Device, Link, Node, Switch, Tree }
+import ./ports { Port, PortMask }
+import ./tree { Bearings, Device, Link, Node, Switch, Tree, a_port_has_one_link }
 
 // Every node has a table. A device's has the feeds that it sends, on its only port.
 internal type Fabric { pub readonly tree: Tree, pub readonly ledger: Ledger, tables: List<Table> }
+  claim @tables.size == @tree.node_count() and open_ports_have_links(@tables, @tree)
 
 // A feed that's on the air.
 internal data Stream { feed: Feed, rate: Rate, bearings: Bearings }
@@ -42,31 +45,51 @@ fn Plan.cut(edit self, stream: Stream, link: Link) {
 }
 
 internal fn Fabric.new(root_name: Str) -> Fabric {
+  claim result.tree.link_count() == 0
+
   Fabric { tree: Tree(root_name), ledger: Ledger(), tables: [Table()] }
 }
 
 internal fn Fabric.add_switch(edit self, name: Str, parent: Switch, capacity: Rate) -> Switch {
+  claim if fails { identical(self, old self) } else { @has_grown_from(old self) }
+
   switch = @tree.add_switch(name, parent)
-  @equip_new_node(capacity)
+  @ledger.add_cable(capacity)
+  @tables.push(Table())
+  proof a_new_cable_is_idle(old @tables, old @tree, @tables, @tree)
   switch
 }
 
 internal fn Fabric.add_device(edit self, name: Str, parent: Switch, capacity: Rate) -> Device {
+  claim if fails { identical(self, old self) } else { @has_grown_from(old self) }
+
   device = @tree.add_device(name, parent)
-  @equip_new_node(capacity)
+  @ledger.add_cable(capacity)
+  @tables.push(Table())
+  proof a_new_cable_is_idle(old @tables, old @tree, @tables, @tree)
   device
 }
 
-fn Fabric.equip_new_node(edit self, capacity: Rate) {
-  @ledger.add_cable(capacity)
-  @tables.push(Table())
+internal fn Fabric.ports(self, node: Node, feed: Feed) -> PortMask {
+  claim terminates
+  claim every link: Link {
+    if @tree.has_link(link) and @tree.start(link) == node {
+      result.has(@tree.port(link)) == @forwards(link, feed)
+    }
+  }
+
+  claim every port: Port {
+    if result.has(port) {
+      any link: Link { @tree.is_link_at(link, node, port) }
+    }
+  }
+
+  @tables[u32(node)].ports(feed)
 }
 
-fn Fabric.table(self, node: Node) -> edit Table { @tables[u32(node)] }
-
-internal fn Fabric.ports(self, node: Node, feed: Feed) -> PortMask { @table(node).ports(feed) }
-
 internal fn Fabric.carries(self, link: Link, feed: Feed) -> Bool {
+  claim result == @forwards(link, feed)
+
   ends = @tree.ends(link)
   @ports(ends.from, feed).has(ends.port)
 }
@@ -131,23 +154,58 @@ fn Fabric.upstream_of(self, link: Link, stream: Stream) -> Link {
 // Makes all of a plan's changes or none. What its cuts free is available to its grafts.
 internal fn Fabric.apply(edit self, plan: Plan) fails CableFull {
   claim if fails { identical(self, old self) }
+  claim identical(@tree, old @tree)
+  claim if succeeds { @has_followed(old self, plan) }
 
   @ledger.adjust(plan.demands) catch overload { fail @explain(overload) }
+  rewire(edit @tables, @tree, plan)
+}
 
-  // Cuts come first, since a change of rate cuts and grafts the same links.
-  for (feed, link) in plan.cuts {
-    ends = @tree.ends(link)
-    @table(ends.from).close(feed, ends.port)
+// Cuts come first, since a change of rate cuts and grafts the same links.
+fn rewire(edit tables: [Table], tree: Tree, plan: Plan) {
+  proved require open_ports_have_links(tables, tree)
+  claim open_ports_have_links(tables, tree)
+  claim every feed: Feed {
+    every link: Link {
+      is_open(tables, tree, link, feed)
+        == plan.leaves_open(link, feed, is_open(old tables, tree, link, feed))
+    }
   }
 
-  for (feed, link) in plan.grafts {
-    ends = @tree.ends(link)
-    @table(ends.from).open(feed, ends.port)
+  for done, (feed, link) in plan.cuts {
+    invariant open_ports_have_links(tables, tree)
+    invariant every other: Feed {
+      every exit: Link {
+        is_open(tables, tree, exit, other)
+          == (is_open(old tables, tree, exit, other) and not plan.cuts[..done].has((other, exit)))
+      }
+    }
+
+    ends = tree.ends(link)
+    proof a_port_has_one_link(tree, link)
+    tables[u32(ends.from)].close(feed, ends.port)
+  }
+
+  spec pruned = tables
+  for done, (feed, link) in plan.grafts {
+    invariant open_ports_have_links(tables, tree)
+    invariant every other: Feed {
+      every exit: Link {
+        is_open(tables, tree, exit, other)
+          == (is_open(pruned, tree, exit, other) or plan.grafts[..done].has((other, exit)))
+      }
+    }
+
+    ends = tree.ends(link)
+    proof a_port_has_one_link(tree, link)
+    tables[u32(ends.from)].open(feed, ends.port)
   }
 }
 
 // Applies a plan that only cuts, and so can't be refused.
 internal fn Fabric.release(edit self, plan: Plan) {
+  claim identical(@tree, old @tree) and @has_followed(old self, plan)
+
   @apply(plan) catch _ { panic("freeing bandwidth can't overload a cable") }
 }
 
@@ -161,5 +219,53 @@ fn Fabric.explain(self, overload: Overload) -> CableFull {
     capacity: load.capacity,
     reserved: load.reserved,
     needed: overload.needed,
+  }
+}
+
+// Whether the table at a link's start sends the feed's packets over that link.
+internal spec fn Fabric.forwards(self, link: Link, feed: Feed) -> Bool {
+  is_open(@tables, @tree, link, feed)
+}
+
+spec fn is_open(tables: [Table], tree: Tree, link: Link, feed: Feed) -> Bool {
+  opaque
+
+  claim if result { tree.has_link(link) }
+
+  tree.has_link(link)
+    and tables.get(u32(tree.start(link))) is some(table)
+    and table.is_open(feed, tree.port(link))
+}
+
+spec fn open_ports_have_links(tables: [Table], tree: Tree) -> Bool {
+  opaque
+
+  every node: Node {
+    every feed: Feed {
+      every port: Port {
+        if tables.get(u32(node)) is some(table) and table.is_open(feed, port) {
+          any link: Link { tree.is_link_at(link, node, port) }
+        }
+      }
+    }
+  }
+}
+
+internal spec fn Plan.leaves_open(self, link: Link, feed: Feed, was_open: Bool) -> Bool {
+  @grafts.has((feed, link)) or (was_open and not @cuts.has((feed, link)))
+}
+
+internal spec fn Fabric.has_followed(self, before: Fabric, plan: Plan) -> Bool {
+  every feed: Feed {
+    every link: Link {
+      @forwards(link, feed) == plan.leaves_open(link, feed, before.forwards(link, feed))
+    }
+  }
+}
+
+// There's one more node, and every feed goes where it did.
+internal spec fn Fabric.has_grown_from(self, before: Fabric) -> Bool {
+  @tree.has_grown_from(before.tree) and every feed: Feed {
+    every link: Link { @forwards(link, feed) == before.forwards(link, feed) }
   }
 }

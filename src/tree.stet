@@ -200,6 +200,10 @@ internal spec fn Tree.end(self, link: Link) -> Node { @links.get(link.index)?.to
 
 internal spec fn Tree.port(self, link: Link) -> Port { @links.get(link.index)?.port else 0 }
 
+internal spec fn Tree.is_link_at(self, link: Link, node: Node, port: Port) -> Bool {
+  @has_link(link) and @start(link) == node and @port(link) == port
+}
+
 // Each cable splits the tree in two. A link is on the path between two nodes if it leaves the first
 // one's side for the second one's.
 internal spec fn Tree.is_on_path(self, link: Link, from: Node, to: Node) -> Bool {
