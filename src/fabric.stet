@@ -5,7 +5,11 @@ part proofs/fabric
 import ./bandwidth { Demands, Ledger, Overload, Rate, rate_text }
 import ./forwarding { Feed, Table }
 import ./ports { Port, PortMask }
-import ./tree { Bearings, Device, Link, Node, Switch, Tree, a_port_has_one_link }
+import ./tree {
+  Bearings, Device, Link, Node, Switch, Tree, a_device_has_one_cable, a_device_is_a_dead_end,
+  a_link_joins_two_nodes, a_path_grows_by_one_link, a_path_has_its_beginning,
+  a_path_visits_a_node_once, a_port_has_one_link, ranks_rise_along_a_path,
+}
 
 // Every node has a table. A device's has the feeds that it sends, on its only port.
 internal type Fabric { pub readonly tree: Tree, pub readonly ledger: Ledger, tables: List<Table> }
@@ -35,11 +39,15 @@ CableFull is Shown {
 internal fn Plan.new() -> Plan { Plan {} }
 
 fn Plan.graft(edit self, stream: Stream, link: Link) {
+  claim @has_grafted(old self, stream, other => other == link)
+
   @grafts.push((stream.feed, link))
   @demands.get_or_insert(link, 0) += stream.rate
 }
 
 fn Plan.cut(edit self, stream: Stream, link: Link) {
+  claim @has_cut(old self, stream, other => other == link)
+
   @cuts.push((stream.feed, link))
   @demands.get_or_insert(link, 0) -= stream.rate
 }
@@ -96,14 +104,51 @@ internal fn Fabric.carries(self, link: Link, feed: Feed) -> Bool {
 
 // Follows one packet through the tables, and returns each link that it crosses, nearest first.
 internal fn Fabric.follow(self, feed: Feed) -> List<Link> {
+  proved require @is_routed(feed) or @is_silent(feed)
+  claim every link: Link { result.has(link) == @forwards(link, feed) }
+  claim result.all_distinct(link => link)
+
   var crossed = List<Link>()
-  if @carries(feed.source.uplink(), feed) { crossed.push(feed.source.uplink()) }
+  if not @carries(feed.source.uplink(), feed) { return crossed }
+  crossed.push(feed.source.uplink())
 
   var arrived = 0
   while arrived < crossed.size {
+    invariant 0 <= arrived <= crossed.size and crossed.all_distinct(link => link)
+    invariant every link: Link {
+      crossed.has(link) == @is_fed_by(link, feed, crossed[..arrived])
+    }
+
+    spec earlier = crossed
     node = @tree.ends(crossed[arrived]).to
-    for port in @ports(node, feed) { crossed.push(@tree.links_from(node)[port]) }
+    proof a_node_is_fed_by_one_link(self, feed, crossed[arrived])
+    prove not crossed[..arrived].has(crossed[arrived])
+    prove every link in earlier { @tree.start(link) != node }
+    for port in @ports(node, feed) {
+      invariant earlier.is_prefix_of(crossed) and crossed.all_distinct(link => link)
+      invariant every link: Link {
+        if @tree.has_link(link) and @tree.start(link) == node {
+          if _rest.has(@tree.port(link)) {
+            @forwards(link, feed) and not crossed.has(link)
+          } else {
+            crossed.has(link) == @forwards(link, feed)
+          }
+        } else {
+          crossed.has(link) == earlier.has(link)
+        }
+      }
+
+      crossed.push(@tree.links_from(node)[port])
+    }
+
+    prove crossed[..arrived + 1] == earlier[..arrived] + [earlier[arrived]]
     arrived += 1
+  }
+
+  prove every link: Link {
+    if @forwards(link, feed) { crossed.has(link) }
+  } by {
+    every_branch_is_reached(self, feed, crossed, link)
   }
 
   crossed
@@ -112,42 +157,142 @@ internal fn Fabric.follow(self, feed: Feed) -> List<Link> {
 // Plans all of a stream's branches. A source sends whether or not anyone listens, so its own cable
 // always carries the stream, and every walk toward the source ends there at the latest.
 internal fn Fabric.plan_start(self, edit plan: Plan, stream: Stream, listeners: [Device]) {
+  spec feed = stream.feed
+
+  proved require @can_find(stream)
+  proved require every listener in listeners { @may_listen(listener, feed) }
+  claim plan.has_grafted(old plan, stream, link => @serves_any(link, feed, listeners))
+
   var planned = Set.of([stream.feed.source.uplink()])
-  for listener in listeners {
+  for done, listener in listeners {
+    invariant every other: Link {
+      planned.has(other) == @serves_any(other, feed, listeners[..done])
+    }
+
     var link = listener.downlink()
-    while planned.add(link) { link = @upstream_of(link, stream) }
+    proof a_route_runs_from_cable_to_cable(self, feed, listener)
+    while planned.add(link) {
+      invariant @is_on_route(link, feed, listener)
+      invariant every other: Link {
+        planned.has(other)
+          == (@serves_any(other, feed, listeners[..done])
+            or @is_downstream(other, link, feed, listener))
+      }
+
+      link = @upstream_of(link, stream)
+    }
+
+    proof routes_share_their_beginning(self, feed, link)
   }
 
-  for link in planned { plan.graft(stream, link) }
+  for link in planned {
+    invariant plan.has_grafted(
+      old plan,
+      stream,
+      other => planned.has(other) and not _rest.has(other),
+    )
+
+    plan.graft(stream, link)
+  }
 }
 
 internal fn Fabric.plan_stop(self, edit plan: Plan, stream: Stream) {
-  for link in @follow(stream.feed) { plan.cut(stream, link) }
+  proved require @is_routed(stream.feed)
+  claim plan.has_cut(old plan, stream, link => @forwards(link, stream.feed))
+
+  crossed = @follow(stream.feed)
+  for done, link in crossed {
+    invariant plan.has_cut(old plan, stream, other => crossed[..done].has(other))
+
+    plan.cut(stream, link)
+  }
 }
 
 // A new listener's wish travels toward the source, until it merges with others at a switch that
 // already gets the stream.
 internal fn Fabric.plan_join(self, edit plan: Plan, stream: Stream, listener: Device) {
+  spec feed = stream.feed
+
+  proved require @can_find(stream) and @is_routed(feed) and @may_listen(listener, feed)
+  claim plan.has_grafted(
+    old plan,
+    stream,
+    link => @is_on_route(link, feed, listener) and not @forwards(link, feed),
+  )
+
   var link = listener.downlink()
+  proof a_route_runs_from_cable_to_cable(self, feed, listener)
   while not @carries(link, stream.feed) {
+    invariant @is_on_route(link, feed, listener)
+    invariant plan.has_grafted(
+      old plan,
+      stream,
+      other => @is_downstream(other, link, feed, listener) and not @forwards(other, feed),
+    )
+
     plan.graft(stream, link)
     link = @upstream_of(link, stream)
   }
+
+  proof routes_share_their_beginning(self, feed, link)
 }
 
 // A prune travels toward the source, until a switch finds a remaining listener on another port.
 internal fn Fabric.plan_leave(self, edit plan: Plan, stream: Stream, listener: Device) {
+  spec feed = stream.feed
+
+  proved require @can_find(stream) and @is_routed(feed) and @reaches(feed, listener)
+  claim plan.has_cut(
+    old plan,
+    stream,
+    link => @is_on_route(link, feed, listener) and not @serves_another(link, feed, listener),
+  )
+
   var link = listener.downlink()
+  proof a_route_runs_from_cable_to_cable(self, feed, listener)
   while link != stream.feed.source.uplink() {
+    invariant @is_on_route(link, feed, listener)
+    invariant link == feed.source.uplink() or not @serves_another(link, feed, listener)
+    invariant plan.has_cut(
+      old plan,
+      stream,
+      other => @is_downstream(other, link, feed, listener)
+        and not @serves_another(other, feed, listener),
+    )
+
     plan.cut(stream, link)
-    ends = @tree.ends(link)
-    remaining = @ports(ends.from, stream.feed).excluding(ends.port)
-    if not remaining.is_empty() { return }
+    if @forks_beside(link, stream.feed) {
+      proof a_fork_serves_another(self, feed, listener, link)
+      return
+    }
+
+    spec last_cut = link
     link = @upstream_of(link, stream)
+    proof a_lone_branch_serves_nobody_else(self, feed, listener, link, last_cut)
   }
 }
 
+// Whether the switch at a link's start sends the feed out by some other port.
+fn Fabric.forks_beside(self, link: Link, feed: Feed) -> Bool {
+  claim result == any other: Link { @is_beside(other, link, feed) }
+
+  ends = @tree.ends(link)
+  proof a_port_has_one_link(@tree, link)
+  not @ports(ends.from, feed).excluding(ends.port).is_empty()
+}
+
 fn Fabric.upstream_of(self, link: Link, stream: Stream) -> Link {
+  proved require @can_find(stream) and link != stream.feed.source.uplink()
+  claim @tree.end(result) == @tree.start(link)
+  claim every listener: Device {
+    if @is_on_route(link, stream.feed, listener) {
+      @is_one_step_up(result, link, stream.feed, listener)
+    }
+  } by {
+    a_step_upstream_stays_on_route(self, stream.feed, listener, result, link)
+  }
+
+  proof a_device_has_one_cable(@tree, stream.feed.source.node)
   @tree.link_into(@tree.ends(link).from, stream.bearings)
 }
 
@@ -255,6 +400,12 @@ internal spec fn Plan.leaves_open(self, link: Link, feed: Feed, was_open: Bool) 
   @grafts.has((feed, link)) or (was_open and not @cuts.has((feed, link)))
 }
 
+internal spec fn Plan.ignores(self, feed: Feed) -> Bool {
+  every link: Link {
+    not @grafts.has((feed, link)) and not @cuts.has((feed, link))
+  }
+}
+
 internal spec fn Fabric.has_followed(self, before: Fabric, plan: Plan) -> Bool {
   every feed: Feed {
     every link: Link {
@@ -267,5 +418,77 @@ internal spec fn Fabric.has_followed(self, before: Fabric, plan: Plan) -> Bool {
 internal spec fn Fabric.has_grown_from(self, before: Fabric) -> Bool {
   @tree.has_grown_from(before.tree) and every feed: Feed {
     every link: Link { @forwards(link, feed) == before.forwards(link, feed) }
+  }
+}
+
+internal spec fn Plan.has_grafted(
+  self,
+  before: Plan,
+  stream: Stream,
+  is_chosen: fn(Link) -> Bool,
+) -> Bool {
+  @cuts == before.cuts and every feed: Feed {
+    every link: Link {
+      is_new = feed == stream.feed and is_chosen(link)
+      @grafts.has((feed, link)) == (is_new or before.grafts.has((feed, link)))
+    }
+  }
+}
+
+internal spec fn Plan.has_cut(
+  self,
+  before: Plan,
+  stream: Stream,
+  is_chosen: fn(Link) -> Bool,
+) -> Bool {
+  @grafts == before.grafts and every feed: Feed {
+    every link: Link {
+      is_new = feed == stream.feed and is_chosen(link)
+      @cuts.has((feed, link)) == (is_new or before.cuts.has((feed, link)))
+    }
+  }
+}
+
+internal spec fn Fabric.can_find(self, stream: Stream) -> Bool {
+  @tree.is_device(stream.feed.source.node)
+    and @tree.points_to(stream.bearings, stream.feed.source.node)
+}
+
+internal spec fn Fabric.may_listen(self, listener: Device, feed: Feed) -> Bool {
+  @tree.is_device(listener.node) and listener != feed.source
+}
+
+// A listener's route is the path to it from the feed's source.
+internal spec fn Fabric.is_on_route(self, link: Link, feed: Feed, listener: Device) -> Bool {
+  @tree.is_on_path(link, feed.source.node, listener.node)
+}
+
+internal spec fn Fabric.reaches(self, feed: Feed, listener: Device) -> Bool {
+  @may_listen(listener, feed) and @forwards(listener.downlink(), feed)
+}
+
+// The feed is on its source's cable and on the routes of the devices that it reaches, and nowhere
+// else.
+internal spec fn Fabric.is_routed(self, feed: Feed) -> Bool {
+  @tree.is_device(feed.source.node) and every link: Link {
+    @forwards(link, feed)
+      == (link == feed.source.uplink() or any listener: Device {
+        @reaches(feed, listener) and @is_on_route(link, feed, listener)
+      })
+  }
+}
+
+internal spec fn Fabric.is_silent(self, feed: Feed) -> Bool {
+  every link: Link { not @forwards(link, feed) }
+}
+
+internal spec fn Fabric.serves_any(self, link: Link, feed: Feed, listeners: [Device]) -> Bool {
+  link == feed.source.uplink() or any listener in listeners { @is_on_route(link, feed, listener) }
+}
+
+// The feed would need this link even without the listener.
+internal spec fn Fabric.serves_another(self, link: Link, feed: Feed, listener: Device) -> Bool {
+  link == feed.source.uplink() or any other: Device {
+    other != listener and @reaches(feed, other) and @is_on_route(link, feed, other)
   }
 }

@@ -1,11 +1,18 @@
 // The calls that users make. This keeps who sends to and listens to each group, and turns each
 // request into one plan for the fabric.
+part proofs/network
+
 import ./bandwidth { Load, Rate }
-import ./fabric { CableFull, Fabric, Plan, Stream }
+import ./fabric {
+  CableFull, Fabric, Plan, Stream, a_feed_leads_away_from_its_source,
+  a_route_runs_from_cable_to_cable,
+}
 import ./forwarding { Feed, Group }
 import ./ports { Port, PortMask }
 import ./sources { Filter, Sources, asks_for }
-import ./tree { Device, Link, NoFreePort, Switch }
+import ./tree {
+  Device, Link, NoFreePort, Switch, a_cable_leads_away_in_one_direction, a_device_has_one_cable,
+}
 
 // A group is only in one of these maps while it has a source or a listener to put there.
 pub type Network {
@@ -13,6 +20,22 @@ pub type Network {
   streams: Map<Group, Map<Device, Stream>> = Map(),
   listeners: Map<Group, Map<Device, Filter>> = Map(),
 }
+  claim every feed: Feed {
+    if @streams.get(feed.group)?.get(feed.source) is some(stream) {
+      stream.feed == feed and @fabric.can_find(stream)
+    }
+  }
+  claim every listener: Device {
+    every feed: Feed {
+      if @wants(listener, feed.group, feed.source) { @fabric.may_listen(listener, feed) }
+    }
+  }
+  // The tables send each feed over the links that it needs, and no others.
+  claim every feed: Feed {
+    every link: Link {
+      @fabric.forwards(link, feed) == (@is_on_air(feed) and @needs(link, feed))
+    }
+  }
 
 // Where one packet went, nearest first.
 pub data Delivery { receivers: List<Device>, crossed: List<Link> }
@@ -40,6 +63,7 @@ pub fn Network.announce(edit self, feed: Feed, rate: Rate) fails CableFull {
   require @fabric.tree.is_device(feed.source.node)
   claim if fails { identical(self, old self) }
 
+  proof a_feed_reaches_those_who_want_it(self, feed)
   stream = Stream { feed, rate, bearings: @fabric.tree.bearings(feed.source) }
   var plan = Plan()
   @fabric.plan_start(edit plan, stream, @audience(feed))
@@ -50,6 +74,7 @@ pub fn Network.announce(edit self, feed: Feed, rate: Rate) fails CableFull {
 
 // Takes a feed off the air, if it's on. Its listeners stay subscribed, and get it if it comes back.
 pub fn Network.withdraw(edit self, feed: Feed) {
+  proof a_feed_reaches_those_who_want_it(self, feed)
   edit streams = @streams.get(feed.group) else return
   stream = streams.swap_remove(feed.source) else return
   if streams.is_empty() { @streams.swap_remove(feed.group) }
@@ -76,7 +101,7 @@ pub fn Network.subscribe(edit self, listener: Device, group: Group, sources: Sou
 
   filter = Filter(listener, sources)
   @fabric.apply(@plan_subscription(listener, group, filter))
-  @keep_filter(listener, group, filter)
+  keep_filter(edit @listeners, listener, group, filter)
 }
 
 // Ends a device's subscription to a group, if it has one.
@@ -87,7 +112,7 @@ pub fn Network.unsubscribe(edit self, listener: Device, group: Group) {
 
   nothing = Filter(listener, :only([]))
   @fabric.release(@plan_subscription(listener, group, nothing))
-  @keep_filter(listener, group, nothing)
+  keep_filter(edit @listeners, listener, group, nothing)
 }
 
 // The sources that a device has been granted in a group: those on the air that it has asked for.
@@ -111,6 +136,7 @@ pub fn Network.forward(self, switch: Switch, feed: Feed) -> PortMask {
 
 // Simulates one packet, by following the switches' port masks from its source.
 pub fn Network.send(self, feed: Feed) -> Delivery {
+  proof a_feed_reaches_those_who_want_it(self, feed)
   crossed = @fabric.follow(feed)
   Delivery { receivers: crossed.filter_map(link => @device_at_end(link)), crossed }
 }
@@ -146,6 +172,10 @@ fn Network.filter(self, listener: Device, group: Group) -> read Filter? {
 
 // The devices whose subscriptions want a feed.
 fn Network.audience(self, feed: Feed) -> List<Device> {
+  claim every listener: Device {
+    result.has(listener) == @wants(listener, feed.group, feed.source)
+  }
+
   listeners = @listeners.get(feed.group) else return []
   listeners.filter_map((listener, filter) => if filter.wants(feed.source) {
     listener
@@ -156,12 +186,35 @@ fn Network.audience(self, feed: Feed) -> List<Device> {
 
 // Plans a join for each source that a listener's new filter gains, and a leave for each it loses.
 fn Network.plan_subscription(self, listener: Device, group: Group, after: Filter) -> Plan {
+  proved require every source: Device {
+    if after.wants(source) { @fabric.may_listen(listener, Feed { source, group }) }
+  }
+
+  claim every feed: Feed {
+    if feed.group == group {
+      @is_rerouted_by(result, feed, listener, after.wants(feed.source))
+    } else {
+      result.ignores(feed)
+    }
+  }
+
   var plan = Plan()
   streams = @streams.get(group) else return plan
   nothing = Filter(listener, :only([]))
   before = @filter(listener, group) else nothing
 
-  for source in before.differences(after) else streams.keys() {
+  sources = before.differences(after) else streams.keys()
+  for done, source in sources {
+    invariant every feed: Feed {
+      if feed.group == group and sources[..done].has(feed.source) {
+        @is_rerouted_by(plan, feed, listener, after.wants(feed.source))
+      } else {
+        plan.ignores(feed)
+      }
+    }
+
+    prove not sources[..done].has(source)
+    proof a_feed_reaches_those_who_want_it(self, Feed { source, group })
     stream = streams.get(source) else continue
     match (before.wants(source), after.wants(source)) {
       (false, true) => @fabric.plan_join(edit plan, stream, listener)
@@ -173,14 +226,19 @@ fn Network.plan_subscription(self, listener: Device, group: Group, after: Filter
   plan
 }
 
-fn Network.keep_filter(edit self, listener: Device, group: Group, take filter: Filter) {
-  edit listeners = @listeners.get_or_insert(group, Map())
+fn keep_filter(
+  edit groups: Map<Group, Map<Device, Filter>>,
+  listener: Device,
+  group: Group,
+  take filter: Filter,
+) {
+  edit listeners = groups.get_or_insert(group, Map())
   if filter.is_empty() { listeners.swap_remove(listener) } else { listeners.put(listener, filter) }
-  if listeners.is_empty() { @listeners.swap_remove(group) }
+  if listeners.is_empty() { groups.swap_remove(group) }
 }
 
 spec fn Network.wants(self, listener: Device, group: Group, source: Device) -> Bool {
-  @filter(listener, group) is some(filter) and filter.wants(source)
+  @listeners.get(group)?.get(listener) is some(filter) and filter.wants(source)
 }
 
 // No subscription has changed, apart from this listener's to this group.
@@ -191,4 +249,32 @@ spec fn Network.keeps_other_wishes(self, before: Network, listener: Device, grou
         or @wants(other, feed.group, feed.source) == before.wants(other, feed.group, feed.source)
     }
   }
+}
+
+spec fn Network.is_on_air(self, feed: Feed) -> Bool {
+  @streams.get(feed.group) is some(streams) and streams.has(feed.source)
+}
+
+// A feed needs its source's cable, and the route to each device that wants it.
+spec fn Network.needs(self, link: Link, feed: Feed) -> Bool {
+  link == feed.source.uplink() or any listener: Device {
+    @wants(listener, feed.group, feed.source) and @fabric.is_on_route(link, feed, listener)
+  }
+}
+
+// What `needs` would say if one listener changed its mind.
+spec fn Network.would_need(
+  self,
+  link: Link,
+  feed: Feed,
+  listener: Device,
+  is_wanted: Bool,
+) -> Bool {
+  link == feed.source.uplink()
+    or (is_wanted and @fabric.is_on_route(link, feed, listener))
+    or any other: Device {
+      other != listener
+        and @wants(other, feed.group, feed.source)
+        and @fabric.is_on_route(link, feed, other)
+    }
 }

@@ -30,6 +30,12 @@ pub fn PortMask.excluding(self, port: Port) -> PortMask {
 
 pub PortMask is Iterator {
   fn next(edit self) -> Port? {
+    claim if result is some(port) {
+      (old self).has(port) and self == (old self).excluding(port)
+    } else {
+      (old self).is_empty()
+    }
+
     if @bits == 0 { return none }
     lowest = @bits.trailing_zeros()
     @bits &= @bits - 1

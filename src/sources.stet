@@ -37,7 +37,8 @@ internal fn Filter.differences(self, other: Filter) -> List<Device>? {
   require @listener == other.listener
 
   claim if result is some(listed) {
-    every source: Device { listed.has(source) or @wants(source) == other.wants(source) }
+    listed.all_distinct(source => source)
+      and every source: Device { listed.has(source) or @wants(source) == other.wants(source) }
   }
 
   if @wants_by_default != other.wants_by_default { return none }

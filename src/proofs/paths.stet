@@ -106,6 +106,23 @@ internal proof fn a_cable_leads_away_in_one_direction(tree: Tree, from: Node, li
   prove lower_end(link.reversed()) == lower_end(link)
 }
 
+// A path climbs to ever earlier nodes, and then descends to ever later ones.
+internal spec fn Tree.rank(self, link: Link) -> Int {
+  claim if @has_link(link) { result > 0 }
+
+  if goes_down(link) { @link_count() + link.index } else { @link_count() - link.index }
+}
+
+internal proof fn ranks_rise_along_a_path(tree: Tree, from: Node, first: Link, second: Link) {
+  require tree.leads_away(first, from),
+    tree.leads_away(second, from),
+    tree.end(first) == tree.start(second)
+  claim tree.rank(first) < tree.rank(second)
+
+  link_joins_child_and_parent(tree, first)
+  link_joins_child_and_parent(tree, second)
+}
+
 // The first link on the path between two nodes.
 spec fn Tree.first_link(self, from: Node, to: Node) -> Link {
   opaque

@@ -1,0 +1,29 @@
+// The lemmas behind the network's claims.
+part of network
+
+// The plan leaves a feed on just the links that it needs, once the listener has changed its mind.
+spec fn Network.is_rerouted_by(
+  self,
+  plan: Plan,
+  feed: Feed,
+  listener: Device,
+  is_wanted: Bool,
+) -> Bool {
+  every link: Link {
+    plan.leaves_open(link, feed, @fabric.forwards(link, feed))
+      == (@is_on_air(feed) and @would_need(link, feed, listener, is_wanted))
+  }
+}
+
+proof fn a_feed_reaches_those_who_want_it(net: Network, feed: Feed) {
+  claim every listener: Device {
+    net.fabric.reaches(feed, listener)
+      == (net.is_on_air(feed) and net.wants(listener, feed.group, feed.source))
+  } by {
+    if net.is_on_air(feed) and net.fabric.may_listen(listener, feed) {
+      a_route_runs_from_cable_to_cable(net.fabric, feed, listener)
+    }
+  }
+
+  claim if net.is_on_air(feed) { net.fabric.is_routed(feed) } else { net.fabric.is_silent(feed) }
+}
