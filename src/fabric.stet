@@ -6,9 +6,9 @@ import ./bandwidth { Demands, Ledger, Overload, Rate, rate_text }
 import ./forwarding { Feed, Table }
 import ./ports { Port, PortMask }
 import ./tree {
-  Bearings, Device, Link, Node, Switch, Tree, a_device_has_one_cable, a_device_is_a_dead_end,
-  a_link_joins_two_nodes, a_path_grows_by_one_link, a_path_has_its_beginning,
-  a_path_visits_a_node_once, a_port_has_one_link, ranks_rise_along_a_path,
+  Bearings, Device, Link, Node, Switch, Tree, a_cable_leads_away_in_one_direction,
+  a_device_has_one_cable, a_device_is_a_dead_end, a_link_joins_two_nodes, a_path_grows_by_one_link,
+  a_path_has_its_beginning, a_path_visits_a_node_once, a_port_has_one_link, ranks_rise_along_a_path,
 }
 
 // Every node has a table. A device's has the feeds that it sends, on its only port.

@@ -4,15 +4,12 @@ part proofs/network
 
 import ./bandwidth { Load, Rate }
 import ./fabric {
-  CableFull, Fabric, Plan, Stream, a_feed_leads_away_from_its_source,
-  a_route_runs_from_cable_to_cable,
+  CableFull, Fabric, Plan, Stream, a_feed_never_turns_back, a_route_runs_from_cable_to_cable,
 }
 import ./forwarding { Feed, Group }
 import ./ports { Port, PortMask }
 import ./sources { Filter, Sources, asks_for }
-import ./tree {
-  Device, Link, NoFreePort, Switch, a_cable_leads_away_in_one_direction, a_device_has_one_cable,
-}
+import ./tree { Device, Link, NoFreePort, Switch, a_device_has_one_cable }
 
 // A group is only in one of these maps while it has a source or a listener to put there.
 pub type Network {
@@ -41,19 +38,29 @@ pub type Network {
 pub data Delivery { receivers: List<Device>, crossed: List<Link> }
 
 // Makes a network of one switch.
-pub fn Network.new(root_name: Str) -> Network { Network { fabric: Fabric(root_name) } }
+pub fn Network.new(root_name: Str) -> Network {
+  claim result.streams.is_empty() and result.listeners.is_empty()
+
+  Network { fabric: Fabric(root_name) }
+}
 
 pub fn Network.root(self) -> Switch { tree.root }
 
 // Plugs a switch into the parent's next port, by a cable that carries `capacity` in each direction.
 pub fn Network.add_switch(edit self, name: Str, parent: Switch, capacity: Rate) -> Switch
     fails NoFreePort {
+  claim if fails { identical(self, old self) }
+  claim identical(@streams, old @streams) and identical(@listeners, old @listeners)
+
   @fabric.add_switch(name, parent, capacity)
 }
 
 // Plugs in a device in the same way. It may send, listen or do both.
 pub fn Network.add_device(edit self, name: Str, parent: Switch, capacity: Rate) -> Device
     fails NoFreePort {
+  claim if fails { identical(self, old self) }
+  claim identical(@streams, old @streams) and identical(@listeners, old @listeners)
+
   @fabric.add_device(name, parent, capacity)
 }
 
@@ -62,6 +69,8 @@ pub fn Network.add_device(edit self, name: Str, parent: Switch, capacity: Rate) 
 pub fn Network.announce(edit self, feed: Feed, rate: Rate) fails CableFull {
   require @fabric.tree.is_device(feed.source.node)
   claim if fails { identical(self, old self) }
+  claim if succeeds { @rate(feed) == rate }
+  claim @keeps_other_rates(old self, feed) and identical(@listeners, old @listeners)
 
   proof a_feed_reaches_those_who_want_it(self, feed)
   stream = Stream { feed, rate, bearings: @fabric.tree.bearings(feed.source) }
@@ -74,6 +83,9 @@ pub fn Network.announce(edit self, feed: Feed, rate: Rate) fails CableFull {
 
 // Takes a feed off the air, if it's on. Its listeners stay subscribed, and get it if it comes back.
 pub fn Network.withdraw(edit self, feed: Feed) {
+  claim not @is_on_air(feed)
+  claim @keeps_other_rates(old self, feed) and identical(@listeners, old @listeners)
+
   proof a_feed_reaches_those_who_want_it(self, feed)
   edit streams = @streams.get(feed.group) else return
   stream = streams.swap_remove(feed.source) else return
@@ -130,14 +142,37 @@ pub fn Network.granted(self, listener: Device, group: Group) -> List<Device> {
 // The ports by which a switch sends a feed's packets on, found by one lookup.
 pub fn Network.forward(self, switch: Switch, feed: Feed) -> PortMask {
   claim never allocates
+  claim terminates
+  claim every port: Port {
+    result.has(port)
+      == (@link_at(switch, port) is some(link) and @is_on_air(feed) and @needs(link, feed))
+  }
 
   @fabric.ports(switch.node, feed)
 }
 
 // Simulates one packet, by following the switches' port masks from its source.
 pub fn Network.send(self, feed: Feed) -> Delivery {
+  // Each device that was granted the feed gets one copy, and no other device gets any.
+  claim every listener: Device {
+    result.receivers.has(listener)
+      == (@is_on_air(feed) and @wants(listener, feed.group, feed.source))
+  }
+
+  claim result.receivers.all_distinct(listener => listener)
+
+  // The packet crosses just the links that it needs, and no cable twice, in either direction.
+  claim every link: Link {
+    result.crossed.has(link) == (@is_on_air(feed) and @needs(link, feed))
+  }
+
+  claim result.crossed.all_distinct(link => link)
+  claim every link in result.crossed { not result.crossed.has(link.reversed()) }
+
   proof a_feed_reaches_those_who_want_it(self, feed)
+  proof if @is_on_air(feed) { a_feed_never_turns_back(@fabric, feed) }
   crossed = @fabric.follow(feed)
+  proof receivers_are_distinct(self, crossed)
   Delivery { receivers: crossed.filter_map(link => @device_at_end(link)), crossed }
 }
 
@@ -253,6 +288,13 @@ spec fn Network.keeps_other_wishes(self, before: Network, listener: Device, grou
 
 spec fn Network.is_on_air(self, feed: Feed) -> Bool {
   @streams.get(feed.group) is some(streams) and streams.has(feed.source)
+}
+
+spec fn Network.rate(self, feed: Feed) -> Rate? { @streams.get(feed.group)?.get(feed.source)?.rate }
+
+// No other feed has gone on or off the air, or changed its rate.
+spec fn Network.keeps_other_rates(self, before: Network, feed: Feed) -> Bool {
+  every other: Feed { other == feed or @rate(other) == before.rate(other) }
 }
 
 // A feed needs its source's cable, and the route to each device that wants it.

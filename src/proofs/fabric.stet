@@ -164,7 +164,7 @@ proof fn a_lone_branch_serves_nobody_else(
   }
 }
 
-internal proof fn a_feed_leads_away_from_its_source(fabric: Fabric, feed: Feed, link: Link) {
+proof fn a_feed_leads_away_from_its_source(fabric: Fabric, feed: Feed, link: Link) {
   require fabric.is_routed(feed), fabric.forwards(link, feed)
   claim fabric.tree.leads_away(link, feed.source.node)
 
@@ -174,6 +174,32 @@ internal proof fn a_feed_leads_away_from_its_source(fabric: Fabric, feed: Feed, 
     if fabric.is_on_route(link, feed, listener) { fabric.tree.leads_away(link, feed.source.node) }
   } by {
     a_path_has_its_beginning(fabric.tree, feed.source.node, link, listener.node)
+  }
+}
+
+// So it takes no cable in both directions, and doesn't come back to its source.
+internal proof fn a_feed_never_turns_back(fabric: Fabric, feed: Feed) {
+  require fabric.is_routed(feed)
+  claim every link: Link {
+    if fabric.forwards(link, feed) { not fabric.forwards(link.reversed(), feed) }
+  } by {
+    a_feed_leads_away_from_its_source(fabric, feed, link)
+    a_feed_leads_away_from_its_source(fabric, feed, link.reversed())
+    a_cable_leads_away_in_one_direction(fabric.tree, feed.source.node, link)
+  }
+
+  claim every device: Device {
+    if fabric.tree.is_device(device.node) {
+      every link: Link {
+        (fabric.forwards(link, feed) and fabric.tree.end(link) == device.node)
+          == (fabric.reaches(feed, device) and link == device.downlink())
+      }
+    }
+  } by {
+    a_device_has_one_cable(fabric.tree, device.node)
+    if fabric.forwards(device.downlink(), feed) {
+      a_feed_leads_away_from_its_source(fabric, feed, device.downlink())
+    }
   }
 }
 

@@ -27,3 +27,17 @@ proof fn a_feed_reaches_those_who_want_it(net: Network, feed: Feed) {
 
   claim if net.is_on_air(feed) { net.fabric.is_routed(feed) } else { net.fabric.is_silent(feed) }
 }
+
+proof fn receivers_are_distinct(net: Network, links: [Link]) {
+  require links.all_distinct(link => link), every link in links { net.fabric.tree.has_link(link) }
+  decreases links.size
+  claim links.filter_map(link => net.device_at_end(link)).all_distinct(device => device)
+
+  if links.last() is some(last) {
+    receivers_are_distinct(net, links[..links.size - 1])
+    if net.device_at_end(last) is some(device) {
+      a_device_has_one_cable(net.fabric.tree, device.node)
+      prove not links[..links.size - 1].filter_map(link => net.device_at_end(link)).has(device)
+    }
+  }
+}
