@@ -18,9 +18,17 @@ internal type Ledger { loads: List<Load> }
 internal fn Ledger.new() -> Ledger { Ledger { loads: [] } }
 
 // Adds the two links of the cable that the tree has just gained.
-internal fn Ledger.add_cable(edit self, capacity: Rate) { @loads.grow_by(2, Load { capacity }) }
+internal fn Ledger.add_cable(edit self, capacity: Rate) {
+  claim @has_gained_a_cable(old self, capacity)
 
-internal fn Ledger.load(self, link: Link) -> Load { @loads[link.index] }
+  @loads.grow_by(2, Load { capacity })
+}
+
+internal fn Ledger.load(self, link: Link) -> Load {
+  claim result.capacity == @capacity(link) and result.reserved == @reserved(link)
+
+  @loads[link.index]
+}
 
 // Meets all of the demands or none of them. It fails with the first that doesn't fit.
 internal fn Ledger.adjust(edit self, demands: Demands) fails Overload {
@@ -29,6 +37,16 @@ internal fn Ledger.adjust(edit self, demands: Demands) fails Overload {
 
   claim if fails Overload { link, .. } {
     demands.get(link) is some(extra) and @is_overloaded_by(link, extra)
+  }
+
+  claim if fails Overload { link, needed } {
+    needed == @reserved(link) + (demands.get(link) else 0)
+  }
+
+  claim @link_count() == (old self).link_count()
+
+  claim if succeeds {
+    every link, _ in demands { link.index < @link_count() }
   }
 
   claim if succeeds {
@@ -70,4 +88,22 @@ spec fn Ledger.has_grown_by(self, before: Ledger, link: Link, extra: i128) -> Bo
   @loads.get(link.index) is some(now)
     and now.capacity == earlier.capacity
     and now.reserved == earlier.reserved + extra
+}
+
+internal spec fn Ledger.link_count(self) -> Int { @loads.size }
+
+internal spec fn Ledger.capacity(self, link: Link) -> Int {
+  if @loads.get(link.index) is some(load) { load.capacity } else { 0 }
+}
+
+internal spec fn Ledger.reserved(self, link: Link) -> Int {
+  @loads.get(link.index)?.reserved else 0
+}
+
+internal spec fn Ledger.has_gained_a_cable(self, before: Ledger, capacity: Rate) -> Bool {
+  @link_count() == before.link_count() + 2 and every link: Link {
+    is_new = before.link_count() <= link.index < @link_count()
+    @reserved(link) == before.reserved(link)
+      and @capacity(link) == if is_new { capacity } else { before.capacity(link) }
+  }
 }

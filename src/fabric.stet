@@ -1,6 +1,6 @@
 // The tree together with what flows over it. This grows and prunes each feed's branches, and keeps
 // the forwarding tables and the reservations in step.
-part proofs/fabric
+part proofs/bookings, proofs/fabric
 
 import ./bandwidth { Demands, Ledger, Overload, Rate, rate_text }
 import ./forwarding { Feed, Table }
@@ -14,6 +14,7 @@ import ./tree {
 // Every node has a table. A device's has the feeds that it sends, on its only port.
 internal type Fabric { pub readonly tree: Tree, pub readonly ledger: Ledger, tables: List<Table> }
   claim @tables.size == @tree.node_count() and open_ports_have_links(@tables, @tree)
+  claim @ledger.link_count() == @tree.link_count()
 
 // A feed that's on the air.
 internal data Stream { feed: Feed, rate: Rate, bearings: Bearings }
@@ -23,7 +24,12 @@ internal type Plan {
   grafts: List<(Feed, Link)> = [],
   cuts: List<(Feed, Link)> = [],
   demands: Demands = Map(),
+  bookings: ProofOnly<List<Booking>> = proof_only([]),
 }
+  claim every link: Link { @demand(link) == booked_on(@bookings, link) }
+
+// One feed's share of a demand.
+spec data Booking { feed: Feed, link: Link, extra: Int }
 
 // Says why a request was refused. `link` is the full direction of the cable, and `from` and `to`
 // name its ends. It has `reserved` now, and the request would have raised that to `needed`.
@@ -36,13 +42,18 @@ CableFull is Shown {
   }
 }
 
-internal fn Plan.new() -> Plan { Plan {} }
+internal fn Plan.new() -> Plan {
+  claim every feed: Feed { result.ignores(feed) }
+
+  Plan {}
+}
 
 fn Plan.graft(edit self, stream: Stream, link: Link) {
   claim @has_grafted(old self, stream, other => other == link)
 
   @grafts.push((stream.feed, link))
   @demands.get_or_insert(link, 0) += stream.rate
+  @bookings = proof_only(@bookings + [Booking { feed: stream.feed, link, extra: stream.rate }])
 }
 
 fn Plan.cut(edit self, stream: Stream, link: Link) {
@@ -50,6 +61,7 @@ fn Plan.cut(edit self, stream: Stream, link: Link) {
 
   @cuts.push((stream.feed, link))
   @demands.get_or_insert(link, 0) -= stream.rate
+  @bookings = proof_only(@bookings + [Booking { feed: stream.feed, link, extra: -stream.rate }])
 }
 
 internal fn Fabric.new(root_name: Str) -> Fabric {
@@ -59,7 +71,7 @@ internal fn Fabric.new(root_name: Str) -> Fabric {
 }
 
 internal fn Fabric.add_switch(edit self, name: Str, parent: Switch, capacity: Rate) -> Switch {
-  claim if fails { identical(self, old self) } else { @has_grown_from(old self) }
+  claim if fails { identical(self, old self) } else { @has_grown_from(old self, capacity) }
 
   switch = @tree.add_switch(name, parent)
   @ledger.add_cable(capacity)
@@ -69,7 +81,7 @@ internal fn Fabric.add_switch(edit self, name: Str, parent: Switch, capacity: Ra
 }
 
 internal fn Fabric.add_device(edit self, name: Str, parent: Switch, capacity: Rate) -> Device {
-  claim if fails { identical(self, old self) } else { @has_grown_from(old self) }
+  claim if fails { identical(self, old self) } else { @has_grown_from(old self, capacity) }
 
   device = @tree.add_device(name, parent)
   @ledger.add_cable(capacity)
@@ -301,6 +313,9 @@ internal fn Fabric.apply(edit self, plan: Plan) fails CableFull {
   claim if fails { identical(self, old self) }
   claim identical(@tree, old @tree)
   claim if succeeds { @has_followed(old self, plan) }
+  claim if fails CableFull(full) {
+    @is_true_refusal(full, @ledger.reserved(full.link) + plan.demand(full.link))
+  }
 
   @ledger.adjust(plan.demands) catch overload { fail @explain(overload) }
   rewire(edit @tables, @tree, plan)
@@ -400,25 +415,56 @@ internal spec fn Plan.leaves_open(self, link: Link, feed: Feed, was_open: Bool) 
   @grafts.has((feed, link)) or (was_open and not @cuts.has((feed, link)))
 }
 
+internal spec fn Plan.demand(self, link: Link) -> Int { @demands.get(link) else 0 }
+
+// The part of a link's demand that's for one feed.
+internal spec fn Plan.share(self, link: Link, feed: Feed) -> Int {
+  booked_for(@bookings, link, feed)
+}
+
 internal spec fn Plan.ignores(self, feed: Feed) -> Bool {
   every link: Link {
-    not @grafts.has((feed, link)) and not @cuts.has((feed, link))
+    not @grafts.has((feed, link)) and not @cuts.has((feed, link)) and @share(link, feed) == 0
   }
 }
 
 internal spec fn Fabric.has_followed(self, before: Fabric, plan: Plan) -> Bool {
-  every feed: Feed {
+  is_reserved = every link: Link {
+    @ledger.capacity(link) == before.ledger.capacity(link)
+      and @ledger.reserved(link) == before.ledger.reserved(link) + plan.demand(link)
+  }
+
+  is_reserved and every feed: Feed {
     every link: Link {
       @forwards(link, feed) == plan.leaves_open(link, feed, before.forwards(link, feed))
     }
   }
 }
 
+// The link that a refusal names can't carry this much, and its three figures are right.
+internal spec fn Fabric.is_true_refusal(self, full: CableFull, needed: Int) -> Bool {
+  needed > @ledger.capacity(full.link)
+    and full.needed == needed
+    and full.capacity == @ledger.capacity(full.link)
+    and full.reserved == @ledger.reserved(full.link)
+}
+
+// The node hangs from this switch, by a cable that has this capacity in each direction.
+internal spec fn Fabric.has_cable(self, parent: Switch, node: Node, capacity: Rate) -> Bool {
+  Switch { node }.downlink() is some(down)
+    and @tree.start(down) == parent.node
+    and @tree.end(down) == node
+    and @ledger.capacity(down) == capacity
+    and @ledger.capacity(down.reversed()) == capacity
+}
+
 // There's one more node, and every feed goes where it did.
-internal spec fn Fabric.has_grown_from(self, before: Fabric) -> Bool {
-  @tree.has_grown_from(before.tree) and every feed: Feed {
-    every link: Link { @forwards(link, feed) == before.forwards(link, feed) }
-  }
+internal spec fn Fabric.has_grown_from(self, before: Fabric, capacity: Rate) -> Bool {
+  @tree.has_grown_from(before.tree)
+    and @ledger.has_gained_a_cable(before.ledger, capacity)
+    and every feed: Feed {
+      every link: Link { @forwards(link, feed) == before.forwards(link, feed) }
+    }
 }
 
 internal spec fn Plan.has_grafted(
@@ -431,6 +477,7 @@ internal spec fn Plan.has_grafted(
     every link: Link {
       is_new = feed == stream.feed and is_chosen(link)
       @grafts.has((feed, link)) == (is_new or before.grafts.has((feed, link)))
+        and @share(link, feed) == before.share(link, feed) + if is_new { stream.rate } else { 0 }
     }
   }
 }
@@ -445,6 +492,7 @@ internal spec fn Plan.has_cut(
     every link: Link {
       is_new = feed == stream.feed and is_chosen(link)
       @cuts.has((feed, link)) == (is_new or before.cuts.has((feed, link)))
+        and @share(link, feed) == before.share(link, feed) - if is_new { stream.rate } else { 0 }
     }
   }
 }

@@ -5,6 +5,7 @@ part proofs/network
 import ./bandwidth { Load, Rate }
 import ./fabric {
   CableFull, Fabric, Plan, Stream, a_feed_never_turns_back, a_route_runs_from_cable_to_cable,
+  shares_add_up,
 }
 import ./forwarding { Feed, Group }
 import ./ports { Port, PortMask }
@@ -16,7 +17,9 @@ pub type Network {
   fabric: Fabric,
   streams: Map<Group, Map<Device, Stream>> = Map(),
   listeners: Map<Group, Map<Device, Filter>> = Map(),
+  feeds: ProofOnly<SpecSet<Feed>> = proof_only(SpecSet<Feed>()),
 }
+  claim every feed: Feed { @feeds.has(feed) == @is_on_air(feed) }
   claim every feed: Feed {
     if @streams.get(feed.group)?.get(feed.source) is some(stream) {
       stream.feed == feed and @fabric.can_find(stream)
@@ -31,6 +34,17 @@ pub type Network {
   claim every feed: Feed {
     every link: Link {
       @fabric.forwards(link, feed) == (@is_on_air(feed) and @needs(link, feed))
+    }
+  }
+  // What's reserved on a link is what the tables really send over it.
+  claim every link: Link { @fabric.ledger.reserved(link) == @traffic(link) }
+  claim every link: Link { @traffic(link) <= @fabric.ledger.capacity(link) }
+  // No call makes room by changing a capacity.
+  claim every method {
+    every link: Link {
+      if (old @fabric).tree.has_link(link) {
+        @fabric.ledger.capacity(link) == (old @fabric).ledger.capacity(link)
+      }
     }
   }
 
@@ -52,6 +66,10 @@ pub fn Network.add_switch(edit self, name: Str, parent: Switch, capacity: Rate) 
   claim if fails { identical(self, old self) }
   claim identical(@streams, old @streams) and identical(@listeners, old @listeners)
 
+  claim if succeeds {
+    not @fabric.tree.is_device(result.node) and @fabric.has_cable(parent, result.node, capacity)
+  }
+
   @fabric.add_switch(name, parent, capacity)
 }
 
@@ -60,6 +78,10 @@ pub fn Network.add_device(edit self, name: Str, parent: Switch, capacity: Rate) 
     fails NoFreePort {
   claim if fails { identical(self, old self) }
   claim identical(@streams, old @streams) and identical(@listeners, old @listeners)
+
+  claim if succeeds {
+    @fabric.tree.is_device(result.node) and @fabric.has_cable(parent, result.node, capacity)
+  }
 
   @fabric.add_device(name, parent, capacity)
 }
@@ -72,13 +94,31 @@ pub fn Network.announce(edit self, feed: Feed, rate: Rate) fails CableFull {
   claim if succeeds { @rate(feed) == rate }
   claim @keeps_other_rates(old self, feed) and identical(@listeners, old @listeners)
 
+  // It's only refused if the link that it names couldn't carry all of the feeds that would need it.
+  claim if fails CableFull(full) {
+    needed = @feeds.with_key(feed).keys().sum(other => @usage_at_rate(full.link, other, feed, rate))
+    @fabric.is_true_refusal(full, needed)
+  }
+
   proof a_feed_reaches_those_who_want_it(self, feed)
   stream = Stream { feed, rate, bearings: @fabric.tree.bearings(feed.source) }
   var plan = Plan()
   @fabric.plan_start(edit plan, stream, @audience(feed))
   if @stream(feed) is some(replaced) { @fabric.plan_stop(edit plan, replaced) }
+  proof a_plan_books_the_difference(
+    self,
+    plan,
+    @feeds.with_key(feed),
+    (link, other) => @usage_at_rate(link, other, feed, rate),
+  )
   @fabric.apply(plan)
   @streams.get_or_insert(feed.group, Map()).put(feed.source, stream)
+  @feeds = proof_only(@feeds.with_key(feed))
+  prove every link: Link {
+    every other: Feed {
+      @usage(link, other) == (old self).usage_at_rate(link, other, feed, rate)
+    }
+  }
 }
 
 // Takes a feed off the air, if it's on. Its listeners stay subscribed, and get it if it comes back.
@@ -87,13 +127,26 @@ pub fn Network.withdraw(edit self, feed: Feed) {
   claim @keeps_other_rates(old self, feed) and identical(@listeners, old @listeners)
 
   proof a_feed_reaches_those_who_want_it(self, feed)
-  edit streams = @streams.get(feed.group) else return
-  stream = streams.swap_remove(feed.source) else return
-  if streams.is_empty() { @streams.swap_remove(feed.group) }
-
+  stream = @stream(feed) else return
   var plan = Plan()
   @fabric.plan_stop(edit plan, stream)
+  proof a_plan_books_the_difference(
+    self,
+    plan,
+    @feeds.without(feed),
+    (link, other) => @usage_at_rate(link, other, feed, 0),
+  )
   @fabric.release(plan)
+
+  edit streams = @streams[feed.group]
+  streams.swap_remove(feed.source)
+  if streams.is_empty() { @streams.swap_remove(feed.group) }
+  @feeds = proof_only(@feeds.without(feed))
+  prove every link: Link {
+    every other: Feed {
+      @usage(link, other) == (old self).usage_at_rate(link, other, feed, 0)
+    }
+  }
 }
 
 // Subscribes a device to a group, in place of any subscription that it had to that group. Bandwidth
@@ -111,9 +164,35 @@ pub fn Network.subscribe(edit self, listener: Device, group: Group, sources: Sou
     }
   }
 
+  // It's only refused if the link that it names couldn't carry all of the feeds that would need it.
+  claim if fails CableFull(full) {
+    needed =
+      @feeds.keys().sum(feed => @usage_if_subscribed(full.link, feed, listener, group, sources))
+    @fabric.is_true_refusal(full, needed)
+  }
+
   filter = Filter(listener, sources)
-  @fabric.apply(@plan_subscription(listener, group, filter))
+  plan = @plan_subscription(listener, group, filter)
+  proof a_plan_books_the_difference(
+    self,
+    plan,
+    @feeds,
+    (link, feed) => @usage_if_subscribed(link, feed, listener, group, sources),
+  )
+  @fabric.apply(plan)
   keep_filter(edit @listeners, listener, group, filter)
+  prove @keeps_other_wishes(old self, listener, group)
+  prove every link: Link {
+    every feed: Feed {
+      @needs(link, feed) == (old self).needs_if_subscribed(link, feed, listener, group, sources)
+    }
+  }
+
+  prove every link: Link {
+    every other: Feed {
+      @usage(link, other) == (old self).usage_if_subscribed(link, other, listener, group, sources)
+    }
+  }
 }
 
 // Ends a device's subscription to a group, if it has one.
@@ -123,15 +202,33 @@ pub fn Network.unsubscribe(edit self, listener: Device, group: Group) {
   claim every source: Device { not @wants(listener, group, source) }
 
   nothing = Filter(listener, :only([]))
-  @fabric.release(@plan_subscription(listener, group, nothing))
+  plan = @plan_subscription(listener, group, nothing)
+  proof a_plan_books_the_difference(
+    self,
+    plan,
+    @feeds,
+    (link, feed) => @usage_if_subscribed(link, feed, listener, group, :only([])),
+  )
+  @fabric.release(plan)
   keep_filter(edit @listeners, listener, group, nothing)
+  prove @keeps_other_wishes(old self, listener, group)
+  prove every link: Link {
+    every feed: Feed {
+      @needs(link, feed) == (old self).needs_if_subscribed(link, feed, listener, group, :only([]))
+    }
+  }
+
+  prove every link: Link {
+    every other: Feed {
+      @usage(link, other) == (old self).usage_if_subscribed(link, other, listener, group, :only([]))
+    }
+  }
 }
 
 // The sources that a device has been granted in a group: those on the air that it has asked for.
 pub fn Network.granted(self, listener: Device, group: Group) -> List<Device> {
   claim every source: Device {
-    result.has(source)
-      == (@wants(listener, group, source) and @stream(Feed { source, group }) is not none)
+    result.has(source) == (@wants(listener, group, source) and @is_on_air(Feed { source, group }))
   }
 
   filter = @filter(listener, group) else return []
@@ -193,7 +290,11 @@ pub fn Network.switch_at_end(self, link: Link) -> Switch? {
   if @fabric.tree.is_device(node) { none } else { Switch { node } }
 }
 
-pub fn Network.load(self, link: Link) -> Load { @fabric.ledger.load(link) }
+pub fn Network.load(self, link: Link) -> Load {
+  claim result.reserved == @traffic(link) and result.capacity == @fabric.ledger.capacity(link)
+
+  @fabric.ledger.load(link)
+}
 
 pub fn Network.name(self, device: Device) -> Str { @fabric.tree.name(device.node) }
 
@@ -290,7 +391,17 @@ spec fn Network.is_on_air(self, feed: Feed) -> Bool {
   @streams.get(feed.group) is some(streams) and streams.has(feed.source)
 }
 
-spec fn Network.rate(self, feed: Feed) -> Rate? { @streams.get(feed.group)?.get(feed.source)?.rate }
+// A feed that's off the air has a rate of 0.
+spec fn Network.rate(self, feed: Feed) -> Int {
+  if @streams.get(feed.group)?.get(feed.source) is some(stream) { stream.rate } else { 0 }
+}
+
+// How much of a link a feed takes up, going by the forwarding tables.
+spec fn Network.usage(self, link: Link, feed: Feed) -> Int {
+  if @fabric.forwards(link, feed) { @rate(feed) } else { 0 }
+}
+
+spec fn Network.traffic(self, link: Link) -> Int { @feeds.keys().sum(feed => @usage(link, feed)) }
 
 // No other feed has gone on or off the air, or changed its rate.
 spec fn Network.keeps_other_rates(self, before: Network, feed: Feed) -> Bool {
@@ -299,7 +410,7 @@ spec fn Network.keeps_other_rates(self, before: Network, feed: Feed) -> Bool {
 
 // A feed needs its source's cable, and the route to each device that wants it.
 spec fn Network.needs(self, link: Link, feed: Feed) -> Bool {
-  link == feed.source.uplink() or any listener: Device {
+  link.is_uplink_of(feed.source) or any listener: Device {
     @wants(listener, feed.group, feed.source) and @fabric.is_on_route(link, feed, listener)
   }
 }
@@ -312,11 +423,44 @@ spec fn Network.would_need(
   listener: Device,
   is_wanted: Bool,
 ) -> Bool {
-  link == feed.source.uplink()
+  link.is_uplink_of(feed.source)
     or (is_wanted and @fabric.is_on_route(link, feed, listener))
     or any other: Device {
       other != listener
         and @wants(other, feed.group, feed.source)
         and @fabric.is_on_route(link, feed, other)
     }
+}
+
+// How much of a link a feed would take up, if the feed `changed` had this rate.
+spec fn Network.usage_at_rate(self, link: Link, feed: Feed, changed: Feed, rate: Int) -> Int {
+  if not @needs(link, feed) { 0 } else if feed == changed { rate } else { @rate(feed) }
+}
+
+// Whether a feed would need a link, and how much of it, if a listener had this subscription.
+spec fn Network.needs_if_subscribed(
+  self,
+  link: Link,
+  feed: Feed,
+  listener: Device,
+  group: Group,
+  sources: Sources,
+) -> Bool {
+  is_wanted = feed.source != listener and asks_for(sources, feed.source)
+  if feed.group == group {
+    @would_need(link, feed, listener, is_wanted)
+  } else {
+    @needs(link, feed)
+  }
+}
+
+spec fn Network.usage_if_subscribed(
+  self,
+  link: Link,
+  feed: Feed,
+  listener: Device,
+  group: Group,
+  sources: Sources,
+) -> Int {
+  if @needs_if_subscribed(link, feed, listener, group, sources) { @rate(feed) } else { 0 }
 }

@@ -204,6 +204,10 @@ internal spec fn Tree.is_link_at(self, link: Link, node: Node, port: Port) -> Bo
   @has_link(link) and @start(link) == node and @port(link) == port
 }
 
+internal spec fn Link.is_uplink_of(self, device: Device) -> Bool {
+  @index == 2 * u32(device.node) - 1
+}
+
 // Each cable splits the tree in two. A link is on the path between two nodes if it leaves the first
 // one's side for the second one's.
 internal spec fn Tree.is_on_path(self, link: Link, from: Node, to: Node) -> Bool {

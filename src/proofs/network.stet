@@ -10,8 +10,9 @@ spec fn Network.is_rerouted_by(
   is_wanted: Bool,
 ) -> Bool {
   every link: Link {
-    plan.leaves_open(link, feed, @fabric.forwards(link, feed))
-      == (@is_on_air(feed) and @would_need(link, feed, listener, is_wanted))
+    is_needed = @is_on_air(feed) and @would_need(link, feed, listener, is_wanted)
+    plan.leaves_open(link, feed, @fabric.forwards(link, feed)) == is_needed
+      and @usage(link, feed) + plan.share(link, feed) == if is_needed { @rate(feed) } else { 0 }
   }
 }
 
@@ -39,5 +40,40 @@ proof fn receivers_are_distinct(net: Network, links: [Link]) {
       a_device_has_one_cable(net.fabric.tree, device.node)
       prove not links[..links.size - 1].filter_map(link => net.device_at_end(link)).has(device)
     }
+  }
+}
+
+// If a plan changes each feed's use of each link to `used`, it reserves their new total.
+proof fn a_plan_books_the_difference(
+  net: Network,
+  plan: Plan,
+  feeds: SpecSet<Feed>,
+  used: fn(Link, Feed) -> Int,
+) {
+  require every link: Link {
+    every feed: Feed {
+      used(link, feed) == net.usage(link, feed) + plan.share(link, feed)
+    }
+  }
+
+  require every link: Link {
+    every feed: Feed { used(link, feed) == 0 or feeds.has(feed) }
+  }
+
+  claim every link: Link {
+    feeds.keys().sum(feed => used(link, feed))
+      == net.fabric.ledger.reserved(link) + plan.demand(link)
+  } by {
+    prove feeds.keys().all_distinct(feed => feed) and net.feeds.keys().all_distinct(feed => feed)
+    prove every feed: Feed { used(link, feed) == 0 or feeds.keys().has(feed) }
+    prove every feed: Feed { net.usage(link, feed) == 0 or net.feeds.keys().has(feed) }
+    shares_add_up(
+      plan,
+      link,
+      net.feeds.keys(),
+      feed => net.usage(link, feed),
+      feeds.keys(),
+      feed => used(link, feed),
+    )
   }
 }
