@@ -1,4 +1,5 @@
-// The spec's promises, in terms of the calls that a user makes. Each is proved for every network.
+// The promises that span several of a user's calls. Each is proved for every network. Those that
+// are about one call are in src/network.stet.
 import ./stagecast { Device, Feed, Group, Network, Sources }
 
 pub proof fn each_listener_gets_exactly_what_it_was_granted(
@@ -22,7 +23,7 @@ pub fn leaving_interrupts_nobody_else(
 
   did_receive = net.send(feed).receivers.has(other)
   net.unsubscribe(leaver, group)
-  other == leaver or net.send(feed).receivers.has(other) == did_receive
+  (other == leaver and feed.group == group) or net.send(feed).receivers.has(other) == did_receive
 }
 
 // This holds whether the subscription is granted or refused.
@@ -38,5 +39,20 @@ pub fn subscribing_interrupts_nobody_else(
 
   did_receive = net.send(feed).receivers.has(other)
   net.subscribe(listener, group, sources) catch _ {}
-  other == listener or net.send(feed).receivers.has(other) == did_receive
+  (other == listener and feed.group == group) or net.send(feed).receivers.has(other) == did_receive
+}
+
+// A listener can always narrow its subscription, however full the cables are.
+pub fn asking_for_less_is_never_refused(
+  edit net: Network,
+  listener: Device,
+  group: Group,
+  kept: List<Device>,
+) -> Bool {
+  claim result
+
+  granted = net.granted(listener, group)
+  is_less = kept.all(source => granted.has(source))
+  net.subscribe(listener, group, :only(kept)) catch _ { return not is_less }
+  true
 }

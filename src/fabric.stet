@@ -126,17 +126,20 @@ internal fn Fabric.follow(self, feed: Feed) -> List<Link> {
 
   var arrived = 0
   while arrived < crossed.size {
+    decreases @tree.link_count() - arrived
     invariant 0 <= arrived <= crossed.size and crossed.all_distinct(link => link)
     invariant every link: Link {
       crossed.has(link) == @is_fed_by(link, feed, crossed[..arrived])
     }
 
+    proof pigeonhole_in_range(crossed, link => link.index, 0, @tree.link_count())
     spec earlier = crossed
     node = @tree.ends(crossed[arrived]).to
     proof a_node_is_fed_by_one_link(self, feed, crossed[arrived])
     prove not crossed[..arrived].has(crossed[arrived])
     prove every link in earlier { @tree.start(link) != node }
     for port in @ports(node, feed) {
+      decreases @tree.link_count() - crossed.size
       invariant earlier.is_prefix_of(crossed) and crossed.all_distinct(link => link)
       invariant every link: Link {
         if @tree.has_link(link) and @tree.start(link) == node {
@@ -150,6 +153,7 @@ internal fn Fabric.follow(self, feed: Feed) -> List<Link> {
         }
       }
 
+      proof pigeonhole_in_range(crossed, link => link.index, 0, @tree.link_count())
       crossed.push(@tree.links_from(node)[port])
     }
 
@@ -184,6 +188,7 @@ internal fn Fabric.plan_start(self, edit plan: Plan, stream: Stream, listeners: 
     var link = listener.downlink()
     proof a_route_runs_from_cable_to_cable(self, feed, listener)
     while planned.add(link) {
+      decreases @tree.rank(link)
       invariant @is_on_route(link, feed, listener)
       invariant every other: Link {
         planned.has(other)
@@ -235,6 +240,7 @@ internal fn Fabric.plan_join(self, edit plan: Plan, stream: Stream, listener: De
   var link = listener.downlink()
   proof a_route_runs_from_cable_to_cable(self, feed, listener)
   while not @carries(link, stream.feed) {
+    decreases @tree.rank(link)
     invariant @is_on_route(link, feed, listener)
     invariant plan.has_grafted(
       old plan,
@@ -263,8 +269,9 @@ internal fn Fabric.plan_leave(self, edit plan: Plan, stream: Stream, listener: D
   var link = listener.downlink()
   proof a_route_runs_from_cable_to_cable(self, feed, listener)
   while link != stream.feed.source.uplink() {
+    decreases @tree.rank(link)
     invariant @is_on_route(link, feed, listener)
-    invariant link == feed.source.uplink() or not @serves_another(link, feed, listener)
+    invariant link.is_uplink_of(feed.source) or not @serves_another(link, feed, listener)
     invariant plan.has_cut(
       old plan,
       stream,
@@ -364,9 +371,13 @@ fn rewire(edit tables: [Table], tree: Tree, plan: Plan) {
 
 // Applies a plan that only cuts, and so can't be refused.
 internal fn Fabric.release(edit self, plan: Plan) {
+  proved require every link: Link { plan.demand(link) <= 0 }
   claim identical(@tree, old @tree) and @has_followed(old self, plan)
 
-  @apply(plan) catch _ { panic("freeing bandwidth can't overload a cable") }
+  @apply(plan) catch _ {
+    prove false  // So withdrawing or unsubscribing never gets here.
+    panic("freeing bandwidth can't overload a cable")
+  }
 }
 
 fn Fabric.explain(self, overload: Overload) -> CableFull {
@@ -520,7 +531,7 @@ internal spec fn Fabric.reaches(self, feed: Feed, listener: Device) -> Bool {
 internal spec fn Fabric.is_routed(self, feed: Feed) -> Bool {
   @tree.is_device(feed.source.node) and every link: Link {
     @forwards(link, feed)
-      == (link == feed.source.uplink() or any listener: Device {
+      == (link.is_uplink_of(feed.source) or any listener: Device {
         @reaches(feed, listener) and @is_on_route(link, feed, listener)
       })
   }
@@ -531,12 +542,12 @@ internal spec fn Fabric.is_silent(self, feed: Feed) -> Bool {
 }
 
 internal spec fn Fabric.serves_any(self, link: Link, feed: Feed, listeners: [Device]) -> Bool {
-  link == feed.source.uplink() or any listener in listeners { @is_on_route(link, feed, listener) }
+  link.is_uplink_of(feed.source) or any listener in listeners { @is_on_route(link, feed, listener) }
 }
 
 // The feed would need this link even without the listener.
 internal spec fn Fabric.serves_another(self, link: Link, feed: Feed, listener: Device) -> Bool {
-  link == feed.source.uplink() or any other: Device {
+  link.is_uplink_of(feed.source) or any other: Device {
     other != listener and @reaches(feed, other) and @is_on_route(link, feed, other)
   }
 }

@@ -58,6 +58,7 @@ internal fn Table.open(edit self, feed: Feed, port: Port) {
     prove every exit: Port { not holds(@slots, key, exit) }
     @feed_count += 1
     while @feed_count * min_slots_per_feed > @slots.size {
+      decreases @feed_count * min_slots_per_feed - @slots.size
       invariant has_unique_keys(@slots) and is_searchable(@slots)
       invariant entry_count(@slots) == old @feed_count and @slots[at].is_vacant()
       invariant holds_the_same(@slots, old @slots) and is_slot_for(@slots, key, at)
@@ -155,6 +156,7 @@ fn find_slot(slots: [Slot], key: u64) -> Size {
 fn doubled(slots: [Slot]) -> List<Slot> {
   proved require slots.size.is_power_of_two() and has_unique_keys(slots)
   claim result.size.is_power_of_two() and has_unique_keys(result) and is_searchable(result)
+  claim result.size == 2 * slots.size
   claim holds_the_same(result, slots) and entry_count(result) == entry_count(slots)
 
   var larger = List.filled(2 * slots.size, Slot {})
@@ -178,12 +180,19 @@ fn doubled(slots: [Slot]) -> List<Slot> {
 // A search stops at a vacant slot, so this moves back the entries that a new gap would hide.
 fn close_gap(edit slots: [Slot], vacated: Size) {
   proved require slots.size.is_power_of_two() and has_unique_keys(slots)
-  proved require is_searchable_across(slots, vacated)
+  proved require is_searchable_across(slots, vacated) and entry_count(slots) + 1 < slots.size
   claim has_unique_keys(slots) and is_searchable(slots) and holds_the_same(slots, old slots)
   claim entry_count(slots) == entry_count(old slots)
 
+  // The gap moves, but the loop stops at this other vacant slot at the latest.
+  spec filled = slots.with_item_at(vacated, Slot { ports: PortMask { bits: 1 } })
+  spec vacancy = filled.find_where(slot => slot.is_vacant()) else 0
+  prove entry_count(filled) < filled.size
+  prove filled[vacancy].is_vacant()
   var gap = vacated, at = next_slot(slots.size, vacated)
   while not slots[at].is_vacant() {
+    decreases if at <= vacancy { vacancy - at } else { slots.size + vacancy - at }
+    invariant vacancy != gap and slots[vacancy].is_vacant()
     invariant 0 <= at < slots.size and is_searchable_across(slots, gap)
     invariant has_unique_keys(slots) and holds_the_same(slots, old slots)
     invariant entry_count(slots) == entry_count(old slots)

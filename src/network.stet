@@ -63,6 +63,7 @@ pub fn Network.root(self) -> Switch { tree.root }
 // Plugs a switch into the parent's next port, by a cable that carries `capacity` in each direction.
 pub fn Network.add_switch(edit self, name: Str, parent: Switch, capacity: Rate) -> Switch
     fails NoFreePort {
+  claim fails == ((old self).link_at(parent, 63) is not none)
   claim if fails { identical(self, old self) }
   claim identical(@streams, old @streams) and identical(@listeners, old @listeners)
 
@@ -76,6 +77,7 @@ pub fn Network.add_switch(edit self, name: Str, parent: Switch, capacity: Rate) 
 // Plugs in a device in the same way. It may send, listen or do both.
 pub fn Network.add_device(edit self, name: Str, parent: Switch, capacity: Rate) -> Device
     fails NoFreePort {
+  claim fails == ((old self).link_at(parent, 63) is not none)
   claim if fails { identical(self, old self) }
   claim identical(@streams, old @streams) and identical(@listeners, old @listeners)
 
@@ -90,8 +92,10 @@ pub fn Network.add_device(edit self, name: Str, parent: Switch, capacity: Rate) 
 // way to everyone whose subscription wants it.
 pub fn Network.announce(edit self, feed: Feed, rate: Rate) fails CableFull {
   require @fabric.tree.is_device(feed.source.node)
+  claim terminates
   claim if fails { identical(self, old self) }
   claim if succeeds { @rate(feed) == rate }
+  claim if rate <= (old self).rate(feed) { succeeds }
   claim @keeps_other_rates(old self, feed) and identical(@listeners, old @listeners)
 
   // It's only refused if the link that it names couldn't carry all of the feeds that would need it.
@@ -111,6 +115,22 @@ pub fn Network.announce(edit self, feed: Feed, rate: Rate) fails CableFull {
     @feeds.with_key(feed),
     (link, other) => @usage_at_rate(link, other, feed, rate),
   )
+  prove every link: Link {
+    if rate <= @rate(feed) { plan.demand(link) <= 0 }
+  } by {
+    a_plan_books_the_difference(
+      self,
+      plan,
+      @feeds,
+      (used, other) => @usage_at_rate(used, other, feed, rate),
+    )
+    sum_le(
+      @feeds.keys(),
+      other => @usage_at_rate(link, other, feed, rate),
+      other => @usage(link, other),
+    )
+  }
+
   @fabric.apply(plan)
   @streams.get_or_insert(feed.group, Map()).put(feed.source, stream)
   @feeds = proof_only(@feeds.with_key(feed))
@@ -123,6 +143,7 @@ pub fn Network.announce(edit self, feed: Feed, rate: Rate) fails CableFull {
 
 // Takes a feed off the air, if it's on. Its listeners stay subscribed, and get it if it comes back.
 pub fn Network.withdraw(edit self, feed: Feed) {
+  claim terminates
   claim not @is_on_air(feed)
   claim @keeps_other_rates(old self, feed) and identical(@listeners, old @listeners)
 
@@ -154,6 +175,7 @@ pub fn Network.withdraw(edit self, feed: Feed) {
 pub fn Network.subscribe(edit self, listener: Device, group: Group, sources: Sources = :all)
     fails CableFull {
   require @fabric.tree.is_device(listener.node)
+  claim terminates
   claim if fails { identical(self, old self) }
   claim @keeps_other_wishes(old self, listener, group)
   claim identical(@streams, old @streams)
@@ -171,6 +193,8 @@ pub fn Network.subscribe(edit self, listener: Device, group: Group, sources: Sou
     @fabric.is_true_refusal(full, needed)
   }
 
+  claim if (old self).has_granted_all(listener, group, sources) { succeeds }
+
   filter = Filter(listener, sources)
   plan = @plan_subscription(listener, group, filter)
   proof a_plan_books_the_difference(
@@ -179,6 +203,10 @@ pub fn Network.subscribe(edit self, listener: Device, group: Group, sources: Sou
     @feeds,
     (link, feed) => @usage_if_subscribed(link, feed, listener, group, sources),
   )
+  prove if @has_granted_all(listener, group, sources) {
+    every link: Link { plan.demand(link) <= 0 }
+  }
+
   @fabric.apply(plan)
   keep_filter(edit @listeners, listener, group, filter)
   prove @keeps_other_wishes(old self, listener, group)
@@ -197,6 +225,7 @@ pub fn Network.subscribe(edit self, listener: Device, group: Group, sources: Sou
 
 // Ends a device's subscription to a group, if it has one.
 pub fn Network.unsubscribe(edit self, listener: Device, group: Group) {
+  claim terminates
   claim @keeps_other_wishes(old self, listener, group)
   claim identical(@streams, old @streams)
   claim every source: Device { not @wants(listener, group, source) }
@@ -231,6 +260,8 @@ pub fn Network.granted(self, listener: Device, group: Group) -> List<Device> {
     result.has(source) == (@wants(listener, group, source) and @is_on_air(Feed { source, group }))
   }
 
+  claim result.all_distinct(source => source)
+
   filter = @filter(listener, group) else return []
   streams = @streams.get(group) else return []
   streams.keys().filter(source => filter.wants(source))
@@ -250,6 +281,8 @@ pub fn Network.forward(self, switch: Switch, feed: Feed) -> PortMask {
 
 // Simulates one packet, by following the switches' port masks from its source.
 pub fn Network.send(self, feed: Feed) -> Delivery {
+  claim terminates
+
   // Each device that was granted the feed gets one copy, and no other device gets any.
   claim every listener: Device {
     result.receivers.has(listener)
@@ -375,6 +408,15 @@ fn keep_filter(
 
 spec fn Network.wants(self, listener: Device, group: Group, source: Device) -> Bool {
   @listeners.get(group)?.get(listener) is some(filter) and filter.wants(source)
+}
+
+// The listener already gets each of these sources that's on the air.
+spec fn Network.has_granted_all(self, listener: Device, group: Group, sources: Sources) -> Bool {
+  every source: Device {
+    if source != listener and asks_for(sources, source) and @is_on_air(Feed { source, group }) {
+      @wants(listener, group, source)
+    }
+  }
 }
 
 // No subscription has changed, apart from this listener's to this group.

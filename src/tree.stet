@@ -144,6 +144,7 @@ internal fn Tree.bearings(self, source: Device) -> Bearings {
 
   var descent = List<Link>(), node = source.node
   while node != root.node {
+    decreases number(node)
     invariant @has_node(node) and is_under(@links, number(source.node), number(node))
     invariant descent.size + @depth(number(node)) == @depth(number(source.node))
     invariant every at, down in descent {

@@ -39,6 +39,7 @@ spec fn Fabric.is_downstream(
 
 spec fn Fabric.is_one_step_up(self, above: Link, link: Link, feed: Feed, listener: Device) -> Bool {
   @is_on_route(above, feed, listener)
+    and @tree.rank(above) < @tree.rank(link)
     and not @is_downstream(link, link, feed, listener)
     and every other: Link {
       @is_downstream(other, above, feed, listener)
@@ -53,7 +54,7 @@ spec fn Fabric.is_beside(self, other: Link, link: Link, feed: Feed) -> Bool {
 // A packet that has crossed these links goes on to this one, or else began with it.
 spec fn Fabric.is_fed_by(self, link: Link, feed: Feed, arrivals: [Link]) -> Bool {
   @forwards(link, feed)
-    and (link == feed.source.uplink() or arrivals.has(@tree.link_before(link, feed.source.node)))
+    and (link.is_uplink_of(feed.source) or arrivals.has(@tree.link_before(link, feed.source.node)))
 }
 
 // A route begins with its source's cable, and ends with one that's on nobody else's.
@@ -71,7 +72,7 @@ internal proof fn a_route_runs_from_cable_to_cable(fabric: Fabric, feed: Feed, l
 
   claim every link: Link {
     fabric.tree.is_on_path(link, feed.source.node, fabric.tree.end(feed.source.uplink()))
-      == (link == feed.source.uplink())
+      == (link.is_uplink_of(feed.source))
   }
 
   a_device_has_one_cable(fabric.tree, listener.node)
@@ -107,13 +108,14 @@ proof fn a_step_upstream_stays_on_route(
 
   a_path_has_its_beginning(fabric.tree, feed.source.node, link, listener.node)
   a_path_grows_by_one_link(fabric.tree, feed.source.node, link)
+  ranks_rise_along_a_path(fabric.tree, feed.source.node, above, link)
 }
 
 // The other branch leads to another listener, who needs all of the route so far.
 proof fn a_fork_serves_another(fabric: Fabric, feed: Feed, listener: Device, link: Link) {
   require fabric.is_routed(feed),
     fabric.is_on_route(link, feed, listener),
-    link != feed.source.uplink()
+    not link.is_uplink_of(feed.source)
   require any other: Link { fabric.is_beside(other, link, feed) }
   claim not fabric.is_downstream(link, link, feed, listener)
   claim every above: Link {
@@ -153,7 +155,7 @@ proof fn a_lone_branch_serves_nobody_else(
   require fabric.tree.end(above) == fabric.tree.start(link)
   require not fabric.serves_another(link, feed, listener),
     every other: Link { not fabric.is_beside(other, link, feed) }
-  claim above == feed.source.uplink() or not fabric.serves_another(above, feed, listener)
+  claim above.is_uplink_of(feed.source) or not fabric.serves_another(above, feed, listener)
 
   a_device_is_a_dead_end(fabric.tree, link, feed.source.node, listener.node)
   prove every other: Device {
@@ -208,7 +210,7 @@ proof fn a_node_is_fed_by_one_link(fabric: Fabric, feed: Feed, arrival: Link) {
   claim every link: Link {
     if fabric.forwards(link, feed) {
       (fabric.tree.start(link) == fabric.tree.end(arrival))
-        == (link != feed.source.uplink()
+        == (not link.is_uplink_of(feed.source)
           and fabric.tree.link_before(link, feed.source.node) == arrival)
     }
   } by {
@@ -234,7 +236,7 @@ proof fn every_branch_is_reached(fabric: Fabric, feed: Feed, crossed: [Link], li
   decreases fabric.tree.rank(link)
   claim crossed.has(link)
 
-  if link == feed.source.uplink() { return }
+  if link.is_uplink_of(feed.source) { return }
   above = fabric.tree.link_before(link, feed.source.node)
   a_device_has_one_cable(fabric.tree, feed.source.node)
   a_feed_leads_away_from_its_source(fabric, feed, link)
