@@ -6,9 +6,9 @@ import ./bandwidth { Demands, Ledger, Overload, Rate, rate_text }
 import ./forwarding { Feed, Table }
 import ./ports { Port, PortMask }
 import ./tree {
-  Bearings, Device, Link, Node, Switch, Tree, a_cable_leads_away_in_one_direction,
-  a_device_has_one_cable, a_device_is_a_dead_end, a_link_joins_two_nodes, a_path_grows_by_one_link,
-  a_path_has_its_beginning, a_path_visits_a_node_once, a_port_has_one_link, ranks_rise_along_a_path,
+  Bearings, Device, Link, Node, Switch, Tree, a_device_has_one_cable, a_device_is_a_dead_end,
+  a_link_joins_two_nodes, a_path_grows_by_one_link, a_path_has_its_beginning,
+  a_path_visits_a_node_once, a_port_has_one_link, ranks_rise_along_a_path,
 }
 
 // Every node has a table. A device's has the feeds that it sends, on its only port.
@@ -127,7 +127,9 @@ internal fn Fabric.follow(self, feed: Feed) -> List<Link> {
   var arrived = 0
   while arrived < crossed.size {
     decreases @tree.link_count() - arrived
-    invariant 0 <= arrived <= crossed.size and crossed.all_distinct(link => link)
+
+    // A link is listed when the one before it has been followed, which only happens once.
+    invariant crossed.all_distinct(link => link)
     invariant every link: Link {
       crossed.has(link) == @is_fed_by(link, feed, crossed[..arrived])
     }
@@ -136,8 +138,6 @@ internal fn Fabric.follow(self, feed: Feed) -> List<Link> {
     spec earlier = crossed
     node = @tree.ends(crossed[arrived]).to
     proof a_node_is_fed_by_one_link(self, feed, crossed[arrived])
-    prove not crossed[..arrived].has(crossed[arrived])
-    prove every link in earlier { @tree.start(link) != node }
     for port in @ports(node, feed) {
       decreases @tree.link_count() - crossed.size
       invariant earlier.is_prefix_of(crossed) and crossed.all_distinct(link => link)
@@ -157,7 +157,6 @@ internal fn Fabric.follow(self, feed: Feed) -> List<Link> {
       crossed.push(@tree.links_from(node)[port])
     }
 
-    prove crossed[..arrived + 1] == earlier[..arrived] + [earlier[arrived]]
     arrived += 1
   }
 
@@ -311,7 +310,6 @@ fn Fabric.upstream_of(self, link: Link, stream: Stream) -> Link {
     a_step_upstream_stays_on_route(self, stream.feed, listener, result, link)
   }
 
-  proof a_device_has_one_cable(@tree, stream.feed.source.node)
   @tree.link_into(@tree.ends(link).from, stream.bearings)
 }
 
@@ -340,7 +338,6 @@ fn rewire(edit tables: [Table], tree: Tree, plan: Plan) {
   }
 
   for done, (feed, link) in plan.cuts {
-    invariant open_ports_have_links(tables, tree)
     invariant every other: Feed {
       every exit: Link {
         is_open(tables, tree, exit, other)
@@ -355,7 +352,6 @@ fn rewire(edit tables: [Table], tree: Tree, plan: Plan) {
 
   spec pruned = tables
   for done, (feed, link) in plan.grafts {
-    invariant open_ports_have_links(tables, tree)
     invariant every other: Feed {
       every exit: Link {
         is_open(tables, tree, exit, other)

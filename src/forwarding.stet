@@ -161,7 +161,8 @@ fn doubled(slots: [Slot]) -> List<Slot> {
 
   var larger = List.filled(2 * slots.size, Slot {})
   for done, slot in slots {
-    invariant larger.size == 2 * slots.size and has_unique_keys(larger) and is_searchable(larger)
+    // Each entry goes in the first vacant slot from its home, so a search will find it.
+    invariant has_unique_keys(larger) and is_searchable(larger)
     invariant holds_the_same(larger, slots[..done])
     invariant every moved in larger {
       moved.is_vacant() or every later in done..slots.size {

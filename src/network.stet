@@ -13,6 +13,7 @@ import ./sources { Filter, Sources, asks_for }
 import ./tree { Device, Link, NoFreePort, Switch, a_device_has_one_cable }
 
 // A group is only in one of these maps while it has a source or a listener to put there.
+// `feeds` has the streams' keys in one set, for claims to add up over.
 pub type Network {
   fabric: Fabric,
   streams: Map<Group, Map<Device, Stream>> = Map(),

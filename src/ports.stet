@@ -12,7 +12,6 @@ pub fn PortMask.has(self, port: Port) -> Bool { ((@bits >> port) & 1) == 1 }
 pub fn PortMask.is_empty(self) -> Bool {
   claim result == every port: Port { not @has(port) }
 
-  prove @bits == 0 or @has(@bits.trailing_zeros())
   @bits == 0
 }
 

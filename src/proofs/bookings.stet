@@ -49,11 +49,7 @@ proof fn idle_feeds_add_nothing(some_feeds: [Feed], feeds: [Feed], used: fn(Feed
   claim some_feeds.sum(used) == feeds.sum(used)
 
   if some_feeds.last() is some(last) and feeds.find(last) is some(at) {
-    distinct_without(feeds, at, feed => feed)
-    sum_without(feeds, at, used)
     idle_feeds_add_nothing(some_feeds[..some_feeds.size - 1], feeds.without(at), used)
-  } else {
-    sum_bounds(feeds, used, 0, 0)
   }
 }
 
@@ -71,7 +67,5 @@ proof fn bookings_add_up_by_feed(bookings: [Booking], link: Link, feeds: [Feed])
       feed => booked_for(bookings, link, feed),
       feed => booked_for(earlier, link, feed),
     )
-  } else {
-    sum_bounds(feeds, feed => booked_for(bookings, link, feed), 0, 0)
   }
 }

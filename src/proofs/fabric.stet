@@ -20,8 +20,6 @@ proof fn a_new_cable_is_idle(
     every feed: Feed {
       is_open(tables, tree, link, feed) == is_open(tables_before, tree_before, link, feed)
     }
-  } by {
-    if tree.has_link(link) { a_port_has_one_link(tree, link) }
   }
 }
 
@@ -72,13 +70,8 @@ internal proof fn a_route_runs_from_cable_to_cable(fabric: Fabric, feed: Feed, l
 
   claim every link: Link {
     fabric.tree.is_on_path(link, feed.source.node, fabric.tree.end(feed.source.uplink()))
-      == (link.is_uplink_of(feed.source))
+      == link.is_uplink_of(feed.source)
   }
-
-  a_device_has_one_cable(fabric.tree, listener.node)
-  a_device_has_one_cable(fabric.tree, feed.source.node)
-  a_link_joins_two_nodes(fabric.tree, feed.source.uplink())
-  a_path_grows_by_one_link(fabric.tree, feed.source.node, feed.source.uplink())
 }
 
 proof fn routes_share_their_beginning(fabric: Fabric, feed: Feed, shared: Link) {
@@ -108,7 +101,6 @@ proof fn a_step_upstream_stays_on_route(
 
   a_path_has_its_beginning(fabric.tree, feed.source.node, link, listener.node)
   a_path_grows_by_one_link(fabric.tree, feed.source.node, link)
-  ranks_rise_along_a_path(fabric.tree, feed.source.node, above, link)
 }
 
 // The other branch leads to another listener, who needs all of the route so far.
@@ -124,7 +116,6 @@ proof fn a_fork_serves_another(fabric: Fabric, feed: Feed, listener: Device, lin
     }
   }
 
-  a_device_has_one_cable(fabric.tree, feed.source.node)
   a_path_has_its_beginning(fabric.tree, feed.source.node, link, listener.node)
   a_path_grows_by_one_link(fabric.tree, feed.source.node, link)
   prove every other: Link {
@@ -170,13 +161,7 @@ proof fn a_feed_leads_away_from_its_source(fabric: Fabric, feed: Feed, link: Lin
   require fabric.is_routed(feed), fabric.forwards(link, feed)
   claim fabric.tree.leads_away(link, feed.source.node)
 
-  a_device_has_one_cable(fabric.tree, feed.source.node)
   a_link_joins_two_nodes(fabric.tree, link)
-  prove every listener: Device {
-    if fabric.is_on_route(link, feed, listener) { fabric.tree.leads_away(link, feed.source.node) }
-  } by {
-    a_path_has_its_beginning(fabric.tree, feed.source.node, link, listener.node)
-  }
 }
 
 // So it takes no cable in both directions, and doesn't come back to its source.
@@ -185,9 +170,7 @@ internal proof fn a_feed_never_turns_back(fabric: Fabric, feed: Feed) {
   claim every link: Link {
     if fabric.forwards(link, feed) { not fabric.forwards(link.reversed(), feed) }
   } by {
-    a_feed_leads_away_from_its_source(fabric, feed, link)
     a_feed_leads_away_from_its_source(fabric, feed, link.reversed())
-    a_cable_leads_away_in_one_direction(fabric.tree, feed.source.node, link)
   }
 
   claim every device: Device {
@@ -196,11 +179,6 @@ internal proof fn a_feed_never_turns_back(fabric: Fabric, feed: Feed) {
         (fabric.forwards(link, feed) and fabric.tree.end(link) == device.node)
           == (fabric.reaches(feed, device) and link == device.downlink())
       }
-    }
-  } by {
-    a_device_has_one_cable(fabric.tree, device.node)
-    if fabric.forwards(device.downlink(), feed) {
-      a_feed_leads_away_from_its_source(fabric, feed, device.downlink())
     }
   }
 }
@@ -238,7 +216,6 @@ proof fn every_branch_is_reached(fabric: Fabric, feed: Feed, crossed: [Link], li
 
   if link.is_uplink_of(feed.source) { return }
   above = fabric.tree.link_before(link, feed.source.node)
-  a_device_has_one_cable(fabric.tree, feed.source.node)
   a_feed_leads_away_from_its_source(fabric, feed, link)
   a_path_grows_by_one_link(fabric.tree, feed.source.node, link)
   routes_share_their_beginning(fabric, feed, link)

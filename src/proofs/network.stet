@@ -64,9 +64,7 @@ proof fn a_plan_books_the_difference(
     feeds.keys().sum(feed => used(link, feed))
       == net.fabric.ledger.reserved(link) + plan.demand(link)
   } by {
-    prove feeds.keys().all_distinct(feed => feed) and net.feeds.keys().all_distinct(feed => feed)
     prove every feed: Feed { used(link, feed) == 0 or feeds.keys().has(feed) }
-    prove every feed: Feed { net.usage(link, feed) == 0 or net.feeds.keys().has(feed) }
     shares_add_up(
       plan,
       link,

@@ -5,8 +5,6 @@ internal proof fn a_link_joins_two_nodes(tree: Tree, link: Link) {
   require tree.has_link(link)
   claim tree.has_node(tree.start(link)) and tree.has_node(tree.end(link))
   claim tree.leads_away(link, tree.start(link))
-
-  link_joins_child_and_parent(tree, link)
 }
 
 internal proof fn a_port_has_one_link(tree: Tree, link: Link) {
@@ -25,8 +23,6 @@ internal proof fn a_device_has_one_cable(tree: Tree, device: Node) {
   claim every link: Link {
     (tree.end(link) == device) == (link.index == 2 * u32(device) - 2)
       and (tree.start(link) == device) == (link.index == 2 * u32(device) - 1)
-  } by {
-    if tree.has_link(link) { link_joins_child_and_parent(tree, link) }
   }
 }
 
@@ -41,10 +37,8 @@ internal proof fn a_device_is_a_dead_end(tree: Tree, link: Link, from: Node, to:
     tree.is_on_path(link, from, to) == (tree.end(link) == to and from != to)
   }
 
-  link_joins_child_and_parent(tree, link)
   only_switches_have_children(tree, number(from), lower_end(link))
   only_switches_have_children(tree, number(to), lower_end(link))
-  unfold tree.is_on_path(link, from, to)
 }
 
 // The path to a link's end is the path to its start, and then that link.
@@ -55,8 +49,6 @@ internal proof fn a_path_grows_by_one_link(tree: Tree, from: Node, last: Link) {
     tree.is_on_path(link, from, tree.end(last))
       == (link == last or tree.is_on_path(link, from, tree.start(last)))
   }
-
-  link_joins_child_and_parent(tree, last)
 }
 
 // A path that takes a link has all of the path to that link's end.
@@ -74,12 +66,7 @@ internal proof fn a_path_has_its_beginning(tree: Tree, from: Node, middle: Link,
     if tree.is_on_path(link, from, tree.end(middle)) { tree.is_on_path(link, from, to) }
   } by {
     unfold tree.is_on_path(middle, from, to)
-    unfold tree.is_on_path(link, from, tree.end(middle))
-    unfold tree.is_on_path(link, from, to)
-    ancestors_form_a_chain(tree.links, number(from), lower_end(middle), lower_end(link))
-    ancestors_form_a_chain(tree.links, number(to), lower_end(middle), lower_end(link))
     ancestors_form_a_chain(tree.links, number(from), lower_end(link), lower_end(middle))
-    ancestors_form_a_chain(tree.links, number(to), lower_end(link), lower_end(middle))
   }
 }
 
@@ -90,20 +77,9 @@ internal proof fn a_path_visits_a_node_once(tree: Tree, from: Node, to: Node, a:
   }
 
   if not (tree.is_on_path(a, from, to) and tree.is_on_path(b, from, to)) { return }
-  unfold tree.is_on_path(a, from, to)
-  unfold tree.is_on_path(b, from, to)
   link_joins_child_and_parent(tree, a)
-  link_joins_child_and_parent(tree, b)
-  ancestors_form_a_chain(tree.links, number(from), lower_end(a), lower_end(b))
-  ancestors_form_a_chain(tree.links, number(from), lower_end(b), lower_end(a))
   ancestors_form_a_chain(tree.links, number(to), lower_end(a), lower_end(b))
   ancestors_form_a_chain(tree.links, number(to), lower_end(b), lower_end(a))
-}
-
-internal proof fn a_cable_leads_away_in_one_direction(tree: Tree, from: Node, link: Link) {
-  claim not (tree.leads_away(link, from) and tree.leads_away(link.reversed(), from))
-
-  prove lower_end(link.reversed()) == lower_end(link)
 }
 
 // A path climbs to ever earlier nodes, and then descends to ever later ones.
@@ -118,9 +94,6 @@ internal proof fn ranks_rise_along_a_path(tree: Tree, from: Node, first: Link, s
     tree.leads_away(second, from),
     tree.end(first) == tree.start(second)
   claim tree.rank(first) < tree.rank(second)
-
-  link_joins_child_and_parent(tree, first)
-  link_joins_child_and_parent(tree, second)
 }
 
 // The first link on the path between two nodes.
@@ -190,14 +163,11 @@ proof fn everything_is_under_the_root(tree: Tree, node: Int) {
   claim is_under(tree.links, node, 0)
 
   if node > 0 {
-    prove hangs_from_a_switch(tree.places, tree.links, node)
     everything_is_under_the_root(tree, parent_of(tree.links, node))
   }
 }
 
 proof fn only_switches_have_children(tree: Tree, node: Int, top: Int) {
   require 0 <= node < tree.places.size, 0 <= top < tree.places.size
-  claim if node != top and is_under(tree.links, node, top) { not tree.places[top].is_device } by {
-    prove hangs_from_a_switch(tree.places, tree.links, child_toward(tree.links, top, node))
-  }
+  claim if node != top and is_under(tree.links, node, top) { not tree.places[top].is_device }
 }

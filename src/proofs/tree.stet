@@ -69,21 +69,10 @@ proof fn ancestors_form_a_chain(links: [Ends], node: Int, middle: Int, top: Int)
   if 0 <= parent < node { ancestors_form_a_chain(links, parent, middle, top) }
 }
 
-proof fn growing_keeps_an_ancestor(before: [Ends], after: [Ends], node: Int, top: Int) {
-  require before.is_prefix_of(after), 2 * node <= before.size
-  decreases node
-  claim is_under(after, node, top) == is_under(before, node, top)
-
-  parent = parent_of(before, node)
-  if 0 <= parent < node { growing_keeps_an_ancestor(before, after, parent, top) }
-}
-
 proof fn growing_keeps_ancestors(before: [Ends], after: [Ends]) {
   require before.is_prefix_of(after)
   claim every node in 0..=before.size / 2 {
     every top: Int { is_under(after, node, top) == is_under(before, node, top) }
-  } by {
-    growing_keeps_an_ancestor(before, after, node, top)
   }
 }
 
@@ -107,8 +96,6 @@ proof fn link_joins_child_and_parent(tree: Tree, link: Link) {
   claim not tree.places[parent].is_device and tree.depth(child) == tree.depth(parent) + 1
   claim number(tree.start(link)) == if goes_down(link) { parent } else { child }
   claim number(tree.end(link)) == if goes_down(link) { child } else { parent }
-
-  prove hangs_from_a_switch(tree.places, tree.links, child)
 }
 
 // The test that `link_into` makes tells whether the source is under the node.
@@ -124,32 +111,14 @@ proof fn bearings_show_the_way(tree: Tree, bearings: Bearings, source: Node, nod
   }
 
   if not (tree.points_to(bearings, source) and node != source and tree.has_node(node)) { return }
-  unfold tree.points_to(bearings, source)
-  if bearings.descent.get(tree.depth(number(node))) is some(down) and tree.start(down) == node {
-    prove tree.descends_to(down, source, tree.depth(number(node)))
-    link_joins_child_and_parent(tree, down)
-    link_joins_child_and_parent(tree, down.reversed())
-    prove lower_end(down.reversed()) == lower_end(down)
-    unfold tree.is_on_path(down.reversed(), source, node)
-    return
-  }
 
+  // The source has one ancestor at each depth, so it can't be under both the node and another.
   ancestors_are_shallower(tree, number(source), number(node))
   if bearings.descent.get(tree.depth(number(node))) is some(down) {
-    prove tree.descends_to(down, source, tree.depth(number(node)))
-    link_joins_child_and_parent(tree, down)
     other = number(tree.start(down))
     ancestors_form_a_chain(tree.links, number(source), lower_end(down), other)
     ancestors_form_a_chain(tree.links, number(source), number(node), other)
     ancestors_form_a_chain(tree.links, number(source), other, number(node))
-    ancestors_are_shallower(tree, other, number(node))
-    ancestors_are_shallower(tree, number(node), other)
-  }
-
-  prove not is_under(tree.links, number(source), number(node))
-  if node != root.node {
-    link_joins_child_and_parent(tree, downlink_to(node))
-    unfold tree.is_on_path(downlink_to(node), source, node)
   }
 }
 
@@ -159,7 +128,6 @@ proof fn ancestors_are_shallower(tree: Tree, node: Int, top: Int) {
   claim if node != top and is_under(tree.links, node, top) { tree.depth(top) < tree.depth(node) }
 
   if node > 0 {
-    prove hangs_from_a_switch(tree.places, tree.links, node)
     ancestors_are_shallower(tree, parent_of(tree.links, node), top)
   }
 }
