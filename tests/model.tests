@@ -33,7 +33,7 @@ pub fn Model.receivers(self, feed: Member) -> List<Int> {
 
 // The hops that a packet takes, last first. A parent has a lower number than its child, so the
 // higher end is the one that has to climb.
-fn Model.path(self, from: Int, to: Int) -> List<Hop> {
+pub fn Model.path(self, from: Int, to: Int) -> List<Hop> {
   if from == to { return [] }
 
   parent = @cables[max(from, to)].parent

@@ -170,6 +170,7 @@ fn Rig.expect_true_reason(self, full: CableFull, overloads: Map<Hop, Int>) {
 
 fn Rig.expect_agreement(self) {
   for device, _ in @devices {
+    expect @net.name(@devices[device]) == "{device}"
     for group in @groups {
       @expect_delivery(Member { device, group })
       @expect_masks(Member { device, group })
@@ -187,6 +188,12 @@ fn Rig.expect_delivery(self, feed: Member) {
   delivery = @net.send(@feed(feed))
   expect_same_items(delivery.receivers, @model.receivers(feed).map(device => @devices[device]))
   expect_same_items(delivery.crossed, @model.hops(feed).map(hop => @links[hop]))
+
+  // Both lists have the nearest first.
+  distances =
+    Map.of(@model.hops(feed).keys(), hop => (@links[hop], @model.path(feed.device, hop.to).size))
+  expect delivery.crossed.map(link => distances[link]).is_sorted()
+  expect delivery.receivers.map(device => distances[device.downlink()]).is_sorted()
 
   // Whatever the model says, no cable is crossed twice, even in opposite directions.
   for link in delivery.crossed {
