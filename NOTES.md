@@ -4,7 +4,7 @@
 1. Each listener gets exactly the sources that it was granted.
 2. A packet crosses a cable at most once.
 3. One listener leaving, or changing its mind, never interrupts another.
-4. No cable is ever pushed beyond its capacity.
+4. No cable is ever pushed beyond its capacity. What's reserved on it is what's forwarded over it.
 5. A request for bandwidth is only refused if a cable can't carry it. The refusal names that cable,
    and changes nothing.
 6. Past its source's own cable, a feed only takes up cables that lead to one of its listeners.

@@ -64,26 +64,56 @@ core, `forward` took about 6 ns at a single switch, and 30 ns at random switches
 all fit in the cache. Subscribing to a group of four sources took about 2.5 µs, and leaving 1.7 µs.
 
 ## What's proved
-These hold for every call that doesn't panic.
-- The bandwidth reserved on a cable never exceeds its capacity.
-- The bandwidth ledger refuses a change exactly when a link lacks room for it, and otherwise
-  reserves exactly what it's asked to. Working out what to ask it for is only tested.
-- A refused subscription or announcement changes nothing.
+These hold for a network of any shape and size, after any series of calls. The claims are in
+src/network.stet and proved.stet, and their lemmas in src/proofs/. They rest on proofs of the tree,
+the routing and the hash table, so nothing that's only tested lies between a request and a port mask.
+
+**Delivery**
+- A packet that's followed by `send` reaches exactly the devices that were granted its feed, each
+  once.
+- It crosses its source's cable and the paths to those devices, and nothing else. It crosses no cable
+  twice, even in opposite directions. A feed that's off the air goes nowhere.
+- `forward` returns exactly the ports of a switch that those paths leave by, and never allocates.
+- When a device subscribes to a group or leaves it, every other device goes on getting the packets
+  that it got, and so does that device in its other groups.
+
+**Bandwidth**
+- A link's `reserved` is the sum of the rates of the feeds that the tables forward over it.
+- That sum never exceeds the link's capacity, which stays what it was when the cable was added.
+
+**Requests**
 - After a subscription succeeds, `granted` lists exactly the sources that it asked for and that are
-  on the air, apart from the device itself.
-- Subscribing or unsubscribing changes nobody else's grants. That packets follow the grants is only
-  tested.
-- `forward` never allocates.
+  on the air, apart from the device itself. After `unsubscribe` it lists none.
+- After `announce` succeeds, the feed is on the air at that rate, and after `withdraw` it's off.
+  Neither changes another feed or any subscription, and nor does adding a switch or a device.
+- A subscription or an announcement is only refused if the link that the refusal names couldn't carry
+  all of the feeds that would then need it. The refusal's three figures are right.
+- Leaving, withdrawing, lowering a rate and asking only for sources that are already granted are never
+  refused. A new switch or device is refused exactly when its parent's last port is taken.
+- A refused call changes nothing.
+- `announce`, `withdraw`, `subscribe`, `unsubscribe`, `forward` and `send` never loop forever.
+
+**Where the proofs stop**
+- They say nothing about what a call does if it panics. That calls with a network's own switches,
+  devices and links don't panic is only tested.
+- They go by the rates that were announced. Nothing checks that a source keeps to its rate.
+- They don't say how long a call takes, or how many slots a lookup tries.
+
+## What's checked at run time
+A source or a subscriber has to be a device of the network, and a parent has to be a switch of it, or
+the call panics. Only its number is checked, so a part of another network may pass for one of the
+same kind.
 
 ## What's only tested
-The routing and the forwarding tables are compared with a plain model, after each of many random
-requests on random trees (tests/rehearsal.tests). That tests that:
-- each listener's packets come from exactly the sources that it was granted, whoever else leaves
-- a packet crosses a cable at most once and, past its source's cable, only on its way to a listener
-- each cable's reservation equals the feeds that really cross it
-- a request is refused only if it would overload a cable, and the refusal's cable and figures are right
-- of several full cables, a refusal names the announcing source's own, or else the first on the way
-  from a listener toward a source
+- Of several full cables, a refusal names the announcing source's own, or else the first on the way
+  from a listener toward a source.
+- `send` lists the nearest links and receivers first.
+- `name` and the refusals give the right names, and a `CableFull` is worded as it's shown above.
+- `switch_at_end` returns the right switch.
+
+tests/rehearsal.tests also tries the proved rules against a plain model that shares no code with the
+package. It makes random requests of many small trees, and of a few whose switches use all 64 ports
+and forward over 128 feeds each. It compares refusals, deliveries, port masks, grants and loads.
 
 test/importer.sh adds the package to a separate project, and runs all of tests/ again from there. It
 tests that such a project can tell its switches, devices, links and feeds apart, and that it can't
