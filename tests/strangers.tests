@@ -40,3 +40,15 @@ test "nothing can be plugged into a switch where its number is a device's" {
     _ = t.net.add_device("lamp", stranger, 1)
   }) fails tasks.StopReport { reason: :panic, .. }
 }
+
+// If this were let through, the director would get the picture of whatever is plugged in next.
+test "a subscription can't name a source whose number is a switch's, or is unused" {
+  sim.allow_panics(1)
+  stranger = device_of_another_network(each(8, 2))
+  is_wanted = each(true, false)
+  expect tasks.isolated(() => {
+    var t = theater()
+    named: List<Device> = [t.wide.source, stranger]
+    t.net.subscribe(t.director, picture, if is_wanted { :only(named) } else { :all_but(named) })
+  }) fails tasks.StopReport { reason: :panic, .. }
+}
