@@ -31,6 +31,12 @@ pub type Network {
       if @wants(listener, feed.group, feed.source) { @fabric.may_listen(listener, feed) }
     }
   }
+  // No subscription singles out a device that has yet to be plugged in.
+  claim every listener: Device {
+    every feed: Feed {
+      if @singles_out(listener, feed) { @fabric.tree.is_device(feed.source.node) }
+    }
+  }
   // The tables send each feed over the links that it needs, and no others.
   claim every feed: Feed {
     every link: Link {
@@ -409,6 +415,10 @@ fn keep_filter(
 
 spec fn Network.wants(self, listener: Device, group: Group, source: Device) -> Bool {
   @listeners.get(group)?.get(listener) is some(filter) and filter.wants(source)
+}
+
+spec fn Network.singles_out(self, listener: Device, feed: Feed) -> Bool {
+  @listeners.get(feed.group)?.get(listener) is some(filter) and filter.names(feed.source)
 }
 
 // The listener already gets each of these sources that's on the air.

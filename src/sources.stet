@@ -45,6 +45,8 @@ internal fn Filter.differences(self, other: Filter) -> List<Device>? {
   @exceptions.union(other.exceptions).into_list()
 }
 
+internal spec fn Filter.names(self, source: Device) -> Bool { @exceptions.has(source) }
+
 internal spec fn asks_for(sources: Sources, source: Device) -> Bool {
   match sources {
     :all => true
