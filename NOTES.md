@@ -30,5 +30,5 @@
 - Rates and capacities must be above 0. Names are only labels, and needn't be unique.
 - Switches and devices can be added at any time, but not unplugged.
 - A switch or a device from another network is taken for the one that was added in the same turn
-  here. If there's none, or it's of the other kind, then plugging into it, announcing from it or
-  subscribing it causes a panic.
+  here. If there's none, or it's of the other kind, then plugging into it, announcing from it,
+  subscribing it or naming it in a subscription causes a panic.

@@ -100,9 +100,9 @@ the routing and the hash table, so nothing that's only tested lies between a req
 - They don't say how long a call takes, or how many slots a lookup tries.
 
 ## What's checked at run time
-A source or a subscriber has to be a device of the network, and a parent has to be a switch of it, or
-the call panics. Only its number is checked, so a part of another network may pass for one of the
-same kind.
+`announce` and `subscribe` panic unless each device that they're given is a device of the network, and
+`add_switch` and `add_device` unless the parent is a switch of it. Only its number is checked, so a
+part of another network may pass for one of the same kind.
 
 ## What's only tested
 - Of several full cables, a refusal names the announcing source's own, or else the first on the way

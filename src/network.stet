@@ -202,6 +202,10 @@ pub fn Network.subscribe(edit self, listener: Device, group: Group, sources: Sou
 
   claim if (old self).has_granted_all(listener, group, sources) { succeeds }
 
+  if not sources.named().all(source => @fabric.tree.is_device(source.node)) {
+    panic("a subscription names a source that isn't a device of this network")
+  }
+
   filter = Filter(listener, sources)
   plan = @plan_subscription(listener, group, filter)
   proof a_plan_books_the_difference(

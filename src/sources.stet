@@ -4,6 +4,13 @@ import ./tree { Device }
 // `all` and `all_but` cover the sources that go on the air later, too.
 pub type Sources = all | only(List<Device>) | all_but(List<Device>)
 
+internal fn Sources.named(self) -> [Device] {
+  match self {
+    :all => []
+    :only(named) | :all_but(named) => named
+  }
+}
+
 // A listener's wish, in a form that's quick to test.
 internal type Filter { listener: Device, wants_by_default: Bool, exceptions: Set<Device> }
 
