@@ -15,3 +15,7 @@ pub fn metered<R: Copy + Owned, E: Copy>(work: concurrent fn() -> R fails E) -> 
 pub fn bytes_held(_net: Network) -> Int {
   memory_limit - (runtime.read(:memory_left) else panic("this is only called inside `metered`"))
 }
+
+pub fn steps_taken() -> Int {
+  runtime.read(:test_steps) else panic("this is only called in a test")
+}
