@@ -6,7 +6,7 @@ import ./bandwidth { Demands, Ledger, Overload, Rate, rate_text }
 import ./forwarding { Feed, Table }
 import ./ports { Port, PortMask }
 import ./tree {
-  Bearings, Device, Link, Node, Switch, Tree, a_device_has_one_cable, a_device_is_a_dead_end,
+  Device, Link, Node, Switch, Tree, a_device_has_one_cable, a_device_is_a_dead_end,
   a_link_joins_two_nodes, a_path_grows_by_one_link, a_path_has_its_beginning,
   a_path_visits_a_node_once, a_port_has_one_link, ranks_rise_along_a_path,
 }
@@ -17,7 +17,7 @@ internal type Fabric { pub readonly tree: Tree, pub readonly ledger: Ledger, tab
   claim @ledger.link_count() == @tree.link_count()
 
 // A feed that's on the air.
-internal data Stream { feed: Feed, rate: Rate, bearings: Bearings }
+internal data Stream { feed: Feed, rate: Rate }
 
 // A change to the branches, worked out in full before any of it is made.
 internal type Plan {
@@ -310,7 +310,7 @@ fn Fabric.upstream_of(self, link: Link, stream: Stream) -> Link {
     a_step_upstream_stays_on_route(self, stream.feed, listener, result, link)
   }
 
-  @tree.link_into(@tree.ends(link).from, stream.bearings)
+  @tree.link_into(@tree.ends(link).from, stream.feed.source)
 }
 
 // Makes all of a plan's changes or none. What its cuts free is available to its grafts.
@@ -506,7 +506,6 @@ internal spec fn Plan.has_cut(
 
 internal spec fn Fabric.can_find(self, stream: Stream) -> Bool {
   @tree.is_device(stream.feed.source.node)
-    and @tree.points_to(stream.bearings, stream.feed.source.node)
 }
 
 internal spec fn Fabric.may_listen(self, listener: Device, feed: Feed) -> Bool {

@@ -9,7 +9,7 @@ test "two listeners share a trunk, and it's cut when the last one leaves" {
   right = fabric.add_device("right", wings, 100)
   trunk = wings.downlink() else panic("only the root has no parent")
   feed = Feed { source: camera, group: Group(1) }
-  stream = Stream { feed, rate: 60, bearings: fabric.tree.bearings(camera) }
+  stream = Stream { feed, rate: 60 }
 
   var plan = Plan()
   fabric.plan_start(edit plan, stream, [left])
@@ -46,7 +46,7 @@ test "a plan that overloads one cable opens no ports" {
   camera = fabric.add_device("camera", root, 100)
   desk = fabric.add_device("desk", root, 10)
   feed = Feed { source: camera, group: Group(1) }
-  stream = Stream { feed, rate: 60, bearings: fabric.tree.bearings(camera) }
+  stream = Stream { feed, rate: 60 }
 
   fabric.plan_start(edit plan, stream, [desk])
   expect fabric.apply(plan) fails CableFull { from: "core", to: "desk", needed: 60, .. }

@@ -112,7 +112,7 @@ pub fn Network.announce(edit self, feed: Feed, rate: Rate) fails CableFull {
   }
 
   proof a_feed_reaches_those_who_want_it(self, feed)
-  stream = Stream { feed, rate, bearings: @fabric.tree.bearings(feed.source) }
+  stream = Stream { feed, rate }
   var plan = Plan()
   @fabric.plan_start(edit plan, stream, @audience(feed))
   if @stream(feed) is some(replaced) { @fabric.plan_stop(edit plan, replaced) }

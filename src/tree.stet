@@ -23,13 +23,15 @@ Link is Equal
 internal data Ends { from: Node, port: Port, to: Node }
 
 // `ports` has the link that leaves by each port in use. Below the root, port 0 goes to the parent.
-type Place { name: Text, is_device: Bool, depth: Size, ports: List<Link> }
+// `shortcut` is an ancestor to climb to in one step. The root's is itself.
+type Place { name: Text, is_device: Bool, depth: Size, shortcut: Node, ports: List<Link> }
 
 internal type Tree { places: List<Place>, links: List<Ends> = [] }
   claim @links.size == 2 * (@places.size - 1) and @links.size <= 1 << 32
   claim not @places[0].is_device and @places[0].depth == 0
   claim every node in 1..@places.size { hangs_from_a_switch(@places, @links, node) }
   claim ports_match_links(@places, @links)
+  claim shortcuts_lead_up(@places, @links)
 
 pub data NoFreePort { switch_name: Text }
 
@@ -70,7 +72,9 @@ pub fn Switch.uplink(self) -> Link? { (try @downlink()).reversed() }
 internal fn Tree.new(root_name: Str) -> Tree {
   claim result.node_count() == 1 and result.link_count() == 0
 
-  Tree { places: [Place { name: root_name, is_device: false, depth: 0, ports: [] }] }
+  Tree {
+    places: [Place { name: root_name, is_device: false, depth: 0, shortcut: root.node, ports: [] }],
+  }
 }
 
 internal fn Tree.add_switch(edit self, name: Str, parent: Switch) -> Switch {
@@ -99,16 +103,35 @@ fn Tree.plug_in(edit self, name: Str, parent: Switch, is_device: Bool) -> Node {
 
   node = Node(u32(@places.size))
   down = downlink_to(node)
+  shortcut = @shortcut_from_child(parent.node)
   edit above = @places[u32(parent.node)]
   port = Port.of(above.ports.size) else fail NoFreePort { switch_name: above.name }
   above.ports.push(down)
   depth = above.depth + 1
 
-  @places.push(Place { name, is_device, depth, ports: [down.reversed()] })
+  @places.push(Place { name, is_device, depth, shortcut, ports: [down.reversed()] })
   @links.push(Ends { from: parent.node, port, to: node })
   @links.push(Ends { from: node, port: 0, to: parent.node })
   proof growing_keeps_ancestors(old @links, @links)
   node
+}
+
+// A child's shortcut goes to its parent, unless the next two from there are of equal length, and
+// then it spans those too. So shortcuts climb 1, 3, 7, 15… levels, and a few of them reach any
+// ancestor, as in Myers's "An applicative random-access stack".
+fn Tree.shortcut_from_child(self, parent: Node) -> Node {
+  claim is_under(@links, number(parent), number(result))
+
+  start = @place(parent)
+  middle = @place(start.shortcut)
+  end = @place(middle.shortcut)
+  proof ancestors_form_a_chain(
+    @links,
+    number(parent),
+    number(start.shortcut),
+    number(middle.shortcut),
+  )
+  if start.depth - middle.depth == middle.depth - end.depth { middle.shortcut } else { parent }
 }
 
 fn Tree.place(self, node: Node) -> edit Place { @places[u32(node)] }
@@ -134,54 +157,41 @@ internal fn Tree.links_from(self, node: Node) -> [Link] {
   @place(node).ports
 }
 
-// Says which way a source lies from any node, in constant time. `descent` has the links that lead
-// down from the root to the source, so the one at index n leaves a switch of depth n.
-internal type Bearings { descent: List<Link> }
+// Climbs from a node until it's no deeper than this, in a number of steps that grows with the
+// logarithm of the node's depth.
+fn Tree.climb(self, from: Node, depth: Int) -> Node {
+  proved require depth > 0
+  claim @has_node(result) and is_under(@links, number(from), number(result))
+  claim @depth(number(result)) == min(depth, @depth(number(from)))
 
-internal fn Tree.bearings(self, source: Device) -> Bearings {
-  proved require @has_node(source.node)
-  claim @points_to(result, source.node)
-
-  var descent = List<Link>(), node = source.node
-  while node != root.node {
+  var node = from
+  while @place(node).depth > depth {
     decreases number(node)
-    invariant @has_node(node) and is_under(@links, number(source.node), number(node))
-    invariant descent.size + @depth(number(node)) == @depth(number(source.node))
-    invariant every at, down in descent {
-      @descends_to(down, source.node, @depth(number(source.node)) - at - 1)
-    }
+    invariant is_under(@links, number(from), number(node))
+    invariant node == from or depth <= @depth(number(node)) <= @depth(number(from))
 
-    proof ancestors_form_a_chain(
-      @links,
-      number(source.node),
-      number(node),
-      parent_of(@links, number(node)),
-    )
-    link = downlink_to(node)
-    descent.push(link)
-    node = @ends(link).from
+    shortcut = @place(node).shortcut
+    above = if @place(shortcut).depth >= depth { shortcut } else { @ends(downlink_to(node)).from }
+    proof ancestors_form_a_chain(@links, number(from), number(node), number(above))
+    proof ancestors_are_shallower(self, number(node), number(above))
+    node = above
   }
 
-  descent.reverse()
-  Bearings { descent }
+  node
 }
 
 // The link by which a source's packets reach another node. That comes from below if the source is
 // under the node, and otherwise from its parent.
-internal fn Tree.link_into(self, node: Node, source: Bearings) -> Link {
-  claim every from: Node {
-    if @points_to(source, from) and node != from {
-      @end(result) == node and @is_on_path(result, from, node)
-    }
-  } by {
-    bearings_show_the_way(self, source, from, node)
+internal fn Tree.link_into(self, node: Node, source: Device) -> Link {
+  proved require @is_device(source.node)
+  claim if node != source.node {
+    @end(result) == node and @is_on_path(result, source.node, node)
   }
 
-  if source.descent.get(@place(node).depth) is some(down) and @ends(down).from == node {
-    down.reversed()
-  } else {
-    downlink_to(node)
-  }
+  below = @climb(source.node, @place(node).depth + 1)
+  proof a_climb_shows_the_way(self, source.node, below, node)
+  down = downlink_to(below)
+  if @ends(down).from == node { down.reversed() } else { downlink_to(node) }
 }
 
 internal spec fn Tree.node_count(self) -> Int { @places.size }
@@ -227,14 +237,6 @@ internal spec fn Tree.leads_away(self, link: Link, from: Node) -> Bool {
   @is_on_path(link, from, @end(link))
 }
 
-internal spec fn Tree.points_to(self, bearings: Bearings, source: Node) -> Bool {
-  opaque
-
-  @has_node(source)
-    and bearings.descent.size == @depth(number(source))
-    and every depth, down in bearings.descent { @descends_to(down, source, depth) }
-}
-
 // There's one more node, and nothing has changed for the others.
 internal spec fn Tree.has_grown_from(self, before: Tree) -> Bool {
   @node_count() == before.node_count() + 1
@@ -249,11 +251,6 @@ internal spec fn Tree.has_grown_from(self, before: Tree) -> Bool {
       }
     })
     and @keeps_paths_of(before)
-    and every bearings: Bearings {
-      every source: Node {
-        if before.points_to(bearings, source) { @points_to(bearings, source) }
-      }
-    }
 }
 
 spec fn Tree.keeps_paths_of(self, before: Tree) -> Bool {

@@ -1,8 +1,7 @@
 fn Tree.names_upstream(self, listener: Device, source: Device) -> List<Text> {
-  bearings = @bearings(source)
   var names = List<Text>(), node = listener.node
   while node != source.node {
-    ends = @ends(@link_into(node, bearings))
+    ends = @ends(@link_into(node, source))
     expect ends.to == node
     node = ends.from
     names.push(@name(node))

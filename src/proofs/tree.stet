@@ -1,4 +1,4 @@
-// Why the wiring is a tree, and why a source's bearings lead to it. Nodes are plain numbers here.
+// Why the wiring is a tree, and why climbing it finds a source. Nodes are plain numbers here.
 part of tree
 
 spec fn number(node: Node) -> Int { u32(node) }
@@ -51,12 +51,12 @@ spec fn is_under(links: [Ends], node: Int, top: Int) -> Bool {
   node == top or (0 <= parent < node and is_under(links, parent, top))
 }
 
-// The link goes down toward the source, from a switch of this depth.
-spec fn Tree.descends_to(self, link: Link, source: Node, depth: Int) -> Bool {
-  @has_link(link)
-    and goes_down(link)
-    and @depth(lower_end(link)) == depth + 1
-    and is_under(@links, number(source), lower_end(link))
+spec fn shortcuts_lead_up(places: [Place], links: [Ends]) -> Bool {
+  opaque
+
+  every node, place in places {
+    is_under(links, node, number(place.shortcut)) and (node == 0 or number(place.shortcut) < node)
+  }
 }
 
 proof fn ancestors_form_a_chain(links: [Ends], node: Int, middle: Int, top: Int) {
@@ -99,27 +99,23 @@ proof fn link_joins_child_and_parent(tree: Tree, link: Link) {
 }
 
 // The test that `link_into` makes tells whether the source is under the node.
-proof fn bearings_show_the_way(tree: Tree, bearings: Bearings, source: Node, node: Node) {
-  claim if tree.points_to(bearings, source) and node != source and tree.has_node(node) {
-    if bearings.descent.get(tree.depth(number(node))) is some(down) and tree.start(down) == node {
-      tree.end(down.reversed()) == node and tree.is_on_path(down.reversed(), source, node)
-    } else {
-      node == root.node
-        or (tree.end(downlink_to(node)) == node
-          and tree.is_on_path(downlink_to(node), source, node))
-    }
+proof fn a_climb_shows_the_way(tree: Tree, source: Node, below: Node, node: Node) {
+  require tree.is_device(source), tree.has_node(node), tree.has_node(below)
+  require is_under(tree.links, number(source), number(below))
+  require tree.depth(number(below)) == min(tree.depth(number(node)) + 1, tree.depth(number(source)))
+  claim if node != source {
+    is_under(tree.links, number(source), number(node))
+      == (parent_of(tree.links, number(below)) == number(node))
   }
-
-  if not (tree.points_to(bearings, source) and node != source and tree.has_node(node)) { return }
 
   // The source has one ancestor at each depth, so it can't be under both the node and another.
+  other = parent_of(tree.links, number(below))
   ancestors_are_shallower(tree, number(source), number(node))
-  if bearings.descent.get(tree.depth(number(node))) is some(down) {
-    other = number(tree.start(down))
-    ancestors_form_a_chain(tree.links, number(source), lower_end(down), other)
-    ancestors_form_a_chain(tree.links, number(source), number(node), other)
-    ancestors_form_a_chain(tree.links, number(source), other, number(node))
-  }
+  ancestors_are_shallower(tree, other, number(node))
+  ancestors_are_shallower(tree, number(node), other)
+  ancestors_form_a_chain(tree.links, number(source), number(below), other)
+  ancestors_form_a_chain(tree.links, number(source), number(node), other)
+  ancestors_form_a_chain(tree.links, number(source), other, number(node))
 }
 
 proof fn ancestors_are_shallower(tree: Tree, node: Int, top: Int) {
