@@ -1,7 +1,7 @@
 // Networks in which a small request could take much time or memory.
-import stagecast { Feed, Network }
-import ./meter { bytes_held, metered }
-import ./theater { picture }
+import stagecast { Device, Feed, Network }
+import ./meter { bytes_held, metered, steps_taken }
+import ./theater { picture, sound }
 
 test "a feed that nobody wants takes little memory, however far from the root its source is" {
   bytes = metered(() => {
@@ -15,4 +15,24 @@ test "a feed that nobody wants takes little memory, however far from the root it
   })
 
   expect 0 < bytes < 2000
+}
+
+test "announcing a feed and listing one grant don't go through the rest of the group" {
+  var net = Network("first"), last = net.root(), headsets = List<Device>()
+  for _ in 0..2000 {
+    last = net.add_switch("switch", last, 10)
+    headsets.push(net.add_device("headset", last, 10))
+  }
+
+  // They talk in pairs.
+  for n, headset in headsets { net.subscribe(headset, sound, :only([headsets[n ^ 1]])) }
+  for source in headsets[1..] { net.announce(Feed { source, group: sound }, 1) }
+
+  before = steps_taken()
+  match each("announce", "granted") {
+    "announce" => net.announce(Feed { source: headsets[0], group: sound }, 1)
+    else => { expect net.granted(headsets[0], sound) == [headsets[1]] }
+  }
+
+  expect steps_taken() - before < 2 * headsets.size
 }
