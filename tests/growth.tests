@@ -17,8 +17,9 @@ type Show { net: Network, seats: List<Seat>, costs: Map<Text, Cost> = Map() }
 test "no call costs twice as much in a network that's 16 times as large" {
   set_time_limit(120s)
   shape = each(Shape.all)
-  small = metered(() => Show(shape, 128).run())
-  large = metered(() => Show(shape, 2048).run())
+  group_count = each(2048, 4, 1)
+  small = metered(() => Show(shape, 128, group_count).run())
+  large = metered(() => Show(shape, 2048, group_count).run())
   expect large.keys().filter(call => large[call].steps >= 2 * small[call].steps) == []
   expect large.keys().filter(call => large[call].bytes >= 2 * small[call].bytes) == []
 }
@@ -34,13 +35,13 @@ fn Shape.parent_of(self, switch: Int, edit rng: Rng) -> Int {
 
 // Each cable between two of the shape's switches has another in its middle. A source is plugged in
 // there, and its listener at the cable's lower end.
-fn Show.new(shape: Shape, size: Int) -> Show {
+fn Show.new(shape: Shape, size: Int, group_count: Int) -> Show {
   var net = Network("root"), rng = random.new(size), seats = List<Seat>()
   var switches: List<Switch> = [net.root()]
   for n in 1..size {
     middle = net.add_switch("middle", switches[shape.parent_of(n, edit rng)], 10)
     switches.push(net.add_switch("end", middle, 10))
-    feed = Feed { source: net.add_device("source", middle, 10), group: Group(u32(n)) }
+    feed = Feed { source: net.add_device("source", middle, 10), group: Group(u32(n % group_count)) }
     seats.push(Seat {
       listener: net.add_device("listener", switches[n], 10),
       switch: switches[n],
