@@ -8,6 +8,7 @@ import ./fabric {
   shares_add_up,
 }
 import ./forwarding { Feed, Group }
+import ./listeners { Listeners }
 import ./ports { Port, PortMask }
 import ./sources { Filter, Sources, asks_for }
 import ./tree { Device, Link, NoFreePort, Switch, a_device_has_one_cable }
@@ -17,7 +18,7 @@ import ./tree { Device, Link, NoFreePort, Switch, a_device_has_one_cable }
 pub type Network {
   fabric: Fabric,
   streams: Map<Group, Map<Device, Stream>> = Map(),
-  listeners: Map<Group, Map<Device, Filter>> = Map(),
+  listeners: Map<Group, Listeners> = Map(),
   feeds: ProofOnly<SpecSet<Feed>> = proof_only(SpecSet<Feed>()),
 }
   claim every feed: Feed { @feeds.has(feed) == @is_on_air(feed) }
@@ -275,7 +276,10 @@ pub fn Network.granted(self, listener: Device, group: Group) -> List<Device> {
 
   filter = @filter(listener, group) else return []
   streams = @streams.get(group) else return []
-  streams.keys().filter(source => filter.wants(source))
+  named = filter.candidates() else return streams.keys().filter(source => filter.wants(source))
+  named
+    .filter(source => streams.has(source) and filter.wants(source))
+    .sorted_by(source => streams.position(source) else panic("these are all on the air"))
 }
 
 // The ports by which a switch sends a feed's packets on, found by one lookup.
@@ -347,7 +351,7 @@ fn Network.stream(self, feed: Feed) -> read Stream? {
 }
 
 fn Network.filter(self, listener: Device, group: Group) -> read Filter? {
-  (try @listeners.get(group)).get(listener)
+  (try @listeners.get(group)).filters.get(listener)
 }
 
 // The devices whose subscriptions want a feed.
@@ -357,11 +361,7 @@ fn Network.audience(self, feed: Feed) -> List<Device> {
   }
 
   listeners = @listeners.get(feed.group) else return []
-  listeners.filter_map((listener, filter) => if filter.wants(feed.source) {
-    listener
-  } else {
-    none
-  })
+  listeners.audience(feed.source)
 }
 
 // Plans a join for each source that a listener's new filter gains, and a leave for each it loses.
@@ -407,22 +407,22 @@ fn Network.plan_subscription(self, listener: Device, group: Group, after: Filter
 }
 
 fn keep_filter(
-  edit groups: Map<Group, Map<Device, Filter>>,
+  edit groups: Map<Group, Listeners>,
   listener: Device,
   group: Group,
   take filter: Filter,
 ) {
-  edit listeners = groups.get_or_insert(group, Map())
-  if filter.is_empty() { listeners.swap_remove(listener) } else { listeners.put(listener, filter) }
-  if listeners.is_empty() { groups.swap_remove(group) }
+  edit listeners = groups.get_or_insert(group, Listeners())
+  listeners.keep(listener, filter)
+  if listeners.filters.is_empty() { groups.swap_remove(group) }
 }
 
 spec fn Network.wants(self, listener: Device, group: Group, source: Device) -> Bool {
-  @listeners.get(group)?.get(listener) is some(filter) and filter.wants(source)
+  @listeners.get(group)?.filters.get(listener) is some(filter) and filter.wants(source)
 }
 
 spec fn Network.singles_out(self, listener: Device, feed: Feed) -> Bool {
-  @listeners.get(feed.group)?.get(listener) is some(filter) and filter.names(feed.source)
+  @listeners.get(feed.group)?.filters.get(listener) is some(filter) and filter.names(feed.source)
 }
 
 // The listener already gets each of these sources that's on the air.

@@ -14,6 +14,9 @@ internal fn Sources.named(self) -> [Device] {
 // A listener's wish, in a form that's quick to test.
 internal type Filter { listener: Device, wants_by_default: Bool, exceptions: Set<Device> }
 
+// What a listener is filed under: each source that it asks for by name, or else `any_source`.
+internal type Heading = any_source | source(Device)
+
 internal fn Filter.new(listener: Device, sources: Sources) -> Filter {
   claim every source: Device {
     result.wants(source) == (source != listener and asks_for(sources, source))
@@ -39,6 +42,17 @@ internal fn Filter.is_empty(self) -> Bool {
   not @wants_by_default and @exceptions.is_empty()
 }
 
+internal fn Filter.headings(self) -> List<Heading> {
+  claim every heading: Heading { result.has(heading) == @comes_under(heading) }
+
+  if @wants_by_default { [:any_source] } else { @exceptions.keys().map(named => :source(named)) }
+}
+
+// The sources that it may want, or none if that could be any.
+internal fn Filter.candidates(self) -> List<Device>? {
+  if @wants_by_default { none } else { @exceptions.keys() }
+}
+
 // The sources that two of a listener's filters may disagree on, or none if that could be any.
 internal fn Filter.differences(self, other: Filter) -> List<Device>? {
   require @listener == other.listener
@@ -53,6 +67,13 @@ internal fn Filter.differences(self, other: Filter) -> List<Device>? {
 }
 
 internal spec fn Filter.names(self, source: Device) -> Bool { @exceptions.has(source) }
+
+internal spec fn Filter.comes_under(self, heading: Heading) -> Bool {
+  match heading {
+    :any_source => @wants_by_default
+    :source(source) => not @wants_by_default and @names(source)
+  }
+}
 
 internal spec fn asks_for(sources: Sources, source: Device) -> Bool {
   match sources {

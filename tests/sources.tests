@@ -54,3 +54,11 @@ test "a source that's named twice counts once, and naming none is leaving" {
   t.net.subscribe(t.director, picture, :only([]))
   expect t.net.load(t.trunk).reserved == 0 and t.net.send(t.wide).receivers.is_empty()
 }
+
+test "the order in which sources are named doesn't change the list of grants" {
+  var t = theater()
+  for feed in [t.wide, t.close] { t.net.announce(feed, 5) }
+  t.net.subscribe(t.director, picture, :only([t.close.source, t.wide.source]))
+  t.net.subscribe(t.caller, picture)
+  expect t.net.granted(t.director, picture) == t.net.granted(t.caller, picture)
+}
