@@ -1,7 +1,7 @@
 // Networks in which a small request could take much time or memory.
-import stagecast { Device, Feed, Network }
+import stagecast { Device, Feed, Group, Network }
 import ./meter { bytes_held, metered, steps_taken }
-import ./theater { picture, sound }
+import ./theater { picture, sound, theater }
 
 test "a feed that nobody wants takes little memory, however far from the root its source is" {
   bytes = metered(() => {
@@ -35,4 +35,24 @@ test "announcing a feed and listing one grant don't go through the rest of the g
   }
 
   expect steps_taken() - before < 2 * headsets.size
+}
+
+test "a switch gives back its memory when its listener has left" {
+  (before, after) = metered(() => {
+    var t = theater()
+    groups = List.filled_by(100, n => Group(u32(n)))
+    for group in groups { t.net.announce(Feed { ..t.wide, group }, 1) }
+
+    // The first listener's visit lets the network make room for this many groups.
+    var held = List<Int>()
+    for listener in [t.close.source, t.director] {
+      for group in groups { t.net.subscribe(listener, group) }
+      for group in groups { t.net.unsubscribe(listener, group) }
+      held.push(bytes_held(t.net))
+    }
+
+    (held[0], held[1])
+  })
+
+  expect after - before < 1000
 }
