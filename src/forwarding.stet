@@ -18,9 +18,14 @@ type Slot { key: u64 = 0, ports: PortMask = PortMask {} }
 // processor can't predict.
 const min_slots_per_feed = 4
 
+// This is well above the minimum, so that a feed that comes and goes can't keep resizing a table.
+const max_slots_per_feed = 16
+
 internal type Table { slots: List<Slot>, feed_count: Size = 0 } where slots.size.is_power_of_two()
   claim has_unique_keys(@slots) and is_searchable(@slots)
   claim @feed_count == entry_count(@slots) and @feed_count * min_slots_per_feed <= @slots.size
+  // Its size goes by the feeds that it has now, however many it once had.
+  claim @slots.size < (@feed_count + 1) * max_slots_per_feed
 
 // What a table holds, wherever in its slots that may be.
 internal spec fn Table.is_open(self, feed: Feed, port: Port) -> Bool {
