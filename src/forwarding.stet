@@ -68,7 +68,7 @@ internal fn Table.open(edit self, feed: Feed, port: Port) {
       invariant entry_count(@slots) == old @feed_count and @slots[at].is_vacant()
       invariant holds_the_same(@slots, old @slots) and is_slot_for(@slots, key, at)
 
-      @slots = doubled(@slots)
+      @slots = resized(@slots, 2 * @slots.size)
       at = find_slot(@slots, key)
       prove @slots[at].is_vacant() or holds(@slots, key, @slots[at].ports.bits.trailing_zeros())
     }
@@ -91,6 +91,9 @@ internal fn Table.close(edit self, feed: Feed, port: Port) {
   if @slots[at].is_vacant() {
     @feed_count -= 1
     close_gap(edit @slots, at)
+    if @slots.size >= (@feed_count + 1) * max_slots_per_feed {
+      @slots = resized(@slots, @slots.size / 2)
+    }
   }
 }
 
@@ -158,29 +161,28 @@ fn find_slot(slots: [Slot], key: u64) -> Size {
   at
 }
 
-fn doubled(slots: [Slot]) -> List<Slot> {
-  proved require slots.size.is_power_of_two() and has_unique_keys(slots)
-  claim result.size.is_power_of_two() and has_unique_keys(result) and is_searchable(result)
-  claim result.size == 2 * slots.size
+fn resized(slots: [Slot], size: Size) -> List<Slot> {
+  proved require size.is_power_of_two() and has_unique_keys(slots) and entry_count(slots) < size
+  claim result.size == size and has_unique_keys(result) and is_searchable(result)
   claim holds_the_same(result, slots) and entry_count(result) == entry_count(slots)
 
-  var larger = List.filled(2 * slots.size, Slot {})
+  var fresh = List.filled(size, Slot {})
   for done, slot in slots {
     // Each entry goes in the first vacant slot from its home, so a search will find it.
-    invariant has_unique_keys(larger) and is_searchable(larger)
-    invariant holds_the_same(larger, slots[..done])
-    invariant every moved in larger {
+    invariant has_unique_keys(fresh) and is_searchable(fresh)
+    invariant holds_the_same(fresh, slots[..done])
+    invariant every moved in fresh {
       moved.is_vacant() or every later in done..slots.size {
         slots[later].is_vacant() or slots[later].key != moved.key
       }
     }
 
-    invariant entry_count(larger) == entry_count(slots[..done])
+    invariant entry_count(fresh) == entry_count(slots[..done])
 
-    if not slot.is_vacant() { larger[find_slot(larger, slot.key)] = slot }
+    if not slot.is_vacant() { fresh[find_slot(fresh, slot.key)] = slot }
   }
 
-  larger
+  fresh
 }
 
 // A search stops at a vacant slot, so this moves back the entries that a new gap would hide.
