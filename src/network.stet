@@ -47,11 +47,12 @@ pub type Network {
   // What's reserved on a link is what the tables really send over it.
   claim every link: Link { @fabric.ledger.reserved(link) == @traffic(link) }
   claim every link: Link { @traffic(link) <= @fabric.ledger.capacity(link) }
-  // No call makes room by changing a capacity.
+  // No call moves a cable, or makes room by changing its capacity.
   claim every method {
     every link: Link {
       if (old @fabric).tree.has_link(link) {
         @fabric.ledger.capacity(link) == (old @fabric).ledger.capacity(link)
+          and @fabric.tree.keeps_link_of((old @fabric).tree, link)
       }
     }
   }
@@ -74,6 +75,7 @@ pub fn Network.add_switch(edit self, name: Str, parent: Switch, capacity: Rate) 
   claim fails == ((old self).link_at(parent, 63) is not none)
   claim if fails { identical(self, old self) }
   claim identical(@streams, old @streams) and identical(@listeners, old @listeners)
+  claim if succeeds { not (old @fabric).tree.has_node(result.node) }
 
   claim if succeeds {
     not @fabric.tree.is_device(result.node) and @fabric.has_cable(parent, result.node, capacity)
@@ -88,6 +90,7 @@ pub fn Network.add_device(edit self, name: Str, parent: Switch, capacity: Rate) 
   claim fails == ((old self).link_at(parent, 63) is not none)
   claim if fails { identical(self, old self) }
   claim identical(@streams, old @streams) and identical(@listeners, old @listeners)
+  claim if succeeds { not (old @fabric).tree.has_node(result.node) }
 
   claim if succeeds {
     @fabric.tree.is_device(result.node) and @fabric.has_cable(parent, result.node, capacity)
@@ -334,6 +337,11 @@ pub fn Network.device_at_end(self, link: Link) -> Device? {
 
 // The switch that a link leads to, or none if it leads to a device.
 pub fn Network.switch_at_end(self, link: Link) -> Switch? {
+  spec end = @fabric.tree.end(link)
+
+  claim (result is none) == @fabric.tree.is_device(end)
+  claim if result is some(switch) { switch.node == end }
+
   node = @fabric.tree.ends(link).to
   if @fabric.tree.is_device(node) { none } else { Switch { node } }
 }

@@ -244,13 +244,15 @@ internal spec fn Tree.has_grown_from(self, before: Tree) -> Bool {
       if before.has_node(node) { @is_device(node) == before.is_device(node) }
     })
     and (every link: Link {
-      if before.has_link(link) {
-        @start(link) == before.start(link)
-          and @port(link) == before.port(link)
-          and @end(link) == before.end(link)
-      }
+      if before.has_link(link) { @keeps_link_of(before, link) }
     })
     and @keeps_paths_of(before)
+}
+
+internal spec fn Tree.keeps_link_of(self, before: Tree, link: Link) -> Bool {
+  @start(link) == before.start(link)
+    and @port(link) == before.port(link)
+    and @end(link) == before.end(link)
 }
 
 spec fn Tree.keeps_paths_of(self, before: Tree) -> Bool {
