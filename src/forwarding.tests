@@ -64,3 +64,21 @@ test "a steady turnover of feeds needs no more memory" {
 
   expect table.slots.size == 4
 }
+
+// No claim says anything about the hash, and a table would still be right with a useless one.
+test "a lookup takes few steps, even if sources and groups are numbered in a pattern" {
+  source_count = each(1, 64, 4096)
+  spacing = 1 << each(0..=20)
+  var table = Table()
+  for n in 0..4096 {
+    table.open(feed(u32(n % source_count * spacing), u32(n / source_count * spacing)), 0)
+  }
+
+  size = table.slots.size
+  var detours = List<Int>()
+  for at, slot in table.slots {
+    if not slot.is_vacant() { detours.push(distance(size, home_slot(size, slot.key), at)) }
+  }
+
+  expect detours.sum() < detours.size / 4 and detours.all(steps => steps < 32)
+}
