@@ -346,7 +346,6 @@ fn rewire(edit tables: [Table], tree: Tree, plan: Plan) {
     }
 
     ends = tree.ends(link)
-    proof a_port_has_one_link(tree, link)
     tables[u32(ends.from)].close(feed, ends.port)
   }
 

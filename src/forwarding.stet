@@ -64,7 +64,6 @@ internal fn Table.open(edit self, feed: Feed, port: Port) {
     @feed_count += 1
     while @feed_count * min_slots_per_feed > @slots.size {
       decreases @feed_count * min_slots_per_feed - @slots.size
-      invariant has_unique_keys(@slots) and is_searchable(@slots)
       invariant entry_count(@slots) == old @feed_count and @slots[at].is_vacant()
       invariant holds_the_same(@slots, old @slots) and is_slot_for(@slots, key, at)
 

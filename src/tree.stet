@@ -167,8 +167,9 @@ fn Tree.climb(self, from: Node, depth: Int) -> Node {
   var node = from
   while @place(node).depth > depth {
     decreases number(node)
+
+    // Whether it takes a shortcut or a cable, it stays among the ancestors.
     invariant is_under(@links, number(from), number(node))
-    invariant node == from or depth <= @depth(number(node)) <= @depth(number(from))
 
     shortcut = @place(node).shortcut
     above = if @place(shortcut).depth >= depth { shortcut } else { @ends(downlink_to(node)).from }

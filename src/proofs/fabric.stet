@@ -169,8 +169,6 @@ internal proof fn a_feed_never_turns_back(fabric: Fabric, feed: Feed) {
   require fabric.is_routed(feed)
   claim every link: Link {
     if fabric.forwards(link, feed) { not fabric.forwards(link.reversed(), feed) }
-  } by {
-    a_feed_leads_away_from_its_source(fabric, feed, link.reversed())
   }
 
   claim every device: Device {

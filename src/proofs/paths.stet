@@ -65,7 +65,6 @@ internal proof fn a_path_has_its_beginning(tree: Tree, from: Node, middle: Link,
   prove every link: Link {
     if tree.is_on_path(link, from, tree.end(middle)) { tree.is_on_path(link, from, to) }
   } by {
-    unfold tree.is_on_path(middle, from, to)
     ancestors_form_a_chain(tree.links, number(from), lower_end(link), lower_end(middle))
   }
 }

@@ -114,8 +114,6 @@ proof fn a_climb_shows_the_way(tree: Tree, source: Node, below: Node, node: Node
   ancestors_are_shallower(tree, other, number(node))
   ancestors_are_shallower(tree, number(node), other)
   ancestors_form_a_chain(tree.links, number(source), number(below), other)
-  ancestors_form_a_chain(tree.links, number(source), number(node), other)
-  ancestors_form_a_chain(tree.links, number(source), other, number(node))
 }
 
 proof fn ancestors_are_shallower(tree: Tree, node: Int, top: Int) {
