@@ -174,7 +174,7 @@ internal fn Fabric.follow(self, feed: Feed) -> List<Link> {
 internal fn Fabric.plan_start(self, edit plan: Plan, stream: Stream, listeners: [Device]) {
   spec feed = stream.feed
 
-  proved require @can_find(stream)
+  proved require @has_source_of(stream)
   proved require every listener in listeners { @may_listen(listener, feed) }
   claim plan.has_grafted(old plan, stream, link => @serves_any(link, feed, listeners))
 
@@ -229,7 +229,7 @@ internal fn Fabric.plan_stop(self, edit plan: Plan, stream: Stream) {
 internal fn Fabric.plan_join(self, edit plan: Plan, stream: Stream, listener: Device) {
   spec feed = stream.feed
 
-  proved require @can_find(stream) and @is_routed(feed) and @may_listen(listener, feed)
+  proved require @has_source_of(stream) and @is_routed(feed) and @may_listen(listener, feed)
   claim plan.has_grafted(
     old plan,
     stream,
@@ -258,7 +258,7 @@ internal fn Fabric.plan_join(self, edit plan: Plan, stream: Stream, listener: De
 internal fn Fabric.plan_leave(self, edit plan: Plan, stream: Stream, listener: Device) {
   spec feed = stream.feed
 
-  proved require @can_find(stream) and @is_routed(feed) and @reaches(feed, listener)
+  proved require @has_source_of(stream) and @is_routed(feed) and @reaches(feed, listener)
   claim plan.has_cut(
     old plan,
     stream,
@@ -300,7 +300,7 @@ fn Fabric.forks_beside(self, link: Link, feed: Feed) -> Bool {
 }
 
 fn Fabric.upstream_of(self, link: Link, stream: Stream) -> Link {
-  proved require @can_find(stream) and link != stream.feed.source.uplink()
+  proved require @has_source_of(stream) and link != stream.feed.source.uplink()
   claim @tree.end(result) == @tree.start(link)
   claim every listener: Device {
     if @is_on_route(link, stream.feed, listener) {
@@ -503,7 +503,7 @@ internal spec fn Plan.has_cut(
   }
 }
 
-internal spec fn Fabric.can_find(self, stream: Stream) -> Bool {
+internal spec fn Fabric.has_source_of(self, stream: Stream) -> Bool {
   @tree.is_device(stream.feed.source.node)
 }
 

@@ -24,7 +24,7 @@ pub type Network {
   claim every feed: Feed { @feeds.has(feed) == @is_on_air(feed) }
   claim every feed: Feed {
     if @streams.get(feed.group)?.get(feed.source) is some(stream) {
-      stream.feed == feed and @fabric.can_find(stream)
+      stream.feed == feed and @fabric.has_source_of(stream)
     }
   }
   claim every listener: Device {
