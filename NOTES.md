@@ -1,5 +1,14 @@
 # Notes
 
+## Open questions
+- Should a network recognize every part of another network? Today a device from elsewhere passes for
+  the one with its number here, so unsubscribing it cuts off that listener. Telling them apart needs
+  an id for each network, which the caller would pass in or the package would draw at random.
+- Should a switch hold a source to its announced rate? Today packets have no size or time, so a
+  cable's capacity is only kept for sources that are honest. Policing would need both in `forward`.
+- May group numbers come from someone hostile? Today they're trusted, and ones that are chosen to
+  collide make `forward` hundreds of times slower. A secret seed for the hash would stop that.
+
 ## Rules that must always hold
 1. Each listener gets exactly the sources that it was granted.
 2. A packet crosses a cable at most once.
@@ -22,6 +31,7 @@
 - A feed that hasn't been announced goes nowhere. Nothing checks that a source keeps to its rate.
 - A device never gets its own packets back.
 - A new subscription may use the bandwidth that's freed by the one that it replaces.
+- The order of a list of grants doesn't depend on the order in which the sources were named.
 - Subscribing to `:only([])` is the same as unsubscribing.
 - Withdrawing a feed that's off the air, or leaving a group that wasn't joined, does nothing.
 - If several cables would be overloaded, the refusal names one. An announcement that overloads its

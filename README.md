@@ -61,12 +61,27 @@ the reports that `send` returns can be compared too.
 ## Speed
 bench/main.stet has 256 switches, 10,240 devices, 16,000 feeds and 200,000 subscriptions. On one
 core, `forward` took about 6 ns at a single switch, and 30 ns at random switches, whose tables don't
-all fit in the cache. Subscribing to a group of four sources took about 2.5 µs, and leaving 1.7 µs.
+all fit in the cache. Subscribing to a group of four sources took about 2.7 µs, and leaving 2.3 µs.
+
+A request's time goes by the sources that it names and the links that it changes, and only by the
+logarithm of the tree's depth. `announce` also asks each of its group's `:all_but` listeners. A
+switch's table shrinks as its feeds leave, but a group keeps room for the most sources and listeners
+that it has had, until they've all gone.
+
+The hash is fixed, so groups can be chosen to collide. With 4,000 of those at one switch, `forward`
+took 3 µs.
 
 ## What's proved
 These hold for a network of any shape and size, after any series of calls. The claims are in
 src/network.stet and proved.stet, and their lemmas in src/proofs/. They rest on proofs of the tree,
-the routing and the hash table, so nothing that's only tested lies between a request and a port mask.
+the routing, the index of listeners and the hash table, so nothing that's only tested lies between a
+request and a port mask.
+
+**Wiring**
+- A switch or a device that's added is a new one, and hangs from its parent by a cable of the capacity
+  that was given. No call moves a cable.
+- `switch_at_end` returns the switch that a link leads to, or none if that's a device.
+- A switch's table has fewer than 16 slots for each feed that it forwards now, plus 16.
 
 **Delivery**
 - A packet that's followed by `send` reaches exactly the devices that were granted its feed, each
@@ -109,7 +124,11 @@ part of another network may pass for one of the same kind.
   from a listener toward a source.
 - `send` lists the nearest links and receivers first.
 - `name` and the refusals give the right names, and a `CableFull` is worded as it's shown above.
-- `switch_at_end` returns the right switch.
+- A new cable takes its parent's next port, a switch's `uplink()` leads to its parent, and a loop over
+  a `PortMask` starts at the lowest port.
+- A call's work and memory don't double when the network or the group around it is 16 times as large
+  (tests/growth.tests).
+- A lookup tries few slots, even if sources and groups are numbered in a pattern.
 
 tests/rehearsal.tests also tries the proved rules against a plain model that shares no code with the
 package. It makes random requests of many small trees, and of a few whose switches use all 64 ports
