@@ -1,5 +1,5 @@
 // The promises that span several of a user's calls. Each is proved for every network. Those that
-// are about one call are in src/network.stet.
+// are about one call are in src/network.stet and src/service.stet.
 import ./stagecast { Device, Feed, Group, Network, Sources }
 
 pub proof fn each_listener_gets_exactly_what_it_was_granted(

@@ -10,6 +10,7 @@ import ./src/fabric
 import ./src/forwarding
 import ./src/network
 import ./src/ports
+import ./src/service
 import ./src/sources
 import ./src/tree
 
@@ -30,7 +31,7 @@ pub type Sources = sources.Sources
 // Forwarding
 pub type Port = ports.Port
 pub type PortMask = ports.PortMask
-pub type Delivery = network.Delivery
+pub type Delivery = service.Delivery
 
 // Failures
 pub type CableFull = fabric.CableFull
