@@ -10,6 +10,7 @@ import ./src/fabric
 import ./src/forwarding
 import ./src/network
 import ./src/ports
+import ./src/priorities
 import ./src/service
 import ./src/sources
 import ./src/tree
@@ -27,6 +28,11 @@ pub type Load = bandwidth.Load
 pub type Group = forwarding.Group
 pub type Feed = forwarding.Feed
 pub type Sources = sources.Sources
+pub type Subscription = forwarding.Subscription
+
+// Priorities
+pub type Priority = priorities.Priority
+pub type Standing = priorities.Standing
 
 // Forwarding
 pub type Port = ports.Port

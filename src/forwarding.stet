@@ -11,6 +11,9 @@ pub type Group = distinct u32
 // What one device sends to one group.
 pub data Feed { source: Device, group: Group }
 
+// What one device takes from one group.
+pub data Subscription { listener: Device, group: Group }
+
 // A slot with no ports is vacant, whatever its key.
 type Slot { key: u64 = 0, ports: PortMask = PortMask {} }
 

@@ -1,13 +1,15 @@
 // The calls that users make. Those that just pass a call on have their claims in service.stet.
 import ./bandwidth { Load, Rate }
 import ./fabric { CableFull }
-import ./forwarding { Feed, Group }
+import ./forwarding { Feed, Group, Subscription }
 import ./ports { Port, PortMask }
+import ./priorities { Priority, Standing, Terms }
 import ./service { Delivery, Service }
 import ./sources { Sources }
 import ./tree { Device, Link, NoFreePort, Switch }
 
-pub type Network { service: Service }
+// A firm subscription has no terms, since it never has to be ranked or asked for again.
+pub type Network { service: Service, terms: Map<Subscription, Terms> = Map() }
 
 // Makes a network of one switch.
 pub fn Network.new(root_name: Str) -> Network { Network { service: Service(root_name) } }
@@ -37,14 +39,32 @@ pub fn Network.withdraw(edit self, feed: Feed) { @service.withdraw(feed) }
 
 // Subscribes a device to a group, in place of any subscription that it had to that group. Bandwidth
 // that the old one gives up is available to the new one. If it's refused, the old one stays.
-pub fn Network.subscribe(edit self, listener: Device, group: Group, sources: Sources = :all)
-    fails CableFull {
+pub fn Network.subscribe(
+  edit self,
+  listener: Device,
+  group: Group,
+  sources: Sources = :all,
+  priority: Priority? = none,
+) fails CableFull {
+  subscription = Subscription { listener, group }
   @service.subscribe(listener, group, sources)
+  if priority is some(given) and @service.serves(listener, group) {
+    @terms.put(subscription, Terms { sources, priority: given })
+  } else {
+    @terms.swap_remove(subscription)
+  }
 }
 
 // Ends a device's subscription to a group, if it has one.
 pub fn Network.unsubscribe(edit self, listener: Device, group: Group) {
   @service.unsubscribe(listener, group)
+  @terms.swap_remove(Subscription { listener, group })
+}
+
+// Whether a device has a subscription to a group, and its priority, which is none if it's firm.
+pub fn Network.standing(self, listener: Device, group: Group) -> Standing {
+  priority = @terms.get(Subscription { listener, group })?.priority
+  if @service.serves(listener, group) { :served(priority) } else { :absent }
 }
 
 // The sources that a device has been granted in a group: those on the air that it has asked for.

@@ -285,6 +285,10 @@ internal fn Service.granted(self, listener: Device, group: Group) -> List<Device
     .sorted_by(source => streams.position(source) else panic("these are all on the air"))
 }
 
+internal fn Service.serves(self, listener: Device, group: Group) -> Bool {
+  @filter(listener, group) is not none
+}
+
 // The ports by which a switch sends a feed's packets on, found by one lookup.
 internal fn Service.forward(self, switch: Switch, feed: Feed) -> PortMask {
   claim never allocates
