@@ -3,6 +3,7 @@
 part proofs/bookings, proofs/fabric
 
 import ./bandwidth { Demands, Ledger, Overload, Rate, rate_text }
+import ./flags { Flags }
 import ./forwarding { Feed, Table }
 import ./ports { Port, PortMask }
 import ./tree {
@@ -12,7 +13,12 @@ import ./tree {
 }
 
 // Every node has a table. A device's has the feeds that it sends, on its only port.
-internal type Fabric { pub readonly tree: Tree, pub readonly ledger: Ledger, tables: List<Table> }
+internal type Fabric {
+  pub readonly tree: Tree,
+  pub readonly ledger: Ledger,
+  tables: List<Table>,
+  flags: Flags = Flags(),
+}
   claim @tables.size == @tree.node_count() and open_ports_have_links(@tables, @tree)
   claim @ledger.link_count() == @tree.link_count()
 
@@ -324,6 +330,25 @@ internal fn Fabric.apply(edit self, plan: Plan) fails CableFull {
 
   @ledger.adjust(plan.demands) catch overload { fail @explain(overload) }
   rewire(edit @tables, @tree, plan)
+  if not @flags.is_empty() { unflag_cuts(edit @flags, @tables, @tree, plan) }
+}
+
+// A flag lasts as long as its branch, even if only firm listeners are left on it.
+fn unflag_cuts(edit flags: Flags, tables: [Table], tree: Tree, plan: Plan) {
+  for (feed, link) in plan.cuts {
+    ends = tree.ends(link)
+    if not tables[u32(ends.from)].ports(feed).has(ends.port) { flags.remove(link, feed) }
+  }
+}
+
+// Flags the route by which a stream reaches a listener, as far back as it's flagged already.
+internal fn Fabric.flag_route(edit self, stream: Stream, listener: Device) {
+  var link = listener.downlink()
+  while not @flags.has(link, stream.feed) {
+    @flags.add(link, stream.feed)
+    if link == stream.feed.source.uplink() { return }
+    link = @upstream_of(link, stream)
+  }
 }
 
 // Cuts come first, since a change of rate cuts and grafts the same links.

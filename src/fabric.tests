@@ -52,3 +52,38 @@ test "a plan that overloads one cable opens no ports" {
   expect fabric.apply(plan) fails CableFull { from: "core", to: "desk", needed: 60, .. }
   expect fabric.follow(feed).is_empty()
 }
+
+test "a route's flags outlast a change of rate, and go with their branches" {
+  var fabric = Fabric("core"), plan = Plan()
+  camera = fabric.add_device("camera", root, 100)
+  wings = fabric.add_switch("wings", root, 100)
+  left = fabric.add_device("left", wings, 100)
+  right = fabric.add_device("right", wings, 100)
+  trunk = wings.downlink() else panic("only the root has no parent")
+  stream = Stream { feed: Feed { source: camera, group: Group(1) }, rate: 60 }
+  fabric.plan_start(edit plan, stream, [left, right])
+  fabric.apply(plan)
+  fabric.flag_route(stream, left)
+
+  faster = Stream { ..stream, rate: 70 }
+  plan = Plan()
+  fabric.plan_start(edit plan, faster, [left, right])
+  fabric.plan_stop(edit plan, stream)
+  fabric.apply(plan)
+  expect fabric.flagged(stream.feed) == [camera.uplink(), trunk, left.downlink()]
+
+  plan = Plan()
+  fabric.plan_leave(edit plan, faster, left)
+  fabric.release(plan)
+  expect fabric.flags.feeds_on(left.downlink()).is_empty()
+  expect fabric.flagged(stream.feed) == [camera.uplink(), trunk]
+
+  plan = Plan()
+  fabric.plan_stop(edit plan, faster)
+  fabric.release(plan)
+  expect fabric.flags.is_empty()
+}
+
+fn Fabric.flagged(self, feed: Feed) -> List<Link> {
+  @follow(feed).filter(link => @flags.feeds_on(link) == [feed])
+}
