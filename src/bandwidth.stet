@@ -53,16 +53,25 @@ internal fn Ledger.adjust(edit self, demands: Demands) fails Overload {
     every link: Link { @has_grown_by(old self, link, demands.get(link) else 0) }
   }
 
+  @check(demands)
+  for link, extra in demands {
+    edit load = @loads[link.index]
+    load.reserved = Int(load.reserved + extra)
+  }
+}
+
+// Fails with the first of the demands that doesn't fit.
+internal fn Ledger.check(self, demands: Demands) fails Overload {
   for link, extra in demands {
     load = @load(link)
     needed = load.reserved + extra
     if needed > load.capacity { fail Overload { link, needed } }
   }
+}
 
-  for link, extra in demands {
-    edit load = @loads[link.index]
-    load.reserved = Int(load.reserved + extra)
-  }
+internal fn Ledger.has_room(self, link: Link, extra: i128) -> Bool {
+  load = @load(link)
+  load.reserved + extra <= load.capacity
 }
 
 spec fn Ledger.is_overloaded_by(self, link: Link, extra: i128) -> Bool {

@@ -1,10 +1,10 @@
 // The tree together with what flows over it. This grows and prunes each feed's branches, and keeps
 // the forwarding tables and the reservations in step.
-part proofs/bookings, proofs/fabric
+part rivals, proofs/bookings, proofs/fabric
 
 import ./bandwidth { Demands, Ledger, Overload, Rate, rate_text }
 import ./flags { Flags }
-import ./forwarding { Feed, Table }
+import ./forwarding { Feed, Subscription, Table }
 import ./ports { Port, PortMask }
 import ./tree {
   Device, Link, Node, Switch, Tree, a_device_has_one_cable, a_device_is_a_dead_end,
@@ -175,14 +175,34 @@ internal fn Fabric.follow(self, feed: Feed) -> List<Link> {
   crossed
 }
 
-// Plans all of a stream's branches. A source sends whether or not anyone listens, so its own cable
-// always carries the stream, and every walk toward the source ends there at the latest.
+// Plans all of a stream's branches.
 internal fn Fabric.plan_start(self, edit plan: Plan, stream: Stream, listeners: [Device]) {
   spec feed = stream.feed
 
   proved require @has_source_of(stream)
   proved require every listener in listeners { @may_listen(listener, feed) }
   claim plan.has_grafted(old plan, stream, link => @serves_any(link, feed, listeners))
+
+  planned = @branches(stream, listeners)
+  for link in planned {
+    invariant plan.has_grafted(
+      old plan,
+      stream,
+      other => planned.has(other) and not _rest.has(other),
+    )
+
+    plan.graft(stream, link)
+  }
+}
+
+// The links that a stream needs for these listeners. A source sends whether or not anyone listens,
+// so its own cable is always one, and every walk toward the source ends there at the latest.
+fn Fabric.branches(self, stream: Stream, listeners: [Device]) -> Set<Link> {
+  spec feed = stream.feed
+
+  proved require @has_source_of(stream)
+  proved require every listener in listeners { @may_listen(listener, feed) }
+  claim every link: Link { result.has(link) == @serves_any(link, feed, listeners) }
 
   var planned = Set.of([stream.feed.source.uplink()])
   for done, listener in listeners {
@@ -207,15 +227,7 @@ internal fn Fabric.plan_start(self, edit plan: Plan, stream: Stream, listeners: 
     proof routes_share_their_beginning(self, feed, link)
   }
 
-  for link in planned {
-    invariant plan.has_grafted(
-      old plan,
-      stream,
-      other => planned.has(other) and not _rest.has(other),
-    )
-
-    plan.graft(stream, link)
-  }
+  planned
 }
 
 internal fn Fabric.plan_stop(self, edit plan: Plan, stream: Stream) {
@@ -317,6 +329,11 @@ fn Fabric.upstream_of(self, link: Link, stream: Stream) -> Link {
   }
 
   @tree.link_into(@tree.ends(link).from, stream.feed.source)
+}
+
+// Fails as `apply` would, without making any change.
+internal fn Fabric.check(self, plan: Plan) fails CableFull {
+  @ledger.check(plan.demands) catch overload { fail @explain(overload) }
 }
 
 // Makes all of a plan's changes or none. What its cuts free is available to its grafts.

@@ -195,6 +195,30 @@ internal fn Tree.link_into(self, node: Node, source: Device) -> Link {
   if @ends(down).from == node { down.reversed() } else { downlink_to(node) }
 }
 
+// Sets out along these links, and goes on by every link that `is_taken`, crossing each one once.
+// Returns the devices that it arrives at.
+internal fn Tree.devices_past(
+  self,
+  starts: [Link],
+  is_taken: pure fn(Link) -> Bool,
+) -> List<Device> {
+  var crossed = Set.of(starts.filter(is_taken)), devices = List<Device>(), arrived = 0
+  while arrived < crossed.size {
+    node = @ends(crossed.key_at(arrived)).to
+    if @is_device(node) {
+      devices.push(Device { node })
+    } else {
+      for link in @links_from(node) {
+        if is_taken(link) { crossed.add(link) }
+      }
+    }
+
+    arrived += 1
+  }
+
+  devices
+}
+
 internal spec fn Tree.node_count(self) -> Int { @places.size }
 
 internal spec fn Tree.link_count(self) -> Int { @links.size }
