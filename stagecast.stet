@@ -33,6 +33,7 @@ pub type Subscription = forwarding.Subscription
 // Priorities
 pub type Priority = priorities.Priority
 pub type Standing = priorities.Standing
+pub type Changes = priorities.Changes
 
 // Forwarding
 pub type Port = ports.Port

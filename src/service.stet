@@ -1,13 +1,13 @@
 // The feeds that are on the air and the subscriptions that are served. This keeps who sends to and
 // listens to each group, and turns each request into one plan for the fabric.
-part proofs/service
+part room, proofs/service
 
 import ./bandwidth { Load, Rate }
 import ./fabric {
   CableFull, Fabric, Plan, Stream, a_feed_never_turns_back, a_route_runs_from_cable_to_cable,
   shares_add_up,
 }
-import ./forwarding { Feed, Group }
+import ./forwarding { Feed, Group, Subscription }
 import ./listeners { Listeners }
 import ./ports { Port, PortMask }
 import ./sources { Filter, Sources, asks_for }
@@ -117,9 +117,7 @@ internal fn Service.announce(edit self, feed: Feed, rate: Rate) fails CableFull 
 
   proof a_feed_reaches_those_who_want_it(self, feed)
   stream = Stream { feed, rate }
-  var plan = Plan()
-  @fabric.plan_start(edit plan, stream, @audience(feed))
-  if @stream(feed) is some(replaced) { @fabric.plan_stop(edit plan, replaced) }
+  plan = @plan_announcement(stream, @audience(feed))
   proof a_plan_books_the_difference(
     self,
     plan,
@@ -374,6 +372,14 @@ fn Service.audience(self, feed: Feed) -> List<Device> {
 
   listeners = @listeners.get(feed.group) else return []
   listeners.audience(feed.source)
+}
+
+// Plans a stream's branches, in place of any that its feed has at another rate.
+fn Service.plan_announcement(self, stream: Stream, audience: [Device]) -> Plan {
+  var plan = Plan()
+  @fabric.plan_start(edit plan, stream, audience)
+  if @stream(stream.feed) is some(replaced) { @fabric.plan_stop(edit plan, replaced) }
+  plan
 }
 
 // Plans a join for each source that a listener's new filter gains, and a leave for each it loses.
