@@ -9,11 +9,26 @@ pub data Member { device: Int, group: Int }
 
 pub type Wish = everyone | just(List<Int>) | everyone_but(List<Int>)
 
-// `cables` has the cable above each node but the root.
+pub const firm = 8
+
+pub data Rank { priority: Int, age: Int }
+
+// A subscription's Int is its priority.
+pub type Request =
+  | announce(Member, Int)
+  | withdraw(Member)
+  | subscribe(Member, Wish, Int)
+  | leave(Member)
+
+pub data Report { put_on_hold: List<Member>, restored: List<Member> }
+
+// `cables` has the cable above each node but the root. `wishes` has the served subscriptions.
 pub data Model {
   cables: Map<Int, Cable> = Map(),
   rates: Map<Member, Int> = Map(),
   wishes: Map<Member, Wish> = Map(),
+  held: Map<Member, Wish> = Map(),
+  ranks: Map<Member, Rank> = Map(),
 }
 
 pub fn Model.is_granted(self, device: Int, feed: Member) -> Bool {
@@ -97,4 +112,69 @@ pub fn Model.hops_to_blame(self) -> List<Hop> {
   }
 
   nearest
+}
+
+pub fn Model.ranked(self, members: [Member]) -> List<Member> {
+  members.sorted_by(member => (-@ranks[member].priority, -@ranks[member].age))
+}
+
+// Makes a request whether or not it fits. If it doesn't, this sets aside all that may give way, and
+// returns those in rank order. The request is to be refused if there's an overload even so.
+pub fn Model.force(edit self, request: Request) -> List<Member> {
+  var priority = firm
+  match request {
+    :announce(feed, rate) => @rates.put(feed, rate)
+    :withdraw(feed) => @rates.swap_remove(feed)
+    :leave(listener) | :subscribe(listener, :just([]), _) => @forget(listener)
+    :subscribe(listener, wish, given) => {
+      priority = given
+      @forget(listener)
+      for _, edit rank in @ranks { rank.age += 1 }
+      @wishes[listener] = wish
+      @ranks[listener] = Rank { priority, age: 0 }
+    }
+  }
+
+  if @overloads().is_empty() { return [] }
+  set_aside = @ranked(@wishes.keys().filter(member => @ranks[member].priority < priority))
+  for member in set_aside { @hold(member) }
+  set_aside
+}
+
+// Ends a request that fitted.
+pub fn Model.settle(edit self, set_aside: [Member]) -> Report {
+  waiting = @ranked(@held.keys().filter(member => not set_aside.has(member)))
+  var report = Report { put_on_hold: [], restored: [] }
+  for member in set_aside {
+    if not @serve_if_it_fits(member) { report.put_on_hold.push(member) }
+  }
+
+  for member in waiting {
+    if @serve_if_it_fits(member) { report.restored.push(member) }
+  }
+
+  report
+}
+
+// The model as it would be if one on hold were served.
+pub fn Model.serving(take self, member: Member) -> Model {
+  @wishes[member] = @held.swap_remove(member) else panic("this one is on hold")
+  self
+}
+
+fn Model.serve_if_it_fits(edit self, member: Member) -> Bool {
+  served = @serving(member)
+  if not served.overloads().is_empty() { return false }
+  self = served
+  true
+}
+
+pub fn Model.hold(edit self, member: Member) {
+  @held[member] = @wishes.swap_remove(member) else panic("this one is served")
+}
+
+fn Model.forget(edit self, member: Member) {
+  @wishes.swap_remove(member)
+  @held.swap_remove(member)
+  @ranks.swap_remove(member)
 }

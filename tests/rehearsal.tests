@@ -1,9 +1,9 @@
 // Makes random requests of a Network and of the model, and compares the two.
 import random { Rng }
-import stagecast { CableFull, Device, Feed, Group, Link, Network, Sources, Switch }
-import ./model { Cable, Hop, Member, Model, Wish }
-
-type Request = announce(Member, Int) | withdraw(Member) | subscribe(Member, Wish) | leave(Member)
+import stagecast {
+  CableFull, Changes, Device, Feed, Group, Link, Network, Priority, Sources, Subscription, Switch,
+}
+import ./model { Cable, Hop, Member, Model, Request, Wish, firm }
 
 // The maps translate the model's numbers. Each node is named after its number.
 type Rig {
@@ -14,23 +14,45 @@ type Rig {
   links: Map<Hop, Link> = Map(),
   model: Model = Model {},
   refusal_count: Int = 0,
+  hold_count: Int = 0,
+  restored_count: Int = 0,
 }
 
 test "a network agrees with the model through a random rehearsal" (seed: u32) {
   set_time_limit(120s)
-  var rng = random.new(seed), rig = Rig([0, 1])
+  _ = rehearse(seed, [0, 1], [firm], 50)
+}
+
+test "a network agrees with the model when subscriptions have priorities" (seed: u32) {
+  set_time_limit(120s)
+  _ = rehearse(seed, [0, 1], [1, 2, 2, 7, firm], 50)
+}
+
+test "a network agrees with the model through long rehearsals with many holds" {
+  set_time_limit(120s)
+  rigs =
+    List.filled_by(12, seed => rehearse(u32(seed), [0, 1, 2], [1, 2, 3, 4, 5, 6, 7, firm], 300))
+
+  // They have to have reached what they're here for.
+  expect rigs.sum(rig => rig.hold_count) >= 100 and rigs.sum(rig => rig.restored_count) >= 50
+}
+
+fn rehearse(seed: u32, groups: [Int], priorities: [Int], length: Int) -> Rig {
+  var rng = random.new(seed), rig = Rig(groups)
   for _ in 0..rng.below(6) { rig.plug_in(edit rng, is_device: false) }
   for _ in 0..2 + rng.below(4) { rig.plug_in(edit rng, is_device: true) }
 
-  for _ in 0..50 {
+  for _ in 0..length {
     if rng.below(20) == 0 {
       is_device = rng.below(2) == 0
       rig.plug_in(edit rng, is_device)
     }
 
-    rig.ask_both(random_request(edit rng, rig.devices.keys(), rig.groups))
+    rig.ask_both(random_request(edit rng, rig.devices.keys(), rig.groups, priorities))
     rig.expect_agreement()
   }
+
+  rig
 }
 
 // The model is too slow for many seeds at this size. It judges every request, but the whole network
@@ -43,10 +65,11 @@ test "a network agrees with the model when its ports are all in use and its tabl
   on_last_port = Member { device: rig.model.cables.size, group: 0xffff_ffff }
   for _ in 0..8 {
     for _ in 0..100 {
-      rig.ask_both(random_request(edit rng, rig.devices.keys(), rig.groups))
+      rig.ask_both(random_request(edit rng, rig.devices.keys(), rig.groups, [firm]))
     }
 
-    rig.ask_both(:subscribe(on_last_port, :everyone))  // A random request may have undone this.
+    // A random request may have undone this.
+    rig.ask_both(:subscribe(on_last_port, :everyone, firm))
     rig.expect_agreement()
   }
 
@@ -72,15 +95,16 @@ test "a network agrees with the model when its ports are all in use and its tabl
 
 fn pick(edit rng: Rng, numbers: [Int]) -> Int { numbers[rng.below(numbers.size)] }
 
-fn random_request(edit rng: Rng, devices: [Int], groups: [Int]) -> Request {
+fn random_request(edit rng: Rng, devices: [Int], groups: [Int], priorities: [Int]) -> Request {
   member = Member { device: pick(edit rng, devices), group: pick(edit rng, groups) }
   named = List.filled_by(rng.below(4), _ => pick(edit rng, devices))
+  priority = if priorities is [only] { only } else { pick(edit rng, priorities) }
   match rng.below(10) {
     0..=2 => :announce(member, 1 + rng.below(6))
     3 => :withdraw(member)
-    4 => :subscribe(member, :everyone)
-    5 | 6 => :subscribe(member, :just(named))
-    7 => :subscribe(member, :everyone_but(named))
+    4 => :subscribe(member, :everyone, priority)
+    5 | 6 => :subscribe(member, :just(named), priority)
+    7 => :subscribe(member, :everyone_but(named), priority)
     else => :leave(member)
   }
 }
@@ -123,40 +147,44 @@ fn Rig.add_node(edit self, parent: Int, capacity: Int, is_device: Bool) {
   @links[Hop { from: node, to: parent }] = down.reversed()
 }
 
-// A request has to be refused exactly when granting it would overload a cable in the model.
+// A request has to be refused exactly when the model can't make room for it.
 fn Rig.ask_both(edit self, request: Request) {
   var wanted = @model
-  match request {
-    :announce(feed, rate) => wanted.rates.put(feed, rate)
-    :withdraw(feed) => wanted.rates.swap_remove(feed)
-    :subscribe(listener, wish) => wanted.wishes.put(listener, wish)
-    :leave(listener) => wanted.wishes.swap_remove(listener)
-  }
-
-  @ask_network(request) catch full {
-    @expect_true_reason(full, wanted.overloads())
-    expect wanted.hops_to_blame().any(hop => @links[hop] == full.link)
+  set_aside = wanted.force(request)
+  changes = @ask_network(request) catch full {
+    @expect_true_reason(full, wanted)
     @refusal_count += 1
     return
   }
 
   expect wanted.overloads().is_empty()
+  report = wanted.settle(set_aside)
+  expect changes.put_on_hold == @subscriptions(report.put_on_hold)
+  expect changes.restored == @subscriptions(report.restored)
   @model = wanted
+  for member in report.put_on_hold { @expect_outranked(member) }
+  @hold_count += report.put_on_hold.size
+  @restored_count += report.restored.size
 }
 
-fn Rig.ask_network(edit self, request: Request) {
+fn Rig.ask_network(edit self, request: Request) -> Changes {
   match request {
-    :announce(feed, rate) => @net.announce(@feed(feed), rate)
-    :withdraw(feed) => @net.withdraw(@feed(feed))
-    :subscribe(listener, wish) => {
-      @net.subscribe(@devices[listener.device], Group(u32(listener.group)), @sources(wish))
+    :announce(feed, rate) => @net.announce_and_report(@feed(feed), rate)
+    :withdraw(feed) => @net.withdraw_and_report(@feed(feed))
+    :subscribe(member, wish, priority) => {
+      Subscription { listener, group } = @subscription(member)
+      @net.subscribe_and_report(listener, group, @sources(wish), Priority.of(priority))
     }
-    :leave(listener) => @net.unsubscribe(@devices[listener.device], Group(u32(listener.group)))
+    :leave(member) => {
+      Subscription { listener, group } = @subscription(member)
+      @net.unsubscribe_and_report(listener, group)
+    }
   }
 }
 
-fn Rig.expect_true_reason(self, full: CableFull, overloads: Map<Hop, Int>) {
-  expect overloads.any(
+fn Rig.expect_true_reason(self, full: CableFull, wanted: Model) {
+  expect wanted.hops_to_blame().any(hop => @links[hop] == full.link)
+  expect wanted.overloads().any(
     (hop, load) => full == CableFull {
       link: @links[hop],
       from: "{hop.from}",
@@ -168,6 +196,17 @@ fn Rig.expect_true_reason(self, full: CableFull, overloads: Map<Hop, Int>) {
   )
 }
 
+// However it was decided, one that goes on hold doesn't fit beside just those that rank above it.
+fn Rig.expect_outranked(self, member: Member) {
+  var trial = @model.serving(member)
+  line = trial.ranked(trial.wishes.keys())
+  for below in line[(line.find(member) else panic("it's served in the trial")) + 1..] {
+    trial.hold(below)
+  }
+
+  expect not trial.overloads().is_empty()
+}
+
 fn Rig.expect_agreement(self) {
   for device, _ in @devices {
     expect @net.name(@devices[device]) == "{device}"
@@ -175,8 +214,11 @@ fn Rig.expect_agreement(self) {
       @expect_delivery(Member { device, group })
       @expect_masks(Member { device, group })
       @expect_grants(Member { device, group })
+      @expect_standing(Member { device, group })
     }
   }
+
+  expect @net.on_hold() == @subscriptions(@model.ranked(@model.held.keys()))
 
   for hop, load in @model.loads() {
     expect @net.load(@links[hop]).reserved == load
@@ -224,12 +266,35 @@ fn Rig.expect_grants(self, listener: Member) {
   expect_same_items(granted, feeds.map(feed => @devices[feed.device]))
 }
 
+// The reason for a hold also shows that it wouldn't fit.
+fn Rig.expect_standing(self, member: Member) {
+  Subscription { listener, group } = @subscription(member)
+  standing = @net.standing(listener, group)
+  reason = @net.why_on_hold(listener, group)
+  if @model.held.has(member) {
+    expect standing == :on_hold(@model.ranks[member].priority)
+    @expect_true_reason(reason else panic("a hold has a reason"), @model.serving(member))
+  } else if @model.wishes.has(member) {
+    expect standing == :served(Priority.of(@model.ranks[member].priority)) and reason is none
+  } else {
+    expect standing == :absent and reason is none
+  }
+}
+
 fn expect_same_items<T: Key + Copy>(actual: [T], expected: [T]) {
   expect actual.size == expected.size and Set.of(actual) == Set.of(expected)
 }
 
 fn Rig.feed(self, feed: Member) -> Feed {
   Feed { source: @devices[feed.device], group: Group(u32(feed.group)) }
+}
+
+fn Rig.subscription(self, member: Member) -> Subscription {
+  Subscription { listener: @devices[member.device], group: Group(u32(member.group)) }
+}
+
+fn Rig.subscriptions(self, members: [Member]) -> List<Subscription> {
+  members.map(member => @subscription(member))
 }
 
 fn Rig.sources(self, wish: Wish) -> Sources {
