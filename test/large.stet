@@ -1,5 +1,5 @@
-// Tries the two shapes that would show up recursion or quadratic work: a very deep tree, and a
-// group with very many sources.
+// Tries the shapes that would show up recursion or quadratic work: a very deep tree, a group with
+// very many sources, and very many subscriptions that give way at once.
 import stagecast { Device, Feed, Group, Network, Switch }
 
 const size = 100_000
@@ -55,7 +55,47 @@ fn many_sources() {
   verify(net.load(mixer.downlink()).reserved == 0, "the bandwidth is freed")
 }
 
+// A rise in rate overloads every cable of a chain, and the monitor at its far end gives way.
+fn full_chain() {
+  var net = Network("first"), last = net.root()
+  monitor = net.add_device("monitor", last, 1)
+  for n in 0..size { last = net.add_switch("switch {n}", last, 1) }
+
+  feed = Feed { source: net.add_device("camera", last, 2), group }
+  net.announce(feed, 1)
+  net.subscribe(monitor, group, priority: 1)
+  net.announce(feed, 2)
+  verify(net.send(feed).crossed.size == 1, "the whole chain is freed")
+
+  net.announce(feed, 1)
+  verify(net.send(feed).receivers == [monitor], "the monitor comes back")
+}
+
+// A whole house of screens is behind one trunk, which the desk needs.
+fn many_holds() {
+  var net = Network("core")
+  var switches: List<Switch> = [net.add_switch("house", net.root(), 1)]
+  desk = net.add_device("desk", switches[0], 1)
+  for n in 0..size / 50 {
+    switches.push(net.add_switch("switch {n}", switches[n / 10], 1))
+  }
+
+  lights = Feed { source: net.add_device("console", net.root(), 1), group: Group(2) }
+  net.announce(lights, 1)
+  net.announce(Feed { source: net.add_device("camera", net.root(), 1), group }, 1)
+  for n in 0..size {
+    screen = net.add_device("screen {n}", switches[1 + n / 50], 1)
+    net.subscribe(screen, group, priority: 1 + n % 7)
+  }
+
+  held = net.subscribe_and_report(desk, lights.group).put_on_hold
+  verify(held.size == size and net.on_hold() == held, "every screen goes on hold")
+  verify(net.unsubscribe_and_report(desk, lights.group).restored == held, "they all come back")
+}
+
 fn main() {
   long_chain()
   many_sources()
+  full_chain()
+  many_holds()
 }

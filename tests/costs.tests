@@ -1,5 +1,5 @@
 // Networks in which a small request could take much time or memory.
-import stagecast { Device, Feed, Group, Network }
+import stagecast { Device, Feed, Group, Network, Priority }
 import ./meter { bytes_held, metered, steps_taken }
 import ./theater { picture, sound, theater }
 
@@ -38,6 +38,7 @@ test "announcing a feed and listing one grant don't go through the rest of the g
 }
 
 test "a switch gives back its memory when its listener has left" {
+  priority = Priority.of(each(0, 1))
   (before, after) = metered(() => {
     var t = theater()
     groups = List.filled_by(100, n => Group(u32(n)))
@@ -46,7 +47,7 @@ test "a switch gives back its memory when its listener has left" {
     // The first listener's visit lets the network make room for this many groups.
     var held = List<Int>()
     for listener in [t.close.source, t.director] {
-      for group in groups { t.net.subscribe(listener, group) }
+      for group in groups { t.net.subscribe(listener, group, :all, priority) }
       for group in groups { t.net.unsubscribe(listener, group) }
       held.push(bytes_held(t.net))
     }

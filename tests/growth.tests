@@ -76,3 +76,57 @@ fn Show.measure<E>(edit self, name: Str, call: fn(edit Network, Seat) fails E) f
   steps = steps_taken() - before
   @costs[name] = Cost { steps: steps / @seats.size, bytes: bytes_held(@net) / @seats.size }
 }
+
+// The crowd has priorities, and shares the hub, the groups and the feeds with the two on the thin
+// cable. But it's behind no cable that's full.
+test "making room doesn't cost twice as much beside a crowd that's 16 times as large" {
+  set_time_limit(120s)
+
+  // At a power of two, the next subscription would be the one that makes a map double its room.
+  small = steps_to_make_room(100)
+  large = steps_to_make_room(1600)
+  expect large.keys().filter(call => large[call] >= 2 * small[call]) == []
+}
+
+fn steps_to_make_room(crowd_size: Int) -> Map<Text, Int> {
+  var net = Network("hub")
+  wide = Feed { source: net.add_device("wide", net.root(), 1_000_000), group: Group(0) }
+  close = Feed { source: net.add_device("close", net.root(), 100), group: Group(1) }
+  thin = net.add_switch("thin", net.root(), 10)
+  laptop = net.add_device("laptop", thin, 100)
+  desk = net.add_device("desk", thin, 100)
+  net.announce(wide, 6)
+  net.announce(close, 6)
+
+  var last = net.root()
+  for n in 0..crowd_size {
+    last = net.add_switch("row", last, 1_000_000)
+    seat = net.add_device("seat", last, 100)
+    own = Feed { ..wide, group: Group(u32(2 + n)) }
+    net.announce(own, 1)
+    for group in [wide.group, own.group] { net.subscribe(seat, group, priority: 1) }
+  }
+
+  var steps = Map<Text, Int>()
+  count(edit steps, "subscribe", () => net.subscribe(laptop, wide.group, priority: 2))
+  count(edit steps, "refuse", () => {
+    expect net.subscribe(desk, close.group, priority: 2) fails _
+  })
+
+  count(edit steps, "displace", () => net.subscribe(desk, close.group))
+  count(edit steps, "explain", () => { expect net.why_on_hold(laptop, wide.group) is not none })
+  count(edit steps, "restore", () => net.announce(close, 4))
+  count(edit steps, "raise a rate", () => net.announce(close, 5))
+  count(edit steps, "list", () => { expect net.on_hold().size == 1 })
+  count(edit steps, "withdraw", () => net.withdraw(close))
+  count(edit steps, "announce", () => net.announce(close, 5))
+  count(edit steps, "leave", () => net.unsubscribe(desk, close.group))
+  expect net.standing(laptop, wide.group) == :served(2)
+  steps
+}
+
+fn count<E>(edit steps: Map<Text, Int>, name: Str, call: fn() fails E) fails E {
+  before = steps_taken()
+  call()
+  steps[name] = steps_taken() - before
+}

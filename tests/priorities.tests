@@ -41,3 +41,18 @@ test "only 1 to 7 can be given as a priority" {
     t.net.subscribe(t.desk, picture, priority: number)
   }) fails tasks.StopReport { reason: :panic, .. }
 }
+
+// Each of these would stop building if the call had a result, even one that could be ignored.
+test "the calls that were there before priorities still return nothing" {
+  var t = theater()
+  run(() => t.net.announce(t.wide, 5))
+  run(() => {
+    t.net.subscribe(t.desk, picture) catch _ {}
+  })
+
+  run(() => t.net.unsubscribe(t.desk, picture))
+  run(() => t.net.withdraw(t.wide))
+  expect t.net.send(t.wide).crossed.is_empty()
+}
+
+fn run<R, E>(call: fn() -> R fails E) -> R fails E { call() }
