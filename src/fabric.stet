@@ -1,10 +1,10 @@
 // The tree together with what flows over it. This grows and prunes each feed's branches, and keeps
 // the forwarding tables and the reservations in step.
-part rivals, proofs/bookings, proofs/fabric
+part preview, proofs/bookings, proofs/fabric
 
 import ./bandwidth { Demands, Ledger, Overload, Rate, rate_text }
 import ./flags { Flags }
-import ./forwarding { Feed, Subscription, Table }
+import ./forwarding { Feed, Table }
 import ./ports { Port, PortMask }
 import ./tree {
   Device, Link, Node, Switch, Tree, a_device_has_one_cable, a_device_is_a_dead_end,

@@ -87,30 +87,3 @@ test "a route's flags outlast a change of rate, and go with their branches" {
 fn Fabric.flagged(self, feed: Feed) -> List<Link> {
   @follow(feed).filter(link => @flags.feeds_on(link) == [feed])
 }
-
-test "a request's rivals are those behind a full cable, and a feed stays for any who won't go" {
-  var fabric = Fabric("core"), plan = Plan()
-  camera = fabric.add_device("camera", root, 100)
-  near = fabric.add_device("near", root, 100)
-  wings = fabric.add_switch("wings", root, 100)
-  left = fabric.add_device("left", wings, 100)
-  right = fabric.add_device("right", wings, 100)
-  picture = Stream { feed: Feed { source: camera, group: Group(1) }, rate: 60 }
-  fabric.plan_start(edit plan, picture, [near, left, right])
-  fabric.apply(plan)
-  for listener in [near, left, right] { fabric.flag_route(picture, listener) }
-
-  sound = Stream { feed: Feed { source: near, group: Group(2) }, rate: 41 }
-  desk = fabric.add_device("desk", wings, 100)
-  plan = Plan()
-  fabric.plan_start(edit plan, sound, [desk])
-  streams = Map.of([picture, sound], stream => (stream.feed, stream))
-  rivals = fabric.rivals(plan, feed => streams[feed], other => other.group == Group(1))
-  expect rivals.map(rival => rival.listener) == [left, right]
-
-  expect fabric.rivals(
-    plan,
-    feed => streams[feed],
-    other => other.listener == left,
-  ) fails CableFull { to: "wings", reserved: 60, needed: 101, .. }
-}

@@ -1,11 +1,11 @@
 // The calls that users make. This decides which subscriptions are served and which are on hold. The
 // methods that just pass a call on have their claims in service.stet.
 import ./bandwidth { Load, Rate }
-import ./fabric { CableFull }
+import ./fabric { CableFull, Stream }
 import ./forwarding { Feed, Group, Subscription }
 import ./ports { Port, PortMask }
 import ./priorities { Changes, Priority, Roster, Standing, Terms, in_rank_order, is_below }
-import ./service { Delivery, Service }
+import ./service { Delivery, Request, Service }
 import ./sources { Sources }
 import ./tree { Device, Link, NoFreePort, Switch }
 
@@ -64,12 +64,7 @@ pub fn Network.unsubscribe(edit self, listener: Device, group: Group) {
 // Announces, and says who was put on hold and who was restored. The four calls above return nothing
 // because even an `ignorable` result would stop some of their callers from building.
 pub fn Network.announce_and_report(edit self, feed: Feed, rate: Rate) -> Changes fails CableFull {
-  var rivals = Set<Subscription>()
-  @service.announce(feed, rate) catch full {
-    if @roster.is_empty() { fail full }
-    rivals = @service.announce_over(feed, rate, other => @roster.has(other))
-  }
-
+  rivals = admit(edit @service, @roster, :announce(Stream { feed, rate }), none)
   if not @roster.is_empty() { @service.flag_audience(feed, other => @roster.has(other)) }
   settle(edit @service, edit @held, @roster, rivals)
 }
@@ -89,17 +84,7 @@ pub fn Network.subscribe_and_report(
   priority: Priority? = none,
 ) -> Changes fails CableFull {
   own = Subscription { listener, group }
-  var rivals = Set<Subscription>()
-  @service.subscribe(listener, group, sources) catch full {
-    if @roster.is_empty() { fail full }
-    rivals = @service.subscribe_over(
-      listener,
-      group,
-      sources,
-      other => other != own and is_below(@roster, other, priority),
-    )
-  }
-
+  rivals = admit(edit @service, @roster, :subscribe(own, sources), priority)
   @held.swap_remove(own)
   if priority is some(given) and @service.serves(listener, group) {
     @turns += 1
@@ -139,9 +124,7 @@ pub fn Network.on_hold(self) -> List<Subscription> { in_rank_order(@roster, @hel
 pub fn Network.why_on_hold(self, listener: Device, group: Group) -> CableFull? {
   subscription = Subscription { listener, group }
   if not @held.has(subscription) { return none }
-  @service.check_subscription(listener, group, @roster[subscription].sources) catch full {
-    return full
-  }
+  @service.check(:subscribe(subscription, @roster[subscription].sources)) catch full { return full }
 
   panic("a subscription that fits is never left on hold")
 }
@@ -175,6 +158,24 @@ pub fn Network.load(self, link: Link) -> Load { @service.load(link) }
 
 pub fn Network.name(self, device: Device) -> Str { @service.name(device) }
 
+// Grants a request, and returns the lower priorities that it had to set aside.
+fn admit(
+  edit service: Service,
+  roster: Roster,
+  request: Request,
+  priority: Priority?,
+) -> Set<Subscription> fails CableFull {
+  service.grant(request) catch full {
+    if roster.is_empty() { fail full }
+    return service.grant_over(
+      request,
+      other => not request.is_for(other) and is_below(roster, other, priority),
+    )
+  }
+
+  Set()
+}
+
 // Ends every change. It puts back each rival that fits, and then restores each that was already on
 // hold and fits. The rest are left on hold.
 fn settle(
@@ -187,7 +188,7 @@ fn settle(
   waiting = in_rank_order(roster, held)
   held.add_all(rivals)
   for next in set_aside + waiting {
-    service.subscribe(next.listener, next.group, roster[next].sources) catch _ { continue }
+    service.grant(:subscribe(next, roster[next].sources)) catch _ { continue }
     service.flag_subscription(next.listener, next.group)
     held.swap_remove(next)
   }

@@ -4,8 +4,8 @@ part room, proofs/service
 
 import ./bandwidth { Load, Rate }
 import ./fabric {
-  CableFull, Fabric, Plan, Stream, a_feed_never_turns_back, a_route_runs_from_cable_to_cable,
-  shares_add_up,
+  CableFull, Fabric, Plan, Preview, Stream, a_feed_never_turns_back,
+  a_route_runs_from_cable_to_cable, shares_add_up,
 }
 import ./forwarding { Feed, Group, Subscription }
 import ./listeners { Listeners }

@@ -10,3 +10,30 @@ test "a group is forgotten once its last source and listener have gone" {
   service.withdraw(feed)
   expect service.streams.is_empty() and service.listeners.is_empty()
 }
+
+test "a request's rivals are those behind a full cable, and a feed stays for any who won't go" {
+  var service = Service("core")
+  camera = service.add_device("camera", tree.root, 100)
+  near = service.add_device("near", tree.root, 100)
+  wings = service.add_switch("wings", tree.root, 100)
+  left = service.add_device("left", wings, 100)
+  right = service.add_device("right", wings, 100)
+  desk = service.add_device("desk", wings, 100)
+  service.announce(Feed { source: camera, group: Group(1) }, 60)
+  for listener in [near, left, right] {
+    service.subscribe(listener, Group(1))
+    service.flag_subscription(listener, Group(1))
+  }
+
+  service.subscribe(desk, Group(2))
+  request = Request.announce(Stream { feed: Feed { source: near, group: Group(2) }, rate: 41 })
+  rivals = service.rivals(request, other => other.group == Group(1))
+  expect rivals.map(rival => rival.listener) == [left, right]
+
+  expect service.rivals(request, other => other.listener == left) fails CableFull {
+    to: "wings",
+    reserved: 60,
+    needed: 101,
+    ..,
+  }
+}

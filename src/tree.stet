@@ -202,7 +202,7 @@ internal fn Tree.devices_past(
   starts: [Link],
   is_taken: pure fn(Link) -> Bool,
 ) -> List<Device> {
-  var crossed = Set.of(starts.filter(is_taken)), devices = List<Device>(), arrived = 0
+  var crossed = Set.of(starts), devices = List<Device>(), arrived = 0
   while arrived < crossed.size {
     node = @ends(crossed.key_at(arrived)).to
     if @is_device(node) {
