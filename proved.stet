@@ -1,6 +1,6 @@
 // The promises that span several of a user's calls. Each is proved for every network. Those that
 // are about one call are in src/network.stet and src/service.stet.
-import ./stagecast { Device, Feed, Group, Network, Sources }
+import ./stagecast { Device, Feed, Group, Network, Priority, Sources, Subscription }
 
 pub proof fn each_listener_gets_exactly_what_it_was_granted(
   net: Network,
@@ -12,6 +12,7 @@ pub proof fn each_listener_gets_exactly_what_it_was_granted(
   }
 }
 
+// Nobody loses a packet, and only a subscription that's restored gains one.
 pub fn leaving_interrupts_nobody_else(
   edit net: Network,
   leaver: Device,
@@ -21,38 +22,65 @@ pub fn leaving_interrupts_nobody_else(
 ) -> Bool {
   claim result
 
+  theirs = Subscription { listener: other, group: feed.group }
   did_receive = net.send(feed).receivers.has(other)
-  net.unsubscribe(leaver, group)
-  (other == leaver and feed.group == group) or net.send(feed).receivers.has(other) == did_receive
+  changes = net.unsubscribe_and_report(leaver, group)
+  (other == leaver and feed.group == group)
+    or net.send(feed).receivers.has(other) == did_receive
+    or (not did_receive and changes.restored.has(theirs))
 }
 
-// This holds whether the subscription is granted or refused.
-pub fn subscribing_interrupts_nobody_else(
+// This holds whether the subscription is granted or refused. Only a lower priority can lose a
+// packet, by being put on hold, and only a subscription that's restored gains one.
+pub fn subscribing_interrupts_only_lower_priorities(
   edit net: Network,
   listener: Device,
   group: Group,
   sources: Sources,
+  priority: Priority?,
   other: Device,
   feed: Feed,
 ) -> Bool {
   claim result
 
+  theirs = Subscription { listener: other, group: feed.group }
+  is_lower = net.standing(other, feed.group) is :served(some(lower))
+    and (priority is none or (priority is some(given) and lower < given))
   did_receive = net.send(feed).receivers.has(other)
-  net.subscribe(listener, group, sources) catch _ {}
-  (other == listener and feed.group == group) or net.send(feed).receivers.has(other) == did_receive
+  changes = net.subscribe_and_report(listener, group, sources, priority) catch _ {
+    return net.send(feed).receivers.has(other) == did_receive
+  }
+
+  (other == listener and feed.group == group)
+    or net.send(feed).receivers.has(other) == did_receive
+    or (did_receive and is_lower and changes.put_on_hold.has(theirs))
+    or (not did_receive and changes.restored.has(theirs))
 }
 
-// A listener can always narrow its subscription, however full the cables are.
+pub proof fn a_subscription_on_hold_gets_nothing(net: Network, listener: Device, group: Group) {
+  claim (net.standing(listener, group) is :on_hold(_))
+    == net.on_hold().has(Subscription { listener, group })
+  claim if net.standing(listener, group) is :on_hold(_) {
+    every source: Device { not net.granted(listener, group).has(source) }
+  }
+}
+
+// A listener can always narrow its subscription, however full the cables are, and nobody goes on
+// hold.
 pub fn asking_for_less_is_never_refused(
   edit net: Network,
   listener: Device,
   group: Group,
   kept: List<Device>,
+  priority: Priority?,
 ) -> Bool {
   claim result
 
   granted = net.granted(listener, group)
   is_less = kept.all(source => granted.has(source))
-  net.subscribe(listener, group, :only(kept)) catch _ { return not is_less }
-  true
+  changes = net.subscribe_and_report(listener, group, :only(kept), priority) catch _ {
+    return not is_less
+  }
+
+  not is_less or changes.put_on_hold.is_empty()
 }

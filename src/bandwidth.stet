@@ -62,6 +62,17 @@ internal fn Ledger.adjust(edit self, demands: Demands) fails Overload {
 
 // Fails with the first of the demands that doesn't fit.
 internal fn Ledger.check(self, demands: Demands) fails Overload {
+  claim fails == any link, extra in demands { @is_overloaded_by(link, extra) }
+  claim if succeeds {
+    every link, _ in demands { link.index < @link_count() }
+  }
+
+  claim if fails Overload { link, needed } {
+    demands.get(link) is some(extra)
+      and @is_overloaded_by(link, extra)
+      and needed == @reserved(link) + extra
+  }
+
   for link, extra in demands {
     load = @load(link)
     needed = load.reserved + extra
@@ -70,6 +81,8 @@ internal fn Ledger.check(self, demands: Demands) fails Overload {
 }
 
 internal fn Ledger.has_room(self, link: Link, extra: i128) -> Bool {
+  claim result == (@reserved(link) + extra <= @capacity(link))
+
   load = @load(link)
   load.reserved + extra <= load.capacity
 }

@@ -9,7 +9,8 @@ import ./ports { Port, PortMask }
 import ./tree {
   Device, Link, Node, Switch, Tree, a_device_has_one_cable, a_device_is_a_dead_end,
   a_link_joins_two_nodes, a_path_grows_by_one_link, a_path_has_its_beginning,
-  a_path_visits_a_node_once, a_port_has_one_link, ranks_rise_along_a_path,
+  a_path_is_followed_to_its_end, a_path_visits_a_node_once, a_port_has_one_link,
+  ranks_rise_along_a_path,
 }
 
 // Every node has a table. A device's has the feeds that it sends, on its only port.
@@ -17,10 +18,15 @@ internal type Fabric {
   pub readonly tree: Tree,
   pub readonly ledger: Ledger,
   tables: List<Table>,
-  flags: Flags = Flags(),
+  pub readonly flags: Flags = Flags(),
 }
   claim @tables.size == @tree.node_count() and open_ports_have_links(@tables, @tree)
   claim @ledger.link_count() == @tree.link_count()
+  claim every link: Link {
+    every feed: Feed {
+      if @flags.has(link, feed) { @forwards(link, feed) }
+    }
+  }
 
 // A feed that's on the air.
 internal data Stream { feed: Feed, rate: Rate }
@@ -333,6 +339,14 @@ fn Fabric.upstream_of(self, link: Link, stream: Stream) -> Link {
 
 // Fails as `apply` would, without making any change.
 internal fn Fabric.check(self, plan: Plan) fails CableFull {
+  claim if succeeds {
+    every link: Link { not @is_overloaded_by(plan, link) }
+  }
+
+  claim if fails CableFull(full) {
+    @is_true_refusal(full, @ledger.reserved(full.link) + plan.demand(full.link))
+  }
+
   @ledger.check(plan.demands) catch overload { fail @explain(overload) }
 }
 
@@ -340,7 +354,10 @@ internal fn Fabric.check(self, plan: Plan) fails CableFull {
 internal fn Fabric.apply(edit self, plan: Plan) fails CableFull {
   claim if fails { identical(self, old self) }
   claim identical(@tree, old @tree)
-  claim if succeeds { @has_followed(old self, plan) }
+  claim if succeeds {
+    @has_followed(old self, plan) and @has_trimmed_flags(old self)
+  }
+
   claim if fails CableFull(full) {
     @is_true_refusal(full, @ledger.reserved(full.link) + plan.demand(full.link))
   }
@@ -352,7 +369,23 @@ internal fn Fabric.apply(edit self, plan: Plan) fails CableFull {
 
 // A flag lasts as long as its branch, even if only firm listeners are left on it.
 fn unflag_cuts(edit flags: Flags, tables: [Table], tree: Tree, plan: Plan) {
-  for (feed, link) in plan.cuts {
+  claim every link: Link {
+    every feed: Feed {
+      flags.has(link, feed)
+        == ((old flags).has(link, feed)
+          and (is_open(tables, tree, link, feed) or not plan.cuts.has((feed, link))))
+    }
+  }
+
+  for done, (feed, link) in plan.cuts {
+    invariant every exit: Link {
+      every other: Feed {
+        flags.has(exit, other)
+          == ((old flags).has(exit, other)
+            and (is_open(tables, tree, exit, other) or not plan.cuts[..done].has((other, exit))))
+      }
+    }
+
     ends = tree.ends(link)
     if not tables[u32(ends.from)].ports(feed).has(ends.port) { flags.remove(link, feed) }
   }
@@ -360,8 +393,36 @@ fn unflag_cuts(edit flags: Flags, tables: [Table], tree: Tree, plan: Plan) {
 
 // Flags the route by which a stream reaches a listener, as far back as it's flagged already.
 internal fn Fabric.flag_route(edit self, stream: Stream, listener: Device) {
+  spec feed = stream.feed
+
+  proved require @has_source_of(stream) and @may_listen(listener, feed) and @are_flags_rooted()
+  proved require every link: Link {
+    if @is_on_route(link, feed, listener) { @forwards(link, feed) }
+  }
+
+  claim identical(self, Fabric { ..old self, flags: @flags })
+  claim @are_flags_rooted() by { flags_on_a_route_are_rooted(old self, self, feed, listener) }
+  claim every link: Link {
+    every other: Feed {
+      @flags.has(link, other)
+        == ((old @flags).has(link, other) or (other == feed and @is_on_route(link, feed, listener)))
+    }
+  }
+
   var link = listener.downlink()
+  proof a_route_runs_from_cable_to_cable(self, feed, listener)
   while not @flags.has(link, stream.feed) {
+    decreases @tree.rank(link)
+    invariant @is_on_route(link, feed, listener)
+    invariant every exit: Link {
+      every other: Feed {
+        @flags.has(exit, other)
+          == ((old @flags).has(exit, other)
+            or (other == feed and @is_downstream(exit, link, feed, listener)))
+      }
+    }
+
+    proof a_route_is_split_by_a_link(self, feed, listener, link)
     @flags.add(link, stream.feed)
     if link == stream.feed.source.uplink() { return }
     link = @upstream_of(link, stream)
@@ -409,7 +470,9 @@ fn rewire(edit tables: [Table], tree: Tree, plan: Plan) {
 // Applies a plan that only cuts, and so can't be refused.
 internal fn Fabric.release(edit self, plan: Plan) {
   proved require every link: Link { plan.demand(link) <= 0 }
-  claim identical(@tree, old @tree) and @has_followed(old self, plan)
+  claim identical(@tree, old @tree)
+    and @has_followed(old self, plan)
+    and @has_trimmed_flags(old self)
 
   @apply(plan) catch _ {
     prove false  // So withdrawing or unsubscribing never gets here.
@@ -510,6 +573,7 @@ internal spec fn Fabric.has_cable(self, parent: Switch, node: Node, capacity: Ra
 internal spec fn Fabric.has_grown_from(self, before: Fabric, capacity: Rate) -> Bool {
   @tree.has_grown_from(before.tree)
     and @ledger.has_gained_a_cable(before.ledger, capacity)
+    and identical(@flags, before.flags)
     and every feed: Feed {
       every link: Link { @forwards(link, feed) == before.forwards(link, feed) }
     }
@@ -541,6 +605,34 @@ internal spec fn Plan.has_cut(
       is_new = feed == stream.feed and is_chosen(link)
       @cuts.has((feed, link)) == (is_new or before.cuts.has((feed, link)))
         and @share(link, feed) == before.share(link, feed) - if is_new { stream.rate } else { 0 }
+    }
+  }
+}
+
+internal spec fn Fabric.is_overloaded_by(self, plan: Plan, link: Link) -> Bool {
+  @ledger.reserved(link) + plan.demand(link) > @ledger.capacity(link)
+}
+
+// The flags that are left are those whose branches are.
+internal spec fn Fabric.has_trimmed_flags(self, before: Fabric) -> Bool {
+  every link: Link {
+    every feed: Feed {
+      @flags.has(link, feed) == (before.flags.has(link, feed) and @forwards(link, feed))
+    }
+  }
+}
+
+// A flagged branch is flagged all the way back to its source.
+internal spec fn Fabric.are_flags_rooted(self) -> Bool {
+  opaque
+
+  every feed: Feed {
+    every link: Link {
+      every above: Link {
+        if @flags.has(link, feed) and @tree.is_on_path(above, feed.source.node, @tree.end(link)) {
+          @flags.has(above, feed)
+        }
+      }
     }
   }
 }

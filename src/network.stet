@@ -1,12 +1,17 @@
 // The calls that users make. This decides which subscriptions are served and which are on hold. The
 // methods that just pass a call on have their claims in service.stet.
+part proofs/network
+
 import ./bandwidth { Load, Rate }
-import ./fabric { CableFull, Stream }
+import ./fabric { CableFull, Stream, totals_compare }
 import ./forwarding { Feed, Group, Subscription }
 import ./ports { Port, PortMask }
-import ./priorities { Changes, Priority, Roster, Standing, Terms, in_rank_order, is_below }
-import ./service { Delivery, Request, Service }
-import ./sources { Sources }
+import ./priorities {
+  Changes, Priority, Roster, Standing, Terms, firm, has_no_ties, in_rank_order, is_below,
+  is_in_rank_order, level, outranks,
+}
+import ./service { Delivery, Request, Service, a_lack_of_room_carries_over }
+import ./sources { Sources, asks_for }
 import ./tree { Device, Link, NoFreePort, Switch }
 
 // The service knows nothing of a subscription while it's on hold.
@@ -16,6 +21,10 @@ pub type Network {
   held: Set<Subscription> = Set(),
   turns: Int = 0,
 }
+  claim is_in_step(@service, @roster, other => @held.has(other))
+  claim has_no_ties(@roster) and every _, terms in @roster { terms.turn <= @turns }
+  // None stays on hold that would fit.
+  claim every other in @held { is_blocked(@service, @roster, other, _ => false) }
 
 // Makes a network of one switch.
 pub fn Network.new(root_name: Str) -> Network { Network { service: Service(root_name) } }
@@ -25,23 +34,39 @@ pub fn Network.root(self) -> Switch { @service.root() }
 // Plugs a switch into the parent's next port, by a cable that carries `capacity` in each direction.
 pub fn Network.add_switch(edit self, name: Str, parent: Switch, capacity: Rate) -> Switch
     fails NoFreePort {
-  @service.add_switch(name, parent, capacity)
+  claim if fails { identical(self, old self) }
+  claim identical(self, Network { ..old self, service: @service })
+
+  switch = @service.add_switch(name, parent, capacity)
+  proof a_new_cable_frees_nobody(old @service, @service, @roster, @held)
+  switch
 }
 
 // Plugs in a device in the same way. It may send, listen or do both.
 pub fn Network.add_device(edit self, name: Str, parent: Switch, capacity: Rate) -> Device
     fails NoFreePort {
-  @service.add_device(name, parent, capacity)
+  claim if fails { identical(self, old self) }
+  claim identical(self, Network { ..old self, service: @service })
+
+  device = @service.add_device(name, parent, capacity)
+  proof a_new_cable_frees_nobody(old @service, @service, @roster, @held)
+  device
 }
 
 // Puts a feed on the air, or changes its rate. It has to fit on the source's own cable, and on the
 // way to every firm subscription that wants it. Any other may be put on hold.
 pub fn Network.announce(edit self, feed: Feed, rate: Rate) fails CableFull {
+  claim terminates
+
   _ = @announce_and_report(feed, rate)
 }
 
 // Takes a feed off the air, if it's on. Its listeners stay subscribed, and get it if it comes back.
-pub fn Network.withdraw(edit self, feed: Feed) { _ = @withdraw_and_report(feed) }
+pub fn Network.withdraw(edit self, feed: Feed) {
+  claim terminates
+
+  _ = @withdraw_and_report(feed)
+}
 
 // Subscribes a device to a group, in place of any subscription that it had to that group. Bandwidth
 // that the old one gives up is available to the new one, and lower priorities are put on hold if
@@ -53,24 +78,57 @@ pub fn Network.subscribe(
   sources: Sources = :all,
   priority: Priority? = none,
 ) fails CableFull {
+  claim terminates
+
   _ = @subscribe_and_report(listener, group, sources, priority)
 }
 
 // Ends a device's subscription to a group, if it has one, whether it's served or on hold.
 pub fn Network.unsubscribe(edit self, listener: Device, group: Group) {
+  claim terminates
+
   _ = @unsubscribe_and_report(listener, group)
 }
 
 // Announces, and says who was put on hold and who was restored. The four calls above return nothing
 // because even an `ignorable` result would stop some of their callers from building.
 pub fn Network.announce_and_report(edit self, feed: Feed, rate: Rate) -> Changes fails CableFull {
-  rivals = admit(edit @service, @roster, :announce(Stream { feed, rate }), none)
+  claim terminates
+  claim if fails { identical(self, old self) }
+  claim if fails CableFull(full) {
+    is_refused_even_so(@service, @roster, :announce(Stream { feed, rate }), none, full)
+  }
+
+  claim if succeeds {
+    @service.rate(feed) == rate and @is_true_report(result, old self, none)
+  }
+
+  claim if rate <= (old @service).rate(feed) { succeeds and result.put_on_hold.is_empty() }
+  claim @service.keeps_other_rates(old @service, feed) and @service.keeps_wiring_of(old @service)
+  claim @keeps_others(old self, none)
+
+  request = Request.announce(Stream { feed, rate })
+  rivals = admit(edit @service, @roster, request, none)
   if not @roster.is_empty() { @service.flag_audience(feed, other => @roster.has(other)) }
+  proof rivals_leave_only_their_betters(
+    old @service,
+    @service,
+    @roster,
+    request,
+    rivals,
+    other => is_below(old @roster, other, none),
+  )
   settle(edit @service, edit @held, @roster, rivals)
 }
 
 // Withdraws, and says who was restored.
 pub fn Network.withdraw_and_report(edit self, feed: Feed) -> Changes {
+  claim terminates
+  claim not @service.is_on_air(feed)
+  claim @is_true_report(result, old self, none) and result.put_on_hold.is_empty()
+  claim @service.keeps_other_rates(old @service, feed) and @service.keeps_wiring_of(old @service)
+  claim @keeps_others(old self, none)
+
   @service.withdraw(feed)
   settle(edit @service, edit @held, @roster, Set())
 }
@@ -83,8 +141,48 @@ pub fn Network.subscribe_and_report(
   sources: Sources = :all,
   priority: Priority? = none,
 ) -> Changes fails CableFull {
+  spec mine = Subscription { listener, group }
+
+  claim terminates
+  claim if fails { identical(self, old self) }
+  claim if fails CableFull(full) {
+    is_refused_even_so(@service, @roster, :subscribe(mine, sources), priority, full)
+  }
+
+  claim if succeeds {
+    @is_true_report(result, old self, mine) and not @held.has(mine)
+  }
+
+  claim if succeeds {
+    every source: Device {
+      @service.wants(listener, group, source) == (source != listener and asks_for(sources, source))
+    }
+  }
+
+  // It has the priority that it was given, and is the newest.
+  claim if succeeds and any source: Device { @service.wants(listener, group, source) } {
+    level(@roster, mine) == (priority else firm) and every other, _ in @roster {
+      if other != mine and level(@roster, other) == level(@roster, mine) {
+        outranks(@roster, other, mine)
+      }
+    }
+  }
+
+  claim if succeeds {
+    every rival in result.put_on_hold { level(@roster, rival) < (priority else firm) }
+  }
+
+  claim if (old @service).has_granted_all(listener, group, sources) {
+    succeeds and result.put_on_hold.is_empty()
+  }
+
+  claim @keeps_others(old self, mine) and @service.keeps_wiring_of(old @service)
+  claim every feed: Feed { @service.rate(feed) == (old @service).rate(feed) }
+  claim if succeeds { @only_affects(result, old self, mine) }
+
   own = Subscription { listener, group }
-  rivals = admit(edit @service, @roster, :subscribe(own, sources), priority)
+  request = Request.subscribe(own, sources)
+  rivals = admit(edit @service, @roster, request, priority)
   @held.swap_remove(own)
   if priority is some(given) and @service.serves(listener, group) {
     @turns += 1
@@ -94,11 +192,29 @@ pub fn Network.subscribe_and_report(
     @roster.swap_remove(own)
   }
 
+  proof rivals_leave_only_their_betters(
+    old @service,
+    @service,
+    @roster,
+    request,
+    rivals,
+    other => is_below(old @roster, other, priority),
+  )
   settle(edit @service, edit @held, @roster, rivals)
 }
 
 // Unsubscribes, and says who was restored.
 pub fn Network.unsubscribe_and_report(edit self, listener: Device, group: Group) -> Changes {
+  spec mine = Subscription { listener, group }
+
+  claim terminates
+  claim not @roster.has(mine)
+    and every source: Device { not @service.wants(listener, group, source) }
+  claim @is_true_report(result, old self, mine) and result.put_on_hold.is_empty()
+  claim @keeps_others(old self, mine) and @service.keeps_wiring_of(old @service)
+  claim every feed: Feed { @service.rate(feed) == (old @service).rate(feed) }
+  claim @only_affects(result, old self, mine)
+
   own = Subscription { listener, group }
   @service.unsubscribe(listener, group)
   @held.swap_remove(own)
@@ -118,14 +234,31 @@ pub fn Network.standing(self, listener: Device, group: Group) -> Standing {
 }
 
 // The subscriptions that are on hold, in rank order.
-pub fn Network.on_hold(self) -> List<Subscription> { in_rank_order(@roster, @held) }
+pub fn Network.on_hold(self) -> List<Subscription> {
+  claim every other: Subscription { result.has(other) == @held.has(other) }
+  claim is_in_rank_order(@roster, result)
+
+  in_rank_order(@roster, @held)
+}
 
 // A cable that restoring a subscription now would overload, or none if it isn't on hold.
 pub fn Network.why_on_hold(self, listener: Device, group: Group) -> CableFull? {
+  spec mine = Subscription { listener, group }
+
+  claim (result is not none) == @held.has(mine)
+  claim if result is some(full) {
+    @roster.get(mine) is some(terms)
+      and @service.fabric.is_true_refusal(
+        full,
+        @service.load_after(:subscribe(mine, terms.sources), full.link, _ => false),
+      )
+  }
+
   subscription = Subscription { listener, group }
   if not @held.has(subscription) { return none }
   @service.check(:subscribe(subscription, @roster[subscription].sources)) catch full { return full }
 
+  prove false
   panic("a subscription that fits is never left on hold")
 }
 
@@ -143,7 +276,14 @@ pub fn Network.forward(self, switch: Switch, feed: Feed) -> PortMask {
 }
 
 // Simulates one packet, by following the switches' port masks from its source.
-pub fn Network.send(self, feed: Feed) -> Delivery { @service.send(feed) }
+pub fn Network.send(self, feed: Feed) -> Delivery {
+  claim terminates
+  claim every listener: Device {
+    result.receivers.has(listener) == @service.gets(listener, feed)
+  }
+
+  @service.send(feed)
+}
 
 // The link that leaves a switch by a port, or none if nothing is plugged in there.
 pub fn Network.link_at(self, switch: Switch, port: Port) -> Link? { @service.link_at(switch, port) }
@@ -165,12 +305,37 @@ fn admit(
   request: Request,
   priority: Priority?,
 ) -> Set<Subscription> fails CableFull {
+  proved require service.has_flags_for(other => roster.has(other))
+  claim terminates
+  claim service.knows_sender_of(request)
+  claim if fails { identical(service, old service) }
+  claim if fails CableFull(full) { is_refused_even_so(service, roster, request, priority, full) }
+  claim if succeeds {
+    service.has_granted(old service, request, other => result.has(other))
+  }
+
+  claim if (old service).adds_nothing(request) { succeeds and result.is_empty() }
+  claim if succeeds {
+    result.is_empty()
+      or (old service).are_rivals(result, request, other => is_below(roster, other, priority))
+  }
+
   service.grant(request) catch full {
-    if roster.is_empty() { fail full }
-    return service.grant_over(
-      request,
-      other => not request.is_for(other) and is_below(roster, other, priority),
-    )
+    if roster.is_empty() {
+      proof sum_same(
+        service.feeds_after(request).keys(),
+        feed => service.would_use(request, full.link, feed, _ => false),
+        feed => service.would_use(
+          request,
+          full.link,
+          feed,
+          other => level(roster, other) < (priority else firm),
+        ),
+      )
+      fail full
+    }
+
+    return service.grant_over(request, other => is_below(roster, other, priority))
   }
 
   Set()
@@ -184,17 +349,254 @@ fn settle(
   roster: Roster,
   rivals: Set<Subscription>,
 ) -> Changes {
+  proved require has_no_ties(roster) and every rival in rivals { not held.has(rival) }
+  proved require is_in_step(service, roster, other => held.has(other) or rivals.has(other))
+  proved require leaves_only_their_betters(service, roster, rivals)
+  claim terminates
+  claim is_in_step(service, roster, other => held.has(other))
+  claim keeps_all_but_holds(service, old service, roster)
+  claim every other in held { is_blocked(service, roster, other, _ => false) }
+  claim every other in held { (old held).has(other) or rivals.has(other) }
+  claim every other: Subscription {
+    result.put_on_hold.has(other) == (held.has(other) and rivals.has(other))
+      and result.restored.has(other) == ((old held).has(other) and not held.has(other))
+  }
+
+  claim is_in_rank_order(roster, result.put_on_hold) and is_in_rank_order(roster, result.restored)
+  claim every rival in result.put_on_hold { is_outranked(service, roster, rival) }
+  claim if rivals.is_empty() { result.put_on_hold.is_empty() }
+
   set_aside = in_rank_order(roster, rivals)
   waiting = in_rank_order(roster, held)
+  line = set_aside + waiting
   held.add_all(rivals)
-  for next in set_aside + waiting {
-    service.grant(:subscribe(next, roster[next].sources)) catch _ { continue }
-    service.flag_subscription(next.listener, next.group)
-    held.swap_remove(next)
+  serve_in_turn(edit service, edit held, roster, line)
+  prove every at, other in line {
+    if held.has(other) { is_blocked(service, roster, other, _ => false) }
+  } by {
+    a_hold_carries_over(
+      roster,
+      other,
+      service,
+      later => is_in_line_from(line, at, later),
+      service,
+      _ => false,
+    )
+  }
+
+  prove every at, rival in set_aside {
+    if held.has(rival) { is_outranked(service, roster, rival) }
+  } by {
+    prove line[at] == rival
+    prove every other: Subscription {
+      if line.has(other) and not is_in_line_from(line, at, other) {
+        rivals.has(other) and outranks(roster, other, rival)
+      }
+    }
+
+    a_rival_is_held_by_its_betters(
+      old service,
+      service,
+      roster,
+      rivals,
+      rival,
+      later => is_in_line_from(line, at, later),
+    )
   }
 
   Changes {
     put_on_hold: set_aside.filter(rival => held.has(rival)),
     restored: waiting.filter(other => not held.has(other)),
+  }
+}
+
+// Serves each subscription in the line that fits beside those before it, and takes it off hold.
+fn serve_in_turn(
+  edit service: Service,
+  edit held: Set<Subscription>,
+  roster: Roster,
+  line: [Subscription],
+) {
+  proved require line.all_distinct(other => other) and every other in line { held.has(other) }
+  proved require is_in_step(service, roster, other => held.has(other))
+  claim is_in_step(service, roster, other => held.has(other))
+  claim keeps_all_but_holds(service, old service, roster)
+  claim every other in held { (old held).has(other) }
+  claim every at, other in line {
+    if held.has(other) {
+      is_blocked(service, roster, other, later => is_in_line_from(line, at, later))
+    }
+  }
+
+  for done, next in line {
+    invariant is_in_step(service, roster, other => held.has(other))
+    invariant keeps_all_but_holds(service, old service, roster)
+    invariant every other in held { (old held).has(other) }
+    invariant every at in done..line.size { held.has(line[at]) }
+    invariant every at in 0..done {
+      if held.has(line[at]) {
+        is_blocked(service, roster, line[at], later => is_in_line_from(line, at, later))
+      }
+    }
+
+    spec before = service
+    if serve(edit service, roster, next) {
+      held.swap_remove(next)
+      prove every at in 0..done {
+        if held.has(line[at]) {
+          is_blocked(service, roster, line[at], later => is_in_line_from(line, at, later))
+        }
+      } by {
+        a_hold_carries_over(
+          roster,
+          line[at],
+          before,
+          later => is_in_line_from(line, at, later),
+          service,
+          later => is_in_line_from(line, at, later),
+        )
+      }
+    } else {
+      proof a_hold_carries_over(
+        roster,
+        next,
+        service,
+        _ => false,
+        service,
+        later => is_in_line_from(line, done, later),
+      )
+    }
+  }
+}
+
+// Serves a subscription if it fits, and returns whether it did.
+fn serve(edit service: Service, roster: Roster, subscription: Subscription) -> Bool {
+  proved require roster.has(subscription) and service.has_flags_for(other => roster.has(other))
+  claim service.has_flags_for(other => roster.has(other))
+  claim if result {
+    service.has_granted(
+      old service,
+      :subscribe(subscription, roster[subscription].sources),
+      _ => false,
+    )
+  } else {
+    identical(service, old service) and is_blocked(service, roster, subscription, _ => false)
+  }
+
+  service.grant(:subscribe(subscription, roster[subscription].sources)) catch _ { return false }
+  service.flag_subscription(subscription.listener, subscription.group)
+  true
+}
+
+// The roster says that this listener wants this feed, whether it's served or not.
+spec fn is_asked(roster: Roster, listener: Device, feed: Feed) -> Bool {
+  roster.get(Subscription { listener, group: feed.group }) is some(terms)
+    and feed.source != listener
+    and asks_for(terms.sources, feed.source)
+}
+
+// A subscription with a priority is served nothing while it's off, and otherwise all that it asked.
+spec fn is_in_step(service: Service, roster: Roster, is_off: fn(Subscription) -> Bool) -> Bool {
+  service.has_flags_for(other => roster.has(other))
+    and (every other: Subscription {
+      if is_off(other) { roster.has(other) }
+    })
+    and (every other, _ in roster { service.fabric.tree.is_device(other.listener.node) })
+    and every listener: Device {
+      every feed: Feed {
+        subscription = Subscription { listener, group: feed.group }
+        if roster.has(subscription) {
+          service.wants(listener, feed.group, feed.source)
+            == (not is_off(subscription) and is_asked(roster, listener, feed))
+        }
+      }
+    }
+}
+
+// The wiring, the feeds and the firm subscriptions are as they were.
+spec fn keeps_all_but_holds(service: Service, before: Service, roster: Roster) -> Bool {
+  service.keeps_wiring_of(before)
+    and (every feed: Feed { service.rate(feed) == before.rate(feed) })
+    and every listener: Device {
+      every feed: Feed {
+        roster.has(Subscription { listener, group: feed.group })
+          or service.wants(listener, feed.group, feed.source)
+            == before.wants(listener, feed.group, feed.source)
+      }
+    }
+}
+
+// Serving it would overload a link, even with these set aside.
+spec fn is_blocked(
+  service: Service,
+  roster: Roster,
+  subscription: Subscription,
+  is_aside: fn(Subscription) -> Bool,
+) -> Bool {
+  roster.get(subscription) is some(terms)
+    and not service.has_room_for(:subscribe(subscription, terms.sources), is_aside)
+}
+
+// It can't fit beside just the served ones that rank above it.
+spec fn is_outranked(service: Service, roster: Roster, subscription: Subscription) -> Bool {
+  is_blocked(service, roster, subscription, other => not outranks(roster, other, subscription))
+}
+
+// The link that a refusal names is too full even with every lower priority set aside.
+spec fn is_refused_even_so(
+  service: Service,
+  roster: Roster,
+  request: Request,
+  priority: Priority?,
+  full: CableFull,
+) -> Bool {
+  needed =
+    service.load_after(request, full.link, other => level(roster, other) < (priority else firm))
+  service.fabric.is_true_refusal(full, needed)
+}
+
+// No subscription has changed, apart from `own` and from going on or off hold.
+spec fn Network.keeps_others(self, before: Network, own: Subscription?) -> Bool {
+  (every other: Subscription {
+    other == own or identical(@roster.get(other), before.roster.get(other))
+  })
+    and every listener: Device {
+      every feed: Feed {
+        other = Subscription { listener, group: feed.group }
+        other == own
+          or @roster.has(other)
+          or @service.wants(listener, feed.group, feed.source)
+            == before.service.wants(listener, feed.group, feed.source)
+      }
+    }
+}
+
+// The changes list just the others that went on or off hold, and those that went on had to.
+spec fn Network.is_true_report(
+  self,
+  changes: Changes,
+  before: Network,
+  own: Subscription?,
+) -> Bool {
+  is_in_rank_order(@roster, changes.put_on_hold)
+    and is_in_rank_order(@roster, changes.restored)
+    and (every rival in changes.put_on_hold { is_outranked(@service, @roster, rival) })
+    and every other: Subscription {
+      changes.put_on_hold.has(other) == (@held.has(other) and not before.held.has(other))
+        and changes.restored.has(other)
+          == (other != own and before.held.has(other) and not @held.has(other))
+    }
+}
+
+// Every other listener gets what it got, unless the changes say why not.
+spec fn Network.only_affects(self, changes: Changes, before: Network, own: Subscription) -> Bool {
+  every listener: Device {
+    every feed: Feed {
+      other = Subscription { listener, group: feed.group }
+      did_get = before.service.gets(listener, feed)
+      other == own
+        or @service.gets(listener, feed) == did_get
+        or if did_get { changes.put_on_hold.has(other) } else { changes.restored.has(other) }
+    }
   }
 }

@@ -5,6 +5,8 @@ import ./sources { Sources }
 // 7 is the highest. A subscription that has none is firm, which counts as higher still.
 pub type Priority = Int where 1 <= it <= 7
 
+internal const firm = 8
+
 pub type Standing = absent | served(Priority?) | on_hold(Priority)
 
 // What a call did to other subscriptions than its own. Each list is in rank order.
@@ -18,14 +20,50 @@ internal type Roster = Map<Subscription, Terms>
 
 // Whether a subscription gives way to a request of this priority, which is none if that's firm.
 internal fn is_below(roster: Roster, subscription: Subscription, priority: Priority?) -> Bool {
+  claim result == (level(roster, subscription) < (priority else firm))
+
   terms = roster.get(subscription) else return false
   terms.priority < (priority else return true)
 }
 
 // The highest priority comes first, and then the oldest.
 internal fn in_rank_order(roster: Roster, subscriptions: Set<Subscription>) -> List<Subscription> {
+  proved require every subscription in subscriptions { roster.has(subscription) }
+  proved require has_no_ties(roster)
+  claim every subscription: Subscription {
+    result.has(subscription) == subscriptions.has(subscription)
+  }
+
+  claim is_in_rank_order(roster, result)
+
   subscriptions.keys().sorted_by(subscription => {
     terms = roster[subscription]
     (-terms.priority, terms.turn)
   })
+}
+
+internal spec fn level(roster: Roster, subscription: Subscription) -> Int {
+  if roster.get(subscription) is some(terms) { terms.priority } else { firm }
+}
+
+internal spec fn outranks(roster: Roster, first: Subscription, second: Subscription) -> Bool {
+  level(roster, first) > level(roster, second)
+    or (roster.get(first) is some(older)
+      and roster.get(second) is some(newer)
+      and older.priority == newer.priority
+      and older.turn < newer.turn)
+}
+
+internal spec fn is_in_rank_order(roster: Roster, subscriptions: [Subscription]) -> Bool {
+  every i, first in subscriptions {
+    every j, second in subscriptions {
+      if i < j { outranks(roster, first, second) }
+    }
+  }
+}
+
+internal spec fn has_no_ties(roster: Roster) -> Bool {
+  every first, a in roster {
+    every second, b in roster { first == second or a.turn != b.turn }
+  }
 }

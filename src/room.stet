@@ -1,4 +1,6 @@
 // Requests that may end other subscriptions to make room, and the flags that they go by.
+//
+// `gives_way` says which subscriptions may be set aside. A request's own never is.
 part of service
 
 // What may not fit.
@@ -9,6 +11,17 @@ internal fn Request.is_for(self, subscription: Subscription) -> Bool {
 }
 
 internal fn Service.grant(edit self, request: Request) fails CableFull {
+  claim terminates
+  claim @knows_sender_of(request)
+  claim if fails { identical(self, old self) }
+  claim if fails CableFull(full) {
+    @fabric.is_true_refusal(full, @load_after(request, full.link, _ => false))
+  }
+
+  claim if succeeds { @has_granted(old self, request, _ => false) }
+  claim if (old self).adds_nothing(request) { succeeds }
+
+  proof a_request_needs_what_its_call_does(self, request)
   match request {
     :announce(stream) => @announce(stream.feed, stream.rate)
     :subscribe(own, sources) => @subscribe(own.listener, own.group, sources)
@@ -17,6 +30,12 @@ internal fn Service.grant(edit self, request: Request) fails CableFull {
 
 // Fails as `grant` would, without making any change.
 internal fn Service.check(self, request: Request) fails CableFull {
+  proved require @knows_sender_of(request)
+  claim succeeds == @has_room_for(request, _ => false)
+  claim if fails CableFull(full) {
+    @fabric.is_true_refusal(full, @load_after(request, full.link, _ => false))
+  }
+
   @fabric.check(@plan(request, _ => false))
 }
 
@@ -26,9 +45,29 @@ internal fn Service.grant_over(
   request: Request,
   gives_way: pure fn(Subscription) -> Bool,
 ) -> Set<Subscription> fails CableFull {
+  proved require @knows_sender_of(request) and @has_flags_for(gives_way)
+  claim terminates
+  claim if fails { identical(self, old self) }
+  claim if fails CableFull(full) {
+    @fabric.is_true_refusal(full, @load_after(request, full.link, gives_way))
+  }
+
+  claim if succeeds { (old self).are_rivals(result, request, gives_way) }
+  claim if succeeds { @has_granted(old self, request, other => result.has(other)) }
+
   rivals = @rivals(request, gives_way)
-  for rival in rivals { @unsubscribe(rival.listener, rival.group) }
-  @grant(request) catch _ { panic("a request fits once its rivals are set aside") }
+  for rival in rivals {
+    invariant @has_set_aside(old self, other => rivals.has(other) and not _rest.has(other))
+
+    @unsubscribe(rival.listener, rival.group)
+  }
+
+  proof without_its_rivals_a_request_fits(old self, self, request, rivals, gives_way)
+  @grant(request) catch _ {
+    prove false  // So a request is always refused before anything has been set aside.
+    panic("a request fits once its rivals are set aside")
+  }
+
   rivals
 }
 
@@ -40,24 +79,142 @@ fn Service.rivals(
   request: Request,
   gives_way: pure fn(Subscription) -> Bool,
 ) -> Set<Subscription> fails CableFull {
-  plan = @plan(request, gives_way)
-  preview = Preview(plan)
-  var rivals = Set<Subscription>(), eased = copy plan
-  for feed, full in @fabric.suspects(preview) {
-    var staying = List<Device>()
-    for listener in @fabric.listeners_past(preview, feed, full) {
-      subscription = Subscription { listener, group: feed.group }
-      if gives_way(subscription) { rivals.add(subscription) } else { staying.push(listener) }
-    }
-
-    @fabric.plan_prune(edit eased, @stream_after(request, feed), full, staying)
+  proved require @knows_sender_of(request) and @has_flags_for(gives_way)
+  claim if succeeds {
+    @are_rivals(result, request, gives_way) and @has_room_for(request, gives_way)
   }
 
+  claim if fails CableFull(full) {
+    @fabric.is_true_refusal(full, @load_after(request, full.link, gives_way))
+  }
+
+  preview = Preview(@plan(request, gives_way))
+  suspects = @fabric.suspects(preview)
+  proof only_suspects_have_rivals(self, request, preview.plan, gives_way)
+  var rivals = Set<Subscription>(), eased = copy preview.plan
+  for feed, full in suspects {
+    invariant every rival in rivals { @may_set_aside(rival, request, gives_way) }
+    invariant every other: Feed {
+      every link: Link {
+        if @fabric.is_suspect(preview.plan, link, other) and not _rest.has(other) {
+          @usage(link, other) + eased.share(link, other)
+            == @would_use(request, link, other, gives_way)
+        } else {
+          eased.share(link, other) == preview.plan.share(link, other)
+        }
+      }
+    }
+
+    invariant every other: Feed {
+      every link: Link {
+        every listener: Device {
+          if @fabric.is_suspect(preview.plan, link, other)
+              and not _rest.has(other)
+              and @would_yield(request, link, other, listener, gives_way) {
+            rivals.has(Subscription { listener, group: other.group })
+          }
+        }
+      }
+    }
+
+    prove every link: Link {
+      full.has(link) == @fabric.is_suspect(preview.plan, link, feed)
+    }
+
+    @ease(edit eased, edit rivals, request, preview, feed, full, gives_way)
+  }
+
+  proof an_eased_plan_books_what_stays(self, request, preview.plan, eased, gives_way)
   @fabric.check(eased)
   rivals
 }
 
+// Adds a feed's rivals behind these full links, and cuts it from those that only they need.
+fn Service.ease(
+  self,
+  edit eased: Plan,
+  edit rivals: Set<Subscription>,
+  request: Request,
+  preview: Preview,
+  feed: Feed,
+  full: Set<Link>,
+  gives_way: pure fn(Subscription) -> Bool,
+) {
+  proved require @knows_sender_of(request) and @is_plan_for(preview.plan, request)
+  proved require every link in full { @fabric.will_forward(preview.plan, link, feed) }
+  claim every other: Feed {
+    every link: Link {
+      eased.share(link, other)
+        == (old eased).share(link, other)
+          - if other == feed and full.has(link) {
+            @would_use(request, link, feed, _ => false) - @would_use(request, link, feed, gives_way)
+          } else {
+            0
+          }
+    }
+  }
+
+  claim every rival in old rivals { rivals.has(rival) }
+  claim every rival in rivals {
+    (old rivals).has(rival) or @may_set_aside(rival, request, gives_way)
+  }
+
+  claim every link in full {
+    every listener: Device {
+      if @would_yield(request, link, feed, listener, gives_way) {
+        rivals.has(Subscription { listener, group: feed.group })
+      }
+    }
+  }
+
+  stream = @stream_after(request, feed)
+  proof a_plan_reaches_those_who_would_want_it(self, request, preview.plan, feed)
+  listeners = @fabric.listeners_past(preview, feed, full)
+  prove every listener in listeners { @would_want(request, listener, feed) }
+  var staying = List<Device>()
+  for done, listener in listeners {
+    invariant every other: Device {
+      staying.has(other)
+        == (listeners[..done].has(other) and not request.sets_aside(other, feed, gives_way))
+    }
+
+    invariant every other: Subscription {
+      rivals.has(other)
+        == ((old rivals).has(other)
+          or (other.group == feed.group
+            and listeners[..done].has(other.listener)
+            and request.sets_aside(other.listener, feed, gives_way)))
+    }
+
+    subscription = Subscription { listener, group: feed.group }
+    if gives_way(subscription) and not request.is_for(subscription) {
+      rivals.add(subscription)
+    } else {
+      staying.push(listener)
+    }
+  }
+
+  prove every link in full {
+    @fabric.serves_any(link, feed, staying) == @would_carry(request, link, feed, gives_way)
+  }
+
+  @fabric.plan_prune(edit eased, stream, full, staying)
+}
+
 fn Service.plan(self, request: Request, gives_way: pure fn(Subscription) -> Bool) -> Plan {
+  proved require @knows_sender_of(request)
+  claim @is_plan_for(result, request)
+  claim every link: Link {
+    @fabric.ledger.reserved(link) + result.demand(link) == @load_after(request, link, _ => false)
+  } by {
+    a_plan_books_the_difference(
+      self,
+      result,
+      @feeds_after(request),
+      (used, feed) => @would_use(request, used, feed, _ => false),
+    )
+  }
+
   match request {
     :subscribe(own, sources) =>
       @plan_subscription(own.listener, own.group, Filter(own.listener, sources))
@@ -72,22 +229,260 @@ fn Service.plan(self, request: Request, gives_way: pure fn(Subscription) -> Bool
 }
 
 fn Service.stream_after(self, request: Request, feed: Feed) -> Stream {
+  claim result.feed == feed and result.rate == @would_rate(request, feed)
+
   if request is :announce(stream) and stream.feed == feed { return stream }
   @stream(feed) else panic("only a feed that's on the air has branches")
 }
 
 // A subscription can only be found as a rival if its routes are flagged.
 internal fn Service.flag_subscription(edit self, listener: Device, group: Group) {
-  for source in @granted(listener, group) { @flag_route(Feed { source, group }, listener) }
+  claim terminates
+  claim @has_flagged(old self, (other, feed) => other == listener and feed.group == group)
+
+  sources = @granted(listener, group)
+  for done, source in sources {
+    invariant @has_flagged(
+      old self,
+      (other, feed) => other == listener
+        and feed.group == group
+        and sources[..done].has(feed.source),
+    )
+
+    @flag_route(Feed { source, group }, listener)
+  }
 }
 
 internal fn Service.flag_audience(edit self, feed: Feed, gives_way: pure fn(Subscription) -> Bool) {
-  for listener in @audience(feed) {
-    if gives_way(Subscription { listener, group: feed.group }) { @flag_route(feed, listener) }
+  proved require @is_on_air(feed)
+  claim terminates
+  claim @has_flagged(
+    old self,
+    (listener, other) => other == feed and gives_way(Subscription { listener, group: feed.group }),
+  )
+
+  audience =
+    @audience(feed).filter(listener => gives_way(Subscription { listener, group: feed.group }))
+  for done, listener in audience {
+    invariant @has_flagged(
+      old self,
+      (device, other) => other == feed and audience[..done].has(device),
+    )
+
+    @flag_route(feed, listener)
   }
 }
 
 fn Service.flag_route(edit self, feed: Feed, listener: Device) {
+  proved require @gets(listener, feed)
+  claim @has_flagged(old self, (device, other) => device == listener and other == feed)
+
   stream = @stream(feed) else panic("only a feed that's on the air has routes")
   @fabric.flag_route(stream, listener)
+}
+
+internal spec fn Service.knows_sender_of(self, request: Request) -> Bool {
+  match request {
+    :announce(stream) => @fabric.has_source_of(stream)
+    :subscribe(own, _) => @fabric.tree.is_device(own.listener.node)
+  }
+}
+
+// It lowers a rate, or only asks for sources that are already granted.
+internal spec fn Service.adds_nothing(self, request: Request) -> Bool {
+  match request {
+    :announce(stream) => stream.rate <= @rate(stream.feed)
+    :subscribe(own, sources) => @has_granted_all(own.listener, own.group, sources)
+  }
+}
+
+spec fn Request.sets_aside(
+  self,
+  listener: Device,
+  feed: Feed,
+  is_aside: fn(Subscription) -> Bool,
+) -> Bool {
+  subscription = Subscription { listener, group: feed.group }
+  is_aside(subscription) and not @is_for(subscription)
+}
+
+// What `wants` and `rate` would say once a request was granted.
+internal spec fn Service.would_want(self, request: Request, listener: Device, feed: Feed) -> Bool {
+  if request is :subscribe(own, sources) and own.listener == listener and own.group == feed.group {
+    feed.source != listener and asks_for(sources, feed.source)
+  } else {
+    @wants(listener, feed.group, feed.source)
+  }
+}
+
+internal spec fn Service.would_rate(self, request: Request, feed: Feed) -> Int {
+  if request is :announce(stream) and stream.feed == feed { stream.rate } else { @rate(feed) }
+}
+
+internal spec fn Service.feeds_after(self, request: Request) -> SpecSet<Feed> {
+  if request is :announce(stream) { @feeds.with_key(stream.feed) } else { @feeds }
+}
+
+// Whether a feed would need a link, how much of it, and what they'd all come to, if a request were
+// granted and these subscriptions were set aside.
+internal spec fn Service.would_carry(
+  self,
+  request: Request,
+  link: Link,
+  feed: Feed,
+  is_aside: fn(Subscription) -> Bool,
+) -> Bool {
+  link.is_uplink_of(feed.source) or any listener: Device {
+    @would_want(request, listener, feed)
+      and @fabric.is_on_route(link, feed, listener)
+      and not request.sets_aside(listener, feed, is_aside)
+  }
+}
+
+internal spec fn Service.would_use(
+  self,
+  request: Request,
+  link: Link,
+  feed: Feed,
+  is_aside: fn(Subscription) -> Bool,
+) -> Int {
+  if @would_carry(request, link, feed, is_aside) { @would_rate(request, feed) } else { 0 }
+}
+
+internal spec fn Service.load_after(
+  self,
+  request: Request,
+  link: Link,
+  is_aside: fn(Subscription) -> Bool,
+) -> Int {
+  @feeds_after(request).keys().sum(feed => @would_use(request, link, feed, is_aside))
+}
+
+internal spec fn Service.has_room_for(
+  self,
+  request: Request,
+  is_aside: fn(Subscription) -> Bool,
+) -> Bool {
+  every link: Link {
+    @load_after(request, link, is_aside) <= @fabric.ledger.capacity(link)
+  }
+}
+
+// The listener would get the feed over this link, but gives way.
+internal spec fn Service.would_yield(
+  self,
+  request: Request,
+  link: Link,
+  feed: Feed,
+  listener: Device,
+  gives_way: fn(Subscription) -> Bool,
+) -> Bool {
+  @would_rate(request, feed) > 0
+    and @would_want(request, listener, feed)
+    and @fabric.is_on_route(link, feed, listener)
+    and request.sets_aside(listener, feed, gives_way)
+}
+
+internal spec fn Service.may_set_aside(
+  self,
+  rival: Subscription,
+  request: Request,
+  gives_way: fn(Subscription) -> Bool,
+) -> Bool {
+  gives_way(rival)
+    and not request.is_for(rival)
+    and any source: Device { @wants(rival.listener, rival.group, source) }
+}
+
+// These all give way, and no other that does would be behind a link that the request overloads.
+internal spec fn Service.are_rivals(
+  self,
+  rivals: Set<Subscription>,
+  request: Request,
+  gives_way: fn(Subscription) -> Bool,
+) -> Bool {
+  (every rival in rivals { @may_set_aside(rival, request, gives_way) }) and every link: Link {
+    @load_after(request, link, _ => false) <= @fabric.ledger.capacity(link) or every feed: Feed {
+      every listener: Device {
+        if @would_yield(request, link, feed, listener, gives_way) {
+          rivals.has(Subscription { listener, group: feed.group })
+        }
+      }
+    }
+  }
+}
+
+// The request has been granted, and these subscriptions have been ended.
+internal spec fn Service.has_granted(
+  self,
+  before: Service,
+  request: Request,
+  is_aside: fn(Subscription) -> Bool,
+) -> Bool {
+  @keeps_wiring_of(before)
+    and @keeps_flags_of(before)
+    and (every feed: Feed { @rate(feed) == before.would_rate(request, feed) })
+    and every listener: Device {
+      every feed: Feed {
+        @wants(listener, feed.group, feed.source)
+          == (before.would_want(request, listener, feed)
+            and not request.sets_aside(listener, feed, is_aside))
+      }
+    }
+}
+
+internal spec fn Service.gets(self, listener: Device, feed: Feed) -> Bool {
+  @is_on_air(feed) and @wants(listener, feed.group, feed.source)
+}
+
+internal spec fn Service.is_flagged(self, listener: Device, feed: Feed) -> Bool {
+  every link: Link {
+    if @fabric.is_on_route(link, feed, listener) { @fabric.flags.has(link, feed) }
+  }
+}
+
+internal spec fn Service.has_flags_for(self, gives_way: fn(Subscription) -> Bool) -> Bool {
+  every listener: Device {
+    every feed: Feed {
+      if @gets(listener, feed) and gives_way(Subscription { listener, group: feed.group }) {
+        @is_flagged(listener, feed)
+      }
+    }
+  }
+}
+
+// A route that's still in use hasn't lost its flags.
+internal spec fn Service.keeps_flags_of(self, before: Service) -> Bool {
+  every listener: Device {
+    every feed: Feed {
+      if before.gets(listener, feed)
+          and before.is_flagged(listener, feed)
+          and @gets(listener, feed) {
+        @is_flagged(listener, feed)
+      }
+    }
+  }
+}
+
+// These routes are flagged, if they're in use, and nothing else has changed.
+internal spec fn Service.has_flagged(
+  self,
+  before: Service,
+  is_chosen: fn(Device, Feed) -> Bool,
+) -> Bool {
+  @keeps_wiring_of(before)
+    and @keeps_flags_of(before)
+    and identical(@streams, before.streams)
+    and identical(@listeners, before.listeners)
+    and every listener: Device {
+      every feed: Feed {
+        if is_chosen(listener, feed) and @gets(listener, feed) { @is_flagged(listener, feed) }
+      }
+    }
+}
+
+internal spec fn Service.keeps_wiring_of(self, before: Service) -> Bool {
+  identical(@fabric.tree, before.fabric.tree) and every link: Link {
+    @fabric.ledger.capacity(link) == before.fabric.ledger.capacity(link)
+  }
 }

@@ -1,11 +1,12 @@
 // The feeds that are on the air and the subscriptions that are served. This keeps who sends to and
 // listens to each group, and turns each request into one plan for the fabric.
-part room, proofs/service
+part room, proofs/room, proofs/service
 
 import ./bandwidth { Load, Rate }
 import ./fabric {
   CableFull, Fabric, Plan, Preview, Stream, a_feed_never_turns_back,
-  a_route_runs_from_cable_to_cable, shares_add_up,
+  a_route_runs_from_cable_to_cable, shares_add_up, totals_compare, trimmed_flags_stay_rooted,
+  only_its_listener_needs_a_downlink,
 }
 import ./forwarding { Feed, Group, Subscription }
 import ./listeners { Listeners }
@@ -16,10 +17,10 @@ import ./tree { Device, Link, NoFreePort, Switch, a_device_has_one_cable }
 // A group is only in one of these maps while it has a source or a listener to put there.
 // `feeds` has the streams' keys in one set, for claims to add up over.
 internal type Service {
-  fabric: Fabric,
+  pub readonly fabric: Fabric,
   streams: Map<Group, Map<Device, Stream>> = Map(),
   listeners: Map<Group, Listeners> = Map(),
-  feeds: ProofOnly<SpecSet<Feed>> = proof_only(SpecSet<Feed>()),
+  pub readonly feeds: ProofOnly<SpecSet<Feed>> = proof_only(SpecSet<Feed>()),
 }
   claim every feed: Feed { @feeds.has(feed) == @is_on_air(feed) }
   claim every feed: Feed {
@@ -47,6 +48,7 @@ internal type Service {
   // What's reserved on a link is what the tables really send over it.
   claim every link: Link { @fabric.ledger.reserved(link) == @traffic(link) }
   claim every link: Link { @traffic(link) <= @fabric.ledger.capacity(link) }
+  claim @fabric.are_flags_rooted()
   // No call moves a cable, or makes room by changing its capacity.
   claim every method {
     every link: Link {
@@ -75,7 +77,9 @@ internal fn Service.add_switch(edit self, name: Str, parent: Switch, capacity: R
   claim fails == ((old self).link_at(parent, 63) is not none)
   claim if fails { identical(self, old self) }
   claim identical(@streams, old @streams) and identical(@listeners, old @listeners)
-  claim if succeeds { not (old @fabric).tree.has_node(result.node) }
+  claim if succeeds {
+    not (old @fabric).tree.has_node(result.node) and @has_grown_from(old self)
+  }
 
   claim if succeeds {
     not @fabric.tree.is_device(result.node) and @fabric.has_cable(parent, result.node, capacity)
@@ -90,7 +94,9 @@ internal fn Service.add_device(edit self, name: Str, parent: Switch, capacity: R
   claim fails == ((old self).link_at(parent, 63) is not none)
   claim if fails { identical(self, old self) }
   claim identical(@streams, old @streams) and identical(@listeners, old @listeners)
-  claim if succeeds { not (old @fabric).tree.has_node(result.node) }
+  claim if succeeds {
+    not (old @fabric).tree.has_node(result.node) and @has_grown_from(old self)
+  }
 
   claim if succeeds {
     @fabric.tree.is_device(result.node) and @fabric.has_cable(parent, result.node, capacity)
@@ -108,6 +114,7 @@ internal fn Service.announce(edit self, feed: Feed, rate: Rate) fails CableFull 
   claim if succeeds { @rate(feed) == rate }
   claim if rate <= (old self).rate(feed) { succeeds }
   claim @keeps_other_rates(old self, feed) and identical(@listeners, old @listeners)
+  claim @keeps_wiring_of(old self) and @keeps_flags_of(old self)
 
   // It's only refused if the link that it names couldn't carry all of the feeds that would need it.
   claim if fails CableFull(full) {
@@ -115,7 +122,6 @@ internal fn Service.announce(edit self, feed: Feed, rate: Rate) fails CableFull 
     @fabric.is_true_refusal(full, needed)
   }
 
-  proof a_feed_reaches_those_who_want_it(self, feed)
   stream = Stream { feed, rate }
   plan = @plan_announcement(stream, @audience(feed))
   proof a_plan_books_the_difference(
@@ -148,6 +154,8 @@ internal fn Service.announce(edit self, feed: Feed, rate: Rate) fails CableFull 
       @usage(link, other) == (old self).usage_at_rate(link, other, feed, rate)
     }
   }
+
+  proof trimmed_flags_stay_rooted(old @fabric, @fabric)
 }
 
 // Takes a feed off the air, if it's on. Its listeners stay subscribed, and get it if it comes back.
@@ -155,6 +163,7 @@ internal fn Service.withdraw(edit self, feed: Feed) {
   claim terminates
   claim not @is_on_air(feed)
   claim @keeps_other_rates(old self, feed) and identical(@listeners, old @listeners)
+  claim @keeps_wiring_of(old self) and @keeps_flags_of(old self)
 
   proof a_feed_reaches_those_who_want_it(self, feed)
   stream = @stream(feed) else return
@@ -177,6 +186,8 @@ internal fn Service.withdraw(edit self, feed: Feed) {
       @usage(link, other) == (old self).usage_at_rate(link, other, feed, 0)
     }
   }
+
+  proof trimmed_flags_stay_rooted(old @fabric, @fabric)
 }
 
 // Subscribes a device to a group, in place of any subscription that it had to that group. Bandwidth
@@ -187,6 +198,7 @@ internal fn Service.subscribe(edit self, listener: Device, group: Group, sources
   claim terminates
   claim if fails { identical(self, old self) }
   claim @keeps_other_wishes(old self, listener, group)
+  claim @keeps_wiring_of(old self) and @keeps_flags_of(old self)
   claim identical(@streams, old @streams)
 
   claim if succeeds {
@@ -234,12 +246,15 @@ internal fn Service.subscribe(edit self, listener: Device, group: Group, sources
       @usage(link, other) == (old self).usage_if_subscribed(link, other, listener, group, sources)
     }
   }
+
+  proof trimmed_flags_stay_rooted(old @fabric, @fabric)
 }
 
 // Ends a device's subscription to a group, if it has one.
 internal fn Service.unsubscribe(edit self, listener: Device, group: Group) {
   claim terminates
   claim @keeps_other_wishes(old self, listener, group)
+  claim @keeps_wiring_of(old self) and @keeps_flags_of(old self)
   claim identical(@streams, old @streams)
   claim every source: Device { not @wants(listener, group, source) }
 
@@ -265,6 +280,8 @@ internal fn Service.unsubscribe(edit self, listener: Device, group: Group) {
       @usage(link, other) == (old self).usage_if_subscribed(link, other, listener, group, :only([]))
     }
   }
+
+  proof trimmed_flags_stay_rooted(old @fabric, @fabric)
 }
 
 // The sources that a device has been granted in a group: those on the air that it has asked for.
@@ -376,6 +393,23 @@ fn Service.audience(self, feed: Feed) -> List<Device> {
 
 // Plans a stream's branches, in place of any that its feed has at another rate.
 fn Service.plan_announcement(self, stream: Stream, audience: [Device]) -> Plan {
+  spec feed = stream.feed
+
+  proved require @fabric.has_source_of(stream)
+  proved require every listener: Device {
+    audience.has(listener) == @wants(listener, feed.group, feed.source)
+  }
+
+  claim every link: Link {
+    every other: Feed {
+      @fabric.will_forward(result, link, other)
+          == ((other == feed or @is_on_air(other)) and @needs(link, other))
+        and @usage(link, other) + result.share(link, other)
+          == @usage_at_rate(link, other, feed, stream.rate)
+    }
+  }
+
+  proof a_feed_reaches_those_who_want_it(self, feed)
   var plan = Plan()
   @fabric.plan_start(edit plan, stream, audience)
   if @stream(stream.feed) is some(replaced) { @fabric.plan_stop(edit plan, replaced) }
@@ -435,7 +469,7 @@ fn keep_filter(
   if listeners.filters.is_empty() { groups.swap_remove(group) }
 }
 
-spec fn Service.wants(self, listener: Device, group: Group, source: Device) -> Bool {
+internal spec fn Service.wants(self, listener: Device, group: Group, source: Device) -> Bool {
   @listeners.get(group)?.filters.get(listener) is some(filter) and filter.wants(source)
 }
 
@@ -444,7 +478,12 @@ spec fn Service.singles_out(self, listener: Device, feed: Feed) -> Bool {
 }
 
 // The listener already gets each of these sources that's on the air.
-spec fn Service.has_granted_all(self, listener: Device, group: Group, sources: Sources) -> Bool {
+internal spec fn Service.has_granted_all(
+  self,
+  listener: Device,
+  group: Group,
+  sources: Sources,
+) -> Bool {
   every source: Device {
     if source != listener and asks_for(sources, source) and @is_on_air(Feed { source, group }) {
       @wants(listener, group, source)
@@ -453,7 +492,12 @@ spec fn Service.has_granted_all(self, listener: Device, group: Group, sources: S
 }
 
 // No subscription has changed, apart from this listener's to this group.
-spec fn Service.keeps_other_wishes(self, before: Service, listener: Device, group: Group) -> Bool {
+internal spec fn Service.keeps_other_wishes(
+  self,
+  before: Service,
+  listener: Device,
+  group: Group,
+) -> Bool {
   every other: Device {
     every feed: Feed {
       (other == listener and feed.group == group)
@@ -462,12 +506,12 @@ spec fn Service.keeps_other_wishes(self, before: Service, listener: Device, grou
   }
 }
 
-spec fn Service.is_on_air(self, feed: Feed) -> Bool {
+internal spec fn Service.is_on_air(self, feed: Feed) -> Bool {
   @streams.get(feed.group) is some(streams) and streams.has(feed.source)
 }
 
 // A feed that's off the air has a rate of 0.
-spec fn Service.rate(self, feed: Feed) -> Int {
+internal spec fn Service.rate(self, feed: Feed) -> Int {
   if @streams.get(feed.group)?.get(feed.source) is some(stream) { stream.rate } else { 0 }
 }
 
@@ -479,7 +523,7 @@ spec fn Service.usage(self, link: Link, feed: Feed) -> Int {
 spec fn Service.traffic(self, link: Link) -> Int { @feeds.keys().sum(feed => @usage(link, feed)) }
 
 // No other feed has gone on or off the air, or changed its rate.
-spec fn Service.keeps_other_rates(self, before: Service, feed: Feed) -> Bool {
+internal spec fn Service.keeps_other_rates(self, before: Service, feed: Feed) -> Bool {
   every other: Feed { other == feed or @rate(other) == before.rate(other) }
 }
 
@@ -538,4 +582,11 @@ spec fn Service.usage_if_subscribed(
   sources: Sources,
 ) -> Int {
   if @needs_if_subscribed(link, feed, listener, group, sources) { @rate(feed) } else { 0 }
+}
+
+// There's one more node, and nothing has changed for the others.
+internal spec fn Service.has_grown_from(self, before: Service) -> Bool {
+  identical(@streams, before.streams)
+    and identical(@listeners, before.listeners)
+    and any capacity: Rate { @fabric.has_grown_from(before.fabric, capacity) }
 }

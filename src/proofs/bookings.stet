@@ -37,6 +37,24 @@ internal proof fn shares_add_up(
   bookings_add_up_by_feed(plan.bookings, link, feeds)
 }
 
+// A total can't fall if no feed's part in it does, whichever feeds it's taken over.
+internal proof fn totals_compare(
+  fewer: SpecSet<Feed>,
+  less: fn(Feed) -> Int,
+  more: SpecSet<Feed>,
+  greater: fn(Feed) -> Int,
+) {
+  require every feed: Feed { less(feed) <= greater(feed) }
+  require every feed: Feed { less(feed) == 0 or fewer.has(feed) }
+  require every feed: Feed { greater(feed) == 0 or more.has(feed) }
+  claim fewer.keys().sum(less) <= more.keys().sum(greater)
+
+  feeds = SpecSet.of(fewer.keys() + more.keys()).keys()
+  idle_feeds_add_nothing(fewer.keys(), feeds, less)
+  idle_feeds_add_nothing(more.keys(), feeds, greater)
+  sum_le(feeds, less, greater)
+}
+
 spec fn lists_each_user(feeds: [Feed], used: fn(Feed) -> Int) -> Bool {
   feeds.all_distinct(feed => feed) and every feed: Feed { used(feed) == 0 or feeds.has(feed) }
 }

@@ -74,6 +74,33 @@ internal proof fn a_route_runs_from_cable_to_cable(fabric: Fabric, feed: Feed, l
   }
 }
 
+proof fn a_route_begins_with_one_cable(fabric: Fabric, feed: Feed) {
+  require fabric.tree.is_device(feed.source.node)
+  claim every link: Link {
+    fabric.tree.is_on_path(link, feed.source.node, fabric.tree.end(feed.source.uplink()))
+      == link.is_uplink_of(feed.source)
+  }
+}
+
+internal proof fn only_its_listener_needs_a_downlink(fabric: Fabric, feed: Feed, listener: Device) {
+  require fabric.tree.is_device(feed.source.node), fabric.tree.is_device(listener.node)
+  claim not listener.downlink().is_uplink_of(feed.source)
+  claim every other: Device {
+    if fabric.tree.is_device(other.node) and fabric.is_on_route(listener.downlink(), feed, other) {
+      other == listener
+    }
+  } by {
+    a_device_is_a_dead_end(fabric.tree, listener.downlink(), feed.source.node, other.node)
+  }
+}
+
+proof fn a_route_is_split_by_a_link(fabric: Fabric, feed: Feed, listener: Device, link: Link) {
+  require fabric.is_on_route(link, feed, listener)
+  claim not fabric.is_downstream(link, link, feed, listener)
+
+  a_path_has_its_beginning(fabric.tree, feed.source.node, link, listener.node)
+}
+
 proof fn routes_share_their_beginning(fabric: Fabric, feed: Feed, shared: Link) {
   claim every listener: Device {
     every link: Link {
@@ -219,4 +246,63 @@ proof fn every_branch_is_reached(fabric: Fabric, feed: Feed, crossed: [Link], li
   routes_share_their_beginning(fabric, feed, link)
   ranks_rise_along_a_path(fabric.tree, feed.source.node, above, link)
   every_branch_is_reached(fabric, feed, crossed, above)
+}
+
+proof fn flags_on_a_route_are_rooted(before: Fabric, after: Fabric, feed: Feed, listener: Device) {
+  require identical(after.tree, before.tree), before.are_flags_rooted()
+  require every link: Link {
+    every other: Feed {
+      after.flags.has(link, other)
+        == (before.flags.has(link, other)
+          or (other == feed and after.is_on_route(link, feed, listener)))
+    }
+  }
+
+  claim after.are_flags_rooted()
+
+  prove every link: Link {
+    every above: Link {
+      if after.is_on_route(link, feed, listener)
+          and after.tree.is_on_path(above, feed.source.node, after.tree.end(link)) {
+        after.is_on_route(above, feed, listener)
+      }
+    }
+  } by {
+    routes_share_their_beginning(after, feed, link)
+  }
+}
+
+// Every feed's branches lead back to its source, so the flags that are left on them still do.
+internal proof fn trimmed_flags_stay_rooted(before: Fabric, after: Fabric) {
+  require identical(after.tree, before.tree),
+    before.are_flags_rooted(),
+    after.has_trimmed_flags(before)
+  require every feed: Feed {
+    every link: Link {
+      if after.forwards(link, feed) {
+        after.tree.is_device(feed.source.node)
+          and (link.is_uplink_of(feed.source) or any listener: Device {
+            after.is_on_route(link, feed, listener) and every other: Link {
+              if after.is_on_route(other, feed, listener) { after.forwards(other, feed) }
+            }
+          })
+      }
+    }
+  }
+
+  claim after.are_flags_rooted()
+
+  prove every feed: Feed {
+    every link: Link {
+      every above: Link {
+        if after.forwards(link, feed)
+            and after.tree.is_on_path(above, feed.source.node, after.tree.end(link)) {
+          after.forwards(above, feed)
+        }
+      }
+    }
+  } by {
+    routes_share_their_beginning(after, feed, link)
+    a_route_begins_with_one_cable(after, feed)
+  }
 }

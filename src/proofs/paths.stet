@@ -170,3 +170,31 @@ proof fn only_switches_have_children(tree: Tree, node: Int, top: Int) {
   require 0 <= node < tree.places.size, 0 <= top < tree.places.size
   claim if node != top and is_under(tree.links, node, top) { not tree.places[top].is_device }
 }
+
+// Links that go on along a path wherever they meet it get to its end.
+internal proof fn a_path_is_followed_to_its_end(
+  tree: Tree,
+  crossed: Set<Link>,
+  from: Node,
+  to: Node,
+  link: Link,
+) {
+  require tree.has_node(to), tree.is_on_path(link, from, to), crossed.has(link)
+  require every earlier in crossed {
+    every next: Link {
+      if tree.is_on_path(next, from, to) and tree.start(next) == tree.end(earlier) {
+        crossed.has(next)
+      }
+    }
+  }
+
+  decreases 2 * tree.link_count() - tree.rank(link)
+  claim any last in crossed { tree.end(last) == to }
+
+  if tree.end(link) == to { return }
+  next = tree.link_after(link, from, to)
+  a_path_has_its_beginning(tree, from, link, to)
+  a_path_has_its_beginning(tree, from, next, to)
+  ranks_rise_along_a_path(tree, from, link, next)
+  a_path_is_followed_to_its_end(tree, crossed, from, to, next)
+}

@@ -1,0 +1,245 @@
+// Why the rivals that are found are all that a request has to set aside.
+part of service
+
+spec fn Service.is_plan_for(self, plan: Plan, request: Request) -> Bool {
+  every link: Link {
+    every feed: Feed {
+      @fabric.will_forward(plan, link, feed)
+          == (@would_rate(request, feed) > 0 and @would_carry(request, link, feed, _ => false))
+        and @usage(link, feed) + plan.share(link, feed)
+          == @would_use(request, link, feed, _ => false)
+    }
+  }
+}
+
+spec fn Service.has_set_aside(self, before: Service, is_aside: fn(Subscription) -> Bool) -> Bool {
+  @keeps_wiring_of(before)
+    and @keeps_flags_of(before)
+    and identical(@streams, before.streams)
+    and every listener: Device {
+      every feed: Feed {
+        @wants(listener, feed.group, feed.source)
+          == (before.wants(listener, feed.group, feed.source)
+            and not is_aside(Subscription { listener, group: feed.group }))
+      }
+    }
+}
+
+proof fn a_plan_reaches_those_who_would_want_it(
+  service: Service,
+  request: Request,
+  plan: Plan,
+  feed: Feed,
+) {
+  require service.knows_sender_of(request),
+    service.is_plan_for(plan, request),
+    service.would_rate(request, feed) > 0
+  claim service.fabric.tree.is_device(feed.source.node)
+  claim every link: Link {
+    if service.fabric.will_forward(plan, link, feed) { service.fabric.tree.has_link(link) }
+  }
+
+  claim every listener: Device {
+    if service.would_want(request, listener, feed) {
+      service.fabric.may_listen(listener, feed) and service.fabric.will_reach(plan, feed, listener)
+    }
+  }
+
+  claim every listener: Device {
+    if service.fabric.tree.is_device(listener.node)
+        and service.fabric.will_forward(plan, listener.downlink(), feed) {
+      service.would_want(request, listener, feed)
+    }
+  } by {
+    only_its_listener_needs_a_downlink(service.fabric, feed, listener)
+  }
+}
+
+// A feed that's neither flagged nor grafted on a full link has no listener there that gives way.
+proof fn only_suspects_have_rivals(
+  service: Service,
+  request: Request,
+  plan: Plan,
+  gives_way: fn(Subscription) -> Bool,
+) {
+  require service.is_plan_for(plan, request), service.has_flags_for(gives_way)
+  claim every link: Link {
+    every feed: Feed {
+      every listener: Device {
+        if service.fabric.is_overloaded_by(plan, link)
+            and service.would_yield(request, link, feed, listener, gives_way) {
+          service.fabric.is_suspect(plan, link, feed)
+        }
+      }
+    }
+  }
+
+  claim every link: Link {
+    every feed: Feed {
+      if service.fabric.is_overloaded_by(plan, link)
+          and not service.fabric.is_suspect(plan, link, feed) {
+        service.would_use(request, link, feed, gives_way)
+          == service.would_use(request, link, feed, _ => false)
+      }
+    }
+  }
+}
+
+// On a full link it books what would be left, and on any other there's room either way.
+proof fn an_eased_plan_books_what_stays(
+  service: Service,
+  request: Request,
+  plan: Plan,
+  eased: Plan,
+  gives_way: fn(Subscription) -> Bool,
+) {
+  require every link: Link {
+    service.fabric.ledger.reserved(link) + plan.demand(link)
+      == service.load_after(request, link, _ => false)
+  }
+
+  require every link: Link {
+    every feed: Feed {
+      service.usage(link, feed) + eased.share(link, feed)
+        == if service.fabric.is_overloaded_by(plan, link) {
+          service.would_use(request, link, feed, gives_way)
+        } else {
+          service.would_use(request, link, feed, _ => false)
+        }
+    }
+  }
+
+  claim every link: Link {
+    booked = service.fabric.ledger.reserved(link) + eased.demand(link)
+    left = service.load_after(request, link, gives_way)
+    booked == left or left <= booked <= service.fabric.ledger.capacity(link)
+  } by {
+    feeds = service.feeds_after(request)
+    a_plan_books_the_difference(
+      service,
+      eased,
+      feeds,
+      (used, feed) => service.usage(used, feed) + eased.share(used, feed),
+    )
+    sum_le(
+      feeds.keys(),
+      feed => service.would_use(request, link, feed, gives_way),
+      feed => service.would_use(request, link, feed, _ => false),
+    )
+    if service.fabric.is_overloaded_by(plan, link) {
+      sum_same(
+        feeds.keys(),
+        feed => service.usage(link, feed) + eased.share(link, feed),
+        feed => service.would_use(request, link, feed, gives_way),
+      )
+    } else {
+      sum_same(
+        feeds.keys(),
+        feed => service.usage(link, feed) + eased.share(link, feed),
+        feed => service.would_use(request, link, feed, _ => false),
+      )
+    }
+  }
+}
+
+proof fn without_its_rivals_a_request_fits(
+  before: Service,
+  after: Service,
+  request: Request,
+  rivals: Set<Subscription>,
+  gives_way: fn(Subscription) -> Bool,
+) {
+  require before.are_rivals(rivals, request, gives_way), before.has_room_for(request, gives_way)
+  require after.has_set_aside(before, other => rivals.has(other))
+  claim every link: Link {
+    after.load_after(request, link, _ => false) <= after.fabric.ledger.capacity(link)
+  } by {
+    if before.load_after(request, link, _ => false) <= before.fabric.ledger.capacity(link) {
+      totals_compare(
+        after.feeds_after(request),
+        feed => after.would_use(request, link, feed, _ => false),
+        before.feeds_after(request),
+        feed => before.would_use(request, link, feed, _ => false),
+      )
+    } else {
+      totals_compare(
+        after.feeds_after(request),
+        feed => after.would_use(request, link, feed, _ => false),
+        before.feeds_after(request),
+        feed => before.would_use(request, link, feed, gives_way),
+      )
+    }
+  }
+}
+
+// A request that didn't fit still doesn't, if no feed would take up any less.
+internal proof fn a_lack_of_room_carries_over(
+  request: Request,
+  before: Service,
+  was_aside: fn(Subscription) -> Bool,
+  after: Service,
+  is_aside: fn(Subscription) -> Bool,
+) {
+  require before.knows_sender_of(request), not before.has_room_for(request, was_aside)
+  require every link: Link {
+    if before.fabric.tree.has_link(link) {
+      after.fabric.ledger.capacity(link) == before.fabric.ledger.capacity(link)
+    }
+  }
+
+  require every link: Link {
+    every feed: Feed {
+      before.would_use(request, link, feed, was_aside)
+        <= after.would_use(request, link, feed, is_aside)
+    }
+  }
+
+  claim not after.has_room_for(request, is_aside)
+
+  prove every link: Link {
+    if before.load_after(request, link, was_aside) > before.fabric.ledger.capacity(link) {
+      after.load_after(request, link, is_aside) > after.fabric.ledger.capacity(link)
+    }
+  } by {
+    totals_compare(
+      before.feeds_after(request),
+      feed => before.would_use(request, link, feed, was_aside),
+      after.feeds_after(request),
+      feed => after.would_use(request, link, feed, is_aside),
+    )
+    if not before.fabric.tree.has_link(link) {
+      totals_compare(
+        before.feeds_after(request),
+        feed => before.would_use(request, link, feed, was_aside),
+        SpecSet<Feed>(),
+        _ => 0,
+      )
+    }
+  }
+}
+
+proof fn a_request_needs_what_its_call_does(service: Service, request: Request) {
+  claim every link: Link {
+    service.load_after(request, link, _ => false) == match request {
+      :announce(stream) => service.feeds.with_key(stream.feed)
+        .keys()
+        .sum(other => service.usage_at_rate(link, other, stream.feed, stream.rate))
+      :subscribe(own, sources) => service.feeds.keys()
+        .sum(feed => service.usage_if_subscribed(link, feed, own.listener, own.group, sources))
+    }
+  } by {
+    feeds = service.feeds_after(request).keys()
+    match request {
+      :announce(stream) => sum_same(
+        feeds,
+        feed => service.would_use(request, link, feed, _ => false),
+        other => service.usage_at_rate(link, other, stream.feed, stream.rate),
+      )
+      :subscribe(own, sources) => sum_same(
+        feeds,
+        feed => service.would_use(request, link, feed, _ => false),
+        feed => service.usage_if_subscribed(link, feed, own.listener, own.group, sources),
+      )
+    }
+  }
+}
