@@ -377,15 +377,7 @@ fn unflag_cuts(edit flags: Flags, tables: [Table], tree: Tree, plan: Plan) {
     }
   }
 
-  for done, (feed, link) in plan.cuts {
-    invariant every exit: Link {
-      every other: Feed {
-        flags.has(exit, other)
-          == ((old flags).has(exit, other)
-            and (is_open(tables, tree, exit, other) or not plan.cuts[..done].has((other, exit))))
-      }
-    }
-
+  for (feed, link) in plan.cuts {
     ends = tree.ends(link)
     if not tables[u32(ends.from)].ports(feed).has(ends.port) { flags.remove(link, feed) }
   }
@@ -422,7 +414,6 @@ internal fn Fabric.flag_route(edit self, stream: Stream, listener: Device) {
       }
     }
 
-    proof a_route_is_split_by_a_link(self, feed, listener, link)
     @flags.add(link, stream.feed)
     if link == stream.feed.source.uplink() { return }
     link = @upstream_of(link, stream)

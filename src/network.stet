@@ -258,7 +258,7 @@ pub fn Network.why_on_hold(self, listener: Device, group: Group) -> CableFull? {
   if not @held.has(subscription) { return none }
   @service.check(:subscribe(subscription, @roster[subscription].sources)) catch full { return full }
 
-  prove false
+  prove false  // So a hold always has a reason.
   panic("a subscription that fits is never left on hold")
 }
 

@@ -74,14 +74,6 @@ internal proof fn a_route_runs_from_cable_to_cable(fabric: Fabric, feed: Feed, l
   }
 }
 
-proof fn a_route_begins_with_one_cable(fabric: Fabric, feed: Feed) {
-  require fabric.tree.is_device(feed.source.node)
-  claim every link: Link {
-    fabric.tree.is_on_path(link, feed.source.node, fabric.tree.end(feed.source.uplink()))
-      == link.is_uplink_of(feed.source)
-  }
-}
-
 internal proof fn only_its_listener_needs_a_downlink(fabric: Fabric, feed: Feed, listener: Device) {
   require fabric.tree.is_device(feed.source.node), fabric.tree.is_device(listener.node)
   claim not listener.downlink().is_uplink_of(feed.source)
@@ -92,13 +84,6 @@ internal proof fn only_its_listener_needs_a_downlink(fabric: Fabric, feed: Feed,
   } by {
     a_device_is_a_dead_end(fabric.tree, listener.downlink(), feed.source.node, other.node)
   }
-}
-
-proof fn a_route_is_split_by_a_link(fabric: Fabric, feed: Feed, listener: Device, link: Link) {
-  require fabric.is_on_route(link, feed, listener)
-  claim not fabric.is_downstream(link, link, feed, listener)
-
-  a_path_has_its_beginning(fabric.tree, feed.source.node, link, listener.node)
 }
 
 proof fn routes_share_their_beginning(fabric: Fabric, feed: Feed, shared: Link) {
@@ -187,8 +172,6 @@ proof fn a_lone_branch_serves_nobody_else(
 proof fn a_feed_leads_away_from_its_source(fabric: Fabric, feed: Feed, link: Link) {
   require fabric.is_routed(feed), fabric.forwards(link, feed)
   claim fabric.tree.leads_away(link, feed.source.node)
-
-  a_link_joins_two_nodes(fabric.tree, link)
 }
 
 // So it takes no cable in both directions, and doesn't come back to its source.
@@ -303,6 +286,5 @@ internal proof fn trimmed_flags_stay_rooted(before: Fabric, after: Fabric) {
     }
   } by {
     routes_share_their_beginning(after, feed, link)
-    a_route_begins_with_one_cable(after, feed)
   }
 }

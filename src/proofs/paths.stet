@@ -193,8 +193,5 @@ internal proof fn a_path_is_followed_to_its_end(
 
   if tree.end(link) == to { return }
   next = tree.link_after(link, from, to)
-  a_path_has_its_beginning(tree, from, link, to)
-  a_path_has_its_beginning(tree, from, next, to)
-  ranks_rise_along_a_path(tree, from, link, next)
   a_path_is_followed_to_its_end(tree, crossed, from, to, next)
 }

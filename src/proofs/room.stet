@@ -126,19 +126,6 @@ proof fn an_eased_plan_books_what_stays(
       feed => service.would_use(request, link, feed, gives_way),
       feed => service.would_use(request, link, feed, _ => false),
     )
-    if service.fabric.is_overloaded_by(plan, link) {
-      sum_same(
-        feeds.keys(),
-        feed => service.usage(link, feed) + eased.share(link, feed),
-        feed => service.would_use(request, link, feed, gives_way),
-      )
-    } else {
-      sum_same(
-        feeds.keys(),
-        feed => service.usage(link, feed) + eased.share(link, feed),
-        feed => service.would_use(request, link, feed, _ => false),
-      )
-    }
   }
 }
 
