@@ -1,6 +1,8 @@
 // The promises that span several of a user's calls. Each is proved for every network. Those that
 // are about one call are in src/network.stet and src/service.stet.
-import ./stagecast { Device, Feed, Group, Network, Priority, Sources, Subscription }
+import ./stagecast {
+  CableFull, Device, Feed, Group, Network, Priority, Rate, Sources, Subscription,
+}
 
 pub proof fn each_listener_gets_exactly_what_it_was_granted(
   net: Network,
@@ -83,4 +85,44 @@ pub fn asking_for_less_is_never_refused(
   }
 
   not is_less or changes.put_on_hold.is_empty()
+}
+
+// The calls that return nothing do just what those that report do, so the same claims hold of them.
+pub fn reporting_makes_no_difference(
+  net: Network,
+  feed: Feed,
+  rate: Rate,
+  listener: Device,
+  sources: Sources,
+  priority: Priority?,
+  call: Int,
+) -> ProofOnly<Bool> {
+  claim result
+
+  var silent = copy net, reporting = copy net, refusals = List<CableFull>()
+  match call {
+    0 => {
+      silent.announce(feed, rate) catch full { refusals.push(full) }
+      _ = reporting.announce_and_report(feed, rate) catch full { refusals.push(full) }
+    }
+    1 => {
+      silent.subscribe(listener, feed.group, sources, priority) catch full { refusals.push(full) }
+      _ = reporting.subscribe_and_report(listener, feed.group, sources, priority) catch full {
+        refusals.push(full)
+      }
+    }
+    2 => {
+      silent.withdraw(feed)
+      _ = reporting.withdraw_and_report(feed)
+    }
+    else => {
+      silent.unsubscribe(listener, feed.group)
+      _ = reporting.unsubscribe_and_report(listener, feed.group)
+    }
+  }
+
+  proof_only(
+    identical(silent, reporting)
+      and (refusals.is_empty() or (refusals.size == 2 and refusals[0] == refusals[1]))
+  )
 }

@@ -1,5 +1,5 @@
 // The calls that users make. This decides which subscriptions are served and which are on hold. The
-// methods that just pass a call on have their claims in service.stet.
+// methods that just pass a call on have the rest of their claims in service.stet.
 part proofs/network
 
 import ./bandwidth { Load, Rate }
@@ -34,8 +34,16 @@ pub fn Network.root(self) -> Switch { @service.root() }
 // Plugs a switch into the parent's next port, by a cable that carries `capacity` in each direction.
 pub fn Network.add_switch(edit self, name: Str, parent: Switch, capacity: Rate) -> Switch
     fails NoFreePort {
+  claim fails == ((old self).link_at(parent, 63) is not none)
   claim if fails { identical(self, old self) }
   claim identical(self, Network { ..old self, service: @service })
+  claim if succeeds { @service.has_grown_from(old @service) }
+
+  claim if succeeds {
+    not (old @service).fabric.tree.has_node(result.node)
+      and not @service.fabric.tree.is_device(result.node)
+      and @service.fabric.has_cable(parent, result.node, capacity)
+  }
 
   switch = @service.add_switch(name, parent, capacity)
   proof a_new_cable_frees_nobody(old @service, @service, @roster, @held)
@@ -45,8 +53,16 @@ pub fn Network.add_switch(edit self, name: Str, parent: Switch, capacity: Rate) 
 // Plugs in a device in the same way. It may send, listen or do both.
 pub fn Network.add_device(edit self, name: Str, parent: Switch, capacity: Rate) -> Device
     fails NoFreePort {
+  claim fails == ((old self).link_at(parent, 63) is not none)
   claim if fails { identical(self, old self) }
   claim identical(self, Network { ..old self, service: @service })
+  claim if succeeds { @service.has_grown_from(old @service) }
+
+  claim if succeeds {
+    not (old @service).fabric.tree.has_node(result.node)
+      and @service.fabric.tree.is_device(result.node)
+      and @service.fabric.has_cable(parent, result.node, capacity)
+  }
 
   device = @service.add_device(name, parent, capacity)
   proof a_new_cable_frees_nobody(old @service, @service, @roster, @held)
@@ -264,6 +280,8 @@ pub fn Network.why_on_hold(self, listener: Device, group: Group) -> CableFull? {
 
 // The sources that a device has been granted in a group: those on the air that it has asked for.
 pub fn Network.granted(self, listener: Device, group: Group) -> List<Device> {
+  claim result == @service.granted(listener, group)
+
   @service.granted(listener, group)
 }
 
@@ -271,6 +289,7 @@ pub fn Network.granted(self, listener: Device, group: Group) -> List<Device> {
 pub fn Network.forward(self, switch: Switch, feed: Feed) -> PortMask {
   claim never allocates
   claim terminates
+  claim result == @service.forward(switch, feed)
 
   @service.forward(switch, feed)
 }
@@ -278,6 +297,7 @@ pub fn Network.forward(self, switch: Switch, feed: Feed) -> PortMask {
 // Simulates one packet, by following the switches' port masks from its source.
 pub fn Network.send(self, feed: Feed) -> Delivery {
   claim terminates
+  claim result == @service.send(feed)
   claim every listener: Device {
     result.receivers.has(listener) == @service.gets(listener, feed)
   }
@@ -286,15 +306,27 @@ pub fn Network.send(self, feed: Feed) -> Delivery {
 }
 
 // The link that leaves a switch by a port, or none if nothing is plugged in there.
-pub fn Network.link_at(self, switch: Switch, port: Port) -> Link? { @service.link_at(switch, port) }
+pub fn Network.link_at(self, switch: Switch, port: Port) -> Link? {
+  claim result == @service.link_at(switch, port)
+
+  @service.link_at(switch, port)
+}
 
 // The device that a link leads to, or none if it leads to a switch.
 pub fn Network.device_at_end(self, link: Link) -> Device? { @service.device_at_end(link) }
 
 // The switch that a link leads to, or none if it leads to a device.
-pub fn Network.switch_at_end(self, link: Link) -> Switch? { @service.switch_at_end(link) }
+pub fn Network.switch_at_end(self, link: Link) -> Switch? {
+  claim result == @service.switch_at_end(link)
 
-pub fn Network.load(self, link: Link) -> Load { @service.load(link) }
+  @service.switch_at_end(link)
+}
+
+pub fn Network.load(self, link: Link) -> Load {
+  claim result == @service.load(link)
+
+  @service.load(link)
+}
 
 pub fn Network.name(self, device: Device) -> Str { @service.name(device) }
 
