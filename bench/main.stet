@@ -59,4 +59,18 @@ fn main() {
   time_each("unsubscribe", subscriptions, ((device, group)) => net.unsubscribe(device, group))
   time_each("withdraw", feeds, feed => net.withdraw(feed))
   Console.print("{copies.with_commas()} copies of packets were made")
+
+  for feed in feeds { net.announce(feed, rate) }
+  time_each("subscribe at a priority", subscriptions, ((device, group)) => {
+    net.subscribe(device, group, priority: 1)
+  })
+
+  // This feed fills its listener's cable, so all of that device's subscriptions have to give way.
+  flood = Feed { source: net.add_device("flood", net.root(), capacity), group: Group(group_count) }
+  net.announce(flood, capacity)
+  victims = List.filled_by(1000, _ => devices[rng.below(devices_per_switch)])
+  time_each("displace and restore", victims, device => {
+    net.subscribe(device, flood.group)
+    net.unsubscribe(device, flood.group)
+  })
 }
