@@ -184,3 +184,21 @@ test "a rising rate puts on hold just those that don't fit, and they come back i
   expect h.net.withdraw_and_report(feed(h.c, 4)) == restores([(h.m, 1), (h.desk, 3)])
   expect h.trunk_carries(608)
 }
+
+test "those set aside are put back before one on hold is tried, even if it outranks them" {
+  var h = House()
+  expect h.announces(h.c, 4, 100) == nobody and h.takes(h.n, 4, firm) == nobody
+  expect h.takes(h.n, 2, 5) == nobody
+  expect h.announces(h.a, 1, 500) == nobody and h.takes(h.m, 1, 6) == nobody
+  expect h.announces(h.c, 4, 200) == holds([(h.n, 2)]) and h.takes(h.desk, 3, 1) == nobody
+
+  // The trunk has room for B's 395 or for the desk's 8, but not for both.
+  expect h.announces(h.c, 4, 600) == holds([(h.m, 1)]) and h.trunk_carries(608)
+}
+
+test "a refusal doesn't name a cable that's only too full for one who would give way" {
+  var h = House()
+  expect h.takes(h.laptop, 4, 7) == nobody
+  expect h.takes(h.m, 1, firm) == nobody and h.takes(h.n, 4, firm) == nobody
+  expect refusal_of(() => h.announces(h.c, 4, 500)) == h.full_trunk(600, 1100)
+}
