@@ -3,7 +3,8 @@
 Multicast for lighting, sound and picture feeds, over a simulated tree of switches. Devices
 subscribe to groups, and may name the sources that they want or don't want. A feed only goes down
 the branches that lead to its listeners, and has bandwidth reserved along them. A request that would
-overload a cable is refused, and the refusal names the cable.
+overload a cable puts less important subscriptions on hold, and they come back when there's room. If
+that isn't enough, it's refused, and the refusal names the cable.
 
 ## Using it
 Add it to your project with `stet add PATH/TO/THIS/FOLDER stage/stagecast`.
@@ -38,10 +39,14 @@ demo/main.stet is a longer rehearsal. Build and run it with
 | A Network's method | What it does |
 |-|-|
 | `add_switch(name, parent, capacity)`, `add_device(…)` | Plugs into the parent's next port, by a cable with that capacity in each direction. Fails with `NoFreePort` if all 64 are in use. Below the root, port 0 is the uplink. |
-| `announce(feed, rate)` | Puts a feed on the air, or changes its rate. Fails with `CableFull` unless it fits on its source's cable and on the way to everyone who wants it. |
+| `announce(feed, rate)` | Puts a feed on the air, or changes its rate. Fails with `CableFull` unless it fits on its source's cable and on the way to every firm subscription that wants it. |
 | `withdraw(feed)` | Takes a feed off the air. Its listeners stay subscribed. |
-| `subscribe(device, group, sources)` | Replaces the device's subscription to the group, or fails with `CableFull` and keeps the old one. `sources` is `:all` (the default), `:only([…])` or `:all_but([…])`, and covers feeds that are announced later too. |
-| `unsubscribe(device, group)` | Ends a subscription, and prunes the branches that nobody else needs. |
+| `subscribe(device, group, sources, priority)` | Replaces the device's subscription to the group, or fails with `CableFull` and keeps the old one. `sources` is `:all` (the default), `:only([…])` or `:all_but([…])`, and covers feeds that are announced later too. With no `priority`, it's firm. |
+| `unsubscribe(device, group)` | Ends a subscription, whether it's served or on hold, and prunes the branches that nobody else needs. |
+| `announce_and_report`, `withdraw_and_report`, `subscribe_and_report`, `unsubscribe_and_report` | Do the same, and return `Changes`: the other subscriptions that the call `put_on_hold` and those that it `restored`, each in rank order. |
+| `standing(device, group)` | Returns `:absent`, `:served(priority)` or `:on_hold(priority)`. A firm subscription's priority is `none`. |
+| `on_hold()` | Lists the subscriptions that are on hold, in rank order. Each has a `listener` and a `group`. |
+| `why_on_hold(device, group)` | Returns the `CableFull` that restoring it now would meet, or none if it isn't on hold. |
 | `granted(device, group)` | Lists the sources that the device gets. |
 | `forward(switch, feed)` | Returns a `PortMask` by one hash lookup. Loop over it, or read its `bits`. |
 | `send(feed)` | Follows one packet through the switches, and lists its `receivers` and the links that it `crossed`. |
@@ -58,24 +63,77 @@ their names. Two links are equal when they're the same direction of the same cab
 when they have the same source and group. All four can be keys of a `Map` or members of a `Set`, and
 the reports that `send` returns can be compared too.
 
+## Priorities
+A subscription may have a priority, from 1 (lowest) to 7. One that has none is *firm*: it counts as
+higher than 7, and never gives way. Subscriptions *rank* by priority, and then oldest first.
+Subscribing again replaces the priority, and makes the subscription the newest.
+
+Continuing the example, with the monitor's 600 Mbit/s on the booth's cable:
+
+```stet
+  net.subscribe(monitor, picture, priority: 2)
+  wall = net.add_device("wall", booth, 1_000_000_000)
+  stalls = Feed { source: net.add_device("stalls", net.root(), 1_000_000_000), group: Group(2) }
+  net.announce(stalls, 500_000_000)
+
+  for held in net.subscribe_and_report(wall, stalls.group, priority: 5).put_on_hold {
+    if net.why_on_hold(held.listener, held.group) is some(full) {
+      Console.print("{net.name(held.listener)} waits, as {full}")
+    }
+  }
+
+  for back in net.unsubscribe_and_report(wall, stalls.group).restored {
+    Console.print("{net.name(back.listener)} is back")
+  }
+```
+```text
+monitor waits, as the cable from stage to booth is full: it carries 500 Mbit/s of 1 Gbit/s, and would need 1.1 Gbit/s
+monitor is back
+```
+
+A subscription that gives way goes *on hold*, whole. It's remembered, but it's granted nothing,
+reserves nothing and blocks no request. When a request doesn't fit, the outcome is as if this were
+done:
+1. Every served subscription of strictly lower priority is set aside. An announcement, or a rise in
+   rate, sets aside all but the firm ones.
+2. If the request still doesn't fit, it's refused, and nothing changes. The refusal gives what the
+   cable carries now, and what it would need with those set aside.
+3. Otherwise it's granted, and those set aside are put back in rank order, each if it fits. The rest
+   go on hold.
+
+At the end of every successful change, those already on hold are tried in rank order, and each that
+fits is restored, and keeps its age. Coming back displaces nobody. To claim room from lower
+priorities, subscribe again. If that's refused, the subscription stays on hold.
+
+## Limits
+- A part of another network may pass for a local one, since only its number is checked.
+- Sources are trusted to keep to their rates. Packets have no size or time, so nothing checks that.
+- Group numbers are trusted. The hash is fixed, so they can be chosen to collide, and with 4,000 of
+  those at one switch, `forward` took 3 µs.
+
 ## Speed
 bench/main.stet has 256 switches, 10,240 devices, 16,000 feeds and 200,000 subscriptions. On one
 core, `forward` took about 6 ns at a single switch, and 30 ns at random switches, whose tables don't
-all fit in the cache. Subscribing to a group of four sources took about 2.7 µs, and leaving 2.3 µs.
+all fit in the cache. Subscribing to a group of four sources took about 2 µs, or 4.5 µs with a
+priority, and leaving 2 µs. Putting a device's 20 subscriptions on hold and restoring them took 40 µs.
 
 A request's time goes by the sources that it names and the links that it changes, and only by the
 logarithm of the tree's depth. `announce` also asks each of its group's `:all_but` listeners. A
 switch's table shrinks as its feeds leave, but a group keeps room for the most sources and listeners
 that it has had, until they've all gone.
 
-The hash is fixed, so groups can be chosen to collide. With 4,000 of those at one switch, `forward`
-took 3 µs.
+Priorities add to that, but only in a network that uses them:
+- A subscription that has one marks its routes, as far back as they're marked already.
+- A request that doesn't fit goes through the subscriptions behind the cables that it overloads.
+- Every successful change tries each subscription on hold. A try can walk the whole of that
+  subscription's routes, so many holds are slow in a tree that's thousands of switches deep.
+- The network keeps room for the most such subscriptions that it has had.
 
 ## What's proved
 These hold for a network of any shape and size, after any series of calls. The claims are in
-src/network.stet and proved.stet, and their lemmas in src/proofs/. They rest on proofs of the tree,
-the routing, the index of listeners and the hash table, so nothing that's only tested lies between a
-request and a port mask.
+src/network.stet, src/service.stet and proved.stet, and their lemmas in src/proofs/. They rest on
+proofs of the tree, the routing, the index of listeners, the search behind a full cable and the hash
+table, so none of them relies on anything that's only tested.
 
 **Wiring**
 - A switch or a device that's added is a new one, and hangs from its parent by a cable of the capacity
@@ -90,7 +148,8 @@ request and a port mask.
   twice, even in opposite directions. A feed that's off the air goes nowhere.
 - `forward` returns exactly the ports of a switch that those paths leave by, and never allocates.
 - When a device subscribes to a group or leaves it, every other device goes on getting the packets
-  that it got, and so does that device in its other groups.
+  that it got, and so does that device in its other groups, apart from the subscriptions that the call
+  reports as put on hold or restored.
 
 **Bandwidth**
 - A link's `reserved` is the sum of the rates of the feeds that the tables forward over it.
@@ -100,42 +159,63 @@ request and a port mask.
 - After a subscription succeeds, `granted` lists exactly the sources that it asked for and that are
   on the air, apart from the device itself. After `unsubscribe` it lists none.
 - After `announce` succeeds, the feed is on the air at that rate, and after `withdraw` it's off.
-  Neither changes another feed or any subscription, and nor does adding a switch or a device.
+  Neither changes another feed, or any subscription except by putting it on hold or restoring it.
+  Adding a switch or a device changes none of them.
 - A subscription or an announcement is only refused if the link that the refusal names couldn't carry
-  all of the feeds that would then need it. The refusal's three figures are right.
+  all of the feeds that would need it, even with every lower priority set aside. The refusal's three
+  figures are right.
 - Leaving, withdrawing, lowering a rate and asking only for sources that are already granted are never
   refused. A new switch or device is refused exactly when its parent's last port is taken.
 - A refused call changes nothing.
 - `announce`, `withdraw`, `subscribe`, `unsubscribe`, `forward` and `send` never loop forever.
 
+**Priorities**
+- A subscription only goes on hold if it can't fit beside the served ones that rank above it.
+- None stays on hold that would fit, and `why_on_hold` gives a link that it would overload, with the
+  right figures.
+- One that's on hold is granted nothing. One that's restored gets all that it asked for, and keeps its
+  priority and age.
+- A firm subscription never goes on hold, and subscribing only puts strictly lower priorities on hold.
+  Leaving, withdrawing, lowering a rate and asking only for sources that are already granted put nobody
+  on hold.
+- A subscription that succeeds is served. If it asks for any source but itself, it has the priority
+  that was given and is the newest of that priority.
+- `Changes` lists exactly the other subscriptions that went on or off hold, and `on_hold` those that
+  are on hold, each in rank order. The calls that don't report do just what those that do report do.
+
 **Where the proofs stop**
 - They say nothing about what a call does if it panics. That calls with a network's own switches,
   devices and links don't panic is only tested.
-- They go by the rates that were announced. Nothing checks that a source keeps to its rate.
+- They go by the rates that were announced.
 - They don't say how long a call takes, or how many slots a lookup tries.
 
 ## What's checked at run time
 `announce` and `subscribe` panic unless each device that they're given is a device of the network, and
-`add_switch` and `add_device` unless the parent is a switch of it. Only its number is checked, so a
-part of another network may pass for one of the same kind.
+`add_switch` and `add_device` unless the parent is a switch of it. A priority outside 1 to 7 doesn't
+build if it's a constant, and otherwise panics. `Priority.of(n)` returns none for one.
 
 ## What's only tested
 - Of several full cables, a refusal names the announcing source's own, or else the first on the way
   from a listener toward a source.
+- Those already on hold are tried in rank order, after those set aside have been put back.
+- `standing` tells a served subscription from an absent one, and gives the right priority.
 - `send` lists the nearest links and receivers first.
 - `name` and the refusals give the right names, and a `CableFull` is worded as it's shown above.
 - A new cable takes its parent's next port, a switch's `uplink()` leads to its parent, and a loop over
   a `PortMask` starts at the lowest port.
 - A call's work and memory don't double when the network or the group around it is 16 times as large
-  (tests/growth.tests).
+  (tests/growth.tests). Nor does the work of making room.
 - A lookup tries few slots, even if sources and groups are numbered in a pattern.
 
 tests/rehearsal.tests also tries the proved rules against a plain model that shares no code with the
 package. It makes random requests of many small trees, and of a few whose switches use all 64 ports
 and forward over 128 feeds each. It compares refusals, deliveries, port masks, grants and loads.
+On the small trees it also gives priorities, and compares holds, reports and reasons with a model
+that really does set aside every lower priority.
 
 test/importer.sh adds the package to a separate project, and runs all of tests/ again from there. It
 tests that such a project can tell its switches, devices, links and feeds apart, and that it can't
 make up a switch, a device or a link.
 
-test/large.stet tries a chain of 100,000 switches, and a group of 100,000 sources.
+test/large.stet tries a chain of 100,000 switches, a group of 100,000 sources, a request that
+overloads 100,000 cables, and one that puts 100,000 subscriptions on hold.

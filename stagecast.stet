@@ -1,5 +1,6 @@
 // Multicast for lighting, sound and picture feeds, over a simulated tree of switches. A feed only
-// goes where it's wanted, and a request that would overload a cable is refused.
+// goes where it's wanted, and a request that would overload a cable either puts less important
+// subscriptions on hold or is refused.
 //
 // Start from Network, whose methods are in src/network.stet.
 
