@@ -1,17 +1,21 @@
 # Notes
 
 ## Open questions
-- Is a subscription on hold "asking for less" if it subscribes again to fewer sources? Today it
-  isn't, since it's granted nothing. That's an ordinary request, and may put lower priorities on hold.
+- What should happen if a cable's new capacity is too small for its firm subscriptions, or for the
+  feeds that its own device sends? The ticket doesn't say, and neither can give way. Today the change
+  is refused with `CableFull` and nothing changes, which keeps rules 3 and 4. The refusal gives the
+  capacity that was asked for, what the link carries now, and what it would need with every
+  subscription that has a priority set aside.
 
 ## Rules that must always hold
 1. Each listener gets exactly the sources that it was granted.
 2. A packet crosses a cable at most once.
 3. Subscribing never interrupts another subscription of equal or higher priority, and nothing
-   interrupts a firm one. Leaving, withdrawing, lowering a rate and asking for less put nobody on hold.
+   interrupts a firm one. Leaving, withdrawing, lowering a rate, asking for less than is granted, and
+   raising a capacity or giving the same one again put nobody on hold.
 4. No cable is ever pushed beyond its capacity. What's reserved on it is what's forwarded over it.
-5. A request for bandwidth is only refused if a cable can't carry it even with every lower priority
-   set aside. The refusal names that cable, and changes nothing.
+5. A request for bandwidth, or a new capacity, is only refused if a cable would be overloaded even with
+   every lower priority set aside. The refusal names that cable, and changes nothing.
 6. Past its source's own cable, a feed only takes up cables that lead to one of its listeners.
 7. A program that imports the package can tell which of its own devices, switches, cables and feeds
    an answer is about.
@@ -21,6 +25,7 @@
 10. A subscription on hold is granted nothing, receives nothing, reserves nothing and blocks no request.
 11. A call's work may grow with the subscriptions that are on hold or that share a full cable with it,
     but not with the rest of the network. Forwarding is one lookup.
+12. A cable's capacity changes only when the caller asks to change that cable, and no call moves a cable.
 
 ## Other rules that a user would notice
 - A feed that doesn't fit on the way to a firm subscriber is refused. So one firm listener on a thin
@@ -29,6 +34,8 @@
   device keeps the subscription that it had, with its priority and age, whether served or on hold.
 - Those set aside by a request are put back before any that were already on hold are tried, whatever
   their ranks.
+- A subscription on hold that subscribes again to fewer sources makes an ordinary request, which may
+  put lower priorities on hold.
 - Subscribing again without a priority makes the subscription firm.
 - Every change has settled when its call returns.
 - A feed takes up its source's own cable from when it's announced, even with no listeners.
@@ -42,8 +49,10 @@
   source's own cable names that one. Otherwise it's the first that's found on the way from a
   listener toward a source, among the listeners that weren't set aside. The reason for a hold is
   chosen in the same way, with nobody set aside.
+- If a new capacity is too small in both directions, the refusal names the one that the caller named.
 - Rates and capacities must be above 0. Names are only labels, and needn't be unique.
 - Switches and devices can be added at any time, but not unplugged.
 - A switch or a device from another network is taken for the one that was added in the same turn
   here. If there's none, or it's of the other kind, then plugging into it, announcing from it,
-  subscribing it or naming it in a subscription causes a panic.
+  subscribing it or naming it in a subscription causes a panic. So does changing the capacity of a
+  link whose number isn't in use here.
