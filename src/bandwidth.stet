@@ -10,6 +10,9 @@ pub type Load { pub readonly capacity: Rate, pub readonly reserved: Int = 0 }
 // How much more each link should carry, or less if it's negative. Several Rates may not fit an Int.
 internal type Demands = Map<Link, i128>
 
+// A new capacity for both directions of a link's cable.
+internal data Resize { link: Link, capacity: Rate }
+
 // `needed` is all that the link would have had to carry.
 internal data Overload { link: Link, needed: i128 }
 
@@ -30,8 +33,17 @@ internal fn Ledger.load(self, link: Link) -> Load {
   @loads[link.index]
 }
 
-// Meets all of the demands or none of them. It fails with the first that doesn't fit.
-internal fn Ledger.adjust(edit self, demands: Demands) fails Overload {
+internal fn Ledger.resized_capacity(self, link: Link, resize: Resize?) -> Rate {
+  if resize is some(cable) and (link == cable.link or link == cable.link.reversed()) {
+    cable.capacity
+  } else {
+    @load(link).capacity
+  }
+}
+
+// Meets all of the demands or none of them. It fails with the first that doesn't fit. A link that's
+// resized has to have a demand, even if that's 0.
+internal fn Ledger.adjust(edit self, demands: Demands, resize: Resize? = none) fails Overload {
   claim fails == any link, extra in demands { (old self).is_overloaded_by(link, extra) }
   claim if fails { identical(self, old self) }
 
@@ -53,15 +65,16 @@ internal fn Ledger.adjust(edit self, demands: Demands) fails Overload {
     every link: Link { @has_grown_by(old self, link, demands.get(link) else 0) }
   }
 
-  @check(demands)
+  @check(demands, resize)
   for link, extra in demands {
+    capacity = @resized_capacity(link, resize)
     edit load = @loads[link.index]
-    load.reserved = Int(load.reserved + extra)
+    load = Load { capacity, reserved: Int(load.reserved + extra) }
   }
 }
 
 // Fails with the first of the demands that doesn't fit.
-internal fn Ledger.check(self, demands: Demands) fails Overload {
+internal fn Ledger.check(self, demands: Demands, resize: Resize?) fails Overload {
   claim fails == any link, extra in demands { @is_overloaded_by(link, extra) }
   claim if succeeds {
     every link, _ in demands { link.index < @link_count() }
@@ -74,17 +87,15 @@ internal fn Ledger.check(self, demands: Demands) fails Overload {
   }
 
   for link, extra in demands {
-    load = @load(link)
-    needed = load.reserved + extra
-    if needed > load.capacity { fail Overload { link, needed } }
+    needed = @load(link).reserved + extra
+    if needed > @resized_capacity(link, resize) { fail Overload { link, needed } }
   }
 }
 
-internal fn Ledger.has_room(self, link: Link, extra: i128) -> Bool {
+internal fn Ledger.has_room(self, link: Link, extra: i128, resize: Resize?) -> Bool {
   claim result == (@reserved(link) + extra <= @capacity(link))
 
-  load = @load(link)
-  load.reserved + extra <= load.capacity
+  @load(link).reserved + extra <= @resized_capacity(link, resize)
 }
 
 spec fn Ledger.is_overloaded_by(self, link: Link, extra: i128) -> Bool {

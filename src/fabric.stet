@@ -2,7 +2,7 @@
 // the forwarding tables and the reservations in step.
 part preview, proofs/bookings, proofs/fabric
 
-import ./bandwidth { Demands, Ledger, Overload, Rate, rate_text }
+import ./bandwidth { Demands, Ledger, Overload, Rate, Resize, rate_text }
 import ./flags { Flags }
 import ./forwarding { Feed, Table }
 import ./ports { Port, PortMask }
@@ -31,11 +31,12 @@ internal type Fabric {
 // A feed that's on the air.
 internal data Stream { feed: Feed, rate: Rate }
 
-// A change to the branches, worked out in full before any of it is made.
+// A change to the branches or to a capacity, worked out in full before any of it is made.
 internal type Plan {
   grafts: List<(Feed, Link)> = [],
   cuts: List<(Feed, Link)> = [],
   demands: Demands = Map(),
+  pub readonly resize: Resize? = none,
   bookings: ProofOnly<List<Booking>> = proof_only([]),
 }
   claim every link: Link { @demand(link) == booked_on(@bookings, link) }
@@ -44,7 +45,8 @@ internal type Plan {
 spec data Booking { feed: Feed, link: Link, extra: Int }
 
 // Says why a request was refused. `link` is the full direction of the cable, and `from` and `to`
-// name its ends. It has `reserved` now, and the request would have raised that to `needed`.
+// name its ends. It has `reserved` now, and the request would have brought that to `needed`. If the
+// request was for a new capacity, then `capacity` is the one that it asked for.
 pub data CableFull { link: Link, from: Text, to: Text, capacity: Rate, reserved: Int, needed: i128 }
 
 CableFull is Shown {
@@ -58,6 +60,11 @@ internal fn Plan.new() -> Plan {
   claim every feed: Feed { result.ignores(feed) }
 
   Plan {}
+}
+
+// Only the links that have a demand are checked and changed, so each direction gets one of 0.
+internal fn Plan.resizing(resize: Resize) -> Plan {
+  Plan { demands: Map.of_pairs([(resize.link, 0), (resize.link.reversed(), 0)]), resize }
 }
 
 fn Plan.graft(edit self, stream: Stream, link: Link) {
@@ -347,7 +354,7 @@ internal fn Fabric.check(self, plan: Plan) fails CableFull {
     @is_true_refusal(full, @ledger.reserved(full.link) + plan.demand(full.link))
   }
 
-  @ledger.check(plan.demands) catch overload { fail @explain(overload) }
+  @ledger.check(plan.demands, plan.resize) catch overload { fail @explain(overload, plan) }
 }
 
 // Makes all of a plan's changes or none. What its cuts free is available to its grafts.
@@ -362,7 +369,7 @@ internal fn Fabric.apply(edit self, plan: Plan) fails CableFull {
     @is_true_refusal(full, @ledger.reserved(full.link) + plan.demand(full.link))
   }
 
-  @ledger.adjust(plan.demands) catch overload { fail @explain(overload) }
+  @ledger.adjust(plan.demands, plan.resize) catch overload { fail @explain(overload, plan) }
   rewire(edit @tables, @tree, plan)
   if not @flags.is_empty() { unflag_cuts(edit @flags, @tables, @tree, plan) }
 }
@@ -471,15 +478,14 @@ internal fn Fabric.release(edit self, plan: Plan) {
   }
 }
 
-fn Fabric.explain(self, overload: Overload) -> CableFull {
+fn Fabric.explain(self, overload: Overload, plan: Plan) -> CableFull {
   ends = @tree.ends(overload.link)
-  load = @ledger.load(overload.link)
   CableFull {
     link: overload.link,
     from: @tree.name(ends.from),
     to: @tree.name(ends.to),
-    capacity: load.capacity,
-    reserved: load.reserved,
+    capacity: @ledger.resized_capacity(overload.link, plan.resize),
+    reserved: @ledger.load(overload.link).reserved,
     needed: overload.needed,
   }
 }

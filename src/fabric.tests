@@ -53,6 +53,25 @@ test "a plan that overloads one cable opens no ports" {
   expect fabric.follow(feed).is_empty()
 }
 
+test "a plan resizes both directions of a cable, or neither if one carries too much" {
+  var fabric = Fabric("core"), plan = Plan()
+  camera = fabric.add_device("camera", root, 100)
+  desk = fabric.add_device("desk", root, 100)
+  stream = Stream { feed: Feed { source: camera, group: Group(1) }, rate: 60 }
+  fabric.plan_start(edit plan, stream, [desk])
+  fabric.apply(plan)
+  link = each(desk.downlink(), desk.uplink())
+  links = [desk.downlink(), desk.uplink(), camera.downlink(), camera.uplink()]
+
+  too_small = Plan.resizing(Resize { link, capacity: 59 })
+  expect fabric.apply(too_small) fails CableFull { to: "desk", capacity: 59, needed: 60, .. }
+  expect links.map(other => fabric.ledger.load(other).capacity) == [100, 100, 100, 100]
+
+  fabric.apply(Plan.resizing(Resize { link, capacity: 60 }))
+  expect links.map(other => fabric.ledger.load(other).capacity) == [60, 60, 100, 100]
+  expect links.map(other => fabric.ledger.load(other).reserved) == [60, 0, 0, 60]
+}
+
 test "a route's flags outlast a change of rate, and go with their branches" {
   var fabric = Fabric("core"), plan = Plan()
   camera = fabric.add_device("camera", root, 100)

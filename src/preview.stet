@@ -135,7 +135,7 @@ internal fn Fabric.plan_prune(
 fn Fabric.is_overloaded(self, plan: Plan, link: Link) -> Bool {
   claim result == @is_overloaded_by(plan, link)
 
-  plan.demands.get(link) is some(extra) and not @ledger.has_room(link, extra)
+  plan.demands.get(link) is some(extra) and not @ledger.has_room(link, extra, plan.resize)
 }
 
 fn Fabric.would_carry(self, preview: Preview, link: Link, feed: Feed) -> Bool {
