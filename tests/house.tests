@@ -1,0 +1,100 @@
+// The network that the tests of holds share. Each number is a capacity or a rate in Mbit/s.
+//
+//     root ─1000─ cameras a, b and c, console
+//          ─1000─ booth ─1000─ monitors m and n
+//                       ─ 100─ desk, laptop
+import stagecast { CableFull, Changes, Device, Feed, Group, Link, Network, Priority, Subscription }
+
+pub const megabit = 1_000_000
+pub const firm: Priority? = none
+pub const nobody = Changes { put_on_hold: [], restored: [] }
+
+pub data House {
+  net: Network,
+  trunk: Link,
+  a: Device,
+  b: Device,
+  c: Device,
+  console: Device,
+  m: Device,
+  n: Device,
+  desk: Device,
+  laptop: Device,
+}
+
+// a sends 600 on group 1, b 395 on group 2, and the console 8 on group 3.
+pub fn House.new() -> House {
+  var net = Network("root")
+  booth = net.add_switch("booth", net.root(), 1000 * megabit)
+  a = net.add_device("A", net.root(), 1000 * megabit)
+  b = net.add_device("B", net.root(), 1000 * megabit)
+  c = net.add_device("C", net.root(), 1000 * megabit)
+  console = net.add_device("console", net.root(), 1000 * megabit)
+  m = net.add_device("M", booth, 1000 * megabit)
+  n = net.add_device("N", booth, 1000 * megabit)
+  desk = net.add_device("desk", booth, 100 * megabit)
+  laptop = net.add_device("laptop", booth, 100 * megabit)
+  net.announce(feed(a, 1), 600 * megabit)
+  net.announce(feed(b, 2), 395 * megabit)
+  net.announce(feed(console, 3), 8 * megabit)
+  trunk = booth.downlink() else panic("only the root has no parent")
+  House { net, trunk, a, b, c, console, m, n, desk, laptop }
+}
+
+pub fn feed(source: Device, group: u32) -> Feed { Feed { source, group: Group(group) } }
+
+pub fn listed(pairs: [(Device, u32)]) -> List<Subscription> {
+  pairs.map(((listener, group)) => Subscription { listener, group: Group(group) })
+}
+
+pub fn holds(pairs: [(Device, u32)]) -> Changes {
+  Changes { put_on_hold: listed(pairs), restored: [] }
+}
+
+pub fn restores(pairs: [(Device, u32)]) -> Changes {
+  Changes { put_on_hold: [], restored: listed(pairs) }
+}
+
+pub fn House.takes(edit self, listener: Device, group: u32, priority: Priority?) -> Changes {
+  @net.subscribe_and_report(listener, Group(group), :all, priority)
+}
+
+pub fn House.leaves(edit self, listener: Device, group: u32) -> Changes {
+  @net.unsubscribe_and_report(listener, Group(group))
+}
+
+pub fn House.announces(edit self, source: Device, group: u32, rate: Int) -> Changes {
+  @net.announce_and_report(feed(source, group), rate * megabit)
+}
+
+pub fn House.reached_by(self, source: Device, group: u32) -> List<Device> {
+  @net.send(feed(source, group)).receivers
+}
+
+pub fn House.trunk_carries(self, rate: Int) -> Bool { @net.load(@trunk).reserved == rate * megabit }
+
+pub fn House.full_trunk(self, reserved: Int, needed: Int) -> CableFull {
+  CableFull {
+    link: @trunk,
+    from: "root",
+    to: "booth",
+    capacity: 1000 * megabit,
+    reserved: reserved * megabit,
+    needed: needed * megabit,
+  }
+}
+
+pub fn House.full_laptop(self, reserved: Int, needed: Int) -> CableFull {
+  CableFull {
+    ..@full_trunk(reserved, needed),
+    link: @laptop.downlink(),
+    from: "booth",
+    to: "laptop",
+    capacity: 100 * megabit,
+  }
+}
+
+pub fn refusal_of(request: fn() -> Changes fails CableFull) -> CableFull {
+  _ = request() catch full { return full }
+  panic("expected a refusal")
+}
