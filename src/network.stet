@@ -2,7 +2,7 @@
 // methods that just pass a call on have the rest of their claims in service.stet.
 part proofs/network
 
-import ./bandwidth { Load, Rate }
+import ./bandwidth { Load, Rate, Resize }
 import ./fabric { CableFull, Stream, totals_compare }
 import ./forwarding { Feed, Group, Subscription }
 import ./ports { Port, PortMask }
@@ -106,7 +106,15 @@ pub fn Network.unsubscribe(edit self, listener: Device, group: Group) {
   _ = @unsubscribe_and_report(listener, group)
 }
 
-// Announces, and says who was put on hold and who was restored. The four calls above return nothing
+// Gives a link's cable a new capacity in both directions. It has to fit the firm subscriptions, and
+// the feeds of a device whose own cable it is. Any other subscription may be put on hold.
+pub fn Network.set_capacity(edit self, link: Link, capacity: Rate) fails CableFull {
+  claim terminates
+
+  _ = @set_capacity_and_report(link, capacity)
+}
+
+// Announces, and says who was put on hold and who was restored. The calls above return nothing
 // because even an `ignorable` result would stop some of their callers from building.
 pub fn Network.announce_and_report(edit self, feed: Feed, rate: Rate) -> Changes fails CableFull {
   claim terminates
@@ -236,6 +244,16 @@ pub fn Network.unsubscribe_and_report(edit self, listener: Device, group: Group)
   @held.swap_remove(own)
   @roster.swap_remove(own)
   settle(edit @service, edit @held, @roster, Set())
+}
+
+// Changes a capacity, and says who was put on hold and who was restored.
+pub fn Network.set_capacity_and_report(edit self, link: Link, capacity: Rate) -> Changes
+    fails CableFull {
+  claim terminates
+
+  request = Request.resize(Resize { link, capacity })
+  rivals = admit(edit @service, @roster, request, none)
+  settle(edit @service, edit @held, @roster, rivals)
 }
 
 // Whether a device's subscription to a group is absent, served or on hold, and its priority.

@@ -4,7 +4,7 @@
 part of service
 
 // What may not fit.
-internal type Request = announce(Stream) | subscribe(Subscription, Sources)
+internal type Request = announce(Stream) | subscribe(Subscription, Sources) | resize(Resize)
 
 internal fn Request.is_for(self, subscription: Subscription) -> Bool {
   self is :subscribe(own, _) and own == subscription
@@ -25,6 +25,7 @@ internal fn Service.grant(edit self, request: Request) fails CableFull {
   match request {
     :announce(stream) => @announce(stream.feed, stream.rate)
     :subscribe(own, sources) => @subscribe(own.listener, own.group, sources)
+    :resize(resize) => @resize(resize)
   }
 }
 
@@ -225,6 +226,7 @@ fn Service.plan(self, request: Request, gives_way: pure fn(Subscription) -> Bool
         @audience(stream.feed).sorted_by(listener => gives_way(Subscription { listener, group }))
       @plan_announcement(stream, audience)
     }
+    :resize(resize) => Plan.resizing(resize)
   }
 }
 
@@ -285,14 +287,17 @@ internal spec fn Service.knows_sender_of(self, request: Request) -> Bool {
   match request {
     :announce(stream) => @fabric.has_source_of(stream)
     :subscribe(own, _) => @fabric.tree.is_device(own.listener.node)
+    :resize(_) => true
   }
 }
 
-// It lowers a rate, or only asks for sources that are already granted.
+// It lowers a rate, only asks for sources that are already granted, or leaves a cable room for all
+// that it carries.
 internal spec fn Service.adds_nothing(self, request: Request) -> Bool {
   match request {
     :announce(stream) => stream.rate <= @rate(stream.feed)
     :subscribe(own, sources) => @has_granted_all(own.listener, own.group, sources)
+    :resize(Resize { link, capacity }) => max(@traffic(link), @traffic(link.reversed())) <= capacity
   }
 }
 

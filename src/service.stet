@@ -2,7 +2,7 @@
 // listens to each group, and turns each request into one plan for the fabric.
 part room, proofs/room, proofs/service
 
-import ./bandwidth { Load, Rate }
+import ./bandwidth { Load, Rate, Resize }
 import ./fabric {
   CableFull, Fabric, Plan, Preview, Stream, a_feed_never_turns_back,
   a_route_runs_from_cable_to_cable, shares_add_up, totals_compare, trimmed_flags_stay_rooted,
@@ -282,6 +282,11 @@ internal fn Service.unsubscribe(edit self, listener: Device, group: Group) {
   }
 
   proof trimmed_flags_stay_rooted(old @fabric, @fabric)
+}
+
+// Gives a cable a new capacity, which all that it carries has to fit.
+fn Service.resize(edit self, resize: Resize) fails CableFull {
+  @fabric.apply(Plan.resizing(resize))
 }
 
 // The sources that a device has been granted in a group: those on the air that it has asked for.

@@ -52,3 +52,12 @@ test "a subscription can't name a source whose number is a switch's, or is unuse
     t.net.subscribe(t.director, picture, if is_wanted { :only(named) } else { :all_but(named) })
   }) fails tasks.StopReport { reason: :panic, .. }
 }
+
+test "a cable whose number is unused can't be given a capacity" {
+  sim.allow_panics(1)
+  link = device_of_another_network(8).downlink()
+  expect tasks.isolated(() => {
+    var t = theater()
+    t.net.set_capacity(link, 1)
+  }) fails tasks.StopReport { reason: :panic, .. }
+}

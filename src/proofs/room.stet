@@ -213,6 +213,7 @@ proof fn a_request_needs_what_its_call_does(service: Service, request: Request) 
         .sum(other => service.usage_at_rate(link, other, stream.feed, stream.rate))
       :subscribe(own, sources) => service.feeds.keys()
         .sum(feed => service.usage_if_subscribed(link, feed, own.listener, own.group, sources))
+      :resize(_) => service.traffic(link)
     }
   } by {
     feeds = service.feeds_after(request).keys()
@@ -226,6 +227,11 @@ proof fn a_request_needs_what_its_call_does(service: Service, request: Request) 
         feeds,
         feed => service.would_use(request, link, feed, _ => false),
         feed => service.usage_if_subscribed(link, feed, own.listener, own.group, sources),
+      )
+      :resize(_) => sum_same(
+        feeds,
+        feed => service.would_use(request, link, feed, _ => false),
+        feed => service.usage(link, feed),
       )
     }
   }
