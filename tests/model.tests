@@ -19,6 +19,7 @@ pub type Request =
   | withdraw(Member)
   | subscribe(Member, Wish, Int)
   | leave(Member)
+  | set_capacity(Hop, Int)
 
 pub data Report { put_on_hold: List<Member>, restored: List<Member> }
 
@@ -114,6 +115,11 @@ pub fn Model.hops_to_blame(self) -> List<Hop> {
   nearest
 }
 
+// A new capacity is blamed on the direction that was named, if that one is overloaded.
+pub fn Model.hops_to_blame_for(self, request: Request) -> List<Hop> {
+  if request is :set_capacity(hop, _) and @overloads().has(hop) { [hop] } else { @hops_to_blame() }
+}
+
 pub fn Model.ranked(self, members: [Member]) -> List<Member> {
   members.sorted_by(member => (-@ranks[member].priority, -@ranks[member].age))
 }
@@ -125,6 +131,7 @@ pub fn Model.force(edit self, request: Request) -> List<Member> {
   match request {
     :announce(feed, rate) => @rates.put(feed, rate)
     :withdraw(feed) => @rates.swap_remove(feed)
+    :set_capacity(hop, capacity) => @cables[max(hop.from, hop.to)].capacity = capacity
     :leave(listener) | :subscribe(listener, :just([]), _) => @forget(listener)
     :subscribe(listener, wish, given) => {
       priority = given

@@ -5,7 +5,8 @@ import stagecast {
 }
 import ./model { Cable, Hop, Member, Model, Request, Wish, firm }
 
-// The maps translate the model's numbers. Each node is named after its number.
+// The maps translate the model's numbers. Each node is named after its number. `repatches` has what
+// each change of capacity did, or none if it was refused.
 type Rig {
   net: Network,
   groups: List<Int>,
@@ -16,6 +17,7 @@ type Rig {
   refusal_count: Int = 0,
   hold_count: Int = 0,
   restored_count: Int = 0,
+  repatches: List<Changes?> = [],
 }
 
 test "a network agrees with the model through a random rehearsal" (seed: u32) {
@@ -37,7 +39,33 @@ test "a network agrees with the model through long rehearsals with many holds" {
   expect rigs.sum(rig => rig.hold_count) >= 100 and rigs.sum(rig => rig.restored_count) >= 50
 }
 
-fn rehearse(seed: u32, groups: [Int], priorities: [Int], length: Int) -> Rig {
+test "a network agrees with the model when its cables are repatched" (seed: u32) {
+  set_time_limit(120s)
+  priorities: List<Int> = if seed % 4 == 0 { [firm] } else { [1, 2, 2, 7, firm] }
+  _ = rehearse(seed, [0, 1], priorities, 40, is_repatched: true)
+}
+
+test "a network agrees with the model through long rehearsals with much repatching" {
+  set_time_limit(120s)
+  priorities = [1, 2, 3, 4, 5, 6, 7, firm]
+  repatches = List
+    .filled_by(24, seed => rehearse(u32(seed), [0, 1, 2], priorities, 300, is_repatched: true))
+    .flat_map(rig => rig.repatches)
+
+  // They have to have reached what they're here for.
+  granted = repatches.filter_map(changes => changes)
+  expect repatches.size - granted.size >= 50
+  expect granted.count(changes => changes.put_on_hold.size > 1) >= 10
+  expect granted.count(changes => changes.restored.size > 1) >= 10
+}
+
+fn rehearse(
+  seed: u32,
+  groups: [Int],
+  priorities: [Int],
+  length: Int,
+  is_repatched: Bool = false,
+) -> Rig {
   var rng = random.new(seed), rig = Rig(groups)
   for _ in 0..rng.below(6) { rig.plug_in(edit rng, is_device: false) }
   for _ in 0..2 + rng.below(4) { rig.plug_in(edit rng, is_device: true) }
@@ -50,6 +78,10 @@ fn rehearse(seed: u32, groups: [Int], priorities: [Int], length: Int) -> Rig {
 
     rig.ask_both(random_request(edit rng, rig.devices.keys(), rig.groups, priorities))
     rig.expect_agreement()
+    if is_repatched and rng.below(2) == 0 {
+      rig.ask_both(:set_capacity(rig.links.key_at(rng.below(rig.links.size)), 1 + rng.below(16)))
+      rig.expect_agreement()
+    }
   }
 
   rig
@@ -152,8 +184,9 @@ fn Rig.ask_both(edit self, request: Request) {
   var wanted = @model
   set_aside = wanted.force(request)
   changes = @ask_network(request) catch full {
-    @expect_true_reason(full, wanted)
+    @expect_true_reason(full, wanted, wanted.hops_to_blame_for(request))
     @refusal_count += 1
+    if request is :set_capacity(_, _) { @repatches.push(none) }
     return
   }
 
@@ -165,12 +198,14 @@ fn Rig.ask_both(edit self, request: Request) {
   for member in report.put_on_hold { @expect_outranked(member) }
   @hold_count += report.put_on_hold.size
   @restored_count += report.restored.size
+  if request is :set_capacity(_, _) { @repatches.push(changes) }
 }
 
 fn Rig.ask_network(edit self, request: Request) -> Changes {
   match request {
     :announce(feed, rate) => @net.announce_and_report(@feed(feed), rate)
     :withdraw(feed) => @net.withdraw_and_report(@feed(feed))
+    :set_capacity(hop, capacity) => @net.set_capacity_and_report(@links[hop], capacity)
     :subscribe(member, wish, priority) => {
       Subscription { listener, group } = @subscription(member)
       @net.subscribe_and_report(listener, group, @sources(wish), Priority.of(priority))
@@ -182,14 +217,14 @@ fn Rig.ask_network(edit self, request: Request) -> Changes {
   }
 }
 
-fn Rig.expect_true_reason(self, full: CableFull, wanted: Model) {
-  expect wanted.hops_to_blame().any(hop => @links[hop] == full.link)
+fn Rig.expect_true_reason(self, full: CableFull, wanted: Model, to_blame: [Hop]) {
+  expect to_blame.any(hop => @links[hop] == full.link)
   expect wanted.overloads().any(
     (hop, load) => full == CableFull {
       link: @links[hop],
       from: "{hop.from}",
       to: "{hop.to}",
-      capacity: @model.capacity(hop),
+      capacity: wanted.capacity(hop),
       reserved: @model.loads()[hop],
       needed: load,
     }
@@ -273,7 +308,8 @@ fn Rig.expect_standing(self, member: Member) {
   reason = @net.why_on_hold(listener, group)
   if @model.held.has(member) {
     expect standing == :on_hold(@model.ranks[member].priority)
-    @expect_true_reason(reason else panic("a hold has a reason"), @model.serving(member))
+    wanted = @model.serving(member)
+    @expect_true_reason(reason else panic("a hold has a reason"), wanted, wanted.hops_to_blame())
   } else if @model.wishes.has(member) {
     expect standing == :served(Priority.of(@model.ranks[member].priority)) and reason is none
   } else {
