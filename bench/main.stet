@@ -73,4 +73,9 @@ fn main() {
     net.subscribe(device, flood.group)
     net.unsubscribe(device, flood.group)
   })
+
+  time_each("shrink and regrow", victims, device => {
+    net.set_capacity(device.downlink(), max(1, net.load(device.uplink()).reserved))
+    net.set_capacity(device.downlink(), capacity)
+  })
 }

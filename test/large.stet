@@ -93,9 +93,29 @@ fn many_holds() {
   verify(net.unsubscribe_and_report(desk, lights.group).restored == held, "they all come back")
 }
 
+// Half of a trunk is lent out. Behind it is a chain of switches, each with a monitor, and at its
+// far end is a speaker of a lower priority.
+fn lent_trunk() {
+  var net = Network("core"), last = net.add_switch("first", net.root(), 2)
+  trunk = last.downlink() else panic("only the root has no parent")
+  picture = Feed { source: net.add_device("camera", net.root(), 1), group }
+  sound = Feed { source: net.add_device("mixer", net.root(), 1), group: Group(2) }
+  for feed in [picture, sound] { net.announce(feed, 1) }
+  for n in 0..size {
+    net.subscribe(net.add_device("monitor {n}", last, 1), picture.group, priority: 2)
+    last = net.add_switch("switch {n}", last, 2)
+  }
+
+  net.subscribe(net.add_device("speaker", last, 1), sound.group, priority: 1)
+  held = net.set_capacity_and_report(trunk, 1).put_on_hold
+  verify(held.size == 1 and net.send(picture).receivers.size == size, "only the speaker gives way")
+  verify(net.set_capacity_and_report(trunk, 2).restored == held, "the speaker comes back")
+}
+
 fn main() {
   long_chain()
   many_sources()
   full_chain()
   many_holds()
+  lent_trunk()
 }

@@ -122,6 +122,19 @@ fn steps_to_make_room(crowd_size: Int) -> Map<Text, Int> {
   count(edit steps, "announce", () => net.announce(close, 5))
   count(edit steps, "leave", () => net.unsubscribe(desk, close.group))
   expect net.standing(laptop, wide.group) == :served(2)
+
+  trunk = thin.downlink() else panic("only the root has no parent")
+  count(edit steps, "lower a capacity", () => net.set_capacity(trunk, 5))
+  expect net.standing(laptop, wide.group) == :on_hold(2)
+  count(edit steps, "raise a capacity", () => net.set_capacity(trunk, 6))
+  expect net.standing(laptop, wide.group) == :served(2)
+
+  // The whole crowd is behind this cable, but still fits.
+  count(edit steps, "trim a capacity", () => net.set_capacity(wide.source.uplink(), 6 + crowd_size))
+  count(edit steps, "refuse a capacity", () => {
+    expect net.set_capacity(close.source.uplink(), 4) fails _
+  })
+
   steps
 }
 
