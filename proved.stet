@@ -1,7 +1,7 @@
 // The promises that span several of a user's calls. Each is proved for every network. Those that
 // are about one call are in src/network.stet and src/service.stet.
 import ./stagecast {
-  CableFull, Device, Feed, Group, Network, Priority, Rate, Sources, Subscription,
+  CableFull, Device, Feed, Group, Link, Network, Priority, Rate, Sources, Subscription,
 }
 
 pub proof fn each_listener_gets_exactly_what_it_was_granted(
@@ -87,6 +87,40 @@ pub fn asking_for_less_is_never_refused(
   not is_less or changes.put_on_hold.is_empty()
 }
 
+// A cable can always be made faster, or given the same capacity again, and nobody loses a packet.
+pub fn raising_a_capacity_interrupts_nobody(
+  edit net: Network,
+  link: Link,
+  capacity: Rate,
+  listener: Device,
+  feed: Feed,
+) -> Bool {
+  claim result
+
+  is_lower = capacity < net.load(link).capacity
+  did_receive = net.send(feed).receivers.has(listener)
+  changes = net.set_capacity_and_report(link, capacity) catch _ { return is_lower }
+  is_lower
+    or (changes.put_on_hold.is_empty()
+      and (not did_receive or net.send(feed).receivers.has(listener)))
+}
+
+// However thin the cable is to be, and whether that's granted or refused.
+pub fn no_capacity_interrupts_a_firm_subscription(
+  edit net: Network,
+  link: Link,
+  capacity: Rate,
+  listener: Device,
+  feed: Feed,
+) -> Bool {
+  claim result
+
+  is_firm = net.standing(listener, feed.group) == :served(none)
+  did_receive = net.send(feed).receivers.has(listener)
+  _ = net.set_capacity_and_report(link, capacity) catch _ {}
+  not is_firm or net.send(feed).receivers.has(listener) == did_receive
+}
+
 // The calls that return nothing do just what those that report do, so the same claims hold of them.
 pub fn reporting_makes_no_difference(
   net: Network,
@@ -95,6 +129,7 @@ pub fn reporting_makes_no_difference(
   listener: Device,
   sources: Sources,
   priority: Priority?,
+  link: Link,
   call: Int,
 ) -> ProofOnly<Bool> {
   claim result
@@ -114,6 +149,10 @@ pub fn reporting_makes_no_difference(
     2 => {
       silent.withdraw(feed)
       _ = reporting.withdraw_and_report(feed)
+    }
+    3 => {
+      silent.set_capacity(link, rate) catch full { refusals.push(full) }
+      _ = reporting.set_capacity_and_report(link, rate) catch full { refusals.push(full) }
     }
     else => {
       silent.unsubscribe(listener, feed.group)

@@ -34,6 +34,8 @@ internal fn Ledger.load(self, link: Link) -> Load {
 }
 
 internal fn Ledger.resized_capacity(self, link: Link, resize: Resize?) -> Rate {
+  claim result == @capacity_after(link, resize)
+
   if resize is some(cable) and (link == cable.link or link == cable.link.reversed()) {
     cable.capacity
   } else {
@@ -44,11 +46,12 @@ internal fn Ledger.resized_capacity(self, link: Link, resize: Resize?) -> Rate {
 // Meets all of the demands or none of them. It fails with the first that doesn't fit. A link that's
 // resized has to have a demand, even if that's 0.
 internal fn Ledger.adjust(edit self, demands: Demands, resize: Resize? = none) fails Overload {
-  claim fails == any link, extra in demands { (old self).is_overloaded_by(link, extra) }
+  proved require has_resized_links(demands, resize)
+  claim fails == any link, extra in demands { (old self).is_overloaded_by(link, extra, resize) }
   claim if fails { identical(self, old self) }
 
   claim if fails Overload { link, .. } {
-    demands.get(link) is some(extra) and @is_overloaded_by(link, extra)
+    demands.get(link) is some(extra) and @is_overloaded_by(link, extra, resize)
   }
 
   claim if fails Overload { link, needed } {
@@ -62,7 +65,9 @@ internal fn Ledger.adjust(edit self, demands: Demands, resize: Resize? = none) f
   }
 
   claim if succeeds {
-    every link: Link { @has_grown_by(old self, link, demands.get(link) else 0) }
+    every link: Link {
+      @has_grown_by(old self, link, demands.get(link) else 0, resize)
+    }
   }
 
   @check(demands, resize)
@@ -75,14 +80,14 @@ internal fn Ledger.adjust(edit self, demands: Demands, resize: Resize? = none) f
 
 // Fails with the first of the demands that doesn't fit.
 internal fn Ledger.check(self, demands: Demands, resize: Resize?) fails Overload {
-  claim fails == any link, extra in demands { @is_overloaded_by(link, extra) }
+  claim fails == any link, extra in demands { @is_overloaded_by(link, extra, resize) }
   claim if succeeds {
     every link, _ in demands { link.index < @link_count() }
   }
 
   claim if fails Overload { link, needed } {
     demands.get(link) is some(extra)
-      and @is_overloaded_by(link, extra)
+      and @is_overloaded_by(link, extra, resize)
       and needed == @reserved(link) + extra
   }
 
@@ -93,13 +98,21 @@ internal fn Ledger.check(self, demands: Demands, resize: Resize?) fails Overload
 }
 
 internal fn Ledger.has_room(self, link: Link, extra: i128, resize: Resize?) -> Bool {
-  claim result == (@reserved(link) + extra <= @capacity(link))
+  claim result == (@reserved(link) + extra <= @capacity_after(link, resize))
 
   @load(link).reserved + extra <= @resized_capacity(link, resize)
 }
 
-spec fn Ledger.is_overloaded_by(self, link: Link, extra: i128) -> Bool {
-  @loads.get(link.index) is some(load) and extra > load.capacity - load.reserved
+spec fn Ledger.is_overloaded_by(self, link: Link, extra: i128, resize: Resize?) -> Bool {
+  @loads.get(link.index) is some(load) and extra > @capacity_after(link, resize) - load.reserved
+}
+
+internal spec fn has_resized_links(demands: Demands, resize: Resize?) -> Bool {
+  if resize is some(cable) {
+    demands.has(cable.link) and demands.has(cable.link.reversed())
+  } else {
+    true
+  }
 }
 
 // Writes a rate in the largest unit that it reaches. It isn't rounded, since a cable that's over by
@@ -116,10 +129,16 @@ internal fn rate_text(bits: i128) -> Text {
   "{bits} bit/s"
 }
 
-spec fn Ledger.has_grown_by(self, before: Ledger, link: Link, extra: i128) -> Bool {
+spec fn Ledger.has_grown_by(
+  self,
+  before: Ledger,
+  link: Link,
+  extra: i128,
+  resize: Resize?,
+) -> Bool {
   earlier = before.loads.get(link.index) else return true
   @loads.get(link.index) is some(now)
-    and now.capacity == earlier.capacity
+    and now.capacity == before.capacity_after(link, resize)
     and now.reserved == earlier.reserved + extra
 }
 
@@ -127,6 +146,20 @@ internal spec fn Ledger.link_count(self) -> Int { @loads.size }
 
 internal spec fn Ledger.capacity(self, link: Link) -> Int {
   if @loads.get(link.index) is some(load) { load.capacity } else { 0 }
+}
+
+internal spec fn Ledger.capacity_after(self, link: Link, resize: Resize?) -> Int {
+  if resize is some(cable) and (link == cable.link or link == cable.link.reversed()) {
+    cable.capacity
+  } else {
+    @capacity(link)
+  }
+}
+
+internal spec fn Ledger.is_symmetric(self) -> Bool {
+  opaque
+
+  every link: Link { @capacity(link) == @capacity(link.reversed()) }
 }
 
 internal spec fn Ledger.reserved(self, link: Link) -> Int {

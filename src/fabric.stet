@@ -2,7 +2,7 @@
 // the forwarding tables and the reservations in step.
 part preview, proofs/bookings, proofs/fabric
 
-import ./bandwidth { Demands, Ledger, Overload, Rate, Resize, rate_text }
+import ./bandwidth { Demands, Ledger, Overload, Rate, Resize, has_resized_links, rate_text }
 import ./flags { Flags }
 import ./forwarding { Feed, Table }
 import ./ports { Port, PortMask }
@@ -21,7 +21,7 @@ internal type Fabric {
   pub readonly flags: Flags = Flags(),
 }
   claim @tables.size == @tree.node_count() and open_ports_have_links(@tables, @tree)
-  claim @ledger.link_count() == @tree.link_count()
+  claim @ledger.link_count() == @tree.link_count() and @ledger.is_symmetric()
   claim every link: Link {
     every feed: Feed {
       if @flags.has(link, feed) { @forwards(link, feed) }
@@ -40,6 +40,7 @@ internal type Plan {
   bookings: ProofOnly<List<Booking>> = proof_only([]),
 }
   claim every link: Link { @demand(link) == booked_on(@bookings, link) }
+  claim has_resized_links(@demands, @resize)
 
 // One feed's share of a demand.
 spec data Booking { feed: Feed, link: Link, extra: Int }
@@ -57,13 +58,16 @@ CableFull is Shown {
 }
 
 internal fn Plan.new() -> Plan {
-  claim every feed: Feed { result.ignores(feed) }
+  claim result.resize is none and every feed: Feed { result.ignores(feed) }
 
   Plan {}
 }
 
 // Only the links that have a demand are checked and changed, so each direction gets one of 0.
 internal fn Plan.resizing(resize: Resize) -> Plan {
+  claim result.resize == resize and every feed: Feed { result.ignores(feed) }
+  claim every link: Link { result.demand(link) == 0 }
+
   Plan { demands: Map.of_pairs([(resize.link, 0), (resize.link.reversed(), 0)]), resize }
 }
 
@@ -351,7 +355,7 @@ internal fn Fabric.check(self, plan: Plan) fails CableFull {
   }
 
   claim if fails CableFull(full) {
-    @is_true_refusal(full, @ledger.reserved(full.link) + plan.demand(full.link))
+    @is_true_refusal(full, @ledger.reserved(full.link) + plan.demand(full.link), plan.resize)
   }
 
   @ledger.check(plan.demands, plan.resize) catch overload { fail @explain(overload, plan) }
@@ -366,7 +370,7 @@ internal fn Fabric.apply(edit self, plan: Plan) fails CableFull {
   }
 
   claim if fails CableFull(full) {
-    @is_true_refusal(full, @ledger.reserved(full.link) + plan.demand(full.link))
+    @is_true_refusal(full, @ledger.reserved(full.link) + plan.demand(full.link), plan.resize)
   }
 
   @ledger.adjust(plan.demands, plan.resize) catch overload { fail @explain(overload, plan) }
@@ -467,7 +471,7 @@ fn rewire(edit tables: [Table], tree: Tree, plan: Plan) {
 
 // Applies a plan that only cuts, and so can't be refused.
 internal fn Fabric.release(edit self, plan: Plan) {
-  proved require every link: Link { plan.demand(link) <= 0 }
+  proved require plan.resize is none and every link: Link { plan.demand(link) <= 0 }
   claim identical(@tree, old @tree)
     and @has_followed(old self, plan)
     and @has_trimmed_flags(old self)
@@ -538,7 +542,7 @@ internal spec fn Plan.ignores(self, feed: Feed) -> Bool {
 
 internal spec fn Fabric.has_followed(self, before: Fabric, plan: Plan) -> Bool {
   is_reserved = every link: Link {
-    @ledger.capacity(link) == before.ledger.capacity(link)
+    @ledger.capacity(link) == before.ledger.capacity_after(link, plan.resize)
       and @ledger.reserved(link) == before.ledger.reserved(link) + plan.demand(link)
   }
 
@@ -550,10 +554,15 @@ internal spec fn Fabric.has_followed(self, before: Fabric, plan: Plan) -> Bool {
 }
 
 // The link that a refusal names can't carry this much, and its three figures are right.
-internal spec fn Fabric.is_true_refusal(self, full: CableFull, needed: Int) -> Bool {
-  needed > @ledger.capacity(full.link)
+internal spec fn Fabric.is_true_refusal(
+  self,
+  full: CableFull,
+  needed: Int,
+  resize: Resize?,
+) -> Bool {
+  needed > @ledger.capacity_after(full.link, resize)
     and full.needed == needed
-    and full.capacity == @ledger.capacity(full.link)
+    and full.capacity == @ledger.capacity_after(full.link, resize)
     and full.reserved == @ledger.reserved(full.link)
 }
 
@@ -582,7 +591,7 @@ internal spec fn Plan.has_grafted(
   stream: Stream,
   is_chosen: fn(Link) -> Bool,
 ) -> Bool {
-  @cuts == before.cuts and every feed: Feed {
+  @cuts == before.cuts and @resize == before.resize and every feed: Feed {
     every link: Link {
       is_new = feed == stream.feed and is_chosen(link)
       @grafts.has((feed, link)) == (is_new or before.grafts.has((feed, link)))
@@ -597,7 +606,7 @@ internal spec fn Plan.has_cut(
   stream: Stream,
   is_chosen: fn(Link) -> Bool,
 ) -> Bool {
-  @grafts == before.grafts and every feed: Feed {
+  @grafts == before.grafts and @resize == before.resize and every feed: Feed {
     every link: Link {
       is_new = feed == stream.feed and is_chosen(link)
       @cuts.has((feed, link)) == (is_new or before.cuts.has((feed, link)))
@@ -607,7 +616,7 @@ internal spec fn Plan.has_cut(
 }
 
 internal spec fn Fabric.is_overloaded_by(self, plan: Plan, link: Link) -> Bool {
-  @ledger.reserved(link) + plan.demand(link) > @ledger.capacity(link)
+  @ledger.reserved(link) + plan.demand(link) > @ledger.capacity_after(link, plan.resize)
 }
 
 // The flags that are left are those whose branches are.

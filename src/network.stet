@@ -10,7 +10,9 @@ import ./priorities {
   Changes, Priority, Roster, Standing, Terms, firm, has_no_ties, in_rank_order, is_below,
   is_in_rank_order, level, outranks,
 }
-import ./service { Delivery, Request, Service, a_lack_of_room_carries_over }
+import ./service {
+  Delivery, Request, Service, a_lack_of_room_carries_over, a_new_capacity_adds_no_load,
+}
 import ./sources { Sources, asks_for }
 import ./tree { Device, Link, NoFreePort, Switch }
 
@@ -25,6 +27,11 @@ pub type Network {
   claim has_no_ties(@roster) and every _, terms in @roster { terms.turn <= @turns }
   // None stays on hold that would fit.
   claim every other in @held { is_blocked(@service, @roster, other, _ => false) }
+  // No call moves a cable, and only these two change a capacity.
+  claim every method { @service.keeps_cables_of(old @service) }
+  claim every method except [set_capacity, set_capacity_and_report] {
+    @service.keeps_capacities_of(old @service)
+  }
 
 // Makes a network of one switch.
 pub fn Network.new(root_name: Str) -> Network { Network { service: Service(root_name) } }
@@ -250,9 +257,41 @@ pub fn Network.unsubscribe_and_report(edit self, listener: Device, group: Group)
 pub fn Network.set_capacity_and_report(edit self, link: Link, capacity: Rate) -> Changes
     fails CableFull {
   claim terminates
+  claim if fails { identical(self, old self) }
+  claim if fails CableFull(full) {
+    (full.link == link or full.link == link.reversed())
+      and is_refused_even_so(@service, @roster, :resize(Resize { link, capacity }), none, full)
+  }
+
+  claim every other: Link {
+    is_changed = succeeds and (other == link or other == link.reversed())
+    @service.fabric.ledger.capacity(other)
+      == if is_changed { capacity } else { (old @service).fabric.ledger.capacity(other) }
+  }
+
+  claim if succeeds {
+    @is_true_report(result, old self, none) and @only_affects(result, old self, none)
+  }
+
+  claim if max((old @service).traffic(link), (old @service).traffic(link.reversed())) <= capacity {
+    succeeds and result.put_on_hold.is_empty()
+  }
+
+  claim @keeps_others(old self, none)
+    and identical(@service.fabric.tree, (old @service).fabric.tree)
+  claim every feed: Feed { @service.rate(feed) == (old @service).rate(feed) }
 
   request = Request.resize(Resize { link, capacity })
+  proof only_the_changed_cable_is_blamed(@service, @roster, Resize { link, capacity })
   rivals = admit(edit @service, @roster, request, none)
+  proof rivals_leave_only_their_betters(
+    old @service,
+    @service,
+    @roster,
+    request,
+    rivals,
+    other => is_below(old @roster, other, none),
+  )
   settle(edit @service, edit @held, @roster, rivals)
 }
 
@@ -285,6 +324,7 @@ pub fn Network.why_on_hold(self, listener: Device, group: Group) -> CableFull? {
       and @service.fabric.is_true_refusal(
         full,
         @service.load_after(:subscribe(mine, terms.sources), full.link, _ => false),
+        none,
       )
   }
 
@@ -602,7 +642,7 @@ spec fn is_refused_even_so(
 ) -> Bool {
   needed =
     service.load_after(request, full.link, other => level(roster, other) < (priority else firm))
-  service.fabric.is_true_refusal(full, needed)
+  service.fabric.is_true_refusal(full, needed, request.resizing())
 }
 
 // No subscription has changed, apart from `own` and from going on or off hold.
@@ -639,7 +679,7 @@ spec fn Network.is_true_report(
 }
 
 // Every other listener gets what it got, unless the changes say why not.
-spec fn Network.only_affects(self, changes: Changes, before: Network, own: Subscription) -> Bool {
+spec fn Network.only_affects(self, changes: Changes, before: Network, own: Subscription?) -> Bool {
   every listener: Device {
     every feed: Feed {
       other = Subscription { listener, group: feed.group }

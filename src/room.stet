@@ -15,7 +15,7 @@ internal fn Service.grant(edit self, request: Request) fails CableFull {
   claim @knows_sender_of(request)
   claim if fails { identical(self, old self) }
   claim if fails CableFull(full) {
-    @fabric.is_true_refusal(full, @load_after(request, full.link, _ => false))
+    @fabric.is_true_refusal(full, @load_after(request, full.link, _ => false), request.resizing())
   }
 
   claim if succeeds { @has_granted(old self, request, _ => false) }
@@ -34,7 +34,7 @@ internal fn Service.check(self, request: Request) fails CableFull {
   proved require @knows_sender_of(request)
   claim succeeds == @has_room_for(request, _ => false)
   claim if fails CableFull(full) {
-    @fabric.is_true_refusal(full, @load_after(request, full.link, _ => false))
+    @fabric.is_true_refusal(full, @load_after(request, full.link, _ => false), request.resizing())
   }
 
   @fabric.check(@plan(request, _ => false))
@@ -50,7 +50,7 @@ internal fn Service.grant_over(
   claim terminates
   claim if fails { identical(self, old self) }
   claim if fails CableFull(full) {
-    @fabric.is_true_refusal(full, @load_after(request, full.link, gives_way))
+    @fabric.is_true_refusal(full, @load_after(request, full.link, gives_way), request.resizing())
   }
 
   claim if succeeds { (old self).are_rivals(result, request, gives_way) }
@@ -86,7 +86,7 @@ fn Service.rivals(
   }
 
   claim if fails CableFull(full) {
-    @fabric.is_true_refusal(full, @load_after(request, full.link, gives_way))
+    @fabric.is_true_refusal(full, @load_after(request, full.link, gives_way), request.resizing())
   }
 
   preview = Preview(@plan(request, gives_way))
@@ -324,6 +324,14 @@ internal spec fn Service.would_rate(self, request: Request, feed: Feed) -> Int {
   if request is :announce(stream) and stream.feed == feed { stream.rate } else { @rate(feed) }
 }
 
+internal spec fn Request.resizing(self) -> Resize? {
+  if self is :resize(resize) { resize } else { none }
+}
+
+internal spec fn Service.capacity_after(self, request: Request, link: Link) -> Int {
+  @fabric.ledger.capacity_after(link, request.resizing())
+}
+
 internal spec fn Service.feeds_after(self, request: Request) -> SpecSet<Feed> {
   if request is :announce(stream) { @feeds.with_key(stream.feed) } else { @feeds }
 }
@@ -369,7 +377,7 @@ internal spec fn Service.has_room_for(
   is_aside: fn(Subscription) -> Bool,
 ) -> Bool {
   every link: Link {
-    @load_after(request, link, is_aside) <= @fabric.ledger.capacity(link)
+    @load_after(request, link, is_aside) <= @capacity_after(request, link)
   }
 }
 
@@ -407,7 +415,7 @@ internal spec fn Service.are_rivals(
   gives_way: fn(Subscription) -> Bool,
 ) -> Bool {
   (every rival in rivals { @may_set_aside(rival, request, gives_way) }) and every link: Link {
-    @load_after(request, link, _ => false) <= @fabric.ledger.capacity(link) or every feed: Feed {
+    @load_after(request, link, _ => false) <= @capacity_after(request, link) or every feed: Feed {
       every listener: Device {
         if @would_yield(request, link, feed, listener, gives_way) {
           rivals.has(Subscription { listener, group: feed.group })
@@ -424,7 +432,10 @@ internal spec fn Service.has_granted(
   request: Request,
   is_aside: fn(Subscription) -> Bool,
 ) -> Bool {
-  @keeps_wiring_of(before)
+  identical(@fabric.tree, before.fabric.tree)
+    and (every link: Link {
+      @fabric.ledger.capacity(link) == before.capacity_after(request, link)
+    })
     and @keeps_flags_of(before)
     and (every feed: Feed { @rate(feed) == before.would_rate(request, feed) })
     and every listener: Device {

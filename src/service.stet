@@ -49,15 +49,10 @@ internal type Service {
   claim every link: Link { @fabric.ledger.reserved(link) == @traffic(link) }
   claim every link: Link { @traffic(link) <= @fabric.ledger.capacity(link) }
   claim @fabric.are_flags_rooted()
-  // No call moves a cable, or makes room by changing its capacity.
-  claim every method {
-    every link: Link {
-      if (old @fabric).tree.has_link(link) {
-        @fabric.ledger.capacity(link) == (old @fabric).ledger.capacity(link)
-          and @fabric.tree.keeps_link_of((old @fabric).tree, link)
-      }
-    }
-  }
+  // No call moves a cable, or makes room by changing its capacity. The three that can be asked for
+  // a new one each claim to change just that.
+  claim every method { @keeps_cables_of(old self) }
+  claim every method except [resize, grant, grant_over] { @keeps_capacities_of(old self) }
 
 // Where one packet went, nearest first.
 pub data Delivery { receivers: List<Device>, crossed: List<Link> }
@@ -119,7 +114,7 @@ internal fn Service.announce(edit self, feed: Feed, rate: Rate) fails CableFull 
   // It's only refused if the link that it names couldn't carry all of the feeds that would need it.
   claim if fails CableFull(full) {
     needed = @feeds.with_key(feed).keys().sum(other => @usage_at_rate(full.link, other, feed, rate))
-    @fabric.is_true_refusal(full, needed)
+    @fabric.is_true_refusal(full, needed, none)
   }
 
   stream = Stream { feed, rate }
@@ -211,7 +206,7 @@ internal fn Service.subscribe(edit self, listener: Device, group: Group, sources
   claim if fails CableFull(full) {
     needed =
       @feeds.keys().sum(feed => @usage_if_subscribed(full.link, feed, listener, group, sources))
-    @fabric.is_true_refusal(full, needed)
+    @fabric.is_true_refusal(full, needed, none)
   }
 
   claim if (old self).has_granted_all(listener, group, sources) { succeeds }
@@ -286,7 +281,23 @@ internal fn Service.unsubscribe(edit self, listener: Device, group: Group) {
 
 // Gives a cable a new capacity, which all that it carries has to fit.
 fn Service.resize(edit self, resize: Resize) fails CableFull {
+  claim terminates
+  claim if fails { identical(self, old self) }
+  claim if fails CableFull(full) { @fabric.is_true_refusal(full, @traffic(full.link), resize) }
+  claim identical(@streams, old @streams) and identical(@listeners, old @listeners)
+  claim identical(@fabric.tree, (old @fabric).tree) and @keeps_flags_of(old self)
+  claim if succeeds {
+    every link: Link {
+      @fabric.ledger.capacity(link) == (old @fabric).ledger.capacity_after(link, resize)
+    }
+  }
+
   @fabric.apply(Plan.resizing(resize))
+  prove every link: Link {
+    every feed: Feed { @usage(link, feed) == (old self).usage(link, feed) }
+  }
+
+  proof trimmed_flags_stay_rooted(old @fabric, @fabric)
 }
 
 // The sources that a device has been granted in a group: those on the air that it has asked for.
@@ -405,6 +416,7 @@ fn Service.plan_announcement(self, stream: Stream, audience: [Device]) -> Plan {
     audience.has(listener) == @wants(listener, feed.group, feed.source)
   }
 
+  claim result.resize is none
   claim every link: Link {
     every other: Feed {
       @fabric.will_forward(result, link, other)
@@ -427,6 +439,7 @@ fn Service.plan_subscription(self, listener: Device, group: Group, after: Filter
     if after.wants(source) { @fabric.may_listen(listener, Feed { source, group }) }
   }
 
+  claim result.resize is none
   claim every feed: Feed {
     if feed.group == group {
       @is_rerouted_by(result, feed, listener, after.wants(feed.source))
@@ -442,6 +455,7 @@ fn Service.plan_subscription(self, listener: Device, group: Group, after: Filter
 
   sources = before.differences(after) else streams.keys()
   for done, source in sources {
+    invariant plan.resize is none
     invariant every feed: Feed {
       if feed.group == group and sources[..done].has(feed.source) {
         @is_rerouted_by(plan, feed, listener, after.wants(feed.source))
@@ -525,7 +539,9 @@ spec fn Service.usage(self, link: Link, feed: Feed) -> Int {
   if @fabric.forwards(link, feed) { @rate(feed) } else { 0 }
 }
 
-spec fn Service.traffic(self, link: Link) -> Int { @feeds.keys().sum(feed => @usage(link, feed)) }
+internal spec fn Service.traffic(self, link: Link) -> Int {
+  @feeds.keys().sum(feed => @usage(link, feed))
+}
 
 // No other feed has gone on or off the air, or changed its rate.
 internal spec fn Service.keeps_other_rates(self, before: Service, feed: Feed) -> Bool {
@@ -587,6 +603,21 @@ spec fn Service.usage_if_subscribed(
   sources: Sources,
 ) -> Int {
   if @needs_if_subscribed(link, feed, listener, group, sources) { @rate(feed) } else { 0 }
+}
+
+// Each cable that was there still joins the same ports.
+internal spec fn Service.keeps_cables_of(self, before: Service) -> Bool {
+  every link: Link {
+    if before.fabric.tree.has_link(link) { @fabric.tree.keeps_link_of(before.fabric.tree, link) }
+  }
+}
+
+internal spec fn Service.keeps_capacities_of(self, before: Service) -> Bool {
+  every link: Link {
+    if before.fabric.tree.has_link(link) {
+      @fabric.ledger.capacity(link) == before.fabric.ledger.capacity(link)
+    }
+  }
 }
 
 // There's one more node, and nothing has changed for the others.

@@ -191,6 +191,16 @@ proof fn a_new_cable_frees_nobody(
   }
 }
 
+proof fn only_the_changed_cable_is_blamed(service: Service, roster: Roster, resize: Resize) {
+  claim every full: CableFull {
+    if is_refused_even_so(service, roster, :resize(resize), none, full) {
+      full.link == resize.link or full.link == resize.link.reversed()
+    }
+  }
+
+  a_new_capacity_adds_no_load(service, resize, other => level(roster, other) < firm)
+}
+
 spec fn is_in_line_from(line: [Subscription], start: Int, subscription: Subscription) -> Bool {
   any at, other in line { at >= start and other == subscription }
 }

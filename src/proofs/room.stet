@@ -2,7 +2,7 @@
 part of service
 
 spec fn Service.is_plan_for(self, plan: Plan, request: Request) -> Bool {
-  every link: Link {
+  plan.resize == request.resizing() and every link: Link {
     every feed: Feed {
       @fabric.will_forward(plan, link, feed)
           == (@would_rate(request, feed) > 0 and @would_carry(request, link, feed, _ => false))
@@ -93,6 +93,7 @@ proof fn an_eased_plan_books_what_stays(
   eased: Plan,
   gives_way: fn(Subscription) -> Bool,
 ) {
+  require plan.resize == request.resizing()
   require every link: Link {
     service.fabric.ledger.reserved(link) + plan.demand(link)
       == service.load_after(request, link, _ => false)
@@ -112,7 +113,7 @@ proof fn an_eased_plan_books_what_stays(
   claim every link: Link {
     booked = service.fabric.ledger.reserved(link) + eased.demand(link)
     left = service.load_after(request, link, gives_way)
-    booked == left or left <= booked <= service.fabric.ledger.capacity(link)
+    booked == left or left <= booked <= service.capacity_after(request, link)
   } by {
     feeds = service.feeds_after(request)
     a_plan_books_the_difference(
@@ -139,9 +140,9 @@ proof fn without_its_rivals_a_request_fits(
   require before.are_rivals(rivals, request, gives_way), before.has_room_for(request, gives_way)
   require after.has_set_aside(before, other => rivals.has(other))
   claim every link: Link {
-    after.load_after(request, link, _ => false) <= after.fabric.ledger.capacity(link)
+    after.load_after(request, link, _ => false) <= after.capacity_after(request, link)
   } by {
-    if before.load_after(request, link, _ => false) <= before.fabric.ledger.capacity(link) {
+    if before.load_after(request, link, _ => false) <= before.capacity_after(request, link) {
       totals_compare(
         after.feeds_after(request),
         feed => after.would_use(request, link, feed, _ => false),
@@ -168,12 +169,7 @@ internal proof fn a_lack_of_room_carries_over(
   is_aside: fn(Subscription) -> Bool,
 ) {
   require before.knows_sender_of(request), not before.has_room_for(request, was_aside)
-  require every link: Link {
-    if before.fabric.tree.has_link(link) {
-      after.fabric.ledger.capacity(link) == before.fabric.ledger.capacity(link)
-    }
-  }
-
+  require after.keeps_capacities_of(before)
   require every link: Link {
     every feed: Feed {
       before.would_use(request, link, feed, was_aside)
@@ -184,8 +180,8 @@ internal proof fn a_lack_of_room_carries_over(
   claim not after.has_room_for(request, is_aside)
 
   prove every link: Link {
-    if before.load_after(request, link, was_aside) > before.fabric.ledger.capacity(link) {
-      after.load_after(request, link, is_aside) > after.fabric.ledger.capacity(link)
+    if before.load_after(request, link, was_aside) > before.capacity_after(request, link) {
+      after.load_after(request, link, is_aside) > after.capacity_after(request, link)
     }
   } by {
     totals_compare(
@@ -234,5 +230,22 @@ proof fn a_request_needs_what_its_call_does(service: Service, request: Request) 
         feed => service.usage(link, feed),
       )
     }
+  }
+}
+
+// So the only cable that it can overload is its own.
+internal proof fn a_new_capacity_adds_no_load(
+  service: Service,
+  resize: Resize,
+  is_aside: fn(Subscription) -> Bool,
+) {
+  claim every link: Link {
+    service.load_after(:resize(resize), link, is_aside) <= service.traffic(link)
+  } by {
+    sum_le(
+      service.feeds.keys(),
+      feed => service.would_use(:resize(resize), link, feed, is_aside),
+      feed => service.usage(link, feed),
+    )
   }
 }
