@@ -171,7 +171,6 @@ fn Service.ease(
   stream = @stream_after(request, feed)
   proof a_plan_reaches_those_who_would_want_it(self, request, preview.plan, feed)
   listeners = @fabric.listeners_past(preview, feed, full)
-  prove every listener in listeners { @would_want(request, listener, feed) }
   var staying = List<Device>()
   for done, listener in listeners {
     invariant every other: Device {

@@ -241,11 +241,5 @@ internal proof fn a_new_capacity_adds_no_load(
 ) {
   claim every link: Link {
     service.load_after(:resize(resize), link, is_aside) <= service.traffic(link)
-  } by {
-    sum_le(
-      service.feeds.keys(),
-      feed => service.would_use(:resize(resize), link, feed, is_aside),
-      feed => service.usage(link, feed),
-    )
   }
 }

@@ -42,7 +42,6 @@ proof fn receivers_are_distinct(service: Service, links: [Link]) {
   if links.last() is some(last) {
     receivers_are_distinct(service, links[..links.size - 1])
     if service.device_at_end(last) is some(device) {
-      a_device_has_one_cable(service.fabric.tree, device.node)
       prove not links[..links.size - 1].filter_map(link => service.device_at_end(link)).has(device)
     }
   }
