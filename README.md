@@ -43,7 +43,8 @@ demo/main.stet is a longer rehearsal. Build and run it with
 | `withdraw(feed)` | Takes a feed off the air. Its listeners stay subscribed. |
 | `subscribe(device, group, sources, priority)` | Replaces the device's subscription to the group, or fails with `CableFull` and keeps the old one. `sources` is `:all` (the default), `:only([…])` or `:all_but([…])`, and covers feeds that are announced later too. With no `priority`, it's firm. |
 | `unsubscribe(device, group)` | Ends a subscription, whether it's served or on hold, and prunes the branches that nobody else needs. |
-| `announce_and_report`, `withdraw_and_report`, `subscribe_and_report`, `unsubscribe_and_report` | Do the same, and return `Changes`: the other subscriptions that the call `put_on_hold` and those that it `restored`, each in rank order. |
+| `set_capacity(link, capacity)` | Gives the link's cable a new capacity, in both directions. Fails with `CableFull`, and changes nothing, if that's too small for the firm subscriptions or for a source's own feeds. |
+| `announce_and_report`, `withdraw_and_report`, `subscribe_and_report`, `unsubscribe_and_report`, `set_capacity_and_report` | Do the same, and return `Changes`: the other subscriptions that the call `put_on_hold` and those that it `restored`, each in rank order. |
 | `standing(device, group)` | Returns `:absent`, `:served(priority)` or `:on_hold(priority)`. A firm subscription's priority is `none`. |
 | `on_hold()` | Lists the subscriptions that are on hold, in rank order. Each has a `listener` and a `group`. |
 | `why_on_hold(device, group)` | Returns the `CableFull` that restoring it now would meet, or none if it isn't on hold. |
@@ -105,6 +106,30 @@ At the end of every successful change, those already on hold are tried in rank o
 fits is restored, and keeps its age. Coming back displaces nobody. To claim room from lower
 priorities, subscribe again. If that's refused, the subscription stays on hold.
 
+## Changing a capacity
+Name a switch's or a device's cable by either of its directions. Continuing the example:
+
+```stet
+  trunk = booth.downlink() else panic("only the root has no parent")
+  net.set_capacity(trunk, 500_000_000)
+  if net.why_on_hold(monitor, picture) is some(full) { Console.print("{full}") }
+
+  for back in net.set_capacity_and_report(trunk, 10_000_000_000).restored {
+    Console.print("{net.name(back.listener)} is back")
+  }
+```
+```text
+the cable from stage to booth is full: it carries 0 bit/s of 500 Mbit/s, and would need 600 Mbit/s
+monitor is back
+```
+
+If what the cable carries no longer fits, the three steps above are followed, setting aside all but
+the firm subscriptions. Either way, those already on hold are then tried.
+
+A firm subscription never gives way, and a feed always takes up its source's own cable. So a capacity
+that's too small for those is refused. That refusal's `capacity` is the one that was asked for, and
+`needed` is the least that would do for the direction that it names.
+
 ## Limits
 - A part of another network may pass for a local one, since only its number is checked.
 - Sources are trusted to keep to their rates. Packets have no size or time, so nothing checks that.
@@ -115,10 +140,12 @@ priorities, subscribe again. If that's refused, the subscription stays on hold.
 bench/main.stet has 256 switches, 10,240 devices, 16,000 feeds and 200,000 subscriptions. On one
 core, `forward` took about 6 ns at a single switch, and 30 ns at random switches, whose tables don't
 all fit in the cache. Subscribing to a group of four sources took about 2 µs, or 4.5 µs with a
-priority, and leaving 2 µs. Putting a device's 20 subscriptions on hold and restoring them took 40 µs.
+priority, and leaving 2 µs. Putting a device's 20 subscriptions on hold and restoring them took 40 µs,
+whether by a subscription or by changing its cable's capacity.
 
 A request's time goes by the sources that it names and the links that it changes, and only by the
-logarithm of the tree's depth. `announce` also asks each of its group's `:all_but` listeners. A
+logarithm of the tree's depth. `announce` also asks each of its group's `:all_but` listeners. A new
+capacity that its cable's load fits doesn't go through the feeds or listeners on that cable. A
 switch's table shrinks as its feeds leave, but a group keeps room for the most sources and listeners
 that it has had, until they've all gone.
 
@@ -138,6 +165,8 @@ table, so none of them relies on anything that's only tested.
 **Wiring**
 - A switch or a device that's added is a new one, and hangs from its parent by a cable of the capacity
   that was given. No call moves a cable.
+- A `set_capacity` that succeeds gives both directions of its cable the new capacity. Nothing else
+  changes any cable's capacity.
 - `switch_at_end` returns the switch that a link leads to, or none if that's a device.
 - A switch's table has fewer than 16 slots for each feed that it forwards now, plus 16.
 
@@ -149,25 +178,28 @@ table, so none of them relies on anything that's only tested.
 - `forward` returns exactly the ports of a switch that those paths leave by, and never allocates.
 - When a device subscribes to a group or leaves it, every other device goes on getting the packets
   that it got, and so does that device in its other groups, apart from the subscriptions that the call
-  reports as put on hold or restored.
+  reports as put on hold or restored. The same goes for every device when a capacity is changed.
 
 **Bandwidth**
 - A link's `reserved` is the sum of the rates of the feeds that the tables forward over it.
-- That sum never exceeds the link's capacity, which stays what it was when the cable was added.
+- That sum never exceeds the link's capacity.
 
 **Requests**
 - After a subscription succeeds, `granted` lists exactly the sources that it asked for and that are
   on the air, apart from the device itself. After `unsubscribe` it lists none.
 - After `announce` succeeds, the feed is on the air at that rate, and after `withdraw` it's off.
   Neither changes another feed, or any subscription except by putting it on hold or restoring it.
-  Adding a switch or a device changes none of them.
-- A subscription or an announcement is only refused if the link that the refusal names couldn't carry
-  all of the feeds that would need it, even with every lower priority set aside. The refusal's three
-  figures are right.
+  Nor does `set_capacity`. Adding a switch or a device changes none of them.
+- A subscription, an announcement or a new capacity is only refused if the link that the refusal names
+  couldn't carry all of the feeds that would need it, even with every lower priority set aside. The
+  refusal's three figures are right. For a new capacity, it names a direction of that cable.
+- Raising a capacity, giving the same one again, or lowering it to one that the cable's load still
+  fits is never refused, and puts nobody on hold.
 - Leaving, withdrawing, lowering a rate and asking only for sources that are already granted are never
   refused. A new switch or device is refused exactly when its parent's last port is taken.
 - A refused call changes nothing.
-- `announce`, `withdraw`, `subscribe`, `unsubscribe`, `forward` and `send` never loop forever.
+- `announce`, `withdraw`, `subscribe`, `unsubscribe`, `set_capacity`, `forward` and `send` never loop
+  forever.
 
 **Priorities**
 - A subscription only goes on hold if it can't fit beside the served ones that rank above it.
@@ -192,11 +224,13 @@ table, so none of them relies on anything that's only tested.
 ## What's checked at run time
 `announce` and `subscribe` panic unless each device that they're given is a device of the network, and
 `add_switch` and `add_device` unless the parent is a switch of it. A priority outside 1 to 7 doesn't
-build if it's a constant, and otherwise panics. `Priority.of(n)` returns none for one.
+build if it's a constant, and otherwise panics. `Priority.of(n)` returns none for one. A capacity of 0
+or less is stopped in the same way, and `set_capacity` panics if the network has no such link.
 
 ## What's only tested
 - Of several full cables, a refusal names the announcing source's own, or else the first on the way
-  from a listener toward a source.
+  from a listener toward a source. A capacity that's too small both ways is refused in the direction
+  that was named.
 - Those already on hold are tried in rank order, after those set aside have been put back.
 - `standing` tells a served subscription from an absent one, and gives the right priority.
 - `send` lists the nearest links and receivers first.
@@ -210,12 +244,13 @@ build if it's a constant, and otherwise panics. `Priority.of(n)` returns none fo
 tests/rehearsal.tests also tries the proved rules against a plain model that shares no code with the
 package. It makes random requests of many small trees, and of a few whose switches use all 64 ports
 and forward over 128 feeds each. It compares refusals, deliveries, port masks, grants and loads.
-On the small trees it also gives priorities, and compares holds, reports and reasons with a model
-that really does set aside every lower priority.
+On the small trees it also gives priorities and changes capacities, and compares holds, reports and
+reasons with a model that really does set aside every lower priority.
 
 test/importer.sh adds the package to a separate project, and runs all of tests/ again from there. It
 tests that such a project can tell its switches, devices, links and feeds apart, and that it can't
 make up a switch, a device or a link.
 
 test/large.stet tries a chain of 100,000 switches, a group of 100,000 sources, a request that
-overloads 100,000 cables, and one that puts 100,000 subscriptions on hold.
+overloads 100,000 cables, one that puts 100,000 subscriptions on hold, and a lower capacity for a
+trunk with 100,000 subscriptions behind it.
