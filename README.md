@@ -176,9 +176,8 @@ table, so none of them relies on anything that's only tested.
 - It crosses its source's cable and the paths to those devices, and nothing else. It crosses no cable
   twice, even in opposite directions. A feed that's off the air goes nowhere.
 - `forward` returns exactly the ports of a switch that those paths leave by, and never allocates.
-- When a device subscribes to a group or leaves it, every other device goes on getting the packets
-  that it got, and so does that device in its other groups, apart from the subscriptions that the call
-  reports as put on hold or restored. The same goes for every device when a capacity is changed.
+- Subscribing, leaving or changing a capacity doesn't change the packets that any other subscription
+  gets, unless the call reports that one as put on hold or restored.
 
 **Bandwidth**
 - A link's `reserved` is the sum of the rates of the feeds that the tables forward over it.
@@ -188,11 +187,13 @@ table, so none of them relies on anything that's only tested.
 - After a subscription succeeds, `granted` lists exactly the sources that it asked for and that are
   on the air, apart from the device itself. After `unsubscribe` it lists none.
 - After `announce` succeeds, the feed is on the air at that rate, and after `withdraw` it's off.
-  Neither changes another feed, or any subscription except by putting it on hold or restoring it.
-  Nor does `set_capacity`. Adding a switch or a device changes none of them.
-- A subscription, an announcement or a new capacity is only refused if the link that the refusal names
-  couldn't carry all of the feeds that would need it, even with every lower priority set aside. The
-  refusal's three figures are right. For a new capacity, it names a direction of that cable.
+- A call changes no feed or subscription but the one that it names, apart from putting subscriptions on
+  hold or restoring them. Adding a switch or a device changes none at all.
+- A subscription, an announcement or a new capacity is only refused if it would overload the link that
+  the refusal names, even with every lower priority set aside. An announcement or a new capacity
+  counts as firm here.
+- A refusal's `capacity`, `reserved` and `needed` are right. If a new capacity is refused, the refusal
+  names a direction of that cable.
 - Raising a capacity, giving the same one again, or lowering it to one that the cable's load still
   fits is never refused, and puts nobody on hold.
 - Leaving, withdrawing, lowering a rate and asking only for sources that are already granted are never
@@ -203,17 +204,19 @@ table, so none of them relies on anything that's only tested.
 
 **Priorities**
 - A subscription only goes on hold if it can't fit beside the served ones that rank above it.
-- None stays on hold that would fit, and `why_on_hold` gives a link that it would overload, with the
-  right figures.
+- It only stays on hold while it can't fit beside all of the served ones. Those may rank below it, so
+  a high priority can be left waiting for a low one.
+- `why_on_hold` gives a link that restoring it would overload, with the right figures.
 - One that's on hold is granted nothing. One that's restored gets all that it asked for, and keeps its
   priority and age.
 - A firm subscription never goes on hold, and subscribing only puts strictly lower priorities on hold.
   Leaving, withdrawing, lowering a rate and asking only for sources that are already granted put nobody
   on hold.
-- A subscription that succeeds is served. If it asks for any source but itself, it has the priority
-  that was given and is the newest of that priority.
+- After `subscribe` succeeds, that subscription isn't on hold. It has the priority that was given and
+  is the newest of that priority, provided that it asks for some source other than its own device.
 - `Changes` lists exactly the other subscriptions that went on or off hold, and `on_hold` those that
-  are on hold, each in rank order. The calls that don't report do just what those that do report do.
+  are on hold, each in rank order.
+- Each plain call, such as `announce`, has the same effect as its `_and_report` form.
 
 **Where the proofs stop**
 - They say nothing about what a call does if it panics. That calls with a network's own switches,
@@ -232,7 +235,10 @@ or less is stopped in the same way, and `set_capacity` panics if the network has
   from a listener toward a source. A capacity that's too small both ways is refused in the direction
   that was named.
 - Those already on hold are tried in rank order, after those set aside have been put back.
+- A subscription or an announcement that needs more bandwidth, and fits, puts nobody on hold.
 - `standing` tells a served subscription from an absent one, and gives the right priority.
+- `device_at_end` returns the device that a link leads to. You rely on that if you move packets
+  yourself, but `send` doesn't.
 - `send` lists the nearest links and receivers first.
 - `name` and the refusals give the right names, and a `CableFull` is worded as it's shown above.
 - A new cable takes its parent's next port, a switch's `uplink()` leads to its parent, and a loop over
