@@ -2,19 +2,11 @@
 import sim
 import stagecast { CableFull, Changes, Group, Link }
 import tasks
-import ./house { House, firm, holds, listed, megabit, nobody, refusal_of, restores }
-
-fn House.changes(edit self, link: Link, capacity: Int) -> Changes {
-  @net.set_capacity_and_report(link, capacity * megabit)
-}
+import ./house { House, firm, holds, listed, megabit, nobody, of_capacity, refusal_of, restores }
 
 fn House.carries(self, link: Link, reserved: Int, capacity: Int) -> Bool {
   load = @net.load(link)
   load.reserved == reserved * megabit and load.capacity == capacity * megabit
-}
-
-fn of_capacity(take full: CableFull, capacity: Int) -> CableFull {
-  CableFull { ..full, capacity: capacity * megabit }
 }
 
 fn House.full_camera(self, reserved: Int, needed: Int) -> CableFull {

@@ -67,6 +67,10 @@ pub fn House.announces(edit self, source: Device, group: u32, rate: Int) -> Chan
   @net.announce_and_report(feed(source, group), rate * megabit)
 }
 
+pub fn House.changes(edit self, link: Link, capacity: Int) -> Changes {
+  @net.set_capacity_and_report(link, capacity * megabit)
+}
+
 pub fn House.reached_by(self, source: Device, group: u32) -> List<Device> {
   @net.send(feed(source, group)).receivers
 }
@@ -92,6 +96,10 @@ pub fn House.full_laptop(self, reserved: Int, needed: Int) -> CableFull {
     to: "laptop",
     capacity: 100 * megabit,
   }
+}
+
+pub fn of_capacity(take full: CableFull, capacity: Int) -> CableFull {
+  CableFull { ..full, capacity: capacity * megabit }
 }
 
 pub fn refusal_of(request: fn() -> Changes fails CableFull) -> CableFull {
