@@ -173,6 +173,7 @@ pub fn Network.subscribe_and_report(
   priority: Priority? = none,
 ) -> Changes fails CableFull {
   spec mine = Subscription { listener, group }
+  spec repeats = (old self).has_asked_for(mine, sources, priority)
 
   claim terminates
   claim if fails { identical(self, old self) }
@@ -190,14 +191,17 @@ pub fn Network.subscribe_and_report(
     }
   }
 
-  // It has the priority that it was given, and is the newest.
+  // It has the priority that it was given, and is the newest unless it's a repeat.
   claim if succeeds and any source: Device { @service.wants(listener, group, source) } {
     level(@roster, mine) == (priority else firm) and every other, _ in @roster {
-      if other != mine and level(@roster, other) == level(@roster, mine) {
+      if not repeats and other != mine and level(@roster, other) == level(@roster, mine) {
         outranks(@roster, other, mine)
       }
     }
   }
+
+  claim if repeats { @roster.get(mine)?.turn == (old @roster).get(mine)?.turn }
+  claim if repeats and not (old @held).has(mine) { succeeds and identical(self, old self) }
 
   claim if succeeds {
     every rival in result.put_on_hold { level(@roster, rival) < (priority else firm) }
@@ -583,6 +587,24 @@ spec fn is_asked(roster: Roster, listener: Device, feed: Feed) -> Bool {
   roster.get(Subscription { listener, group: feed.group }) is some(terms)
     and feed.source != listener
     and asks_for(terms.sources, feed.source)
+}
+
+// The subscription is there, served or on hold, with this priority and for just these sources. They
+// count whether or not they're on the air, or even plugged in.
+spec fn Network.has_asked_for(
+  self,
+  own: Subscription,
+  sources: Sources,
+  priority: Priority?,
+) -> Bool {
+  Subscription { listener, group } = own
+  (@held.has(own) or @service.serves(listener, group))
+    and level(@roster, own) == (priority else firm)
+    and every source: Device {
+      (@service.wants(listener, group, source)
+          or is_asked(@roster, listener, Feed { source, group }))
+        == (source != listener and asks_for(sources, source))
+    }
 }
 
 // A subscription with a priority is served nothing while it's off, and otherwise all that it asked.

@@ -34,13 +34,23 @@ pub data Model {
 
 pub fn Model.is_granted(self, device: Int, feed: Member) -> Bool {
   wish = @wishes.get(Member { device, group: feed.group }) else return false
-  if device == feed.device { return false }
+  device != feed.device and wish.covers(feed.device)
+}
 
-  match wish {
+fn Wish.covers(self, source: Int) -> Bool {
+  match self {
     :everyone => true
-    :just(sources) => sources.has(feed.device)
-    :everyone_but(sources) => not sources.has(feed.device)
+    :just(sources) => sources.has(source)
+    :everyone_but(sources) => not sources.has(source)
   }
+}
+
+// The node after the last stands for any that may be plugged in later.
+fn Model.is_repeat(self, listener: Member, wish: Wish, priority: Int) -> Bool {
+  present = @wishes.get(listener) else @held.get(listener) else return false
+  sources = (@cables.keys() + [@cables.size + 1]).filter(source => source != listener.device)
+  @ranks[listener].priority == priority
+    and sources.all(source => wish.covers(source) == present.covers(source))
 }
 
 pub fn Model.receivers(self, feed: Member) -> List<Int> {
@@ -132,6 +142,10 @@ pub fn Model.force(edit self, request: Request) -> List<Member> {
     :announce(feed, rate) => @rates.put(feed, rate)
     :withdraw(feed) => @rates.swap_remove(feed)
     :set_capacity(hop, capacity) => @cables[max(hop.from, hop.to)].capacity = capacity
+    :subscribe(listener, wish, given) if @is_repeat(listener, wish, given) => {
+      priority = given
+      if @held.has(listener) { self = @serving(listener) }
+    }
     :leave(listener) | :subscribe(listener, :just([]), _) => @forget(listener)
     :subscribe(listener, wish, given) => {
       priority = given

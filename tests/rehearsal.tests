@@ -78,6 +78,11 @@ fn rehearse(
 
     rig.ask_both(random_request(edit rng, rig.devices.keys(), rig.groups, priorities))
     rig.expect_agreement()
+    if rng.below(4) == 0 and random_repeat(edit rng, rig.model) is some(repeat) {
+      rig.ask_both(repeat)
+      rig.expect_agreement()
+    }
+
     if is_repatched and rng.below(2) == 0 {
       rig.ask_both(:set_capacity(rig.links.key_at(rng.below(rig.links.size)), 1 + rng.below(16)))
       rig.expect_agreement()
@@ -139,6 +144,29 @@ fn random_request(edit rng: Rng, devices: [Int], groups: [Int], priorities: [Int
     7 => :subscribe(member, :everyone_but(named), priority)
     else => :leave(member)
   }
+}
+
+// Asks for one of the present subscriptions again, in other words.
+fn random_repeat(edit rng: Rng, model: Model) -> Request? {
+  members = model.ranks.keys()
+  member = try rng.choice(members)
+  wish: Wish = match model.wishes.get(member) else model.held[member] {
+    :everyone => :everyone_but(reworded(edit rng, [], member))
+    :just(named) => :just(reworded(edit rng, named, member))
+    :everyone_but(named) => :everyone_but(reworded(edit rng, named, member))
+  }
+
+  :subscribe(member, wish, model.ranks[member].priority)
+}
+
+fn reworded(edit rng: Rng, named: [Int], listener: Member) -> List<Int> {
+  var sources = List.filled(rng.below(2), listener.device)
+  for source in named {
+    if source != listener.device { sources.grow_by(1 + rng.below(2), source) }
+  }
+
+  rng.shuffle(edit sources)
+  sources
 }
 
 fn Rig.new(take groups: List<Int>) -> Rig {
