@@ -6,6 +6,9 @@
   is refused with `CableFull` and nothing changes, which keeps rules 3 and 4. The refusal gives the
   capacity that was asked for, what the link carries now, and what it would need with every
   subscription that has a priority set aside.
+- If a device has subscribed to only itself, is `:only([])` at the same priority a repeat, or does it
+  unsubscribe? Today it's a repeat, since naming the device itself makes no difference, so `standing`
+  still says that it's served. It gets nothing either way.
 
 ## Rules that must always hold
 1. Each listener gets exactly the sources that it was granted.
@@ -26,6 +29,7 @@
 11. A call's work may grow with the subscriptions that are on hold or that share a full cable with it,
     but not with the rest of the network. Forwarding is one lookup.
 12. A cable's capacity changes only when the caller asks to change that cable, and no call moves a cable.
+13. Repeating a served subscription changes no answer, then or later. Any repeat keeps its age.
 
 ## Other rules that a user would notice
 - A feed that doesn't fit on the way to a firm subscriber is refused. So one firm listener on a thin
@@ -43,7 +47,7 @@
 - A device never gets its own packets back.
 - A new subscription may use the bandwidth that's freed by the one that it replaces.
 - The order of a list of grants doesn't depend on the order in which the sources were named.
-- Subscribing to `:only([])` is the same as unsubscribing, whatever the priority.
+- Subscribing to `:only([])` is the same as unsubscribing, whatever the priority, unless it's a repeat.
 - Withdrawing a feed that's off the air, or leaving a group that wasn't joined, does nothing.
 - If several cables would be overloaded, the refusal names one. An announcement that overloads its
   source's own cable names that one. Otherwise it's the first that's found on the way from a

@@ -67,7 +67,12 @@ the reports that `send` returns can be compared too.
 ## Priorities
 A subscription may have a priority, from 1 (lowest) to 7. One that has none is *firm*: it counts as
 higher than 7, and never gives way. Subscriptions *rank* by priority, and then oldest first.
-Subscribing again replaces the priority, and makes the subscription the newest.
+Subscribing again replaces the priority, and makes the subscription the newest, unless it's a repeat.
+
+A *repeat* has the same priority as the device's present subscription to that group, and asks for the
+same sources, counting any that may be announced or plugged in later. Order, duplicates and naming the
+device itself make no difference, and `:all_but([])` is `:all`. A repeat keeps the subscription's age.
+If it's served, nothing changes. If it's on hold, it claims room from lower priorities, or is refused.
 
 Continuing the example, with the monitor's 600 Mbit/s on the booth's cable:
 

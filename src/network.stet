@@ -12,8 +12,9 @@ import ./priorities {
 }
 import ./service {
   Delivery, Request, Service, a_lack_of_room_carries_over, a_new_capacity_adds_no_load,
+  asking_for_nothing_fits,
 }
-import ./sources { Sources, asks_for }
+import ./sources { Filter, Sources, asks_for }
 import ./tree { Device, Link, NoFreePort, Switch }
 
 // The service knows nothing of a subscription while it's on hold.
@@ -93,7 +94,8 @@ pub fn Network.withdraw(edit self, feed: Feed) {
 
 // Subscribes a device to a group, in place of any subscription that it had to that group. Bandwidth
 // that the old one gives up is available to the new one, and lower priorities are put on hold if
-// they're in its way. If it's refused, the old one stays. With no priority, it's firm.
+// they're in its way. If it's refused, the old one stays. With no priority, it's firm. A repeat of
+// the old one keeps its age, and changes nothing if that's served.
 pub fn Network.subscribe(
   edit self,
   listener: Device,
@@ -216,12 +218,17 @@ pub fn Network.subscribe_and_report(
   claim if succeeds { @only_affects(result, old self, mine) }
 
   own = Subscription { listener, group }
+  is_repeat = @is_repeat(own, sources, priority)
+  if is_repeat and not @held.has(own) { return Changes { put_on_hold: [], restored: [] } }
+
+  proof if @held.has(own) { a_hold_asks_for_something(@service, @roster, own) }
   request = Request.subscribe(own, sources)
   rivals = admit(edit @service, @roster, request, priority)
   @held.swap_remove(own)
   if priority is some(given) and @service.serves(listener, group) {
     @turns += 1
-    @roster.put(own, Terms { sources, priority: given, turn: @turns })
+    turn = if is_repeat { @roster[own].turn } else { @turns }
+    @roster.put(own, Terms { sources, priority: given, turn })
     @service.flag_subscription(listener, group)
   } else {
     @roster.swap_remove(own)
@@ -391,6 +398,18 @@ pub fn Network.load(self, link: Link) -> Load {
 }
 
 pub fn Network.name(self, device: Device) -> Str { @service.name(device) }
+
+fn Network.is_repeat(self, own: Subscription, sources: Sources, priority: Priority?) -> Bool {
+  claim result == @has_asked_for(own, sources, priority)
+
+  if @roster.get(own)?.priority != priority { return false }
+  if @held.has(own) {
+    return Filter(own.listener, @roster[own].sources).agrees_with(Filter(own.listener, sources))
+  }
+
+  present = @service.filter(own.listener, own.group) else return false
+  present.agrees_with(Filter(own.listener, sources))
+}
 
 // Grants a request, and returns the lower priorities that it had to set aside.
 fn admit(
@@ -598,8 +617,14 @@ spec fn Network.has_asked_for(
   priority: Priority?,
 ) -> Bool {
   Subscription { listener, group } = own
-  (@held.has(own) or @service.serves(listener, group))
-    and level(@roster, own) == (priority else firm)
+  wants_newcomers: Bool? = if @held.has(own) and @roster.get(own) is some(terms) {
+    terms.sources is not :only(_)
+  } else {
+    @service.filter(listener, group)?.wants_by_default
+  }
+
+  level(@roster, own) == (priority else firm)
+    and wants_newcomers == (sources is not :only(_))
     and every source: Device {
       (@service.wants(listener, group, source)
           or is_asked(@roster, listener, Feed { source, group }))

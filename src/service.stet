@@ -393,7 +393,7 @@ fn Service.stream(self, feed: Feed) -> read Stream? {
   (try @streams.get(feed.group)).get(feed.source)
 }
 
-fn Service.filter(self, listener: Device, group: Group) -> read Filter? {
+internal fn Service.filter(self, listener: Device, group: Group) -> read Filter? {
   (try @listeners.get(group)).filters.get(listener)
 }
 

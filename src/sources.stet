@@ -12,7 +12,11 @@ internal fn Sources.named(self) -> [Device] {
 }
 
 // A listener's wish, in a form that's quick to test.
-internal type Filter { listener: Device, wants_by_default: Bool, exceptions: Set<Device> }
+internal type Filter {
+  listener: Device,
+  pub readonly wants_by_default: Bool,
+  exceptions: Set<Device>,
+}
 
 // What a listener is filed under: each source that it asks for by name, or else `any_source`.
 internal type Heading = any_source | source(Device)
@@ -32,6 +36,18 @@ internal fn Filter.new(listener: Device, sources: Sources) -> Filter {
 // No device gets its own packets back, since they would cross its cable twice.
 internal fn Filter.wants(self, source: Device) -> Bool {
   source != @listener and @exceptions.has(source) != @wants_by_default
+}
+
+// Whether two of a listener's filters want the same sources, now and later.
+internal fn Filter.agrees_with(self, other: Filter) -> Bool {
+  require @listener == other.listener
+
+  claim result
+    == (@wants_by_default == other.wants_by_default
+      and every source: Device { @wants(source) == other.wants(source) })
+
+  listed = @differences(other) else return false
+  listed.all(source => @wants(source) == other.wants(source))
 }
 
 internal fn Filter.is_empty(self) -> Bool {

@@ -38,3 +38,20 @@ test "a repeat on hold is refused or claims room, and keeps its age" {
     == Changes { put_on_hold: listed([(h.n, 2)]), restored: listed([(h.n, 1)]) }
   expect h.changes(h.trunk, 300) == holds([(h.m, 1), (h.n, 1)])
 }
+
+test "naming every device isn't the same as asking for all, since more may be plugged in" {
+  var h = House()
+  expect h.takes(h.m, 1, 4) == nobody and h.takes(h.n, 2, 4) == nobody
+  h.net.subscribe(h.m, Group(1), :only([h.a, h.b, h.c, h.console, h.n, h.desk, h.laptop]), 4)
+  expect h.takes(h.desk, 3, firm) == holds([(h.m, 1)])
+}
+
+test "asking for nobody repeats a subscription to just the device itself" {
+  var h = House()
+  h.net.subscribe(h.m, Group(1), :only([h.m]), 4)
+  h.net.subscribe(h.m, Group(1), :only([]), 4)
+  expect h.net.standing(h.m, Group(1)) == :served(4)
+
+  h.net.subscribe(h.m, Group(1), :only([]), 5)
+  expect h.net.standing(h.m, Group(1)) == :absent
+}

@@ -191,6 +191,15 @@ proof fn a_new_cable_frees_nobody(
   }
 }
 
+proof fn a_hold_asks_for_something(service: Service, roster: Roster, held: Subscription) {
+  require is_blocked(service, roster, held, _ => false)
+  claim any source: Device {
+    is_asked(roster, held.listener, Feed { source, group: held.group })
+  }
+
+  asking_for_nothing_fits(service, held, roster[held].sources)
+}
+
 proof fn only_the_changed_cable_is_blamed(service: Service, roster: Roster, resize: Resize) {
   claim every full: CableFull {
     if is_refused_even_so(service, roster, :resize(resize), none, full) {

@@ -243,3 +243,17 @@ internal proof fn a_new_capacity_adds_no_load(
     service.load_after(:resize(resize), link, is_aside) <= service.traffic(link)
   }
 }
+
+internal proof fn asking_for_nothing_fits(service: Service, own: Subscription, sources: Sources) {
+  claim every link: Link {
+    if every source: Device { source == own.listener or not asks_for(sources, source) } {
+      service.load_after(:subscribe(own, sources), link, _ => false) <= service.traffic(link)
+    }
+  } by {
+    sum_le(
+      service.feeds.keys(),
+      feed => service.would_use(:subscribe(own, sources), link, feed, _ => false),
+      feed => service.usage(link, feed),
+    )
+  }
+}
