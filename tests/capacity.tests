@@ -10,7 +10,7 @@ fn House.carries(self, link: Link, reserved: Int, capacity: Int) -> Bool {
 }
 
 fn House.full_camera(self, reserved: Int, needed: Int) -> CableFull {
-  CableFull { ..@full_trunk(reserved, needed), link: @a.uplink(), from: "A", to: "root" }
+  CableFull { ..@full_trunk(reserved, needed), link: @a.uplink(), from: "A", to: "stage" }
 }
 
 fn reversed(full: CableFull) -> CableFull {
@@ -111,15 +111,43 @@ test "a source's own cable has to fit its feeds, even with no listeners" {
   expect h.carries(h.a.uplink(), 600, 600)
 }
 
-test "a capacity that's too small both ways is refused in the direction that was named" {
+test "a capacity that's too small both ways is refused in the direction that needs more" {
   var h = House()
   expect h.announces(h.m, 4, 700) == nobody
   expect h.takes(h.console, 4, firm) == nobody and h.takes(h.n, 1, firm) == nobody
   if each(false, true) { expect h.takes(h.b, 4, 1) == nobody }
 
-  expect refusal_of(() => h.changes(h.trunk, 500)) == of_capacity(h.full_trunk(600, 600), 500)
-  expect refusal_of(() => h.changes(h.trunk.reversed(), 500))
+  link = each(h.trunk, h.trunk.reversed())
+  expect refusal_of(() => h.changes(link, 500))
     == reversed(of_capacity(h.full_trunk(700, 700), 500))
+}
+
+test "a refused capacity says what would do, and a tie goes to the direction that was named" {
+  var h = House()
+  expect h.takes(h.m, 1, firm) == nobody and h.takes(h.n, 2, 2) == nobody
+  down = refusal_of(() => h.changes(h.trunk, 500))
+  expect down == of_capacity(h.full_trunk(995, 600), 500)
+  expect "{down}"
+    == "the cable from stage to booth can't be lowered to 500 Mbit/s: it needs at least 600 Mbit/s"
+
+  expect h.announces(h.m, 4, 700) == nobody and h.takes(h.console, 4, firm) == nobody
+  up = refusal_of(() => h.changes(h.trunk, 500))
+  expect up == reversed(of_capacity(h.full_trunk(700, 700), 500))
+  expect "{up}"
+    == "the cable from booth to stage can't be lowered to 500 Mbit/s: it needs at least 700 Mbit/s"
+
+  expect h.changes(h.trunk, 700) == holds([(h.n, 2)]) and h.announces(h.m, 4, 600) == nobody
+  tie = of_capacity(h.full_trunk(600, 600), 500)
+  expect refusal_of(() => h.changes(h.trunk, 500)) == tie
+  expect refusal_of(() => h.changes(h.trunk.reversed(), 500)) == reversed(tie)
+}
+
+test "any other refusal says that the cable is full, even if it has no room at all" {
+  var h = House()
+  expect h.takes(h.m, 1, firm) == nobody and h.changes(h.trunk, 600) == nobody
+  expect "{refusal_of(() => h.takes(h.desk, 3, firm))}"
+    == "the cable from stage to booth is full: it carries 600 Mbit/s of 600 Mbit/s, "
+      + "and would need 608 Mbit/s"
 }
 
 test "any capacity above 0 can be given" {

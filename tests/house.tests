@@ -1,6 +1,6 @@
 // The network that the tests of holds share. Each number is a capacity or a rate in Mbit/s.
 //
-//     root ─1000─ cameras a, b and c, console
+//    stage ─1000─ cameras a, b and c, console
 //          ─1000─ booth ─1000─ monitors m and n
 //                       ─ 100─ desk, laptop
 import stagecast { CableFull, Changes, Device, Feed, Group, Link, Network, Priority, Subscription }
@@ -24,7 +24,7 @@ pub data House {
 
 // a sends 600 on group 1, b 395 on group 2, and the console 8 on group 3.
 pub fn House.new() -> House {
-  var net = Network("root")
+  var net = Network("stage")
   booth = net.add_switch("booth", net.root(), 1000 * megabit)
   a = net.add_device("A", net.root(), 1000 * megabit)
   b = net.add_device("B", net.root(), 1000 * megabit)
@@ -80,7 +80,7 @@ pub fn House.trunk_carries(self, rate: Int) -> Bool { @net.load(@trunk).reserved
 pub fn House.full_trunk(self, reserved: Int, needed: Int) -> CableFull {
   CableFull {
     link: @trunk,
-    from: "root",
+    from: "stage",
     to: "booth",
     capacity: 1000 * megabit,
     reserved: reserved * megabit,
