@@ -121,6 +121,23 @@ pub fn no_capacity_interrupts_a_firm_subscription(
   not is_firm or net.send(feed).receivers.has(listener) == did_receive
 }
 
+// After a capacity is refused, any other is granted just if it's at least what was given as needed.
+pub fn a_refused_capacity_gives_the_least_that_would_do(
+  edit net: Network,
+  link: Link,
+  first: Rate,
+  second: Rate,
+) -> Bool {
+  claim result
+
+  _ = net.set_capacity_and_report(link, first) catch full {
+    _ = net.set_capacity_and_report(link, second) catch _ { return second < full.needed }
+    return second >= full.needed
+  }
+
+  true
+}
+
 // The calls that return nothing do just what those that report do, so the same claims hold of them.
 pub fn reporting_makes_no_difference(
   net: Network,

@@ -274,6 +274,16 @@ pub fn Network.set_capacity_and_report(edit self, link: Link, capacity: Rate) ->
       and is_refused_even_so(@service, @roster, :resize(Resize { link, capacity }), none, full)
   }
 
+  // It's refused just if it's less than one direction needs, and the refusal has the greater need.
+  spec ahead = (old self).firm_load(link)
+  spec back = (old self).firm_load(link.reversed())
+
+  claim fails == (capacity < max(ahead, back))
+  claim if fails CableFull(full) {
+    full.needed == max(ahead, back)
+      and full.link == if back > ahead { link.reversed() } else { link }
+  }
+
   claim every other: Link {
     is_changed = succeeds and (other == link or other == link.reversed())
     @service.fabric.ledger.capacity(other)
@@ -690,6 +700,21 @@ spec fn is_refused_even_so(
   needed =
     service.load_after(request, full.link, other => level(roster, other) < (priority else firm))
   service.fabric.is_true_refusal(full, needed, request.resizing())
+}
+
+// What a link would carry if only the firm subscriptions were served.
+spec fn Network.firm_load(self, link: Link) -> Int {
+  @service.feeds.keys().sum(feed => firm_use(@service, @roster, link, feed))
+}
+
+spec fn firm_use(service: Service, roster: Roster, link: Link, feed: Feed) -> Int {
+  is_needed = link.is_uplink_of(feed.source) or any listener: Device {
+    service.wants(listener, feed.group, feed.source)
+      and service.fabric.is_on_route(link, feed, listener)
+      and not roster.has(Subscription { listener, group: feed.group })
+  }
+
+  if is_needed { service.rate(feed) } else { 0 }
 }
 
 // No subscription has changed, apart from `own` and from going on or off hold.

@@ -125,9 +125,12 @@ pub fn Model.hops_to_blame(self) -> List<Hop> {
   nearest
 }
 
-// A new capacity is blamed on the direction that was named, if that one is overloaded.
+// A new capacity is blamed on the direction that needs more, or else on the one that was named.
 pub fn Model.hops_to_blame_for(self, request: Request) -> List<Hop> {
-  if request is :set_capacity(hop, _) and @overloads().has(hop) { [hop] } else { @hops_to_blame() }
+  :set_capacity(hop, _) = request else return @hops_to_blame()
+  back = Hop { from: hop.to, to: hop.from }
+  loads = @loads()
+  if loads[back] > loads[hop] { [back] } else { [hop] }
 }
 
 pub fn Model.ranked(self, members: [Member]) -> List<Member> {

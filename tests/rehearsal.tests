@@ -214,6 +214,7 @@ fn Rig.ask_both(edit self, request: Request) {
   changes = @ask_network(request) catch full {
     @expect_true_reason(full, wanted, wanted.hops_to_blame_for(request))
     @refusal_count += 1
+    expect "{full}".contains("can't be lowered") == (request is :set_capacity(_, _))
     if request is :set_capacity(_, _) { @repatches.push(none) }
     return
   }
