@@ -1,11 +1,6 @@
 # Notes
 
 ## Open questions
-- What should happen if a cable's new capacity is too small for its firm subscriptions, or for the
-  feeds that its own device sends? The ticket doesn't say, and neither can give way. Today the change
-  is refused with `CableFull` and nothing changes, which keeps rules 3 and 4. The refusal gives the
-  capacity that was asked for, what the link carries now, and what it would need with every
-  subscription that has a priority set aside.
 - If a device has subscribed to only itself, is `:only([])` at the same priority a repeat, or does it
   unsubscribe? Today it's a repeat, since naming the device itself makes no difference, so `standing`
   still says that it's served. It gets nothing either way.
@@ -30,6 +25,8 @@
     but not with the rest of the network. Forwarding is one lookup.
 12. A cable's capacity changes only when the caller asks to change that cable, and no call moves a cable.
 13. Repeating a served subscription changes no answer, then or later. Any repeat keeps its age.
+14. Asking at once for the capacity that a refused change of capacity gave as needed succeeds, and
+    anything less is refused.
 
 ## Other rules that a user would notice
 - A feed that doesn't fit on the way to a firm subscriber is refused. So one firm listener on a thin
@@ -53,7 +50,6 @@
   source's own cable names that one. Otherwise it's the first that's found on the way from a
   listener toward a source, among the listeners that weren't set aside. The reason for a hold is
   chosen in the same way, with nobody set aside.
-- If a new capacity is too small in both directions, the refusal names the one that the caller named.
 - Rates and capacities must be above 0. Names are only labels, and needn't be unique.
 - Switches and devices can be added at any time, but not unplugged.
 - A switch or a device from another network is taken for the one that was added in the same turn

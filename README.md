@@ -132,8 +132,13 @@ If what the cable carries no longer fits, the three steps above are followed, se
 the firm subscriptions. Either way, those already on hold are then tried.
 
 A firm subscription never gives way, and a feed always takes up its source's own cable. So a capacity
-that's too small for those is refused. That refusal's `capacity` is the one that was asked for, and
-`needed` is the least that would do for the direction that it names.
+that's too small for those is refused, and nothing changes. The refusal names the direction that needs
+more, or yours if they need the same. Its `capacity` is the one that you asked for, and `needed` is the
+least that would be granted:
+
+```text
+the cable from booth to stage can't be lowered to 500 Mbit/s: it needs at least 700 Mbit/s
+```
 
 ## Limits
 - A part of another network may pass for a local one, since only its number is checked.
@@ -237,8 +242,7 @@ or less is stopped in the same way, and `set_capacity` panics if the network has
 
 ## What's only tested
 - Of several full cables, a refusal names the announcing source's own, or else the first on the way
-  from a listener toward a source. A capacity that's too small both ways is refused in the direction
-  that was named.
+  from a listener toward a source.
 - Those already on hold are tried in rank order, after those set aside have been put back.
 - A subscription or an announcement that needs more bandwidth, and fits, puts nobody on hold.
 - `standing` tells a served subscription from an absent one, and gives the right priority.

@@ -43,8 +43,8 @@ internal fn Ledger.resized_capacity(self, link: Link, resize: Resize?) -> Rate {
   }
 }
 
-// Meets all of the demands or none of them. It fails with the first that doesn't fit. A link that's
-// resized has to have a demand, even if that's 0.
+// Meets all of the demands or none of them, and fails as `check` does. A link that's resized has to
+// have a demand, even if that's 0.
 internal fn Ledger.adjust(edit self, demands: Demands, resize: Resize? = none) fails Overload {
   proved require has_resized_links(demands, resize)
   claim fails == any link, extra in demands { (old self).is_overloaded_by(link, extra, resize) }
@@ -56,6 +56,7 @@ internal fn Ledger.adjust(edit self, demands: Demands, resize: Resize? = none) f
 
   claim if fails Overload { link, needed } {
     needed == @reserved(link) + (demands.get(link) else 0)
+      and is_fuller_direction(link, needed, @needed(link.reversed(), demands), resize)
   }
 
   claim @link_count() == (old self).link_count()
@@ -78,8 +79,9 @@ internal fn Ledger.adjust(edit self, demands: Demands, resize: Resize? = none) f
   }
 }
 
-// Fails with the first of the demands that doesn't fit.
+// Fails with the first of the demands that doesn't fit, or with a resized cable's fuller direction.
 internal fn Ledger.check(self, demands: Demands, resize: Resize?) fails Overload {
+  proved require has_resized_links(demands, resize)
   claim fails == any link, extra in demands { @is_overloaded_by(link, extra, resize) }
   claim if succeeds {
     every link, _ in demands { link.index < @link_count() }
@@ -89,6 +91,14 @@ internal fn Ledger.check(self, demands: Demands, resize: Resize?) fails Overload
     demands.get(link) is some(extra)
       and @is_overloaded_by(link, extra, resize)
       and needed == @reserved(link) + extra
+      and is_fuller_direction(link, needed, @needed(link.reversed(), demands), resize)
+  }
+
+  if resize is some(Resize { link, capacity }) {
+    ahead = @load(link).reserved + demands[link]
+    back = @load(link.reversed()).reserved + demands[link.reversed()]
+    if back > max(ahead, capacity) { fail Overload { link: link.reversed(), needed: back } }
+    if ahead > capacity { fail Overload { link, needed: ahead } }
   }
 
   for link, extra in demands {
@@ -105,6 +115,16 @@ internal fn Ledger.has_room(self, link: Link, extra: i128, resize: Resize?) -> B
 
 spec fn Ledger.is_overloaded_by(self, link: Link, extra: i128, resize: Resize?) -> Bool {
   @loads.get(link.index) is some(load) and extra > @capacity_after(link, resize) - load.reserved
+}
+
+spec fn Ledger.needed(self, link: Link, demands: Demands) -> Int {
+  @reserved(link) + (demands.get(link) else 0)
+}
+
+// If the link is being resized, it needs more than the way back, or as much and is the one named.
+internal spec fn is_fuller_direction(link: Link, needed: Int, back: Int, resize: Resize?) -> Bool {
+  cable = resize else return true
+  if link == cable.link { needed >= back } else { link != cable.link.reversed() or needed > back }
 }
 
 internal spec fn has_resized_links(demands: Demands, resize: Resize?) -> Bool {

@@ -2,7 +2,9 @@
 // the forwarding tables and the reservations in step.
 part preview, proofs/bookings, proofs/fabric
 
-import ./bandwidth { Demands, Ledger, Overload, Rate, Resize, has_resized_links, rate_text }
+import ./bandwidth {
+  Demands, Ledger, Overload, Rate, Resize, has_resized_links, is_fuller_direction, rate_text,
+}
 import ./flags { Flags }
 import ./forwarding { Feed, Table }
 import ./ports { Port, PortMask }
@@ -47,11 +49,19 @@ spec data Booking { feed: Feed, link: Link, extra: Int }
 
 // Says why a request was refused. `link` is the full direction of the cable, and `from` and `to`
 // name its ends. It has `reserved` now, and the request would have brought that to `needed`. If the
-// request was for a new capacity, then `capacity` is the one that it asked for.
+// request was for a new capacity, then `capacity` is the one that it asked for, and `needed` is the
+// least that would do.
 pub data CableFull { link: Link, from: Text, to: Text, capacity: Rate, reserved: Int, needed: i128 }
 
 CableFull is Shown {
   fn text(self) -> Text {
+    // No cable carries more than its own capacity, so this one was asked for. A field that said so
+    // would break programs that build or match a CableFull.
+    if @reserved > @capacity {
+      return "the cable from {@from} to {@to} can't be lowered to {rate_text(@capacity)}: "
+        + "it needs at least {rate_text(@needed)}"
+    }
+
     "the cable from {@from} to {@to} is full: it carries {rate_text(@reserved)} "
       + "of {rate_text(@capacity)}, and would need {rate_text(@needed)}"
   }
@@ -356,6 +366,12 @@ internal fn Fabric.check(self, plan: Plan) fails CableFull {
 
   claim if fails CableFull(full) {
     @is_true_refusal(full, @ledger.reserved(full.link) + plan.demand(full.link), plan.resize)
+      and is_fuller_direction(
+        full.link,
+        full.needed,
+        @load_under(plan, full.link.reversed()),
+        plan.resize,
+      )
   }
 
   @ledger.check(plan.demands, plan.resize) catch overload { fail @explain(overload, plan) }
@@ -371,6 +387,12 @@ internal fn Fabric.apply(edit self, plan: Plan) fails CableFull {
 
   claim if fails CableFull(full) {
     @is_true_refusal(full, @ledger.reserved(full.link) + plan.demand(full.link), plan.resize)
+      and is_fuller_direction(
+        full.link,
+        full.needed,
+        @load_under(plan, full.link.reversed()),
+        plan.resize,
+      )
   }
 
   @ledger.adjust(plan.demands, plan.resize) catch overload { fail @explain(overload, plan) }
@@ -613,6 +635,10 @@ internal spec fn Plan.has_cut(
         and @share(link, feed) == before.share(link, feed) - if is_new { stream.rate } else { 0 }
     }
   }
+}
+
+spec fn Fabric.load_under(self, plan: Plan, link: Link) -> Int {
+  @ledger.reserved(link) + plan.demand(link)
 }
 
 internal spec fn Fabric.is_overloaded_by(self, plan: Plan, link: Link) -> Bool {

@@ -2,7 +2,7 @@
 // methods that just pass a call on have the rest of their claims in service.stet.
 part proofs/network
 
-import ./bandwidth { Load, Rate, Resize }
+import ./bandwidth { Load, Rate, Resize, is_fuller_direction }
 import ./fabric { CableFull, Stream, totals_compare }
 import ./forwarding { Feed, Group, Subscription }
 import ./ports { Port, PortMask }
@@ -275,14 +275,17 @@ pub fn Network.set_capacity_and_report(edit self, link: Link, capacity: Rate) ->
   }
 
   // It's refused just if it's less than one direction needs, and the refusal has the greater need.
-  spec ahead = (old self).firm_load(link)
-  spec back = (old self).firm_load(link.reversed())
+  spec ahead = firm_load(old @service, old @roster, link)
+  spec back = firm_load(old @service, old @roster, link.reversed())
 
   claim fails == (capacity < max(ahead, back))
   claim if fails CableFull(full) {
     full.needed == max(ahead, back)
       and full.link == if back > ahead { link.reversed() } else { link }
   }
+
+  // CableFull's words go by this.
+  claim if fails CableFull(full) { full.reserved > full.capacity }
 
   claim every other: Link {
     is_changed = succeeds and (other == link or other == link.reversed())
@@ -303,8 +306,9 @@ pub fn Network.set_capacity_and_report(edit self, link: Link, capacity: Rate) ->
   claim every feed: Feed { @service.rate(feed) == (old @service).rate(feed) }
 
   request = Request.resize(Resize { link, capacity })
-  proof only_the_changed_cable_is_blamed(@service, @roster, Resize { link, capacity })
+  proof a_refused_capacity_has_the_firm_load(@service, @roster, Resize { link, capacity })
   rivals = admit(edit @service, @roster, request, none)
+  proof the_firm_load_is_carried(old @service, @service, @roster)
   proof rivals_leave_only_their_betters(
     old @service,
     @service,
@@ -445,20 +449,21 @@ fn admit(
 
   service.grant(request) catch full {
     if roster.is_empty() {
-      proof sum_same(
-        service.feeds_after(request).keys(),
-        feed => service.would_use(request, full.link, feed, _ => false),
-        feed => service.would_use(
-          request,
-          full.link,
-          feed,
-          other => level(roster, other) < (priority else firm),
-        ),
-      )
+      proof a_refusal_goes_by_levels(service, roster, request, priority, full, _ => false)
       fail full
     }
 
-    return service.grant_over(request, other => is_below(roster, other, priority))
+    return service.grant_over(request, other => is_below(roster, other, priority)) catch even_so {
+      proof a_refusal_goes_by_levels(
+        service,
+        roster,
+        request,
+        priority,
+        even_so,
+        other => is_below(roster, other, priority),
+      )
+      fail even_so
+    }
   }
 
   Set()
@@ -697,14 +702,29 @@ spec fn is_refused_even_so(
   priority: Priority?,
   full: CableFull,
 ) -> Bool {
-  needed =
-    service.load_after(request, full.link, other => level(roster, other) < (priority else firm))
+  needed = least_load(service, roster, request, priority, full.link)
+  back = least_load(service, roster, request, priority, full.link.reversed())
   service.fabric.is_true_refusal(full, needed, request.resizing())
+    and is_fuller_direction(full.link, needed, back, request.resizing())
+}
+
+spec fn least_load(
+  service: Service,
+  roster: Roster,
+  request: Request,
+  priority: Priority?,
+  link: Link,
+) -> Int {
+  opaque
+
+  service.load_after(request, link, other => level(roster, other) < (priority else firm))
 }
 
 // What a link would carry if only the firm subscriptions were served.
-spec fn Network.firm_load(self, link: Link) -> Int {
-  @service.feeds.keys().sum(feed => firm_use(@service, @roster, link, feed))
+spec fn firm_load(service: Service, roster: Roster, link: Link) -> Int {
+  opaque
+
+  service.feeds.keys().sum(feed => firm_use(service, roster, link, feed))
 }
 
 spec fn firm_use(service: Service, roster: Roster, link: Link, feed: Feed) -> Int {

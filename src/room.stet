@@ -16,6 +16,7 @@ internal fn Service.grant(edit self, request: Request) fails CableFull {
   claim if fails { identical(self, old self) }
   claim if fails CableFull(full) {
     @fabric.is_true_refusal(full, @load_after(request, full.link, _ => false), request.resizing())
+      and @names_fuller_direction(full, request, _ => false)
   }
 
   claim if succeeds { @has_granted(old self, request, _ => false) }
@@ -51,6 +52,7 @@ internal fn Service.grant_over(
   claim if fails { identical(self, old self) }
   claim if fails CableFull(full) {
     @fabric.is_true_refusal(full, @load_after(request, full.link, gives_way), request.resizing())
+      and @names_fuller_direction(full, request, gives_way)
   }
 
   claim if succeeds { (old self).are_rivals(result, request, gives_way) }
@@ -87,6 +89,7 @@ fn Service.rivals(
 
   claim if fails CableFull(full) {
     @fabric.is_true_refusal(full, @load_after(request, full.link, gives_way), request.resizing())
+      and @names_fuller_direction(full, request, gives_way)
   }
 
   preview = Preview(@plan(request, gives_way))
@@ -368,6 +371,16 @@ internal spec fn Service.load_after(
   is_aside: fn(Subscription) -> Bool,
 ) -> Int {
   @feeds_after(request).keys().sum(feed => @would_use(request, link, feed, is_aside))
+}
+
+internal spec fn Service.names_fuller_direction(
+  self,
+  full: CableFull,
+  request: Request,
+  is_aside: fn(Subscription) -> Bool,
+) -> Bool {
+  back = @load_after(request, full.link.reversed(), is_aside)
+  is_fuller_direction(full.link, full.needed, back, request.resizing())
 }
 
 internal spec fn Service.has_room_for(

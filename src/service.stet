@@ -2,7 +2,7 @@
 // listens to each group, and turns each request into one plan for the fabric.
 part room, proofs/room, proofs/service
 
-import ./bandwidth { Load, Rate, Resize }
+import ./bandwidth { Load, Rate, Resize, is_fuller_direction }
 import ./fabric {
   CableFull, Fabric, Plan, Preview, Stream, a_feed_never_turns_back,
   a_route_runs_from_cable_to_cable, shares_add_up, totals_compare, trimmed_flags_stay_rooted,
@@ -283,7 +283,11 @@ internal fn Service.unsubscribe(edit self, listener: Device, group: Group) {
 fn Service.resize(edit self, resize: Resize) fails CableFull {
   claim terminates
   claim if fails { identical(self, old self) }
-  claim if fails CableFull(full) { @fabric.is_true_refusal(full, @traffic(full.link), resize) }
+  claim if fails CableFull(full) {
+    @fabric.is_true_refusal(full, @traffic(full.link), resize)
+      and is_fuller_direction(full.link, full.needed, @traffic(full.link.reversed()), resize)
+  }
+
   claim identical(@streams, old @streams) and identical(@listeners, old @listeners)
   claim identical(@fabric.tree, (old @fabric).tree) and @keeps_flags_of(old self)
   claim if succeeds {
@@ -535,7 +539,7 @@ internal spec fn Service.rate(self, feed: Feed) -> Int {
 }
 
 // How much of a link a feed takes up, going by the forwarding tables.
-spec fn Service.usage(self, link: Link, feed: Feed) -> Int {
+internal spec fn Service.usage(self, link: Link, feed: Feed) -> Int {
   if @fabric.forwards(link, feed) { @rate(feed) } else { 0 }
 }
 

@@ -191,6 +191,49 @@ proof fn a_new_cable_frees_nobody(
   }
 }
 
+// It makes no difference how the lower priorities are picked out.
+proof fn a_refusal_goes_by_levels(
+  service: Service,
+  roster: Roster,
+  request: Request,
+  priority: Priority?,
+  full: CableFull,
+  is_aside: fn(Subscription) -> Bool,
+) {
+  require every other: Subscription {
+    is_aside(other) == (level(roster, other) < (priority else firm))
+  }
+
+  require service.fabric.is_true_refusal(
+    full,
+    service.load_after(request, full.link, is_aside),
+    request.resizing(),
+  )
+  require service.names_fuller_direction(full, request, is_aside)
+  claim is_refused_even_so(service, roster, request, priority, full)
+
+  sum_same(
+    service.feeds_after(request).keys(),
+    feed => service.would_use(request, full.link, feed, is_aside),
+    feed => service.would_use(
+      request,
+      full.link,
+      feed,
+      other => level(roster, other) < (priority else firm),
+    ),
+  )
+  sum_same(
+    service.feeds_after(request).keys(),
+    feed => service.would_use(request, full.link.reversed(), feed, is_aside),
+    feed => service.would_use(
+      request,
+      full.link.reversed(),
+      feed,
+      other => level(roster, other) < (priority else firm),
+    ),
+  )
+}
+
 proof fn a_hold_asks_for_something(service: Service, roster: Roster, held: Subscription) {
   require is_blocked(service, roster, held, _ => false)
   claim any source: Device {
@@ -200,14 +243,63 @@ proof fn a_hold_asks_for_something(service: Service, roster: Roster, held: Subsc
   asking_for_nothing_fits(service, held, roster[held].sources)
 }
 
-proof fn only_the_changed_cable_is_blamed(service: Service, roster: Roster, resize: Resize) {
+proof fn a_refused_capacity_has_the_firm_load(service: Service, roster: Roster, resize: Resize) {
+  spec ahead = firm_load(service, roster, resize.link)
+  spec back = firm_load(service, roster, resize.link.reversed())
+
   claim every full: CableFull {
     if is_refused_even_so(service, roster, :resize(resize), none, full) {
-      full.link == resize.link or full.link == resize.link.reversed()
+      full.link == (if back > ahead { resize.link.reversed() } else { resize.link })
+        and full.needed == max(ahead, back)
+        and resize.capacity == full.capacity
+        and full.capacity < full.needed <= full.reserved
+    }
+  } by {
+    prove full.link == resize.link or full.link == resize.link.reversed()
+    prove resize.link.reversed().reversed() == resize.link
+    a_new_capacity_leaves_the_firm_load(service, roster, resize, full.link)
+    a_new_capacity_leaves_the_firm_load(service, roster, resize, full.link.reversed())
+    prove if full.link == resize.link { ahead >= back }
+    prove if full.link != resize.link { back > ahead }
+  }
+}
+
+proof fn a_new_capacity_leaves_the_firm_load(
+  service: Service,
+  roster: Roster,
+  resize: Resize,
+  link: Link,
+) {
+  claim least_load(service, roster, :resize(resize), none, link) == firm_load(service, roster, link)
+  claim firm_load(service, roster, link) <= service.traffic(link)
+
+  a_new_capacity_adds_no_load(service, resize, other => level(roster, other) < firm)
+  sum_same(
+    service.feeds.keys(),
+    feed => service.would_use(:resize(resize), link, feed, other => level(roster, other) < firm),
+    feed => firm_use(service, roster, link, feed),
+  )
+}
+
+proof fn the_firm_load_is_carried(before: Service, after: Service, roster: Roster) {
+  require every feed: Feed { after.rate(feed) == before.rate(feed) }
+  require identical(after.fabric.tree, before.fabric.tree)
+  require every listener: Device {
+    every feed: Feed {
+      roster.has(Subscription { listener, group: feed.group })
+        or after.wants(listener, feed.group, feed.source)
+          == before.wants(listener, feed.group, feed.source)
     }
   }
 
-  a_new_capacity_adds_no_load(service, resize, other => level(roster, other) < firm)
+  claim every link: Link { firm_load(before, roster, link) <= after.traffic(link) } by {
+    totals_compare(
+      before.feeds,
+      feed => firm_use(before, roster, link, feed),
+      after.feeds,
+      feed => after.usage(link, feed),
+    )
+  }
 }
 
 spec fn is_in_line_from(line: [Subscription], start: Int, subscription: Subscription) -> Bool {
