@@ -1,7 +1,7 @@
 // Makes each kind of call all over a small network and a large one. Each listener only wants a
 // source on the next switch, so no call has more to do in the large network.
 import random { Rng }
-import stagecast { Device, Feed, Group, Network, Switch }
+import stagecast { Device, Feed, Group, Network, Priority, Switch }
 import ./meter { bytes_held, metered, steps_taken }
 
 type Shape = chain | vine | binary | wide
@@ -135,6 +135,59 @@ fn steps_to_make_room(crowd_size: Int) -> Map<Text, Int> {
     expect net.set_capacity(close.source.uplink(), 4) fails _
   })
 
+  steps
+}
+
+test "a call that frees no room doesn't cost twice as much with 16 times as many on hold" {
+  set_time_limit(120s)
+  priority = Priority.of(each(0, 1, 7))
+  small = steps_beside_holds(100, priority)
+  large = steps_beside_holds(1600, priority)
+  expect large.keys().filter(call => large[call] >= 2 * small[call]) == []
+}
+
+fn steps_beside_holds(hold_count: Int, priority: Priority?) -> Map<Text, Int> {
+  var net = Network("hub"), last = net.add_switch("thin", net.root(), 10), seats = List<Device>()
+  trunk = last.downlink() else panic("only the root has no parent")
+  desk = net.add_device("desk", last, 100)
+  wide = Feed { source: net.add_device("wide", net.root(), 100), group: Group(0) }
+  close = Feed { ..wide, source: net.add_device("close", net.root(), 100) }
+  for n in 0..hold_count {
+    last = net.add_switch("row", last, 100)
+    seats.push(net.add_device("seat", last, 100))
+    net.subscribe(seats[n], wide.group, priority: 1 + n % 7)
+  }
+
+  net.announce(wide, 11)
+
+  var steps = Map<Text, Int>()
+  count(edit steps, "announce", () => net.announce(close, 1))
+  count(
+    edit steps,
+    "subscribe",
+    () => net.subscribe(desk, wide.group, :only([close.source]), priority),
+  )
+  count(
+    edit steps,
+    "repeat",
+    () => net.subscribe(desk, wide.group, :only([close.source]), priority),
+  )
+  count(
+    edit steps,
+    "ask for more",
+    () => net.subscribe(desk, wide.group, :all_but([wide.source]), priority),
+  )
+  count(edit steps, "raise a rate", () => net.announce(close, 2))
+  count(edit steps, "trim a capacity", () => net.set_capacity(trunk, 9))
+  count(edit steps, "end a hold", () => net.unsubscribe(seats[0], wide.group))
+  count(
+    edit steps,
+    "ask for nobody",
+    () => net.subscribe(seats[1], wide.group, :only([]), priority),
+  )
+  count(edit steps, "leave twice", () => net.unsubscribe(seats[0], wide.group))
+  count(edit steps, "withdraw nothing", () => net.withdraw(Feed { ..wide, group: Group(1) }))
+  expect net.on_hold().size == hold_count - 2
   steps
 }
 
