@@ -21,8 +21,8 @@
 9. A subscription goes on hold only if it can't fit beside the served ones that rank above it, and
    none stays on hold that would fit.
 10. A subscription on hold is granted nothing, receives nothing, reserves nothing and blocks no request.
-11. A call's work may grow with the subscriptions that are on hold or that share a full cable with it,
-    but not with the rest of the network. Forwarding is one lookup.
+11. A call's work may grow with the subscriptions that share a full cable with it, and with those on
+    hold if it frees room, but not with the rest of the network. Forwarding is one lookup.
 12. A cable's capacity changes only when the caller asks to change that cable, and no call moves a cable.
 13. Repeating a served subscription changes no answer, then or later. Any repeat keeps its age.
 14. Asking at once for the capacity that a refused change of capacity gave as needed succeeds, and

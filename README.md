@@ -107,8 +107,8 @@ done:
 3. Otherwise it's granted, and those set aside are put back in rank order, each if it fits. The rest
    go on hold.
 
-At the end of every successful change, those already on hold are tried in rank order, and each that
-fits is restored, and keeps its age. Coming back displaces nobody. To claim room from lower
+At the end of every change that frees room, those already on hold are tried in rank order, and each
+that fits is restored, and keeps its age. Coming back displaces nobody. To claim room from lower
 priorities, subscribe again. If that's refused, the subscription stays on hold.
 
 ## Changing a capacity
@@ -129,7 +129,7 @@ monitor is back
 ```
 
 If what the cable carries no longer fits, the three steps above are followed, setting aside all but
-the firm subscriptions. Either way, those already on hold are then tried.
+the firm subscriptions. Either way, any that are on hold and now fit are restored.
 
 A firm subscription never gives way, and a feed always takes up its source's own cable. So a capacity
 that's too small for those is refused, and nothing changes. The refusal names the direction that needs
@@ -162,8 +162,9 @@ that it has had, until they've all gone.
 Priorities add to that, but only in a network that uses them:
 - A subscription that has one marks its routes, as far back as they're marked already.
 - A request that doesn't fit goes through the subscriptions behind the cables that it overloads.
-- Every successful change tries each subscription on hold. A try can walk the whole of that
-  subscription's routes, so many holds are slow in a tree that's thousands of switches deep.
+- A call that frees room tries each subscription on hold, and a try can walk the whole of that
+  subscription's routes. Those calls are withdrawing, lowering a rate, giving up a feed that's being
+  delivered, raising a capacity, and any that sets others aside. No other change goes through the holds.
 - The network keeps room for the most such subscriptions that it has had.
 
 ## What's proved

@@ -141,6 +141,7 @@ pub fn Network.announce_and_report(edit self, feed: Feed, rate: Rate) -> Changes
   claim @keeps_others(old self, none)
 
   request = Request.announce(Stream { feed, rate })
+  may_restore = @may_restore(request)
   rivals = admit(edit @service, @roster, request, none)
   if not @roster.is_empty() { @service.flag_audience(feed, other => @roster.has(other)) }
   proof rivals_leave_only_their_betters(
@@ -151,7 +152,11 @@ pub fn Network.announce_and_report(edit self, feed: Feed, rate: Rate) -> Changes
     rivals,
     other => is_below(old @roster, other, none),
   )
-  settle(edit @service, edit @held, @roster, rivals)
+  proof if rivals.is_empty() and not may_restore {
+    holds_stay(old @service, old @roster, @service, @roster, @held)
+  }
+
+  settle(edit @service, edit @held, @roster, rivals, may_restore)
 }
 
 // Withdraws, and says who was restored.
@@ -162,8 +167,13 @@ pub fn Network.withdraw_and_report(edit self, feed: Feed) -> Changes {
   claim @service.keeps_other_rates(old @service, feed) and @service.keeps_wiring_of(old @service)
   claim @keeps_others(old self, none)
 
+  may_restore = @service.stream(feed) is not none
   @service.withdraw(feed)
-  settle(edit @service, edit @held, @roster, Set())
+  proof if not may_restore {
+    holds_stay(old @service, old @roster, @service, @roster, @held)
+  }
+
+  settle(edit @service, edit @held, @roster, Set(), may_restore)
 }
 
 // Subscribes, and says who else was put on hold and who was restored.
@@ -223,6 +233,7 @@ pub fn Network.subscribe_and_report(
 
   proof if @held.has(own) { a_hold_asks_for_something(@service, @roster, own) }
   request = Request.subscribe(own, sources)
+  may_restore = @may_restore(request)
   rivals = admit(edit @service, @roster, request, priority)
   @held.swap_remove(own)
   if priority is some(given) and @service.serves(listener, group) {
@@ -242,7 +253,11 @@ pub fn Network.subscribe_and_report(
     rivals,
     other => is_below(old @roster, other, priority),
   )
-  settle(edit @service, edit @held, @roster, rivals)
+  proof if rivals.is_empty() and not may_restore {
+    holds_stay(old @service, old @roster, @service, @roster, @held)
+  }
+
+  settle(edit @service, edit @held, @roster, rivals, may_restore)
 }
 
 // Unsubscribes, and says who was restored.
@@ -258,10 +273,15 @@ pub fn Network.unsubscribe_and_report(edit self, listener: Device, group: Group)
   claim @only_affects(result, old self, mine)
 
   own = Subscription { listener, group }
+  may_restore = @may_restore(:subscribe(own, :only([])))
   @service.unsubscribe(listener, group)
   @held.swap_remove(own)
   @roster.swap_remove(own)
-  settle(edit @service, edit @held, @roster, Set())
+  proof if not may_restore {
+    holds_stay(old @service, old @roster, @service, @roster, @held)
+  }
+
+  settle(edit @service, edit @held, @roster, Set(), may_restore)
 }
 
 // Changes a capacity, and says who was put on hold and who was restored.
@@ -307,6 +327,7 @@ pub fn Network.set_capacity_and_report(edit self, link: Link, capacity: Rate) ->
 
   request = Request.resize(Resize { link, capacity })
   proof a_refused_capacity_has_the_firm_load(@service, @roster, Resize { link, capacity })
+  may_restore = @may_restore(request)
   rivals = admit(edit @service, @roster, request, none)
   proof the_firm_load_is_carried(old @service, @service, @roster)
   proof rivals_leave_only_their_betters(
@@ -317,7 +338,11 @@ pub fn Network.set_capacity_and_report(edit self, link: Link, capacity: Rate) ->
     rivals,
     other => is_below(old @roster, other, none),
   )
-  settle(edit @service, edit @held, @roster, rivals)
+  proof if rivals.is_empty() and not may_restore {
+    holds_stay(old @service, old @roster, @service, @roster, @held)
+  }
+
+  settle(edit @service, edit @held, @roster, rivals, may_restore)
 }
 
 // Whether a device's subscription to a group is absent, served or on hold, and its priority.
@@ -425,6 +450,11 @@ fn Network.is_repeat(self, own: Subscription, sources: Sources, priority: Priori
   present.agrees_with(Filter(own.listener, sources))
 }
 
+// Whether a request could let one on hold fit, if it set nobody aside.
+fn Network.may_restore(self, request: Request) -> Bool {
+  not @held.is_empty() and @service.frees_room(request)
+}
+
 // Grants a request, and returns the lower priorities that it had to set aside.
 fn admit(
   edit service: Service,
@@ -470,13 +500,18 @@ fn admit(
 }
 
 // Ends every change. It puts back each rival that fits, and then restores each that was already on
-// hold and fits. The rest are left on hold.
+// hold and fits. The rest are left on hold. None of those fitted before the change, so they aren't
+// tried unless it has freed some room.
 fn settle(
   edit service: Service,
   edit held: Set<Subscription>,
   roster: Roster,
   rivals: Set<Subscription>,
+  may_restore: Bool,
 ) -> Changes {
+  proved require may_restore
+    or not rivals.is_empty()
+    or every other in held { is_blocked(service, roster, other, _ => false) }
   proved require has_no_ties(roster) and every rival in rivals { not held.has(rival) }
   proved require is_in_step(service, roster, other => held.has(other) or rivals.has(other))
   proved require leaves_only_their_betters(service, roster, rivals)
@@ -493,6 +528,8 @@ fn settle(
   claim is_in_rank_order(roster, result.put_on_hold) and is_in_rank_order(roster, result.restored)
   claim every rival in result.put_on_hold { is_outranked(service, roster, rival) }
   claim if rivals.is_empty() { result.put_on_hold.is_empty() }
+
+  if rivals.is_empty() and not may_restore { return Changes { put_on_hold: [], restored: [] } }
 
   set_aside = in_rank_order(roster, rivals)
   waiting = in_rank_order(roster, held)
@@ -631,6 +668,8 @@ spec fn Network.has_asked_for(
   sources: Sources,
   priority: Priority?,
 ) -> Bool {
+  opaque
+
   Subscription { listener, group } = own
   wants_newcomers: Bool? = if @held.has(own) and @roster.get(own) is some(terms) {
     terms.sources is not :only(_)

@@ -41,6 +41,29 @@ internal fn Service.check(self, request: Request) fails CableFull {
   @fabric.check(@plan(request, _ => false))
 }
 
+// Whether a request would lower a rate, give up a feed that's being delivered, or raise a capacity.
+internal fn Service.frees_room(self, request: Request) -> Bool {
+  claim result or @takes_nothing_away(request)
+
+  match request {
+    :announce(stream) => @stream(stream.feed) is some(present) and stream.rate < present.rate
+    :subscribe(own, sources) =>
+      @drops_a_feed(own.listener, own.group, Filter(own.listener, sources))
+    :resize(Resize { link, capacity }) => capacity > @load(link).capacity
+  }
+}
+
+fn Service.drops_a_feed(self, listener: Device, group: Group, after: Filter) -> Bool {
+  claim result or every source: Device {
+    if @gets(listener, Feed { source, group }) { after.wants(source) }
+  }
+
+  before = @filter(listener, group) else return false
+  streams = @streams.get(group) else return false
+  sources = before.differences(after) else streams.keys()
+  sources.any(source => streams.has(source) and before.wants(source) and not after.wants(source))
+}
+
 // Grants a request that doesn't fit, by ending those in its way that give way. Returns those.
 internal fn Service.grant_over(
   edit self,
@@ -301,6 +324,32 @@ internal spec fn Service.adds_nothing(self, request: Request) -> Bool {
     :subscribe(own, sources) => @has_granted_all(own.listener, own.group, sources)
     :resize(Resize { link, capacity }) => max(@traffic(link), @traffic(link.reversed())) <= capacity
   }
+}
+
+spec fn Service.takes_nothing_away(self, request: Request) -> Bool {
+  (every link: Link {
+    @capacity_after(request, link) <= @fabric.ledger.capacity(link)
+  })
+    and (every feed: Feed { @would_rate(request, feed) >= @rate(feed) })
+    and every listener: Device {
+      every feed: Feed {
+        if @gets(listener, feed) { @would_want(request, listener, feed) }
+      }
+    }
+}
+
+// No cable is faster, no feed is slower, and each listener still gets all that it got.
+internal spec fn Service.has_no_more_room_than(self, before: Service) -> Bool {
+  identical(@fabric.tree, before.fabric.tree)
+    and (every link: Link {
+      @fabric.ledger.capacity(link) <= before.fabric.ledger.capacity(link)
+    })
+    and (every feed: Feed { @rate(feed) >= before.rate(feed) })
+    and every listener: Device {
+      every feed: Feed {
+        if before.gets(listener, feed) { @wants(listener, feed.group, feed.source) }
+      }
+    }
 }
 
 spec fn Request.sets_aside(

@@ -393,7 +393,7 @@ internal fn Service.load(self, link: Link) -> Load {
 
 internal fn Service.name(self, device: Device) -> Str { @fabric.tree.name(device.node) }
 
-fn Service.stream(self, feed: Feed) -> read Stream? {
+internal fn Service.stream(self, feed: Feed) -> read Stream? {
   (try @streams.get(feed.group)).get(feed.source)
 }
 

@@ -171,6 +171,31 @@ proof fn a_hold_carries_over(
   )
 }
 
+proof fn holds_stay(
+  before: Service,
+  earlier: Roster,
+  after: Service,
+  roster: Roster,
+  held: Set<Subscription>,
+) {
+  require held.is_empty() or after.has_no_more_room_than(before)
+  require every other in held {
+    before.fabric.tree.is_device(other.listener.node)
+      and is_blocked(before, earlier, other, _ => false)
+      and identical(roster.get(other), earlier.get(other))
+  }
+
+  claim every other in held { is_blocked(after, roster, other, _ => false) } by {
+    a_lack_of_room_carries_over(
+      :subscribe(other, roster[other].sources),
+      before,
+      _ => false,
+      after,
+      _ => false,
+    )
+  }
+}
+
 proof fn a_new_cable_frees_nobody(
   before: Service,
   after: Service,

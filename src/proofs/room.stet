@@ -169,7 +169,12 @@ internal proof fn a_lack_of_room_carries_over(
   is_aside: fn(Subscription) -> Bool,
 ) {
   require before.knows_sender_of(request), not before.has_room_for(request, was_aside)
-  require after.keeps_capacities_of(before)
+  require every link: Link {
+    if before.fabric.tree.has_link(link) {
+      after.capacity_after(request, link) <= before.capacity_after(request, link)
+    }
+  }
+
   require every link: Link {
     every feed: Feed {
       before.would_use(request, link, feed, was_aside)
