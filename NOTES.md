@@ -27,6 +27,9 @@
 13. Repeating a served subscription changes no answer, then or later. Any repeat keeps its age.
 14. Asking at once for the capacity that a refused change of capacity gave as needed succeeds, and
     anything less is refused.
+15. Where no served subscription of lower priority uses a cable that a request overloads, the time to
+    refuse it doesn't grow with that cable's subscriptions, past or present, or with their routes.
+    That's on average over many calls, and growth by a logarithm is fine.
 
 ## Other rules that a user would notice
 - A feed that doesn't fit on the way to a firm subscriber is refused. So one firm listener on a thin

@@ -8,6 +8,7 @@ import ./bandwidth {
 import ./flags { Flags }
 import ./forwarding { Feed, Table }
 import ./ports { Port, PortMask }
+import ./priorities { Level, firm }
 import ./tree {
   Device, Link, Node, Switch, Tree, a_device_has_one_cable, a_device_is_a_dead_end,
   a_link_joins_two_nodes, a_path_grows_by_one_link, a_path_has_its_beginning,
@@ -26,7 +27,7 @@ internal type Fabric {
   claim @ledger.link_count() == @tree.link_count() and @ledger.is_symmetric()
   claim every link: Link {
     every feed: Feed {
-      if @flags.has(link, feed) { @forwards(link, feed) }
+      if @flags.level(link, feed) < firm { @forwards(link, feed) }
     }
   }
 
@@ -400,24 +401,23 @@ internal fn Fabric.apply(edit self, plan: Plan) fails CableFull {
   if not @flags.is_empty() { unflag_cuts(edit @flags, @tables, @tree, plan) }
 }
 
-// A flag lasts as long as its branch, even if only firm listeners are left on it.
+// A flag goes with its branch. One that's left stays as it is, whoever is left on it.
 fn unflag_cuts(edit flags: Flags, tables: [Table], tree: Tree, plan: Plan) {
   claim every link: Link {
     every feed: Feed {
-      flags.has(link, feed)
-        == ((old flags).has(link, feed)
-          and (is_open(tables, tree, link, feed) or not plan.cuts.has((feed, link))))
+      is_kept = is_open(tables, tree, link, feed) or not plan.cuts.has((feed, link))
+      flags.level(link, feed) == if is_kept { (old flags).level(link, feed) } else { firm }
     }
   }
 
   for (feed, link) in plan.cuts {
     ends = tree.ends(link)
-    if not tables[u32(ends.from)].ports(feed).has(ends.port) { flags.remove(link, feed) }
+    if not tables[u32(ends.from)].ports(feed).has(ends.port) { flags.set(link, feed, firm) }
   }
 }
 
-// Flags the route by which a stream reaches a listener, as far back as it's flagged already.
-internal fn Fabric.flag_route(edit self, stream: Stream, listener: Device) {
+// Flags the route by which a stream reaches a listener, as far back as it's that low already.
+internal fn Fabric.flag_route(edit self, stream: Stream, listener: Device, level: Level) {
   spec feed = stream.feed
 
   proved require @has_source_of(stream) and @may_listen(listener, feed) and @are_flags_rooted()
@@ -426,30 +426,68 @@ internal fn Fabric.flag_route(edit self, stream: Stream, listener: Device) {
   }
 
   claim identical(self, Fabric { ..old self, flags: @flags })
-  claim @are_flags_rooted() by { flags_on_a_route_are_rooted(old self, self, feed, listener) }
-  claim every link: Link {
-    every other: Feed {
-      @flags.has(link, other)
-        == ((old @flags).has(link, other) or (other == feed and @is_on_route(link, feed, listener)))
-    }
+  claim @are_flags_rooted() by {
+    flags_on_a_route_are_rooted(old self, self, feed, listener, level)
   }
+
+  claim @has_lowered_flags(old self, feed, level, link => @is_on_route(link, feed, listener))
 
   var link = listener.downlink()
   proof a_route_runs_from_cable_to_cable(self, feed, listener)
-  while not @flags.has(link, stream.feed) {
+  while @flags.find(link, stream.feed) > level {
     decreases @tree.rank(link)
     invariant @is_on_route(link, feed, listener)
-    invariant every exit: Link {
-      every other: Feed {
-        @flags.has(exit, other)
-          == ((old @flags).has(exit, other)
-            or (other == feed and @is_downstream(exit, link, feed, listener)))
-      }
-    }
+    invariant @has_lowered_flags(
+      old self,
+      feed,
+      level,
+      exit => @is_downstream(exit, link, feed, listener),
+    )
 
-    @flags.add(link, stream.feed)
+    @flags.set(link, stream.feed, level)
     if link == stream.feed.source.uplink() { return }
     link = @upstream_of(link, stream)
+  }
+
+  proof a_path_has_its_beginning(@tree, feed.source.node, link, listener.node)
+  prove (old @flags).level(link, feed) <= level
+  prove every above: Link {
+    if @tree.is_on_path(above, feed.source.node, @tree.end(link)) {
+      (old @flags).level(above, feed) <= level
+    }
+  }
+}
+
+// Raises a feed's flags to this level, from these links on, wherever they lead to nobody who's
+// lower.
+internal fn Fabric.raise_flags(
+  edit self,
+  feed: Feed,
+  links: Set<Link>,
+  level: Level,
+  is_lower: pure fn(Device) -> Bool,
+) {
+  proved require @are_flags_rooted() and (@is_routed(feed) or @is_silent(feed))
+  proved require every link in links { @tree.has_link(link) }
+  claim terminates
+  claim @are_flags_rooted() and @has_raised_flags(old self, feed, level, is_lower)
+
+  flagged = @tree.spread(links, link => @flags.find(link, feed) < level)
+  for link in @tree.last_first(flagged) {
+    invariant @are_flags_rooted() and @has_raised_flags(old self, feed, level, is_lower)
+
+    end = @tree.ends(link).to
+    leads_lower = if @tree.is_device(end) {
+      is_lower(Device { node: end })
+    } else {
+      @tree.links_from(end).any(next => @flags.find(next, feed) < level)
+    }
+
+    if not leads_lower and @flags.find(link, feed) < level {
+      spec before = self
+      @flags.set(link, feed, level)
+      proof a_flag_may_rise_to_those_past_it(before, self, feed, link, level)
+    }
   }
 }
 
@@ -649,24 +687,67 @@ internal spec fn Fabric.is_overloaded_by(self, plan: Plan, link: Link) -> Bool {
 internal spec fn Fabric.has_trimmed_flags(self, before: Fabric) -> Bool {
   every link: Link {
     every feed: Feed {
-      @flags.has(link, feed) == (before.flags.has(link, feed) and @forwards(link, feed))
+      @flags.level(link, feed)
+        == if @forwards(link, feed) { before.flags.level(link, feed) } else { firm }
     }
   }
 }
 
-// A flagged branch is flagged all the way back to its source.
+internal spec fn Fabric.has_lowered_flags(
+  self,
+  before: Fabric,
+  feed: Feed,
+  level: Int,
+  is_chosen: fn(Link) -> Bool,
+) -> Bool {
+  every link: Link {
+    every other: Feed {
+      earlier = before.flags.level(link, other)
+      @flags.level(link, other)
+        == if other == feed and is_chosen(link) { min(earlier, level) } else { earlier }
+    }
+  }
+}
+
+// Nothing has changed but some of a feed's flags, and none of those is on a lower listener's cable.
+internal spec fn Fabric.has_raised_flags(
+  self,
+  before: Fabric,
+  feed: Feed,
+  level: Int,
+  is_lower: fn(Device) -> Bool,
+) -> Bool {
+  @differs_only_in_flags(before) and every link: Link {
+    every other: Feed {
+      end = @tree.end(link)
+      @flags.level(link, other) == before.flags.level(link, other)
+        or (other == feed
+          and @flags.level(link, other) == level
+          and not (@tree.is_device(end) and is_lower(Device { node: end })))
+    }
+  }
+}
+
+// A flagged branch is flagged at least as low all the way back to its source.
 internal spec fn Fabric.are_flags_rooted(self) -> Bool {
   opaque
 
   every feed: Feed {
     every link: Link {
       every above: Link {
-        if @flags.has(link, feed) and @tree.is_on_path(above, feed.source.node, @tree.end(link)) {
-          @flags.has(above, feed)
+        if @flags.level(link, feed) < firm
+            and @tree.is_on_path(above, feed.source.node, @tree.end(link)) {
+          @flags.level(above, feed) <= @flags.level(link, feed)
         }
       }
     }
   }
+}
+
+internal spec fn Fabric.differs_only_in_flags(self, before: Fabric) -> Bool {
+  identical(@tree, before.tree)
+    and identical(@ledger, before.ledger)
+    and identical(@tables, before.tables)
 }
 
 internal spec fn Fabric.has_source_of(self, stream: Stream) -> Bool {

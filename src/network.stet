@@ -127,7 +127,7 @@ pub fn Network.set_capacity(edit self, link: Link, capacity: Rate) fails CableFu
 // because even an `ignorable` result would stop some of their callers from building.
 pub fn Network.announce_and_report(edit self, feed: Feed, rate: Rate) -> Changes fails CableFull {
   claim terminates
-  claim if fails { identical(self, old self) }
+  claim if fails { @differs_only_in_flags(old self) }
   claim if fails CableFull(full) {
     is_refused_even_so(@service, @roster, :announce(Stream { feed, rate }), none, full)
   }
@@ -143,7 +143,7 @@ pub fn Network.announce_and_report(edit self, feed: Feed, rate: Rate) -> Changes
   request = Request.announce(Stream { feed, rate })
   may_restore = @may_restore(request)
   rivals = admit(edit @service, @roster, request, none)
-  if not @roster.is_empty() { @service.flag_audience(feed, other => @roster.has(other)) }
+  if not @roster.is_empty() { @service.flag_audience(feed, @roster) }
   proof rivals_leave_only_their_betters(
     old @service,
     @service,
@@ -188,7 +188,7 @@ pub fn Network.subscribe_and_report(
   spec repeats = (old self).has_asked_for(mine, sources, priority)
 
   claim terminates
-  claim if fails { identical(self, old self) }
+  claim if fails { @differs_only_in_flags(old self) }
   claim if fails CableFull(full) {
     is_refused_even_so(@service, @roster, :subscribe(mine, sources), priority, full)
   }
@@ -240,7 +240,7 @@ pub fn Network.subscribe_and_report(
     @turns += 1
     turn = if is_repeat { @roster[own].turn } else { @turns }
     @roster.put(own, Terms { sources, priority: given, turn })
-    @service.flag_subscription(listener, group)
+    @service.flag_subscription(listener, group, @roster)
   } else {
     @roster.swap_remove(own)
   }
@@ -288,7 +288,7 @@ pub fn Network.unsubscribe_and_report(edit self, listener: Device, group: Group)
 pub fn Network.set_capacity_and_report(edit self, link: Link, capacity: Rate) -> Changes
     fails CableFull {
   claim terminates
-  claim if fails { identical(self, old self) }
+  claim if fails { @differs_only_in_flags(old self) }
   claim if fails CableFull(full) {
     (full.link == link or full.link == link.reversed())
       and is_refused_even_so(@service, @roster, :resize(Resize { link, capacity }), none, full)
@@ -326,9 +326,12 @@ pub fn Network.set_capacity_and_report(edit self, link: Link, capacity: Rate) ->
   claim every feed: Feed { @service.rate(feed) == (old @service).rate(feed) }
 
   request = Request.resize(Resize { link, capacity })
-  proof a_refused_capacity_has_the_firm_load(@service, @roster, Resize { link, capacity })
   may_restore = @may_restore(request)
-  rivals = admit(edit @service, @roster, request, none)
+  rivals = admit(edit @service, @roster, request, none) catch full {
+    proof a_refused_capacity_has_the_firm_load(@service, @roster, Resize { link, capacity })
+    fail full
+  }
+
   proof the_firm_load_is_carried(old @service, @service, @roster)
   proof rivals_leave_only_their_betters(
     old @service,
@@ -462,13 +465,20 @@ fn admit(
   request: Request,
   priority: Priority?,
 ) -> Set<Subscription> fails CableFull {
-  proved require service.has_flags_for(other => roster.has(other))
+  proved require service.has_flags_for(roster)
   claim terminates
   claim service.knows_sender_of(request)
-  claim if fails { identical(service, old service) }
+  claim if fails {
+    service.has_flags_for(roster) and is_as_it_was(service, old service, roster)
+  }
+
   claim if fails CableFull(full) { is_refused_even_so(service, roster, request, priority, full) }
   claim if succeeds {
     service.has_granted(old service, request, other => result.has(other))
+  }
+
+  claim if succeeds {
+    every rival in result { is_below(roster, rival, priority) }
   }
 
   claim if (old service).adds_nothing(request) { succeeds and result.is_empty() }
@@ -479,12 +489,21 @@ fn admit(
 
   service.grant(request) catch full {
     if roster.is_empty() {
-      proof a_refusal_goes_by_levels(service, roster, request, priority, full, _ => false)
+      proof a_refusal_goes_by_levels(
+        old service,
+        service,
+        roster,
+        request,
+        priority,
+        full,
+        _ => false,
+      )
       fail full
     }
 
-    return service.grant_over(request, other => is_below(roster, other, priority)) catch even_so {
+    return service.grant_over(request, roster, priority) catch even_so {
       proof a_refusal_goes_by_levels(
+        old service,
         service,
         roster,
         request,
@@ -636,8 +655,8 @@ fn serve_in_turn(
 
 // Serves a subscription if it fits, and returns whether it did.
 fn serve(edit service: Service, roster: Roster, subscription: Subscription) -> Bool {
-  proved require roster.has(subscription) and service.has_flags_for(other => roster.has(other))
-  claim service.has_flags_for(other => roster.has(other))
+  proved require roster.has(subscription) and service.has_flags_for(roster)
+  claim service.has_flags_for(roster)
   claim if result {
     service.has_granted(
       old service,
@@ -649,7 +668,7 @@ fn serve(edit service: Service, roster: Roster, subscription: Subscription) -> B
   }
 
   service.grant(:subscribe(subscription, roster[subscription].sources)) catch _ { return false }
-  service.flag_subscription(subscription.listener, subscription.group)
+  service.flag_subscription(subscription.listener, subscription.group, roster)
   true
 }
 
@@ -688,7 +707,7 @@ spec fn Network.has_asked_for(
 
 // A subscription with a priority is served nothing while it's off, and otherwise all that it asked.
 spec fn is_in_step(service: Service, roster: Roster, is_off: fn(Subscription) -> Bool) -> Bool {
-  service.has_flags_for(other => roster.has(other))
+  service.has_flags_for(roster)
     and (every other: Subscription {
       if is_off(other) { roster.has(other) }
     })
@@ -774,6 +793,26 @@ spec fn firm_use(service: Service, roster: Roster, link: Link, feed: Feed) -> In
   }
 
   if is_needed { service.rate(feed) } else { 0 }
+}
+
+spec fn Network.differs_only_in_flags(self, before: Network) -> Bool {
+  is_as_it_was(@service, before.service, @roster)
+    and identical(@roster, before.roster)
+    and identical(@held, before.held)
+    and @turns == before.turns
+}
+
+// Only the flags may differ, and so the same holds are blocked and the same capacities would do.
+spec fn is_as_it_was(service: Service, before: Service, roster: Roster) -> Bool {
+  service.differs_only_in_flags(before)
+    and (every link: Link {
+      firm_load(service, roster, link) == firm_load(before, roster, link)
+    })
+    and every other: Subscription {
+      if is_blocked(before, roster, other, _ => false) {
+        is_blocked(service, roster, other, _ => false)
+      }
+    }
 }
 
 // No subscription has changed, apart from `own` and from going on or off hold.

@@ -1,9 +1,13 @@
 // Looks at where feeds would go under a plan that doesn't fit, and so can't be applied.
 part of fabric
 
-// A plan, with its grafts and cuts in a form that's quick to test.
+// A plan, with its grafts and cuts in a form that's quick to test. It's for a request of this
+// `level`. A feed that's `announced` may have no flags yet, so any of its branches may lead to a
+// rival.
 internal type Preview {
   pub readonly plan: Plan,
+  pub readonly level: Level,
+  pub readonly announced: Feed?,
   grafts: Set<(Feed, Link)>,
   cuts: Set<(Feed, Link)>,
 }
@@ -14,84 +18,96 @@ internal type Preview {
     }
   }
 
-internal fn Preview.new(take plan: Plan) -> Preview {
-  claim identical(result.plan, plan)
+internal fn Preview.new(take plan: Plan, level: Level, announced: Feed?) -> Preview {
+  claim identical(result.plan, plan) and result.level == level and result.announced == announced
 
-  Preview { grafts: Set.of(plan.grafts), cuts: Set.of(plan.cuts), plan }
+  Preview { grafts: Set.of(plan.grafts), cuts: Set.of(plan.cuts), plan, level, announced }
 }
 
-// The flagged or grafted feeds that would be on overloaded links, each with those links.
+// The feeds that may lead to rivals over overloaded links, each with those links.
 internal fn Fabric.suspects(self, preview: Preview) -> Map<Feed, Set<Link>> {
   claim every feed: Feed {
     every link: Link {
-      (result.get(feed) is some(links) and links.has(link)) == @is_suspect(preview.plan, link, feed)
+      (result.get(feed) is some(links) and links.has(link)) == @is_suspect(preview, link, feed)
     }
   }
 
   touched = preview.plan.demands.keys()
-  var flagged = List<(Feed, Link)>()
+  var branches = List<(Feed, Link)>()
   for done, link in touched {
     invariant every feed: Feed {
       every other: Link {
-        flagged.has((feed, other))
+        branches.has((feed, other))
           == (touched[..done].has(other)
             and @is_overloaded_by(preview.plan, other)
-            and @flags.has(other, feed))
+            and (@flags.level(other, feed) < preview.level or preview.announced == feed))
       }
     }
 
     if @is_overloaded(preview.plan, link) {
-      flagged.extend(@flags.feeds_on(link).map(feed => (feed, link)))
+      branches.extend(@flags.feeds_below(link, preview.level).map(feed => (feed, link)))
+      if preview.announced is some(feed) { branches.push((feed, link)) }
     }
   }
 
-  branches = flagged + preview.plan.grafts
   var suspects = Map<Feed, Set<Link>>()
   for done, (feed, link) in branches {
     invariant every other: Feed {
       every exit: Link {
         (suspects.get(other) is some(links) and links.has(exit))
-          == (branches[..done].has((other, exit)) and @is_suspect(preview.plan, exit, other))
+          == (branches[..done].has((other, exit)) and @is_suspect(preview, exit, other))
       }
     }
 
-    if @is_overloaded(preview.plan, link) and @would_carry(preview, link, feed) {
-      suspects.get_or_insert(feed, Set()).add(link)
-    }
+    if @would_carry(preview, link, feed) { suspects.get_or_insert(feed, Set()).add(link) }
   }
 
   suspects
 }
 
-// The listeners that a feed would reach by way of any of these links.
-internal fn Fabric.listeners_past(
+// The branches from these links on that a feed would only need for listeners who give way. This
+// doesn't follow one that can't lead to a rival, since it must lead to somebody who stays.
+internal fn Fabric.spare_branches(
   self,
   preview: Preview,
   feed: Feed,
   links: Set<Link>,
-) -> List<Device> {
-  proved require every link in links {
-    @tree.has_link(link) and @will_forward(preview.plan, link, feed)
-  }
+  gives_way: pure fn(Device) -> Bool,
+) -> Set<Link> {
+  spec plan = preview.plan
 
-  claim every listener in result {
-    @tree.is_device(listener.node) and @will_forward(preview.plan, listener.downlink(), feed)
-  } by {
-    a_device_has_one_cable(@tree, listener.node)
-  }
-
-  claim every listener: Device {
-    every link in links {
-      if @will_reach(preview.plan, feed, listener) and @is_on_route(link, feed, listener) {
-        result.has(listener)
+  proved require @will_be_routed(plan, feed)
+  proved require every link in links { @tree.has_link(link) and @will_forward(plan, link, feed) }
+  proved require every listener: Device {
+    every link: Link {
+      if @will_serve(plan, link, feed, listener) and gives_way(listener) {
+        @may_lead_to_rival(preview, link, feed)
       }
     }
   }
 
-  crossed = @tree.spread(links, link => @would_carry(preview, link, feed))
+  claim terminates
+  claim every link in result {
+    @will_forward(plan, link, feed) and not @will_need(plan, link, feed, gives_way)
+  }
+
+  claim every link in links { result.has(link) or @will_need(plan, link, feed, gives_way) }
+  claim every listener: Device {
+    every link in links {
+      if @will_serve(plan, link, feed, listener) and gives_way(listener) {
+        any last in result { @tree.end(last) == listener.node }
+      }
+    }
+  }
+
+  crossed = @tree.spread(
+    links,
+    link => (preview.announced == feed or @flags.find(link, feed) < preview.level)
+      and @would_carry(preview, link, feed),
+  )
   prove every listener: Device {
     every link in links {
-      if @will_reach(preview.plan, feed, listener) and @is_on_route(link, feed, listener) {
+      if @will_serve(plan, link, feed, listener) and gives_way(listener) {
         any last in crossed { @tree.end(last) == listener.node }
       }
     }
@@ -99,36 +115,74 @@ internal fn Fabric.listeners_past(
     a_path_is_followed_to_its_end(@tree, crossed, feed.source.node, listener.node, link)
   }
 
-  ends = crossed.keys().map(link => Device { node: @tree.ends(link).to })
-  prove every link in crossed { ends.has(Device { node: @tree.end(link) }) }
-  ends.filter(end => @tree.is_device(end.node))
+  prove every link in crossed { @will_forward(plan, link, feed) }
+  prove every link: Link {
+    if @will_forward(plan, link, feed) and not @may_lead_to_rival(preview, link, feed) {
+      @will_need(plan, link, feed, gives_way)
+    }
+  }
+
+  ordered = @tree.last_first(crossed)
+  var spare = Set<Link>()
+  for done, link in ordered {
+    invariant every other: Link {
+      spare.has(other)
+        == (ordered[..done].has(other) and not @will_need(plan, other, feed, gives_way))
+    }
+
+    prove ordered.has(link) and crossed.has(link)
+    prove every next: Link {
+      if crossed.has(next) and @tree.rank(next) > @tree.rank(link) { ordered[..done].has(next) }
+    } by {
+      prove ordered.has(next)
+    }
+
+    end = @tree.ends(link).to
+    is_spare = if @tree.is_device(end) {
+      proof a_device_needs_its_own_cable(self, plan, feed, link, gives_way)
+      gives_way(Device { node: end })
+    } else {
+      proof a_switch_needs_what_it_passes_on(self, plan, feed, link, gives_way)
+      prove every next: Link {
+        if @tree.has_link(next) and @tree.start(next) == end and @will_forward(plan, next, feed) {
+          spare.has(next) == not @will_need(plan, next, feed, gives_way)
+        }
+      } by {
+        prove crossed.has(next) or not @may_lead_to_rival(preview, next, feed)
+      }
+
+      link != feed.source.uplink()
+        and @tree.links_from(end)
+          .all(next => not @would_carry(preview, next, feed) or spare.has(next))
+    }
+
+    prove is_spare == not @will_need(plan, link, feed, gives_way)
+    if is_spare { spare.add(link) }
+  }
+
+  prove every last in crossed {
+    if @tree.is_device(@tree.end(last)) and gives_way(Device { node: @tree.end(last) }) {
+      spare.has(last)
+    }
+  } by {
+    a_device_needs_its_own_cable(self, plan, feed, last, gives_way)
+  }
+
+  spare
 }
 
-// Plans to cut a stream from those of the links that these listeners don't need.
-internal fn Fabric.plan_prune(
-  self,
-  edit plan: Plan,
-  stream: Stream,
-  links: Set<Link>,
-  listeners: [Device],
-) {
-  proved require @has_source_of(stream)
-  proved require every listener in listeners { @may_listen(listener, stream.feed) }
-  claim plan.has_cut(
-    old plan,
-    stream,
-    link => links.has(link) and not @serves_any(link, stream.feed, listeners),
-  )
+// Cuts a stream from those of the links that are spare.
+internal fn Plan.prune(edit self, stream: Stream, links: Set<Link>, spare: Set<Link>) {
+  claim @has_cut(old self, stream, link => links.has(link) and spare.has(link))
 
-  kept = @branches(stream, listeners)
   for link in links {
-    invariant plan.has_cut(
-      old plan,
+    invariant @has_cut(
+      old self,
       stream,
-      other => links.has(other) and not _rest.has(other) and not kept.has(other),
+      other => links.has(other) and not _rest.has(other) and spare.has(other),
     )
 
-    if not kept.has(link) { plan.cut(stream, link) }
+    if spare.has(link) { @cut(stream, link) }
   }
 }
 
@@ -148,14 +202,45 @@ internal spec fn Fabric.will_forward(self, plan: Plan, link: Link, feed: Feed) -
   plan.leaves_open(link, feed, @forwards(link, feed))
 }
 
+// The feed would get all the way to the listener, by way of this link.
+internal spec fn Fabric.will_serve(
+  self,
+  plan: Plan,
+  link: Link,
+  feed: Feed,
+  listener: Device,
+) -> Bool {
+  @will_reach(plan, feed, listener) and @is_on_route(link, feed, listener)
+}
+
 internal spec fn Fabric.will_reach(self, plan: Plan, feed: Feed, listener: Device) -> Bool {
-  @tree.is_device(listener.node) and every link: Link {
-    if @is_on_route(link, feed, listener) { @will_forward(plan, link, feed) }
+  @may_listen(listener, feed) and @will_forward(plan, listener.downlink(), feed)
+}
+
+// What `is_routed` would say.
+internal spec fn Fabric.will_be_routed(self, plan: Plan, feed: Feed) -> Bool {
+  @tree.is_device(feed.source.node) and every link: Link {
+    @will_forward(plan, link, feed) == @will_need(plan, link, feed, _ => false)
   }
 }
 
-internal spec fn Fabric.is_suspect(self, plan: Plan, link: Link, feed: Feed) -> Bool {
-  @is_overloaded_by(plan, link)
-    and @will_forward(plan, link, feed)
-    and (@flags.has(link, feed) or plan.grafts.has((feed, link)))
+internal spec fn Fabric.will_need(
+  self,
+  plan: Plan,
+  link: Link,
+  feed: Feed,
+  gives_way: fn(Device) -> Bool,
+) -> Bool {
+  link.is_uplink_of(feed.source) or any listener: Device {
+    @will_serve(plan, link, feed, listener) and not gives_way(listener)
+  }
+}
+
+internal spec fn Fabric.may_lead_to_rival(self, preview: Preview, link: Link, feed: Feed) -> Bool {
+  @will_forward(preview.plan, link, feed)
+    and (@flags.level(link, feed) < preview.level or preview.announced == feed)
+}
+
+internal spec fn Fabric.is_suspect(self, preview: Preview, link: Link, feed: Feed) -> Bool {
+  @is_overloaded_by(preview.plan, link) and @may_lead_to_rival(preview, link, feed)
 }

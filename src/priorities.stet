@@ -7,6 +7,9 @@ pub type Priority = Int where 1 <= it <= 7
 
 internal const firm = 8
 
+// A priority, or `firm`.
+internal type Level = Int where 1 <= it <= firm
+
 pub type Standing = absent | served(Priority?) | on_hold(Priority)
 
 // What a call did to other subscriptions than its own. Each list is in rank order.

@@ -14,10 +14,7 @@ internal fn Service.grant(edit self, request: Request) fails CableFull {
   claim terminates
   claim @knows_sender_of(request)
   claim if fails { identical(self, old self) }
-  claim if fails CableFull(full) {
-    @fabric.is_true_refusal(full, @load_after(request, full.link, _ => false), request.resizing())
-      and @names_fuller_direction(full, request, _ => false)
-  }
+  claim if fails CableFull(full) { @is_refused(request, full, _ => false) }
 
   claim if succeeds { @has_granted(old self, request, _ => false) }
   claim if (old self).adds_nothing(request) { succeeds }
@@ -64,31 +61,45 @@ fn Service.drops_a_feed(self, listener: Device, group: Group, after: Filter) -> 
   sources.any(source => streams.has(source) and before.wants(source) and not after.wants(source))
 }
 
-// Grants a request that doesn't fit, by ending those in its way that give way. Returns those.
+// Grants a request that doesn't fit, by ending the lower priorities in its way. Returns those.
 internal fn Service.grant_over(
   edit self,
   request: Request,
-  gives_way: pure fn(Subscription) -> Bool,
+  roster: Roster,
+  priority: Priority?,
 ) -> Set<Subscription> fails CableFull {
-  proved require @knows_sender_of(request) and @has_flags_for(gives_way)
+  proved require @knows_sender_of(request) and @has_flags_for(roster)
   claim terminates
-  claim if fails { identical(self, old self) }
+  claim if fails { @differs_only_in_flags(old self) and @has_flags_for(roster) }
   claim if fails CableFull(full) {
-    @fabric.is_true_refusal(full, @load_after(request, full.link, gives_way), request.resizing())
-      and @names_fuller_direction(full, request, gives_way)
+    (old self).is_refused(request, full, other => is_below(roster, other, priority))
   }
 
-  claim if succeeds { (old self).are_rivals(result, request, gives_way) }
+  claim if succeeds {
+    (old self).are_rivals(result, request, other => is_below(roster, other, priority))
+  }
+
   claim if succeeds { @has_granted(old self, request, other => result.has(other)) }
 
-  rivals = @rivals(request, gives_way)
+  preview = @preview(request, roster, priority)
+  rivals = @rivals(request, preview, other => is_below(roster, other, priority)) catch full {
+    @raise_flags(preview, roster, priority)
+    fail full
+  }
+
   for rival in rivals {
     invariant @has_set_aside(old self, other => rivals.has(other) and not _rest.has(other))
 
     @unsubscribe(rival.listener, rival.group)
   }
 
-  proof without_its_rivals_a_request_fits(old self, self, request, rivals, gives_way)
+  proof without_its_rivals_a_request_fits(
+    old self,
+    self,
+    request,
+    rivals,
+    other => is_below(roster, other, priority),
+  )
   @grant(request) catch _ {
     prove false  // So a request is always refused before anything has been set aside.
     panic("a request fits once its rivals are set aside")
@@ -103,27 +114,25 @@ internal fn Service.grant_over(
 fn Service.rivals(
   self,
   request: Request,
+  preview: Preview,
   gives_way: pure fn(Subscription) -> Bool,
 ) -> Set<Subscription> fails CableFull {
-  proved require @knows_sender_of(request) and @has_flags_for(gives_way)
+  proved require @knows_sender_of(request) and @is_preview_of(preview, request, gives_way)
+  proved require @is_booked_by(preview.plan, request)
   claim if succeeds {
     @are_rivals(result, request, gives_way) and @has_room_for(request, gives_way)
   }
 
-  claim if fails CableFull(full) {
-    @fabric.is_true_refusal(full, @load_after(request, full.link, gives_way), request.resizing())
-      and @names_fuller_direction(full, request, gives_way)
-  }
+  claim if fails CableFull(full) { @is_refused(request, full, gives_way) }
 
-  preview = Preview(@plan(request, gives_way))
   suspects = @fabric.suspects(preview)
-  proof only_suspects_have_rivals(self, request, preview.plan, gives_way)
+  proof only_suspects_have_rivals(self, request, preview, gives_way)
   var rivals = Set<Subscription>(), eased = copy preview.plan
   for feed, full in suspects {
     invariant every rival in rivals { @may_set_aside(rival, request, gives_way) }
     invariant every other: Feed {
       every link: Link {
-        if @fabric.is_suspect(preview.plan, link, other) and not _rest.has(other) {
+        if @fabric.is_suspect(preview, link, other) and not _rest.has(other) {
           @usage(link, other) + eased.share(link, other)
             == @would_use(request, link, other, gives_way)
         } else {
@@ -135,7 +144,7 @@ fn Service.rivals(
     invariant every other: Feed {
       every link: Link {
         every listener: Device {
-          if @fabric.is_suspect(preview.plan, link, other)
+          if @fabric.is_suspect(preview, link, other)
               and not _rest.has(other)
               and @would_yield(request, link, other, listener, gives_way) {
             rivals.has(Subscription { listener, group: other.group })
@@ -144,9 +153,7 @@ fn Service.rivals(
       }
     }
 
-    prove every link: Link {
-      full.has(link) == @fabric.is_suspect(preview.plan, link, feed)
-    }
+    prove every link: Link { full.has(link) == @fabric.is_suspect(preview, link, feed) }
 
     @ease(edit eased, edit rivals, request, preview, feed, full, gives_way)
   }
@@ -167,7 +174,7 @@ fn Service.ease(
   full: Set<Link>,
   gives_way: pure fn(Subscription) -> Bool,
 ) {
-  proved require @knows_sender_of(request) and @is_plan_for(preview.plan, request)
+  proved require @knows_sender_of(request) and @is_preview_of(preview, request, gives_way)
   proved require every link in full { @fabric.will_forward(preview.plan, link, feed) }
   claim every other: Feed {
     every link: Link {
@@ -196,43 +203,51 @@ fn Service.ease(
 
   stream = @stream_after(request, feed)
   proof a_plan_reaches_those_who_would_want_it(self, request, preview.plan, feed)
-  listeners = @fabric.listeners_past(preview, feed, full)
-  var staying = List<Device>()
-  for done, listener in listeners {
-    invariant every other: Device {
-      staying.has(other)
-        == (listeners[..done].has(other) and not request.sets_aside(other, feed, gives_way))
-    }
-
-    invariant every other: Subscription {
-      rivals.has(other)
-        == ((old rivals).has(other)
-          or (other.group == feed.group
-            and listeners[..done].has(other.listener)
-            and request.sets_aside(other.listener, feed, gives_way)))
-    }
-
+  spare = @fabric.spare_branches(preview, feed, full, listener => {
     subscription = Subscription { listener, group: feed.group }
-    if gives_way(subscription) and not request.is_for(subscription) {
-      rivals.add(subscription)
-    } else {
-      staying.push(listener)
-    }
-  }
+    gives_way(subscription) and not request.is_for(subscription)
+  })
 
   prove every link in full {
-    @fabric.serves_any(link, feed, staying) == @would_carry(request, link, feed, gives_way)
+    spare.has(link) == not @would_carry(request, link, feed, gives_way)
   }
 
-  @fabric.plan_prune(edit eased, stream, full, staying)
+  eased.prune(stream, full, spare)
+  for link in spare {
+    invariant every rival in old rivals { rivals.has(rival) }
+    invariant every rival in rivals {
+      (old rivals).has(rival) or @may_set_aside(rival, request, gives_way)
+    }
+
+    invariant every last in spare {
+      end = @fabric.tree.end(last)
+      if @fabric.tree.is_device(end) and not _rest.has(last) {
+        rivals.has(Subscription { listener: Device { node: end }, group: feed.group })
+      }
+    }
+
+    listener = @device_at_end(link) else continue
+    proof a_device_has_one_cable(@fabric.tree, listener.node)
+    prove @would_want(request, listener, feed)
+    proof a_route_runs_from_cable_to_cable(@fabric, feed, listener)
+    prove request.sets_aside(listener, feed, gives_way)
+    rivals.add(Subscription { listener, group: feed.group })
+  }
+}
+
+fn Service.preview(self, request: Request, roster: Roster, priority: Priority?) -> Preview {
+  proved require @knows_sender_of(request) and @has_flags_for(roster)
+  claim @is_preview_of(result, request, other => is_below(roster, other, priority))
+  claim @is_booked_by(result.plan, request)
+
+  plan = @plan(request, other => is_below(roster, other, priority))
+  Preview(plan, priority else firm, if request is :announce(stream) { stream.feed } else { none })
 }
 
 fn Service.plan(self, request: Request, gives_way: pure fn(Subscription) -> Bool) -> Plan {
   proved require @knows_sender_of(request)
   claim @is_plan_for(result, request)
-  claim every link: Link {
-    @fabric.ledger.reserved(link) + result.demand(link) == @load_after(request, link, _ => false)
-  } by {
+  claim @is_booked_by(result, request) by {
     a_plan_books_the_difference(
       self,
       result,
@@ -263,49 +278,89 @@ fn Service.stream_after(self, request: Request, feed: Feed) -> Stream {
 }
 
 // A subscription can only be found as a rival if its routes are flagged.
-internal fn Service.flag_subscription(edit self, listener: Device, group: Group) {
+internal fn Service.flag_subscription(edit self, listener: Device, group: Group, roster: Roster) {
   claim terminates
-  claim @has_flagged(old self, (other, feed) => other == listener and feed.group == group)
+  claim @has_flagged(old self, roster, (other, feed) => other == listener and feed.group == group)
 
   sources = @granted(listener, group)
   for done, source in sources {
     invariant @has_flagged(
       old self,
+      roster,
       (other, feed) => other == listener
         and feed.group == group
         and sources[..done].has(feed.source),
     )
 
-    @flag_route(Feed { source, group }, listener)
+    @flag_route(Feed { source, group }, listener, roster)
   }
 }
 
-internal fn Service.flag_audience(edit self, feed: Feed, gives_way: pure fn(Subscription) -> Bool) {
+internal fn Service.flag_audience(edit self, feed: Feed, roster: Roster) {
   proved require @is_on_air(feed)
   claim terminates
-  claim @has_flagged(
-    old self,
-    (listener, other) => other == feed and gives_way(Subscription { listener, group: feed.group }),
-  )
+  claim @has_flagged(old self, roster, (_, other) => other == feed)
 
-  audience =
-    @audience(feed).filter(listener => gives_way(Subscription { listener, group: feed.group }))
+  audience = @audience(feed)
   for done, listener in audience {
     invariant @has_flagged(
       old self,
+      roster,
       (device, other) => other == feed and audience[..done].has(device),
     )
 
-    @flag_route(feed, listener)
+    @flag_route(feed, listener, roster)
   }
 }
 
-fn Service.flag_route(edit self, feed: Feed, listener: Device) {
+fn Service.flag_route(edit self, feed: Feed, listener: Device, roster: Roster) {
   proved require @gets(listener, feed)
-  claim @has_flagged(old self, (device, other) => device == listener and other == feed)
+  claim @has_flagged(old self, roster, (device, other) => device == listener and other == feed)
 
+  terms = roster.get(Subscription { listener, group: feed.group }) else return
   stream = @stream(feed) else panic("only a feed that's on the air has routes")
-  @fabric.flag_route(stream, listener)
+  @fabric.flag_route(stream, listener, terms.priority)
+}
+
+// Raises the flags that a refusal has followed to nobody, so that the next one won't follow them.
+// Doing this as each listener left would make it walk its whole route, however little it had freed.
+fn Service.raise_flags(edit self, preview: Preview, roster: Roster, priority: Priority?) {
+  proved require @has_flags_for(roster)
+  proved require every link: Link {
+    every feed: Feed {
+      if @fabric.will_forward(preview.plan, link, feed) { @fabric.tree.has_link(link) }
+    }
+  }
+
+  claim terminates
+  claim @differs_only_in_flags(old self) and @has_flags_for(roster)
+
+  for feed, full in @fabric.suspects(preview) {
+    invariant @differs_only_in_flags(old self) and @has_flags_for(roster)
+
+    @raise_flags_of(feed, full, roster, priority)
+  }
+}
+
+fn Service.raise_flags_of(
+  edit self,
+  feed: Feed,
+  links: Set<Link>,
+  roster: Roster,
+  priority: Priority?,
+) {
+  proved require @has_flags_for(roster) and every link in links { @fabric.tree.has_link(link) }
+  claim terminates
+  claim @differs_only_in_flags(old self) and @has_flags_for(roster)
+
+  proof a_feed_reaches_those_who_want_it(self, feed)
+  @fabric.raise_flags(
+    feed,
+    links,
+    priority else firm,
+    listener => is_below(roster, Subscription { listener, group: feed.group }, priority),
+  )
+  proof raised_flags_hide_nobody(old self, self, feed, roster, priority)
 }
 
 internal spec fn Service.knows_sender_of(self, request: Request) -> Bool {
@@ -422,14 +477,16 @@ internal spec fn Service.load_after(
   @feeds_after(request).keys().sum(feed => @would_use(request, link, feed, is_aside))
 }
 
-internal spec fn Service.names_fuller_direction(
+// The link that a refusal names is too full even with these set aside.
+internal spec fn Service.is_refused(
   self,
-  full: CableFull,
   request: Request,
+  full: CableFull,
   is_aside: fn(Subscription) -> Bool,
 ) -> Bool {
   back = @load_after(request, full.link.reversed(), is_aside)
-  is_fuller_direction(full.link, full.needed, back, request.resizing())
+  @fabric.is_true_refusal(full, @load_after(request, full.link, is_aside), request.resizing())
+    and is_fuller_direction(full.link, full.needed, back, request.resizing())
 }
 
 internal spec fn Service.has_room_for(
@@ -512,30 +569,35 @@ internal spec fn Service.gets(self, listener: Device, feed: Feed) -> Bool {
   @is_on_air(feed) and @wants(listener, feed.group, feed.source)
 }
 
-internal spec fn Service.is_flagged(self, listener: Device, feed: Feed) -> Bool {
+// No flag on the listener's route is above its own level.
+internal spec fn Service.is_flagged(self, listener: Device, feed: Feed, roster: Roster) -> Bool {
   every link: Link {
-    if @fabric.is_on_route(link, feed, listener) { @fabric.flags.has(link, feed) }
+    if @fabric.is_on_route(link, feed, listener) {
+      @fabric.flags.level(link, feed) <= level(roster, Subscription { listener, group: feed.group })
+    }
   }
 }
 
-internal spec fn Service.has_flags_for(self, gives_way: fn(Subscription) -> Bool) -> Bool {
+internal spec fn Service.has_flags_for(self, roster: Roster) -> Bool {
   every listener: Device {
     every feed: Feed {
-      if @gets(listener, feed) and gives_way(Subscription { listener, group: feed.group }) {
-        @is_flagged(listener, feed)
+      if @gets(listener, feed) and roster.has(Subscription { listener, group: feed.group }) {
+        @is_flagged(listener, feed, roster)
       }
     }
   }
 }
 
-// A route that's still in use hasn't lost its flags.
+// No flag has risen on a route that's still in use.
 internal spec fn Service.keeps_flags_of(self, before: Service) -> Bool {
   every listener: Device {
     every feed: Feed {
-      if before.gets(listener, feed)
-          and before.is_flagged(listener, feed)
-          and @gets(listener, feed) {
-        @is_flagged(listener, feed)
+      if before.gets(listener, feed) and @gets(listener, feed) {
+        every link: Link {
+          if @fabric.is_on_route(link, feed, listener) {
+            @fabric.flags.level(link, feed) <= before.fabric.flags.level(link, feed)
+          }
+        }
       }
     }
   }
@@ -545,6 +607,7 @@ internal spec fn Service.keeps_flags_of(self, before: Service) -> Bool {
 internal spec fn Service.has_flagged(
   self,
   before: Service,
+  roster: Roster,
   is_chosen: fn(Device, Feed) -> Bool,
 ) -> Bool {
   @keeps_wiring_of(before)
@@ -553,9 +616,19 @@ internal spec fn Service.has_flagged(
     and identical(@listeners, before.listeners)
     and every listener: Device {
       every feed: Feed {
-        if is_chosen(listener, feed) and @gets(listener, feed) { @is_flagged(listener, feed) }
+        if is_chosen(listener, feed) and @gets(listener, feed) {
+          @is_flagged(listener, feed, roster)
+        }
       }
     }
+}
+
+// The flags only say where to search, so no answer depends on them.
+internal spec fn Service.differs_only_in_flags(self, before: Service) -> Bool {
+  @fabric.differs_only_in_flags(before.fabric)
+    and identical(@streams, before.streams)
+    and identical(@listeners, before.listeners)
+    and identical(@feeds, before.feeds)
 }
 
 internal spec fn Service.keeps_wiring_of(self, before: Service) -> Bool {

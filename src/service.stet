@@ -11,6 +11,7 @@ import ./fabric {
 import ./forwarding { Feed, Group, Subscription }
 import ./listeners { Listeners }
 import ./ports { Port, PortMask }
+import ./priorities { Priority, Roster, firm, is_below, level }
 import ./sources { Filter, Sources, asks_for }
 import ./tree { Device, Link, NoFreePort, Switch, a_device_has_one_cable }
 

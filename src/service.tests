@@ -1,3 +1,5 @@
+import ./priorities { Terms }
+
 test "a group is forgotten once its last source and listener have gone" {
   var service = Service("core")
   feed = Feed { source: service.add_device("camera", service.root(), 10), group: Group(1) }
@@ -20,17 +22,21 @@ test "a request's rivals are those behind a full cable, and a feed stays for any
   right = service.add_device("right", wings, 100)
   desk = service.add_device("desk", wings, 100)
   service.announce(Feed { source: camera, group: Group(1) }, 60)
-  for listener in [near, left, right] {
+  var roster = Roster()
+  for turn, listener in [near, left, right] {
+    terms = Terms { sources: :all, priority: turn + 1, turn }
+    roster.put(Subscription { listener, group: Group(1) }, terms)
     service.subscribe(listener, Group(1))
-    service.flag_subscription(listener, Group(1))
+    service.flag_subscription(listener, Group(1), roster)
   }
 
   service.subscribe(desk, Group(2))
   request = Request.announce(Stream { feed: Feed { source: near, group: Group(2) }, rate: 41 })
-  rivals = service.rivals(request, other => other.group == Group(1))
-  expect rivals.map(rival => rival.listener) == [left, right]
+  var roomy = copy service
+  rivals = roomy.grant_over(request, roster, none)
+  expect rivals.map(rival => rival.listener) == [right, left]
 
-  expect service.rivals(request, other => other.listener == left) fails CableFull {
+  expect service.grant_over(request, roster, 3) fails CableFull {
     to: "wings",
     reserved: 60,
     needed: 101,

@@ -239,6 +239,19 @@ internal fn Tree.spread(self, starts: Set<Link>, is_taken: pure fn(Link) -> Bool
   crossed
 }
 
+// Sorts links so that each comes before any that it follows on a path.
+internal fn Tree.last_first(self, links: Set<Link>) -> List<Link> {
+  claim every link: Link { result.has(link) == links.has(link) }
+  claim every i, first in result {
+    every j, second in result {
+      if i < j { @rank(first) >= @rank(second) }
+    }
+  }
+
+  links.keys()
+    .sorted_by(link => if link.index % 2 == 0 { -Int(link.index) } else { Int(link.index) })
+}
+
 internal spec fn Tree.node_count(self) -> Int { @places.size }
 
 internal spec fn Tree.link_count(self) -> Int { @links.size }

@@ -231,16 +231,126 @@ proof fn every_branch_is_reached(fabric: Fabric, feed: Feed, crossed: [Link], li
   every_branch_is_reached(fabric, feed, crossed, above)
 }
 
-proof fn flags_on_a_route_are_rooted(before: Fabric, after: Fabric, feed: Feed, listener: Device) {
-  require identical(after.tree, before.tree), before.are_flags_rooted()
-  require every link: Link {
-    every other: Feed {
-      after.flags.has(link, other)
-        == (before.flags.has(link, other)
-          or (other == feed and after.is_on_route(link, feed, listener)))
+proof fn a_device_needs_its_own_cable(
+  fabric: Fabric,
+  plan: Plan,
+  feed: Feed,
+  link: Link,
+  gives_way: fn(Device) -> Bool,
+) {
+  require fabric.will_be_routed(plan, feed), fabric.will_forward(plan, link, feed)
+  require fabric.tree.has_link(link), fabric.tree.is_device(fabric.tree.end(link))
+  claim fabric.will_need(plan, link, feed, gives_way)
+    == not gives_way(Device { node: fabric.tree.end(link) })
+
+  a_device_has_one_cable(fabric.tree, fabric.tree.end(link))
+  only_its_listener_needs_a_downlink(fabric, feed, Device { node: fabric.tree.end(link) })
+}
+
+proof fn a_switch_needs_what_it_passes_on(
+  fabric: Fabric,
+  plan: Plan,
+  feed: Feed,
+  link: Link,
+  gives_way: fn(Device) -> Bool,
+) {
+  require fabric.will_be_routed(plan, feed), fabric.will_forward(plan, link, feed)
+  require fabric.tree.has_link(link), not fabric.tree.is_device(fabric.tree.end(link))
+  claim every next: Link {
+    if fabric.tree.has_link(next)
+        and fabric.tree.start(next) == fabric.tree.end(link)
+        and fabric.will_forward(plan, next, feed) {
+      fabric.tree.rank(next) > fabric.tree.rank(link)
+        and (fabric.will_need(plan, link, feed, gives_way)
+          or not fabric.will_need(plan, next, feed, gives_way))
+    }
+  } by {
+    a_device_has_one_cable(fabric.tree, feed.source.node)
+    a_planned_branch_leads_away(fabric, plan, feed, link)
+    a_planned_branch_leads_away(fabric, plan, feed, next)
+    ranks_rise_along_a_path(fabric.tree, feed.source.node, link, next)
+    a_path_grows_by_one_link(fabric.tree, feed.source.node, next)
+    routes_share_their_beginning(fabric, feed, next)
+  }
+
+  claim every listener: Device {
+    if fabric.will_serve(plan, link, feed, listener) {
+      any next: Link {
+        fabric.tree.start(next) == fabric.tree.end(link)
+          and fabric.will_serve(plan, next, feed, listener)
+      }
+    }
+  } by {
+    prove fabric.is_on_route(
+      fabric.tree.link_after(link, feed.source.node, listener.node),
+      feed,
+      listener,
+    )
+  }
+}
+
+proof fn a_planned_branch_leads_away(fabric: Fabric, plan: Plan, feed: Feed, link: Link) {
+  require fabric.will_be_routed(plan, feed),
+    fabric.will_forward(plan, link, feed),
+    fabric.tree.has_link(link)
+  claim fabric.tree.leads_away(link, feed.source.node)
+}
+
+proof fn a_flag_may_rise_to_those_past_it(
+  before: Fabric,
+  after: Fabric,
+  feed: Feed,
+  raised: Link,
+  level: Int,
+) {
+  require identical(after.tree, before.tree), before.are_flags_rooted(), before.is_routed(feed)
+  require before.flags.level(raised, feed) < level <= firm
+  require before.tree.is_device(before.tree.end(raised)) or every next: Link {
+    if before.tree.has_link(next) and before.tree.start(next) == before.tree.end(raised) {
+      before.flags.level(next, feed) >= level
     }
   }
 
+  require every link: Link {
+    every other: Feed {
+      after.flags.level(link, other)
+        == if link == raised and other == feed { level } else { before.flags.level(link, other) }
+    }
+  }
+
+  claim after.are_flags_rooted()
+
+  prove every link: Link {
+    if link != raised
+        and before.flags.level(link, feed) < firm
+        and before.tree.is_on_path(raised, feed.source.node, before.tree.end(link)) {
+      before.flags.level(link, feed) >= level
+    }
+  } by {
+    end = before.tree.end(link)
+    a_feed_leads_away_from_its_source(before, feed, link)
+    a_link_joins_two_nodes(before.tree, link)
+    a_path_visits_a_node_once(before.tree, feed.source.node, end, raised, link)
+    a_device_is_a_dead_end(before.tree, raised, feed.source.node, end)
+    next = before.tree.link_after(raised, feed.source.node, end)
+    prove before.flags.level(next, feed) <= before.flags.level(link, feed)
+  }
+}
+
+proof fn flags_on_a_route_are_rooted(
+  before: Fabric,
+  after: Fabric,
+  feed: Feed,
+  listener: Device,
+  level: Int,
+) {
+  require identical(after.tree, before.tree), before.are_flags_rooted()
+  require after.has_lowered_flags(
+    before,
+    feed,
+    level,
+    link => after.is_on_route(link, feed, listener),
+  )
   claim after.are_flags_rooted()
 
   prove every link: Link {

@@ -216,8 +216,9 @@ proof fn a_new_cable_frees_nobody(
   }
 }
 
-// It makes no difference how the lower priorities are picked out.
+// It makes no difference how the lower priorities are picked out, or that flags were raised.
 proof fn a_refusal_goes_by_levels(
+  before: Service,
   service: Service,
   roster: Roster,
   request: Request,
@@ -229,34 +230,75 @@ proof fn a_refusal_goes_by_levels(
     is_aside(other) == (level(roster, other) < (priority else firm))
   }
 
-  require service.fabric.is_true_refusal(
-    full,
-    service.load_after(request, full.link, is_aside),
-    request.resizing(),
-  )
-  require service.names_fuller_direction(full, request, is_aside)
+  require before.is_refused(request, full, is_aside), service.differs_only_in_flags(before)
   claim is_refused_even_so(service, roster, request, priority, full)
+  claim is_as_it_was(service, before, roster)
+
+  prove every link: Link {
+    least_load(service, roster, request, priority, link)
+      == before.load_after(request, link, is_aside)
+  } by {
+    flags_change_no_load(
+      before,
+      is_aside,
+      service,
+      other => level(roster, other) < (priority else firm),
+      request,
+      link,
+    )
+  }
+
+  flags_change_no_hold_or_need(before, service, roster)
+}
+
+proof fn flags_change_no_load(
+  before: Service,
+  was_aside: fn(Subscription) -> Bool,
+  after: Service,
+  is_aside: fn(Subscription) -> Bool,
+  request: Request,
+  link: Link,
+) {
+  require after.differs_only_in_flags(before),
+    every other: Subscription { is_aside(other) == was_aside(other) }
+  claim after.load_after(request, link, is_aside) == before.load_after(request, link, was_aside)
 
   sum_same(
-    service.feeds_after(request).keys(),
-    feed => service.would_use(request, full.link, feed, is_aside),
-    feed => service.would_use(
-      request,
-      full.link,
-      feed,
-      other => level(roster, other) < (priority else firm),
-    ),
+    after.feeds_after(request).keys(),
+    feed => before.would_use(request, link, feed, was_aside),
+    feed => after.would_use(request, link, feed, is_aside),
   )
-  sum_same(
-    service.feeds_after(request).keys(),
-    feed => service.would_use(request, full.link.reversed(), feed, is_aside),
-    feed => service.would_use(
-      request,
-      full.link.reversed(),
-      feed,
-      other => level(roster, other) < (priority else firm),
-    ),
-  )
+}
+
+proof fn flags_change_no_hold_or_need(before: Service, after: Service, roster: Roster) {
+  require after.differs_only_in_flags(before)
+  claim is_as_it_was(after, before, roster)
+
+  prove every held, terms in roster {
+    every link: Link {
+      after.load_after(:subscribe(held, terms.sources), link, _ => false)
+        == before.load_after(:subscribe(held, terms.sources), link, _ => false)
+    }
+  } by {
+    flags_change_no_load(
+      before,
+      _ => false,
+      after,
+      _ => false,
+      :subscribe(held, terms.sources),
+      link,
+    )
+  }
+
+  prove every link: Link {
+    firm_load(after, roster, link) == firm_load(before, roster, link)
+  } by {
+    sum_same(
+      after.feeds.keys(),
+      feed => firm_use(before, roster, link, feed),
+      feed => firm_use(after, roster, link, feed),
+    )
+  }
 }
 
 proof fn a_hold_asks_for_something(service: Service, roster: Roster, held: Subscription) {

@@ -12,6 +12,58 @@ spec fn Service.is_plan_for(self, plan: Plan, request: Request) -> Bool {
   }
 }
 
+spec fn Service.is_booked_by(self, plan: Plan, request: Request) -> Bool {
+  every link: Link {
+    @fabric.ledger.reserved(link) + plan.demand(link) == @load_after(request, link, _ => false)
+  }
+}
+
+// It has the request's plan, and shows the way to each listener that would yield.
+spec fn Service.is_preview_of(
+  self,
+  preview: Preview,
+  request: Request,
+  gives_way: fn(Subscription) -> Bool,
+) -> Bool {
+  @is_plan_for(preview.plan, request) and every link: Link {
+    every feed: Feed {
+      every listener: Device {
+        if @would_yield(request, link, feed, listener, gives_way) {
+          @fabric.may_lead_to_rival(preview, link, feed)
+        }
+      }
+    }
+  }
+}
+
+proof fn raised_flags_hide_nobody(
+  before: Service,
+  after: Service,
+  feed: Feed,
+  roster: Roster,
+  priority: Priority?,
+) {
+  require before.has_flags_for(roster), after.differs_only_in_flags(before)
+  require after.fabric.has_raised_flags(
+    before.fabric,
+    feed,
+    priority else firm,
+    listener => is_below(roster, Subscription { listener, group: feed.group }, priority),
+  )
+  claim after.has_flags_for(roster)
+
+  prove every listener: Device {
+    if after.gets(listener, feed)
+        and is_below(roster, Subscription { listener, group: feed.group }, priority) {
+      after.is_flagged(listener, feed, roster)
+    }
+  } by {
+    a_route_runs_from_cable_to_cable(after.fabric, feed, listener)
+    prove after.fabric.flags.level(listener.downlink(), feed)
+      <= level(roster, Subscription { listener, group: feed.group })
+  }
+}
+
 spec fn Service.has_set_aside(self, before: Service, is_aside: fn(Subscription) -> Bool) -> Bool {
   @keeps_wiring_of(before)
     and @keeps_flags_of(before)
@@ -41,8 +93,10 @@ proof fn a_plan_reaches_those_who_would_want_it(
 
   claim every listener: Device {
     if service.would_want(request, listener, feed) {
-      service.fabric.may_listen(listener, feed) and service.fabric.will_reach(plan, feed, listener)
+      service.fabric.will_reach(plan, feed, listener)
     }
+  } by {
+    a_route_runs_from_cable_to_cable(service.fabric, feed, listener)
   }
 
   claim every listener: Device {
@@ -53,22 +107,27 @@ proof fn a_plan_reaches_those_who_would_want_it(
   } by {
     only_its_listener_needs_a_downlink(service.fabric, feed, listener)
   }
+
+  claim service.fabric.will_be_routed(plan, feed)
 }
 
-// A feed that's neither flagged nor grafted on a full link has no listener there that gives way.
+// A feed that isn't a suspect on a full link has no listener there that gives way.
 proof fn only_suspects_have_rivals(
   service: Service,
   request: Request,
-  plan: Plan,
+  preview: Preview,
   gives_way: fn(Subscription) -> Bool,
 ) {
-  require service.is_plan_for(plan, request), service.has_flags_for(gives_way)
+  spec plan = preview.plan
+
+  require service.is_preview_of(preview, request, gives_way)
+
   claim every link: Link {
     every feed: Feed {
       every listener: Device {
         if service.fabric.is_overloaded_by(plan, link)
             and service.would_yield(request, link, feed, listener, gives_way) {
-          service.fabric.is_suspect(plan, link, feed)
+          service.fabric.is_suspect(preview, link, feed)
         }
       }
     }
@@ -77,7 +136,7 @@ proof fn only_suspects_have_rivals(
   claim every link: Link {
     every feed: Feed {
       if service.fabric.is_overloaded_by(plan, link)
-          and not service.fabric.is_suspect(plan, link, feed) {
+          and not service.fabric.is_suspect(preview, link, feed) {
         service.would_use(request, link, feed, gives_way)
           == service.would_use(request, link, feed, _ => false)
       }
