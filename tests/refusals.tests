@@ -7,7 +7,7 @@ import ./meter { steps_taken }
 // Where a lower priority is, or has been. None is served over the trunk now.
 type Lower = elsewhere | gone | promoted | on_hold | upstream | on_the_desks_cable
 
-type Call = subscribe | announce | raise_a_rate | lower_a_capacity
+type Call = subscribe | announce | raise_a_rate | raise_the_crowds_rate | lower_a_capacity
 
 type Hall { net: Network, trunk: Link, desk: Device, source: Device, priority: Priority? }
 
@@ -45,7 +45,7 @@ fn Hall.new(size: Int, priority: Priority?, lower: Lower) -> Hall {
     if n % 10 == 0 { row = net.add_switch("row", row, ample) }
     own = Group(u32(10 + n))
     net.announce(Feed { source, group: own }, 1)
-    seat = net.add_device("seat", row, 2)
+    seat = net.add_device("seat", row, 3)
     laptop = net.add_device("laptop", row, 2)
     for group in [wide, own] {
       if lower == :promoted { net.subscribe(seat, group, priority: 1) }
@@ -85,6 +85,7 @@ fn Hall.make(edit self, call: Call) {
     :subscribe => @net.subscribe(@desk, close, :all, @priority)
     :announce => @net.announce(Feed { source: @source, group: unannounced }, 1)
     :raise_a_rate => @net.announce(Feed { source: @source, group: cue }, 2)
+    :raise_the_crowds_rate => @net.announce(Feed { source: @source, group: wide }, 2)
     :lower_a_capacity => @net.set_capacity(@trunk, 1)
   }
 }
