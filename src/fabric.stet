@@ -359,6 +359,37 @@ fn Fabric.upstream_of(self, link: Link, stream: Stream) -> Link {
   @tree.link_into(@tree.ends(link).from, stream.feed.source)
 }
 
+// The first link that `is_full` on the way from a listener toward a source. The walk ends at any
+// link that's been seen, and the source's own has to be one of those.
+internal fn Fabric.first_full_link(
+  self,
+  stream: Stream,
+  listener: Device,
+  edit seen: Set<Link>,
+  is_full: pure fn(Link) -> Bool,
+) -> Link? {
+  spec feed = stream.feed
+
+  proved require @has_source_of(stream)
+    and @may_listen(listener, feed)
+    and seen.has(feed.source.uplink())
+  claim terminates
+  claim seen.has(feed.source.uplink())
+  claim if result is some(full) { @is_on_route(full, feed, listener) and is_full(full) }
+
+  var link = listener.downlink()
+  proof a_route_runs_from_cable_to_cable(self, feed, listener)
+  while seen.add(link) {
+    decreases @tree.rank(link)
+    invariant @is_on_route(link, feed, listener) and seen.has(feed.source.uplink())
+
+    if is_full(link) { return link }
+    link = @upstream_of(link, stream)
+  }
+
+  none
+}
+
 // Fails as `apply` would, without making any change.
 internal fn Fabric.check(self, plan: Plan) fails CableFull {
   claim if succeeds {
@@ -375,7 +406,7 @@ internal fn Fabric.check(self, plan: Plan) fails CableFull {
       )
   }
 
-  @ledger.check(plan.demands, plan.resize) catch overload { fail @explain(overload, plan) }
+  @ledger.check(plan.demands, plan.resize) catch overload { fail @explain(overload, plan.resize) }
 }
 
 // Makes all of a plan's changes or none. What its cuts free is available to its grafts.
@@ -396,7 +427,7 @@ internal fn Fabric.apply(edit self, plan: Plan) fails CableFull {
       )
   }
 
-  @ledger.adjust(plan.demands, plan.resize) catch overload { fail @explain(overload, plan) }
+  @ledger.adjust(plan.demands, plan.resize) catch overload { fail @explain(overload, plan.resize) }
   rewire(edit @tables, @tree, plan)
   if not @flags.is_empty() { unflag_cuts(edit @flags, @tables, @tree, plan) }
 }
@@ -542,13 +573,13 @@ internal fn Fabric.release(edit self, plan: Plan) {
   }
 }
 
-fn Fabric.explain(self, overload: Overload, plan: Plan) -> CableFull {
+internal fn Fabric.explain(self, overload: Overload, resize: Resize?) -> CableFull {
   ends = @tree.ends(overload.link)
   CableFull {
     link: overload.link,
     from: @tree.name(ends.from),
     to: @tree.name(ends.to),
-    capacity: @ledger.resized_capacity(overload.link, plan.resize),
+    capacity: @ledger.resized_capacity(overload.link, resize),
     reserved: @ledger.load(overload.link).reserved,
     needed: overload.needed,
   }

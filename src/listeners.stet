@@ -48,6 +48,11 @@ internal fn Listeners.audience(self, source: Device) -> List<Device> {
     .sorted_by(listener => @filters.position(listener) else panic("each of these has a filter"))
 }
 
+// How many listeners `audience` would have to ask.
+internal fn Listeners.candidate_count(self, source: Device) -> Int {
+  (@filed.get(:any_source)?.size else 0) + (@filed.get(:source(source))?.size else 0)
+}
+
 fn Listeners.filed_under(self, heading: Heading) -> List<Device> {
   claim every listener: Device { result.has(listener) == is_filed(@filed, heading, listener) }
 

@@ -140,12 +140,14 @@ pub fn Network.announce_and_report(edit self, feed: Feed, rate: Rate) -> Changes
   claim @service.keeps_other_rates(old @service, feed) and @service.keeps_wiring_of(old @service)
   claim @keeps_others(old self, none)
 
+  @screen(Stream { feed, rate })
+  spec screened = @service
   request = Request.announce(Stream { feed, rate })
   may_restore = @may_restore(request)
   rivals = admit(edit @service, @roster, request, none)
   if not @roster.is_empty() { @service.flag_audience(feed, @roster) }
   proof rivals_leave_only_their_betters(
-    old @service,
+    screened,
     @service,
     @roster,
     request,
@@ -451,6 +453,31 @@ fn Network.is_repeat(self, own: Subscription, sources: Sources, priority: Priori
 
   present = @service.filter(own.listener, own.group) else return false
   present.agrees_with(Filter(own.listener, sources))
+}
+
+fn Network.screen(edit self, stream: Stream) fails CableFull {
+  claim terminates
+  claim @differs_only_in_flags(old self)
+  claim if stream.rate <= (old @service).rate(stream.feed) { succeeds }
+  claim if fails CableFull(full) {
+    is_refused_even_so(@service, @roster, :announce(stream), none, full)
+  }
+
+  @service.screen(stream, @roster) catch full {
+    proof flags_change_no_hold_or_need(old @service, @service, @roster)
+    proof a_refusal_goes_by_levels(
+      @service,
+      @service,
+      @roster,
+      :announce(stream),
+      none,
+      full,
+      other => is_below(@roster, other, none),
+    )
+    fail full
+  }
+
+  proof flags_change_no_hold_or_need(old @service, @service, @roster)
 }
 
 // Whether a request could let one on hold fit, if it set nobody aside.
@@ -786,13 +813,7 @@ spec fn firm_load(service: Service, roster: Roster, link: Link) -> Int {
 }
 
 spec fn firm_use(service: Service, roster: Roster, link: Link, feed: Feed) -> Int {
-  is_needed = link.is_uplink_of(feed.source) or any listener: Device {
-    service.wants(listener, feed.group, feed.source)
-      and service.fabric.is_on_route(link, feed, listener)
-      and not roster.has(Subscription { listener, group: feed.group })
-  }
-
-  if is_needed { service.rate(feed) } else { 0 }
+  if service.is_firmly_needed(link, feed, roster) { service.rate(feed) } else { 0 }
 }
 
 spec fn Network.differs_only_in_flags(self, before: Network) -> Bool {

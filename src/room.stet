@@ -38,6 +38,81 @@ internal fn Service.check(self, request: Request) fails CableFull {
   @fabric.check(@plan(request, _ => false))
 }
 
+// Refuses an announcement before all of its routes are planned, if nobody can give way on the first
+// link that's too full for its source or a firm listener. Its plan would have named the same link.
+internal fn Service.screen(edit self, stream: Stream, roster: Roster) fails CableFull {
+  require @fabric.tree.is_device(stream.feed.source.node)
+  proved require @has_flags_for(roster)
+  claim terminates
+  claim @differs_only_in_flags(old self) and @has_flags_for(roster)
+  claim if stream.rate <= (old self).rate(stream.feed) { succeeds }
+  claim if fails CableFull(full) {
+    @is_refused(:announce(stream), full, other => is_below(roster, other, none))
+  }
+
+  link = @first_full_firm_link(stream, roster) else return
+  for feed in @fabric.flags.feeds_below(link, firm) {
+    invariant @differs_only_in_flags(old self) and @has_flags_for(roster)
+
+    @raise_flags_of(feed, Set.of([link]), roster, none)
+  }
+
+  if @fabric.flags.feeds_below(link, firm).is_empty() {
+    proof an_unflagged_link_loses_nothing(self, stream, roster, link)
+    fail @fabric.explain(Overload { link, needed: @load_with(stream, link) }, none)
+  }
+}
+
+fn Service.first_full_firm_link(self, stream: Stream, roster: Roster) -> Link? {
+  proved require @fabric.has_source_of(stream)
+  claim terminates
+  claim if result is some(link) {
+    @is_firmly_needed(link, stream.feed, roster)
+      and @fabric.tree.has_link(link)
+      and @traffic_with(stream, link) > @fabric.ledger.capacity(link)
+      and stream.rate > @rate(stream.feed)
+  }
+
+  Feed { source, group } = stream.feed
+  if @stream(stream.feed) is some(present) and stream.rate <= present.rate { return none }
+  if @is_too_full_for(stream, source.uplink()) { return source.uplink() }
+  listeners = try @listeners.get(group)
+  var seen = Set.of([source.uplink()])
+
+  // The rest of the group may be large, so this asks no more listeners than the plan would.
+  for at in 0..listeners.candidate_count(source) {
+    invariant seen.has(source.uplink())
+
+    listener = listeners.filters.key_at(at)
+    if not listeners.filters[listener].wants(source)
+        or roster.has(Subscription { listener, group }) {
+      continue
+    }
+
+    prove @wants(listener, stream.feed.group, stream.feed.source)
+    full =
+      @fabric.first_full_link(stream, listener, edit seen, link => @is_too_full_for(stream, link))
+    if full is not none { return full }
+  }
+
+  none
+}
+
+fn Service.is_too_full_for(self, stream: Stream, link: Link) -> Bool {
+  claim result == (@traffic_with(stream, link) > @fabric.ledger.capacity(link))
+
+  @load_with(stream, link) > @load(link).capacity
+}
+
+// What a link would carry with this stream, in place of its feed at any other rate.
+fn Service.load_with(self, stream: Stream, link: Link) -> i128 {
+  claim result == @traffic_with(stream, link)
+
+  total = i128(@load(link).reserved) + stream.rate
+  if not @fabric.carries(link, stream.feed) { return total }
+  total - (@stream(stream.feed) else panic("only a feed that's on the air has branches")).rate
+}
+
 // Whether a request would lower a rate, give up a feed that's being delivered, or raise a capacity.
 internal fn Service.frees_room(self, request: Request) -> Bool {
   claim result or @takes_nothing_away(request)
@@ -563,6 +638,14 @@ internal spec fn Service.has_granted(
             and not request.sets_aside(listener, feed, is_aside))
       }
     }
+}
+
+internal spec fn Service.is_firmly_needed(self, link: Link, feed: Feed, roster: Roster) -> Bool {
+  link.is_uplink_of(feed.source) or any listener: Device {
+    @wants(listener, feed.group, feed.source)
+      and @fabric.is_on_route(link, feed, listener)
+      and not roster.has(Subscription { listener, group: feed.group })
+  }
 }
 
 internal spec fn Service.gets(self, listener: Device, feed: Feed) -> Bool {

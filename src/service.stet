@@ -2,7 +2,7 @@
 // listens to each group, and turns each request into one plan for the fabric.
 part room, proofs/room, proofs/service
 
-import ./bandwidth { Load, Rate, Resize, is_fuller_direction }
+import ./bandwidth { Load, Overload, Rate, Resize, is_fuller_direction }
 import ./fabric {
   CableFull, Fabric, Plan, Preview, Stream, a_feed_never_turns_back,
   a_route_runs_from_cable_to_cable, shares_add_up, totals_compare, trimmed_flags_stay_rooted,

@@ -321,3 +321,49 @@ internal proof fn asking_for_nothing_fits(service: Service, own: Subscription, s
     )
   }
 }
+
+spec fn Service.traffic_with(self, stream: Stream, link: Link) -> Int {
+  @fabric.ledger.reserved(link) + stream.rate - @usage(link, stream.feed)
+}
+
+proof fn an_unflagged_link_loses_nothing(
+  service: Service,
+  stream: Stream,
+  roster: Roster,
+  link: Link,
+) {
+  spec request = Request.announce(stream)
+
+  require service.has_flags_for(roster), service.is_firmly_needed(link, stream.feed, roster)
+  require every feed: Feed { service.fabric.flags.level(link, feed) == firm }
+
+  claim service.load_after(request, link, other => is_below(roster, other, none))
+    == service.traffic_with(stream, link)
+
+  feeds = service.feeds_after(request)
+  totals_compare(
+    feeds,
+    feed => service.usage(link, feed),
+    service.feeds,
+    feed => service.usage(link, feed),
+  )
+  totals_compare(
+    service.feeds,
+    feed => service.usage(link, feed),
+    feeds,
+    feed => service.usage(link, feed),
+  )
+  prove feeds.keys().has(stream.feed)
+  at = feeds.keys().find(stream.feed) else return
+  prove every feed: Feed {
+    service.would_use(request, link, feed, other => is_below(roster, other, none))
+      == if feed == stream.feed { stream.rate } else { service.usage(link, feed) }
+  }
+
+  sum_differs_at(
+    feeds.keys(),
+    at,
+    feed => service.would_use(request, link, feed, other => is_below(roster, other, none)),
+    feed => service.usage(link, feed),
+  )
+}
