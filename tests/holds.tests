@@ -1,6 +1,6 @@
 // Subscriptions that give way and come back. Each number is a rate in Mbit/s.
 import stagecast { Group }
-import ./house { House, feed, firm, holds, listed, nobody, refusal_of, restores }
+import ./house { House, feed, firm, holds, listed, megabit, nobody, refusal_of, restores }
 
 test "a picture gives way to the desk, and comes back when the desk leaves" {
   var h = House()
@@ -106,4 +106,19 @@ test "a refusal doesn't name a cable that's only too full for one who would give
   expect h.takes(h.laptop, 4, 7) == nobody
   expect h.takes(h.m, 1, firm) == nobody and h.takes(h.n, 4, firm) == nobody
   expect refusal_of(() => h.announces(h.c, 4, 500)) == h.full_trunk(600, 1100)
+}
+
+// Of several full cables, an announcement names the first listener's. Setting rivals aside reorders
+// a group's listeners, so a change in the order that they're found in would change this answer.
+test "the same one of two full cables is named after others have given way" {
+  var h = House()
+  expect h.announces(h.c, 4, 20) == nobody and h.announces(h.b, 4, 20) == nobody
+  h.net.subscribe(h.m, Group(4), :only([h.c]), 3)
+  h.net.subscribe(h.n, Group(4), :only([each(h.b, h.c)]), 3)
+  h.net.subscribe(h.m, Group(4), :only([h.c]), 2)
+  left = h.net.add_device("left", h.net.root(), 100 * megabit)
+  right = h.net.add_device("right", h.net.root(), 100 * megabit)
+  expect h.takes(left, 4, firm) == nobody and h.takes(right, 4, firm) == nobody
+  expect h.changes(h.trunk, 10) == holds([(h.n, 4), (h.m, 4)])
+  expect refusal_of(() => h.announces(h.c, 4, 200)).to == "right"
 }
