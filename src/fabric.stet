@@ -432,7 +432,7 @@ internal fn Fabric.apply(edit self, plan: Plan) fails CableFull {
   if not @flags.is_empty() { unflag_cuts(edit @flags, @tables, @tree, plan) }
 }
 
-// A flag goes with its branch. One that's left stays as it is, whoever is left on it.
+// A flag lasts as long as its branch, even if only firm listeners are left on it.
 fn unflag_cuts(edit flags: Flags, tables: [Table], tree: Tree, plan: Plan) {
   claim every link: Link {
     every feed: Feed {
@@ -443,7 +443,7 @@ fn unflag_cuts(edit flags: Flags, tables: [Table], tree: Tree, plan: Plan) {
 
   for (feed, link) in plan.cuts {
     ends = tree.ends(link)
-    if not tables[u32(ends.from)].ports(feed).has(ends.port) { flags.set(link, feed, firm) }
+    if not tables[u32(ends.from)].ports(feed).has(ends.port) { flags.remove(link, feed) }
   }
 }
 
@@ -465,7 +465,7 @@ internal fn Fabric.flag_route(edit self, stream: Stream, listener: Device, level
 
   var link = listener.downlink()
   proof a_route_runs_from_cable_to_cable(self, feed, listener)
-  while @flags.find(link, stream.feed) > level {
+  while @flags.level(link, stream.feed) > level {
     decreases @tree.rank(link)
     invariant @is_on_route(link, feed, listener)
     invariant @has_lowered_flags(
@@ -503,7 +503,7 @@ internal fn Fabric.raise_flags(
   claim terminates
   claim @are_flags_rooted() and @has_raised_flags(old self, feed, level, is_lower)
 
-  flagged = @tree.spread(links, link => @flags.find(link, feed) < level)
+  flagged = @tree.spread(links, link => @flags.level(link, feed) < level)
   for link in @tree.last_first(flagged) {
     invariant @are_flags_rooted() and @has_raised_flags(old self, feed, level, is_lower)
 
@@ -511,10 +511,10 @@ internal fn Fabric.raise_flags(
     leads_lower = if @tree.is_device(end) {
       is_lower(Device { node: end })
     } else {
-      @tree.links_from(end).any(next => @flags.find(next, feed) < level)
+      @tree.links_from(end).any(next => @flags.level(next, feed) < level)
     }
 
-    if not leads_lower and @flags.find(link, feed) < level {
+    if not leads_lower and @flags.level(link, feed) < level {
       spec before = self
       @flags.set(link, feed, level)
       proof a_flag_may_rise_to_those_past_it(before, self, feed, link, level)

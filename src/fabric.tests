@@ -116,10 +116,10 @@ test "flags are only raised where they lead to nobody who's lower" {
   fabric.flag_route(stream, near, 3)
   fabric.flag_route(stream, far, 1)
   links = [camera.uplink(), near.downlink(), trunk, far.downlink()]
-  expect links.map(link => Int(fabric.flags.find(link, stream.feed))) == [1, 3, 1, 1]
+  expect links.map(link => Int(fabric.flags.level(link, stream.feed))) == [1, 3, 1, 1]
 
   fabric.raise_flags(stream.feed, Set.of([camera.uplink()]), 5, listener => listener == near)
-  expect links.map(link => Int(fabric.flags.find(link, stream.feed))) == [1, 3, 5, 5]
+  expect links.map(link => Int(fabric.flags.level(link, stream.feed))) == [1, 3, 5, 5]
 }
 
 fn Fabric.flagged(self, feed: Feed) -> List<Link> {

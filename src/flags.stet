@@ -1,22 +1,21 @@
-// The branches that may lead to a listener who can give way, filed by link and then by priority.
-// They say where to look when a cable is full, since a switch's table can't list one port's feeds
-// without going through all of its others. Firm listeners need no flags, so they don't pay for any.
+// The branches that may lead to a listener who can give way, filed by link. They say where to look
+// when a cable is full, since a switch's table can't list one port's feeds without going through
+// all of its others. Firm listeners need no flags, so they don't pay for any.
 //
-// A branch's level is no higher than that of any listener past it. It may be lower, since a
-// listener who leaves doesn't go back over a route that others still use.
+// A flag's level is no higher than that of any listener past it. It may be lower, since a listener
+// who leaves doesn't go back over a route that others still use.
 import ./forwarding { Feed }
-import ./priorities { Level, Priority, firm }
+import ./priorities { Level, firm }
 import ./tree { Link }
 
-// A link, or one of its priorities, is only in the map while it has a flag.
-internal type Flags { feeds: Map<Link, Map<Priority, Set<Feed>>> = Map() }
-  claim every link: Link {
-    every feed: Feed {
-      every first: Priority {
-        every second: Priority {
-          if @has(link, feed, first) and @has(link, feed, second) { first == second }
-        }
-      }
+// A link is only in the map while it has a flag.
+internal type Flags { links: Map<Link, LinkFlags> = Map() }
+
+// A flag keeps its position in `levels` when its level changes.
+type LinkFlags { levels: Map<Feed, Level> = Map(), filed: Map<Level, Set<Feed>> = Map() }
+  claim every feed: Feed {
+    every level: Level {
+      is_filed(@filed, level, feed) == (@levels.get(feed) == level)
     }
   }
 
@@ -28,102 +27,76 @@ internal fn Flags.new() -> Flags {
   Flags {}
 }
 
-internal fn Flags.is_empty(self) -> Bool { @feeds.is_empty() }
+internal fn Flags.is_empty(self) -> Bool { @links.is_empty() }
 
 // A branch with no flag is firm.
-internal fn Flags.find(self, link: Link, feed: Feed) -> Level {
-  claim result == @level(link, feed)
-
-  by_priority = @feeds.get(link) else return firm
-  for priority, feeds in by_priority {
-    if feeds.has(feed) { return priority }
-  }
-
-  firm
+internal fn Flags.level(self, link: Link, feed: Feed) -> Level {
+  @links.get(link)?.levels.get(feed) else firm
 }
 
 internal fn Flags.feeds_below(self, link: Link, level: Level) -> List<Feed> {
   claim every feed: Feed { result.has(feed) == (@level(link, feed) < level) }
 
   var lower = List<Feed>()
-  by_priority = @feeds.get(link) else return lower
-  for priority, feeds in by_priority {
+  flags = @links.get(link) else return lower
+  for filed, feeds in flags.filed {
     invariant every feed: Feed {
-      lower.has(feed) == any done: Priority {
-        done < level and not _rest.has(done) and @has(link, feed, done)
-      }
+      lower.has(feed)
+        == (flags.levels.get(feed) is some(done) and done < level and not _rest.has(done))
     }
 
-    if priority < level { lower.append(feeds.keys()) }
+    if filed < level { lower.append(feeds.keys()) }
   }
 
   lower
 }
 
+// Those of the feeds that have a flag on this link, in the order of their flags. It goes through
+// whichever there are fewer of.
+internal fn Flags.in_order(self, link: Link, feeds: Set<Feed>) -> List<Feed> {
+  levels = (@links.get(link) else return []).levels
+  if levels.size <= feeds.size { return levels.keys().filter(feed => feeds.has(feed)) }
+  feeds.filter_map(feed => levels.position(feed)).sorted().map(at => levels.key_at(at))
+}
+
 internal fn Flags.set(edit self, link: Link, feed: Feed, level: Level) {
-  claim every exit: Link {
+  claim @has_changed(old self, link, feed, level)
+
+  @links.get_or_insert(link, LinkFlags {}).set(feed, level)
+}
+
+internal fn Flags.remove(edit self, link: Link, feed: Feed) {
+  claim @has_changed(old self, link, feed, firm)
+
+  edit flags = @links.get(link) else return
+  flags.remove(feed)
+  if flags.levels.is_empty() { @links.swap_remove(link) }
+}
+
+fn LinkFlags.set(edit self, feed: Feed, level: Level) {
+  if @levels.put(feed, level) is some(replaced) { unfile(edit @filed, replaced, feed) }
+  @filed.get_or_insert(level, Set()).add(feed)
+}
+
+fn LinkFlags.remove(edit self, feed: Feed) {
+  if @levels.swap_remove(feed) is some(removed) { unfile(edit @filed, removed, feed) }
+}
+
+fn unfile(edit filed: Map<Level, Set<Feed>>, level: Level, feed: Feed) {
+  edit feeds = filed[level]
+  feeds.swap_remove(feed)
+  if feeds.is_empty() { filed.swap_remove(level) }
+}
+
+spec fn is_filed(filed: Map<Level, Set<Feed>>, level: Level, feed: Feed) -> Bool {
+  filed.get(level) is some(feeds) and feeds.has(feed)
+}
+
+spec fn Flags.has_changed(self, before: Flags, link: Link, feed: Feed, level: Level) -> Bool {
+  every exit: Link {
     every other: Feed {
       @level(exit, other)
-        == if exit == link and other == feed { level } else { (old self).level(exit, other) }
-    }
-  } by {
-    prove if Priority.of(@level(exit, other)) is some(now) { @has(exit, other, now) }
-    prove if Priority.of((old self).level(exit, other)) is some(earlier) {
-      (old self).has(exit, other, earlier)
+        == if exit == link and other == feed { level } else { before.level(exit, other) }
     }
   }
-
-  if Priority.of(@find(link, feed)) is some(present) { @remove(link, feed, present) }
-  if Priority.of(level) is some(priority) { @add(link, feed, priority) }
-}
-
-fn Flags.add(edit self, link: Link, feed: Feed, priority: Priority) {
-  proved require every filed: Priority { not @has(link, feed, filed) }
-  claim every exit: Link {
-    every other: Feed {
-      every filed: Priority {
-        @has(exit, other, filed)
-          == ((old self).has(exit, other, filed)
-            or (exit == link and other == feed and filed == priority))
-      }
-    }
-  }
-
-  @feeds.get_or_insert(link, Map()).get_or_insert(priority, Set()).add(feed)
-}
-
-fn Flags.remove(edit self, link: Link, feed: Feed, priority: Priority) {
-  claim every exit: Link {
-    every other: Feed {
-      every filed: Priority {
-        @has(exit, other, filed)
-          == ((old self).has(exit, other, filed)
-            and (exit != link or other != feed or filed != priority))
-      }
-    }
-  }
-
-  edit by_priority = @feeds[link]
-  edit feeds = by_priority[priority]
-  feeds.swap_remove(feed)
-  if feeds.is_empty() { by_priority.swap_remove(priority) }
-  if by_priority.is_empty() { @feeds.swap_remove(link) }
-}
-
-internal spec fn Flags.level(self, link: Link, feed: Feed) -> Int {
-  opaque
-
-  claim 1 <= result <= firm
-  claim every priority: Priority { @has(link, feed, priority) == (result == priority) }
-
-  priorities: [Priority] = [1, 2, 3, 4, 5, 6, 7]
-  if priorities.first_where(priority => @has(link, feed, priority)) is some(found) {
-    found
-  } else {
-    firm
-  }
-}
-
-spec fn Flags.has(self, link: Link, feed: Feed, priority: Priority) -> Bool {
-  @feeds.get(link)?.get(priority) is some(feeds) and feeds.has(feed)
 }

@@ -50,7 +50,8 @@ internal fn Fabric.suspects(self, preview: Preview) -> Map<Feed, Set<Link>> {
     }
   }
 
-  var suspects = Map<Feed, Set<Link>>()
+  feeds = @in_flag_order(preview, Set.of(branches.map(((feed, _)) => feed)))
+  var suspects = Map.of(feeds, feed => (feed, Set<Link>()))
   for done, (feed, link) in branches {
     invariant every other: Feed {
       every exit: Link {
@@ -65,8 +66,19 @@ internal fn Fabric.suspects(self, preview: Preview) -> Map<Feed, Set<Link>> {
   suspects
 }
 
-// The branches from these links on that a feed would only need for listeners who give way. This
-// doesn't follow one that can't lead to a rival, since it must lead to somebody who stays.
+// Those of the feeds that are flagged on an overloaded link, in the order of their flags. Rivals
+// are set aside in this order, which decides which of several full cables a later refusal names. So
+// it mustn't depend on the flags' levels, which a refusal may raise.
+fn Fabric.in_flag_order(self, preview: Preview, feeds: Set<Feed>) -> List<Feed> {
+  full = preview.plan.demands.keys().filter(link => @is_overloaded(preview.plan, link))
+  full.flat_map(
+    link => @flags.in_order(link, feeds).filter(feed => @would_carry(preview, link, feed))
+  )
+}
+
+// The branches from these links on that a feed would only need for listeners who give way, nearest
+// first. This doesn't follow one that can't lead to a rival, since it must lead to somebody who
+// stays.
 internal fn Fabric.spare_branches(
   self,
   preview: Preview,
@@ -102,7 +114,7 @@ internal fn Fabric.spare_branches(
 
   crossed = @tree.spread(
     links,
-    link => (preview.announced == feed or @flags.find(link, feed) < preview.level)
+    link => (preview.announced == feed or @flags.level(link, feed) < preview.level)
       and @would_carry(preview, link, feed),
   )
   prove every listener: Device {
@@ -168,7 +180,7 @@ internal fn Fabric.spare_branches(
     a_device_needs_its_own_cable(self, plan, feed, last, gives_way)
   }
 
-  spare
+  crossed.filter(link => spare.has(link))
 }
 
 // Cuts a stream from those of the links that are spare.
