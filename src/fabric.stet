@@ -489,8 +489,8 @@ internal fn Fabric.flag_route(edit self, stream: Stream, listener: Device, level
   }
 }
 
-// Raises a feed's flags to this level, from these links on, wherever they lead to nobody who's
-// lower.
+// Follows a feed's lower flags from each of these links until it finds a listener who is lower, and
+// raises those that lead to none.
 internal fn Fabric.raise_flags(
   edit self,
   feed: Feed,
@@ -503,21 +503,36 @@ internal fn Fabric.raise_flags(
   claim terminates
   claim @are_flags_rooted() and @has_raised_flags(old self, feed, level, is_lower)
 
-  flagged = @tree.spread(links, link => @flags.level(link, feed) < level)
-  for link in @tree.last_first(flagged) {
+  var seen = Set<Link>()
+  for start in links {
     invariant @are_flags_rooted() and @has_raised_flags(old self, feed, level, is_lower)
+    invariant every link in seen { @tree.has_link(link) }
 
-    end = @tree.ends(link).to
-    leads_lower = if @tree.is_device(end) {
-      is_lower(Device { node: end })
-    } else {
-      @tree.links_from(end).any(next => @flags.level(next, feed) < level)
-    }
+    var path: List<Link> = [start]
+    while path.last() is some(link) {
+      decreases 2 * (@tree.link_count() - seen.size) + path.size
+      invariant @are_flags_rooted() and @has_raised_flags(old self, feed, level, is_lower)
+      invariant every other in seen { @tree.has_link(other) }
 
-    if not leads_lower and @flags.level(link, feed) < level {
-      spec before = self
-      @flags.set(link, feed, level)
-      proof a_flag_may_rise_to_those_past_it(before, self, feed, link, level)
+      proof pigeonhole_in_range(seen.keys(), other => other.index, 0, @tree.link_count())
+      end = @tree.ends(link).to
+      if @tree.is_device(end) {
+        if is_lower(Device { node: end }) { break }
+      } else if @tree.links_from(end).first_where(exit => @flags.level(exit, feed) < level)
+          is some(next) {
+        // If an earlier walk left this flag, then it found somebody.
+        if not seen.add(next) { break }
+        path.push(next)
+        continue
+      }
+
+      if @flags.level(link, feed) < level {
+        spec before = self
+        @flags.set(link, feed, level)
+        proof a_flag_may_rise_to_those_past_it(before, self, feed, link, level)
+      }
+
+      _ = path.pop()
     }
   }
 }

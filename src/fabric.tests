@@ -106,8 +106,8 @@ test "a route's flags outlast a change of rate, and go with their branches" {
 test "flags are only raised where they lead to nobody who's lower" {
   var fabric = Fabric("core"), plan = Plan()
   camera = fabric.add_device("camera", root, 100)
-  near = fabric.add_device("near", root, 100)
   wings = fabric.add_switch("wings", root, 100)
+  near = fabric.add_device("near", root, 100)
   far = fabric.add_device("far", wings, 100)
   trunk = wings.downlink() else panic("only the root has no parent")
   stream = Stream { feed: Feed { source: camera, group: Group(1) }, rate: 60 }

@@ -112,7 +112,7 @@ internal fn Fabric.spare_branches(
     }
   }
 
-  crossed = @tree.spread(
+  var crossed = @tree.spread(
     links,
     link => (preview.announced == feed or @flags.level(link, feed) < preview.level)
       and @would_carry(preview, link, feed),
@@ -165,7 +165,7 @@ internal fn Fabric.spare_branches(
 
       link != feed.source.uplink()
         and @tree.links_from(end)
-          .all(next => not @would_carry(preview, next, feed) or spare.has(next))
+          .all(next => spare.has(next) or not @would_carry(preview, next, feed))
     }
 
     prove is_spare == not @will_need(plan, link, feed, gives_way)
@@ -180,7 +180,8 @@ internal fn Fabric.spare_branches(
     a_device_needs_its_own_cable(self, plan, feed, last, gives_way)
   }
 
-  crossed.filter(link => spare.has(link))
+  crossed.retain(link => spare.has(link))
+  crossed
 }
 
 // Cuts a stream from those of the links that are spare.

@@ -79,8 +79,9 @@ fn Service.first_full_firm_link(self, stream: Stream, roster: Roster) -> Link? {
   listeners = try @listeners.get(group)
   var seen = Set.of([source.uplink()])
 
-  // The rest of the group may be large, so this asks no more listeners than the plan would.
-  for at in 0..listeners.candidate_count(source) {
+  // Trying only the first eighth adds little to an announcement that fits. If the full link comes
+  // later, planning all of the routes costs only a few times more than getting to it would.
+  for at in 0..listeners.candidate_count(source).ceil_div(8) {
     invariant seen.has(source.uplink())
 
     listener = listeners.filters.key_at(at)
