@@ -130,6 +130,32 @@ test "a network agrees with the model when its ports are all in use and its tabl
   }
 }
 
+// The model lets a refusal name any of several cables, but these two have to name the same one.
+test "a network that's spared refusals and served repeats gives the same answers" (seed: u32) {
+  set_time_limit(120s)
+  var rng = random.new(seed), busy = Rig([0, 1])
+  for n in 0..16 { busy.plug_in(edit rng, is_device: n >= 5) }
+  var spared = copy busy
+  for _ in 0..150 {
+    if random_repeat(edit rng, busy.model) is some(repeat)
+        and repeat is :subscribe(member, _, _)
+        and busy.model.wishes.has(member) {
+      busy.ask_both(repeat)
+    }
+
+    request = random_request(edit rng, busy.devices.keys(), busy.groups, [1, 2, 7, firm])
+    refusal = busy.refusal_of(request)
+    expect spared.refusal_of(request) == refusal
+    busy.ask_both(request)
+    if refusal is none { spared.ask_both(request) }
+  }
+}
+
+fn Rig.refusal_of(take self, request: Request) -> CableFull? {
+  _ = @ask_network(request) catch full { return full }
+  none
+}
+
 fn pick(edit rng: Rng, numbers: [Int]) -> Int { numbers[rng.below(numbers.size)] }
 
 fn random_request(edit rng: Rng, devices: [Int], groups: [Int], priorities: [Int]) -> Request {
