@@ -4,6 +4,10 @@
 - If a device has subscribed to only itself, is `:only([])` at the same priority a repeat, or does it
   unsubscribe? Today it's a repeat, since naming the device itself makes no difference, so `standing`
   still says that it's served. It gets nothing either way.
+- Is rule 15's average meant to cover a lower priority that comes and goes between every two refusals?
+  Today each of those refusals retraces the route that the subscription has just marked, past the full
+  cable: 0.3 ms for 200 switches, and 10 ms for 20,000. Unmarking it on leaving would only move that
+  cost, and would add it to calls that take a microsecond when nothing is refused.
 
 ## Rules that must always hold
 1. Each listener gets exactly the sources that it was granted.

@@ -141,17 +141,28 @@ the cable from booth to stage can't be lowered to 500 Mbit/s: it needs at least 
 ```
 
 ## Limits
-- A part of another network may pass for a local one, since only its number is checked.
+- Raising a capacity displaces nobody, so a high priority may be left waiting for a low one. It can
+  claim the room by repeating its subscription.
+- One stray feed in a group can put a whole subscription on hold. Name the sources that matter with
+  `:only`, or make the subscription firm. `announce_and_report` says who went on hold.
+- A source that withdraws may be refused when it returns, if a firm listener on a thin cable has joined
+  meanwhile. Keep the feed announced through a short break, or give that listener a priority or a
+  narrower subscription.
+- A switch, device or link of another network may pass for a local one, since only its number is
+  checked. So `set_capacity` with such a link may change a cable here. Keep each network's parts apart.
+- Calls that free room try every hold, which is slow with thousands of them, even in a shallow tree.
+  End the holds that are no longer wanted first, which is quick.
 - Sources are trusted to keep to their rates. Packets have no size or time, so nothing checks that.
 - Group numbers are trusted. The hash is fixed, so they can be chosen to collide, and with 4,000 of
   those at one switch, `forward` took 3 µs.
 
 ## Speed
 bench/main.stet has 256 switches, 10,240 devices, 16,000 feeds and 200,000 subscriptions. On one
-core, `forward` took about 6 ns at a single switch, and 30 ns at random switches, whose tables don't
-all fit in the cache. Subscribing to a group of four sources took about 2 µs, or 4.5 µs with a
-priority, and leaving 2 µs. Putting a device's 20 subscriptions on hold and restoring them took 40 µs,
-whether by a subscription or by changing its cable's capacity.
+core, `forward` took about 6 ns at a single switch, and 40 ns at random switches, whose tables don't
+all fit in the cache. Subscribing to a group of four sources took about 2.5 µs, or 8 µs with a
+priority, and leaving 2 µs. Putting a device's 20 subscriptions on hold and restoring them took 50 µs,
+whether by a subscription or by changing its cable's capacity. With cables that fill, 20,000
+subscriptions at one priority, most of them refused, took 0.15 s (test/busy.stet).
 
 A request's time goes by the sources that it names and the links that it changes, and only by the
 logarithm of the tree's depth. `announce` also asks each of its group's `:all_but` listeners. A new
@@ -161,7 +172,11 @@ that it has had, until they've all gone.
 
 Priorities add to that, but only in a network that uses them:
 - A subscription that has one marks its routes, as far back as they're marked already.
-- A request that doesn't fit goes through the subscriptions behind the cables that it overloads.
+- A request that doesn't fit goes through the lower priorities behind the cables that it overloads,
+  and no other subscriptions. An announcement may also go through its own feed's listeners.
+- A lower priority that has gone leaves its marks on any route that others still use. The next refusal
+  there follows and clears them, which takes a few times as long as making them did. So if one comes
+  and goes between every two refusals, each round costs the length of its route past the full cable.
 - A call that frees room tries each subscription on hold, and a try can walk the whole of that
   subscription's routes. Those calls are withdrawing, lowering a rate, giving up a feed that's being
   delivered, raising a capacity, and any that sets others aside. No other change goes through the holds.
@@ -204,12 +219,15 @@ table, so none of them relies on anything that's only tested.
   the refusal names, even with every lower priority set aside. An announcement or a new capacity
   counts as firm here.
 - A refusal's `capacity`, `reserved` and `needed` are right. If a new capacity is refused, the refusal
-  names a direction of that cable.
+  names the direction of that cable that needs more, or the caller's if they need the same.
+- Asking at once for the capacity that such a refusal gave as `needed` succeeds, and anything less is
+  refused.
 - Raising a capacity, giving the same one again, or lowering it to one that the cable's load still
   fits is never refused, and puts nobody on hold.
 - Leaving, withdrawing, lowering a rate and asking only for sources that are already granted are never
   refused. A new switch or device is refused exactly when its parent's last port is taken.
-- A refused call changes nothing.
+- A refused call changes no cable, table, feed, subscription, rank or hold. All that it may do is clear
+  the marks that lower priorities have left behind.
 - `announce`, `withdraw`, `subscribe`, `unsubscribe`, `set_capacity`, `forward` and `send` never loop
   forever.
 
@@ -223,8 +241,11 @@ table, so none of them relies on anything that's only tested.
 - A firm subscription never goes on hold, and subscribing only puts strictly lower priorities on hold.
   Leaving, withdrawing, lowering a rate and asking only for sources that are already granted put nobody
   on hold.
-- After `subscribe` succeeds, that subscription isn't on hold. It has the priority that was given and
-  is the newest of that priority, provided that it asks for some source other than its own device.
+- After `subscribe` succeeds, that subscription isn't on hold. Provided that it asks for some source
+  other than its own device, it has the priority that was given, and is the newest of that priority
+  unless it's a repeat.
+- A repeat keeps its age. Repeating a served subscription succeeds, and leaves the network exactly as
+  it was.
 - `Changes` lists exactly the other subscriptions that went on or off hold, and `on_hold` those that
   are on hold, each in rank order.
 - Each plain call, such as `announce`, has the same effect as its `_and_report` form.
@@ -255,13 +276,16 @@ or less is stopped in the same way, and `set_capacity` panics if the network has
   a `PortMask` starts at the lowest port.
 - A call's work and memory don't double when the network or the group around it is 16 times as large
   (tests/growth.tests). Nor does the work of making room.
+- Nor does the work of a call that frees no room with 16 times as many on hold, or that of a refusal
+  with 16 times as many who won't give way (tests/refusals.tests).
+- Clearing marks doesn't change which of several full cables a later refusal names.
 - A lookup tries few slots, even if sources and groups are numbered in a pattern.
 
 tests/rehearsal.tests also tries the proved rules against a plain model that shares no code with the
 package. It makes random requests of many small trees, and of a few whose switches use all 64 ports
 and forward over 128 feeds each. It compares refusals, deliveries, port masks, grants and loads.
-On the small trees it also gives priorities and changes capacities, and compares holds, reports and
-reasons with a model that really does set aside every lower priority.
+On the small trees it also gives priorities, repeats subscriptions and changes capacities, and compares
+holds, reports and reasons with a model that really does set aside every lower priority.
 
 test/importer.sh adds the package to a separate project, and runs all of tests/ again from there. It
 tests that such a project can tell its switches, devices, links and feeds apart, and that it can't
@@ -269,4 +293,5 @@ make up a switch, a device or a link.
 
 test/large.stet tries a chain of 100,000 switches, a group of 100,000 sources, a request that
 overloads 100,000 cables, one that puts 100,000 subscriptions on hold, and a lower capacity for a
-trunk with 100,000 subscriptions behind it.
+trunk with 100,000 subscriptions behind it. test/busy.stet gives two seconds to each of six runs of
+calls in large networks that are full or have thousands on hold.
