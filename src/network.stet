@@ -476,8 +476,6 @@ fn Network.screen(edit self, stream: Stream) fails CableFull {
     )
     fail full
   }
-
-  proof flags_change_no_hold_or_need(old @service, @service, @roster)
 }
 
 // Whether a request could let one on hold fit, if it set nobody aside.

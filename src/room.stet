@@ -52,8 +52,6 @@ internal fn Service.screen(edit self, stream: Stream, roster: Roster) fails Cabl
 
   link = @first_full_firm_link(stream, roster) else return
   for feed in @fabric.flags.feeds_below(link, firm) {
-    invariant @differs_only_in_flags(old self) and @has_flags_for(roster)
-
     @raise_flags_of(feed, Set.of([link]), roster, none)
   }
 

@@ -265,9 +265,7 @@ proof fn a_switch_needs_what_it_passes_on(
           or not fabric.will_need(plan, next, feed, gives_way))
     }
   } by {
-    a_device_has_one_cable(fabric.tree, feed.source.node)
     a_planned_branch_leads_away(fabric, plan, feed, link)
-    a_planned_branch_leads_away(fabric, plan, feed, next)
     ranks_rise_along_a_path(fabric.tree, feed.source.node, link, next)
     a_path_grows_by_one_link(fabric.tree, feed.source.node, next)
     routes_share_their_beginning(fabric, feed, next)
@@ -329,7 +327,6 @@ proof fn a_flag_may_rise_to_those_past_it(
   } by {
     end = before.tree.end(link)
     a_feed_leads_away_from_its_source(before, feed, link)
-    a_link_joins_two_nodes(before.tree, link)
     a_path_visits_a_node_once(before.tree, feed.source.node, end, raised, link)
     a_device_is_a_dead_end(before.tree, raised, feed.source.node, end)
     next = before.tree.link_after(raised, feed.source.node, end)

@@ -322,12 +322,8 @@ proof fn a_refused_capacity_has_the_firm_load(service: Service, roster: Roster, 
         and full.capacity < full.needed <= full.reserved
     }
   } by {
-    prove full.link == resize.link or full.link == resize.link.reversed()
-    prove resize.link.reversed().reversed() == resize.link
     a_new_capacity_leaves_the_firm_load(service, roster, resize, full.link)
     a_new_capacity_leaves_the_firm_load(service, roster, resize, full.link.reversed())
-    prove if full.link == resize.link { ahead >= back }
-    prove if full.link != resize.link { back > ahead }
   }
 }
 

@@ -59,8 +59,6 @@ proof fn raised_flags_hide_nobody(
     }
   } by {
     a_route_runs_from_cable_to_cable(after.fabric, feed, listener)
-    prove after.fabric.flags.level(listener.downlink(), feed)
-      <= level(roster, Subscription { listener, group: feed.group })
   }
 }
 
@@ -313,12 +311,6 @@ internal proof fn asking_for_nothing_fits(service: Service, own: Subscription, s
     if every source: Device { source == own.listener or not asks_for(sources, source) } {
       service.load_after(:subscribe(own, sources), link, _ => false) <= service.traffic(link)
     }
-  } by {
-    sum_le(
-      service.feeds.keys(),
-      feed => service.would_use(:subscribe(own, sources), link, feed, _ => false),
-      feed => service.usage(link, feed),
-    )
   }
 }
 
