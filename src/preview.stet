@@ -1,9 +1,8 @@
 // Looks at where feeds would go under a plan that doesn't fit, and so can't be applied.
 part of fabric
 
-// A plan, with its grafts and cuts in a form that's quick to test. It's for a request of this
-// `level`. A feed that's `announced` may have no flags yet, so any of its branches may lead to a
-// rival.
+// A plan, with its grafts and cuts in a form that's quick to test. Its rivals are below `level`.
+// The `announced` feed may have no flags yet, so any of its branches may lead to one.
 internal type Preview {
   pub readonly plan: Plan,
   pub readonly level: Level,
@@ -77,8 +76,7 @@ fn Fabric.in_flag_order(self, preview: Preview, feeds: Set<Feed>) -> List<Feed> 
 }
 
 // The branches from these links on that a feed would only need for listeners who give way, nearest
-// first. This doesn't follow one that can't lead to a rival, since it must lead to somebody who
-// stays.
+// first. One that can't lead to a rival isn't followed, since it must lead to somebody who stays.
 internal fn Fabric.spare_branches(
   self,
   preview: Preview,

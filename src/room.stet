@@ -705,7 +705,7 @@ internal spec fn Service.has_flagged(
     }
 }
 
-// The flags only say where to search, so no answer depends on them.
+// A refusal may raise flags, whose levels only say where to search.
 internal spec fn Service.differs_only_in_flags(self, before: Service) -> Bool {
   @fabric.differs_only_in_flags(before.fabric)
     and identical(@streams, before.streams)
