@@ -275,19 +275,19 @@ or less is stopped in the same way, and `set_capacity` panics if the network has
 - A new cable takes its parent's next port, a switch's `uplink()` leads to its parent, and a loop over
   a `PortMask` starts at the lowest port.
 - A call's work and memory don't double when the network or the group around it is 16 times as large
-  (tests/growth.tests). Nor does the work of making room.
+  (test/api/growth.tests). Nor does the work of making room.
 - Nor does the work of a call that frees no room with 16 times as many on hold, or that of a refusal
-  with 16 times as many who won't give way (tests/refusals.tests).
+  with 16 times as many who won't give way (test/api/refusals.tests).
 - Clearing marks doesn't change which of several full cables a later refusal names.
 - A lookup tries few slots, even if sources and groups are numbered in a pattern.
 
-tests/rehearsal.tests also tries the proved rules against a plain model that shares no code with the
+test/api/rehearsal.tests also tries the proved rules against a plain model that shares no code with the
 package. It makes random requests of many small trees, and of a few whose switches use all 64 ports
 and forward over 128 feeds each. It compares refusals, deliveries, port masks, grants and loads.
 On the small trees it also gives priorities, repeats subscriptions and changes capacities, and compares
 holds, reports and reasons with a model that really does set aside every lower priority.
 
-test/importer.sh adds the package to a separate project, and runs all of tests/ again from there. It
+test/importer.sh adds the package to a separate project, and runs test/api/ again from there. It
 tests that such a project can tell its switches, devices, links and feeds apart, and that it can't
 make up a switch, a device or a link.
 

@@ -1,14 +1,11 @@
 // Times runs of calls in large networks that are full. Capacities and rates are in Mbit/s.
 import random
 import stagecast { CableFull, Changes, Device, Feed, Group, Link, Network, Priority, Switch }
+import ./helpers/verify { verify }
 
 const megabit = 1_000_000
 const ample = 1_000_000 * megabit
 const nobody = Changes { put_on_hold: [], restored: [] }
-
-fn verify(is_true: Bool, rule: Str) {
-  if not is_true { panic("expected that {rule}") }
-}
 
 fn quickly<E>(label: Str, calls: fn() fails E) fails E {
   start = Clock.monotonic()

@@ -1,5 +1,5 @@
 #!/bin/sh
-# Adds the package to a separate project, as README.md shows, and runs all of tests/ from there.
+# Adds the package to a separate project, as README.md shows, and runs test/api/ from there.
 # Inside the package, tests can compare records that have private fields, where a user can't.
 set -eu
 
@@ -10,9 +10,11 @@ cd "$project"
 stet new . tool empty
 stet add "$package" stage/stagecast
 
-mkdir tests
-for file in "$package"/tests/*.tests; do
-  sed 's|^import stagecast|import stage/stagecast|' "$file" > "tests/$(basename "$file")"
+for folder in api helpers; do
+  mkdir -p "test/$folder"
+  for file in "$package/test/$folder"/*.tests; do
+    sed 's|^import stagecast|import stage/stagecast|' "$file" > "test/$folder/$(basename "$file")"
+  done
 done
 stet test
 

@@ -1,13 +1,10 @@
 // Tries the shapes that would show up recursion or quadratic work: a very deep tree, a group with
 // very many sources, and very many subscriptions that give way at once.
 import stagecast { Device, Feed, Group, Network, Switch }
+import ./helpers/verify { verify }
 
 const size = 100_000
 const group = Group(1)
-
-fn verify(is_true: Bool, rule: Str) {
-  if not is_true { panic("expected that {rule}") }
-}
 
 // One camera is at the far end of a chain of switches, each of which has a listener.
 fn long_chain() {

@@ -1,6 +1,6 @@
 // Subscriptions that are made again. Each number is a capacity or a rate in Mbit/s.
 import stagecast { Changes, Group, Sources }
-import ./house { House, firm, holds, listed, nobody, of_capacity, refusal_of }
+import ../helpers/house { House, firm, holds, listed, nobody, of_capacity, refusal_of }
 
 test "a repeat keeps its place" {
   var h = House()

@@ -1,6 +1,6 @@
 // Subscriptions that give way and come back. Each number is a rate in Mbit/s.
 import stagecast { Group }
-import ./house { House, feed, firm, holds, listed, megabit, nobody, refusal_of, restores }
+import ../helpers/house { House, feed, firm, holds, listed, megabit, nobody, refusal_of, restores }
 
 test "a picture gives way to the desk, and comes back when the desk leaves" {
   var h = House()

@@ -2,7 +2,7 @@
 // one. The crowd sits along a chain, so its routes grow with it. Each seat takes the wide shot and
 // a feed of its own.
 import stagecast { CableFull, Device, Feed, Group, Link, Network, Priority }
-import ./meter { steps_taken }
+import ../helpers/meter { steps_taken }
 
 // Where a lower priority is, or has been. None is served over the trunk now.
 type Lower = elsewhere | gone | promoted | on_hold | upstream | on_the_desks_cable

@@ -2,7 +2,9 @@
 import sim
 import stagecast { CableFull, Changes, Group, Link }
 import tasks
-import ./house { House, firm, holds, listed, megabit, nobody, of_capacity, refusal_of, restores }
+import ../helpers/house {
+  House, firm, holds, listed, megabit, nobody, of_capacity, refusal_of, restores,
+}
 
 fn House.carries(self, link: Link, reserved: Int, capacity: Int) -> Bool {
   load = @net.load(link)

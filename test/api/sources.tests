@@ -1,4 +1,4 @@
-import ./theater { picture, theater }
+import ../helpers/theater { picture, theater }
 
 test "a trunk carries the sources that anyone behind it wants" {
   var t = theater()

@@ -1,5 +1,5 @@
 import stagecast { CableFull, Feed, Network }
-import ./theater { picture, theater }
+import ../helpers/theater { picture, theater }
 
 test "a refusal names the full cable" {
   var t = theater(), message = ""

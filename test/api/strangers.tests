@@ -2,7 +2,7 @@
 import sim
 import stagecast { Device, Feed, Network }
 import tasks
-import ./theater { picture, theater }
+import ../helpers/theater { picture, theater }
 
 // The theater's parts are numbered as they're added: 2 is the booth, 3 a camera, and 8 is unused.
 fn device_of_another_network(number: Int) -> Device {

@@ -2,7 +2,7 @@
 // source on the next switch, so no call has more to do in the large network.
 import random { Rng }
 import stagecast { Device, Feed, Group, Network, Priority, Switch }
-import ./meter { bytes_held, metered, steps_taken }
+import ../helpers/meter { bytes_held, metered, steps_taken }
 
 type Shape = chain | vine | binary | wide
 

@@ -2,7 +2,7 @@
 // The test has its own number for each switch and device, and the root is 0.
 import random { Rng }
 import stagecast { Device, Feed, Group, Link, Network, Switch }
-import ./model { Hop }
+import ../helpers/model { Hop }
 
 // Each list pairs what a call returned with the numbers of what that should be.
 type Sightings {

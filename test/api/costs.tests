@@ -1,7 +1,7 @@
 // Networks in which a small request could take much time or memory.
 import stagecast { Device, Feed, Group, Network, Priority }
-import ./meter { bytes_held, metered, steps_taken }
-import ./theater { picture, sound, theater }
+import ../helpers/meter { bytes_held, metered, steps_taken }
+import ../helpers/theater { picture, sound, theater }
 
 test "a feed that nobody wants takes little memory, however far from the root its source is" {
   bytes = metered(() => {

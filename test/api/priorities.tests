@@ -1,7 +1,7 @@
 import sim
 import stagecast { Priority }
 import tasks
-import ./theater { picture, sound, theater }
+import ../helpers/theater { picture, sound, theater }
 
 test "subscribing again replaces the priority, and leaving forgets it" {
   var t = theater()

@@ -1,5 +1,5 @@
 import stagecast { Feed }
-import ./theater { picture, sound, theater }
+import ../helpers/theater { picture, sound, theater }
 
 test "a feed only reaches the devices that subscribed to its group" {
   var t = theater()

@@ -3,7 +3,7 @@ import random { Rng }
 import stagecast {
   CableFull, Changes, Device, Feed, Group, Link, Network, Priority, Sources, Subscription, Switch,
 }
-import ./model { Cable, Hop, Member, Model, Request, Wish, firm }
+import ../helpers/model { Cable, Hop, Member, Model, Request, Wish, firm }
 
 // The maps translate the model's numbers. Each node is named after its number. `repatches` has what
 // each change of capacity did, or none if it was refused.
