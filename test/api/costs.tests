@@ -1,6 +1,6 @@
 // Networks in which a small request could take much time or memory.
 import stagecast { Device, Feed, Group, Network, Priority }
-import ../helpers/meter { bytes_held, metered, steps_taken }
+import ../helpers/meter { bytes_held, metered, steps_to }
 import ../helpers/theater { picture, sound, theater }
 
 test "a feed that nobody wants takes little memory, however far from the root its source is" {
@@ -28,13 +28,12 @@ test "announcing a feed and listing one grant don't go through the rest of the g
   for n, headset in headsets { net.subscribe(headset, sound, :only([headsets[n ^ 1]])) }
   for source in headsets[1..] { net.announce(Feed { source, group: sound }, 1) }
 
-  before = steps_taken()
-  match each("announce", "granted") {
-    "announce" => net.announce(Feed { source: headsets[0], group: sound }, 1)
-    else => { expect net.granted(headsets[0], sound) == [headsets[1]] }
+  steps = match each("announce", "granted") {
+    "announce" => steps_to(() => net.announce(Feed { source: headsets[0], group: sound }, 1))
+    else => steps_to(() => { expect net.granted(headsets[0], sound) == [headsets[1]] })
   }
 
-  expect steps_taken() - before < 2 * headsets.size
+  expect steps < 2 * headsets.size
 }
 
 test "a switch gives back its memory when its listener has left" {

@@ -2,26 +2,24 @@
 // source on the next switch, so no call has more to do in the large network.
 import random { Rng }
 import stagecast { Device, Feed, Group, Network, Priority, Switch }
-import ../helpers/meter { bytes_held, metered, steps_taken }
+import ../helpers/meter { Costs, bytes_held, doubled, metered, steps_to }
 
 type Shape = chain | vine | binary | wide
 
 // A listener, its switch, and the feed that it wants.
 data Seat { listener: Device, switch: Switch, feed: Feed }
 
-// The steps that a kind of call took, and the bytes that were held afterward, for each seat.
-data Cost { steps: Int, bytes: Int }
-
-type Show { net: Network, seats: List<Seat>, costs: Map<Text, Cost> = Map() }
+// It keeps the steps that a kind of call took, and the bytes that were held afterward, per seat.
+type Show { net: Network, seats: List<Seat>, steps: Costs = Map(), bytes: Costs = Map() }
 
 test "no call costs twice as much in a network that's 16 times as large" {
   set_time_limit(120s)
   shape = each(Shape.all)
   group_count = each(2048, 4, 1)
-  small = metered(() => Show(shape, 128, group_count).run())
-  large = metered(() => Show(shape, 2048, group_count).run())
-  expect large.keys().filter(call => large[call].steps >= 2 * small[call].steps) == []
-  expect large.keys().filter(call => large[call].bytes >= 2 * small[call].bytes) == []
+  (small_steps, small_bytes) = metered(() => Show(shape, 128, group_count).run())
+  (large_steps, large_bytes) = metered(() => Show(shape, 2048, group_count).run())
+  expect doubled(small_steps, large_steps) == []
+  expect doubled(small_bytes, large_bytes) == []
 }
 
 fn Shape.parent_of(self, switch: Int, edit rng: Rng) -> Int {
@@ -52,29 +50,37 @@ fn Show.new(shape: Shape, size: Int, group_count: Int) -> Show {
   Show { net, seats }
 }
 
-fn Show.run(take self) -> Map<Text, Cost> {
-  @measure("announce", (edit net, seat) => net.announce(seat.feed, 1))
-  @measure("subscribe", (edit net, seat) => {
+fn Show.run(take self) -> (Costs, Costs) {
+  @at_each_seat("announce", (edit net, seat) => net.announce(seat.feed, 1))
+  @at_each_seat("subscribe", (edit net, seat) => {
     net.subscribe(seat.listener, seat.feed.group, :only([seat.feed.source]))
   })
 
-  @measure("change a rate", (edit net, seat) => net.announce(seat.feed, 2))
-  @measure("granted", (edit net, seat) => {
+  @at_each_seat("change a rate", (edit net, seat) => net.announce(seat.feed, 2))
+  @at_each_seat("granted", (edit net, seat) => {
     expect net.granted(seat.listener, seat.feed.group) == [seat.feed.source]
   })
 
-  @measure("forward", (edit net, seat) => { expect net.forward(seat.switch, seat.feed).has(1) })
-  @measure("send", (edit net, seat) => { expect net.send(seat.feed).receivers == [seat.listener] })
-  @measure("unsubscribe", (edit net, seat) => net.unsubscribe(seat.listener, seat.feed.group))
-  @measure("withdraw", (edit net, seat) => net.withdraw(seat.feed))
-  @costs
+  @at_each_seat("forward", (edit net, seat) => {
+    expect net.forward(seat.switch, seat.feed).has(1)
+  })
+
+  @at_each_seat("send", (edit net, seat) => {
+    expect net.send(seat.feed).receivers == [seat.listener]
+  })
+
+  @at_each_seat("unsubscribe", (edit net, seat) => net.unsubscribe(seat.listener, seat.feed.group))
+  @at_each_seat("withdraw", (edit net, seat) => net.withdraw(seat.feed))
+  (@steps, @bytes)
 }
 
-fn Show.measure<E>(edit self, name: Str, call: fn(edit Network, Seat) fails E) fails E {
-  before = steps_taken()
-  for seat in @seats { call(edit @net, seat) }
-  steps = steps_taken() - before
-  @costs[name] = Cost { steps: steps / @seats.size, bytes: bytes_held(@net) / @seats.size }
+fn Show.at_each_seat<E>(edit self, name: Str, call: fn(edit Network, Seat) fails E) fails E {
+  steps = steps_to(() => {
+    for seat in @seats { call(edit @net, seat) }
+  })
+
+  @steps[name] = steps / @seats.size
+  @bytes[name] = bytes_held(@net) / @seats.size
 }
 
 // The crowd has priorities, and shares the hub, the groups and the feeds with the two on the thin
@@ -85,10 +91,10 @@ test "making room doesn't cost twice as much beside a crowd that's 16 times as l
   // At a power of two, the next subscription would be the one that makes a map double its room.
   small = steps_to_make_room(100)
   large = steps_to_make_room(1600)
-  expect large.keys().filter(call => large[call] >= 2 * small[call]) == []
+  expect doubled(small, large) == []
 }
 
-fn steps_to_make_room(crowd_size: Int) -> Map<Text, Int> {
+fn steps_to_make_room(crowd_size: Int) -> Costs {
   var net = Network("hub")
   wide = Feed { source: net.add_device("wide", net.root(), 1_000_000), group: Group(0) }
   close = Feed { source: net.add_device("close", net.root(), 100), group: Group(1) }
@@ -107,33 +113,30 @@ fn steps_to_make_room(crowd_size: Int) -> Map<Text, Int> {
     for group in [wide.group, own.group] { net.subscribe(seat, group, priority: 1) }
   }
 
-  var steps = Map<Text, Int>()
-  count(edit steps, "subscribe", () => net.subscribe(laptop, wide.group, priority: 2))
-  count(edit steps, "refuse", () => {
-    expect net.subscribe(desk, close.group, priority: 2) fails _
-  })
+  var steps = Costs()
+  steps["subscribe"] = steps_to(() => net.subscribe(laptop, wide.group, priority: 2))
+  steps["refuse"] = steps_to(() => { expect net.subscribe(desk, close.group, priority: 2) fails _ })
 
-  count(edit steps, "displace", () => net.subscribe(desk, close.group))
-  count(edit steps, "explain", () => { expect net.why_on_hold(laptop, wide.group) is not none })
-  count(edit steps, "restore", () => net.announce(close, 4))
-  count(edit steps, "raise a rate", () => net.announce(close, 5))
-  count(edit steps, "list", () => { expect net.on_hold().size == 1 })
-  count(edit steps, "withdraw", () => net.withdraw(close))
-  count(edit steps, "announce", () => net.announce(close, 5))
-  count(edit steps, "leave", () => net.unsubscribe(desk, close.group))
+  steps["displace"] = steps_to(() => net.subscribe(desk, close.group))
+  steps["explain"] = steps_to(() => { expect net.why_on_hold(laptop, wide.group) is not none })
+  steps["restore"] = steps_to(() => net.announce(close, 4))
+  steps["raise a rate"] = steps_to(() => net.announce(close, 5))
+  steps["list"] = steps_to(() => { expect net.on_hold().size == 1 })
+  steps["withdraw"] = steps_to(() => net.withdraw(close))
+  steps["announce"] = steps_to(() => net.announce(close, 5))
+  steps["leave"] = steps_to(() => net.unsubscribe(desk, close.group))
   expect net.standing(laptop, wide.group) == :served(2)
 
   trunk = thin.downlink() else panic("only the root has no parent")
-  count(edit steps, "lower a capacity", () => net.set_capacity(trunk, 5))
+  steps["lower a capacity"] = steps_to(() => net.set_capacity(trunk, 5))
   expect net.standing(laptop, wide.group) == :on_hold(2)
-  count(edit steps, "raise a capacity", () => net.set_capacity(trunk, 6))
+  steps["raise a capacity"] = steps_to(() => net.set_capacity(trunk, 6))
   expect net.standing(laptop, wide.group) == :served(2)
 
   // The whole crowd is behind this cable, but still fits.
-  count(edit steps, "trim a capacity", () => net.set_capacity(wide.source.uplink(), 6 + crowd_size))
-  count(edit steps, "refuse a capacity", () => {
-    expect net.set_capacity(close.source.uplink(), 4) fails _
-  })
+  steps["trim a capacity"] = steps_to(() => net.set_capacity(wide.source.uplink(), 6 + crowd_size))
+  steps["refuse a capacity"] =
+    steps_to(() => { expect net.set_capacity(close.source.uplink(), 4) fails _ })
 
   steps
 }
@@ -143,10 +146,10 @@ test "a call that frees no room doesn't cost twice as much with 16 times as many
   priority = Priority.of(each(0, 1, 7))
   small = steps_beside_holds(100, priority)
   large = steps_beside_holds(1600, priority)
-  expect large.keys().filter(call => large[call] >= 2 * small[call]) == []
+  expect doubled(small, large) == []
 }
 
-fn steps_beside_holds(hold_count: Int, priority: Priority?) -> Map<Text, Int> {
+fn steps_beside_holds(hold_count: Int, priority: Priority?) -> Costs {
   var net = Network("hub"), last = net.add_switch("thin", net.root(), 10), seats = List<Device>()
   trunk = last.downlink() else panic("only the root has no parent")
   desk = net.add_device("desk", last, 100)
@@ -160,39 +163,19 @@ fn steps_beside_holds(hold_count: Int, priority: Priority?) -> Map<Text, Int> {
 
   net.announce(wide, 11)
 
-  var steps = Map<Text, Int>()
-  count(edit steps, "announce", () => net.announce(close, 1))
-  count(
-    edit steps,
-    "subscribe",
-    () => net.subscribe(desk, wide.group, :only([close.source]), priority),
-  )
-  count(
-    edit steps,
-    "repeat",
-    () => net.subscribe(desk, wide.group, :only([close.source]), priority),
-  )
-  count(
-    edit steps,
-    "ask for more",
-    () => net.subscribe(desk, wide.group, :all_but([wide.source]), priority),
-  )
-  count(edit steps, "raise a rate", () => net.announce(close, 2))
-  count(edit steps, "trim a capacity", () => net.set_capacity(trunk, 9))
-  count(edit steps, "end a hold", () => net.unsubscribe(seats[0], wide.group))
-  count(
-    edit steps,
-    "ask for nobody",
-    () => net.subscribe(seats[1], wide.group, :only([]), priority),
-  )
-  count(edit steps, "leave twice", () => net.unsubscribe(seats[0], wide.group))
-  count(edit steps, "withdraw nothing", () => net.withdraw(Feed { ..wide, group: Group(1) }))
+  var steps = Costs()
+  steps["announce"] = steps_to(() => net.announce(close, 1))
+  steps["subscribe"] =
+    steps_to(() => net.subscribe(desk, wide.group, :only([close.source]), priority))
+  steps["repeat"] = steps_to(() => net.subscribe(desk, wide.group, :only([close.source]), priority))
+  steps["ask for more"] =
+    steps_to(() => net.subscribe(desk, wide.group, :all_but([wide.source]), priority))
+  steps["raise a rate"] = steps_to(() => net.announce(close, 2))
+  steps["trim a capacity"] = steps_to(() => net.set_capacity(trunk, 9))
+  steps["end a hold"] = steps_to(() => net.unsubscribe(seats[0], wide.group))
+  steps["ask for nobody"] = steps_to(() => net.subscribe(seats[1], wide.group, :only([]), priority))
+  steps["leave twice"] = steps_to(() => net.unsubscribe(seats[0], wide.group))
+  steps["withdraw nothing"] = steps_to(() => net.withdraw(Feed { ..wide, group: Group(1) }))
   expect net.on_hold().size == hold_count - 2
   steps
-}
-
-fn count<E>(edit steps: Map<Text, Int>, name: Str, call: fn() fails E) fails E {
-  before = steps_taken()
-  call()
-  steps[name] = steps_taken() - before
 }

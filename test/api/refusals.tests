@@ -2,7 +2,7 @@
 // one. The crowd sits along a chain, so its routes grow with it. Each seat takes the wide shot and
 // a feed of its own.
 import stagecast { CableFull, Device, Feed, Group, Link, Network, Priority }
-import ../helpers/meter { steps_taken }
+import ../helpers/meter { Costs, doubled, steps_to }
 
 // Where a lower priority is, or has been. None is served over the trunk now.
 type Lower = elsewhere | gone | promoted | on_hold | upstream | on_the_desks_cable
@@ -23,10 +23,7 @@ test "a refusal doesn't cost twice as much with 16 times as many who won't give 
   lower = each(Lower.all)
   priority = Priority.of(each(0, 5))
   var small = Hall(50, priority, lower), large = Hall(800, priority, lower)
-
-  // Any priority gives way to the other calls.
-  calls = Call.all.filter(call => priority is none or call == :subscribe)
-  expect calls.filter(call => large.steps_to_refuse(call) >= 2 * small.steps_to_refuse(call)) == []
+  expect doubled(small.refuse_each_call(), large.refuse_each_call()) == []
 }
 
 fn Hall.new(size: Int, priority: Priority?, lower: Lower) -> Hall {
@@ -73,11 +70,16 @@ fn Hall.new(size: Int, priority: Priority?, lower: Lower) -> Hall {
 }
 
 // The first refusal isn't counted, since it may clear up after those who have gone.
-fn Hall.steps_to_refuse(edit self, call: Call) -> Int {
-  expect @make(call) fails CableFull { to: "booth", .. }
-  before = steps_taken()
-  expect @make(call) fails CableFull { to: "booth", .. }
-  steps_taken() - before
+fn Hall.refuse_each_call(edit self) -> Costs {
+  // Any priority gives way to the other calls.
+  calls = Call.all.filter(call => @priority is none or call == :subscribe)
+  var steps = Costs()
+  for call in calls {
+    expect @make(call) fails CableFull { to: "booth", .. }
+    steps[call.name] = steps_to(() => { expect @make(call) fails CableFull { to: "booth", .. } })
+  }
+
+  steps
 }
 
 fn Hall.make(edit self, call: Call) {
