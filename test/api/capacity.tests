@@ -127,13 +127,13 @@ test "a capacity that's too small both ways is refused in the direction that nee
 test "a refused capacity says what would do, and a tie goes to the direction that was named" {
   var h = House()
   expect h.takes(h.m, 1, firm) == nobody and h.takes(h.n, 2, 2) == nobody
-  down = refusal_of(() => h.changes(h.trunk, 500))
+  down = refusal_of(() => h.changes(h.trunk, 500)) else panic("expected a refusal")
   expect down == of_capacity(h.full_trunk(995, 600), 500)
   expect "{down}"
     == "the cable from stage to booth can't be lowered to 500 Mbit/s: it needs at least 600 Mbit/s"
 
   expect h.announces(h.m, 4, 700) == nobody and h.takes(h.console, 4, firm) == nobody
-  up = refusal_of(() => h.changes(h.trunk, 500))
+  up = refusal_of(() => h.changes(h.trunk, 500)) else panic("expected a refusal")
   expect up == reversed(of_capacity(h.full_trunk(700, 700), 500))
   expect "{up}"
     == "the cable from booth to stage can't be lowered to 500 Mbit/s: it needs at least 700 Mbit/s"
@@ -147,7 +147,8 @@ test "a refused capacity says what would do, and a tie goes to the direction tha
 test "any other refusal says that the cable is full, even if it has no room at all" {
   var h = House()
   expect h.takes(h.m, 1, firm) == nobody and h.changes(h.trunk, 600) == nobody
-  expect "{refusal_of(() => h.takes(h.desk, 3, firm))}"
+  full = refusal_of(() => h.takes(h.desk, 3, firm)) else panic("expected a refusal")
+  expect "{full}"
     == "the cable from stage to booth is full: it carries 600 Mbit/s of 600 Mbit/s, "
       + "and would need 608 Mbit/s"
 }

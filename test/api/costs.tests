@@ -1,7 +1,7 @@
 // Networks in which a small request could take much time or memory.
 import stagecast { Device, Feed, Group, Network, Priority }
 import ../helpers/meter { bytes_held, metered, steps_to }
-import ../helpers/theater { picture, sound, theater }
+import ../helpers/house { House, picture, sound }
 
 test "a feed that nobody wants takes little memory, however far from the root its source is" {
   bytes = metered(() => {
@@ -39,16 +39,16 @@ test "announcing a feed and listing one grant don't go through the rest of the g
 test "a switch gives back its memory when its listener has left" {
   priority = Priority.of(each(0, 1))
   (before, after) = metered(() => {
-    var t = theater()
+    var h = House.silent()
     groups = List.filled_by(100, n => Group(u32(n)))
-    for group in groups { t.net.announce(Feed { ..t.wide, group }, 1) }
+    for group in groups { h.net.announce(Feed { source: h.a, group }, 1) }
 
     // The first listener's visit lets the network make room for this many groups.
     var held = List<Int>()
-    for listener in [t.close.source, t.director] {
-      for group in groups { t.net.subscribe(listener, group, :all, priority) }
-      for group in groups { t.net.unsubscribe(listener, group) }
-      held.push(bytes_held(t.net))
+    for listener in [h.b, h.m] {
+      for group in groups { h.net.subscribe(listener, group, :all, priority) }
+      for group in groups { h.net.unsubscribe(listener, group) }
+      held.push(bytes_held(h.net))
     }
 
     (held[0], held[1])

@@ -1,63 +1,63 @@
 import stagecast { Feed }
-import ../helpers/theater { picture, sound, theater }
+import ../helpers/house { House, feed, nobody, picture, sound }
 
 test "a feed only reaches the devices that subscribed to its group" {
-  var t = theater()
-  t.net.announce(t.wide, 60)
-  t.net.subscribe(t.desk, sound)
-  expect t.net.send(t.wide).crossed == [t.wide.source.uplink()]
+  var h = House.silent()
+  expect h.announces(h.a, 1, 60) == nobody
+  h.net.subscribe(h.desk, sound)
+  expect h.crossed_by(h.a, 1) == [h.a.uplink()]
 
-  t.net.subscribe(t.director, picture)
-  expect t.net.send(t.wide).receivers == [t.director]
-  expect t.net.send(t.close).crossed.is_empty()
+  h.net.subscribe(h.m, picture)
+  expect h.reached_by(h.a, 1) == [h.m]
+  expect h.crossed_by(h.b, 1).is_empty()
 }
 
 test "a port mask leads to the listeners" {
-  var t = theater()
-  t.net.announce(t.wide, 5)
-  t.net.subscribe(t.director, picture)
-  t.net.subscribe(t.desk, picture)
+  var h = House.silent()
+  expect h.announces(h.a, 1, 5) == nobody
+  h.net.subscribe(h.m, picture)
+  h.net.subscribe(h.desk, picture)
 
-  expect t.net.forward(t.net.root(), t.wide).bits == 0b10
-  expect t.net.link_at(t.net.root(), 1) == t.trunk and t.net.switch_at_end(t.trunk) == t.booth
-  expect t.net.forward(t.booth, t.wide).bits == 0b1010  // Port 0 is the uplink.
-  expect t.net.link_at(t.booth, 3) == t.desk.downlink() and t.net.link_at(t.booth, 4) is none
-  expect t.net.switch_at_end(t.desk.downlink()) is none
+  expect h.net.forward(h.net.root(), feed(h.a, 1)).bits == 0b1
+  expect h.net.link_at(h.net.root(), 0) == h.trunk and h.net.switch_at_end(h.trunk) == h.booth
+  expect h.net.forward(h.booth, feed(h.a, 1)).bits == 0b1010  // Port 0 is the uplink.
+  expect h.net.link_at(h.booth, 3) == h.desk.downlink() and h.net.link_at(h.booth, 5) is none
+  expect h.net.switch_at_end(h.desk.downlink()) is none
 }
 
 test "a feed is only cut when its last listener leaves, however often another does" {
-  var t = theater()
-  t.net.announce(t.wide, 60)
-  t.net.subscribe(t.director, picture)
-  for _ in 0..2 { t.net.subscribe(t.caller, picture) }
+  var h = House.silent()
+  expect h.announces(h.a, 1, 60) == nobody
+  h.net.subscribe(h.m, picture)
+  for _ in 0..2 { h.net.subscribe(h.n, picture) }
 
-  for _ in 0..2 { t.net.unsubscribe(t.director, picture) }
-  expect t.net.send(t.wide).receivers == [t.caller]
+  for _ in 0..2 { h.net.unsubscribe(h.m, picture) }
+  expect h.reached_by(h.a, 1) == [h.n]
 
-  t.net.unsubscribe(t.caller, picture)
-  expect t.net.send(t.wide).crossed == [t.wide.source.uplink()]
+  h.net.unsubscribe(h.n, picture)
+  expect h.crossed_by(h.a, 1) == [h.a.uplink()]
 }
 
 test "a subscription waits for a feed, and outlasts it" {
-  var t = theater()
-  t.net.subscribe(t.director, picture)
+  var h = House.silent()
+  h.net.subscribe(h.m, picture)
   for _ in 0..2 {
-    t.net.announce(t.wide, 60)
-    expect t.net.send(t.wide).receivers == [t.director]
-    t.net.withdraw(t.wide)
-    expect t.net.send(t.wide).crossed.is_empty() and t.net.load(t.trunk).reserved == 0
+    expect h.announces(h.a, 1, 60) == nobody
+    expect h.reached_by(h.a, 1) == [h.m]
+    h.net.withdraw(feed(h.a, 1))
+    expect h.crossed_by(h.a, 1).is_empty() and h.trunk_carries(0)
   }
 }
 
 test "devices that talk on one group hear each other, and not themselves" {
-  var t = theater()
-  cues = Feed { source: t.caller, group: sound }
-  notes = Feed { source: t.director, group: sound }
-  t.net.announce(cues, 1)
-  t.net.subscribe(t.caller, sound)
-  t.net.subscribe(t.director, sound)
-  t.net.announce(notes, 1)
+  var h = House.silent()
+  cues = Feed { source: h.n, group: sound }
+  notes = Feed { source: h.m, group: sound }
+  h.net.announce(cues, 1)
+  h.net.subscribe(h.n, sound)
+  h.net.subscribe(h.m, sound)
+  h.net.announce(notes, 1)
 
-  expect t.net.send(cues).crossed == [t.caller.uplink(), t.director.downlink()]
-  expect t.net.send(notes).receivers == [t.caller]
+  expect h.net.send(cues).crossed == [h.n.uplink(), h.m.downlink()]
+  expect h.net.send(notes).receivers == [h.n]
 }

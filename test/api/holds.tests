@@ -120,5 +120,5 @@ test "the same one of two full cables is named after others have given way" {
   right = h.net.add_device("right", h.net.root(), 100 * megabit)
   expect h.takes(left, 4, firm) == nobody and h.takes(right, 4, firm) == nobody
   expect h.changes(h.trunk, 10) == holds([(h.n, 4), (h.m, 4)])
-  expect refusal_of(() => h.announces(h.c, 4, 200)).to == "right"
+  expect refusal_of(() => h.announces(h.c, 4, 200))?.to == "right"
 }

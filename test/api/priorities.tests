@@ -1,34 +1,34 @@
 import sim
 import stagecast { Priority }
 import tasks
-import ../helpers/theater { picture, sound, theater }
+import ../helpers/house { House, feed, nobody, picture, sound }
 
 test "subscribing again replaces the priority, and leaving forgets it" {
-  var t = theater()
-  expect t.net.standing(t.desk, picture) == :absent
+  var h = House.silent()
+  expect h.net.standing(h.desk, picture) == :absent
 
-  t.net.subscribe(t.desk, picture, priority: 3)
-  expect t.net.standing(t.desk, picture) == :served(3) and t.net.standing(t.desk, sound) == :absent
+  h.net.subscribe(h.desk, picture, priority: 3)
+  expect h.net.standing(h.desk, picture) == :served(3) and h.net.standing(h.desk, sound) == :absent
 
-  t.net.subscribe(t.desk, picture)
-  expect t.net.standing(t.desk, picture) == :served(none)
+  h.net.subscribe(h.desk, picture)
+  expect h.net.standing(h.desk, picture) == :served(none)
 
-  t.net.subscribe(t.desk, picture, priority: 7)
+  h.net.subscribe(h.desk, picture, priority: 7)
   if each(true, false) {
-    t.net.unsubscribe(t.desk, picture)
+    h.net.unsubscribe(h.desk, picture)
   } else {
-    t.net.subscribe(t.desk, picture, :only([]), 7)
+    h.net.subscribe(h.desk, picture, :only([]), 7)
   }
 
-  expect t.net.standing(t.desk, picture) == :absent
+  expect h.net.standing(h.desk, picture) == :absent
 }
 
 test "a refused subscription leaves the old one its priority" {
-  var t = theater()
-  t.net.announce(t.wide, 60)
-  t.net.subscribe(t.desk, picture, :only([t.close.source]), 2)
-  expect t.net.subscribe(t.desk, picture, :all, 6) fails _
-  expect t.net.standing(t.desk, picture) == :served(2)
+  var h = House.silent()
+  expect h.announces(h.a, 1, 600) == nobody
+  h.net.subscribe(h.desk, picture, :only([h.b]), 2)
+  expect h.net.subscribe(h.desk, picture, :all, 6) fails _
+  expect h.net.standing(h.desk, picture) == :served(2)
 }
 
 test "only 1 to 7 can be given as a priority" {
@@ -37,22 +37,22 @@ test "only 1 to 7 can be given as a priority" {
   sim.allow_panics(1)
   number = each(-1, 0, 8)
   expect tasks.isolated(() => {
-    var t = theater()
-    t.net.subscribe(t.desk, picture, priority: number)
+    var h = House.silent()
+    h.net.subscribe(h.desk, picture, priority: number)
   }) fails tasks.StopReport { reason: :panic, .. }
 }
 
 // Each of these would stop building if the call had a result, even one that could be ignored.
 test "the calls that were there before priorities still return nothing" {
-  var t = theater()
-  run(() => t.net.announce(t.wide, 5))
+  var h = House.silent()
+  run(() => h.net.announce(feed(h.a, 1), 5))
   run(() => {
-    t.net.subscribe(t.desk, picture) catch _ {}
+    h.net.subscribe(h.desk, picture) catch _ {}
   })
 
-  run(() => t.net.unsubscribe(t.desk, picture))
-  run(() => t.net.withdraw(t.wide))
-  expect t.net.send(t.wide).crossed.is_empty()
+  run(() => h.net.unsubscribe(h.desk, picture))
+  run(() => h.net.withdraw(feed(h.a, 1)))
+  expect h.crossed_by(h.a, 1).is_empty()
 }
 
 fn run<R, E>(call: fn() -> R fails E) -> R fails E { call() }

@@ -3,6 +3,7 @@ import random { Rng }
 import stagecast {
   CableFull, Changes, Device, Feed, Group, Link, Network, Priority, Sources, Subscription, Switch,
 }
+import ../helpers/house { refusal_of }
 import ../helpers/model { Cable, Hop, Member, Model, Request, Wish, firm }
 
 // The maps translate the model's numbers. Each node is named after its number. `repatches` has what
@@ -144,16 +145,16 @@ test "a network that's spared refusals and served repeats gives the same answers
     }
 
     request = random_request(edit rng, busy.devices.keys(), busy.groups, [1, 2, 7, firm])
-    refusal = busy.refusal_of(request)
-    expect spared.refusal_of(request) == refusal
+    refusal = busy.would_refuse(request)
+    expect spared.would_refuse(request) == refusal
     busy.ask_both(request)
     if refusal is none { spared.ask_both(request) }
   }
 }
 
-fn Rig.refusal_of(take self, request: Request) -> CableFull? {
-  _ = @ask_network(request) catch full { return full }
-  none
+// Asks a copy, so the network itself never sees the request.
+fn Rig.would_refuse(take self, request: Request) -> CableFull? {
+  refusal_of(() => @ask_network(request))
 }
 
 fn pick(edit rng: Rng, numbers: [Int]) -> Int { numbers[rng.below(numbers.size)] }

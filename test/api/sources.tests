@@ -1,64 +1,62 @@
-import ../helpers/theater { picture, theater }
+import ../helpers/house { House, nobody, picture }
 
 test "a trunk carries the sources that anyone behind it wants" {
-  var t = theater()
-  t.net.announce(t.wide, 60)
-  t.net.announce(t.close, 30)
-  t.net.subscribe(t.director, picture, :only([t.wide.source]))
-  expect t.net.load(t.trunk).reserved == 60
+  var h = House.silent(trunk_capacity: 100)
+  expect h.announces(h.a, 1, 60) == nobody
+  expect h.announces(h.b, 1, 30) == nobody
+  h.net.subscribe(h.m, picture, :only([h.a]))
+  expect h.trunk_carries(60)
 
-  t.net.subscribe(t.caller, picture, :all_but([t.wide.source]))
-  expect t.net.load(t.trunk).reserved == 90
-  expect t.net.send(t.wide).receivers == [t.director]
-  expect t.net.send(t.close).receivers == [t.caller]
-  expect t.net.granted(t.caller, picture) == [t.close.source]
+  h.net.subscribe(h.n, picture, :all_but([h.a]))
+  expect h.trunk_carries(90)
+  expect h.reached_by(h.a, 1) == [h.m]
+  expect h.reached_by(h.b, 1) == [h.n]
+  expect h.net.granted(h.n, picture) == [h.b]
 }
 
 test "a wish applies to sources that go on the air later" {
-  var t = theater()
-  t.net.subscribe(t.director, picture, :only([t.wide.source]))
-  t.net.subscribe(t.desk, picture, :all_but([t.wide.source]))
-  expect t.net.granted(t.director, picture).is_empty()
+  var h = House.silent(trunk_capacity: 100)
+  h.net.subscribe(h.m, picture, :only([h.a]))
+  h.net.subscribe(h.desk, picture, :all_but([h.a]))
+  expect h.net.granted(h.m, picture).is_empty()
 
-  t.net.announce(t.wide, 60)
-  t.net.announce(t.close, 5)
-  expect t.net.send(t.wide).receivers == [t.director] and t.net.send(t.close).receivers == [t.desk]
+  expect h.announces(h.a, 1, 60) == nobody
+  expect h.announces(h.b, 1, 5) == nobody
+  expect h.reached_by(h.a, 1) == [h.m] and h.reached_by(h.b, 1) == [h.desk]
 }
 
 test "a listener can change cameras on a trunk that only has room for one" {
-  var t = theater()
-  for feed in [t.wide, t.close] { t.net.announce(feed, 100) }
-  t.net.subscribe(t.director, picture, :only([t.wide.source]))
-  t.net.subscribe(t.director, picture, :only([t.close.source]))
-  expect t.net.send(t.wide).receivers.is_empty() and t.net.send(t.close).receivers == [t.director]
+  var h = House.silent(trunk_capacity: 100)
+  for camera in [h.a, h.b] { expect h.announces(camera, 1, 100) == nobody }
+  h.net.subscribe(h.m, picture, :only([h.a]))
+  h.net.subscribe(h.m, picture, :only([h.b]))
+  expect h.reached_by(h.a, 1).is_empty() and h.reached_by(h.b, 1) == [h.m]
 }
 
 test "a listener keeps its old camera if another listener holds the trunk" {
-  var t = theater()
-  for feed in [t.wide, t.close] { t.net.announce(feed, 100) }
-  for listener in [t.director, t.caller] {
-    t.net.subscribe(listener, picture, :only([t.wide.source]))
-  }
+  var h = House.silent(trunk_capacity: 100)
+  for camera in [h.a, h.b] { expect h.announces(camera, 1, 100) == nobody }
+  for listener in [h.m, h.n] { h.net.subscribe(listener, picture, :only([h.a])) }
 
-  expect t.net.subscribe(t.director, picture, :only([t.close.source])) fails _
-  expect t.net.granted(t.director, picture) == [t.wide.source]
-  expect t.net.send(t.wide).receivers == [t.director, t.caller]
+  expect h.net.subscribe(h.m, picture, :only([h.b])) fails _
+  expect h.net.granted(h.m, picture) == [h.a]
+  expect h.reached_by(h.a, 1) == [h.m, h.n]
 }
 
 test "a source that's named twice counts once, and naming none is leaving" {
-  var t = theater()
-  t.net.announce(t.wide, 60)
-  t.net.subscribe(t.director, picture, :only([t.wide.source, t.wide.source]))
-  expect t.net.load(t.trunk).reserved == 60
+  var h = House.silent(trunk_capacity: 100)
+  expect h.announces(h.a, 1, 60) == nobody
+  h.net.subscribe(h.m, picture, :only([h.a, h.a]))
+  expect h.trunk_carries(60)
 
-  t.net.subscribe(t.director, picture, :only([]))
-  expect t.net.load(t.trunk).reserved == 0 and t.net.send(t.wide).receivers.is_empty()
+  h.net.subscribe(h.m, picture, :only([]))
+  expect h.trunk_carries(0) and h.reached_by(h.a, 1).is_empty()
 }
 
 test "the order in which sources are named doesn't change the list of grants" {
-  var t = theater()
-  for feed in [t.wide, t.close] { t.net.announce(feed, 5) }
-  t.net.subscribe(t.director, picture, :only([t.close.source, t.wide.source]))
-  t.net.subscribe(t.caller, picture)
-  expect t.net.granted(t.director, picture) == t.net.granted(t.caller, picture)
+  var h = House.silent(trunk_capacity: 100)
+  for camera in [h.a, h.b] { expect h.announces(camera, 1, 5) == nobody }
+  h.net.subscribe(h.m, picture, :only([h.b, h.a]))
+  h.net.subscribe(h.n, picture)
+  expect h.net.granted(h.m, picture) == h.net.granted(h.n, picture)
 }

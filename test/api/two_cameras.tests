@@ -1,109 +1,88 @@
 // A program tells which of its own things an answer is about, though two of them share a name.
-//
-//     stage ─1 Gbit/s─ booth ─  1 Gbit/s─ monitor
-//                            ─100 Mbit/s─ desk
-//           ─1 Gbit/s─ camera (a), camera (b)
-import stagecast { CableFull, Device, Feed, Group, Link, Network, Switch }
+import stagecast { Device, Feed, Group, Link }
+import ../helpers/house { House, feed, megabit, picture, refusal_of }
 
-const megabit = 1_000_000
-const gigabit = 1000 * megabit
-const picture = Group(1)
-
-type Stage { net: Network, booth: Switch, a: Device, b: Device, monitor: Device, desk: Device }
-
-fn picture_from(source: Device) -> Feed { Feed { source, group: picture } }
-
-// Both cameras are on the air, and the monitor watches a.
-fn Stage.new() -> Stage {
-  var net = Network("stage")
-  booth = net.add_switch("booth", net.root(), gigabit)
-  a = net.add_device("camera", net.root(), gigabit)
-  b = net.add_device("camera", net.root(), gigabit)
-  monitor = net.add_device("monitor", booth, gigabit)
-  desk = net.add_device("desk", booth, 100 * megabit)
-  for camera in [a, b] { net.announce(picture_from(camera), 600 * megabit) }
-  net.subscribe(monitor, picture, :only([a]))
-  Stage { net, booth, a, b, monitor, desk }
-}
-
-fn refusal_of(request: fn() fails CableFull) -> CableFull {
-  request() catch full { return full }
-  panic("expected a refusal")
+// Cameras a and b are both named "A" and both on the air, and m watches a.
+fn house_with_twins() -> House {
+  var h = House.silent()
+  h.b = h.net.add_device("A", h.net.root(), 1000 * megabit)
+  for camera in [h.a, h.b] { h.net.announce(feed(camera, 1), 600 * megabit) }
+  h.net.subscribe(h.m, picture, :only([h.a]))
+  h
 }
 
 test "a grant says which of two cameras it's for" {
-  s = Stage()
-  granted = s.net.granted(s.monitor, picture)
-  expect granted.has(s.a) and not granted.has(s.b)
-  expect s.a != s.b
+  h = house_with_twins()
+  granted = h.net.granted(h.m, picture)
+  expect granted.has(h.a) and not granted.has(h.b)
+  expect h.a != h.b
 }
 
 test "a refusal says which cable it's about, and which direction" {
-  var s = Stage()
-  full = refusal_of(() => s.net.subscribe(s.desk, picture, :only([s.a])))
-  expect full.link == s.desk.downlink()
-  expect full.link != s.desk.uplink() and full.link != s.booth.downlink()
-  expect full.link.reversed() == s.desk.uplink()
+  var h = house_with_twins()
+  full = refusal_of(() => h.net.subscribe(h.desk, picture, :only([h.a])))
+    else panic("expected a refusal")
+  expect full.link == h.desk.downlink()
+  expect full.link != h.desk.uplink() and full.link != h.booth.downlink()
+  expect full.link.reversed() == h.desk.uplink()
 }
 
 test "following the wiring leads to the switches and devices that were plugged in" {
-  s = Stage()
-  first = s.net.switch_at_end(s.a.uplink()) else panic("an uplink leads to a switch")
-  expect first == s.net.root()
+  h = house_with_twins()
+  first = h.net.switch_at_end(h.a.uplink()) else panic("an uplink leads to a switch")
+  expect first == h.net.root()
 
-  trunk = s.net.link_at(first, 0) else panic("port 0 is in use")
-  expect trunk == s.booth.downlink()
+  trunk = h.net.link_at(first, 0) else panic("port 0 is in use")
+  expect trunk == h.booth.downlink()
 
-  second = s.net.switch_at_end(trunk) else panic("the trunk leads to a switch")
-  rooms = Map.of_pairs([(s.net.root(), "downstairs"), (s.booth, "upstairs")])
-  expect second == s.booth and rooms[second] == "upstairs"
+  second = h.net.switch_at_end(trunk) else panic("the trunk leads to a switch")
+  rooms = Map.of_pairs([(h.net.root(), "downstairs"), (h.booth, "upstairs")])
+  expect second == h.booth and rooms[second] == "upstairs"
 
-  last = s.net.link_at(second, 1) else panic("port 1 is in use")
-  expect s.net.device_at_end(last) == s.monitor
+  last = h.net.link_at(second, 1) else panic("port 1 is in use")
+  expect h.net.device_at_end(last) == h.m
 }
 
 test "packets can be counted by receiver and by link" {
-  s = Stage()
+  h = house_with_twins()
   var by_receiver = Map<Device, Int>(), by_link = Map<Link, Int>()
   for _ in 0..3 {
-    delivery = s.net.send(picture_from(s.a))
+    delivery = h.net.send(feed(h.a, 1))
     for receiver in delivery.receivers { by_receiver.increment(receiver) }
     for link in delivery.crossed { by_link.increment(link) }
   }
 
-  trunk = s.booth.downlink() else panic("only the root has no parent")
-  expect by_receiver == Map.of_pairs([(s.monitor, 3)])
-  expect by_link == Map.of_pairs([(s.a.uplink(), 3), (trunk, 3), (s.monitor.downlink(), 3)])
+  expect by_receiver == Map.of_pairs([(h.m, 3)])
+  expect by_link == Map.of_pairs([(h.a.uplink(), 3), (h.trunk, 3), (h.m.downlink(), 3)])
 }
 
 test "a set has one feed for each source and group" {
-  s = Stage()
+  h = house_with_twins()
   var feeds = Set<Feed>()
-  feeds.add(Feed { source: s.a, group: Group(1) })
-  feeds.add(Feed { source: s.a, group: Group(1) })
-  feeds.add(Feed { source: s.b, group: Group(1) })
-  feeds.add(Feed { source: s.a, group: Group(2) })
+  feeds.add(Feed { source: h.a, group: Group(1) })
+  feeds.add(Feed { source: h.a, group: Group(1) })
+  feeds.add(Feed { source: h.b, group: Group(1) })
+  feeds.add(Feed { source: h.a, group: Group(2) })
   expect feeds.size == 3
 }
 
 test "two packets of one feed have equal reports, and another feed's differs" {
-  s = Stage()
-  report = s.net.send(picture_from(s.a))
-  expect report == s.net.send(picture_from(s.a))
-  expect report != s.net.send(picture_from(s.b))
+  h = house_with_twins()
+  report = h.net.send(feed(h.a, 1))
+  expect report == h.net.send(feed(h.a, 1))
+  expect report != h.net.send(feed(h.b, 1))
 }
 
 test "a subscription that overloads two cables names the one nearest its listener" {
-  var s = Stage()
-  full = refusal_of(() => s.net.subscribe(s.monitor, picture))
-  expect full.link == s.monitor.downlink()
+  var h = house_with_twins()
+  full = refusal_of(() => h.net.subscribe(h.m, picture)) else panic("expected a refusal")
+  expect full.link == h.m.downlink()
   expect full.reserved == 600 * megabit and full.needed == 1200 * megabit
 }
 
 test "an announcement that overloads its source's own cable, among others, names that one" {
-  var s = Stage()
-  feed = picture_from(s.a)
-  full = refusal_of(() => s.net.announce(feed, 2 * gigabit))
-  expect full.link == s.a.uplink()
-  expect full.reserved == 600 * megabit and full.needed == 2 * gigabit
+  var h = house_with_twins()
+  full = refusal_of(() => h.announces(h.a, 1, 2000)) else panic("expected a refusal")
+  expect full.link == h.a.uplink()
+  expect full.reserved == 600 * megabit and full.needed == 2000 * megabit
 }
