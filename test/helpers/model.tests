@@ -9,7 +9,8 @@ pub data Member { device: Int, group: Int }
 
 pub type Wish = everyone | just(List<Int>) | everyone_but(List<Int>)
 
-pub const firm = 8
+// The priority of a firm subscription, which is above all that can be given.
+pub const top_priority = 8
 
 pub data Rank { priority: Int, age: Int }
 
@@ -140,7 +141,7 @@ pub fn Model.ranked(self, members: [Member]) -> List<Member> {
 // Makes a request whether or not it fits. If it doesn't, this sets aside all that may give way, and
 // returns those in rank order. The request is to be refused if there's an overload even so.
 pub fn Model.force(edit self, request: Request) -> List<Member> {
-  var priority = firm
+  var priority = top_priority
   match request {
     :announce(feed, rate) => @rates.put(feed, rate)
     :withdraw(feed) => @rates.swap_remove(feed)
