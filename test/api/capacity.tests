@@ -168,3 +168,14 @@ test "a capacity of 0 or less can't be given" {
     h.net.set_capacity(h.trunk, capacity)
   }) fails tasks.StopReport { reason: :panic, .. }
 }
+
+test "a lower priority that came back after a refusal still gives way" {
+  var h = House()
+  expect h.takes(h.m, 1, firm) == nobody
+  expect h.takes(h.n, 1, 1) == nobody and h.leaves(h.n, 1) == nobody
+  expect refusal_of(() => h.changes(h.trunk, 599)) == of_capacity(h.full_trunk(600, 600), 599)
+
+  expect h.takes(h.n, 1, 1) == nobody and h.leaves(h.m, 1) == nobody
+  expect h.changes(h.trunk, 599) == holds([(h.n, 1)])
+  expect h.net.why_on_hold(h.n, Group(1)) == of_capacity(h.full_trunk(0, 600), 599)
+}

@@ -122,3 +122,26 @@ test "the same one of two full cables is named after others have given way" {
   expect h.changes(h.trunk, 10) == holds([(h.n, 4), (h.m, 4)])
   expect refusal_of(() => h.announces(h.c, 4, 200))?.to == "right"
 }
+
+test "a hold waits for all of its feeds to fit, even one that has no full cable in its way" {
+  var h = House()
+  expect h.takes(h.m, 1, 1) == nobody and h.changes(h.trunk, 500) == holds([(h.m, 1)])
+  near = h.net.add_device("C", h.booth, 1000 * megabit)
+  expect h.announces(near, 1, 300) == nobody
+  expect h.net.standing(h.m, Group(1)) == :on_hold(1) and h.net.granted(h.m, Group(1)).is_empty()
+
+  expect h.net.withdraw_and_report(feed(h.a, 1)) == restores([(h.m, 1)])
+  expect h.net.granted(h.m, Group(1)) == [near] and h.trunk_carries(0)
+}
+
+test "a copy of a network has holds of its own" {
+  var h = House()
+  expect h.takes(h.m, 1, 5) == nobody and h.takes(h.n, 2, 2) == nobody
+  var twin = copy h
+  expect twin.takes(h.desk, 3, firm) == holds([(h.n, 2)])
+  expect h.net.standing(h.n, Group(2)) == :served(2) and h.trunk_carries(995)
+  expect h.net.standing(h.desk, Group(3)) == :absent
+
+  expect h.leaves(h.m, 1) == nobody
+  expect twin.net.why_on_hold(h.n, Group(2)) == h.full_trunk(608, 1003)
+}

@@ -55,3 +55,14 @@ test "asking for nobody repeats a subscription to just the device itself" {
   h.net.subscribe(h.m, Group(1), :only([]), 5)
   expect h.net.standing(h.m, Group(1)) == :absent
 }
+
+test "asking for nobody repeats a firm subscription to the device itself, but doesn't start one" {
+  var h = House()
+  expect h.net.subscribe_and_report(h.m, Group(1), :only([h.m])) == nobody
+  expect h.net.subscribe_and_report(h.m, Group(1), :only([])) == nobody
+  expect h.net.standing(h.m, Group(1)) == :served(firm) and h.net.granted(h.m, Group(1)).is_empty()
+
+  expect h.leaves(h.m, 1) == nobody and h.net.standing(h.m, Group(1)) == :absent
+  expect h.net.subscribe_and_report(h.m, Group(1), :only([])) == nobody
+  expect h.net.standing(h.m, Group(1)) == :absent
+}
