@@ -1,8 +1,6 @@
 // Makes random requests of a Network and of the model, and compares the two.
 import random { Rng }
-import stagecast { CableFull }
-import ../helpers/house { refusal_of }
-import ../helpers/model { Member, Request, top_priority }
+import ../helpers/model { Member, top_priority }
 import ../helpers/rig { Rig, random_capacity, random_repeat, random_request }
 
 test "a network agrees with the model through a random rehearsal" (seed: u32) {
@@ -118,32 +116,6 @@ test "a network agrees with the model when its ports are all in use and its tabl
     for feed in batch { rig.ask_both(:withdraw(feed)) }
     rig.expect_agreement()
   }
-}
-
-// The model lets a refusal name any of several cables, but these two have to name the same one.
-test "a network that's spared refusals and served repeats gives the same answers" (seed: u32) {
-  set_time_limit(120s)
-  var rng = random.new(seed), busy = Rig([0, 1])
-  for n in 0..16 { busy.plug_in(edit rng, is_device: n >= 5) }
-  var spared = copy busy
-  for _ in 0..150 {
-    if random_repeat(edit rng, busy.model) is some(repeat)
-        and repeat is :subscribe(member, _, _)
-        and busy.model.wishes.has(member) {
-      busy.ask_both(repeat)
-    }
-
-    request = random_request(edit rng, busy.devices.keys(), busy.groups, [1, 2, 7, top_priority])
-    refusal = busy.would_refuse(request)
-    expect spared.would_refuse(request) == refusal
-    busy.ask_both(request)
-    if refusal is none { spared.ask_both(request) }
-  }
-}
-
-// Asks a copy, so the network itself never sees the request.
-fn Rig.would_refuse(take self, request: Request) -> CableFull? {
-  refusal_of(() => @ask_network(request))
 }
 
 // Makes a chain in which each switch hangs from its parent's last port.

@@ -47,7 +47,7 @@ fn Wish.covers(self, source: Int) -> Bool {
 }
 
 // The node after the last stands for any that may be plugged in later.
-fn Model.is_repeat(self, listener: Member, wish: Wish, priority: Int) -> Bool {
+pub fn Model.is_repeat(self, listener: Member, wish: Wish, priority: Int) -> Bool {
   present = @wishes.get(listener) else @held.get(listener) else return false
   sources = (@cables.keys() + [@cables.size + 1]).filter(source => source != listener.device)
   @ranks[listener].priority == priority
