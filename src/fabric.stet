@@ -575,19 +575,6 @@ fn rewire(edit tables: [Table], tree: Tree, plan: Plan) {
   }
 }
 
-// Applies a plan that only cuts, and so can't be refused.
-internal fn Fabric.release(edit self, plan: Plan) {
-  proved require plan.resize is none and every link: Link { plan.demand(link) <= 0 }
-  claim identical(@tree, old @tree)
-    and @has_followed(old self, plan)
-    and @has_trimmed_flags(old self)
-
-  @apply(plan) catch _ {
-    prove false  // So withdrawing or unsubscribing never gets here.
-    panic("freeing bandwidth can't overload a cable")
-  }
-}
-
 internal fn Fabric.explain(self, overload: Overload, resize: Resize?) -> CableFull {
   ends = @tree.ends(overload.link)
   CableFull {

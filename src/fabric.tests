@@ -24,19 +24,19 @@ test "two listeners share a trunk, and it's cut when the last one leaves" {
   plan = Plan()
   fabric.plan_leave(edit plan, stream, left)
   expect plan.cuts == [(feed, left.downlink())]
-  fabric.release(plan)
+  fabric.apply(plan)
   expect fabric.follow(feed) == [camera.uplink(), trunk, right.downlink()]
   expect fabric.ledger.load(trunk).reserved == 60
 
   plan = Plan()
   fabric.plan_leave(edit plan, stream, right)
-  fabric.release(plan)
+  fabric.apply(plan)
   expect fabric.follow(feed) == [camera.uplink()]
   expect fabric.ledger.load(trunk).reserved == 0
 
   plan = Plan()
   fabric.plan_stop(edit plan, stream)
-  fabric.release(plan)
+  fabric.apply(plan)
   expect fabric.follow(feed).is_empty()
   expect fabric.ledger.load(camera.uplink()).reserved == 0
 }
@@ -93,13 +93,13 @@ test "a route's flags outlast a change of rate, and go with their branches" {
 
   plan = Plan()
   fabric.plan_leave(edit plan, faster, left)
-  fabric.release(plan)
+  fabric.apply(plan)
   expect fabric.flags.feeds_below(left.downlink(), firm).is_empty()
   expect fabric.flagged(stream.feed) == [camera.uplink(), trunk]
 
   plan = Plan()
   fabric.plan_stop(edit plan, faster)
-  fabric.release(plan)
+  fabric.apply(plan)
   expect fabric.flags.is_empty()
 }
 

@@ -11,8 +11,7 @@ import ./priorities {
   is_in_rank_order, level, outranks,
 }
 import ./service {
-  Delivery, Request, Service, a_lack_of_room_carries_over, a_new_capacity_adds_no_load,
-  asking_for_nothing_fits,
+  Delivery, Request, Service, a_lack_of_room_carries_over, a_request_that_adds_nothing_fits,
 }
 import ./sources { Filter, Sources, asks_for }
 import ./tree { Device, Link, NoFreePort, Switch }
@@ -170,7 +169,7 @@ pub fn Network.withdraw_and_report(edit self, feed: Feed) -> Changes {
   claim @keeps_others(old self, none)
 
   may_restore = @service.stream(feed) is not none
-  @service.withdraw(feed)
+  @service.release(:withdraw(feed))
   proof if not may_restore {
     holds_stay(old @service, old @roster, @service, @roster, @held)
   }
@@ -229,6 +228,7 @@ pub fn Network.subscribe_and_report(
   claim every feed: Feed { @service.rate(feed) == (old @service).rate(feed) }
   claim if succeeds { @only_affects(result, old self, mine) }
 
+  @service.verify_device(listener)
   own = Subscription { listener, group }
   is_repeat = @is_repeat(own, sources, priority)
   if is_repeat and not @held.has(own) { return Changes { put_on_hold: [], restored: [] } }
@@ -276,7 +276,7 @@ pub fn Network.unsubscribe_and_report(edit self, listener: Device, group: Group)
 
   own = Subscription { listener, group }
   may_restore = @may_restore(:subscribe(own, :only([])))
-  @service.unsubscribe(listener, group)
+  @service.release(:subscribe(own, :only([])))
   @held.swap_remove(own)
   @roster.swap_remove(own)
   proof if not may_restore {
@@ -490,9 +490,8 @@ fn admit(
   request: Request,
   priority: Priority?,
 ) -> Set<Subscription> fails CableFull {
-  proved require service.has_flags_for(roster)
+  proved require service.knows_sender_of(request) and service.has_flags_for(roster)
   claim terminates
-  claim service.knows_sender_of(request)
   claim if fails {
     service.has_flags_for(roster) and is_as_it_was(service, old service, roster)
   }

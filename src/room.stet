@@ -3,41 +3,6 @@
 // `gives_way` says which subscriptions may be set aside. A request's own never is.
 part of service
 
-// What may not fit.
-internal type Request = announce(Stream) | subscribe(Subscription, Sources) | resize(Resize)
-
-internal fn Request.is_for(self, subscription: Subscription) -> Bool {
-  self is :subscribe(own, _) and own == subscription
-}
-
-internal fn Service.grant(edit self, request: Request) fails CableFull {
-  claim terminates
-  claim @knows_sender_of(request)
-  claim if fails { identical(self, old self) }
-  claim if fails CableFull(full) { @is_refused(request, full, _ => false) }
-
-  claim if succeeds { @has_granted(old self, request, _ => false) }
-  claim if (old self).adds_nothing(request) { succeeds }
-
-  proof a_request_needs_what_its_call_does(self, request)
-  match request {
-    :announce(stream) => @announce(stream.feed, stream.rate)
-    :subscribe(own, sources) => @subscribe(own.listener, own.group, sources)
-    :resize(resize) => @resize(resize)
-  }
-}
-
-// Fails as `grant` would, without making any change.
-internal fn Service.check(self, request: Request) fails CableFull {
-  proved require @knows_sender_of(request)
-  claim succeeds == @has_room_for(request, _ => false)
-  claim if fails CableFull(full) {
-    @fabric.is_true_refusal(full, @load_after(request, full.link, _ => false), request.resizing())
-  }
-
-  @fabric.check(@plan(request, _ => false))
-}
-
 // Refuses an announcement before all of its routes are planned, if nobody can give way on the first
 // link that's too full for its source or a firm listener. Its plan would have named the same link.
 internal fn Service.screen(edit self, stream: Stream, roster: Roster) fails CableFull {
@@ -112,29 +77,6 @@ fn Service.load_with(self, stream: Stream, link: Link) -> i128 {
   total - (@stream(stream.feed) else panic("only a feed that's on the air has branches")).rate
 }
 
-// Whether a request would lower a rate, give up a feed that's being delivered, or raise a capacity.
-internal fn Service.frees_room(self, request: Request) -> Bool {
-  claim result or @takes_nothing_away(request)
-
-  match request {
-    :announce(stream) => @stream(stream.feed) is some(present) and stream.rate < present.rate
-    :subscribe(own, sources) =>
-      @drops_a_feed(own.listener, own.group, Filter(own.listener, sources))
-    :resize(Resize { link, capacity }) => capacity > @load(link).capacity
-  }
-}
-
-fn Service.drops_a_feed(self, listener: Device, group: Group, after: Filter) -> Bool {
-  claim result or every source: Device {
-    if @gets(listener, Feed { source, group }) { after.wants(source) }
-  }
-
-  before = @filter(listener, group) else return false
-  streams = @streams.get(group) else return false
-  sources = before.differences(after) else streams.keys()
-  sources.any(source => streams.has(source) and before.wants(source) and not after.wants(source))
-}
-
 // Grants a request that doesn't fit, by ending the lower priorities in its way. Returns those.
 internal fn Service.grant_over(
   edit self,
@@ -164,7 +106,7 @@ internal fn Service.grant_over(
   for rival in rivals {
     invariant @has_set_aside(old self, other => rivals.has(other) and not _rest.has(other))
 
-    @unsubscribe(rival.listener, rival.group)
+    @release(:subscribe(rival, :only([])))
   }
 
   proof without_its_rivals_a_request_fits(
@@ -192,7 +134,6 @@ fn Service.rivals(
   gives_way: pure fn(Subscription) -> Bool,
 ) -> Set<Subscription> fails CableFull {
   proved require @knows_sender_of(request) and @is_preview_of(preview, request, gives_way)
-  proved require @is_booked_by(preview.plan, request)
   claim if succeeds {
     @are_rivals(result, request, gives_way) and @has_room_for(request, gives_way)
   }
@@ -312,36 +253,9 @@ fn Service.ease(
 fn Service.preview(self, request: Request, roster: Roster, priority: Priority?) -> Preview {
   proved require @knows_sender_of(request) and @has_flags_for(roster)
   claim @is_preview_of(result, request, other => is_below(roster, other, priority))
-  claim @is_booked_by(result.plan, request)
 
   plan = @plan(request, other => is_below(roster, other, priority))
   Preview(plan, priority else firm, if request is :announce(stream) { stream.feed } else { none })
-}
-
-fn Service.plan(self, request: Request, gives_way: pure fn(Subscription) -> Bool) -> Plan {
-  proved require @knows_sender_of(request)
-  claim @is_plan_for(result, request)
-  claim @is_booked_by(result, request) by {
-    a_plan_books_the_difference(
-      self,
-      result,
-      @feeds_after(request),
-      (used, feed) => @would_use(request, used, feed, _ => false),
-    )
-  }
-
-  match request {
-    :subscribe(own, sources) =>
-      @plan_subscription(own.listener, own.group, Filter(own.listener, sources))
-    :announce(stream) => {
-      // A refusal names the plan's first full cable, so those who won't be set aside go first.
-      group = stream.feed.group
-      audience =
-        @audience(stream.feed).sorted_by(listener => gives_way(Subscription { listener, group }))
-      @plan_announcement(stream, audience)
-    }
-    :resize(resize) => Plan.resizing(resize)
-  }
 }
 
 fn Service.stream_after(self, request: Request, feed: Feed) -> Stream {
@@ -437,142 +351,6 @@ fn Service.raise_flags_of(
   proof raised_flags_hide_nobody(old self, self, feed, roster, priority)
 }
 
-internal spec fn Service.knows_sender_of(self, request: Request) -> Bool {
-  match request {
-    :announce(stream) => @fabric.has_source_of(stream)
-    :subscribe(own, _) => @fabric.tree.is_device(own.listener.node)
-    :resize(_) => true
-  }
-}
-
-// It lowers a rate, only asks for sources that are already granted, or leaves a cable room for all
-// that it carries.
-internal spec fn Service.adds_nothing(self, request: Request) -> Bool {
-  match request {
-    :announce(stream) => stream.rate <= @rate(stream.feed)
-    :subscribe(own, sources) => @has_granted_all(own.listener, own.group, sources)
-    :resize(Resize { link, capacity }) => max(@traffic(link), @traffic(link.reversed())) <= capacity
-  }
-}
-
-spec fn Service.takes_nothing_away(self, request: Request) -> Bool {
-  (every link: Link {
-    @capacity_after(request, link) <= @fabric.ledger.capacity(link)
-  })
-    and (every feed: Feed { @would_rate(request, feed) >= @rate(feed) })
-    and every listener: Device {
-      every feed: Feed {
-        if @gets(listener, feed) { @would_want(request, listener, feed) }
-      }
-    }
-}
-
-// No cable is faster, no feed is slower, and each listener still gets all that it got.
-internal spec fn Service.has_no_more_room_than(self, before: Service) -> Bool {
-  identical(@fabric.tree, before.fabric.tree)
-    and (every link: Link {
-      @fabric.ledger.capacity(link) <= before.fabric.ledger.capacity(link)
-    })
-    and (every feed: Feed { @rate(feed) >= before.rate(feed) })
-    and every listener: Device {
-      every feed: Feed {
-        if before.gets(listener, feed) { @wants(listener, feed.group, feed.source) }
-      }
-    }
-}
-
-spec fn Request.sets_aside(
-  self,
-  listener: Device,
-  feed: Feed,
-  is_aside: fn(Subscription) -> Bool,
-) -> Bool {
-  subscription = Subscription { listener, group: feed.group }
-  is_aside(subscription) and not @is_for(subscription)
-}
-
-// What `wants` and `rate` would say once a request was granted.
-internal spec fn Service.would_want(self, request: Request, listener: Device, feed: Feed) -> Bool {
-  if request is :subscribe(own, sources) and own.listener == listener and own.group == feed.group {
-    feed.source != listener and asks_for(sources, feed.source)
-  } else {
-    @wants(listener, feed.group, feed.source)
-  }
-}
-
-internal spec fn Service.would_rate(self, request: Request, feed: Feed) -> Int {
-  if request is :announce(stream) and stream.feed == feed { stream.rate } else { @rate(feed) }
-}
-
-internal spec fn Request.resizing(self) -> Resize? {
-  if self is :resize(resize) { resize } else { none }
-}
-
-internal spec fn Service.capacity_after(self, request: Request, link: Link) -> Int {
-  @fabric.ledger.capacity_after(link, request.resizing())
-}
-
-internal spec fn Service.feeds_after(self, request: Request) -> SpecSet<Feed> {
-  if request is :announce(stream) { @feeds.with_key(stream.feed) } else { @feeds }
-}
-
-// Whether a feed would need a link, how much of it, and what they'd all come to, if a request were
-// granted and these subscriptions were set aside.
-internal spec fn Service.would_carry(
-  self,
-  request: Request,
-  link: Link,
-  feed: Feed,
-  is_aside: fn(Subscription) -> Bool,
-) -> Bool {
-  link.is_uplink_of(feed.source) or any listener: Device {
-    @would_want(request, listener, feed)
-      and @fabric.is_on_route(link, feed, listener)
-      and not request.sets_aside(listener, feed, is_aside)
-  }
-}
-
-internal spec fn Service.would_use(
-  self,
-  request: Request,
-  link: Link,
-  feed: Feed,
-  is_aside: fn(Subscription) -> Bool,
-) -> Int {
-  if @would_carry(request, link, feed, is_aside) { @would_rate(request, feed) } else { 0 }
-}
-
-internal spec fn Service.load_after(
-  self,
-  request: Request,
-  link: Link,
-  is_aside: fn(Subscription) -> Bool,
-) -> Int {
-  @feeds_after(request).keys().sum(feed => @would_use(request, link, feed, is_aside))
-}
-
-// The link that a refusal names is too full even with these set aside.
-internal spec fn Service.is_refused(
-  self,
-  request: Request,
-  full: CableFull,
-  is_aside: fn(Subscription) -> Bool,
-) -> Bool {
-  back = @load_after(request, full.link.reversed(), is_aside)
-  @fabric.is_true_refusal(full, @load_after(request, full.link, is_aside), request.resizing())
-    and is_fuller_direction(full.link, full.needed, back, request.resizing())
-}
-
-internal spec fn Service.has_room_for(
-  self,
-  request: Request,
-  is_aside: fn(Subscription) -> Bool,
-) -> Bool {
-  every link: Link {
-    @load_after(request, link, is_aside) <= @capacity_after(request, link)
-  }
-}
-
 // The listener would get the feed over this link, but gives way.
 internal spec fn Service.would_yield(
   self,
@@ -615,28 +393,6 @@ internal spec fn Service.are_rivals(
       }
     }
   }
-}
-
-// The request has been granted, and these subscriptions have been ended.
-internal spec fn Service.has_granted(
-  self,
-  before: Service,
-  request: Request,
-  is_aside: fn(Subscription) -> Bool,
-) -> Bool {
-  identical(@fabric.tree, before.fabric.tree)
-    and (every link: Link {
-      @fabric.ledger.capacity(link) == before.capacity_after(request, link)
-    })
-    and @keeps_flags_of(before)
-    and (every feed: Feed { @rate(feed) == before.would_rate(request, feed) })
-    and every listener: Device {
-      every feed: Feed {
-        @wants(listener, feed.group, feed.source)
-          == (before.would_want(request, listener, feed)
-            and not request.sets_aside(listener, feed, is_aside))
-      }
-    }
 }
 
 internal spec fn Service.is_firmly_needed(self, link: Link, feed: Feed, roster: Roster) -> Bool {

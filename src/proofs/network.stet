@@ -307,7 +307,7 @@ proof fn a_hold_asks_for_something(service: Service, roster: Roster, held: Subsc
     is_asked(roster, held.listener, Feed { source, group: held.group })
   }
 
-  asking_for_nothing_fits(service, held, roster[held].sources)
+  a_request_that_adds_nothing_fits(service, :subscribe(held, roster[held].sources), _ => false)
 }
 
 proof fn a_refused_capacity_has_the_firm_load(service: Service, roster: Roster, resize: Resize) {
@@ -336,7 +336,7 @@ proof fn a_new_capacity_leaves_the_firm_load(
   claim least_load(service, roster, :resize(resize), none, link) == firm_load(service, roster, link)
   claim firm_load(service, roster, link) <= service.traffic(link)
 
-  a_new_capacity_adds_no_load(service, resize, other => level(roster, other) < firm)
+  a_request_that_adds_nothing_fits(service, :resize(resize), other => level(roster, other) < firm)
   sum_same(
     service.feeds.keys(),
     feed => service.would_use(:resize(resize), link, feed, other => level(roster, other) < firm),

@@ -1,23 +1,6 @@
 // Why the rivals that are found are all that a request has to set aside.
 part of service
 
-spec fn Service.is_plan_for(self, plan: Plan, request: Request) -> Bool {
-  plan.resize == request.resizing() and every link: Link {
-    every feed: Feed {
-      @fabric.will_forward(plan, link, feed)
-          == (@would_rate(request, feed) > 0 and @would_carry(request, link, feed, _ => false))
-        and @usage(link, feed) + plan.share(link, feed)
-          == @would_use(request, link, feed, _ => false)
-    }
-  }
-}
-
-spec fn Service.is_booked_by(self, plan: Plan, request: Request) -> Bool {
-  every link: Link {
-    @fabric.ledger.reserved(link) + plan.demand(link) == @load_after(request, link, _ => false)
-  }
-}
-
 // It has the request's plan, and shows the way to each listener that would yield.
 spec fn Service.is_preview_of(
   self,
@@ -65,7 +48,7 @@ proof fn raised_flags_hide_nobody(
 spec fn Service.has_set_aside(self, before: Service, is_aside: fn(Subscription) -> Bool) -> Bool {
   @keeps_wiring_of(before)
     and @keeps_flags_of(before)
-    and identical(@streams, before.streams)
+    and (every feed: Feed { @rate(feed) == before.rate(feed) })
     and every listener: Device {
       every feed: Feed {
         @wants(listener, feed.group, feed.source)
@@ -259,57 +242,6 @@ internal proof fn a_lack_of_room_carries_over(
         SpecSet<Feed>(),
         _ => 0,
       )
-    }
-  }
-}
-
-proof fn a_request_needs_what_its_call_does(service: Service, request: Request) {
-  claim every link: Link {
-    service.load_after(request, link, _ => false) == match request {
-      :announce(stream) => service.feeds.with_key(stream.feed)
-        .keys()
-        .sum(other => service.usage_at_rate(link, other, stream.feed, stream.rate))
-      :subscribe(own, sources) => service.feeds.keys()
-        .sum(feed => service.usage_if_subscribed(link, feed, own.listener, own.group, sources))
-      :resize(_) => service.traffic(link)
-    }
-  } by {
-    feeds = service.feeds_after(request).keys()
-    match request {
-      :announce(stream) => sum_same(
-        feeds,
-        feed => service.would_use(request, link, feed, _ => false),
-        other => service.usage_at_rate(link, other, stream.feed, stream.rate),
-      )
-      :subscribe(own, sources) => sum_same(
-        feeds,
-        feed => service.would_use(request, link, feed, _ => false),
-        feed => service.usage_if_subscribed(link, feed, own.listener, own.group, sources),
-      )
-      :resize(_) => sum_same(
-        feeds,
-        feed => service.would_use(request, link, feed, _ => false),
-        feed => service.usage(link, feed),
-      )
-    }
-  }
-}
-
-// So the only cable that it can overload is its own.
-internal proof fn a_new_capacity_adds_no_load(
-  service: Service,
-  resize: Resize,
-  is_aside: fn(Subscription) -> Bool,
-) {
-  claim every link: Link {
-    service.load_after(:resize(resize), link, is_aside) <= service.traffic(link)
-  }
-}
-
-internal proof fn asking_for_nothing_fits(service: Service, own: Subscription, sources: Sources) {
-  claim every link: Link {
-    if every source: Device { source == own.listener or not asks_for(sources, source) } {
-      service.load_after(:subscribe(own, sources), link, _ => false) <= service.traffic(link)
     }
   }
 }

@@ -1,21 +1,6 @@
 // The lemmas behind the service's claims.
 part of service
 
-// The plan leaves a feed on just the links that it needs, once the listener has changed its mind.
-spec fn Service.is_rerouted_by(
-  self,
-  plan: Plan,
-  feed: Feed,
-  listener: Device,
-  is_wanted: Bool,
-) -> Bool {
-  every link: Link {
-    is_needed = @is_on_air(feed) and @would_need(link, feed, listener, is_wanted)
-    plan.leaves_open(link, feed, @fabric.forwards(link, feed)) == is_needed
-      and @usage(link, feed) + plan.share(link, feed) == if is_needed { @rate(feed) } else { 0 }
-  }
-}
-
 proof fn a_feed_reaches_those_who_want_it(service: Service, feed: Feed) {
   claim every listener: Device {
     service.fabric.reaches(feed, listener)
@@ -76,6 +61,38 @@ proof fn a_plan_books_the_difference(
       feed => service.usage(link, feed),
       feeds.keys(),
       feed => used(link, feed),
+    )
+  }
+}
+
+proof fn a_plan_books_what_it_routes(service: Service, plan: Plan, request: Request) {
+  require plan.resize == request.resizing()
+  require every feed: Feed { service.is_routed_by(plan, request, feed) }
+  claim service.is_plan_for(plan, request)
+
+  a_plan_books_the_difference(
+    service,
+    plan,
+    service.feeds_after(request),
+    (link, feed) => service.would_use(request, link, feed, _ => false),
+  )
+}
+
+internal proof fn a_request_that_adds_nothing_fits(
+  service: Service,
+  request: Request,
+  is_aside: fn(Subscription) -> Bool,
+) {
+  claim every link: Link {
+    if request is :resize(_) or service.adds_nothing(request) {
+      service.load_after(request, link, is_aside) <= service.traffic(link)
+    }
+  } by {
+    totals_compare(
+      service.feeds_after(request),
+      feed => service.would_use(request, link, feed, is_aside),
+      service.feeds,
+      feed => service.usage(link, feed),
     )
   }
 }

@@ -3,7 +3,9 @@
 //    stage ─1000─ cameras a, b and c, console
 //          ─1000─ booth ─1000─ monitors m and n
 //                       ─ 100─ desk, laptop
-import stagecast { CableFull, Changes, Device, Feed, Group, Link, Network, Priority, Subscription, Switch }
+import stagecast {
+  CableFull, Changes, Device, Feed, Group, Link, Network, Priority, Subscription, Switch,
+}
 
 pub const megabit = 1_000_000
 pub const picture = Group(1)
