@@ -397,13 +397,7 @@ internal fn Fabric.check(self, plan: Plan) fails CableFull {
   }
 
   claim if fails CableFull(full) {
-    @is_true_refusal(full, @ledger.reserved(full.link) + plan.demand(full.link), plan.resize)
-      and is_fuller_direction(
-        full.link,
-        full.needed,
-        @load_under(plan, full.link.reversed()),
-        plan.resize,
-      )
+    @is_true_refusal(full, plan.resize, link => @load_under(plan, link))
   }
 
   @ledger.check(plan.demands, plan.resize) catch overload { fail @explain(overload, plan.resize) }
@@ -418,13 +412,7 @@ internal fn Fabric.apply(edit self, plan: Plan) fails CableFull {
   }
 
   claim if fails CableFull(full) {
-    @is_true_refusal(full, @ledger.reserved(full.link) + plan.demand(full.link), plan.resize)
-      and is_fuller_direction(
-        full.link,
-        full.needed,
-        @load_under(plan, full.link.reversed()),
-        plan.resize,
-      )
+    @is_true_refusal(full, plan.resize, link => @load_under(plan, link))
   }
 
   @ledger.adjust(plan.demands, plan.resize) catch overload { fail @explain(overload, plan.resize) }
@@ -646,17 +634,19 @@ internal spec fn Fabric.has_followed(self, before: Fabric, plan: Plan) -> Bool {
   }
 }
 
-// The link that a refusal names can't carry this much, and its three figures are right.
+// The link that a refusal names can't carry its `load`, and the refusal's three figures are right.
+// If the cable is being resized, that's the direction that needs more.
 internal spec fn Fabric.is_true_refusal(
   self,
   full: CableFull,
-  needed: Int,
   resize: Resize?,
+  load: fn(Link) -> Int,
 ) -> Bool {
-  needed > @ledger.capacity_after(full.link, resize)
-    and full.needed == needed
+  full.needed == load(full.link)
+    and full.needed > full.capacity
     and full.capacity == @ledger.capacity_after(full.link, resize)
     and full.reserved == @ledger.reserved(full.link)
+    and is_fuller_direction(full.link, full.needed, load(full.link.reversed()), resize)
 }
 
 // The node hangs from this switch, by a cable that has this capacity in each direction.
@@ -713,7 +703,7 @@ spec fn Fabric.load_under(self, plan: Plan, link: Link) -> Int {
 }
 
 internal spec fn Fabric.is_overloaded_by(self, plan: Plan, link: Link) -> Bool {
-  @ledger.reserved(link) + plan.demand(link) > @ledger.capacity_after(link, plan.resize)
+  @load_under(plan, link) > @ledger.capacity_after(link, plan.resize)
 }
 
 // The flags that are left are those whose branches are.

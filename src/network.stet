@@ -2,13 +2,13 @@
 // methods that just pass a call on have the rest of their claims in service.stet.
 part proofs/network
 
-import ./bandwidth { Load, Rate, Resize, is_fuller_direction }
+import ./bandwidth { Load, Rate, Resize }
 import ./fabric { CableFull, Stream, totals_compare }
 import ./forwarding { Feed, Group, Subscription }
 import ./ports { Port, PortMask }
 import ./priorities {
-  Changes, Priority, Roster, Standing, Terms, firm, has_no_ties, in_rank_order, is_below,
-  is_in_rank_order, level, outranks,
+  Changes, Level, Priority, Roster, Standing, Terms, firm, has_no_ties, in_rank_order,
+  is_in_rank_order, level_of, outranks,
 }
 import ./service {
   Delivery, Request, Service, a_lack_of_room_carries_over, a_request_that_adds_nothing_fits,
@@ -128,7 +128,11 @@ pub fn Network.announce_and_report(edit self, feed: Feed, rate: Rate) -> Changes
   claim terminates
   claim if fails { @differs_only_in_flags(old self) }
   claim if fails CableFull(full) {
-    is_refused_even_so(@service, @roster, :announce(Stream { feed, rate }), none, full)
+    @service.fabric.is_true_refusal(
+      full,
+      none,
+      link => @service.least_load(:announce(Stream { feed, rate }), link, @roster, firm),
+    )
   }
 
   claim if succeeds {
@@ -143,7 +147,7 @@ pub fn Network.announce_and_report(edit self, feed: Feed, rate: Rate) -> Changes
   spec screened = @service
   request = Request.announce(Stream { feed, rate })
   may_restore = @may_restore(request)
-  rivals = admit(edit @service, @roster, request, none)
+  rivals = admit(edit @service, @roster, request, firm)
   if not @roster.is_empty() { @service.flag_audience(feed, @roster) }
   proof rivals_leave_only_their_betters(
     screened,
@@ -151,7 +155,7 @@ pub fn Network.announce_and_report(edit self, feed: Feed, rate: Rate) -> Changes
     @roster,
     request,
     rivals,
-    other => is_below(old @roster, other, none),
+    other => level_of(old @roster, other) < firm,
   )
   proof if rivals.is_empty() and not may_restore {
     holds_stay(old @service, old @roster, @service, @roster, @held)
@@ -186,12 +190,16 @@ pub fn Network.subscribe_and_report(
   priority: Priority? = none,
 ) -> Changes fails CableFull {
   spec mine = Subscription { listener, group }
-  spec repeats = (old self).has_asked_for(mine, sources, priority)
+  spec repeats = (old self).has_asked_for(mine, sources, priority else firm)
 
   claim terminates
   claim if fails { @differs_only_in_flags(old self) }
   claim if fails CableFull(full) {
-    is_refused_even_so(@service, @roster, :subscribe(mine, sources), priority, full)
+    @service.fabric.is_true_refusal(
+      full,
+      none,
+      link => @service.least_load(:subscribe(mine, sources), link, @roster, priority else firm),
+    )
   }
 
   claim if succeeds {
@@ -206,8 +214,8 @@ pub fn Network.subscribe_and_report(
 
   // It has the priority that it was given, and is the newest unless it's a repeat.
   claim if succeeds and any source: Device { @service.wants(listener, group, source) } {
-    level(@roster, mine) == (priority else firm) and every other, _ in @roster {
-      if not repeats and other != mine and level(@roster, other) == level(@roster, mine) {
+    level_of(@roster, mine) == (priority else firm) and every other, _ in @roster {
+      if not repeats and other != mine and level_of(@roster, other) == level_of(@roster, mine) {
         outranks(@roster, other, mine)
       }
     }
@@ -217,7 +225,7 @@ pub fn Network.subscribe_and_report(
   claim if repeats and not (old @held).has(mine) { succeeds and identical(self, old self) }
 
   claim if succeeds {
-    every rival in result.put_on_hold { level(@roster, rival) < (priority else firm) }
+    every rival in result.put_on_hold { level_of(@roster, rival) < (priority else firm) }
   }
 
   claim if (old @service).has_granted_all(listener, group, sources) {
@@ -230,13 +238,14 @@ pub fn Network.subscribe_and_report(
 
   @service.verify_device(listener)
   own = Subscription { listener, group }
-  is_repeat = @is_repeat(own, sources, priority)
+  level: Level = priority else firm
+  is_repeat = @is_repeat(own, sources, level)
   if is_repeat and not @held.has(own) { return Changes { put_on_hold: [], restored: [] } }
 
   proof if @held.has(own) { a_hold_asks_for_something(@service, @roster, own) }
   request = Request.subscribe(own, sources)
   may_restore = @may_restore(request)
-  rivals = admit(edit @service, @roster, request, priority)
+  rivals = admit(edit @service, @roster, request, level)
   @held.swap_remove(own)
   if priority is some(given) and @service.serves(listener, group) {
     @turns += 1
@@ -253,7 +262,7 @@ pub fn Network.subscribe_and_report(
     @roster,
     request,
     rivals,
-    other => is_below(old @roster, other, priority),
+    other => level_of(old @roster, other) < level,
   )
   proof if rivals.is_empty() and not may_restore {
     holds_stay(old @service, old @roster, @service, @roster, @held)
@@ -293,7 +302,11 @@ pub fn Network.set_capacity_and_report(edit self, link: Link, capacity: Rate) ->
   claim if fails { @differs_only_in_flags(old self) }
   claim if fails CableFull(full) {
     (full.link == link or full.link == link.reversed())
-      and is_refused_even_so(@service, @roster, :resize(Resize { link, capacity }), none, full)
+      and @service.fabric.is_true_refusal(
+        full,
+        Resize { link, capacity },
+        other => @service.least_load(:resize(Resize { link, capacity }), other, @roster, firm),
+      )
   }
 
   // It's refused just if it's less than one direction needs, and the refusal has the greater need.
@@ -329,7 +342,7 @@ pub fn Network.set_capacity_and_report(edit self, link: Link, capacity: Rate) ->
 
   request = Request.resize(Resize { link, capacity })
   may_restore = @may_restore(request)
-  rivals = admit(edit @service, @roster, request, none) catch full {
+  rivals = admit(edit @service, @roster, request, firm) catch full {
     proof a_refused_capacity_has_the_firm_load(@service, @roster, Resize { link, capacity })
     fail full
   }
@@ -341,7 +354,7 @@ pub fn Network.set_capacity_and_report(edit self, link: Link, capacity: Rate) ->
     @roster,
     request,
     rivals,
-    other => is_below(old @roster, other, none),
+    other => level_of(old @roster, other) < firm,
   )
   proof if rivals.is_empty() and not may_restore {
     holds_stay(old @service, old @roster, @service, @roster, @held)
@@ -378,8 +391,8 @@ pub fn Network.why_on_hold(self, listener: Device, group: Group) -> CableFull? {
     @roster.get(mine) is some(terms)
       and @service.fabric.is_true_refusal(
         full,
-        @service.load_after(:subscribe(mine, terms.sources), full.link, _ => false),
         none,
+        link => @service.load_after(:subscribe(mine, terms.sources), link, _ => false),
       )
   }
 
@@ -443,10 +456,10 @@ pub fn Network.load(self, link: Link) -> Load {
 
 pub fn Network.name(self, device: Device) -> Str { @service.name(device) }
 
-fn Network.is_repeat(self, own: Subscription, sources: Sources, priority: Priority?) -> Bool {
-  claim result == @has_asked_for(own, sources, priority)
+fn Network.is_repeat(self, own: Subscription, sources: Sources, level: Level) -> Bool {
+  claim result == @has_asked_for(own, sources, level)
 
-  if @roster.get(own)?.priority != priority { return false }
+  if (@roster.get(own)?.priority else firm) != level { return false }
   if @held.has(own) {
     return Filter(own.listener, @roster[own].sources).agrees_with(Filter(own.listener, sources))
   }
@@ -460,20 +473,15 @@ fn Network.screen(edit self, stream: Stream) fails CableFull {
   claim @differs_only_in_flags(old self)
   claim if stream.rate <= (old @service).rate(stream.feed) { succeeds }
   claim if fails CableFull(full) {
-    is_refused_even_so(@service, @roster, :announce(stream), none, full)
+    @service.fabric.is_true_refusal(
+      full,
+      none,
+      link => @service.least_load(:announce(stream), link, @roster, firm),
+    )
   }
 
   @service.screen(stream, @roster) catch full {
     proof flags_change_no_hold_or_need(old @service, @service, @roster)
-    proof a_refusal_goes_by_levels(
-      @service,
-      @service,
-      @roster,
-      :announce(stream),
-      none,
-      full,
-      other => is_below(@roster, other, none),
-    )
     fail full
   }
 }
@@ -484,59 +492,39 @@ fn Network.may_restore(self, request: Request) -> Bool {
 }
 
 // Grants a request, and returns the lower priorities that it had to set aside.
-fn admit(
-  edit service: Service,
-  roster: Roster,
-  request: Request,
-  priority: Priority?,
-) -> Set<Subscription> fails CableFull {
+fn admit(edit service: Service, roster: Roster, request: Request, level: Level) -> Set<Subscription>
+    fails CableFull {
   proved require service.knows_sender_of(request) and service.has_flags_for(roster)
   claim terminates
   claim if fails {
     service.has_flags_for(roster) and is_as_it_was(service, old service, roster)
   }
 
-  claim if fails CableFull(full) { is_refused_even_so(service, roster, request, priority, full) }
+  claim if fails CableFull(full) {
+    service.fabric.is_true_refusal(
+      full,
+      request.resizing(),
+      link => service.least_load(request, link, roster, level),
+    )
+  }
+
   claim if succeeds {
     service.has_granted(old service, request, other => result.has(other))
   }
 
   claim if succeeds {
-    every rival in result { is_below(roster, rival, priority) }
+    every rival in result { level_of(roster, rival) < level }
   }
 
   claim if (old service).adds_nothing(request) { succeeds and result.is_empty() }
   claim if succeeds {
     result.is_empty()
-      or (old service).are_rivals(result, request, other => is_below(roster, other, priority))
+      or (old service).are_rivals(result, request, other => level_of(roster, other) < level)
   }
 
   service.grant(request) catch full {
-    if roster.is_empty() {
-      proof a_refusal_goes_by_levels(
-        old service,
-        service,
-        roster,
-        request,
-        priority,
-        full,
-        _ => false,
-      )
-      fail full
-    }
-
-    return service.grant_over(request, roster, priority) catch even_so {
-      proof a_refusal_goes_by_levels(
-        old service,
-        service,
-        roster,
-        request,
-        priority,
-        even_so,
-        other => is_below(roster, other, priority),
-      )
-      fail even_so
-    }
+    if roster.is_empty() { fail full }
+    return service.grant_over(request, roster, level)
   }
 
   Set()
@@ -705,12 +693,7 @@ spec fn is_asked(roster: Roster, listener: Device, feed: Feed) -> Bool {
 
 // The subscription is there, served or on hold, with this priority and for just these sources. They
 // count whether or not they're on the air, or even plugged in.
-spec fn Network.has_asked_for(
-  self,
-  own: Subscription,
-  sources: Sources,
-  priority: Priority?,
-) -> Bool {
+spec fn Network.has_asked_for(self, own: Subscription, sources: Sources, level: Int) -> Bool {
   opaque
 
   Subscription { listener, group } = own
@@ -720,7 +703,7 @@ spec fn Network.has_asked_for(
     @service.filter(listener, group)?.wants_by_default
   }
 
-  level(@roster, own) == (priority else firm)
+  level_of(@roster, own) == level
     and wants_newcomers == (sources is not :only(_))
     and every source: Device {
       (@service.wants(listener, group, source)
@@ -774,32 +757,6 @@ spec fn is_blocked(
 // It can't fit beside just the served ones that rank above it.
 spec fn is_outranked(service: Service, roster: Roster, subscription: Subscription) -> Bool {
   is_blocked(service, roster, subscription, other => not outranks(roster, other, subscription))
-}
-
-// The link that a refusal names is too full even with every lower priority set aside.
-spec fn is_refused_even_so(
-  service: Service,
-  roster: Roster,
-  request: Request,
-  priority: Priority?,
-  full: CableFull,
-) -> Bool {
-  needed = least_load(service, roster, request, priority, full.link)
-  back = least_load(service, roster, request, priority, full.link.reversed())
-  service.fabric.is_true_refusal(full, needed, request.resizing())
-    and is_fuller_direction(full.link, needed, back, request.resizing())
-}
-
-spec fn least_load(
-  service: Service,
-  roster: Roster,
-  request: Request,
-  priority: Priority?,
-  link: Link,
-) -> Int {
-  opaque
-
-  service.load_after(request, link, other => level(roster, other) < (priority else firm))
 }
 
 // What a link would carry if only the firm subscriptions were served.

@@ -59,7 +59,7 @@ internal fn Fabric.suspects(self, preview: Preview) -> Map<Feed, Set<Link>> {
       }
     }
 
-    if @would_carry(preview, link, feed) { suspects.get_or_insert(feed, Set()).add(link) }
+    if @will_carry(preview, link, feed) { suspects.get_or_insert(feed, Set()).add(link) }
   }
 
   suspects
@@ -71,7 +71,7 @@ internal fn Fabric.suspects(self, preview: Preview) -> Map<Feed, Set<Link>> {
 fn Fabric.in_flag_order(self, preview: Preview, feeds: Set<Feed>) -> List<Feed> {
   full = preview.plan.demands.keys().filter(link => @is_overloaded(preview.plan, link))
   full.flat_map(
-    link => @flags.in_order(link, feeds).filter(feed => @would_carry(preview, link, feed))
+    link => @flags.in_order(link, feeds).filter(feed => @will_carry(preview, link, feed))
   )
 }
 
@@ -113,7 +113,7 @@ internal fn Fabric.spare_branches(
   var crossed = @tree.spread(
     links,
     link => (preview.announced == feed or @flags.level(link, feed) < preview.level)
-      and @would_carry(preview, link, feed),
+      and @will_carry(preview, link, feed),
   )
   prove every listener: Device {
     every link in links {
@@ -163,7 +163,7 @@ internal fn Fabric.spare_branches(
 
       link != feed.source.uplink()
         and @tree.links_from(end)
-          .all(next => spare.has(next) or not @would_carry(preview, next, feed))
+          .all(next => spare.has(next) or not @will_carry(preview, next, feed))
     }
 
     prove is_spare == not @will_need(plan, link, feed, gives_way)
@@ -203,7 +203,7 @@ fn Fabric.is_overloaded(self, plan: Plan, link: Link) -> Bool {
   plan.demands.get(link) is some(extra) and not @ledger.has_room(link, extra, plan.resize)
 }
 
-fn Fabric.would_carry(self, preview: Preview, link: Link, feed: Feed) -> Bool {
+fn Fabric.will_carry(self, preview: Preview, link: Link, feed: Feed) -> Bool {
   claim result == @will_forward(preview.plan, link, feed)
 
   preview.grafts.has((feed, link)) or (@carries(link, feed) and not preview.cuts.has((feed, link)))

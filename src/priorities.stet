@@ -7,7 +7,7 @@ pub type Priority = Int where 1 <= it <= 7
 
 internal const firm = 8
 
-// A priority, or `firm`.
+// A priority, or `firm`. A request has one too, and every subscription below it gives way.
 internal type Level = Int where 1 <= it <= firm
 
 pub type Standing = absent | served(Priority?) | on_hold(Priority)
@@ -21,12 +21,11 @@ internal data Terms { sources: Sources, priority: Priority, turn: Int }
 // A firm subscription has no terms, since it never has to be ranked or asked for again.
 internal type Roster = Map<Subscription, Terms>
 
-// Whether a subscription gives way to a request of this priority, which is none if that's firm.
-internal fn is_below(roster: Roster, subscription: Subscription, priority: Priority?) -> Bool {
-  claim result == (level(roster, subscription) < (priority else firm))
+// Whether a subscription gives way to a request of this level.
+internal fn is_below(roster: Roster, subscription: Subscription, level: Level) -> Bool {
+  claim result == (level_of(roster, subscription) < level)
 
-  terms = roster.get(subscription) else return false
-  terms.priority < (priority else return true)
+  roster.get(subscription) is some(terms) and terms.priority < level
 }
 
 // The highest priority comes first, and then the oldest.
@@ -45,12 +44,12 @@ internal fn in_rank_order(roster: Roster, subscriptions: Set<Subscription>) -> L
   })
 }
 
-internal spec fn level(roster: Roster, subscription: Subscription) -> Int {
+internal spec fn level_of(roster: Roster, subscription: Subscription) -> Int {
   if roster.get(subscription) is some(terms) { terms.priority } else { firm }
 }
 
 internal spec fn outranks(roster: Roster, first: Subscription, second: Subscription) -> Bool {
-  level(roster, first) > level(roster, second)
+  level_of(roster, first) > level_of(roster, second)
     or (roster.get(first) is some(older)
       and roster.get(second) is some(newer)
       and older.priority == newer.priority

@@ -18,7 +18,14 @@ internal fn Service.grant(edit self, request: Request) fails CableFull {
   proved require @knows_sender_of(request)
   claim terminates
   claim if fails { identical(self, old self) }
-  claim if fails CableFull(full) { @is_refused(request, full, _ => false) }
+  claim if fails CableFull(full) {
+    @fabric.is_true_refusal(
+      full,
+      request.resizing(),
+      link => @load_after(request, link, _ => false),
+    )
+  }
+
   claim if succeeds { @has_granted(old self, request, _ => false) }
   claim if (old self).adds_nothing(request) { succeeds }
 
@@ -49,7 +56,7 @@ internal fn Service.grant(edit self, request: Request) fails CableFull {
   prove @has_granted(old self, request, _ => false)
   prove every link: Link {
     every feed: Feed {
-      @needs(link, feed) == (old self).would_carry(request, link, feed, _ => false)
+      @needs(link, feed) == (old self).would_need(request, link, feed, _ => false)
         and @usage(link, feed) == (old self).would_use(request, link, feed, _ => false)
     }
   }
@@ -74,10 +81,14 @@ internal fn Service.check(self, request: Request) fails CableFull {
   proved require @knows_sender_of(request)
   claim succeeds == @has_room_for(request, _ => false)
   claim if fails CableFull(full) {
-    @fabric.is_true_refusal(full, @load_after(request, full.link, _ => false), request.resizing())
+    @fabric.is_true_refusal(
+      full,
+      request.resizing(),
+      link => @load_after(request, link, _ => false),
+    )
   }
 
-  @fabric.check(@plan(request, _ => false))
+  @fabric.check(@plan(request, Roster(), firm))
 }
 
 // Whether a request would lower a rate, give up a feed that's being delivered, or raise a capacity.
@@ -104,17 +115,16 @@ fn Service.drops_a_feed(self, listener: Device, group: Group, after: Filter) -> 
   sources.any(source => streams.has(source) and before.wants(source) and not after.wants(source))
 }
 
-// A refusal names the plan's first full cable, so the listeners who won't give way are planned
-// first.
-fn Service.plan(self, request: Request, gives_way: pure fn(Subscription) -> Bool) -> Plan {
+// A refusal names the plan's first full cable, so the listeners below `level` are planned last.
+fn Service.plan(self, request: Request, roster: Roster, level: Level) -> Plan {
   proved require @knows_sender_of(request)
   claim @is_plan_for(result, request)
 
   match request {
     :announce(stream) => {
       group = stream.feed.group
-      audience =
-        @audience(stream.feed).sorted_by(listener => gives_way(Subscription { listener, group }))
+      audience = @audience(stream.feed)
+        .sorted_by(listener => is_below(roster, Subscription { listener, group }, level))
       @plan_announcement(stream, audience)
     }
     :withdraw(feed) => @plan_withdrawal(feed)
@@ -310,7 +320,7 @@ internal spec fn Service.feeds_after(self, request: Request) -> SpecSet<Feed> {
 
 // Whether a feed would need a link, how much of it, and what they'd all come to, if a request were
 // granted and these subscriptions were set aside.
-internal spec fn Service.would_carry(
+internal spec fn Service.would_need(
   self,
   request: Request,
   link: Link,
@@ -331,7 +341,7 @@ internal spec fn Service.would_use(
   feed: Feed,
   is_aside: fn(Subscription) -> Bool,
 ) -> Int {
-  if @would_carry(request, link, feed, is_aside) { @would_rate(request, feed) } else { 0 }
+  if @would_need(request, link, feed, is_aside) { @would_rate(request, feed) } else { 0 }
 }
 
 internal spec fn Service.load_after(
@@ -343,16 +353,17 @@ internal spec fn Service.load_after(
   @feeds_after(request).keys().sum(feed => @would_use(request, link, feed, is_aside))
 }
 
-// The link that a refusal names is too full even with these set aside.
-internal spec fn Service.is_refused(
+// What a link would carry with every subscription below the request's level set aside.
+internal spec fn Service.least_load(
   self,
   request: Request,
-  full: CableFull,
-  is_aside: fn(Subscription) -> Bool,
-) -> Bool {
-  back = @load_after(request, full.link.reversed(), is_aside)
-  @fabric.is_true_refusal(full, @load_after(request, full.link, is_aside), request.resizing())
-    and is_fuller_direction(full.link, full.needed, back, request.resizing())
+  link: Link,
+  roster: Roster,
+  level: Int,
+) -> Int {
+  opaque
+
+  @load_after(request, link, other => level_of(roster, other) < level)
 }
 
 internal spec fn Service.has_room_for(
@@ -399,7 +410,7 @@ internal spec fn Service.is_plan_for(self, plan: Plan, request: Request) -> Bool
 spec fn Service.is_routed_by(self, plan: Plan, request: Request, feed: Feed) -> Bool {
   every link: Link {
     @fabric.will_forward(plan, link, feed)
-        == (@would_rate(request, feed) > 0 and @would_carry(request, link, feed, _ => false))
+        == (@would_rate(request, feed) > 0 and @would_need(request, link, feed, _ => false))
       and @usage(link, feed) + plan.share(link, feed) == @would_use(request, link, feed, _ => false)
   }
 }

@@ -12,12 +12,12 @@ internal fn Service.screen(edit self, stream: Stream, roster: Roster) fails Cabl
   claim @differs_only_in_flags(old self) and @has_flags_for(roster)
   claim if stream.rate <= (old self).rate(stream.feed) { succeeds }
   claim if fails CableFull(full) {
-    @is_refused(:announce(stream), full, other => is_below(roster, other, none))
+    @fabric.is_true_refusal(full, none, link => @least_load(:announce(stream), link, roster, firm))
   }
 
   link = @first_full_firm_link(stream, roster) else return
   for feed in @fabric.flags.feeds_below(link, firm) {
-    @raise_flags_of(feed, Set.of([link]), roster, none)
+    @raise_flags_of(feed, Set.of([link]), roster, firm)
   }
 
   if @fabric.flags.feeds_below(link, firm).is_empty() {
@@ -82,24 +82,28 @@ internal fn Service.grant_over(
   edit self,
   request: Request,
   roster: Roster,
-  priority: Priority?,
+  level: Level,
 ) -> Set<Subscription> fails CableFull {
   proved require @knows_sender_of(request) and @has_flags_for(roster)
   claim terminates
   claim if fails { @differs_only_in_flags(old self) and @has_flags_for(roster) }
   claim if fails CableFull(full) {
-    (old self).is_refused(request, full, other => is_below(roster, other, priority))
+    (old self).fabric.is_true_refusal(
+      full,
+      request.resizing(),
+      link => (old self).least_load(request, link, roster, level),
+    )
   }
 
   claim if succeeds {
-    (old self).are_rivals(result, request, other => is_below(roster, other, priority))
+    (old self).are_rivals(result, request, other => level_of(roster, other) < level)
   }
 
   claim if succeeds { @has_granted(old self, request, other => result.has(other)) }
 
-  preview = @preview(request, roster, priority)
-  rivals = @rivals(request, preview, other => is_below(roster, other, priority)) catch full {
-    @raise_flags(preview, roster, priority)
+  preview = @preview(request, roster, level)
+  rivals = @rivals(request, preview, roster) catch full {
+    @raise_flags(preview, roster, level)
     fail full
   }
 
@@ -114,7 +118,7 @@ internal fn Service.grant_over(
     self,
     request,
     rivals,
-    other => is_below(roster, other, priority),
+    other => level_of(roster, other) < level,
   )
   @grant(request) catch _ {
     prove false  // So a request is always refused before anything has been set aside.
@@ -127,42 +131,60 @@ internal fn Service.grant_over(
 // The subscriptions that give way and would be behind a cable that the request overloads. Any other
 // that gave way would fit when it was put back, so it needn't be set aside at all. This fails if a
 // cable is too full even without them, and changes nothing, so a refusal has nothing to undo.
-fn Service.rivals(
-  self,
-  request: Request,
-  preview: Preview,
-  gives_way: pure fn(Subscription) -> Bool,
-) -> Set<Subscription> fails CableFull {
-  proved require @knows_sender_of(request) and @is_preview_of(preview, request, gives_way)
+fn Service.rivals(self, request: Request, preview: Preview, roster: Roster) -> Set<Subscription>
+    fails CableFull {
+  proved require @knows_sender_of(request)
+    and @is_preview_of(preview, request, other => level_of(roster, other) < preview.level)
   claim if succeeds {
-    @are_rivals(result, request, gives_way) and @has_room_for(request, gives_way)
+    @are_rivals(result, request, other => level_of(roster, other) < preview.level)
+      and @has_room_for(request, other => level_of(roster, other) < preview.level)
   }
 
-  claim if fails CableFull(full) { @is_refused(request, full, gives_way) }
+  claim if fails CableFull(full) {
+    @fabric.is_true_refusal(
+      full,
+      request.resizing(),
+      link => @least_load(request, link, roster, preview.level),
+    )
+  }
 
   suspects = @fabric.suspects(preview)
-  proof only_suspects_have_rivals(self, request, preview, gives_way)
+  proof only_suspects_have_rivals(
+    self,
+    request,
+    preview,
+    other => level_of(roster, other) < preview.level,
+  )
   var rivals = Set<Subscription>(), eased = copy preview.plan
   for feed, full in suspects {
-    invariant every rival in rivals { @may_set_aside(rival, request, gives_way) }
-    invariant every other: Feed {
+    invariant every rival in rivals {
+      @may_set_aside(rival, request, other => level_of(roster, other) < preview.level)
+    }
+
+    invariant every any_feed: Feed {
       every link: Link {
-        if @fabric.is_suspect(preview, link, other) and not _rest.has(other) {
-          @usage(link, other) + eased.share(link, other)
-            == @would_use(request, link, other, gives_way)
+        if @fabric.is_suspect(preview, link, any_feed) and not _rest.has(any_feed) {
+          @usage(link, any_feed) + eased.share(link, any_feed)
+            == @would_use(request, link, any_feed, other => level_of(roster, other) < preview.level)
         } else {
-          eased.share(link, other) == preview.plan.share(link, other)
+          eased.share(link, any_feed) == preview.plan.share(link, any_feed)
         }
       }
     }
 
-    invariant every other: Feed {
+    invariant every any_feed: Feed {
       every link: Link {
         every listener: Device {
-          if @fabric.is_suspect(preview, link, other)
-              and not _rest.has(other)
-              and @would_yield(request, link, other, listener, gives_way) {
-            rivals.has(Subscription { listener, group: other.group })
+          if @fabric.is_suspect(preview, link, any_feed)
+              and not _rest.has(any_feed)
+              and @would_yield(
+                request,
+                link,
+                any_feed,
+                listener,
+                other => level_of(roster, other) < preview.level,
+              ) {
+            rivals.has(Subscription { listener, group: any_feed.group })
           }
         }
       }
@@ -170,10 +192,16 @@ fn Service.rivals(
 
     prove every link: Link { full.has(link) == @fabric.is_suspect(preview, link, feed) }
 
-    @ease(edit eased, edit rivals, request, preview, feed, full, gives_way)
+    @ease(edit eased, edit rivals, request, preview, feed, full, roster)
   }
 
-  proof an_eased_plan_books_what_stays(self, request, preview.plan, eased, gives_way)
+  proof an_eased_plan_books_what_stays(
+    self,
+    request,
+    preview.plan,
+    eased,
+    other => level_of(roster, other) < preview.level,
+  )
   @fabric.check(eased)
   rivals
 }
@@ -187,16 +215,18 @@ fn Service.ease(
   preview: Preview,
   feed: Feed,
   full: Set<Link>,
-  gives_way: pure fn(Subscription) -> Bool,
+  roster: Roster,
 ) {
-  proved require @knows_sender_of(request) and @is_preview_of(preview, request, gives_way)
+  proved require @knows_sender_of(request)
+    and @is_preview_of(preview, request, other => level_of(roster, other) < preview.level)
   proved require every link in full { @fabric.will_forward(preview.plan, link, feed) }
-  claim every other: Feed {
+  claim every any_feed: Feed {
     every link: Link {
-      eased.share(link, other)
-        == (old eased).share(link, other)
-          - if other == feed and full.has(link) {
-            @would_use(request, link, feed, _ => false) - @would_use(request, link, feed, gives_way)
+      eased.share(link, any_feed)
+        == (old eased).share(link, any_feed)
+          - if any_feed == feed and full.has(link) {
+            @would_use(request, link, feed, _ => false)
+              - @would_use(request, link, feed, other => level_of(roster, other) < preview.level)
           } else {
             0
           }
@@ -205,12 +235,19 @@ fn Service.ease(
 
   claim every rival in old rivals { rivals.has(rival) }
   claim every rival in rivals {
-    (old rivals).has(rival) or @may_set_aside(rival, request, gives_way)
+    (old rivals).has(rival)
+      or @may_set_aside(rival, request, other => level_of(roster, other) < preview.level)
   }
 
   claim every link in full {
     every listener: Device {
-      if @would_yield(request, link, feed, listener, gives_way) {
+      if @would_yield(
+        request,
+        link,
+        feed,
+        listener,
+        other => level_of(roster, other) < preview.level,
+      ) {
         rivals.has(Subscription { listener, group: feed.group })
       }
     }
@@ -220,18 +257,20 @@ fn Service.ease(
   proof a_plan_reaches_those_who_would_want_it(self, request, preview.plan, feed)
   spare = @fabric.spare_branches(preview, feed, full, listener => {
     subscription = Subscription { listener, group: feed.group }
-    gives_way(subscription) and not request.is_for(subscription)
+    is_below(roster, subscription, preview.level) and not request.is_for(subscription)
   })
 
   prove every link in full {
-    spare.has(link) == not @would_carry(request, link, feed, gives_way)
+    spare.has(link)
+      == not @would_need(request, link, feed, other => level_of(roster, other) < preview.level)
   }
 
   eased.prune(stream, full, spare)
   for link in spare {
     invariant every rival in old rivals { rivals.has(rival) }
     invariant every rival in rivals {
-      (old rivals).has(rival) or @may_set_aside(rival, request, gives_way)
+      (old rivals).has(rival)
+        or @may_set_aside(rival, request, other => level_of(roster, other) < preview.level)
     }
 
     invariant every last in spare {
@@ -245,17 +284,17 @@ fn Service.ease(
     proof a_device_has_one_cable(@fabric.tree, listener.node)
     prove @would_want(request, listener, feed)
     proof a_route_runs_from_cable_to_cable(@fabric, feed, listener)
-    prove request.sets_aside(listener, feed, gives_way)
+    prove request.sets_aside(listener, feed, other => level_of(roster, other) < preview.level)
     rivals.add(Subscription { listener, group: feed.group })
   }
 }
 
-fn Service.preview(self, request: Request, roster: Roster, priority: Priority?) -> Preview {
+fn Service.preview(self, request: Request, roster: Roster, level: Level) -> Preview {
   proved require @knows_sender_of(request) and @has_flags_for(roster)
-  claim @is_preview_of(result, request, other => is_below(roster, other, priority))
+  claim @is_preview_of(result, request, other => level_of(roster, other) < level)
 
-  plan = @plan(request, other => is_below(roster, other, priority))
-  Preview(plan, priority else firm, if request is :announce(stream) { stream.feed } else { none })
+  plan = @plan(request, roster, level)
+  Preview(plan, level, if request is :announce(stream) { stream.feed } else { none })
 }
 
 fn Service.stream_after(self, request: Request, feed: Feed) -> Stream {
@@ -312,7 +351,7 @@ fn Service.flag_route(edit self, feed: Feed, listener: Device, roster: Roster) {
 
 // Raises the flags that a refusal has followed to nobody, so that the next one won't follow them.
 // Doing this as each listener left would make it walk its whole route, however little it had freed.
-fn Service.raise_flags(edit self, preview: Preview, roster: Roster, priority: Priority?) {
+fn Service.raise_flags(edit self, preview: Preview, roster: Roster, level: Level) {
   proved require @has_flags_for(roster)
   proved require every link: Link {
     every feed: Feed {
@@ -326,17 +365,11 @@ fn Service.raise_flags(edit self, preview: Preview, roster: Roster, priority: Pr
   for feed, full in @fabric.suspects(preview) {
     invariant @differs_only_in_flags(old self) and @has_flags_for(roster)
 
-    @raise_flags_of(feed, full, roster, priority)
+    @raise_flags_of(feed, full, roster, level)
   }
 }
 
-fn Service.raise_flags_of(
-  edit self,
-  feed: Feed,
-  links: Set<Link>,
-  roster: Roster,
-  priority: Priority?,
-) {
+fn Service.raise_flags_of(edit self, feed: Feed, links: Set<Link>, roster: Roster, level: Level) {
   proved require @has_flags_for(roster) and every link in links { @fabric.tree.has_link(link) }
   claim terminates
   claim @differs_only_in_flags(old self) and @has_flags_for(roster)
@@ -345,10 +378,10 @@ fn Service.raise_flags_of(
   @fabric.raise_flags(
     feed,
     links,
-    priority else firm,
-    listener => is_below(roster, Subscription { listener, group: feed.group }, priority),
+    level,
+    listener => is_below(roster, Subscription { listener, group: feed.group }, level),
   )
-  proof raised_flags_hide_nobody(old self, self, feed, roster, priority)
+  proof raised_flags_hide_nobody(old self, self, feed, roster, level)
 }
 
 // The listener would get the feed over this link, but gives way.
@@ -411,7 +444,8 @@ internal spec fn Service.gets(self, listener: Device, feed: Feed) -> Bool {
 internal spec fn Service.is_flagged(self, listener: Device, feed: Feed, roster: Roster) -> Bool {
   every link: Link {
     if @fabric.is_on_route(link, feed, listener) {
-      @fabric.flags.level(link, feed) <= level(roster, Subscription { listener, group: feed.group })
+      @fabric.flags.level(link, feed)
+        <= level_of(roster, Subscription { listener, group: feed.group })
     }
   }
 }

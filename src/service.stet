@@ -3,7 +3,7 @@
 // Network's is described there.
 part requests, room, proofs/room, proofs/service
 
-import ./bandwidth { Load, Overload, Rate, Resize, is_fuller_direction }
+import ./bandwidth { Load, Overload, Rate, Resize }
 import ./fabric {
   CableFull, Fabric, Plan, Preview, Stream, a_feed_never_turns_back,
   a_route_runs_from_cable_to_cable, shares_add_up, totals_compare, trimmed_flags_stay_rooted,
@@ -12,7 +12,7 @@ import ./fabric {
 import ./forwarding { Feed, Group, Subscription }
 import ./listeners { Listeners }
 import ./ports { Port, PortMask }
-import ./priorities { Priority, Roster, firm, is_below, level }
+import ./priorities { Level, Roster, firm, is_below, level_of }
 import ./sources { Filter, Sources, asks_for }
 import ./tree { Device, Link, NoFreePort, Switch, a_device_has_one_cable }
 

@@ -35,7 +35,7 @@ test "a request's rivals are those behind a full cable, and a feed stays for any
   service.grant(:subscribe(Subscription { listener: desk, group: Group(2) }, :all))
   request = Request.announce(Stream { feed: Feed { source: near, group: Group(2) }, rate: 41 })
   var roomy = copy service
-  rivals = roomy.grant_over(request, roster, none)
+  rivals = roomy.grant_over(request, roster, firm)
   expect rivals.map(rival => rival.listener) == [left, right]
 
   expect service.grant_over(request, roster, 3) fails CableFull {

@@ -216,41 +216,6 @@ proof fn a_new_cable_frees_nobody(
   }
 }
 
-// It makes no difference how the lower priorities are picked out, or that flags were raised.
-proof fn a_refusal_goes_by_levels(
-  before: Service,
-  service: Service,
-  roster: Roster,
-  request: Request,
-  priority: Priority?,
-  full: CableFull,
-  is_aside: fn(Subscription) -> Bool,
-) {
-  require every other: Subscription {
-    is_aside(other) == (level(roster, other) < (priority else firm))
-  }
-
-  require before.is_refused(request, full, is_aside), service.differs_only_in_flags(before)
-  claim is_refused_even_so(service, roster, request, priority, full)
-  claim is_as_it_was(service, before, roster)
-
-  prove every link: Link {
-    least_load(service, roster, request, priority, link)
-      == before.load_after(request, link, is_aside)
-  } by {
-    flags_change_no_load(
-      before,
-      is_aside,
-      service,
-      other => level(roster, other) < (priority else firm),
-      request,
-      link,
-    )
-  }
-
-  flags_change_no_hold_or_need(before, service, roster)
-}
-
 proof fn flags_change_no_load(
   before: Service,
   was_aside: fn(Subscription) -> Bool,
@@ -315,7 +280,11 @@ proof fn a_refused_capacity_has_the_firm_load(service: Service, roster: Roster, 
   spec back = firm_load(service, roster, resize.link.reversed())
 
   claim every full: CableFull {
-    if is_refused_even_so(service, roster, :resize(resize), none, full) {
+    if service.fabric.is_true_refusal(
+      full,
+      resize,
+      link => service.least_load(:resize(resize), link, roster, firm),
+    ) {
       full.link == (if back > ahead { resize.link.reversed() } else { resize.link })
         and full.needed == max(ahead, back)
         and resize.capacity == full.capacity
@@ -333,13 +302,17 @@ proof fn a_new_capacity_leaves_the_firm_load(
   resize: Resize,
   link: Link,
 ) {
-  claim least_load(service, roster, :resize(resize), none, link) == firm_load(service, roster, link)
+  claim service.least_load(:resize(resize), link, roster, firm) == firm_load(service, roster, link)
   claim firm_load(service, roster, link) <= service.traffic(link)
 
-  a_request_that_adds_nothing_fits(service, :resize(resize), other => level(roster, other) < firm)
+  a_request_that_adds_nothing_fits(
+    service,
+    :resize(resize),
+    other => level_of(roster, other) < firm,
+  )
   sum_same(
     service.feeds.keys(),
-    feed => service.would_use(:resize(resize), link, feed, other => level(roster, other) < firm),
+    feed => service.would_use(:resize(resize), link, feed, other => level_of(roster, other) < firm),
     feed => firm_use(service, roster, link, feed),
   )
 }

@@ -24,20 +24,20 @@ proof fn raised_flags_hide_nobody(
   after: Service,
   feed: Feed,
   roster: Roster,
-  priority: Priority?,
+  level: Level,
 ) {
   require before.has_flags_for(roster), after.differs_only_in_flags(before)
   require after.fabric.has_raised_flags(
     before.fabric,
     feed,
-    priority else firm,
-    listener => is_below(roster, Subscription { listener, group: feed.group }, priority),
+    level,
+    listener => is_below(roster, Subscription { listener, group: feed.group }, level),
   )
   claim after.has_flags_for(roster)
 
   prove every listener: Device {
     if after.gets(listener, feed)
-        and is_below(roster, Subscription { listener, group: feed.group }, priority) {
+        and is_below(roster, Subscription { listener, group: feed.group }, level) {
       after.is_flagged(listener, feed, roster)
     }
   } by {
@@ -261,7 +261,7 @@ proof fn an_unflagged_link_loses_nothing(
   require service.has_flags_for(roster), service.is_firmly_needed(link, stream.feed, roster)
   require every feed: Feed { service.fabric.flags.level(link, feed) == firm }
 
-  claim service.load_after(request, link, other => is_below(roster, other, none))
+  claim service.load_after(request, link, other => level_of(roster, other) < firm)
     == service.traffic_with(stream, link)
 
   feeds = service.feeds_after(request)
@@ -280,14 +280,14 @@ proof fn an_unflagged_link_loses_nothing(
   prove feeds.keys().has(stream.feed)
   at = feeds.keys().find(stream.feed) else return
   prove every feed: Feed {
-    service.would_use(request, link, feed, other => is_below(roster, other, none))
+    service.would_use(request, link, feed, other => level_of(roster, other) < firm)
       == if feed == stream.feed { stream.rate } else { service.usage(link, feed) }
   }
 
   sum_differs_at(
     feeds.keys(),
     at,
-    feed => service.would_use(request, link, feed, other => is_below(roster, other, none)),
+    feed => service.would_use(request, link, feed, other => level_of(roster, other) < firm),
     feed => service.usage(link, feed),
   )
 }
