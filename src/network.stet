@@ -155,7 +155,8 @@ pub fn Network.announce_and_report(edit self, feed: Feed, rate: Rate) -> Changes
     @roster,
     request,
     rivals,
-    other => level_of(old @roster, other) < firm,
+    old @roster,
+    firm,
   )
   proof if rivals.is_empty() and not may_restore {
     holds_stay(old @service, old @roster, @service, @roster, @held)
@@ -262,7 +263,8 @@ pub fn Network.subscribe_and_report(
     @roster,
     request,
     rivals,
-    other => level_of(old @roster, other) < level,
+    old @roster,
+    level,
   )
   proof if rivals.is_empty() and not may_restore {
     holds_stay(old @service, old @roster, @service, @roster, @held)
@@ -354,7 +356,8 @@ pub fn Network.set_capacity_and_report(edit self, link: Link, capacity: Rate) ->
     @roster,
     request,
     rivals,
-    other => level_of(old @roster, other) < firm,
+    old @roster,
+    firm,
   )
   proof if rivals.is_empty() and not may_restore {
     holds_stay(old @service, old @roster, @service, @roster, @held)
@@ -518,8 +521,7 @@ fn admit(edit service: Service, roster: Roster, request: Request, level: Level) 
 
   claim if (old service).adds_nothing(request) { succeeds and result.is_empty() }
   claim if succeeds {
-    result.is_empty()
-      or (old service).are_rivals(result, request, other => level_of(roster, other) < level)
+    result.is_empty() or (old service).are_rivals(result, request, roster, level)
   }
 
   service.grant(request) catch full {

@@ -116,7 +116,7 @@ fn Service.drops_a_feed(self, listener: Device, group: Group, after: Filter) -> 
 }
 
 // A refusal names the plan's first full cable, so the listeners below `level` are planned last.
-fn Service.plan(self, request: Request, roster: Roster, level: Level) -> Plan {
+internal fn Service.plan(self, request: Request, roster: Roster, level: Level) -> Plan {
   proved require @knows_sender_of(request)
   claim @is_plan_for(result, request)
 
@@ -275,7 +275,7 @@ internal spec fn Service.has_no_more_room_than(self, before: Service) -> Bool {
     }
 }
 
-spec fn Request.sets_aside(
+internal spec fn Request.sets_aside(
   self,
   listener: Device,
   feed: Feed,
@@ -412,5 +412,52 @@ spec fn Service.is_routed_by(self, plan: Plan, request: Request, feed: Feed) -> 
     @fabric.will_forward(plan, link, feed)
         == (@would_rate(request, feed) > 0 and @would_need(request, link, feed, _ => false))
       and @usage(link, feed) + plan.share(link, feed) == @would_use(request, link, feed, _ => false)
+  }
+}
+
+// The listener would get the feed over this link, but gives way.
+internal spec fn Service.would_yield(
+  self,
+  request: Request,
+  link: Link,
+  feed: Feed,
+  listener: Device,
+  roster: Roster,
+  level: Int,
+) -> Bool {
+  @would_rate(request, feed) > 0
+    and @would_want(request, listener, feed)
+    and @fabric.is_on_route(link, feed, listener)
+    and request.sets_aside(listener, feed, other => level_of(roster, other) < level)
+}
+
+internal spec fn Service.may_set_aside(
+  self,
+  rival: Subscription,
+  request: Request,
+  roster: Roster,
+  level: Int,
+) -> Bool {
+  level_of(roster, rival) < level
+    and not request.is_for(rival)
+    and any source: Device { @wants(rival.listener, rival.group, source) }
+}
+
+// These all give way, and no other that does would be behind a link that the request overloads.
+internal spec fn Service.are_rivals(
+  self,
+  rivals: Set<Subscription>,
+  request: Request,
+  roster: Roster,
+  level: Int,
+) -> Bool {
+  (every rival in rivals { @may_set_aside(rival, request, roster, level) }) and every link: Link {
+    @load_after(request, link, _ => false) <= @capacity_after(request, link) or every feed: Feed {
+      every listener: Device {
+        if @would_yield(request, link, feed, listener, roster, level) {
+          rivals.has(Subscription { listener, group: feed.group })
+        }
+      }
+    }
   }
 }

@@ -5,14 +5,14 @@ part requests, room, proofs/room, proofs/service
 
 import ./bandwidth { Load, Overload, Rate, Resize }
 import ./fabric {
-  CableFull, Fabric, Plan, Preview, Stream, a_feed_never_turns_back,
-  a_route_runs_from_cable_to_cable, shares_add_up, totals_compare, trimmed_flags_stay_rooted,
-  only_its_listener_needs_a_downlink,
+  CableFull, Fabric, Plan, Stream, a_feed_never_turns_back, a_route_runs_from_cable_to_cable,
+  shares_add_up, totals_compare, trimmed_flags_stay_rooted, only_its_listener_needs_a_downlink,
 }
 import ./forwarding { Feed, Group, Subscription }
 import ./listeners { Listeners }
 import ./ports { Port, PortMask }
 import ./priorities { Level, Roster, firm, is_below, level_of }
+import ./rivals { Search }
 import ./sources { Filter, Sources, asks_for }
 import ./tree { Device, Link, NoFreePort, Switch, a_device_has_one_cable }
 

@@ -86,7 +86,7 @@ internal proof fn only_its_listener_needs_a_downlink(fabric: Fabric, feed: Feed,
   }
 }
 
-proof fn routes_share_their_beginning(fabric: Fabric, feed: Feed, shared: Link) {
+internal proof fn routes_share_their_beginning(fabric: Fabric, feed: Feed, shared: Link) {
   claim every listener: Device {
     every link: Link {
       if fabric.is_on_route(shared, feed, listener)
@@ -229,69 +229,6 @@ proof fn every_branch_is_reached(fabric: Fabric, feed: Feed, crossed: [Link], li
   routes_share_their_beginning(fabric, feed, link)
   ranks_rise_along_a_path(fabric.tree, feed.source.node, above, link)
   every_branch_is_reached(fabric, feed, crossed, above)
-}
-
-proof fn a_device_needs_its_own_cable(
-  fabric: Fabric,
-  plan: Plan,
-  feed: Feed,
-  link: Link,
-  gives_way: fn(Device) -> Bool,
-) {
-  require fabric.will_be_routed(plan, feed), fabric.will_forward(plan, link, feed)
-  require fabric.tree.has_link(link), fabric.tree.is_device(fabric.tree.end(link))
-  claim fabric.will_need(plan, link, feed, gives_way)
-    == not gives_way(Device { node: fabric.tree.end(link) })
-
-  a_device_has_one_cable(fabric.tree, fabric.tree.end(link))
-  only_its_listener_needs_a_downlink(fabric, feed, Device { node: fabric.tree.end(link) })
-}
-
-proof fn a_switch_needs_what_it_passes_on(
-  fabric: Fabric,
-  plan: Plan,
-  feed: Feed,
-  link: Link,
-  gives_way: fn(Device) -> Bool,
-) {
-  require fabric.will_be_routed(plan, feed), fabric.will_forward(plan, link, feed)
-  require fabric.tree.has_link(link), not fabric.tree.is_device(fabric.tree.end(link))
-  claim every next: Link {
-    if fabric.tree.has_link(next)
-        and fabric.tree.start(next) == fabric.tree.end(link)
-        and fabric.will_forward(plan, next, feed) {
-      fabric.tree.rank(next) > fabric.tree.rank(link)
-        and (fabric.will_need(plan, link, feed, gives_way)
-          or not fabric.will_need(plan, next, feed, gives_way))
-    }
-  } by {
-    a_planned_branch_leads_away(fabric, plan, feed, link)
-    ranks_rise_along_a_path(fabric.tree, feed.source.node, link, next)
-    a_path_grows_by_one_link(fabric.tree, feed.source.node, next)
-    routes_share_their_beginning(fabric, feed, next)
-  }
-
-  claim every listener: Device {
-    if fabric.will_serve(plan, link, feed, listener) {
-      any next: Link {
-        fabric.tree.start(next) == fabric.tree.end(link)
-          and fabric.will_serve(plan, next, feed, listener)
-      }
-    }
-  } by {
-    prove fabric.is_on_route(
-      fabric.tree.link_after(link, feed.source.node, listener.node),
-      feed,
-      listener,
-    )
-  }
-}
-
-proof fn a_planned_branch_leads_away(fabric: Fabric, plan: Plan, feed: Feed, link: Link) {
-  require fabric.will_be_routed(plan, feed),
-    fabric.will_forward(plan, link, feed),
-    fabric.tree.has_link(link)
-  claim fabric.tree.leads_away(link, feed.source.node)
 }
 
 proof fn a_flag_may_rise_to_those_past_it(

@@ -50,9 +50,10 @@ proof fn rivals_leave_only_their_betters(
   roster: Roster,
   request: Request,
   rivals: Set<Subscription>,
-  gives_way: fn(Subscription) -> Bool,
+  earlier: Roster,
+  level: Int,
 ) {
-  require rivals.is_empty() or before.are_rivals(rivals, request, gives_way)
+  require rivals.is_empty() or before.are_rivals(rivals, request, earlier, level)
   require after.has_granted(before, request, other => rivals.has(other))
   require every listener: Device {
     every feed: Feed {
@@ -67,7 +68,8 @@ proof fn rivals_leave_only_their_betters(
     every listener: Device {
       every feed: Feed {
         other = Subscription { listener, group: feed.group }
-        if after.gets(listener, feed) and (request.is_for(other) or not gives_way(other)) {
+        if after.gets(listener, feed)
+            and (request.is_for(other) or level_of(earlier, other) >= level) {
           outranks(roster, other, rival)
         }
       }

@@ -1,24 +1,6 @@
 // Why the rivals that are found are all that a request has to set aside.
 part of service
 
-// It has the request's plan, and shows the way to each listener that would yield.
-spec fn Service.is_preview_of(
-  self,
-  preview: Preview,
-  request: Request,
-  gives_way: fn(Subscription) -> Bool,
-) -> Bool {
-  @is_plan_for(preview.plan, request) and every link: Link {
-    every feed: Feed {
-      every listener: Device {
-        if @would_yield(request, link, feed, listener, gives_way) {
-          @fabric.may_lead_to_rival(preview, link, feed)
-        }
-      }
-    }
-  }
-}
-
 proof fn raised_flags_hide_nobody(
   before: Service,
   after: Service,
@@ -58,126 +40,16 @@ spec fn Service.has_set_aside(self, before: Service, is_aside: fn(Subscription) 
     }
 }
 
-proof fn a_plan_reaches_those_who_would_want_it(
-  service: Service,
-  request: Request,
-  plan: Plan,
-  feed: Feed,
-) {
-  require service.knows_sender_of(request),
-    service.is_plan_for(plan, request),
-    service.would_rate(request, feed) > 0
-  claim service.fabric.tree.is_device(feed.source.node)
-  claim every link: Link {
-    if service.fabric.will_forward(plan, link, feed) { service.fabric.tree.has_link(link) }
-  }
-
-  claim every listener: Device {
-    if service.would_want(request, listener, feed) {
-      service.fabric.will_reach(plan, feed, listener)
-    }
-  } by {
-    a_route_runs_from_cable_to_cable(service.fabric, feed, listener)
-  }
-
-  claim every listener: Device {
-    if service.fabric.tree.is_device(listener.node)
-        and service.fabric.will_forward(plan, listener.downlink(), feed) {
-      service.would_want(request, listener, feed)
-    }
-  } by {
-    only_its_listener_needs_a_downlink(service.fabric, feed, listener)
-  }
-
-  claim service.fabric.will_be_routed(plan, feed)
-}
-
-// A feed that isn't a suspect on a full link has no listener there that gives way.
-proof fn only_suspects_have_rivals(
-  service: Service,
-  request: Request,
-  preview: Preview,
-  gives_way: fn(Subscription) -> Bool,
-) {
-  spec plan = preview.plan
-
-  require service.is_preview_of(preview, request, gives_way)
-
-  claim every link: Link {
-    every feed: Feed {
-      every listener: Device {
-        if service.fabric.is_overloaded_by(plan, link)
-            and service.would_yield(request, link, feed, listener, gives_way) {
-          service.fabric.is_suspect(preview, link, feed)
-        }
-      }
-    }
-  }
-
-  claim every link: Link {
-    every feed: Feed {
-      if service.fabric.is_overloaded_by(plan, link)
-          and not service.fabric.is_suspect(preview, link, feed) {
-        service.would_use(request, link, feed, gives_way)
-          == service.would_use(request, link, feed, _ => false)
-      }
-    }
-  }
-}
-
-// On a full link it books what would be left, and on any other there's room either way.
-proof fn an_eased_plan_books_what_stays(
-  service: Service,
-  request: Request,
-  plan: Plan,
-  eased: Plan,
-  gives_way: fn(Subscription) -> Bool,
-) {
-  require plan.resize == request.resizing()
-  require every link: Link {
-    service.fabric.ledger.reserved(link) + plan.demand(link)
-      == service.load_after(request, link, _ => false)
-  }
-
-  require every link: Link {
-    every feed: Feed {
-      service.usage(link, feed) + eased.share(link, feed)
-        == if service.fabric.is_overloaded_by(plan, link) {
-          service.would_use(request, link, feed, gives_way)
-        } else {
-          service.would_use(request, link, feed, _ => false)
-        }
-    }
-  }
-
-  claim every link: Link {
-    booked = service.fabric.ledger.reserved(link) + eased.demand(link)
-    left = service.load_after(request, link, gives_way)
-    booked == left or left <= booked <= service.capacity_after(request, link)
-  } by {
-    feeds = service.feeds_after(request)
-    a_plan_books_the_difference(
-      service,
-      eased,
-      feeds,
-      (used, feed) => service.usage(used, feed) + eased.share(used, feed),
-    )
-    sum_le(
-      feeds.keys(),
-      feed => service.would_use(request, link, feed, gives_way),
-      feed => service.would_use(request, link, feed, _ => false),
-    )
-  }
-}
-
 proof fn without_its_rivals_a_request_fits(
   before: Service,
   after: Service,
   request: Request,
   rivals: Set<Subscription>,
-  gives_way: fn(Subscription) -> Bool,
+  roster: Roster,
+  level: Int,
 ) {
-  require before.are_rivals(rivals, request, gives_way), before.has_room_for(request, gives_way)
+  require before.are_rivals(rivals, request, roster, level),
+    before.has_room_for(request, other => level_of(roster, other) < level)
   require after.has_set_aside(before, other => rivals.has(other))
   claim every link: Link {
     after.load_after(request, link, _ => false) <= after.capacity_after(request, link)
@@ -194,7 +66,7 @@ proof fn without_its_rivals_a_request_fits(
         after.feeds_after(request),
         feed => after.would_use(request, link, feed, _ => false),
         before.feeds_after(request),
-        feed => before.would_use(request, link, feed, gives_way),
+        feed => before.would_use(request, link, feed, other => level_of(roster, other) < level),
       )
     }
   }

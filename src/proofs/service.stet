@@ -33,7 +33,7 @@ proof fn receivers_are_distinct(service: Service, links: [Link]) {
 }
 
 // If a plan changes each feed's use of each link to `used`, it reserves their new total.
-proof fn a_plan_books_the_difference(
+internal proof fn a_plan_books_the_difference(
   service: Service,
   plan: Plan,
   feeds: SpecSet<Feed>,

@@ -1,0 +1,107 @@
+// Why the rivals that are found are all that a request has to set aside.
+part of rivals
+
+proof fn planned_branches_lead_away(search: Search, feed: Feed) {
+  spec tree = search.service.fabric.tree
+
+  claim every link: Link {
+    if search.will_forward(link, feed) {
+      tree.is_device(feed.source.node)
+        and tree.has_link(link)
+        and tree.leads_away(link, feed.source.node)
+    }
+  }
+}
+
+proof fn a_device_needs_its_own_cable(search: Search, feed: Feed, link: Link) {
+  spec tree = search.service.fabric.tree
+  spec listener = Device { node: tree.end(link) }
+
+  require search.will_forward(link, feed), tree.is_device(tree.end(link))
+
+  claim search.service.would_want(search.request, listener, feed)
+  claim search.service.fabric.is_on_route(link, feed, listener)
+  claim search.would_keep(link, feed) == not search.gives_way(listener, feed)
+
+  planned_branches_lead_away(search, feed)
+  a_device_has_one_cable(tree, tree.end(link))
+  only_its_listener_needs_a_downlink(search.service.fabric, feed, listener)
+}
+
+proof fn a_switch_needs_what_it_passes_on(search: Search, feed: Feed, link: Link) {
+  spec fabric = search.service.fabric
+
+  require search.will_forward(link, feed), not fabric.tree.is_device(fabric.tree.end(link))
+
+  claim every next: Link {
+    if fabric.tree.start(next) == fabric.tree.end(link) and search.will_forward(next, feed) {
+      fabric.tree.rank(next) > fabric.tree.rank(link)
+        and (search.would_keep(link, feed) or not search.would_keep(next, feed))
+    }
+  } by {
+    planned_branches_lead_away(search, feed)
+    ranks_rise_along_a_path(fabric.tree, feed.source.node, link, next)
+    a_path_grows_by_one_link(fabric.tree, feed.source.node, next)
+    routes_share_their_beginning(fabric, feed, next)
+  }
+
+  claim every listener: Device {
+    if search.service.would_want(search.request, listener, feed)
+        and fabric.is_on_route(link, feed, listener) {
+      any next: Link {
+        fabric.tree.start(next) == fabric.tree.end(link)
+          and fabric.is_on_route(next, feed, listener)
+      }
+    }
+  } by {
+    prove fabric.is_on_route(
+      fabric.tree.link_after(link, feed.source.node, listener.node),
+      feed,
+      listener,
+    )
+  }
+}
+
+// On a full link it books what would be left, and on any other there's room either way.
+proof fn an_eased_plan_books_what_stays(search: Search, eased: Plan) {
+  spec service = search.service
+  spec request = search.request
+
+  require every feed: Feed {
+    every link: Link {
+      if search.is_suspect(link, feed) {
+        service.usage(link, feed) + eased.share(link, feed) == search.least_use(link, feed)
+      } else {
+        eased.share(link, feed) == search.preview.plan.share(link, feed)
+      }
+    }
+  }
+
+  claim every link: Link {
+    booked = service.fabric.ledger.reserved(link) + eased.demand(link)
+    left = service.least_load(request, link, search.roster, search.level)
+    booked == left or left <= booked <= service.capacity_after(request, link)
+  } by {
+    feeds = service.feeds_after(request)
+    prove every feed: Feed {
+      service.usage(link, feed) + eased.share(link, feed)
+        == if service.fabric.is_overloaded_by(search.preview.plan, link) {
+          search.least_use(link, feed)
+        } else {
+          service.would_use(request, link, feed, _ => false)
+        }
+    }
+
+    a_plan_books_the_difference(
+      service,
+      eased,
+      feeds,
+      (used, feed) => service.usage(used, feed) + eased.share(used, feed),
+    )
+    sum_le(
+      feeds.keys(),
+      feed => search.least_use(link, feed),
+      feed => service.would_use(request, link, feed, _ => false),
+    )
+  }
+}

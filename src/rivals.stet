@@ -1,0 +1,342 @@
+// Finds a request's rivals: the subscriptions that give way to it, and would be behind a cable that
+// it overloads. Any other that gave way would fit when it was put back, so it needn't be set aside.
+part proofs/rivals
+
+import ./fabric {
+  CableFull, Plan, Preview, Stream, a_route_runs_from_cable_to_cable,
+  only_its_listener_needs_a_downlink, routes_share_their_beginning,
+}
+import ./flags { Flags }
+import ./forwarding { Feed, Subscription }
+import ./priorities { Level, Roster, is_below, level_of }
+import ./service { Request, Service, a_plan_books_the_difference }
+import ./tree {
+  Device, Link, a_device_has_one_cable, a_path_grows_by_one_link, a_path_is_followed_to_its_end,
+  ranks_rise_along_a_path,
+}
+
+// A search only reads, so a refusal has nothing to undo.
+internal type Search {
+  pub readonly service: read Service,
+  pub readonly flags: read Flags,
+  pub readonly roster: read Roster,
+  pub readonly request: read Request,
+  pub readonly level: Level,
+  preview: Preview,
+}
+  claim @service.knows_sender_of(@request) and @service.is_plan_for(@preview.plan, @request)
+  claim every link: Link {
+    every feed: Feed {
+      every listener: Device {
+        if @would_yield(link, feed, listener) { @may_lead_to_rival(link, feed) }
+      }
+    }
+  }
+
+// The feeds that may lead to rivals over overloaded links, each with those links.
+internal type Suspects = Map<Feed, Set<Link>>
+
+internal fn Search.new(
+  service: Service,
+  flags: Flags,
+  roster: Roster,
+  request: Request,
+  level: Level,
+) -> Search {
+  proved require service.knows_sender_of(request) and service.has_flags_for(roster)
+  claim identical(result.service, service) and identical(result.flags, flags)
+  claim identical(result.roster, roster) and result.request == request and result.level == level
+
+  preview = Preview(service.plan(request, roster, level))
+  Search { service, flags, roster, request, level, preview }
+}
+
+internal fn Search.suspects(self) -> Suspects {
+  claim @has_suspects(result)
+
+  full = @service.fabric.overloaded_links(@preview.plan)
+  var branches = List<(Feed, Link)>()
+  for done, link in full {
+    invariant every feed: Feed {
+      every other: Link {
+        branches.has((feed, other))
+          == (full[..done].has(other) and @is_worth_following(other, feed))
+      }
+    }
+
+    branches.extend(@flags.feeds_below(link, @level).map(feed => (feed, link)))
+    if @request is :announce(stream) { branches.push((stream.feed, link)) }
+  }
+
+  feeds = @in_flag_order(full, Set.of(branches.map(((feed, _)) => feed)))
+  var suspects = Map.of(feeds, feed => (feed, Set<Link>()))
+  for done, (feed, link) in branches {
+    invariant every other: Feed {
+      every exit: Link {
+        (suspects.get(other) is some(links) and links.has(exit))
+          == (branches[..done].has((other, exit)) and @is_suspect(exit, other))
+      }
+    }
+
+    if @will_carry(link, feed) { suspects.get_or_insert(feed, Set()).add(link) }
+  }
+
+  suspects
+}
+
+// Those of the feeds that are flagged on a full link, in the order of their flags. Rivals are set
+// aside in this order, which decides which of several full cables a later refusal names. So it
+// mustn't depend on the flags' levels, which a refusal may change.
+fn Search.in_flag_order(self, full: [Link], feeds: Set<Feed>) -> List<Feed> {
+  full.flat_map(link => @flags.in_order(link, feeds).filter(feed => @will_carry(link, feed)))
+}
+
+// Fails if a cable is too full even without the rivals.
+internal fn Search.rivals(self, suspects: Suspects) -> Set<Subscription> fails CableFull {
+  proved require @has_suspects(suspects)
+  claim terminates
+  claim if succeeds { @service.are_rivals(result, @request, @roster, @level) }
+  claim succeeds == @service.has_room_for(@request, other => level_of(@roster, other) < @level)
+  claim if fails CableFull(full) {
+    @service.fabric.is_true_refusal(
+      full,
+      @request.resizing(),
+      link => @service.least_load(@request, link, @roster, @level),
+    )
+  }
+
+  var rivals = Set<Subscription>(), eased = copy @preview.plan
+  for feed, full in suspects {
+    invariant eased.resize == @request.resizing()
+    invariant every rival in rivals { @service.may_set_aside(rival, @request, @roster, @level) }
+    invariant every other: Feed {
+      every link: Link {
+        if @is_suspect(link, other) and not _rest.has(other) {
+          @service.usage(link, other) + eased.share(link, other) == @least_use(link, other)
+        } else {
+          eased.share(link, other) == @preview.plan.share(link, other)
+        }
+      }
+    }
+
+    invariant every other: Feed {
+      every link: Link {
+        every listener: Device {
+          if @is_suspect(link, other)
+              and not _rest.has(other)
+              and @would_yield(link, other, listener) {
+            rivals.has(Subscription { listener, group: other.group })
+          }
+        }
+      }
+    }
+
+    prove every link: Link { full.has(link) == @is_suspect(link, feed) }
+
+    spare = @spare_branches(feed, full)
+    eased.prune(@stream(feed), full, spare)
+    @add_listeners(edit rivals, feed, spare)
+  }
+
+  proof an_eased_plan_books_what_stays(self, eased)
+  @service.fabric.check(eased)
+  rivals
+}
+
+// The branches from these links on that a feed would only need for listeners who give way, nearest
+// first. One that can't lead to a rival isn't followed, since it must lead to somebody who stays.
+fn Search.spare_branches(self, feed: Feed, links: Set<Link>) -> Set<Link> {
+  spec tree = @service.fabric.tree
+
+  proved require every link in links { @will_forward(link, feed) }
+  claim terminates
+  claim every link in result { @will_forward(link, feed) and not @would_keep(link, feed) }
+  claim every link in links { result.has(link) or @would_keep(link, feed) }
+  claim every listener: Device {
+    every link in links {
+      if @would_yield(link, feed, listener) {
+        any last in result { tree.end(last) == listener.node }
+      }
+    }
+  }
+
+  proof planned_branches_lead_away(self, feed)
+  var crossed = @service.fabric.tree.spread(links, link => @follows(link, feed))
+  prove every listener: Device {
+    every link in links {
+      if @would_yield(link, feed, listener) {
+        any last in crossed { tree.end(last) == listener.node }
+      }
+    }
+  } by {
+    a_path_is_followed_to_its_end(tree, crossed, feed.source.node, listener.node, link)
+  }
+
+  spare = @spare_among(feed, crossed)
+  prove every last in crossed {
+    if tree.is_device(tree.end(last)) and @gives_way(Device { node: tree.end(last) }, feed) {
+      spare.has(last)
+    }
+  } by {
+    a_device_needs_its_own_cable(self, feed, last)
+  }
+
+  crossed.retain(link => spare.has(link))
+  crossed
+}
+
+// A branch is spare if its listener gives way, or if all of the branches that it feeds are spare.
+fn Search.spare_among(self, feed: Feed, crossed: Set<Link>) -> Set<Link> {
+  spec tree = @service.fabric.tree
+
+  proved require every link in crossed {
+    tree.has_link(link) and @will_forward(link, feed) and every next: Link {
+      if tree.start(next) == tree.end(link) and @may_lead_to_rival(next, feed) { crossed.has(next) }
+    }
+  }
+
+  claim every link: Link {
+    result.has(link) == (crossed.has(link) and not @would_keep(link, feed))
+  }
+
+  ordered = @service.fabric.tree.last_first(crossed)
+  var spare = Set<Link>()
+  for done, link in ordered {
+    invariant every other: Link {
+      spare.has(other) == (ordered[..done].has(other) and not @would_keep(other, feed))
+    }
+
+    prove ordered.has(link) and crossed.has(link)
+    prove every next: Link {
+      if crossed.has(next) and tree.rank(next) > tree.rank(link) { ordered[..done].has(next) }
+    } by {
+      prove ordered.has(next)
+    }
+
+    end = @service.fabric.tree.ends(link).to
+    is_spare = if @service.fabric.tree.is_device(end) {
+      proof a_device_needs_its_own_cable(self, feed, link)
+      @is_rival(Subscription { listener: Device { node: end }, group: feed.group })
+    } else {
+      proof a_switch_needs_what_it_passes_on(self, feed, link)
+      prove every next: Link {
+        if tree.has_link(next) and tree.start(next) == end and @will_forward(next, feed) {
+          spare.has(next) == not @would_keep(next, feed)
+        }
+      } by {
+        prove crossed.has(next) or not @may_lead_to_rival(next, feed)
+      }
+
+      link != feed.source.uplink()
+        and @service.fabric.tree.links_from(end)
+          .all(next => spare.has(next) or not @will_carry(next, feed))
+    }
+
+    prove is_spare == not @would_keep(link, feed)
+    if is_spare { spare.add(link) }
+  }
+
+  spare
+}
+
+// Adds the subscription of each device that's at the end of a spare branch.
+fn Search.add_listeners(self, edit rivals: Set<Subscription>, feed: Feed, spare: Set<Link>) {
+  spec tree = @service.fabric.tree
+
+  proved require every link in spare { @will_forward(link, feed) and not @would_keep(link, feed) }
+  claim every rival in old rivals { rivals.has(rival) }
+  claim every rival in rivals {
+    (old rivals).has(rival) or @service.may_set_aside(rival, @request, @roster, @level)
+  }
+
+  claim every last in spare {
+    if tree.is_device(tree.end(last)) {
+      rivals.has(Subscription { listener: Device { node: tree.end(last) }, group: feed.group })
+    }
+  }
+
+  for link in spare {
+    invariant every rival in old rivals { rivals.has(rival) }
+    invariant every rival in rivals {
+      (old rivals).has(rival) or @service.may_set_aside(rival, @request, @roster, @level)
+    }
+
+    invariant every last in spare {
+      if tree.is_device(tree.end(last)) and not _rest.has(last) {
+        rivals.has(Subscription { listener: Device { node: tree.end(last) }, group: feed.group })
+      }
+    }
+
+    listener = @service.device_at_end(link) else continue
+    proof a_device_needs_its_own_cable(self, feed, link)
+    rivals.add(Subscription { listener, group: feed.group })
+  }
+}
+
+// A feed that's being announced may have no flags yet, so any of its branches may lead to a rival.
+fn Search.follows(self, link: Link, feed: Feed) -> Bool {
+  claim result == @may_lead_to_rival(link, feed)
+
+  ((@request is :announce(stream) and stream.feed == feed) or @flags.level(link, feed) < @level)
+    and @will_carry(link, feed)
+}
+
+fn Search.will_carry(self, link: Link, feed: Feed) -> Bool {
+  claim result == @will_forward(link, feed)
+
+  @service.fabric.will_carry(@preview, link, feed)
+}
+
+fn Search.is_rival(self, subscription: Subscription) -> Bool {
+  is_below(@roster, subscription, @level) and not @request.is_for(subscription)
+}
+
+// A feed, at the rate that it would have.
+fn Search.stream(self, feed: Feed) -> Stream {
+  claim result.feed == feed
+  claim @request == :withdraw(feed) or result.rate == @service.would_rate(@request, feed)
+
+  if @request is :announce(stream) and stream.feed == feed { return stream }
+  @service.stream(feed) else panic("only a feed that's on the air has branches")
+}
+
+internal spec fn Search.has_suspects(self, suspects: Suspects) -> Bool {
+  every feed: Feed {
+    every link: Link {
+      (suspects.get(feed) is some(links) and links.has(link)) == @is_suspect(link, feed)
+    }
+  }
+}
+
+internal spec fn Search.is_suspect(self, link: Link, feed: Feed) -> Bool {
+  @service.fabric.is_overloaded_by(@preview.plan, link) and @may_lead_to_rival(link, feed)
+}
+
+spec fn Search.may_lead_to_rival(self, link: Link, feed: Feed) -> Bool {
+  @will_forward(link, feed) and @is_worth_following(link, feed)
+}
+
+spec fn Search.is_worth_following(self, link: Link, feed: Feed) -> Bool {
+  @flags.level(link, feed) < @level or (@request is :announce(stream) and stream.feed == feed)
+}
+
+spec fn Search.will_forward(self, link: Link, feed: Feed) -> Bool {
+  @service.fabric.will_forward(@preview.plan, link, feed)
+}
+
+// These four are the service's specs, for this request and those who give way to it.
+spec fn Search.gives_way(self, listener: Device, feed: Feed) -> Bool {
+  @request.sets_aside(listener, feed, other => level_of(@roster, other) < @level)
+}
+
+spec fn Search.would_yield(self, link: Link, feed: Feed, listener: Device) -> Bool {
+  @service.would_yield(@request, link, feed, listener, @roster, @level)
+}
+
+spec fn Search.would_keep(self, link: Link, feed: Feed) -> Bool {
+  @service.would_need(@request, link, feed, other => level_of(@roster, other) < @level)
+}
+
+spec fn Search.least_use(self, link: Link, feed: Feed) -> Int {
+  @service.would_use(@request, link, feed, other => level_of(@roster, other) < @level)
+}
