@@ -5,10 +5,8 @@ part preview, proofs/bookings, proofs/fabric
 import ./bandwidth {
   Demands, Ledger, Overload, Rate, Resize, has_resized_links, is_fuller_direction, rate_text,
 }
-import ./flags { Flags }
 import ./forwarding { Feed, Table }
 import ./ports { Port, PortMask }
-import ./priorities { Level, firm }
 import ./tree {
   Device, Link, Node, Switch, Tree, a_device_has_one_cable, a_device_is_a_dead_end,
   a_link_joins_two_nodes, a_path_grows_by_one_link, a_path_has_its_beginning,
@@ -17,27 +15,20 @@ import ./tree {
 }
 
 // Every node has a table. A device's has the feeds that it sends, on its only port.
-internal type Fabric {
-  pub readonly tree: Tree,
-  pub readonly ledger: Ledger,
-  tables: List<Table>,
-  pub readonly flags: Flags = Flags(),
-}
+internal type Fabric { pub readonly tree: Tree, pub readonly ledger: Ledger, tables: List<Table> }
   claim @tables.size == @tree.node_count() and open_ports_have_links(@tables, @tree)
   claim @ledger.link_count() == @tree.link_count() and @ledger.is_symmetric()
-  claim every link: Link {
-    every feed: Feed {
-      if @flags.level(link, feed) < firm { @forwards(link, feed) }
-    }
-  }
 
 // A feed that's on the air.
 internal data Stream { feed: Feed, rate: Rate }
 
+// A branch is a link that a feed is sent over.
+internal type Branches = List<(Feed, Link)>
+
 // A change to the branches or to a capacity, worked out in full before any of it is made.
 internal type Plan {
-  grafts: List<(Feed, Link)> = [],
-  cuts: List<(Feed, Link)> = [],
+  grafts: Branches = [],
+  cuts: Branches = [],
   demands: Demands = Map(),
   pub readonly resize: Resize? = none,
   bookings: ProofOnly<List<Booking>> = proof_only([]),
@@ -97,6 +88,8 @@ fn Plan.cut(edit self, stream: Stream, link: Link) {
   @demands.get_or_insert(link, 0) -= stream.rate
   @bookings = proof_only(@bookings + [Booking { feed: stream.feed, link, extra: -stream.rate }])
 }
+
+internal fn Plan.into_cuts(take self) -> Branches { @cuts }
 
 internal fn Fabric.new(root_name: Str) -> Fabric {
   claim result.tree.link_count() == 0
@@ -249,7 +242,7 @@ fn Fabric.branches(self, stream: Stream, listeners: [Device]) -> Set<Link> {
             or @is_downstream(other, link, feed, listener))
       }
 
-      link = @upstream_of(link, stream)
+      link = @upstream_of(link, stream.feed)
     }
 
     proof routes_share_their_beginning(self, feed, link)
@@ -294,7 +287,7 @@ internal fn Fabric.plan_join(self, edit plan: Plan, stream: Stream, listener: De
     )
 
     plan.graft(stream, link)
-    link = @upstream_of(link, stream)
+    link = @upstream_of(link, stream.feed)
   }
 
   proof routes_share_their_beginning(self, feed, link)
@@ -331,7 +324,7 @@ internal fn Fabric.plan_leave(self, edit plan: Plan, stream: Stream, listener: D
     }
 
     spec last_cut = link
-    link = @upstream_of(link, stream)
+    link = @upstream_of(link, stream.feed)
     proof a_lone_branch_serves_nobody_else(self, feed, listener, link, last_cut)
   }
 }
@@ -345,18 +338,16 @@ fn Fabric.forks_beside(self, link: Link, feed: Feed) -> Bool {
   not @ports(ends.from, feed).excluding(ends.port).is_empty()
 }
 
-fn Fabric.upstream_of(self, link: Link, stream: Stream) -> Link {
-  proved require @has_source_of(stream) and link != stream.feed.source.uplink()
+internal fn Fabric.upstream_of(self, link: Link, feed: Feed) -> Link {
+  proved require @tree.is_device(feed.source.node) and link != feed.source.uplink()
   claim @tree.end(result) == @tree.start(link)
   claim every listener: Device {
-    if @is_on_route(link, stream.feed, listener) {
-      @is_one_step_up(result, link, stream.feed, listener)
-    }
+    if @is_on_route(link, feed, listener) { @is_one_step_up(result, link, feed, listener) }
   } by {
-    a_step_upstream_stays_on_route(self, stream.feed, listener, result, link)
+    a_step_upstream_stays_on_route(self, feed, listener, result, link)
   }
 
-  @tree.link_into(@tree.ends(link).from, stream.feed.source)
+  @tree.link_into(@tree.ends(link).from, feed.source)
 }
 
 // The first link that `is_full` on the way from a listener toward a source. The walk ends at any
@@ -384,7 +375,7 @@ internal fn Fabric.first_full_link(
     invariant @is_on_route(link, feed, listener) and seen.has(feed.source.uplink())
 
     if is_full(link) { return link }
-    link = @upstream_of(link, stream)
+    link = @upstream_of(link, stream.feed)
   }
 
   none
@@ -407,9 +398,7 @@ internal fn Fabric.check(self, plan: Plan) fails CableFull {
 internal fn Fabric.apply(edit self, plan: Plan) fails CableFull {
   claim if fails { identical(self, old self) }
   claim identical(@tree, old @tree)
-  claim if succeeds {
-    @has_followed(old self, plan) and @has_trimmed_flags(old self)
-  }
+  claim if succeeds { @has_followed(old self, plan) }
 
   claim if fails CableFull(full) {
     @is_true_refusal(full, plan.resize, link => @load_under(plan, link))
@@ -417,112 +406,6 @@ internal fn Fabric.apply(edit self, plan: Plan) fails CableFull {
 
   @ledger.adjust(plan.demands, plan.resize) catch overload { fail @explain(overload, plan.resize) }
   rewire(edit @tables, @tree, plan)
-  if not @flags.is_empty() { unflag_cuts(edit @flags, @tables, @tree, plan) }
-}
-
-// A flag lasts as long as its branch, even if only firm listeners are left on it.
-fn unflag_cuts(edit flags: Flags, tables: [Table], tree: Tree, plan: Plan) {
-  claim every link: Link {
-    every feed: Feed {
-      is_kept = is_open(tables, tree, link, feed) or not plan.cuts.has((feed, link))
-      flags.level(link, feed) == if is_kept { (old flags).level(link, feed) } else { firm }
-    }
-  }
-
-  for (feed, link) in plan.cuts {
-    ends = tree.ends(link)
-    if not tables[u32(ends.from)].ports(feed).has(ends.port) { flags.remove(link, feed) }
-  }
-}
-
-// Flags the route by which a stream reaches a listener, as far back as it's that low already.
-internal fn Fabric.flag_route(edit self, stream: Stream, listener: Device, level: Level) {
-  spec feed = stream.feed
-
-  proved require @has_source_of(stream) and @may_listen(listener, feed) and @are_flags_rooted()
-  proved require every link: Link {
-    if @is_on_route(link, feed, listener) { @forwards(link, feed) }
-  }
-
-  claim identical(self, Fabric { ..old self, flags: @flags })
-  claim @are_flags_rooted() by {
-    flags_on_a_route_are_rooted(old self, self, feed, listener, level)
-  }
-
-  claim @has_lowered_flags(old self, feed, level, link => @is_on_route(link, feed, listener))
-
-  var link = listener.downlink()
-  proof a_route_runs_from_cable_to_cable(self, feed, listener)
-  while @flags.level(link, stream.feed) > level {
-    decreases @tree.rank(link)
-    invariant @is_on_route(link, feed, listener)
-    invariant @has_lowered_flags(
-      old self,
-      feed,
-      level,
-      exit => @is_downstream(exit, link, feed, listener),
-    )
-
-    @flags.set(link, stream.feed, level)
-    if link == stream.feed.source.uplink() { return }
-    link = @upstream_of(link, stream)
-  }
-
-  proof a_path_has_its_beginning(@tree, feed.source.node, link, listener.node)
-  prove (old @flags).level(link, feed) <= level
-  prove every above: Link {
-    if @tree.is_on_path(above, feed.source.node, @tree.end(link)) {
-      (old @flags).level(above, feed) <= level
-    }
-  }
-}
-
-// Follows a feed's lower flags from each of these links until it finds a listener who is lower, and
-// raises those that lead to none.
-internal fn Fabric.raise_flags(
-  edit self,
-  feed: Feed,
-  links: Set<Link>,
-  level: Level,
-  is_lower: pure fn(Device) -> Bool,
-) {
-  proved require @are_flags_rooted() and (@is_routed(feed) or @is_silent(feed))
-  proved require every link in links { @tree.has_link(link) }
-  claim terminates
-  claim @are_flags_rooted() and @has_raised_flags(old self, feed, level, is_lower)
-
-  var seen = Set<Link>()
-  for start in links {
-    invariant @are_flags_rooted() and @has_raised_flags(old self, feed, level, is_lower)
-    invariant every link in seen { @tree.has_link(link) }
-
-    var path: List<Link> = [start]
-    while path.last() is some(link) {
-      decreases 2 * (@tree.link_count() - seen.size) + path.size
-      invariant @are_flags_rooted() and @has_raised_flags(old self, feed, level, is_lower)
-      invariant every other in seen { @tree.has_link(other) }
-
-      proof pigeonhole_in_range(seen.keys(), other => other.index, 0, @tree.link_count())
-      end = @tree.ends(link).to
-      if @tree.is_device(end) {
-        if is_lower(Device { node: end }) { break }
-      } else if @tree.links_from(end).first_where(exit => @flags.level(exit, feed) < level)
-          is some(next) {
-        // If an earlier walk left this flag, then it found somebody.
-        if not seen.add(next) { break }
-        path.push(next)
-        continue
-      }
-
-      if @flags.level(link, feed) < level {
-        spec before = self
-        @flags.set(link, feed, level)
-        proof a_flag_may_rise_to_those_past_it(before, self, feed, link, level)
-      }
-
-      _ = path.pop()
-    }
-  }
 }
 
 // Cuts come first, since a change of rate cuts and grafts the same links.
@@ -662,7 +545,6 @@ internal spec fn Fabric.has_cable(self, parent: Switch, node: Node, capacity: Ra
 internal spec fn Fabric.has_grown_from(self, before: Fabric, capacity: Rate) -> Bool {
   @tree.has_grown_from(before.tree)
     and @ledger.has_gained_a_cable(before.ledger, capacity)
-    and identical(@flags, before.flags)
     and every feed: Feed {
       every link: Link { @forwards(link, feed) == before.forwards(link, feed) }
     }
@@ -704,73 +586,6 @@ spec fn Fabric.load_under(self, plan: Plan, link: Link) -> Int {
 
 internal spec fn Fabric.is_overloaded_by(self, plan: Plan, link: Link) -> Bool {
   @load_under(plan, link) > @ledger.capacity_after(link, plan.resize)
-}
-
-// The flags that are left are those whose branches are.
-internal spec fn Fabric.has_trimmed_flags(self, before: Fabric) -> Bool {
-  every link: Link {
-    every feed: Feed {
-      @flags.level(link, feed)
-        == if @forwards(link, feed) { before.flags.level(link, feed) } else { firm }
-    }
-  }
-}
-
-internal spec fn Fabric.has_lowered_flags(
-  self,
-  before: Fabric,
-  feed: Feed,
-  level: Int,
-  is_chosen: fn(Link) -> Bool,
-) -> Bool {
-  every link: Link {
-    every other: Feed {
-      earlier = before.flags.level(link, other)
-      @flags.level(link, other)
-        == if other == feed and is_chosen(link) { min(earlier, level) } else { earlier }
-    }
-  }
-}
-
-// Nothing has changed but some of a feed's flags, and none of those is on a lower listener's cable.
-internal spec fn Fabric.has_raised_flags(
-  self,
-  before: Fabric,
-  feed: Feed,
-  level: Int,
-  is_lower: fn(Device) -> Bool,
-) -> Bool {
-  @differs_only_in_flags(before) and every link: Link {
-    every other: Feed {
-      end = @tree.end(link)
-      @flags.level(link, other) == before.flags.level(link, other)
-        or (other == feed
-          and @flags.level(link, other) == level
-          and not (@tree.is_device(end) and is_lower(Device { node: end })))
-    }
-  }
-}
-
-// A flagged branch is flagged at least as low all the way back to its source.
-internal spec fn Fabric.are_flags_rooted(self) -> Bool {
-  opaque
-
-  every feed: Feed {
-    every link: Link {
-      every above: Link {
-        if @flags.level(link, feed) < firm
-            and @tree.is_on_path(above, feed.source.node, @tree.end(link)) {
-          @flags.level(above, feed) <= @flags.level(link, feed)
-        }
-      }
-    }
-  }
-}
-
-internal spec fn Fabric.differs_only_in_flags(self, before: Fabric) -> Bool {
-  identical(@tree, before.tree)
-    and identical(@ledger, before.ledger)
-    and identical(@tables, before.tables)
 }
 
 internal spec fn Fabric.has_source_of(self, stream: Stream) -> Bool {

@@ -71,57 +71,3 @@ test "a plan resizes both directions of a cable, or neither if one carries too m
   expect links.map(other => fabric.ledger.load(other).capacity) == [60, 60, 100, 100]
   expect links.map(other => fabric.ledger.load(other).reserved) == [60, 0, 0, 60]
 }
-
-test "a route's flags outlast a change of rate, and go with their branches" {
-  var fabric = Fabric("core"), plan = Plan()
-  camera = fabric.add_device("camera", root, 100)
-  wings = fabric.add_switch("wings", root, 100)
-  left = fabric.add_device("left", wings, 100)
-  right = fabric.add_device("right", wings, 100)
-  trunk = wings.downlink() else panic("only the root has no parent")
-  stream = Stream { feed: Feed { source: camera, group: Group(1) }, rate: 60 }
-  fabric.plan_start(edit plan, stream, [left, right])
-  fabric.apply(plan)
-  fabric.flag_route(stream, left, 1)
-
-  faster = Stream { ..stream, rate: 70 }
-  plan = Plan()
-  fabric.plan_start(edit plan, faster, [left, right])
-  fabric.plan_stop(edit plan, stream)
-  fabric.apply(plan)
-  expect fabric.flagged(stream.feed) == [camera.uplink(), trunk, left.downlink()]
-
-  plan = Plan()
-  fabric.plan_leave(edit plan, faster, left)
-  fabric.apply(plan)
-  expect fabric.flags.feeds_below(left.downlink(), firm).is_empty()
-  expect fabric.flagged(stream.feed) == [camera.uplink(), trunk]
-
-  plan = Plan()
-  fabric.plan_stop(edit plan, faster)
-  fabric.apply(plan)
-  expect fabric.flags.is_empty()
-}
-
-test "flags are only raised where they lead to nobody who's lower" {
-  var fabric = Fabric("core"), plan = Plan()
-  camera = fabric.add_device("camera", root, 100)
-  wings = fabric.add_switch("wings", root, 100)
-  near = fabric.add_device("near", root, 100)
-  far = fabric.add_device("far", wings, 100)
-  trunk = wings.downlink() else panic("only the root has no parent")
-  stream = Stream { feed: Feed { source: camera, group: Group(1) }, rate: 60 }
-  fabric.plan_start(edit plan, stream, [near, far])
-  fabric.apply(plan)
-  fabric.flag_route(stream, near, 3)
-  fabric.flag_route(stream, far, 1)
-  links = [camera.uplink(), near.downlink(), trunk, far.downlink()]
-  expect links.map(link => Int(fabric.flags.level(link, stream.feed))) == [1, 3, 1, 1]
-
-  fabric.raise_flags(stream.feed, Set.of([camera.uplink()]), 5, listener => listener == near)
-  expect links.map(link => Int(fabric.flags.level(link, stream.feed))) == [1, 3, 5, 5]
-}
-
-fn Fabric.flagged(self, feed: Feed) -> List<Link> {
-  @follow(feed).filter(link => @flags.feeds_below(link, firm) == [feed])
-}

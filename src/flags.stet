@@ -1,12 +1,32 @@
-// The branches that may lead to a listener who can give way, filed by link. They say where to look
+// Flags say which branches may lead to a listener who can give way. They're where a search looks
 // when a cable is full, since a switch's table can't list one port's feeds without going through
-// all of its others. Firm listeners need no flags, so they don't pay for any.
+// all of its others. A flag has a level, which is no higher than that of any listener past it.
 //
-// A flag's level is no higher than that of any listener past it. It may be lower, since a listener
-// who leaves doesn't go back over a route that others still use.
-import ./forwarding { Feed }
-import ./priorities { Level, firm }
-import ./tree { Link }
+// A flag's life has four stages.
+// 1. It's planted, or lowered, when a subscription with a priority is served over its branch. Firm
+//    subscriptions need no flags, so they don't pay for any.
+// 2. It goes stale if that subscription ends or rises while the branch stays in use. It's then
+//    lower than it has to be, which costs a search time but hides nobody. Mending it at once would
+//    make each listener walk its whole route as it left, however little it had freed.
+// 3. It's refreshed when a request that may be refused has followed it and found nobody. It gets
+//    that request's level, so the next one won't follow it. This is all that a refusal may change.
+// 4. It's dropped when its branch is cut.
+//
+// A flag that's been refreshed to `firm` leads to nobody, but has to stay in its map. The order of
+// a link's flags is the order in which rivals are set aside, and that decides which of several full
+// cables a later refusal names. Removing the flag would let a refusal change that order.
+part proofs/flags
+
+import ./fabric {
+  Fabric, a_feed_leads_away_from_its_source, a_route_runs_from_cable_to_cable,
+  routes_share_their_beginning,
+}
+import ./forwarding { Feed, Subscription }
+import ./priorities { Level, Roster, firm, is_below, level_of }
+import ./service { Service, a_feed_reaches_those_who_want_it }
+import ./tree {
+  Device, Link, a_device_is_a_dead_end, a_path_has_its_beginning, a_path_visits_a_node_once, root,
+}
 
 // A link is only in the map while it has a flag.
 internal type Flags { links: Map<Link, LinkFlags> = Map() }
@@ -26,8 +46,6 @@ internal fn Flags.new() -> Flags {
 
   Flags {}
 }
-
-internal fn Flags.is_empty(self) -> Bool { @links.is_empty() }
 
 // A branch with no flag is firm.
 internal fn Flags.level(self, link: Link, feed: Feed) -> Level {
@@ -59,13 +77,155 @@ internal fn Flags.in_order(self, link: Link, feeds: Set<Feed>) -> List<Feed> {
   feeds.filter_map(feed => levels.position(feed)).sorted().map(at => levels.key_at(at))
 }
 
-internal fn Flags.set(edit self, link: Link, feed: Feed, level: Level) {
+// Flags the routes of a subscription that has just been served.
+internal fn Flags.plant_for(edit self, service: Service, own: Subscription, level: Level) {
+  proved require @are_rooted(service.fabric)
+  claim terminates
+  claim @are_rooted(service.fabric) and @are_no_higher_than(old self)
+  claim every feed: Feed {
+    if feed.group == own.group and service.gets(own.listener, feed) {
+      @level(own.listener.downlink(), feed) <= level
+    }
+  }
+
+  sources = service.granted(own.listener, own.group)
+  for done, source in sources {
+    invariant @are_rooted(service.fabric) and @are_no_higher_than(old self)
+    invariant every earlier in sources[..done] {
+      @level(own.listener.downlink(), Feed { source: earlier, group: own.group }) <= level
+    }
+
+    @plant_along(service, Feed { source, group: own.group }, own.listener, level)
+  }
+}
+
+// Flags the routes of a feed that has just been announced.
+internal fn Flags.plant_for_audience(edit self, service: Service, feed: Feed, roster: Roster) {
+  proved require @are_rooted(service.fabric) and service.is_on_air(feed)
+  claim terminates
+  claim @are_rooted(service.fabric) and @are_no_higher_than(old self)
+  claim every listener: Device {
+    if service.gets(listener, feed) { @lead_to(listener, feed, roster) }
+  }
+
+  if roster.is_empty() { return }
+  audience = service.audience(feed)
+  for done, listener in audience {
+    invariant @are_rooted(service.fabric) and @are_no_higher_than(old self)
+    invariant every earlier in audience[..done] { @lead_to(earlier, feed, roster) }
+
+    terms = roster.get(Subscription { listener, group: feed.group }) else continue
+    @plant_along(service, feed, listener, terms.priority)
+  }
+}
+
+// Flags one route, as far back as it's that low already.
+fn Flags.plant_along(edit self, service: Service, feed: Feed, listener: Device, level: Level) {
+  spec fabric = service.fabric
+
+  proved require @are_rooted(fabric) and service.gets(listener, feed)
+  claim @are_rooted(fabric) by {
+    flags_on_a_route_are_rooted(service, old self, self, feed, listener, level)
+  }
+
+  claim @have_fallen(old self, feed, level, link => fabric.is_on_route(link, feed, listener))
+  claim @level(listener.downlink(), feed) <= level
+
+  var link = listener.downlink()
+  proof a_route_runs_from_cable_to_cable(fabric, feed, listener)
+  while @level(link, feed) > level {
+    decreases fabric.tree.rank(link)
+    invariant fabric.is_on_route(link, feed, listener)
+    invariant @have_fallen(
+      old self,
+      feed,
+      level,
+      exit => fabric.is_downstream(exit, link, feed, listener),
+    )
+
+    @set(link, feed, level)
+    if link == feed.source.uplink() { return }
+    link = service.fabric.upstream_of(link, feed)
+  }
+
+  proof a_path_has_its_beginning(fabric.tree, feed.source.node, link, listener.node)
+  prove (old self).level(link, feed) <= level
+  prove every above: Link {
+    if fabric.tree.is_on_path(above, feed.source.node, fabric.tree.end(link)) {
+      (old self).level(above, feed) <= level
+    }
+  }
+}
+
+// Follows a feed's flags below `level` from each of these links, until it finds a listener who is
+// below it too. Those that led to nobody were stale, and are given that level.
+internal fn Flags.refresh(
+  edit self,
+  service: Service,
+  roster: Roster,
+  feed: Feed,
+  links: Set<Link>,
+  level: Level,
+) {
+  spec fabric = service.fabric
+
+  proved require @cover(service, roster) and every link in links { fabric.tree.has_link(link) }
+  claim terminates
+  claim @cover(service, roster)
+
+  tree = service.fabric.tree
+  var seen = Set<Link>()
+  for start in links {
+    invariant @cover(service, roster) and every link in seen { tree.has_link(link) }
+
+    var path: List<Link> = [start]
+    while path.last() is some(link) {
+      decreases 2 * (tree.link_count() - seen.size) + path.size
+      invariant @cover(service, roster) and every other in seen { tree.has_link(other) }
+
+      proof pigeonhole_in_range(seen.keys(), other => other.index, 0, tree.link_count())
+      end = tree.ends(link).to
+      if tree.is_device(end) {
+        subscription = Subscription { listener: Device { node: end }, group: feed.group }
+        if is_below(roster, subscription, level) { break }
+      } else if tree.links_from(end).first_where(exit => @level(exit, feed) < level) is some(next) {
+        // If an earlier walk left this flag, then it found somebody.
+        if not seen.add(next) { break }
+        path.push(next)
+        continue
+      }
+
+      if @level(link, feed) < level {
+        spec before = self
+        @set(link, feed, level)
+        proof a_stale_flag_hides_nobody(service, roster, before, self, feed, link, level)
+      }
+
+      _ = path.pop()
+    }
+  }
+}
+
+// Drops the flags of the branches that a change has cut. A new rate cuts and grafts the same ones,
+// and those keep theirs.
+internal fn Flags.drop(edit self, fabric: Fabric, cuts: [(Feed, Link)]) {
+  claim @have_lost(old self, fabric, cuts)
+
+  if @links.is_empty() { return }
+  for done, (feed, link) in cuts {
+    invariant @have_lost(old self, fabric, cuts[..done])
+
+    if not fabric.carries(link, feed) { @remove(link, feed) }
+  }
+}
+
+fn Flags.set(edit self, link: Link, feed: Feed, level: Level) {
   claim @has_changed(old self, link, feed, level)
 
   @links.get_or_insert(link, LinkFlags {}).set(feed, level)
 }
 
-internal fn Flags.remove(edit self, link: Link, feed: Feed) {
+fn Flags.remove(edit self, link: Link, feed: Feed) {
   claim @has_changed(old self, link, feed, firm)
 
   edit flags = @links.get(link) else return
@@ -86,6 +246,86 @@ fn unfile(edit filed: Map<Level, Set<Feed>>, level: Level, feed: Feed) {
   edit feeds = filed[level]
   feeds.swap_remove(feed)
   if feeds.is_empty() { filed.swap_remove(level) }
+}
+
+// A search that follows the flags finds every subscription that's served.
+internal spec fn Flags.cover(self, service: Service, roster: Roster) -> Bool {
+  @cover_all_but(service, roster, (_, _) => false)
+}
+
+internal spec fn Flags.cover_all_but(
+  self,
+  service: Service,
+  roster: Roster,
+  is_left_out: fn(Device, Feed) -> Bool,
+) -> Bool {
+  @are_rooted(service.fabric) and every listener: Device {
+    every feed: Feed {
+      if service.gets(listener, feed) and not is_left_out(listener, feed) {
+        @lead_to(listener, feed, roster)
+      }
+    }
+  }
+}
+
+// The listener's own cable is flagged low enough. If the flags are rooted, so is its whole route.
+internal spec fn Flags.lead_to(self, listener: Device, feed: Feed, roster: Roster) -> Bool {
+  listener.node == root.node
+    or @level(listener.downlink(), feed)
+      <= level_of(roster, Subscription { listener, group: feed.group })
+}
+
+// A flag below `firm` is on a branch, which is flagged at least as low all the way to its source.
+internal spec fn Flags.are_rooted(self, fabric: Fabric) -> Bool {
+  opaque
+
+  every feed: Feed {
+    every link: Link {
+      if @level(link, feed) < firm {
+        fabric.forwards(link, feed) and every above: Link {
+          if fabric.tree.is_on_path(above, feed.source.node, fabric.tree.end(link)) {
+            @level(above, feed) <= @level(link, feed)
+          }
+        }
+      }
+    }
+  }
+}
+
+internal spec fn Flags.are_no_higher_than(self, before: Flags) -> Bool {
+  every link: Link {
+    every feed: Feed { @level(link, feed) <= before.level(link, feed) }
+  }
+}
+
+internal spec fn Flags.have_lost(
+  self,
+  before: Flags,
+  fabric: Fabric,
+  cuts: [(Feed, Link)],
+) -> Bool {
+  every link: Link {
+    every feed: Feed {
+      is_cut = cuts.has((feed, link)) and not fabric.forwards(link, feed)
+      @level(link, feed) == if is_cut { firm } else { before.level(link, feed) }
+    }
+  }
+}
+
+spec fn Flags.have_fallen(
+  self,
+  before: Flags,
+  feed: Feed,
+  level: Int,
+  is_chosen: fn(Link) -> Bool,
+) -> Bool {
+  every link: Link {
+    every other: Feed {
+      earlier = before.level(link, other)
+      @level(link, other)
+        == if other == feed and is_chosen(link) { min(earlier, level) } else { earlier }
+    }
+  }
 }
 
 spec fn is_filed(filed: Map<Level, Set<Feed>>, level: Level, feed: Feed) -> Bool {

@@ -4,12 +4,14 @@ part proofs/network
 
 import ./bandwidth { Load, Rate, Resize }
 import ./fabric { CableFull, Stream, totals_compare }
+import ./flags { Flags, flags_outlast_a_new_cable }
 import ./forwarding { Feed, Group, Subscription }
 import ./ports { Port, PortMask }
 import ./priorities {
   Changes, Level, Priority, Roster, Standing, Terms, firm, has_no_ties, in_rank_order,
   is_in_rank_order, level_of, outranks,
 }
+import ./room { admit }
 import ./service {
   Delivery, Request, Service, a_lack_of_room_carries_over, a_request_that_adds_nothing_fits,
 }
@@ -19,11 +21,12 @@ import ./tree { Device, Link, NoFreePort, Switch }
 // The service knows nothing of a subscription while it's on hold.
 pub type Network {
   service: Service,
+  flags: Flags = Flags(),
   roster: Roster = Map(),
   held: Set<Subscription> = Set(),
   turns: Int = 0,
 }
-  claim is_in_step(@service, @roster, other => @held.has(other))
+  claim is_in_step(@service, @roster, other => @held.has(other)) and @flags.cover(@service, @roster)
   claim has_no_ties(@roster) and every _, terms in @roster { terms.turn <= @turns }
   // None stays on hold that would fit.
   claim every other in @held { is_blocked(@service, @roster, other, _ => false) }
@@ -54,6 +57,7 @@ pub fn Network.add_switch(edit self, name: Str, parent: Switch, capacity: Rate) 
 
   switch = @service.add_switch(name, parent, capacity)
   proof a_new_cable_frees_nobody(old @service, @service, @roster, @held)
+  proof flags_outlast_a_new_cable(old @service, @service, @roster, @flags)
   switch
 }
 
@@ -73,6 +77,7 @@ pub fn Network.add_device(edit self, name: Str, parent: Switch, capacity: Rate) 
 
   device = @service.add_device(name, parent, capacity)
   proof a_new_cable_frees_nobody(old @service, @service, @roster, @held)
+  proof flags_outlast_a_new_cable(old @service, @service, @roster, @flags)
   device
 }
 
@@ -143,14 +148,13 @@ pub fn Network.announce_and_report(edit self, feed: Feed, rate: Rate) -> Changes
   claim @service.keeps_other_rates(old @service, feed) and @service.keeps_wiring_of(old @service)
   claim @keeps_others(old self, none)
 
-  @screen(Stream { feed, rate })
-  spec screened = @service
+  @service.verify_device(feed.source)
   request = Request.announce(Stream { feed, rate })
   may_restore = @may_restore(request)
-  rivals = admit(edit @service, @roster, request, firm)
-  if not @roster.is_empty() { @service.flag_audience(feed, @roster) }
+  rivals = admit(edit @service, edit @flags, @roster, request, firm)
+  @flags.plant_for_audience(@service, feed, @roster)
   proof rivals_leave_only_their_betters(
-    screened,
+    old @service,
     @service,
     @roster,
     request,
@@ -162,7 +166,7 @@ pub fn Network.announce_and_report(edit self, feed: Feed, rate: Rate) -> Changes
     holds_stay(old @service, old @roster, @service, @roster, @held)
   }
 
-  settle(edit @service, edit @held, @roster, rivals, may_restore)
+  settle(edit @service, edit @flags, edit @held, @roster, rivals, may_restore)
 }
 
 // Withdraws, and says who was restored.
@@ -174,12 +178,15 @@ pub fn Network.withdraw_and_report(edit self, feed: Feed) -> Changes {
   claim @keeps_others(old self, none)
 
   may_restore = @service.stream(feed) is not none
-  @service.release(:withdraw(feed))
+  _ = admit(edit @service, edit @flags, @roster, :withdraw(feed), firm) catch _ {
+    panic("freeing bandwidth can't overload a cable")
+  }
+
   proof if not may_restore {
     holds_stay(old @service, old @roster, @service, @roster, @held)
   }
 
-  settle(edit @service, edit @held, @roster, Set(), may_restore)
+  settle(edit @service, edit @flags, edit @held, @roster, Set(), may_restore)
 }
 
 // Subscribes, and says who else was put on hold and who was restored.
@@ -246,13 +253,13 @@ pub fn Network.subscribe_and_report(
   proof if @held.has(own) { a_hold_asks_for_something(@service, @roster, own) }
   request = Request.subscribe(own, sources)
   may_restore = @may_restore(request)
-  rivals = admit(edit @service, @roster, request, level)
+  rivals = admit(edit @service, edit @flags, @roster, request, level)
   @held.swap_remove(own)
   if priority is some(given) and @service.serves(listener, group) {
     @turns += 1
     turn = if is_repeat { @roster[own].turn } else { @turns }
     @roster.put(own, Terms { sources, priority: given, turn })
-    @service.flag_subscription(listener, group, @roster)
+    @flags.plant_for(@service, own, given)
   } else {
     @roster.swap_remove(own)
   }
@@ -270,7 +277,7 @@ pub fn Network.subscribe_and_report(
     holds_stay(old @service, old @roster, @service, @roster, @held)
   }
 
-  settle(edit @service, edit @held, @roster, rivals, may_restore)
+  settle(edit @service, edit @flags, edit @held, @roster, rivals, may_restore)
 }
 
 // Unsubscribes, and says who was restored.
@@ -287,14 +294,17 @@ pub fn Network.unsubscribe_and_report(edit self, listener: Device, group: Group)
 
   own = Subscription { listener, group }
   may_restore = @may_restore(:subscribe(own, :only([])))
-  @service.release(:subscribe(own, :only([])))
+  _ = admit(edit @service, edit @flags, @roster, :subscribe(own, :only([])), firm) catch _ {
+    panic("freeing bandwidth can't overload a cable")
+  }
+
   @held.swap_remove(own)
   @roster.swap_remove(own)
   proof if not may_restore {
     holds_stay(old @service, old @roster, @service, @roster, @held)
   }
 
-  settle(edit @service, edit @held, @roster, Set(), may_restore)
+  settle(edit @service, edit @flags, edit @held, @roster, Set(), may_restore)
 }
 
 // Changes a capacity, and says who was put on hold and who was restored.
@@ -344,7 +354,7 @@ pub fn Network.set_capacity_and_report(edit self, link: Link, capacity: Rate) ->
 
   request = Request.resize(Resize { link, capacity })
   may_restore = @may_restore(request)
-  rivals = admit(edit @service, @roster, request, firm) catch full {
+  rivals = admit(edit @service, edit @flags, @roster, request, firm) catch full {
     proof a_refused_capacity_has_the_firm_load(@service, @roster, Resize { link, capacity })
     fail full
   }
@@ -363,7 +373,7 @@ pub fn Network.set_capacity_and_report(edit self, link: Link, capacity: Rate) ->
     holds_stay(old @service, old @roster, @service, @roster, @held)
   }
 
-  settle(edit @service, edit @held, @roster, rivals, may_restore)
+  settle(edit @service, edit @flags, edit @held, @roster, rivals, may_restore)
 }
 
 // Whether a device's subscription to a group is absent, served or on hold, and its priority.
@@ -471,65 +481,9 @@ fn Network.is_repeat(self, own: Subscription, sources: Sources, level: Level) ->
   present.agrees_with(Filter(own.listener, sources))
 }
 
-fn Network.screen(edit self, stream: Stream) fails CableFull {
-  claim terminates
-  claim @differs_only_in_flags(old self)
-  claim if stream.rate <= (old @service).rate(stream.feed) { succeeds }
-  claim if fails CableFull(full) {
-    @service.fabric.is_true_refusal(
-      full,
-      none,
-      link => @service.least_load(:announce(stream), link, @roster, firm),
-    )
-  }
-
-  @service.screen(stream, @roster) catch full {
-    proof flags_change_no_hold_or_need(old @service, @service, @roster)
-    fail full
-  }
-}
-
 // Whether a request could let one on hold fit, if it set nobody aside.
 fn Network.may_restore(self, request: Request) -> Bool {
   not @held.is_empty() and @service.frees_room(request)
-}
-
-// Grants a request, and returns the lower priorities that it had to set aside.
-fn admit(edit service: Service, roster: Roster, request: Request, level: Level) -> Set<Subscription>
-    fails CableFull {
-  proved require service.knows_sender_of(request) and service.has_flags_for(roster)
-  claim terminates
-  claim if fails {
-    service.has_flags_for(roster) and is_as_it_was(service, old service, roster)
-  }
-
-  claim if fails CableFull(full) {
-    service.fabric.is_true_refusal(
-      full,
-      request.resizing(),
-      link => service.least_load(request, link, roster, level),
-    )
-  }
-
-  claim if succeeds {
-    service.has_granted(old service, request, other => result.has(other))
-  }
-
-  claim if succeeds {
-    every rival in result { level_of(roster, rival) < level }
-  }
-
-  claim if (old service).adds_nothing(request) { succeeds and result.is_empty() }
-  claim if succeeds {
-    result.is_empty() or (old service).are_rivals(result, request, roster, level)
-  }
-
-  service.grant(request) catch full {
-    if roster.is_empty() { fail full }
-    return service.grant_over(request, roster, level)
-  }
-
-  Set()
 }
 
 // Ends every change. It puts back each rival that fits, and then restores each that was already on
@@ -537,6 +491,7 @@ fn admit(edit service: Service, roster: Roster, request: Request, level: Level) 
 // tried unless it has freed some room.
 fn settle(
   edit service: Service,
+  edit flags: Flags,
   edit held: Set<Subscription>,
   roster: Roster,
   rivals: Set<Subscription>,
@@ -569,6 +524,10 @@ fn settle(
   line = set_aside + waiting
   held.add_all(rivals)
   serve_in_turn(edit service, edit held, roster, line)
+  for other in line {
+    if not held.has(other) { flags.plant_for(service, other, roster[other].priority) }
+  }
+
   prove every at, other in line {
     if held.has(other) { is_blocked(service, roster, other, _ => false) }
   } by {
@@ -669,8 +628,8 @@ fn serve_in_turn(
 
 // Serves a subscription if it fits, and returns whether it did.
 fn serve(edit service: Service, roster: Roster, subscription: Subscription) -> Bool {
-  proved require roster.has(subscription) and service.has_flags_for(roster)
-  claim service.has_flags_for(roster)
+  proved require roster.has(subscription)
+    and service.fabric.tree.is_device(subscription.listener.node)
   claim if result {
     service.has_granted(
       old service,
@@ -681,8 +640,7 @@ fn serve(edit service: Service, roster: Roster, subscription: Subscription) -> B
     identical(service, old service) and is_blocked(service, roster, subscription, _ => false)
   }
 
-  service.grant(:subscribe(subscription, roster[subscription].sources)) catch _ { return false }
-  service.flag_subscription(subscription.listener, subscription.group, roster)
+  _ = service.grant(:subscribe(subscription, roster[subscription].sources)) catch _ { return false }
   true
 }
 
@@ -716,10 +674,9 @@ spec fn Network.has_asked_for(self, own: Subscription, sources: Sources, level: 
 
 // A subscription with a priority is served nothing while it's off, and otherwise all that it asked.
 spec fn is_in_step(service: Service, roster: Roster, is_off: fn(Subscription) -> Bool) -> Bool {
-  service.has_flags_for(roster)
-    and (every other: Subscription {
-      if is_off(other) { roster.has(other) }
-    })
+  (every other: Subscription {
+    if is_off(other) { roster.has(other) }
+  })
     and (every other, _ in roster { service.fabric.tree.is_device(other.listener.node) })
     and every listener: Device {
       every feed: Feed {
@@ -772,26 +729,6 @@ spec fn firm_use(service: Service, roster: Roster, link: Link, feed: Feed) -> In
   if service.is_firmly_needed(link, feed, roster) { service.rate(feed) } else { 0 }
 }
 
-spec fn Network.differs_only_in_flags(self, before: Network) -> Bool {
-  is_as_it_was(@service, before.service, @roster)
-    and identical(@roster, before.roster)
-    and identical(@held, before.held)
-    and @turns == before.turns
-}
-
-// Only the flags may differ, and so the same holds are blocked and the same capacities would do.
-spec fn is_as_it_was(service: Service, before: Service, roster: Roster) -> Bool {
-  service.differs_only_in_flags(before)
-    and (every link: Link {
-      firm_load(service, roster, link) == firm_load(before, roster, link)
-    })
-    and every other: Subscription {
-      if is_blocked(before, roster, other, _ => false) {
-        is_blocked(service, roster, other, _ => false)
-      }
-    }
-}
-
 // No subscription has changed, apart from `own` and from going on or off hold.
 spec fn Network.keeps_others(self, before: Network, own: Subscription?) -> Bool {
   (every other: Subscription {
@@ -836,4 +773,9 @@ spec fn Network.only_affects(self, changes: Changes, before: Network, own: Subsc
         or if did_get { changes.put_on_hold.has(other) } else { changes.restored.has(other) }
     }
   }
+}
+
+// A refusal may refresh flags, and that's all.
+spec fn Network.differs_only_in_flags(self, before: Network) -> Bool {
+  identical(self, Network { ..before, flags: @flags })
 }

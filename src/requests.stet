@@ -13,8 +13,8 @@ internal fn Request.is_for(self, subscription: Subscription) -> Bool {
   self is :subscribe(own, _) and own == subscription
 }
 
-// Grants a request if it fits beside all that's served.
-internal fn Service.grant(edit self, request: Request) fails CableFull {
+// Grants a request if it fits beside all that's served. Returns the branches that it cut.
+internal fn Service.grant(edit self, request: Request) -> Branches fails CableFull {
   proved require @knows_sender_of(request)
   claim terminates
   claim if fails { identical(self, old self) }
@@ -26,19 +26,26 @@ internal fn Service.grant(edit self, request: Request) fails CableFull {
     )
   }
 
-  claim if succeeds { @has_granted(old self, request, _ => false) }
+  claim if succeeds {
+    @has_granted(old self, request, _ => false) and @has_only_lost(old self, result)
+  }
+
   claim if (old self).adds_nothing(request) { succeeds }
 
   proof a_request_that_adds_nothing_fits(self, request, _ => false)
-  match request {
+  plan = match request {
     :announce(stream) => {
-      @fabric.apply(@plan_announcement(stream, @audience(stream.feed)))
+      planned = @plan_announcement(stream, @audience(stream.feed))
+      @fabric.apply(planned)
       @streams.get_or_insert(stream.feed.group, Map()).put(stream.feed.source, stream)
+      planned
     }
     :withdraw(feed) => {
-      if @stream(feed) is none { return }
-      @fabric.apply(@plan_withdrawal(feed))
+      if @stream(feed) is none { return [] }
+      planned = @plan_withdrawal(feed)
+      @fabric.apply(planned)
       forget_stream(edit @streams, feed)
+      planned
     }
     :subscribe(own, sources) => {
       if not sources.named().all(source => @fabric.tree.is_device(source.node)) {
@@ -46,10 +53,16 @@ internal fn Service.grant(edit self, request: Request) fails CableFull {
       }
 
       filter = Filter(own.listener, sources)
-      @fabric.apply(@plan_subscription(own, proof_only(sources), filter))
+      planned = @plan_subscription(own, proof_only(sources), filter)
+      @fabric.apply(planned)
       keep_filter(edit @listeners, own, filter)
+      planned
     }
-    :resize(resize) => @fabric.apply(@plan_resizing(resize))
+    :resize(resize) => {
+      planned = @plan_resizing(resize)
+      @fabric.apply(planned)
+      planned
+    }
   }
 
   @feeds = proof_only((old self).feeds_after(request))
@@ -61,19 +74,7 @@ internal fn Service.grant(edit self, request: Request) fails CableFull {
     }
   }
 
-  proof trimmed_flags_stay_rooted(old @fabric, @fabric)
-}
-
-// Grants a request that can't be refused.
-internal fn Service.release(edit self, request: Request) {
-  proved require @knows_sender_of(request) and @adds_nothing(request) and request is not :resize(_)
-  claim terminates
-  claim @has_granted(old self, request, _ => false)
-
-  @grant(request) catch _ {
-    prove false  // So withdrawing or leaving never gets here.
-    panic("freeing bandwidth can't overload a cable")
-  }
+  plan.into_cuts()
 }
 
 // Fails as `grant` would, without making any change.
@@ -387,7 +388,6 @@ internal spec fn Service.has_granted(
     and (every link: Link {
       @fabric.ledger.capacity(link) == before.capacity_after(request, link)
     })
-    and @keeps_flags_of(before)
     and (every feed: Feed { @rate(feed) == before.would_rate(request, feed) })
     and every listener: Device {
       every feed: Feed {
@@ -460,4 +460,59 @@ internal spec fn Service.are_rivals(
       }
     }
   }
+}
+
+internal fn Service.first_full_firm_link(self, stream: Stream, roster: Roster) -> Link? {
+  proved require @fabric.has_source_of(stream)
+  claim terminates
+  claim if result is some(link) {
+    @is_firmly_needed(link, stream.feed, roster)
+      and @fabric.tree.has_link(link)
+      and @traffic_with(stream, link) > @fabric.ledger.capacity(link)
+      and stream.rate > @rate(stream.feed)
+  }
+
+  Feed { source, group } = stream.feed
+  if @stream(stream.feed) is some(present) and stream.rate <= present.rate { return none }
+  if @is_too_full_for(stream, source.uplink()) { return source.uplink() }
+  listeners = try @listeners_to(group)
+  var seen = Set.of([source.uplink()])
+
+  // Trying only the first eighth adds little to an announcement that fits. If the full link comes
+  // later, planning all of the routes costs only a few times more than getting to it would.
+  for at in 0..listeners.candidate_count(source).ceil_div(8) {
+    invariant seen.has(source.uplink())
+
+    listener = listeners.filters.key_at(at)
+    if not listeners.filters[listener].wants(source)
+        or roster.has(Subscription { listener, group }) {
+      continue
+    }
+
+    prove @wants(listener, stream.feed.group, stream.feed.source)
+    full =
+      @fabric.first_full_link(stream, listener, edit seen, link => @is_too_full_for(stream, link))
+    if full is not none { return full }
+  }
+
+  none
+}
+
+fn Service.is_too_full_for(self, stream: Stream, link: Link) -> Bool {
+  claim result == (@traffic_with(stream, link) > @fabric.ledger.capacity(link))
+
+  @load_with(stream, link) > @load(link).capacity
+}
+
+// What a link would carry with this stream, in place of its feed at any other rate.
+internal fn Service.load_with(self, stream: Stream, link: Link) -> i128 {
+  claim result == @traffic_with(stream, link)
+
+  total = i128(@load(link).reserved) + stream.rate
+  if not @fabric.carries(link, stream.feed) { return total }
+  total - (@stream(stream.feed) else panic("only a feed that's on the air has branches")).rate
+}
+
+internal spec fn Service.traffic_with(self, stream: Stream, link: Link) -> Int {
+  @fabric.ledger.reserved(link) + stream.rate - @usage(link, stream.feed)
 }

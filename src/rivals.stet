@@ -6,7 +6,7 @@ import ./fabric {
   CableFull, Plan, Preview, Stream, a_route_runs_from_cable_to_cable,
   only_its_listener_needs_a_downlink, routes_share_their_beginning,
 }
-import ./flags { Flags }
+import ./flags { Flags, flags_lead_all_the_way }
 import ./forwarding { Feed, Subscription }
 import ./priorities { Level, Roster, is_below, level_of }
 import ./service { Request, Service, a_plan_books_the_difference }
@@ -43,10 +43,11 @@ internal fn Search.new(
   request: Request,
   level: Level,
 ) -> Search {
-  proved require service.knows_sender_of(request) and service.has_flags_for(roster)
+  proved require service.knows_sender_of(request) and flags.cover(service, roster)
   claim identical(result.service, service) and identical(result.flags, flags)
   claim identical(result.roster, roster) and result.request == request and result.level == level
 
+  proof flags_lead_all_the_way(service, roster, flags)
   preview = Preview(service.plan(request, roster, level))
   Search { service, flags, roster, request, level, preview }
 }

@@ -1,18 +1,17 @@
 // The feeds that are on the air and the subscriptions that are served. This keeps who sends to and
 // listens to each group. requests.stet changes them. A method that has the same name as one of
 // Network's is described there.
-part requests, room, proofs/room, proofs/service
+part requests, proofs/service
 
-import ./bandwidth { Load, Overload, Rate, Resize }
+import ./bandwidth { Load, Rate, Resize }
 import ./fabric {
-  CableFull, Fabric, Plan, Stream, a_feed_never_turns_back, a_route_runs_from_cable_to_cable,
-  shares_add_up, totals_compare, trimmed_flags_stay_rooted, only_its_listener_needs_a_downlink,
+  Branches, CableFull, Fabric, Plan, Stream, a_feed_never_turns_back,
+  a_route_runs_from_cable_to_cable, shares_add_up, totals_compare,
 }
 import ./forwarding { Feed, Group, Subscription }
 import ./listeners { Listeners }
 import ./ports { Port, PortMask }
 import ./priorities { Level, Roster, firm, is_below, level_of }
-import ./rivals { Search }
 import ./sources { Filter, Sources, asks_for }
 import ./tree { Device, Link, NoFreePort, Switch, a_device_has_one_cable }
 
@@ -50,11 +49,10 @@ internal type Service {
   // What's reserved on a link is what the tables really send over it.
   claim every link: Link { @fabric.ledger.reserved(link) == @traffic(link) }
   claim every link: Link { @traffic(link) <= @fabric.ledger.capacity(link) }
-  claim @fabric.are_flags_rooted()
-  // No call moves a cable, or makes room by changing its capacity. The two that can be asked for
-  // a new one each claim to change just that.
+  // No call moves a cable, or makes room by changing its capacity. `grant` claims to change just
+  // the one that it's asked to.
   claim every method { @keeps_cables_of(old self) }
-  claim every method except [grant, grant_over] { @keeps_capacities_of(old self) }
+  claim every method except [grant] { @keeps_capacities_of(old self) }
 
 // Where one packet went, nearest first.
 pub data Delivery { receivers: List<Device>, crossed: List<Link> }
@@ -195,8 +193,10 @@ internal fn Service.filter(self, listener: Device, group: Group) -> read Filter?
   (try @listeners.get(group)).filters.get(listener)
 }
 
+internal fn Service.listeners_to(self, group: Group) -> read Listeners? { @listeners.get(group) }
+
 // The devices whose subscriptions want a feed.
-fn Service.audience(self, feed: Feed) -> List<Device> {
+internal fn Service.audience(self, feed: Feed) -> List<Device> {
   claim every listener: Device {
     result.has(listener) == @wants(listener, feed.group, feed.source)
   }
@@ -207,6 +207,10 @@ fn Service.audience(self, feed: Feed) -> List<Device> {
 
 internal spec fn Service.wants(self, listener: Device, group: Group, source: Device) -> Bool {
   @listeners.get(group)?.filters.get(listener) is some(filter) and filter.wants(source)
+}
+
+internal spec fn Service.gets(self, listener: Device, feed: Feed) -> Bool {
+  @is_on_air(feed) and @wants(listener, feed.group, feed.source)
 }
 
 spec fn Service.singles_out(self, listener: Device, feed: Feed) -> Bool {
@@ -251,9 +255,17 @@ internal spec fn Service.keeps_other_rates(self, before: Service, feed: Feed) ->
 }
 
 // A feed needs its source's cable, and the route to each device that wants it.
-spec fn Service.needs(self, link: Link, feed: Feed) -> Bool {
+internal spec fn Service.needs(self, link: Link, feed: Feed) -> Bool {
   link.is_uplink_of(feed.source) or any listener: Device {
     @wants(listener, feed.group, feed.source) and @fabric.is_on_route(link, feed, listener)
+  }
+}
+
+internal spec fn Service.is_firmly_needed(self, link: Link, feed: Feed, roster: Roster) -> Bool {
+  link.is_uplink_of(feed.source) or any listener: Device {
+    @wants(listener, feed.group, feed.source)
+      and @fabric.is_on_route(link, feed, listener)
+      and not roster.has(Subscription { listener, group: feed.group })
   }
 }
 
@@ -272,9 +284,26 @@ internal spec fn Service.keeps_capacities_of(self, before: Service) -> Bool {
   }
 }
 
+internal spec fn Service.keeps_wiring_of(self, before: Service) -> Bool {
+  identical(@fabric.tree, before.fabric.tree) and every link: Link {
+    @fabric.ledger.capacity(link) == before.fabric.ledger.capacity(link)
+  }
+}
+
 // There's one more node, and nothing has changed for the others.
 internal spec fn Service.has_grown_from(self, before: Service) -> Bool {
   identical(@streams, before.streams)
     and identical(@listeners, before.listeners)
     and any capacity: Rate { @fabric.has_grown_from(before.fabric, capacity) }
+}
+
+// Any branch that has gone is one of the cuts.
+internal spec fn Service.has_only_lost(self, before: Service, cuts: [(Feed, Link)]) -> Bool {
+  every link: Link {
+    every feed: Feed {
+      if before.fabric.forwards(link, feed) {
+        @fabric.forwards(link, feed) or cuts.has((feed, link))
+      }
+    }
+  }
 }

@@ -24,7 +24,7 @@ proof fn a_new_cable_is_idle(
 }
 
 // `link` comes later than `earlier` on a listener's route.
-spec fn Fabric.is_downstream(
+internal spec fn Fabric.is_downstream(
   self,
   link: Link,
   earlier: Link,
@@ -169,7 +169,7 @@ proof fn a_lone_branch_serves_nobody_else(
   }
 }
 
-proof fn a_feed_leads_away_from_its_source(fabric: Fabric, feed: Feed, link: Link) {
+internal proof fn a_feed_leads_away_from_its_source(fabric: Fabric, feed: Feed, link: Link) {
   require fabric.is_routed(feed), fabric.forwards(link, feed)
   claim fabric.tree.leads_away(link, feed.source.node)
 }
@@ -229,106 +229,4 @@ proof fn every_branch_is_reached(fabric: Fabric, feed: Feed, crossed: [Link], li
   routes_share_their_beginning(fabric, feed, link)
   ranks_rise_along_a_path(fabric.tree, feed.source.node, above, link)
   every_branch_is_reached(fabric, feed, crossed, above)
-}
-
-proof fn a_flag_may_rise_to_those_past_it(
-  before: Fabric,
-  after: Fabric,
-  feed: Feed,
-  raised: Link,
-  level: Int,
-) {
-  require identical(after.tree, before.tree), before.are_flags_rooted(), before.is_routed(feed)
-  require before.flags.level(raised, feed) < level <= firm
-  require before.tree.is_device(before.tree.end(raised)) or every next: Link {
-    if before.tree.has_link(next) and before.tree.start(next) == before.tree.end(raised) {
-      before.flags.level(next, feed) >= level
-    }
-  }
-
-  require every link: Link {
-    every other: Feed {
-      after.flags.level(link, other)
-        == if link == raised and other == feed { level } else { before.flags.level(link, other) }
-    }
-  }
-
-  claim after.are_flags_rooted()
-
-  prove every link: Link {
-    if link != raised
-        and before.flags.level(link, feed) < firm
-        and before.tree.is_on_path(raised, feed.source.node, before.tree.end(link)) {
-      before.flags.level(link, feed) >= level
-    }
-  } by {
-    end = before.tree.end(link)
-    a_feed_leads_away_from_its_source(before, feed, link)
-    a_path_visits_a_node_once(before.tree, feed.source.node, end, raised, link)
-    a_device_is_a_dead_end(before.tree, raised, feed.source.node, end)
-    next = before.tree.link_after(raised, feed.source.node, end)
-    prove before.flags.level(next, feed) <= before.flags.level(link, feed)
-  }
-}
-
-proof fn flags_on_a_route_are_rooted(
-  before: Fabric,
-  after: Fabric,
-  feed: Feed,
-  listener: Device,
-  level: Int,
-) {
-  require identical(after.tree, before.tree), before.are_flags_rooted()
-  require after.has_lowered_flags(
-    before,
-    feed,
-    level,
-    link => after.is_on_route(link, feed, listener),
-  )
-  claim after.are_flags_rooted()
-
-  prove every link: Link {
-    every above: Link {
-      if after.is_on_route(link, feed, listener)
-          and after.tree.is_on_path(above, feed.source.node, after.tree.end(link)) {
-        after.is_on_route(above, feed, listener)
-      }
-    }
-  } by {
-    routes_share_their_beginning(after, feed, link)
-  }
-}
-
-// Every feed's branches lead back to its source, so the flags that are left on them still do.
-internal proof fn trimmed_flags_stay_rooted(before: Fabric, after: Fabric) {
-  require identical(after.tree, before.tree),
-    before.are_flags_rooted(),
-    after.has_trimmed_flags(before)
-  require every feed: Feed {
-    every link: Link {
-      if after.forwards(link, feed) {
-        after.tree.is_device(feed.source.node)
-          and (link.is_uplink_of(feed.source) or any listener: Device {
-            after.is_on_route(link, feed, listener) and every other: Link {
-              if after.is_on_route(other, feed, listener) { after.forwards(other, feed) }
-            }
-          })
-      }
-    }
-  }
-
-  claim after.are_flags_rooted()
-
-  prove every feed: Feed {
-    every link: Link {
-      every above: Link {
-        if after.forwards(link, feed)
-            and after.tree.is_on_path(above, feed.source.node, after.tree.end(link)) {
-          after.forwards(above, feed)
-        }
-      }
-    }
-  } by {
-    routes_share_their_beginning(after, feed, link)
-  }
 }

@@ -218,56 +218,6 @@ proof fn a_new_cable_frees_nobody(
   }
 }
 
-proof fn flags_change_no_load(
-  before: Service,
-  was_aside: fn(Subscription) -> Bool,
-  after: Service,
-  is_aside: fn(Subscription) -> Bool,
-  request: Request,
-  link: Link,
-) {
-  require after.differs_only_in_flags(before),
-    every other: Subscription { is_aside(other) == was_aside(other) }
-  claim after.load_after(request, link, is_aside) == before.load_after(request, link, was_aside)
-
-  sum_same(
-    after.feeds_after(request).keys(),
-    feed => before.would_use(request, link, feed, was_aside),
-    feed => after.would_use(request, link, feed, is_aside),
-  )
-}
-
-proof fn flags_change_no_hold_or_need(before: Service, after: Service, roster: Roster) {
-  require after.differs_only_in_flags(before)
-  claim is_as_it_was(after, before, roster)
-
-  prove every held, terms in roster {
-    every link: Link {
-      after.load_after(:subscribe(held, terms.sources), link, _ => false)
-        == before.load_after(:subscribe(held, terms.sources), link, _ => false)
-    }
-  } by {
-    flags_change_no_load(
-      before,
-      _ => false,
-      after,
-      _ => false,
-      :subscribe(held, terms.sources),
-      link,
-    )
-  }
-
-  prove every link: Link {
-    firm_load(after, roster, link) == firm_load(before, roster, link)
-  } by {
-    sum_same(
-      after.feeds.keys(),
-      feed => firm_use(before, roster, link, feed),
-      feed => firm_use(after, roster, link, feed),
-    )
-  }
-}
-
 proof fn a_hold_asks_for_something(service: Service, roster: Roster, held: Subscription) {
   require is_blocked(service, roster, held, _ => false)
   claim any source: Device {

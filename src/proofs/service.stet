@@ -1,7 +1,7 @@
 // The lemmas behind the service's claims.
 part of service
 
-proof fn a_feed_reaches_those_who_want_it(service: Service, feed: Feed) {
+internal proof fn a_feed_reaches_those_who_want_it(service: Service, feed: Feed) {
   claim every listener: Device {
     service.fabric.reaches(feed, listener)
       == (service.is_on_air(feed) and service.wants(listener, feed.group, feed.source))
@@ -94,5 +94,51 @@ internal proof fn a_request_that_adds_nothing_fits(
       service.feeds,
       feed => service.usage(link, feed),
     )
+  }
+}
+
+// A request that didn't fit still doesn't, if no feed would take up any less.
+internal proof fn a_lack_of_room_carries_over(
+  request: Request,
+  before: Service,
+  was_aside: fn(Subscription) -> Bool,
+  after: Service,
+  is_aside: fn(Subscription) -> Bool,
+) {
+  require before.knows_sender_of(request), not before.has_room_for(request, was_aside)
+  require every link: Link {
+    if before.fabric.tree.has_link(link) {
+      after.capacity_after(request, link) <= before.capacity_after(request, link)
+    }
+  }
+
+  require every link: Link {
+    every feed: Feed {
+      before.would_use(request, link, feed, was_aside)
+        <= after.would_use(request, link, feed, is_aside)
+    }
+  }
+
+  claim not after.has_room_for(request, is_aside)
+
+  prove every link: Link {
+    if before.load_after(request, link, was_aside) > before.capacity_after(request, link) {
+      after.load_after(request, link, is_aside) > after.capacity_after(request, link)
+    }
+  } by {
+    totals_compare(
+      before.feeds_after(request),
+      feed => before.would_use(request, link, feed, was_aside),
+      after.feeds_after(request),
+      feed => after.would_use(request, link, feed, is_aside),
+    )
+    if not before.fabric.tree.has_link(link) {
+      totals_compare(
+        before.feeds_after(request),
+        feed => before.would_use(request, link, feed, was_aside),
+        SpecSet<Feed>(),
+        _ => 0,
+      )
+    }
   }
 }

@@ -1,0 +1,149 @@
+// Why the flags lead to every listener who can give way, at each stage of their lives.
+part of flags
+
+internal proof fn flags_lead_all_the_way(service: Service, roster: Roster, flags: Flags) {
+  require flags.cover(service, roster)
+  claim every listener: Device {
+    every feed: Feed {
+      every link: Link {
+        if service.gets(listener, feed) and service.fabric.is_on_route(link, feed, listener) {
+          flags.level(link, feed) <= level_of(roster, Subscription { listener, group: feed.group })
+        }
+      }
+    }
+  } by {
+    a_route_runs_from_cable_to_cable(service.fabric, feed, listener)
+  }
+}
+
+proof fn flags_on_a_route_are_rooted(
+  service: Service,
+  before: Flags,
+  after: Flags,
+  feed: Feed,
+  listener: Device,
+  level: Int,
+) {
+  spec fabric = service.fabric
+
+  require before.are_rooted(fabric), service.gets(listener, feed)
+  require after.have_fallen(before, feed, level, link => fabric.is_on_route(link, feed, listener))
+
+  claim after.are_rooted(fabric)
+
+  prove every link: Link {
+    if fabric.is_on_route(link, feed, listener) { fabric.forwards(link, feed) }
+  }
+
+  prove every link: Link {
+    every above: Link {
+      if fabric.is_on_route(link, feed, listener)
+          and fabric.tree.is_on_path(above, feed.source.node, fabric.tree.end(link)) {
+        fabric.is_on_route(above, feed, listener)
+      }
+    }
+  } by {
+    routes_share_their_beginning(fabric, feed, link)
+  }
+}
+
+proof fn a_stale_flag_hides_nobody(
+  service: Service,
+  roster: Roster,
+  before: Flags,
+  after: Flags,
+  feed: Feed,
+  stale: Link,
+  level: Level,
+) {
+  spec tree = service.fabric.tree
+
+  require before.cover(service, roster), before.level(stale, feed) < level
+  require after.has_changed(before, stale, feed, level)
+  require if tree.is_device(tree.end(stale)) {
+    listener = Device { node: tree.end(stale) }
+    level_of(roster, Subscription { listener, group: feed.group }) >= level
+  } else {
+    every next: Link {
+      if tree.has_link(next) and tree.start(next) == tree.end(stale) {
+        before.level(next, feed) >= level
+      }
+    }
+  }
+
+  claim after.cover(service, roster)
+
+  a_feed_reaches_those_who_want_it(service, feed)
+  prove every link: Link {
+    if link != stale
+        and before.level(link, feed) < firm
+        and tree.is_on_path(stale, feed.source.node, tree.end(link)) {
+      before.level(link, feed) >= level
+    }
+  } by {
+    end = tree.end(link)
+    a_feed_leads_away_from_its_source(service.fabric, feed, link)
+    a_path_visits_a_node_once(tree, feed.source.node, end, stale, link)
+    a_device_is_a_dead_end(tree, stale, feed.source.node, end)
+    next = tree.link_after(stale, feed.source.node, end)
+    prove before.level(next, feed) <= before.level(link, feed)
+  }
+
+  prove after.are_rooted(service.fabric)
+  prove every listener: Device {
+    if service.gets(listener, feed) { after.lead_to(listener, feed, roster) }
+  } by {
+    a_route_runs_from_cable_to_cable(service.fabric, feed, listener)
+  }
+}
+
+// Every feed's branches lead back to its source, so the flags that are left on them still do.
+internal proof fn flags_outlast_cuts(
+  before: Service,
+  earlier: Flags,
+  service: Service,
+  flags: Flags,
+  roster: Roster,
+  cuts: [(Feed, Link)],
+) {
+  spec fabric = service.fabric
+
+  require identical(fabric.tree, before.fabric.tree), earlier.cover(before, roster)
+  require service.has_only_lost(before, cuts), flags.have_lost(earlier, fabric, cuts)
+
+  claim flags.cover_all_but(service, roster, (listener, feed) => not before.gets(listener, feed))
+
+  prove every feed: Feed {
+    every link: Link {
+      every above: Link {
+        if fabric.forwards(link, feed)
+            and fabric.tree.is_on_path(above, feed.source.node, fabric.tree.end(link)) {
+          fabric.forwards(above, feed)
+        }
+      }
+    }
+  } by {
+    routes_share_their_beginning(fabric, feed, link)
+  }
+
+  prove flags.are_rooted(fabric)
+  prove every listener: Device {
+    every feed: Feed {
+      if service.gets(listener, feed) { fabric.forwards(listener.downlink(), feed) }
+    }
+  } by {
+    a_feed_reaches_those_who_want_it(service, feed)
+  }
+}
+
+internal proof fn flags_outlast_a_new_cable(
+  before: Service,
+  after: Service,
+  roster: Roster,
+  flags: Flags,
+) {
+  require after.has_grown_from(before), flags.cover(before, roster)
+  claim flags.cover(after, roster)
+
+  prove flags.are_rooted(after.fabric)
+}
