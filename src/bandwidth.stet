@@ -102,15 +102,19 @@ internal fn Ledger.check(self, demands: Demands, resize: Resize?) fails Overload
   }
 
   for link, extra in demands {
-    needed = @load(link).reserved + extra
-    if needed > @resized_capacity(link, resize) { fail Overload { link, needed } }
+    if @overload(link, extra, resize) is some(overload) { fail overload }
   }
 }
 
-internal fn Ledger.has_room(self, link: Link, extra: i128, resize: Resize?) -> Bool {
-  claim result == (@reserved(link) + extra <= @capacity_after(link, resize))
+// What a link would have to carry with this much more, or none if that fits.
+internal fn Ledger.overload(self, link: Link, extra: i128, resize: Resize?) -> Overload? {
+  claim (result is none) == (@reserved(link) + extra <= @capacity_after(link, resize))
+  claim if result is some(overload) {
+    overload.link == link and overload.needed == @reserved(link) + extra
+  }
 
-  @load(link).reserved + extra <= @resized_capacity(link, resize)
+  needed = @load(link).reserved + extra
+  if needed > @resized_capacity(link, resize) { Overload { link, needed } } else { none }
 }
 
 spec fn Ledger.is_overloaded_by(self, link: Link, extra: i128, resize: Resize?) -> Bool {

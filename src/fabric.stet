@@ -350,37 +350,6 @@ internal fn Fabric.upstream_of(self, link: Link, feed: Feed) -> Link {
   @tree.link_into(@tree.ends(link).from, feed.source)
 }
 
-// The first link that `is_full` on the way from a listener toward a source. The walk ends at any
-// link that's been seen, and the source's own has to be one of those.
-internal fn Fabric.first_full_link(
-  self,
-  stream: Stream,
-  listener: Device,
-  edit seen: Set<Link>,
-  is_full: pure fn(Link) -> Bool,
-) -> Link? {
-  spec feed = stream.feed
-
-  proved require @has_source_of(stream)
-    and @may_listen(listener, feed)
-    and seen.has(feed.source.uplink())
-  claim terminates
-  claim seen.has(feed.source.uplink())
-  claim if result is some(full) { @is_on_route(full, feed, listener) and is_full(full) }
-
-  var link = listener.downlink()
-  proof a_route_runs_from_cable_to_cable(self, feed, listener)
-  while seen.add(link) {
-    decreases @tree.rank(link)
-    invariant @is_on_route(link, feed, listener) and seen.has(feed.source.uplink())
-
-    if is_full(link) { return link }
-    link = @upstream_of(link, stream.feed)
-  }
-
-  none
-}
-
 // Fails as `apply` would, without making any change.
 internal fn Fabric.check(self, plan: Plan) fails CableFull {
   claim if succeeds {

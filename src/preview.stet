@@ -31,7 +31,8 @@ internal fn Fabric.will_carry(self, preview: Preview, link: Link, feed: Feed) ->
 internal fn Fabric.overloaded_links(self, plan: Plan) -> List<Link> {
   claim every link: Link { result.has(link) == @is_overloaded_by(plan, link) }
 
-  plan.demands.keys().filter(link => not @ledger.has_room(link, plan.demands[link], plan.resize))
+  plan.demands.keys()
+    .filter(link => @ledger.overload(link, plan.demands[link], plan.resize) is not none)
 }
 
 // Cuts a stream from those of the links that are spare.

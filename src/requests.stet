@@ -461,58 +461,3 @@ internal spec fn Service.are_rivals(
     }
   }
 }
-
-internal fn Service.first_full_firm_link(self, stream: Stream, roster: Roster) -> Link? {
-  proved require @fabric.has_source_of(stream)
-  claim terminates
-  claim if result is some(link) {
-    @is_firmly_needed(link, stream.feed, roster)
-      and @fabric.tree.has_link(link)
-      and @traffic_with(stream, link) > @fabric.ledger.capacity(link)
-      and stream.rate > @rate(stream.feed)
-  }
-
-  Feed { source, group } = stream.feed
-  if @stream(stream.feed) is some(present) and stream.rate <= present.rate { return none }
-  if @is_too_full_for(stream, source.uplink()) { return source.uplink() }
-  listeners = try @listeners_to(group)
-  var seen = Set.of([source.uplink()])
-
-  // Trying only the first eighth adds little to an announcement that fits. If the full link comes
-  // later, planning all of the routes costs only a few times more than getting to it would.
-  for at in 0..listeners.candidate_count(source).ceil_div(8) {
-    invariant seen.has(source.uplink())
-
-    listener = listeners.filters.key_at(at)
-    if not listeners.filters[listener].wants(source)
-        or roster.has(Subscription { listener, group }) {
-      continue
-    }
-
-    prove @wants(listener, stream.feed.group, stream.feed.source)
-    full =
-      @fabric.first_full_link(stream, listener, edit seen, link => @is_too_full_for(stream, link))
-    if full is not none { return full }
-  }
-
-  none
-}
-
-fn Service.is_too_full_for(self, stream: Stream, link: Link) -> Bool {
-  claim result == (@traffic_with(stream, link) > @fabric.ledger.capacity(link))
-
-  @load_with(stream, link) > @load(link).capacity
-}
-
-// What a link would carry with this stream, in place of its feed at any other rate.
-internal fn Service.load_with(self, stream: Stream, link: Link) -> i128 {
-  claim result == @traffic_with(stream, link)
-
-  total = i128(@load(link).reserved) + stream.rate
-  if not @fabric.carries(link, stream.feed) { return total }
-  total - (@stream(stream.feed) else panic("only a feed that's on the air has branches")).rate
-}
-
-internal spec fn Service.traffic_with(self, stream: Stream, link: Link) -> Int {
-  @fabric.ledger.reserved(link) + stream.rate - @usage(link, stream.feed)
-}

@@ -1,12 +1,12 @@
 // Grants a request, and makes room for it if it has to by ending the lower priorities in its way.
 part proofs/room
 
-import ./bandwidth { Overload }
-import ./fabric { Branches, CableFull, Stream, totals_compare }
-import ./flags { Flags, flags_lead_all_the_way, flags_outlast_cuts }
+import ./fabric { Branches, CableFull, totals_compare }
+import ./flags { Flags, flags_outlast_cuts }
 import ./forwarding { Feed, Subscription }
 import ./priorities { Level, Roster, firm, level_of }
 import ./rivals { Search }
+import ./screening { screen }
 import ./service { Request, Service }
 import ./tree { Device, Link }
 
@@ -151,17 +151,4 @@ fn set_aside(edit service: Service, rivals: Set<Subscription>) -> Branches {
   }
 
   cuts
-}
-
-// Refuses an announcement before all of its routes are planned, if nobody can give way on the first
-// link that's too full for its source or a firm listener. Its plan would have named the same link.
-fn screen(service: Service, edit flags: Flags, roster: Roster, stream: Stream) fails CableFull {
-  link = service.first_full_firm_link(stream, roster) else return
-  for feed in flags.feeds_below(link, firm) {
-    flags.refresh(service, roster, feed, Set.of([link]), firm)
-  }
-
-  if flags.feeds_below(link, firm).is_empty() {
-    fail service.fabric.explain(Overload { link, needed: service.load_with(stream, link) }, none)
-  }
 }

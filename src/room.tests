@@ -1,3 +1,4 @@
+import ./fabric { Stream }
 import ./forwarding { Group }
 import ./priorities { Terms }
 
@@ -10,6 +11,7 @@ test "a request's rivals are those behind a full cable, and a feed stays for any
   right = service.add_device("right", wings, 100)
   desk = service.add_device("desk", wings, 100)
   _ = service.grant(:announce(Stream { feed: Feed { source: camera, group: Group(1) }, rate: 60 }))
+
   var roster = Roster()
   for turn, listener in [near, left, right] {
     terms = Terms { sources: :all, priority: turn + 1, turn }

@@ -1,4 +1,4 @@
-// Why the rivals that are found are all that a request has to set aside.
+// Why a request fits once its rivals have been set aside.
 part of room
 
 spec fn has_set_aside(
@@ -47,48 +47,4 @@ proof fn without_its_rivals_a_request_fits(
       )
     }
   }
-}
-
-proof fn an_unflagged_link_loses_nothing(
-  service: Service,
-  stream: Stream,
-  flags: Flags,
-  roster: Roster,
-  link: Link,
-) {
-  spec request = Request.announce(stream)
-
-  require flags.cover(service, roster), service.is_firmly_needed(link, stream.feed, roster)
-  require every feed: Feed { flags.level(link, feed) == firm }
-
-  claim service.load_after(request, link, other => level_of(roster, other) < firm)
-    == service.traffic_with(stream, link)
-
-  flags_lead_all_the_way(service, roster, flags)
-  feeds = service.feeds_after(request)
-  totals_compare(
-    feeds,
-    feed => service.usage(link, feed),
-    service.feeds,
-    feed => service.usage(link, feed),
-  )
-  totals_compare(
-    service.feeds,
-    feed => service.usage(link, feed),
-    feeds,
-    feed => service.usage(link, feed),
-  )
-  prove feeds.keys().has(stream.feed)
-  at = feeds.keys().find(stream.feed) else return
-  prove every feed: Feed {
-    service.would_use(request, link, feed, other => level_of(roster, other) < firm)
-      == if feed == stream.feed { stream.rate } else { service.usage(link, feed) }
-  }
-
-  sum_differs_at(
-    feeds.keys(),
-    at,
-    feed => service.would_use(request, link, feed, other => level_of(roster, other) < firm),
-    feed => service.usage(link, feed),
-  )
 }
