@@ -307,6 +307,10 @@ internal spec fn Request.resizing(self) -> Resize? {
   if self is :resize(resize) { resize } else { none }
 }
 
+internal spec fn Request.subscription(self) -> Subscription? {
+  if self is :subscribe(own, _) { own } else { none }
+}
+
 internal spec fn Service.capacity_after(self, request: Request, link: Link) -> Int {
   @fabric.ledger.capacity_after(link, request.resizing())
 }
@@ -384,18 +388,25 @@ internal spec fn Service.has_granted(
   request: Request,
   is_aside: fn(Subscription) -> Bool,
 ) -> Bool {
+  @has_wiring_and_rates_after(before, request) and every listener: Device {
+    every feed: Feed {
+      @wants(listener, feed.group, feed.source)
+        == (before.would_want(request, listener, feed)
+          and not request.sets_aside(listener, feed, is_aside))
+    }
+  }
+}
+
+internal spec fn Service.has_wiring_and_rates_after(
+  self,
+  before: Service,
+  request: Request,
+) -> Bool {
   identical(@fabric.tree, before.fabric.tree)
     and (every link: Link {
       @fabric.ledger.capacity(link) == before.capacity_after(request, link)
     })
     and (every feed: Feed { @rate(feed) == before.would_rate(request, feed) })
-    and every listener: Device {
-      every feed: Feed {
-        @wants(listener, feed.group, feed.source)
-          == (before.would_want(request, listener, feed)
-            and not request.sets_aside(listener, feed, is_aside))
-      }
-    }
 }
 
 // The plan puts each feed where it would be needed, and reserves what they would come to.
