@@ -54,6 +54,9 @@ internal fn Search.new(
 
 internal fn Search.suspects(self) -> Suspects {
   claim @has_suspects(result)
+  claim every _, links in result {
+    every link in links { @service.fabric.tree.has_link(link) }
+  }
 
   full = @service.fabric.overloaded_links(@preview.plan)
   var branches = List<(Feed, Link)>()
@@ -96,8 +99,11 @@ fn Search.in_flag_order(self, full: [Link], feeds: Set<Feed>) -> List<Feed> {
 internal fn Search.rivals(self, suspects: Suspects) -> Set<Subscription> fails CableFull {
   proved require @has_suspects(suspects)
   claim terminates
-  claim if succeeds { @service.are_rivals(result, @request, @roster, @level) }
-  claim succeeds == @service.has_room_for(@request, other => level_of(@roster, other) < @level)
+  claim if succeeds {
+    @service.are_rivals(result, @request, @roster, @level)
+      and @service.has_room_for(@request, other => level_of(@roster, other) < @level)
+  }
+
   claim if fails CableFull(full) {
     @service.fabric.is_true_refusal(
       full,

@@ -50,7 +50,11 @@ internal fn admit(
 
   if request is :announce(stream) { screen(service, edit flags, roster, stream) }
   grant(edit service, edit flags, proof_only(roster), request) catch full {
-    if roster.is_empty() { fail full }
+    if roster.is_empty() {
+      proof with_no_priorities_nobody_gives_way(service, request, roster, level)
+      fail full
+    }
+
     return grant_over_rivals(edit service, edit flags, roster, request, level)
   }
 
@@ -77,6 +81,14 @@ fn grant_over_rivals(
   level: Level,
 ) -> Set<Subscription> fails CableFull {
   proved require service.knows_sender_of(request) and flags.cover(service, roster)
+  claim if succeeds {
+    service.has_granted(old service, request, other => result.has(other))
+      and flags.cover_all_but(
+        service,
+        roster,
+        (listener, feed) => not (old service).gets(listener, feed),
+      )
+  }
 
   rivals = find_rivals(service, edit flags, roster, request, level)
   cuts = set_aside(edit service, rivals)

@@ -45,7 +45,16 @@ proof fn a_switch_needs_what_it_passes_on(search: Search, feed: Feed, link: Link
     routes_share_their_beginning(fabric, feed, next)
   }
 
-  claim every listener: Device {
+  claim if search.would_keep(link, feed) and not link.is_uplink_of(feed.source) {
+    any next: Link {
+      fabric.tree.has_link(next)
+        and fabric.tree.start(next) == fabric.tree.end(link)
+        and search.will_forward(next, feed)
+        and search.would_keep(next, feed)
+    }
+  }
+
+  prove every listener: Device {
     if search.service.would_want(search.request, listener, feed)
         and fabric.is_on_route(link, feed, listener) {
       any next: Link {

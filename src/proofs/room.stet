@@ -48,3 +48,22 @@ proof fn without_its_rivals_a_request_fits(
     }
   }
 }
+
+proof fn with_no_priorities_nobody_gives_way(
+  service: Service,
+  request: Request,
+  roster: Roster,
+  level: Level,
+) {
+  require roster.is_empty()
+  claim every link: Link {
+    service.least_load(request, link, roster, level)
+      == service.load_after(request, link, _ => false)
+  } by {
+    sum_same(
+      service.feeds_after(request).keys(),
+      feed => service.would_use(request, link, feed, other => level_of(roster, other) < level),
+      feed => service.would_use(request, link, feed, _ => false),
+    )
+  }
+}
