@@ -46,7 +46,7 @@ fn Network.change(edit self, request: Request, level: Level, is_repeat: Bool = f
         @turns += 1
         turn = if is_repeat { @roster[subscription].turn } else { @turns }
         @roster.put(subscription, Terms { sources, priority, turn })
-        @flags.plant_for(@service, subscription, level)
+        @flags.plant_for(@service, subscription, priority)
       } else {
         @roster.swap_remove(subscription)
       }

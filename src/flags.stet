@@ -22,7 +22,8 @@ import ./fabric {
   routes_share_their_beginning,
 }
 import ./forwarding { Feed, Subscription }
-import ./priorities { Level, Roster, firm, is_below, level_of }
+import ./priorities { Level, Priority, Roster, firm, is_below, level_of }
+import ./orders { after_removing, picking_in_order_is_filtering }
 import ./service { Service, a_feed_reaches_those_who_want_it }
 import ./tree {
   Device, Link, a_device_is_a_dead_end, a_path_has_its_beginning, a_path_visits_a_node_once, root,
@@ -72,30 +73,51 @@ internal fn Flags.feeds_below(self, link: Link, level: Level) -> List<Feed> {
 // Those of the feeds that have a flag on this link, in the order of their flags. It goes through
 // whichever there are fewer of.
 internal fn Flags.in_order(self, link: Link, feeds: Set<Feed>) -> List<Feed> {
+  claim result == @order(link).filter(feed => feeds.has(feed))
+
   levels = (@links.get(link) else return []).levels
   if levels.size <= feeds.size { return levels.keys().filter(feed => feeds.has(feed)) }
-  feeds.filter_map(feed => levels.position(feed)).sorted().map(at => levels.key_at(at))
+  positions = feeds.filter_map(feed => levels.position(feed)).sorted()
+  proof positions_are_distinct(levels, feeds.keys())
+  prove every at in 0..levels.size { positions.has(at) == feeds.has(levels.keys()[at]) }
+  proof picking_in_order_is_filtering(levels.keys(), positions, feed => feeds.has(feed))
+  positions.map(at => levels.key_at(at))
 }
 
 // Flags the routes of a subscription that has just been served.
-internal fn Flags.plant_for(edit self, service: Service, own: Subscription, level: Level) {
+internal fn Flags.plant_for(edit self, service: Service, own: Subscription, priority: Priority) {
   proved require @are_rooted(service.fabric)
   claim terminates
   claim @are_rooted(service.fabric) and @are_no_higher_than(old self)
   claim every feed: Feed {
     if feed.group == own.group and service.gets(own.listener, feed) {
-      @level(own.listener.downlink(), feed) <= level
+      @level(own.listener.downlink(), feed) <= priority
     }
+  }
+
+  claim every link: Link {
+    @order(link) == order_after_planting(
+      (old self).order(link),
+      link,
+      service.fabric,
+      own,
+      service.granted(own.listener, own.group),
+    )
   }
 
   sources = service.granted(own.listener, own.group)
   for done, source in sources {
     invariant @are_rooted(service.fabric) and @are_no_higher_than(old self)
     invariant every earlier in sources[..done] {
-      @level(own.listener.downlink(), Feed { source: earlier, group: own.group }) <= level
+      @level(own.listener.downlink(), Feed { source: earlier, group: own.group }) <= priority
     }
 
-    @plant_along(service, Feed { source, group: own.group }, own.listener, level)
+    invariant every link: Link {
+      @order(link)
+        == order_after_planting((old self).order(link), link, service.fabric, own, sources[..done])
+    }
+
+    @plant_along(service, Feed { source, group: own.group }, own.listener, priority)
   }
 }
 
@@ -108,11 +130,18 @@ internal fn Flags.plant_for_audience(edit self, service: Service, feed: Feed, ro
     if service.gets(listener, feed) { @lead_to(listener, feed, roster) }
   }
 
+  claim @have_gained(old self, feed, link => any listener: Device {
+    service.gets(listener, feed) and may_give_way_over(link, feed, listener, service, roster)
+  })
+
   if roster.is_empty() { return }
   audience = service.audience(feed)
   for done, listener in audience {
     invariant @are_rooted(service.fabric) and @are_no_higher_than(old self)
     invariant every earlier in audience[..done] { @lead_to(earlier, feed, roster) }
+    invariant @have_gained(old self, feed, link => any earlier in audience[..done] {
+      may_give_way_over(link, feed, earlier, service, roster)
+    })
 
     terms = roster.get(Subscription { listener, group: feed.group }) else continue
     @plant_along(service, feed, listener, terms.priority)
@@ -120,7 +149,7 @@ internal fn Flags.plant_for_audience(edit self, service: Service, feed: Feed, ro
 }
 
 // Flags one route, as far back as it's that low already.
-fn Flags.plant_along(edit self, service: Service, feed: Feed, listener: Device, level: Level) {
+fn Flags.plant_along(edit self, service: Service, feed: Feed, listener: Device, level: Priority) {
   spec fabric = service.fabric
 
   proved require @are_rooted(fabric) and service.gets(listener, feed)
@@ -130,6 +159,8 @@ fn Flags.plant_along(edit self, service: Service, feed: Feed, listener: Device, 
 
   claim @have_fallen(old self, feed, level, link => fabric.is_on_route(link, feed, listener))
   claim @level(listener.downlink(), feed) <= level
+
+  claim @have_gained(old self, feed, link => fabric.is_on_route(link, feed, listener))
 
   var link = listener.downlink()
   proof a_route_runs_from_cable_to_cable(fabric, feed, listener)
@@ -142,6 +173,7 @@ fn Flags.plant_along(edit self, service: Service, feed: Feed, listener: Device, 
       level,
       exit => fabric.is_downstream(exit, link, feed, listener),
     )
+    invariant @have_gained(old self, feed, exit => fabric.is_downstream(exit, link, feed, listener))
 
     @set(link, feed, level)
     if link == feed.source.uplink() { return }
@@ -171,17 +203,19 @@ internal fn Flags.refresh(
 
   proved require @cover(service, roster) and every link in links { fabric.tree.has_link(link) }
   claim terminates
-  claim @cover(service, roster)
+  claim @cover(service, roster) and @have_order_of(old self)
 
   tree = service.fabric.tree
   var seen = Set<Link>()
   for start in links {
-    invariant @cover(service, roster) and every link in seen { tree.has_link(link) }
+    invariant @cover(service, roster) and @have_order_of(old self)
+    invariant every link in seen { tree.has_link(link) }
 
     var path: List<Link> = [start]
     while path.last() is some(link) {
       decreases 2 * (tree.link_count() - seen.size) + path.size
-      invariant @cover(service, roster) and every other in seen { tree.has_link(other) }
+      invariant @cover(service, roster) and @have_order_of(old self)
+      invariant every other in seen { tree.has_link(other) }
 
       proof pigeonhole_in_range(seen.keys(), other => other.index, 0, tree.link_count())
       end = tree.ends(link).to
@@ -211,9 +245,16 @@ internal fn Flags.refresh(
 internal fn Flags.drop(edit self, fabric: Fabric, cuts: [(Feed, Link)]) {
   claim @have_lost(old self, fabric, cuts)
 
+  claim every link: Link {
+    @order(link) == order_after_cuts((old self).order(link), link, fabric, cuts)
+  }
+
   if @links.is_empty() { return }
   for done, (feed, link) in cuts {
     invariant @have_lost(old self, fabric, cuts[..done])
+    invariant every other: Link {
+      @order(other) == order_after_cuts((old self).order(other), other, fabric, cuts[..done])
+    }
 
     if not fabric.carries(link, feed) { @remove(link, feed) }
   }
@@ -222,11 +263,21 @@ internal fn Flags.drop(edit self, fabric: Fabric, cuts: [(Feed, Link)]) {
 fn Flags.set(edit self, link: Link, feed: Feed, level: Level) {
   claim @has_changed(old self, link, feed, level)
 
+  claim every other: Link {
+    before = (old self).order(other)
+    @order(other) == if other == link and not before.has(feed) { before + [feed] } else { before }
+  }
+
   @links.get_or_insert(link, LinkFlags {}).set(feed, level)
 }
 
 fn Flags.remove(edit self, link: Link, feed: Feed) {
   claim @has_changed(old self, link, feed, firm)
+
+  claim every other: Link {
+    before = (old self).order(other)
+    @order(other) == if other == link { after_removing(before, feed) } else { before }
+  }
 
   edit flags = @links.get(link) else return
   flags.remove(feed)
@@ -234,11 +285,15 @@ fn Flags.remove(edit self, link: Link, feed: Feed) {
 }
 
 fn LinkFlags.set(edit self, feed: Feed, level: Level) {
+  claim @levels.keys() == (old @levels).keys() + if (old @levels).has(feed) { [] } else { [feed] }
+
   if @levels.put(feed, level) is some(replaced) { unfile(edit @filed, replaced, feed) }
   @filed.get_or_insert(level, Set()).add(feed)
 }
 
 fn LinkFlags.remove(edit self, feed: Feed) {
+  claim @levels.keys() == after_removing((old @levels).keys(), feed)
+
   if @levels.swap_remove(feed) is some(removed) { unfile(edit @filed, removed, feed) }
 }
 
@@ -295,6 +350,34 @@ internal spec fn Flags.are_rooted(self, fabric: Fabric) -> Bool {
 internal spec fn Flags.are_no_higher_than(self, before: Flags) -> Bool {
   every link: Link {
     every feed: Feed { @level(link, feed) <= before.level(link, feed) }
+  }
+}
+
+// The feeds that have a flag on a link, at any level, in the order of their flags.
+internal spec fn Flags.order(self, link: Link) -> [Feed] {
+  opaque
+
+  claim every feed: Feed { result.has(feed) or @level(link, feed) == firm }
+
+  if @links.get(link) is some(flags) { flags.levels.keys() } else { [] }
+}
+
+// They have the same flags in the same order, though their levels may differ.
+internal spec fn Flags.have_order_of(self, other: Flags) -> Bool {
+  every link: Link { @order(link) == other.order(link) }
+}
+
+// The chosen links each have a flag for the feed, which comes last if it's new.
+internal spec fn Flags.have_gained(
+  self,
+  before: Flags,
+  feed: Feed,
+  is_chosen: fn(Link) -> Bool,
+) -> Bool {
+  every link: Link {
+    earlier = before.order(link)
+    @order(link)
+      == if is_chosen(link) and not earlier.has(feed) { earlier + [feed] } else { earlier }
   }
 }
 

@@ -32,9 +32,11 @@ fn Wings.grant(edit self, request: service.Request) {
   @flags.drop(@service.fabric, cuts)
 }
 
-fn Wings.serve(edit self, listener: Device, level: Level) {
+fn Wings.serve(edit self, listener: Device, priority: Priority?) {
   @grant(:subscribe(Subscription { listener, group }, :all))
-  @flags.plant_for(@service, Subscription { listener, group }, level)
+  if priority is some(given) {
+    @flags.plant_for(@service, Subscription { listener, group }, given)
+  }
 }
 
 fn Wings.flagged(self) -> List<Link> {
@@ -44,7 +46,7 @@ fn Wings.flagged(self) -> List<Link> {
 test "a route's flags outlast a change of rate, and go with their branches" {
   var w = Wings()
   w.serve(w.left, 1)
-  w.serve(w.right, firm)
+  w.serve(w.right, none)
   w.grant(:announce(Stream { feed: w.feed, rate: 70 }))
   expect w.flagged() == [w.feed.source.uplink(), w.trunk, w.left.downlink()]
 

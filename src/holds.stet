@@ -3,7 +3,7 @@
 part proofs/holds
 
 import ./fabric { CableFull, totals_compare }
-import ./flags { Flags, flags_outlast_cuts }
+import ./flags { Flags, flags_outlast_cuts, order_after_planting }
 import ./forwarding { Feed, Subscription }
 import ./priorities {
   Changes, Roster, has_no_ties, in_rank_order, is_in_rank_order, level_of, outranks,
@@ -195,6 +195,9 @@ fn flag_the_served(
   }))
 
   claim flags.cover(service, roster)
+  claim every link: Link {
+    flags.order(link) == order_after_serving((old flags).order(link), link, service, held, line)
+  }
 
   for done, next in line {
     invariant flags.cover_all_but(
@@ -202,6 +205,10 @@ fn flag_the_served(
       roster,
       (listener, feed) => is_in_line_from(line, done, Subscription { listener, group: feed.group }),
     )
+    invariant every link: Link {
+      flags.order(link)
+        == order_after_serving((old flags).order(link), link, service, held, line[..done])
+    }
 
     if not held.has(next) { flags.plant_for(service, next, roster[next].priority) }
   }

@@ -147,3 +147,63 @@ internal proof fn flags_outlast_a_new_cable(
 
   prove flags.are_rooted(after.fabric)
 }
+
+internal spec fn may_give_way_over(
+  link: Link,
+  feed: Feed,
+  listener: Device,
+  service: Service,
+  roster: Roster,
+) -> Bool {
+  roster.has(Subscription { listener, group: feed.group })
+    and service.fabric.is_on_route(link, feed, listener)
+}
+
+// A link's order once a subscription's routes from these sources have been flagged.
+internal spec fn order_after_planting(
+  order: [Feed],
+  link: Link,
+  fabric: Fabric,
+  own: Subscription,
+  sources: [Device],
+) -> [Feed] {
+  source = sources.last() else return order
+  earlier = order_after_planting(order, link, fabric, own, sources[..sources.size - 1])
+  feed = Feed { source, group: own.group }
+  if fabric.is_on_route(link, feed, own.listener) and not earlier.has(feed) {
+    earlier + [feed]
+  } else {
+    earlier
+  }
+}
+
+internal spec fn order_after_cuts(
+  order: [Feed],
+  link: Link,
+  fabric: Fabric,
+  cuts: [(Feed, Link)],
+) -> [Feed] {
+  claim order.size > 0 or result.size == 0
+
+  (feed, cut) = cuts.last() else return order
+  earlier = order_after_cuts(order, link, fabric, cuts[..cuts.size - 1])
+  if cut == link and not fabric.forwards(link, feed) {
+    after_removing(earlier, feed)
+  } else {
+    earlier
+  }
+}
+
+proof fn positions_are_distinct(levels: Map<Feed, Level>, feeds: [Feed]) {
+  require feeds.all_distinct(feed => feed)
+  decreases feeds.size
+  claim feeds.filter_map(feed => levels.position(feed)).all_distinct(at => at)
+
+  if feeds.last() is some(last) {
+    earlier = feeds[..feeds.size - 1]
+    positions_are_distinct(levels, earlier)
+    if levels.position(last) is some(at) {
+      prove not earlier.filter_map(feed => levels.position(feed)).has(at)
+    }
+  }
+}

@@ -230,3 +230,23 @@ internal proof fn a_hold_asks_for_something(service: Service, roster: Roster, he
 spec fn is_in_line_from(line: [Subscription], start: Int, subscription: Subscription) -> Bool {
   any at, other in line { at >= start and other == subscription }
 }
+
+// A link's order of flags once each subscription in the line that's served has been flagged.
+spec fn order_after_serving(
+  order: [Feed],
+  link: Link,
+  service: Service,
+  held: Set<Subscription>,
+  line: [Subscription],
+) -> [Feed] {
+  last = line.last() else return order
+  earlier = order_after_serving(order, link, service, held, line[..line.size - 1])
+  if held.has(last) { return earlier }
+  order_after_planting(
+    earlier,
+    link,
+    service.fabric,
+    last,
+    service.granted(last.listener, last.group),
+  )
+}
