@@ -486,8 +486,8 @@ internal spec fn Fabric.has_followed(self, before: Fabric, plan: Plan) -> Bool {
   }
 }
 
-// The link that a refusal names can't carry its `load`, and the refusal's three figures are right.
-// If the cable is being resized, that's the direction that needs more.
+// The link that a refusal names can't carry its `load`, and the refusal's names and figures are
+// right. If the cable is being resized, that's the direction that needs more.
 internal spec fn Fabric.is_true_refusal(
   self,
   full: CableFull,
@@ -498,6 +498,8 @@ internal spec fn Fabric.is_true_refusal(
     and full.needed > full.capacity
     and full.capacity == @ledger.capacity_after(full.link, resize)
     and full.reserved == @ledger.reserved(full.link)
+    and full.from == @tree.name_of(@tree.start(full.link))
+    and full.to == @tree.name_of(@tree.end(full.link))
     and is_fuller_direction(full.link, full.needed, load(full.link.reversed()), resize)
 }
 

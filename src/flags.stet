@@ -18,15 +18,16 @@
 part proofs/flags
 
 import ./fabric {
-  Fabric, a_feed_leads_away_from_its_source, a_route_runs_from_cable_to_cable,
-  routes_share_their_beginning,
+  Fabric, a_feed_leads_away_from_its_source, a_feed_never_turns_back,
+  a_route_runs_from_cable_to_cable, routes_share_their_beginning,
 }
 import ./forwarding { Feed, Subscription }
 import ./priorities { Level, Priority, Roster, firm, is_below, level_of }
 import ./orders { after_removing, picking_in_order_is_filtering }
 import ./service { Service, a_feed_reaches_those_who_want_it }
 import ./tree {
-  Device, Link, a_device_is_a_dead_end, a_path_has_its_beginning, a_path_visits_a_node_once, root,
+  Device, Link, a_device_is_a_dead_end, a_path_grows_by_one_link, a_path_has_its_beginning,
+  a_path_visits_a_node_once, ranks_rise_along_a_path, root,
 }
 
 // A link is only in the map while it has a flag.
@@ -199,44 +200,85 @@ internal fn Flags.refresh(
   links: Set<Link>,
   level: Level,
 ) {
-  spec fabric = service.fabric
-
-  proved require @cover(service, roster) and every link in links { fabric.tree.has_link(link) }
+  proved require @cover(service, roster)
   claim terminates
-  claim @cover(service, roster) and @have_order_of(old self)
+  claim @are_refreshed_from(old self, service, roster)
+  claim every link in links { @is_fresh(link, feed, service, roster, level) }
 
-  tree = service.fabric.tree
   var seen = Set<Link>()
   for start in links {
-    invariant @cover(service, roster) and @have_order_of(old self)
-    invariant every link in seen { tree.has_link(link) }
-
-    var path: List<Link> = [start]
-    while path.last() is some(link) {
-      decreases 2 * (tree.link_count() - seen.size) + path.size
-      invariant @cover(service, roster) and @have_order_of(old self)
-      invariant every other in seen { tree.has_link(other) }
-
-      proof pigeonhole_in_range(seen.keys(), other => other.index, 0, tree.link_count())
-      end = tree.ends(link).to
-      if tree.is_device(end) {
-        subscription = Subscription { listener: Device { node: end }, group: feed.group }
-        if is_below(roster, subscription, level) { break }
-      } else if tree.links_from(end).first_where(exit => @level(exit, feed) < level) is some(next) {
-        // If an earlier walk left this flag, then it found somebody.
-        if not seen.add(next) { break }
-        path.push(next)
-        continue
-      }
-
-      if @level(link, feed) < level {
-        spec before = self
-        @set(link, feed, level)
-        proof a_stale_flag_hides_nobody(service, roster, before, self, feed, link, level)
-      }
-
-      _ = path.pop()
+    invariant @are_refreshed_from(old self, service, roster)
+    invariant every link in links {
+      _rest.has(link) or @is_fresh(link, feed, service, roster, level)
     }
+
+    invariant every link in seen {
+      service.fabric.tree.has_link(link) and @is_fresh(link, feed, service, roster, level)
+    }
+
+    if @level(start, feed) < level {
+      @refresh_from(start, edit seen, service, roster, feed, level)
+    }
+  }
+}
+
+// Goes depth first, and refreshes each flag once it has done all of those past it.
+fn Flags.refresh_from(
+  edit self,
+  start: Link,
+  edit seen: Set<Link>,
+  service: Service,
+  roster: Roster,
+  feed: Feed,
+  level: Level,
+) {
+  spec tree = service.fabric.tree
+
+  proved require @cover(service, roster) and @level(start, feed) < level
+  proved require every link in seen {
+    tree.has_link(link) and @is_fresh(link, feed, service, roster, level)
+  }
+
+  claim terminates
+  claim @are_refreshed_from(old self, service, roster)
+    and @is_fresh(start, feed, service, roster, level)
+  claim every link in seen {
+    tree.has_link(link) and @is_fresh(link, feed, service, roster, level)
+  }
+
+  var path: List<Link> = [start]
+  while path.last() is some(link) {
+    decreases 2 * (tree.link_count() - seen.size) + path.size
+    invariant @are_refreshed_from(old self, service, roster)
+    invariant is_trail(path, feed, service.fabric)
+      and every other in path { @level(other, feed) < level }
+    invariant path.has(start) or @level(start, feed) >= level
+    invariant every other in seen { tree.has_link(other) }
+    invariant every other in seen {
+      path.has(other) or @is_fresh(other, feed, service, roster, level)
+    }
+
+    proof pigeonhole_in_range(seen.keys(), other => other.index, 0, tree.link_count())
+    proof a_flag_leads_on(service, self, feed, link)
+    proof a_trail_leads_where_its_end_does(path, feed, service, roster, level)
+    end = service.fabric.tree.ends(link).to
+    if service.fabric.tree.is_device(end) {
+      subscription = Subscription { listener: Device { node: end }, group: feed.group }
+      if is_below(roster, subscription, level) { return }
+    } else if service.fabric.tree.links_from(end).first_where(exit => @level(exit, feed) < level)
+        is some(next) {
+      prove comes_before(link, next, feed, service.fabric) and not path.has(next)
+
+      // If an earlier walk left this flag, then it found somebody.
+      if not seen.add(next) { return }
+      path.push(next)
+      continue
+    }
+
+    spec before = self
+    @set(link, feed, level)
+    proof a_stale_flag_hides_nobody(service, roster, before, self, feed, link, level)
+    _ = path.pop()
   }
 }
 
@@ -365,6 +407,42 @@ internal spec fn Flags.order(self, link: Link) -> [Feed] {
 // They have the same flags in the same order, though their levels may differ.
 internal spec fn Flags.have_order_of(self, other: Flags) -> Bool {
   every link: Link { @order(link) == other.order(link) }
+}
+
+// Some levels may have risen, but no flag has come, gone or moved, and none hides anybody.
+internal spec fn Flags.are_refreshed_from(
+  self,
+  before: Flags,
+  service: Service,
+  roster: Roster,
+) -> Bool {
+  @cover(service, roster) and @have_order_of(before) and before.are_no_higher_than(self)
+}
+
+// A search at this level either won't follow the flag, or will find somebody.
+internal spec fn Flags.is_fresh(
+  self,
+  link: Link,
+  feed: Feed,
+  service: Service,
+  roster: Roster,
+  level: Int,
+) -> Bool {
+  @level(link, feed) >= level or leads_below(link, feed, service, roster, level)
+}
+
+internal spec fn leads_below(
+  link: Link,
+  feed: Feed,
+  service: Service,
+  roster: Roster,
+  level: Int,
+) -> Bool {
+  any listener: Device {
+    service.gets(listener, feed)
+      and service.fabric.is_on_route(link, feed, listener)
+      and level_of(roster, Subscription { listener, group: feed.group }) < level
+  }
 }
 
 // The chosen links each have a flag for the feed, which comes last if it's new.

@@ -54,9 +54,6 @@ internal fn Search.new(
 
 internal fn Search.suspects(self) -> Suspects {
   claim @has_suspects(result)
-  claim every _, links in result {
-    every link in links { @service.fabric.tree.has_link(link) }
-  }
 
   full = @service.fabric.overloaded_links(@preview.plan)
   var branches = List<(Feed, Link)>()

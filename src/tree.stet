@@ -260,6 +260,10 @@ internal spec fn Tree.has_node(self, node: Node) -> Bool { u32(node) < @node_cou
 
 internal spec fn Tree.has_link(self, link: Link) -> Bool { link.index < @link_count() }
 
+internal spec fn Tree.name_of(self, node: Node) -> Str? {
+  if @places.get(u32(node)) is some(place) { place.name } else { none }
+}
+
 // The parts of `ends`, for any link at all.
 internal spec fn Tree.start(self, link: Link) -> Node {
   @links.get(link.index)?.from else root.node

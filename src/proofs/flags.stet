@@ -47,6 +47,62 @@ proof fn flags_on_a_route_are_rooted(
   }
 }
 
+// Each link comes before the later ones on any route that takes those.
+spec fn is_trail(links: [Link], feed: Feed, fabric: Fabric) -> Bool {
+  every i, above in links {
+    every j, link in links {
+      if i < j { comes_before(above, link, feed, fabric) }
+    }
+  }
+}
+
+spec fn comes_before(above: Link, link: Link, feed: Feed, fabric: Fabric) -> Bool {
+  fabric.tree.rank(above) < fabric.tree.rank(link) and every listener: Device {
+    if fabric.is_on_route(link, feed, listener) { fabric.is_on_route(above, feed, listener) }
+  }
+}
+
+proof fn a_trail_leads_where_its_end_does(
+  trail: [Link],
+  feed: Feed,
+  service: Service,
+  roster: Roster,
+  level: Int,
+) {
+  require is_trail(trail, feed, service.fabric)
+  claim if trail.last() is some(last) and leads_below(last, feed, service, roster, level) {
+    every link in trail { leads_below(link, feed, service, roster, level) }
+  }
+}
+
+proof fn a_flag_leads_on(service: Service, flags: Flags, feed: Feed, link: Link) {
+  spec fabric = service.fabric
+  spec end = fabric.tree.end(link)
+
+  require flags.are_rooted(fabric), flags.level(link, feed) < firm
+
+  claim fabric.tree.has_link(link)
+  claim if fabric.tree.is_device(end) {
+    service.gets(Device { node: end }, feed)
+      and fabric.is_on_route(link, feed, Device { node: end })
+  }
+
+  claim every next: Link {
+    if fabric.tree.start(next) == end and flags.level(next, feed) < firm {
+      comes_before(link, next, feed, fabric)
+    }
+  } by {
+    a_feed_leads_away_from_its_source(fabric, feed, next)
+    ranks_rise_along_a_path(fabric.tree, feed.source.node, link, next)
+    a_path_grows_by_one_link(fabric.tree, feed.source.node, next)
+    routes_share_their_beginning(fabric, feed, next)
+  }
+
+  a_feed_reaches_those_who_want_it(service, feed)
+  a_feed_never_turns_back(fabric, feed)
+  a_feed_leads_away_from_its_source(fabric, feed, link)
+}
+
 proof fn a_stale_flag_hides_nobody(
   service: Service,
   roster: Roster,
