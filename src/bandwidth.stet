@@ -94,6 +94,11 @@ internal fn Ledger.check(self, demands: Demands, resize: Resize?) fails Overload
       and is_fuller_direction(link, needed, @needed(link.reversed(), demands), resize)
   }
 
+  claim if fails Overload { link, .. } and resize is none {
+    demands.position(link) is some(at)
+      and every earlier in demands.keys()[..at] { @needed(earlier, demands) <= @capacity(earlier) }
+  }
+
   if resize is some(Resize { link, capacity }) {
     ahead = @load(link).reserved + demands[link]
     back = @load(link.reversed()).reserved + demands[link.reversed()]

@@ -83,6 +83,7 @@ fn Plan.graft(edit self, stream: Stream, link: Link) {
 
 fn Plan.cut(edit self, stream: Stream, link: Link) {
   claim @has_cut(old self, stream, other => other == link)
+  claim if (old self).links().has(link) { @links() == (old self).links() }
 
   @cuts.push((stream.feed, link))
   @demands.get_or_insert(link, 0) -= stream.rate
@@ -360,6 +361,11 @@ internal fn Fabric.check(self, plan: Plan) fails CableFull {
     @is_true_refusal(full, plan.resize, link => @load_under(plan, link))
   }
 
+  claim if fails CableFull(full) and plan.resize is none {
+    plan.links().find_where(link => @is_overloaded_by(plan, link)) is some(at)
+      and plan.links()[at] == full.link
+  }
+
   @ledger.check(plan.demands, plan.resize) catch overload { fail @explain(overload, plan.resize) }
 }
 
@@ -461,6 +467,9 @@ internal spec fn Plan.leaves_open(self, link: Link, feed: Feed, was_open: Bool) 
 }
 
 internal spec fn Plan.demand(self, link: Link) -> Int { @demands.get(link) else 0 }
+
+// The links that have a demand, in the order in which they're checked.
+internal spec fn Plan.links(self) -> [Link] { @demands.keys() }
 
 // The part of a link's demand that's for one feed.
 internal spec fn Plan.share(self, link: Link, feed: Feed) -> Int {

@@ -38,6 +38,7 @@ internal fn Fabric.overloaded_links(self, plan: Plan) -> List<Link> {
 // Cuts a stream from those of the links that are spare.
 internal fn Plan.prune(edit self, stream: Stream, links: Set<Link>, spare: Set<Link>) {
   claim @has_cut(old self, stream, link => links.has(link) and spare.has(link))
+  claim if every link in links { (old self).links().has(link) } { @links() == (old self).links() }
 
   for link in links {
     invariant @has_cut(
@@ -45,6 +46,9 @@ internal fn Plan.prune(edit self, stream: Stream, links: Set<Link>, spare: Set<L
       stream,
       other => links.has(other) and not _rest.has(other) and spare.has(other),
     )
+    invariant if every other in links { (old self).links().has(other) } {
+      @links() == (old self).links()
+    }
 
     if spare.has(link) { @cut(stream, link) }
   }

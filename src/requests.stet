@@ -381,6 +381,12 @@ internal spec fn Service.has_room_for(
   }
 }
 
+internal spec fn Service.can_make_room(self, request: Request, roster: Roster, level: Int) -> Bool {
+  every link: Link {
+    @least_load(request, link, roster, level) <= @capacity_after(request, link)
+  }
+}
+
 // The request has been granted, and these subscriptions have been ended.
 internal spec fn Service.has_granted(
   self,

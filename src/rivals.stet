@@ -2,6 +2,7 @@
 // it overloads. Any other that gave way would fit when it was put back, so it needn't be set aside.
 part proofs/rivals
 
+import ./bandwidth { Resize }
 import ./fabric {
   CableFull, Plan, Preview, Stream, a_route_runs_from_cable_to_cable,
   only_its_listener_needs_a_downlink, routes_share_their_beginning,
@@ -9,51 +10,36 @@ import ./fabric {
 import ./flags { Flags, flags_lead_all_the_way }
 import ./forwarding { Feed, Subscription }
 import ./priorities { Level, Roster, is_below, level_of }
-import ./service { Request, Service, a_plan_books_the_difference }
+import ./service { Request, Service, a_plan_books_the_difference, a_request_that_adds_nothing_fits }
 import ./tree {
   Device, Link, a_device_has_one_cable, a_path_grows_by_one_link, a_path_is_followed_to_its_end,
   ranks_rise_along_a_path,
 }
 
-// A search only reads, so a refusal has nothing to undo.
+// A search only reads, so a refusal has nothing to undo. The flags are passed to just the steps
+// that follow them, since nothing else may depend on their levels.
 internal type Search {
   pub readonly service: read Service,
-  pub readonly flags: read Flags,
   pub readonly roster: read Roster,
   pub readonly request: read Request,
   pub readonly level: Level,
   preview: Preview,
 }
   claim @service.knows_sender_of(@request) and @service.is_plan_for(@preview.plan, @request)
-  claim every link: Link {
-    every feed: Feed {
-      every listener: Device {
-        if @would_yield(link, feed, listener) { @may_lead_to_rival(link, feed) }
-      }
-    }
-  }
 
 // The feeds that may lead to rivals over overloaded links, each with those links.
 internal type Suspects = Map<Feed, Set<Link>>
 
-internal fn Search.new(
-  service: Service,
-  flags: Flags,
-  roster: Roster,
-  request: Request,
-  level: Level,
-) -> Search {
-  proved require service.knows_sender_of(request) and flags.cover(service, roster)
-  claim identical(result.service, service) and identical(result.flags, flags)
-  claim identical(result.roster, roster) and result.request == request and result.level == level
+internal fn Search.new(service: Service, roster: Roster, request: Request, level: Level) -> Search {
+  proved require service.knows_sender_of(request)
+  claim identical(result.service, service) and identical(result.roster, roster)
+  claim result.request == request and result.level == level
 
-  proof flags_lead_all_the_way(service, roster, flags)
-  preview = Preview(service.plan(request, roster, level))
-  Search { service, flags, roster, request, level, preview }
+  Search { service, roster, request, level, preview: Preview(service.plan(request, roster, level)) }
 }
 
-internal fn Search.suspects(self) -> Suspects {
-  claim @has_suspects(result)
+internal fn Search.suspects(self, flags: Flags) -> Suspects {
+  claim @has_suspects(flags, result)
 
   full = @service.fabric.overloaded_links(@preview.plan)
   var branches = List<(Feed, Link)>()
@@ -61,21 +47,21 @@ internal fn Search.suspects(self) -> Suspects {
     invariant every feed: Feed {
       every other: Link {
         branches.has((feed, other))
-          == (full[..done].has(other) and @is_worth_following(other, feed))
+          == (full[..done].has(other) and @is_worth_following(flags, other, feed))
       }
     }
 
-    branches.extend(@flags.feeds_below(link, @level).map(feed => (feed, link)))
+    branches.extend(flags.feeds_below(link, @level).map(feed => (feed, link)))
     if @request is :announce(stream) { branches.push((stream.feed, link)) }
   }
 
-  feeds = @in_flag_order(full, Set.of(branches.map(((feed, _)) => feed)))
+  feeds = @in_flag_order(flags, full, Set.of(branches.map(((feed, _)) => feed)))
   var suspects = Map.of(feeds, feed => (feed, Set<Link>()))
   for done, (feed, link) in branches {
     invariant every other: Feed {
       every exit: Link {
         (suspects.get(other) is some(links) and links.has(exit))
-          == (branches[..done].has((other, exit)) and @is_suspect(exit, other))
+          == (branches[..done].has((other, exit)) and @is_suspect(flags, exit, other))
       }
     }
 
@@ -88,34 +74,24 @@ internal fn Search.suspects(self) -> Suspects {
 // Those of the feeds that are flagged on a full link, in the order of their flags. Rivals are set
 // aside in this order, which decides which of several full cables a later refusal names. So it
 // mustn't depend on the flags' levels, which a refusal may change.
-fn Search.in_flag_order(self, full: [Link], feeds: Set<Feed>) -> List<Feed> {
-  full.flat_map(link => @flags.in_order(link, feeds).filter(feed => @will_carry(link, feed)))
+fn Search.in_flag_order(self, flags: Flags, full: [Link], feeds: Set<Feed>) -> List<Feed> {
+  full.flat_map(link => flags.in_order(link, feeds).filter(feed => @will_carry(link, feed)))
 }
 
-// Fails if a cable is too full even without the rivals.
-internal fn Search.rivals(self, suspects: Suspects) -> Set<Subscription> fails CableFull {
-  proved require @has_suspects(suspects)
+// Returns the rivals, and the request's plan without the branches that only they need on full
+// links.
+internal fn Search.rivals(self, flags: Flags, suspects: Suspects) -> (Set<Subscription>, Plan) {
+  proved require flags.cover(@service, @roster) and @has_suspects(flags, suspects)
   claim terminates
-  claim if succeeds {
-    @service.are_rivals(result, @request, @roster, @level)
-      and @service.has_room_for(@request, other => level_of(@roster, other) < @level)
-  }
-
-  claim if fails CableFull(full) {
-    @service.fabric.is_true_refusal(
-      full,
-      @request.resizing(),
-      link => @service.least_load(@request, link, @roster, @level),
-    )
-  }
+  claim @service.are_rivals(result.0, @request, @roster, @level) and @is_eased(result.1)
 
   var rivals = Set<Subscription>(), eased = copy @preview.plan
   for feed, full in suspects {
-    invariant eased.resize == @request.resizing()
+    invariant eased.resize == @request.resizing() and eased.links() == @preview.plan.links()
     invariant every rival in rivals { @service.may_set_aside(rival, @request, @roster, @level) }
     invariant every other: Feed {
       every link: Link {
-        if @is_suspect(link, other) and not _rest.has(other) {
+        if @is_suspect(flags, link, other) and not _rest.has(other) {
           @service.usage(link, other) + eased.share(link, other) == @least_use(link, other)
         } else {
           eased.share(link, other) == @preview.plan.share(link, other)
@@ -126,7 +102,7 @@ internal fn Search.rivals(self, suspects: Suspects) -> Set<Subscription> fails C
     invariant every other: Feed {
       every link: Link {
         every listener: Device {
-          if @is_suspect(link, other)
+          if @is_suspect(flags, link, other)
               and not _rest.has(other)
               and @would_yield(link, other, listener) {
             rivals.has(Subscription { listener, group: other.group })
@@ -135,24 +111,88 @@ internal fn Search.rivals(self, suspects: Suspects) -> Set<Subscription> fails C
       }
     }
 
-    prove every link: Link { full.has(link) == @is_suspect(link, feed) }
+    prove every link: Link { full.has(link) == @is_suspect(flags, link, feed) }
 
-    spare = @spare_branches(feed, full)
-    eased.prune(@stream(feed), full, spare)
-    @add_listeners(edit rivals, feed, spare)
+    @ease(edit eased, edit rivals, flags, feed, full)
+  }
+
+  proof only_suspects_have_rivals(self, flags)
+  (rivals, eased)
+}
+
+// Fails if a cable is too full even without the rivals.
+internal fn Search.check(self, eased: Plan) fails CableFull {
+  proved require @is_eased(eased)
+  claim succeeds == @service.can_make_room(@request, @roster, @level)
+  claim if fails CableFull(full) { full.link == @blamed_link() }
+  claim if fails CableFull(full) {
+    @service.fabric.is_true_refusal(
+      full,
+      @request.resizing(),
+      link => @service.least_load(@request, link, @roster, @level),
+    )
   }
 
   proof an_eased_plan_books_what_stays(self, eased)
-  @service.fabric.check(eased)
-  rivals
+  @service.fabric.check(eased) catch full {
+    proof if @request is :resize(resize) {
+      a_new_capacity_only_overloads_its_cable(self, resize)
+    } else {
+      prove every link: Link {
+        @service.fabric.is_overloaded_by(eased, link)
+          == (@least_load(link) > @service.fabric.ledger.capacity(link))
+      }
+    }
+
+    fail full
+  }
+}
+
+// Adds a feed's rivals behind these full links, and cuts it from those that only they need.
+fn Search.ease(
+  self,
+  edit eased: Plan,
+  edit rivals: Set<Subscription>,
+  flags: Flags,
+  feed: Feed,
+  full: Set<Link>,
+) {
+  proved require flags.cover(@service, @roster)
+  proved require every link in full { @will_forward(link, feed) and eased.links().has(link) }
+  claim eased.resize == (old eased).resize and eased.links() == (old eased).links()
+  claim every other: Feed {
+    every link: Link {
+      is_eased = other == feed and full.has(link)
+      freed = @service.would_use(@request, link, feed, _ => false) - @least_use(link, feed)
+      eased.share(link, other) == (old eased).share(link, other) - if is_eased { freed } else { 0 }
+    }
+  }
+
+  claim every rival in old rivals { rivals.has(rival) }
+  claim every rival in rivals {
+    (old rivals).has(rival) or @service.may_set_aside(rival, @request, @roster, @level)
+  }
+
+  claim every link in full {
+    every listener: Device {
+      if @would_yield(link, feed, listener) {
+        rivals.has(Subscription { listener, group: feed.group })
+      }
+    }
+  }
+
+  spare = @spare_branches(flags, feed, full)
+  eased.prune(@stream(feed), full, spare)
+  @add_listeners(edit rivals, feed, spare)
 }
 
 // The branches from these links on that a feed would only need for listeners who give way, nearest
 // first. One that can't lead to a rival isn't followed, since it must lead to somebody who stays.
-fn Search.spare_branches(self, feed: Feed, links: Set<Link>) -> Set<Link> {
+fn Search.spare_branches(self, flags: Flags, feed: Feed, links: Set<Link>) -> Set<Link> {
   spec tree = @service.fabric.tree
 
-  proved require every link in links { @will_forward(link, feed) }
+  proved require flags.cover(@service, @roster)
+    and every link in links { @will_forward(link, feed) }
   claim terminates
   claim every link in result { @will_forward(link, feed) and not @would_keep(link, feed) }
   claim every link in links { result.has(link) or @would_keep(link, feed) }
@@ -165,7 +205,8 @@ fn Search.spare_branches(self, feed: Feed, links: Set<Link>) -> Set<Link> {
   }
 
   proof planned_branches_lead_away(self, feed)
-  var crossed = @service.fabric.tree.spread(links, link => @follows(link, feed))
+  proof flags_lead_to_every_rival(self, flags)
+  var crossed = @service.fabric.tree.spread(links, link => @follows(flags, link, feed))
   prove every listener: Device {
     every link in links {
       if @would_yield(link, feed, listener) {
@@ -195,7 +236,7 @@ fn Search.spare_among(self, feed: Feed, crossed: Set<Link>) -> Set<Link> {
 
   proved require every link in crossed {
     tree.has_link(link) and @will_forward(link, feed) and every next: Link {
-      if tree.start(next) == tree.end(link) and @may_lead_to_rival(next, feed) { crossed.has(next) }
+      if tree.start(next) == tree.end(link) and @leads_to_rival(next, feed) { crossed.has(next) }
     }
   }
 
@@ -228,7 +269,7 @@ fn Search.spare_among(self, feed: Feed, crossed: Set<Link>) -> Set<Link> {
           spare.has(next) == not @would_keep(next, feed)
         }
       } by {
-        prove crossed.has(next) or not @may_lead_to_rival(next, feed)
+        prove crossed.has(next) or not @leads_to_rival(next, feed)
       }
 
       link != feed.source.uplink()
@@ -278,10 +319,10 @@ fn Search.add_listeners(self, edit rivals: Set<Subscription>, feed: Feed, spare:
 }
 
 // A feed that's being announced may have no flags yet, so any of its branches may lead to a rival.
-fn Search.follows(self, link: Link, feed: Feed) -> Bool {
-  claim result == @may_lead_to_rival(link, feed)
+fn Search.follows(self, flags: Flags, link: Link, feed: Feed) -> Bool {
+  claim result == @may_lead_to_rival(flags, link, feed)
 
-  ((@request is :announce(stream) and stream.feed == feed) or @flags.level(link, feed) < @level)
+  ((@request is :announce(stream) and stream.feed == feed) or flags.level(link, feed) < @level)
     and @will_carry(link, feed)
 }
 
@@ -304,31 +345,69 @@ fn Search.stream(self, feed: Feed) -> Stream {
   @service.stream(feed) else panic("only a feed that's on the air has branches")
 }
 
-internal spec fn Search.has_suspects(self, suspects: Suspects) -> Bool {
+internal spec fn Search.has_suspects(self, flags: Flags, suspects: Suspects) -> Bool {
   every feed: Feed {
     every link: Link {
-      (suspects.get(feed) is some(links) and links.has(link)) == @is_suspect(link, feed)
+      (suspects.get(feed) is some(links) and links.has(link)) == @is_suspect(flags, link, feed)
     }
   }
 }
 
-internal spec fn Search.is_suspect(self, link: Link, feed: Feed) -> Bool {
-  @service.fabric.is_overloaded_by(@preview.plan, link) and @may_lead_to_rival(link, feed)
+// On each link that the request overloads, the plan only has what's left without the rivals.
+internal spec fn Search.is_eased(self, plan: Plan) -> Bool {
+  plan.resize == @request.resizing()
+    and plan.links() == @preview.plan.links()
+    and every link: Link {
+      every feed: Feed {
+        @service.usage(link, feed) + plan.share(link, feed)
+          == if @is_full(link) {
+            @least_use(link, feed)
+          } else {
+            @service.would_use(@request, link, feed, _ => false)
+          }
+      }
+    }
 }
 
-spec fn Search.may_lead_to_rival(self, link: Link, feed: Feed) -> Bool {
-  @will_forward(link, feed) and @is_worth_following(link, feed)
+internal spec fn Search.is_suspect(self, flags: Flags, link: Link, feed: Feed) -> Bool {
+  @is_full(link) and @may_lead_to_rival(flags, link, feed)
 }
 
-spec fn Search.is_worth_following(self, link: Link, feed: Feed) -> Bool {
-  @flags.level(link, feed) < @level or (@request is :announce(stream) and stream.feed == feed)
+spec fn Search.may_lead_to_rival(self, flags: Flags, link: Link, feed: Feed) -> Bool {
+  @will_forward(link, feed) and @is_worth_following(flags, link, feed)
+}
+
+spec fn Search.is_worth_following(self, flags: Flags, link: Link, feed: Feed) -> Bool {
+  flags.level(link, feed) < @level or (@request is :announce(stream) and stream.feed == feed)
+}
+
+spec fn Search.leads_to_rival(self, link: Link, feed: Feed) -> Bool {
+  any listener: Device { @would_yield(link, feed, listener) }
+}
+
+// The link that a refusal names.
+internal spec fn Search.blamed_link(self) -> Link? {
+  if @request is :resize(Resize { link, .. }) {
+    return if @least_load(link.reversed()) > @least_load(link) { link.reversed() } else { link }
+  }
+
+  links = @preview.plan.links()
+  at = links.find_where(link => @least_load(link) > @service.fabric.ledger.capacity(link))
+    else return none
+  links[at]
 }
 
 spec fn Search.will_forward(self, link: Link, feed: Feed) -> Bool {
   @service.fabric.will_forward(@preview.plan, link, feed)
 }
 
-// These four are the service's specs, for this request and those who give way to it.
+spec fn Search.is_full(self, link: Link) -> Bool {
+  claim if result { @preview.plan.links().has(link) }
+
+  @service.fabric.is_overloaded_by(@preview.plan, link)
+}
+
+// These are the service's specs, for this request and those who give way to it.
 spec fn Search.gives_way(self, listener: Device, feed: Feed) -> Bool {
   @request.sets_aside(listener, feed, other => level_of(@roster, other) < @level)
 }
@@ -343,4 +422,8 @@ spec fn Search.would_keep(self, link: Link, feed: Feed) -> Bool {
 
 spec fn Search.least_use(self, link: Link, feed: Feed) -> Int {
   @service.would_use(@request, link, feed, other => level_of(@roster, other) < @level)
+}
+
+spec fn Search.least_load(self, link: Link) -> Int {
+  @service.least_load(@request, link, @roster, @level)
 }

@@ -117,7 +117,7 @@ fn find_rivals(
   claim if succeeds {
     identical(flags, old flags)
       and service.are_rivals(result, request, roster, level)
-      and service.has_room_for(request, other => level_of(roster, other) < level)
+      and service.can_make_room(request, roster, level)
   }
 
   claim if fails CableFull(full) {
@@ -128,9 +128,10 @@ fn find_rivals(
     )
   }
 
-  search = Search(service, flags, roster, request, level)
-  suspects = search.suspects()
-  search.rivals(suspects) catch refusal {
+  search = Search(service, roster, request, level)
+  suspects = search.suspects(flags)
+  (rivals, eased) = search.rivals(flags, suspects)
+  search.check(eased) catch refusal {
     for feed, full in suspects {
       invariant flags.cover(service, roster)
 
@@ -139,6 +140,8 @@ fn find_rivals(
 
     fail refusal
   }
+
+  rivals
 }
 
 // Ends these subscriptions, and returns the branches that only they needed.

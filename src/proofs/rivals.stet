@@ -1,6 +1,17 @@
 // Why the rivals that are found are all that a request has to set aside.
 part of rivals
 
+proof fn flags_lead_to_every_rival(search: Search, flags: Flags) {
+  require flags.cover(search.service, search.roster)
+  claim every link: Link {
+    every feed: Feed {
+      if search.leads_to_rival(link, feed) { search.may_lead_to_rival(flags, link, feed) }
+    }
+  }
+
+  flags_lead_all_the_way(search.service, search.roster, flags)
+}
+
 proof fn planned_branches_lead_away(search: Search, feed: Feed) {
   spec tree = search.service.fabric.tree
 
@@ -71,36 +82,44 @@ proof fn a_switch_needs_what_it_passes_on(search: Search, feed: Feed, link: Link
   }
 }
 
-// On a full link it books what would be left, and on any other there's room either way.
-proof fn an_eased_plan_books_what_stays(search: Search, eased: Plan) {
-  spec service = search.service
-  spec request = search.request
-
-  require every feed: Feed {
-    every link: Link {
-      if search.is_suspect(link, feed) {
-        service.usage(link, feed) + eased.share(link, feed) == search.least_use(link, feed)
-      } else {
-        eased.share(link, feed) == search.preview.plan.share(link, feed)
+// A feed that isn't a suspect on a full link has no listener there that gives way.
+proof fn only_suspects_have_rivals(search: Search, flags: Flags) {
+  require flags.cover(search.service, search.roster)
+  claim every link: Link {
+    every feed: Feed {
+      every listener: Device {
+        if search.is_full(link) and search.would_yield(link, feed, listener) {
+          search.is_suspect(flags, link, feed)
+        }
       }
     }
   }
 
   claim every link: Link {
+    every feed: Feed {
+      if search.is_full(link) and not search.is_suspect(flags, link, feed) {
+        search.least_use(link, feed)
+          == search.service.would_use(search.request, link, feed, _ => false)
+      }
+    }
+  }
+
+  flags_lead_to_every_rival(search, flags)
+}
+
+// On a full link it books what would be left, and on any other there's room either way.
+proof fn an_eased_plan_books_what_stays(search: Search, eased: Plan) {
+  spec service = search.service
+  spec request = search.request
+
+  require search.is_eased(eased)
+
+  claim every link: Link {
     booked = service.fabric.ledger.reserved(link) + eased.demand(link)
-    left = service.least_load(request, link, search.roster, search.level)
+    left = search.least_load(link)
     booked == left or left <= booked <= service.capacity_after(request, link)
   } by {
     feeds = service.feeds_after(request)
-    prove every feed: Feed {
-      service.usage(link, feed) + eased.share(link, feed)
-        == if service.fabric.is_overloaded_by(search.preview.plan, link) {
-          search.least_use(link, feed)
-        } else {
-          service.would_use(request, link, feed, _ => false)
-        }
-    }
-
     a_plan_books_the_difference(
       service,
       eased,
@@ -109,8 +128,26 @@ proof fn an_eased_plan_books_what_stays(search: Search, eased: Plan) {
     )
     sum_le(
       feeds.keys(),
-      feed => search.least_use(link, feed),
+      feed => service.would_use(
+        request,
+        link,
+        feed,
+        other => level_of(search.roster, other) < search.level,
+      ),
       feed => service.would_use(request, link, feed, _ => false),
     )
   }
+}
+
+proof fn a_new_capacity_only_overloads_its_cable(search: Search, resize: Resize) {
+  require search.request == :resize(resize)
+  claim every link: Link {
+    search.least_load(link) <= search.service.fabric.ledger.capacity(link)
+  }
+
+  a_request_that_adds_nothing_fits(
+    search.service,
+    search.request,
+    other => level_of(search.roster, other) < search.level,
+  )
 }

@@ -26,7 +26,7 @@ proof fn without_its_rivals_a_request_fits(
   level: Int,
 ) {
   require before.are_rivals(rivals, request, roster, level),
-    before.has_room_for(request, other => level_of(roster, other) < level)
+    before.can_make_room(request, roster, level)
   require has_set_aside(after, before, other => rivals.has(other))
   claim every link: Link {
     after.load_after(request, link, _ => false) <= after.capacity_after(request, link)
@@ -39,6 +39,7 @@ proof fn without_its_rivals_a_request_fits(
         feed => before.would_use(request, link, feed, _ => false),
       )
     } else {
+      prove before.least_load(request, link, roster, level) <= before.capacity_after(request, link)
       totals_compare(
         after.feeds_after(request),
         feed => after.would_use(request, link, feed, _ => false),
