@@ -16,6 +16,51 @@ internal spec fn after_removing<T: Key + Copy>(keys: [T], removed: T) -> [T] {
   keys.with_item_at(at, keys[keys.size - 1])[..keys.size - 1]
 }
 
+internal proof fn adding_commutes_with_filtering<T: Key + Copy>(
+  keys: [T],
+  added: [T],
+  is_kept: fn(T) -> Bool,
+) {
+  decreases added.size
+  claim after_adding(keys, added).filter(is_kept)
+    == after_adding(keys.filter(is_kept), added.filter(is_kept))
+
+  if added.size > 0 {
+    adding_commutes_with_filtering(keys, added[..added.size - 1], is_kept)
+  }
+}
+
+internal proof fn adding_in_two_goes<T: Key + Copy>(keys: [T], first: [T], second: [T]) {
+  decreases second.size
+  claim after_adding(after_adding(keys, first), second) == after_adding(keys, first + second)
+
+  if second.size > 0 { adding_in_two_goes(keys, first, second[..second.size - 1]) }
+}
+
+internal proof fn adding_one_more<T: Key + Copy>(keys: [T], added: [T], key: T) {
+  spec earlier = after_adding(keys, added)
+
+  claim after_adding(keys, added + [key])
+    == if earlier.has(key) { earlier } else { earlier + [key] }
+}
+
+internal proof fn a_narrower_filter_prevails<T: Key + Copy>(
+  keys: [T],
+  wide: fn(T) -> Bool,
+  narrow: fn(T) -> Bool,
+) {
+  require every key in keys {
+    if narrow(key) { wide(key) }
+  }
+
+  decreases keys.size
+  claim keys.filter(wide).filter(narrow) == keys.filter(narrow)
+
+  if keys.size > 0 {
+    a_narrower_filter_prevails(keys[..keys.size - 1], wide, narrow)
+  }
+}
+
 internal proof fn picking_in_order_is_filtering<T: Key + Copy>(
   keys: [T],
   positions: [Int],

@@ -9,6 +9,7 @@ import ./fabric {
 }
 import ./flags { Flags, flags_lead_all_the_way }
 import ./forwarding { Feed, Subscription }
+import ./orders { adding_one_more, after_adding }
 import ./priorities { Level, Roster, is_below, level_of }
 import ./service { Request, Service, a_plan_books_the_difference, a_request_that_adds_nothing_fits }
 import ./tree {
@@ -206,7 +207,7 @@ fn Search.spare_branches(self, flags: Flags, feed: Feed, links: Set<Link>) -> Se
 
   proof planned_branches_lead_away(self, feed)
   proof flags_lead_to_every_rival(self, flags)
-  var crossed = @service.fabric.tree.spread(links, link => @follows(flags, link, feed))
+  var crossed = @spread(flags, feed, links)
   prove every listener: Device {
     every link in links {
       if @would_yield(link, feed, listener) {
@@ -228,6 +229,76 @@ fn Search.spare_branches(self, flags: Flags, feed: Feed, links: Set<Link>) -> Se
 
   crossed.retain(link => spare.has(link))
   crossed
+}
+
+// Sets out along these links, and follows a feed's flags. Returns all that it crosses, nearest
+// first.
+fn Search.spread(self, flags: Flags, feed: Feed, starts: Set<Link>) -> Set<Link> {
+  spec tree = @service.fabric.tree
+
+  proved require every link in starts { @will_forward(link, feed) }
+  claim terminates
+  claim every link in starts { result.has(link) }
+  claim every link in result { @will_forward(link, feed) }
+  claim every link in result {
+    every next: Link {
+      if tree.start(next) == tree.end(link) and @may_lead_to_rival(flags, next, feed) {
+        result.has(next)
+      }
+    }
+  }
+
+  claim result.size <= tree.link_count()
+  claim result.keys()
+    == tree.spread_for(starts.keys(), result.size, link => @may_lead_to_rival(flags, link, feed))
+
+  proof planned_branches_lead_away(self, feed)
+  var crossed = copy starts, arrived = 0
+  while arrived < crossed.size {
+    decreases tree.link_count() - arrived
+    invariant every link in starts { crossed.has(link) }
+    invariant every link in crossed { @will_forward(link, feed) }
+    invariant arrived <= crossed.size
+      and crossed.keys()
+        == tree.spread_for(starts.keys(), arrived, link => @may_lead_to_rival(flags, link, feed))
+    invariant every at in 0..arrived {
+      every next: Link {
+        if tree.start(next) == tree.end(crossed.key_at(at))
+            and @may_lead_to_rival(flags, next, feed) {
+          crossed.has(next)
+        }
+      }
+    }
+
+    proof pigeonhole_in_range(crossed.keys(), link => link.index, 0, tree.link_count())
+    end = @service.fabric.tree.ends(crossed.key_at(arrived)).to
+    @add_followed(edit crossed, flags, feed, @service.fabric.tree.links_from(end))
+    arrived += 1
+  }
+
+  proof pigeonhole_in_range(crossed.keys(), link => link.index, 0, tree.link_count())
+  crossed
+}
+
+fn Search.add_followed(self, edit crossed: Set<Link>, flags: Flags, feed: Feed, exits: [Link]) {
+  claim crossed.keys() == after_adding(
+    (old crossed).keys(),
+    exits.filter(link => @may_lead_to_rival(flags, link, feed)),
+  )
+
+  for done, next in exits {
+    invariant crossed.keys() == after_adding(
+      (old crossed).keys(),
+      exits[..done].filter(link => @may_lead_to_rival(flags, link, feed)),
+    )
+
+    proof adding_one_more(
+      (old crossed).keys(),
+      exits[..done].filter(link => @may_lead_to_rival(flags, link, feed)),
+      next,
+    )
+    if @follows(flags, next, feed) { crossed.add(next) }
+  }
 }
 
 // A branch is spare if its listener gives way, or if all of the branches that it feeds are spare.

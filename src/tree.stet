@@ -1,7 +1,8 @@
 // The switches, devices and cables. Each new node is plugged into one that's already there, so the
 // cables can't form a loop.
-part proofs/paths, proofs/tree
+part proofs/paths, proofs/spreading, proofs/tree
 
+import ./orders { a_narrower_filter_prevails, adding_commutes_with_filtering, after_adding }
 import ./ports { Port, port_count }
 
 // A switch or a device. Nodes are numbered in the order they were added, so the root is 0.
@@ -193,50 +194,6 @@ internal fn Tree.link_into(self, node: Node, source: Device) -> Link {
   proof a_climb_shows_the_way(self, source.node, below, node)
   down = downlink_to(below)
   if @ends(down).from == node { down.reversed() } else { downlink_to(node) }
-}
-
-// Sets out along these links, and goes on by every link that `is_taken`. Returns all that it
-// crosses.
-internal fn Tree.spread(self, starts: Set<Link>, is_taken: pure fn(Link) -> Bool) -> Set<Link> {
-  proved require every link in starts { @has_link(link) }
-  claim terminates
-  claim every link in starts { result.has(link) }
-  claim every link in result { @has_link(link) and (starts.has(link) or is_taken(link)) }
-  claim every link in result {
-    every next: Link {
-      if @has_link(next) and @start(next) == @end(link) and is_taken(next) { result.has(next) }
-    }
-  }
-
-  var crossed = copy starts, arrived = 0
-  while arrived < crossed.size {
-    decreases @link_count() - arrived
-    invariant every link in starts { crossed.has(link) }
-    invariant every link in crossed { @has_link(link) and (starts.has(link) or is_taken(link)) }
-    invariant every at in 0..arrived {
-      every next: Link {
-        if @has_link(next) and @start(next) == @end(crossed.key_at(at)) and is_taken(next) {
-          crossed.has(next)
-        }
-      }
-    }
-
-    proof pigeonhole_in_range(crossed.keys(), link => link.index, 0, @link_count())
-    spec earlier = crossed
-    exits = @links_from(@ends(crossed.key_at(arrived)).to)
-    for done, next in exits {
-      invariant earlier.keys().is_prefix_of(crossed.keys())
-      invariant every link: Link {
-        crossed.has(link) == (earlier.has(link) or (exits[..done].has(link) and is_taken(link)))
-      }
-
-      if is_taken(next) { crossed.add(next) }
-    }
-
-    arrived += 1
-  }
-
-  crossed
 }
 
 // Sorts links so that each comes before any that it follows on a path.
