@@ -30,13 +30,6 @@ internal proof fn adding_commutes_with_filtering<T: Key + Copy>(
   }
 }
 
-internal proof fn adding_in_two_goes<T: Key + Copy>(keys: [T], first: [T], second: [T]) {
-  decreases second.size
-  claim after_adding(after_adding(keys, first), second) == after_adding(keys, first + second)
-
-  if second.size > 0 { adding_in_two_goes(keys, first, second[..second.size - 1]) }
-}
-
 internal proof fn adding_one_more<T: Key + Copy>(keys: [T], added: [T], key: T) {
   spec earlier = after_adding(keys, added)
 
@@ -79,4 +72,14 @@ internal proof fn picking_in_order_is_filtering<T: Key + Copy>(
   earlier = if is_picked(last) { positions[..positions.size - 1] } else { positions }
   prove if is_picked(last) { positions.last() == keys.size - 1 }
   picking_in_order_is_filtering(keys[..keys.size - 1], earlier, is_picked)
+}
+
+internal proof fn one_more_key_is_filtered<T: Key + Copy>(
+  keys: [T],
+  key: T,
+  is_kept: fn(T) -> Bool,
+) {
+  claim keys.filter(is_kept).has(key) == (keys.has(key) and is_kept(key))
+  claim (keys + [key]).filter(is_kept)
+    == keys.filter(is_kept) + if is_kept(key) { [key] } else { [] }
 }

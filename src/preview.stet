@@ -30,6 +30,7 @@ internal fn Fabric.will_carry(self, preview: Preview, link: Link, feed: Feed) ->
 // In the order in which a refusal would try them.
 internal fn Fabric.overloaded_links(self, plan: Plan) -> List<Link> {
   claim every link: Link { result.has(link) == @is_overloaded_by(plan, link) }
+  claim result.all_distinct(link => link)
 
   plan.demands.keys()
     .filter(link => @ledger.overload(link, plan.demands[link], plan.resize) is not none)

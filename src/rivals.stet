@@ -1,6 +1,6 @@
 // Finds a request's rivals: the subscriptions that give way to it, and would be behind a cable that
 // it overloads. Any other that gave way would fit when it was put back, so it needn't be set aside.
-part proofs/rivals
+part proofs/rival_order, proofs/rivals
 
 import ./bandwidth { Resize }
 import ./fabric {
@@ -9,12 +9,14 @@ import ./fabric {
 }
 import ./flags { Flags, flags_lead_all_the_way }
 import ./forwarding { Feed, Subscription }
-import ./orders { adding_one_more, after_adding }
+import ./orders {
+  a_narrower_filter_prevails, adding_one_more, after_adding, one_more_key_is_filtered,
+}
 import ./priorities { Level, Roster, is_below, level_of }
 import ./service { Request, Service, a_plan_books_the_difference, a_request_that_adds_nothing_fits }
 import ./tree {
-  Device, Link, a_device_has_one_cable, a_path_grows_by_one_link, a_path_is_followed_to_its_end,
-  ranks_rise_along_a_path,
+  Device, Link, a_device_has_one_cable, a_finished_spread_stays, a_path_grows_by_one_link,
+  a_path_is_followed_to_its_end, detours_keep_the_order, ranks_rise_along_a_path,
 }
 
 // A search only reads, so a refusal has nothing to undo. The flags are passed to just the steps
@@ -25,8 +27,10 @@ internal type Search {
   pub readonly request: read Request,
   pub readonly level: Level,
   preview: Preview,
+  full: List<Link>,
 }
   claim @service.knows_sender_of(@request) and @service.is_plan_for(@preview.plan, @request)
+  claim @full.all_distinct(link => link) and every link: Link { @full.has(link) == @is_full(link) }
 
 // The feeds that may lead to rivals over overloaded links, each with those links.
 internal type Suspects = Map<Feed, Set<Link>>
@@ -36,47 +40,126 @@ internal fn Search.new(service: Service, roster: Roster, request: Request, level
   claim identical(result.service, service) and identical(result.roster, roster)
   claim result.request == request and result.level == level
 
-  Search { service, roster, request, level, preview: Preview(service.plan(request, roster, level)) }
+  plan = service.plan(request, roster, level)
+  full = service.fabric.overloaded_links(plan)
+  Search { service, roster, request, level, full, preview: Preview(plan) }
 }
 
 internal fn Search.suspects(self, flags: Flags) -> Suspects {
   claim @has_suspects(flags, result)
 
-  full = @service.fabric.overloaded_links(@preview.plan)
-  var branches = List<(Feed, Link)>()
-  for done, link in full {
+  var suspects = Suspects()
+  for done, link in @full {
     invariant every feed: Feed {
-      every other: Link {
-        branches.has((feed, other))
-          == (full[..done].has(other) and @is_worth_following(flags, other, feed))
-      }
+      links_of(suspects, feed)
+        == @full[..done].filter(other => @may_lead_to_rival(flags, other, feed))
     }
 
-    branches.extend(flags.feeds_below(link, @level).map(feed => (feed, link)))
-    if @request is :announce(stream) { branches.push((stream.feed, link)) }
-  }
-
-  feeds = @in_flag_order(flags, full, Set.of(branches.map(((feed, _)) => feed)))
-  var suspects = Map.of(feeds, feed => (feed, Set<Link>()))
-  for done, (feed, link) in branches {
-    invariant every other: Feed {
-      every exit: Link {
-        (suspects.get(other) is some(links) and links.has(exit))
-          == (branches[..done].has((other, exit)) and @is_suspect(flags, exit, other))
-      }
-    }
-
-    if @will_carry(link, feed) { suspects.get_or_insert(feed, Set()).add(link) }
+    prove not @full[..done].has(link)
+    @add_suspects(edit suspects, flags, link)
   }
 
   suspects
 }
 
-// Those of the feeds that are flagged on a full link, in the order of their flags. Rivals are set
-// aside in this order, which decides which of several full cables a later refusal names. So it
-// mustn't depend on the flags' levels, which a refusal may change.
-fn Search.in_flag_order(self, flags: Flags, full: [Link], feeds: Set<Feed>) -> List<Feed> {
-  full.flat_map(link => flags.in_order(link, feeds).filter(feed => @will_carry(link, feed)))
+fn Search.add_suspects(self, edit suspects: Suspects, flags: Flags, link: Link) {
+  proved require every feed: Feed { not links_of(suspects, feed).has(link) }
+  claim every feed: Feed {
+    links_of(suspects, feed)
+      == links_of(old suspects, feed)
+        + if @may_lead_to_rival(flags, link, feed) { [link] } else { [] }
+  }
+
+  var feeds = flags.feeds_below(link, @level)
+  if @request is :announce(stream) { feeds.push(stream.feed) }
+  for done, feed in feeds {
+    invariant every other: Feed {
+      is_added = feeds[..done].has(other) and @will_forward(link, other)
+      links_of(suspects, other)
+        == links_of(old suspects, other) + if is_added { [link] } else { [] }
+    }
+
+    if @will_carry(link, feed) { suspects.get_or_insert(feed, Set()).add(link) }
+  }
+}
+
+// The suspects in the order of their flags on the full links. Rivals are set aside in this order,
+// which decides which of several full cables a later refusal names. So it mustn't depend on the
+// flags' levels, which a refusal may change.
+fn Search.in_flag_order(self, flags: Flags, suspects: Suspects) -> List<Feed> {
+  proved require flags.cover(@service, @roster) and @has_suspects(flags, suspects)
+  claim result.all_distinct(feed => feed)
+  claim every feed: Feed {
+    if links_of(suspects, feed).size > 0 { result.has(feed) }
+  }
+
+  claim result.filter(feed => @has_rivals(feed)) == @feeds_in_order(flags)
+
+  feeds = Set.of(suspects.keys())
+  var ordered = Set<Feed>()
+  proof feeds_with_rivals_are_suspects(self, flags, suspects)
+  for done, link in @full {
+    invariant every feed: Feed {
+      if feeds.has(feed) and any other in @full[..done] {
+        flags.order(other).has(feed) and @will_forward(other, feed)
+      } {
+        ordered.has(feed)
+      }
+    }
+
+    invariant ordered.keys().filter(feed => @has_rivals(feed))
+      == @flagged_in_order(flags, @full[..done])
+
+    @add_flagged(edit ordered, flags, feeds, link)
+  }
+
+  if @request is :announce(stream) and feeds.has(stream.feed) {
+    proof one_more_key_is_filtered(ordered.keys(), stream.feed, feed => @has_rivals(feed))
+    ordered.add(stream.feed)
+  }
+
+  prove ordered.keys().filter(feed => @has_rivals(feed)) == @feeds_in_order(flags)
+  ordered.into_list()
+}
+
+fn Search.add_flagged(self, edit ordered: Set<Feed>, flags: Flags, feeds: Set<Feed>, link: Link) {
+  proved require every feed: Feed {
+    if @has_rivals(feed) { feeds.has(feed) }
+  }
+
+  claim every feed: Feed {
+    ordered.has(feed)
+      == ((old ordered).has(feed)
+        or (feeds.has(feed) and flags.order(link).has(feed) and @will_forward(link, feed)))
+  }
+
+  claim ordered.keys().filter(feed => @has_rivals(feed))
+    == @after_flags((old ordered).keys().filter(feed => @has_rivals(feed)), link, flags.order(link))
+
+  flagged = flags.in_order(link, feeds)
+  for done, feed in flagged {
+    invariant every other: Feed {
+      ordered.has(other)
+        == ((old ordered).has(other) or (flagged[..done].has(other) and @will_forward(link, other)))
+    }
+
+    invariant ordered.keys().filter(other => @has_rivals(other)) == @after_flags(
+      (old ordered).keys().filter(other => @has_rivals(other)),
+      link,
+      flagged[..done],
+    )
+
+    proof one_more_key_is_filtered(ordered.keys(), feed, other => @has_rivals(other))
+    if @will_carry(link, feed) { ordered.add(feed) }
+  }
+
+  proof only_suspects_are_listed(
+    self,
+    (old ordered).keys().filter(feed => @has_rivals(feed)),
+    link,
+    flags.order(link),
+    feeds,
+  )
 }
 
 // Returns the rivals, and the request's plan without the branches that only they need on full
@@ -85,14 +168,16 @@ internal fn Search.rivals(self, flags: Flags, suspects: Suspects) -> (Set<Subscr
   proved require flags.cover(@service, @roster) and @has_suspects(flags, suspects)
   claim terminates
   claim @service.are_rivals(result.0, @request, @roster, @level) and @is_eased(result.1)
+  claim result.0.keys() == @rivals_in_order(@feeds_in_order(flags))
 
   var rivals = Set<Subscription>(), eased = copy @preview.plan
-  for feed, full in suspects {
+  feeds = @in_flag_order(flags, suspects)
+  for done, feed in feeds {
     invariant eased.resize == @request.resizing() and eased.links() == @preview.plan.links()
     invariant every rival in rivals { @service.may_set_aside(rival, @request, @roster, @level) }
     invariant every other: Feed {
       every link: Link {
-        if @is_suspect(flags, link, other) and not _rest.has(other) {
+        if @is_suspect(flags, link, other) and feeds[..done].has(other) {
           @service.usage(link, other) + eased.share(link, other) == @least_use(link, other)
         } else {
           eased.share(link, other) == @preview.plan.share(link, other)
@@ -104,7 +189,7 @@ internal fn Search.rivals(self, flags: Flags, suspects: Suspects) -> (Set<Subscr
       every link: Link {
         every listener: Device {
           if @is_suspect(flags, link, other)
-              and not _rest.has(other)
+              and feeds[..done].has(other)
               and @would_yield(link, other, listener) {
             rivals.has(Subscription { listener, group: other.group })
           }
@@ -112,9 +197,19 @@ internal fn Search.rivals(self, flags: Flags, suspects: Suspects) -> (Set<Subscr
       }
     }
 
-    prove every link: Link { full.has(link) == @is_suspect(flags, link, feed) }
+    invariant rivals.keys() == @rivals_in_order(feeds[..done].filter(other => @has_rivals(other)))
 
+    full = suspects[feed]
+    prove not feeds[..done].has(feed)
+    prove every link: Link { full.has(link) == @is_suspect(flags, link, feed) }
+    proof one_more_feed_adds_its_rivals(self, feeds[..done], feed)
     @ease(edit eased, edit rivals, flags, feed, full)
+  }
+
+  prove every feed: Feed {
+    every link: Link {
+      if @is_suspect(flags, link, feed) { links_of(suspects, feed).has(link) and feeds.has(feed) }
+    }
   }
 
   proof only_suspects_have_rivals(self, flags)
@@ -160,6 +255,8 @@ fn Search.ease(
 ) {
   proved require flags.cover(@service, @roster)
   proved require every link in full { @will_forward(link, feed) and eased.links().has(link) }
+  proved require full.keys() == @full.filter(link => @may_lead_to_rival(flags, link, feed))
+  claim rivals.keys() == after_adding((old rivals).keys(), @listeners_in_order(feed))
   claim eased.resize == (old eased).resize and eased.links() == (old eased).links()
   claim every other: Feed {
     every link: Link {
@@ -182,57 +279,19 @@ fn Search.ease(
     }
   }
 
-  spare = @spare_branches(flags, feed, full)
-  eased.prune(@stream(feed), full, spare)
-  @add_listeners(edit rivals, feed, spare)
-}
-
-// The branches from these links on that a feed would only need for listeners who give way, nearest
-// first. One that can't lead to a rival isn't followed, since it must lead to somebody who stays.
-fn Search.spare_branches(self, flags: Flags, feed: Feed, links: Set<Link>) -> Set<Link> {
-  spec tree = @service.fabric.tree
-
-  proved require flags.cover(@service, @roster)
-    and every link in links { @will_forward(link, feed) }
-  claim terminates
-  claim every link in result { @will_forward(link, feed) and not @would_keep(link, feed) }
-  claim every link in links { result.has(link) or @would_keep(link, feed) }
-  claim every listener: Device {
-    every link in links {
-      if @would_yield(link, feed, listener) {
-        any last in result { tree.end(last) == listener.node }
-      }
-    }
-  }
-
-  proof planned_branches_lead_away(self, feed)
-  proof flags_lead_to_every_rival(self, flags)
-  var crossed = @spread(flags, feed, links)
-  prove every listener: Device {
-    every link in links {
-      if @would_yield(link, feed, listener) {
-        any last in crossed { tree.end(last) == listener.node }
-      }
-    }
-  } by {
-    a_path_is_followed_to_its_end(tree, crossed, feed.source.node, listener.node, link)
-  }
-
+  crossed = @spread(flags, feed, full)
+  proof a_spread_reaches_every_rival(self, flags, feed, crossed)
   spare = @spare_among(feed, crossed)
-  prove every last in crossed {
-    if tree.is_device(tree.end(last)) and @gives_way(Device { node: tree.end(last) }, feed) {
-      spare.has(last)
-    }
-  } by {
-    a_device_needs_its_own_cable(self, feed, last)
-  }
-
-  crossed.retain(link => spare.has(link))
-  crossed
+  eased.prune(@stream(feed), full, spare)
+  nearest_first = crossed.keys().filter(link => spare.has(link))
+  proof stale_flags_add_no_rival(self, flags, feed, crossed.keys(), spare)
+  prove @listeners_at(nearest_first, feed) == @listeners_in_order(feed)
+  prove every link: Link { nearest_first.has(link) == spare.has(link) }
+  @add_listeners(edit rivals, feed, nearest_first)
 }
 
 // Sets out along these links, and follows a feed's flags. Returns all that it crosses, nearest
-// first.
+// first. A branch that isn't followed must lead to somebody who stays.
 fn Search.spread(self, flags: Flags, feed: Feed, starts: Set<Link>) -> Set<Link> {
   spec tree = @service.fabric.tree
 
@@ -356,10 +415,11 @@ fn Search.spare_among(self, feed: Feed, crossed: Set<Link>) -> Set<Link> {
 }
 
 // Adds the subscription of each device that's at the end of a spare branch.
-fn Search.add_listeners(self, edit rivals: Set<Subscription>, feed: Feed, spare: Set<Link>) {
+fn Search.add_listeners(self, edit rivals: Set<Subscription>, feed: Feed, spare: [Link]) {
   spec tree = @service.fabric.tree
 
   proved require every link in spare { @will_forward(link, feed) and not @would_keep(link, feed) }
+  claim rivals.keys() == after_adding((old rivals).keys(), @listeners_at(spare, feed))
   claim every rival in old rivals { rivals.has(rival) }
   claim every rival in rivals {
     (old rivals).has(rival) or @service.may_set_aside(rival, @request, @roster, @level)
@@ -371,20 +431,26 @@ fn Search.add_listeners(self, edit rivals: Set<Subscription>, feed: Feed, spare:
     }
   }
 
-  for link in spare {
+  for done, link in spare {
+    invariant rivals.keys() == after_adding((old rivals).keys(), @listeners_at(spare[..done], feed))
     invariant every rival in old rivals { rivals.has(rival) }
     invariant every rival in rivals {
       (old rivals).has(rival) or @service.may_set_aside(rival, @request, @roster, @level)
     }
 
     invariant every last in spare {
-      if tree.is_device(tree.end(last)) and not _rest.has(last) {
+      if tree.is_device(tree.end(last)) and spare[..done].has(last) {
         rivals.has(Subscription { listener: Device { node: tree.end(last) }, group: feed.group })
       }
     }
 
     listener = @service.device_at_end(link) else continue
     proof a_device_needs_its_own_cable(self, feed, link)
+    proof adding_one_more((old rivals).keys(), @listeners_at(spare[..done], feed), Subscription {
+      listener,
+      group: feed.group,
+    })
+
     rivals.add(Subscription { listener, group: feed.group })
   }
 }
@@ -418,10 +484,12 @@ fn Search.stream(self, feed: Feed) -> Stream {
 
 internal spec fn Search.has_suspects(self, flags: Flags, suspects: Suspects) -> Bool {
   every feed: Feed {
-    every link: Link {
-      (suspects.get(feed) is some(links) and links.has(link)) == @is_suspect(flags, link, feed)
-    }
+    links_of(suspects, feed) == @full.filter(link => @may_lead_to_rival(flags, link, feed))
   }
+}
+
+spec fn links_of(suspects: Suspects, feed: Feed) -> [Link] {
+  if suspects.get(feed) is some(links) { links.keys() } else { [] }
 }
 
 // On each link that the request overloads, the plan only has what's left without the rivals.

@@ -33,6 +33,7 @@ proof fn a_device_needs_its_own_cable(search: Search, feed: Feed, link: Link) {
   claim search.service.would_want(search.request, listener, feed)
   claim search.service.fabric.is_on_route(link, feed, listener)
   claim search.would_keep(link, feed) == not search.gives_way(listener, feed)
+  claim search.leads_to_rival(link, feed) == search.gives_way(listener, feed)
 
   planned_branches_lead_away(search, feed)
   a_device_has_one_cable(tree, tree.end(link))
@@ -80,6 +81,52 @@ proof fn a_switch_needs_what_it_passes_on(search: Search, feed: Feed, link: Link
       listener,
     )
   }
+}
+
+proof fn a_spread_reaches_every_rival(
+  search: Search,
+  flags: Flags,
+  feed: Feed,
+  crossed: Set<Link>,
+) {
+  spec tree = search.service.fabric.tree
+
+  require flags.cover(search.service, search.roster)
+  require every link in crossed {
+    search.will_forward(link, feed) and every next: Link {
+      if tree.start(next) == tree.end(link) and search.may_lead_to_rival(flags, next, feed) {
+        crossed.has(next)
+      }
+    }
+  }
+
+  claim every link in crossed {
+    tree.has_link(link) and every next: Link {
+      if tree.start(next) == tree.end(link) and search.leads_to_rival(next, feed) {
+        crossed.has(next)
+      }
+    }
+  }
+
+  claim every listener: Device {
+    every link in crossed {
+      if search.would_yield(link, feed, listener) {
+        any last in crossed {
+          tree.end(last) == listener.node and not search.would_keep(last, feed)
+        }
+      }
+    }
+  } by {
+    a_path_is_followed_to_its_end(tree, crossed, feed.source.node, listener.node, link)
+    prove every last in crossed {
+      if tree.end(last) == listener.node { not search.would_keep(last, feed) }
+    } by {
+      a_device_needs_its_own_cable(search, feed, last)
+    }
+  }
+
+  planned_branches_lead_away(search, feed)
+  flags_lead_to_every_rival(search, flags)
 }
 
 // A feed that isn't a suspect on a full link has no listener there that gives way.

@@ -99,7 +99,7 @@ proof fn detours_keep_the_order_so_far(
   }
 }
 
-proof fn a_finished_spread_stays(
+internal proof fn a_finished_spread_stays(
   tree: Tree,
   starts: [Link],
   steps: Int,
