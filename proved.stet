@@ -1,5 +1,6 @@
 // The promises that span several of a user's calls. Each is proved for every network. Those that
-// are about one call are in src/network.stet and src/service.stet.
+// are about one call are in src/network.stet and src/service.stet. That a refusal changes no later
+// answer needs the network's private parts, so it's in src/proofs/later_answers.stet.
 import ./stagecast {
   CableFull, Device, Feed, Group, Link, Network, Priority, Rate, Sources, Subscription,
 }

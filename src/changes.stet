@@ -2,17 +2,13 @@
 part of network
 
 // Grants a request, setting aside any lower priorities in its way, and then settles who's on hold.
-fn Network.change(edit self, request: Request, level: Level, is_repeat: Bool = false) -> Changes
+fn Network.change(edit self, request: Request, level: Level, is_repeat: Bool = false) -> Settlement
     fails CableFull {
   spec own = request.subscription()
 
-  proved require @service.knows_sender_of(request) and (own is not none or level == firm)
-  proved require if is_repeat {
-    own is some(held) and @held.has(held) and level_of(@roster, held) == level
-  }
-
+  proved require @may_be_asked(request, level, is_repeat)
   claim terminates
-  claim if fails { @differs_only_in_flags(old self) }
+  claim if fails { @is_like(old self) }
   claim if fails CableFull(full) {
     @service.fabric.is_true_refusal(
       full,
@@ -23,17 +19,22 @@ fn Network.change(edit self, request: Request, level: Level, is_repeat: Bool = f
 
   claim if succeeds { @service.has_wiring_and_rates_after(old @service, request) }
   claim if succeeds {
-    @keeps_others(old self, own) and @is_true_report(result, old self, own)
+    @keeps_others(old self, own) and @is_true_report(result.changes, old self, own)
   }
 
   claim if succeeds {
-    every rival in result.put_on_hold { level_of(@roster, rival) < level }
+    every rival in result.changes.put_on_hold { level_of(@roster, rival) < level }
   }
 
-  claim if (old @service).adds_nothing(request) { succeeds and result.put_on_hold.is_empty() }
+  claim if (old @service).adds_nothing(request) {
+    succeeds and result.changes.put_on_hold.is_empty()
+  }
+
   claim if succeeds and request is :subscribe(subscription, sources) {
     @has_enrolled(old self, subscription, sources, level, is_repeat)
   }
+
+  claim if succeeds { @has_planted_since(old self, request, level, result.served) }
 
   may_restore = not @held.is_empty() and @service.frees_room(request)
   rivals = admit(edit @service, edit @flags, @roster, request, level)
@@ -67,7 +68,11 @@ fn Network.change(edit self, request: Request, level: Level, is_repeat: Bool = f
     holds_stay(old @service, old @roster, @service, @roster, @held)
   }
 
-  settle(edit @service, edit @flags, edit @held, @roster, rivals, may_restore)
+  spec unsettled = @service
+  settlement = settle(edit @service, edit @held, @roster, rivals, may_restore)
+  proof flags_outlast_new_routes(unsettled, @service, @roster, @flags, settlement.served)
+  @flags.plant_for_each(@service, settlement.served, @roster)
+  settlement
 }
 
 // Makes a change that only gives something up.
@@ -75,10 +80,12 @@ fn Network.release(edit self, request: Request) -> Changes {
   proved require request is :withdraw(_)
     or (request is :subscribe(_, sources) and sources == :only([]))
 
-  @change(request, firm) catch _ {
+  settlement = @change(request, firm) catch _ {
     prove false  // So withdrawing or leaving never gets here.
     panic("freeing bandwidth can't overload a cable")
   }
+
+  settlement.changes
 }
 
 // A repeat of a served subscription is no change at all.
@@ -90,7 +97,7 @@ fn Network.enroll(edit self, own: Subscription, sources: Sources, level: Level) 
   if is_repeat and not @held.has(own) { return Changes { put_on_hold: [], restored: [] } }
 
   proof if @held.has(own) { a_hold_asks_for_something(@service, @roster, own) }
-  @change(:subscribe(own, sources), level, is_repeat)
+  @change(:subscribe(own, sources), level, is_repeat).changes
 }
 
 fn Network.is_repeat(self, own: Subscription, sources: Sources, level: Level) -> Bool {
@@ -105,9 +112,21 @@ fn Network.is_repeat(self, own: Subscription, sources: Sources, level: Level) ->
   present.agrees_with(Filter(own.listener, sources))
 }
 
-// A refusal may refresh flags, and that's all.
-spec fn Network.differs_only_in_flags(self, before: Network) -> Bool {
-  identical(self, Network { ..before, flags: @flags })
+// Only a subscription can be below `firm`, and only a repeat of one on hold gets as far as a
+// change.
+spec fn Network.may_be_asked(self, request: Request, level: Level, is_repeat: Bool) -> Bool {
+  @service.knows_sender_of(request)
+    and if request is :subscribe(own, _) {
+      not is_repeat or (@held.has(own) and level_of(@roster, own) == level)
+    } else {
+      level == firm and not is_repeat
+    }
+}
+
+// All that may differ is the levels of some flags, and proofs/later_answers.stet shows that no
+// answer depends on those.
+spec fn Network.is_like(self, other: Network) -> Bool {
+  identical(self, Network { ..other, flags: @flags }) and @flags.have_order_of(other.flags)
 }
 
 // The subscription is there, served or on hold, with this priority and for just these sources. They

@@ -97,13 +97,7 @@ internal fn Flags.plant_for(edit self, service: Service, own: Subscription, prio
   }
 
   claim every link: Link {
-    @order(link) == order_after_planting(
-      (old self).order(link),
-      link,
-      service.fabric,
-      own,
-      service.granted(own.listener, own.group),
-    )
+    @order(link) == order_after_granting((old self).order(link), link, service, own)
   }
 
   sources = service.granted(own.listener, own.group)
@@ -122,6 +116,38 @@ internal fn Flags.plant_for(edit self, service: Service, own: Subscription, prio
   }
 }
 
+// Flags the routes of subscriptions that have just been put back or restored.
+internal fn Flags.plant_for_each(
+  edit self,
+  service: Service,
+  served: [Subscription],
+  roster: Roster,
+) {
+  proved require every own in served { roster.has(own) }
+  proved require @cover_all_but(service, roster, (listener, feed) => served.has(Subscription {
+    listener,
+    group: feed.group,
+  }))
+
+  claim @cover(service, roster)
+  claim every link: Link {
+    @order(link) == order_after_serving((old self).order(link), link, service, served)
+  }
+
+  for done, own in served {
+    invariant @cover_all_but(service, roster, (listener, feed) => served[done..].has(Subscription {
+      listener,
+      group: feed.group,
+    }))
+
+    invariant every link: Link {
+      @order(link) == order_after_serving((old self).order(link), link, service, served[..done])
+    }
+
+    @plant_for(service, own, roster[own].priority)
+  }
+}
+
 // Flags the routes of a feed that has just been announced.
 internal fn Flags.plant_for_audience(edit self, service: Service, feed: Feed, roster: Roster) {
   proved require @are_rooted(service.fabric) and service.is_on_air(feed)
@@ -131,9 +157,9 @@ internal fn Flags.plant_for_audience(edit self, service: Service, feed: Feed, ro
     if service.gets(listener, feed) { @lead_to(listener, feed, roster) }
   }
 
-  claim @have_gained(old self, feed, link => any listener: Device {
-    service.gets(listener, feed) and may_give_way_over(link, feed, listener, service, roster)
-  })
+  claim every link: Link {
+    @order(link) == order_after_announcing((old self).order(link), link, service, feed, roster)
+  }
 
   if roster.is_empty() { return }
   audience = service.audience(feed)
@@ -188,6 +214,31 @@ fn Flags.plant_along(edit self, service: Service, feed: Feed, listener: Device, 
       (old self).level(above, feed) <= level
     }
   }
+}
+
+// Refreshes all of a link's flags, and returns whether they lead to anybody who isn't firm.
+internal fn Flags.refresh_link(edit self, service: Service, roster: Roster, link: Link) -> Bool {
+  proved require @cover(service, roster)
+  claim terminates
+  claim @are_refreshed_from(old self, service, roster)
+  claim result == serves_a_priority(link, service, roster)
+  claim result or every feed: Feed { @level(link, feed) == firm }
+
+  flagged = @feeds_below(link, firm)
+  for done, feed in flagged {
+    invariant @are_refreshed_from(old self, service, roster)
+    invariant every other in flagged[..done] { @is_fresh(link, other, service, roster, firm) }
+
+    @refresh(service, roster, feed, Set.of([link]), firm)
+  }
+
+  proof flags_lead_all_the_way(service, roster, self)
+  left = @feeds_below(link, firm)
+  prove left.is_empty() or leads_below(link, left[0], service, roster, firm) by {
+    prove left.is_empty() or left.has(left[0])
+  }
+
+  not left.is_empty()
 }
 
 // Follows a feed's flags below `level` from each of these links, until it finds a listener who is
@@ -443,6 +494,12 @@ internal spec fn leads_below(
       and service.fabric.is_on_route(link, feed, listener)
       and level_of(roster, Subscription { listener, group: feed.group }) < level
   }
+}
+
+internal spec fn serves_a_priority(link: Link, service: Service, roster: Roster) -> Bool {
+  opaque
+
+  any feed: Feed { leads_below(link, feed, service, roster, firm) }
 }
 
 // The chosen links each have a flag for the feed, which comes last if it's new.

@@ -3,7 +3,6 @@
 part proofs/holds
 
 import ./fabric { CableFull, totals_compare }
-import ./flags { Flags, flags_outlast_cuts, order_after_planting }
 import ./forwarding { Feed, Subscription }
 import ./priorities {
   Changes, Roster, has_no_ties, in_rank_order, is_in_rank_order, level_of, outranks,
@@ -12,48 +11,53 @@ import ./service { Request, Service, a_lack_of_room_carries_over, a_request_that
 import ./sources { asks_for }
 import ./tree { Device, Link }
 
+// `served` has those that were put back or restored, in turn.
+internal data Settlement { changes: Changes, served: List<Subscription> }
+
 // Ends every change. It puts back each rival that fits, and then restores each that was already on
 // hold and fits. The rest are left on hold. None of those fitted before the change, so they aren't
 // tried unless it has freed some room.
 internal fn settle(
   edit service: Service,
-  edit flags: Flags,
   edit held: Set<Subscription>,
   roster: Roster,
-  rivals: Set<Subscription>,
+  rivals: [Subscription],
   may_restore: Bool,
-) -> Changes {
+) -> Settlement {
   proved require may_restore
     or not rivals.is_empty()
     or every other in held { is_blocked(service, roster, other, _ => false) }
+  proved require rivals.all_distinct(rival => rival)
   proved require has_no_ties(roster) and every rival in rivals { not held.has(rival) }
   proved require is_in_step(service, roster, other => held.has(other) or rivals.has(other))
   proved require leaves_only_their_betters(service, roster, rivals)
-  proved require flags.cover(service, roster)
   claim terminates
-  claim flags.cover(service, roster)
   claim is_in_step(service, roster, other => held.has(other))
   claim keeps_all_but_holds(service, old service, roster)
   claim every other in held { is_blocked(service, roster, other, _ => false) }
   claim every other in held { (old held).has(other) or rivals.has(other) }
   claim every other: Subscription {
-    result.put_on_hold.has(other) == (held.has(other) and rivals.has(other))
-      and result.restored.has(other) == ((old held).has(other) and not held.has(other))
+    result.changes.put_on_hold.has(other) == (held.has(other) and rivals.has(other))
+      and result.changes.restored.has(other) == ((old held).has(other) and not held.has(other))
   }
 
-  claim is_in_rank_order(roster, result.put_on_hold) and is_in_rank_order(roster, result.restored)
-  claim every rival in result.put_on_hold { is_outranked(service, roster, rival) }
-  claim if rivals.is_empty() { result.put_on_hold.is_empty() }
+  claim is_in_rank_order(roster, result.changes.put_on_hold)
+    and is_in_rank_order(roster, result.changes.restored)
+  claim every rival in result.changes.put_on_hold { is_outranked(service, roster, rival) }
+  claim every other in result.served { roster.has(other) }
+  claim service.has_only_added(old service, result.served)
+  claim if rivals.is_empty() { result.changes.put_on_hold.is_empty() }
 
-  if rivals.is_empty() and not may_restore { return Changes { put_on_hold: [], restored: [] } }
+  if rivals.is_empty() and not may_restore {
+    return Settlement { changes: Changes { put_on_hold: [], restored: [] }, served: [] }
+  }
 
   set_aside = in_rank_order(roster, rivals)
-  waiting = in_rank_order(roster, held)
+  waiting = in_rank_order(roster, held.keys())
   line = set_aside + waiting
-  held.add_all(rivals)
-  serve_in_turn(edit service, edit held, roster, line)
-  proof flags_outlast_cuts(old service, flags, service, flags, roster, [])
-  flag_the_served(edit flags, service, roster, held, line)
+  held.extend(rivals)
+  prove every other: Subscription { line.has(other) == held.has(other) }
+  served = serve_in_turn(edit service, edit held, roster, line)
   prove every at, other in line {
     if held.has(other) { is_blocked(service, roster, other, _ => false) }
   } by {
@@ -87,10 +91,12 @@ internal fn settle(
     )
   }
 
-  Changes {
+  changes = Changes {
     put_on_hold: set_aside.filter(rival => held.has(rival)),
     restored: waiting.filter(other => not held.has(other)),
   }
+
+  Settlement { changes, served }
 }
 
 internal fn why_blocked(service: Service, roster: Roster, held: Subscription) -> CableFull {
@@ -104,24 +110,34 @@ internal fn why_blocked(service: Service, roster: Roster, held: Subscription) ->
 }
 
 // Serves each subscription in the line that fits beside those before it, and takes it off hold.
+// Returns those.
 fn serve_in_turn(
   edit service: Service,
   edit held: Set<Subscription>,
   roster: Roster,
   line: [Subscription],
-) {
+) -> List<Subscription> {
   proved require line.all_distinct(other => other) and every other in line { held.has(other) }
   proved require is_in_step(service, roster, other => held.has(other))
   claim is_in_step(service, roster, other => held.has(other))
   claim keeps_all_but_holds(service, old service, roster)
   claim every other in held { (old held).has(other) }
+  claim every other: Subscription {
+    result.has(other) == ((old held).has(other) and not held.has(other))
+  }
+
   claim every at, other in line {
     if held.has(other) {
       is_blocked(service, roster, other, later => is_in_line_from(line, at, later))
     }
   }
 
+  var served = List<Subscription>()
   for done, next in line {
+    invariant every other: Subscription {
+      served.has(other) == ((old held).has(other) and not held.has(other))
+    }
+
     invariant is_in_step(service, roster, other => held.has(other))
     invariant keeps_all_but_holds(service, old service, roster)
     invariant every other in held { (old held).has(other) }
@@ -135,6 +151,7 @@ fn serve_in_turn(
     spec before = service
     if serve(edit service, roster, next) {
       held.swap_remove(next)
+      served.push(next)
       prove every at in 0..done {
         if held.has(line[at]) {
           is_blocked(service, roster, line[at], later => is_in_line_from(line, at, later))
@@ -160,6 +177,8 @@ fn serve_in_turn(
       )
     }
   }
+
+  served
 }
 
 // Serves a subscription if it fits, and returns whether it did.
@@ -178,40 +197,6 @@ fn serve(edit service: Service, roster: Roster, subscription: Subscription) -> B
 
   _ = service.grant(:subscribe(subscription, roster[subscription].sources)) catch _ { return false }
   true
-}
-
-fn flag_the_served(
-  edit flags: Flags,
-  service: Service,
-  roster: Roster,
-  held: Set<Subscription>,
-  line: [Subscription],
-) {
-  proved require every other in line { roster.has(other) }
-  proved require is_in_step(service, roster, other => held.has(other))
-  proved require flags.cover_all_but(service, roster, (listener, feed) => line.has(Subscription {
-    listener,
-    group: feed.group,
-  }))
-
-  claim flags.cover(service, roster)
-  claim every link: Link {
-    flags.order(link) == order_after_serving((old flags).order(link), link, service, held, line)
-  }
-
-  for done, next in line {
-    invariant flags.cover_all_but(
-      service,
-      roster,
-      (listener, feed) => is_in_line_from(line, done, Subscription { listener, group: feed.group }),
-    )
-    invariant every link: Link {
-      flags.order(link)
-        == order_after_serving((old flags).order(link), link, service, held, line[..done])
-    }
-
-    if not held.has(next) { flags.plant_for(service, next, roster[next].priority) }
-  }
 }
 
 // The roster says that this listener wants this feed, whether it's served or not.

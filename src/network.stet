@@ -1,21 +1,24 @@
 // The calls that users make, and what each promises. changes.stet has the steps that they share.
 // The methods that just pass a call on have the rest of their claims in service.stet.
-part changes, proofs/network
+part changes, proofs/later_answers, proofs/likeness, proofs/network
 
 import ./bandwidth { Load, Rate, Resize }
 import ./fabric { CableFull, Stream, totals_compare }
-import ./flags { Flags, flags_outlast_a_new_cable }
+import ./flags {
+  Flags, flags_outlast_a_new_cable, flags_outlast_new_routes, order_after_announcing,
+  order_after_granting, order_after_serving,
+}
 import ./forwarding { Feed, Group, Subscription }
 import ./holds {
-  a_hold_asks_for_something, a_new_cable_frees_nobody, holds_stay, is_asked, is_blocked, is_in_step,
-  is_outranked, rivals_leave_only_their_betters, settle, why_blocked,
+  Settlement, a_hold_asks_for_something, a_new_cable_frees_nobody, holds_stay, is_asked, is_blocked,
+  is_in_step, is_outranked, rivals_leave_only_their_betters, settle, why_blocked,
 }
 import ./ports { Port, PortMask }
 import ./priorities {
   Changes, Level, Priority, Roster, Standing, Terms, firm, has_no_ties, in_rank_order,
   is_in_rank_order, level_of, outranks,
 }
-import ./room { admit }
+import ./room { admit, admitted, levels_change_no_admission }
 import ./service { Delivery, Request, Service, a_request_that_adds_nothing_fits }
 import ./sources { Filter, Sources, asks_for }
 import ./tree { Device, Link, NoFreePort, Switch }
@@ -133,7 +136,7 @@ pub fn Network.set_capacity(edit self, link: Link, capacity: Rate) fails CableFu
 // because even an `ignorable` result would stop some of their callers from building.
 pub fn Network.announce_and_report(edit self, feed: Feed, rate: Rate) -> Changes fails CableFull {
   claim terminates
-  claim if fails { @differs_only_in_flags(old self) }
+  claim if fails { @is_like(old self) }
   claim if fails CableFull(full) {
     @service.fabric.is_true_refusal(
       full,
@@ -151,7 +154,7 @@ pub fn Network.announce_and_report(edit self, feed: Feed, rate: Rate) -> Changes
   claim @keeps_others(old self, none)
 
   @service.verify_device(feed.source)
-  @change(:announce(Stream { feed, rate }), firm)
+  @change(:announce(Stream { feed, rate }), firm).changes
 }
 
 // Withdraws, and says who was restored.
@@ -177,7 +180,7 @@ pub fn Network.subscribe_and_report(
   spec repeats = (old self).has_asked_for(own, sources, priority else firm)
 
   claim terminates
-  claim if fails { @differs_only_in_flags(old self) }
+  claim if fails { @is_like(old self) }
   claim if fails CableFull(full) {
     @service.fabric.is_true_refusal(
       full,
@@ -243,7 +246,7 @@ pub fn Network.unsubscribe_and_report(edit self, listener: Device, group: Group)
 pub fn Network.set_capacity_and_report(edit self, link: Link, capacity: Rate) -> Changes
     fails CableFull {
   claim terminates
-  claim if fails { @differs_only_in_flags(old self) }
+  claim if fails { @is_like(old self) }
   claim if fails CableFull(full) {
     (full.link == link or full.link == link.reversed())
       and @service.fabric.is_true_refusal(
@@ -284,13 +287,13 @@ pub fn Network.set_capacity_and_report(edit self, link: Link, capacity: Rate) ->
     and identical(@service.fabric.tree, (old @service).fabric.tree)
   claim every feed: Feed { @service.rate(feed) == (old @service).rate(feed) }
 
-  changes = @change(:resize(Resize { link, capacity }), firm) catch full {
+  settlement = @change(:resize(Resize { link, capacity }), firm) catch full {
     proof a_refused_capacity_has_the_firm_load(@service, @roster, Resize { link, capacity })
     fail full
   }
 
   proof the_firm_load_is_carried(old @service, @service, @roster)
-  changes
+  settlement.changes
 }
 
 // Whether a device's subscription to a group is absent, served or on hold, and its priority.
@@ -309,7 +312,7 @@ pub fn Network.on_hold(self) -> List<Subscription> {
   claim every other: Subscription { result.has(other) == @held.has(other) }
   claim is_in_rank_order(@roster, result)
 
-  in_rank_order(@roster, @held)
+  in_rank_order(@roster, @held.keys())
 }
 
 // A cable that restoring a subscription now would overload, or none if it isn't on hold.

@@ -29,16 +29,16 @@ internal fn is_below(roster: Roster, subscription: Subscription, level: Level) -
 }
 
 // The highest priority comes first, and then the oldest.
-internal fn in_rank_order(roster: Roster, subscriptions: Set<Subscription>) -> List<Subscription> {
+internal fn in_rank_order(roster: Roster, subscriptions: [Subscription]) -> List<Subscription> {
   proved require every subscription in subscriptions { roster.has(subscription) }
-  proved require has_no_ties(roster)
+  proved require has_no_ties(roster) and subscriptions.all_distinct(subscription => subscription)
   claim every subscription: Subscription {
     result.has(subscription) == subscriptions.has(subscription)
   }
 
   claim is_in_rank_order(roster, result)
 
-  subscriptions.keys().sorted_by(subscription => {
+  subscriptions.sorted_by(subscription => {
     terms = roster[subscription]
     (-terms.priority, terms.turn)
   })

@@ -463,18 +463,20 @@ internal spec fn Service.may_set_aside(
 // These all give way, and no other that does would be behind a link that the request overloads.
 internal spec fn Service.are_rivals(
   self,
-  rivals: Set<Subscription>,
+  rivals: [Subscription],
   request: Request,
   roster: Roster,
   level: Int,
 ) -> Bool {
-  (every rival in rivals { @may_set_aside(rival, request, roster, level) }) and every link: Link {
-    @load_after(request, link, _ => false) <= @capacity_after(request, link) or every feed: Feed {
-      every listener: Device {
-        if @would_yield(request, link, feed, listener, roster, level) {
-          rivals.has(Subscription { listener, group: feed.group })
+  rivals.all_distinct(rival => rival)
+    and (every rival in rivals { @may_set_aside(rival, request, roster, level) })
+    and every link: Link {
+      @load_after(request, link, _ => false) <= @capacity_after(request, link) or every feed: Feed {
+        every listener: Device {
+          if @would_yield(request, link, feed, listener, roster, level) {
+            rivals.has(Subscription { listener, group: feed.group })
+          }
         }
       }
     }
-  }
 }

@@ -33,7 +33,7 @@ internal type Search {
   claim @full.all_distinct(link => link) and every link: Link { @full.has(link) == @is_full(link) }
 
 // The feeds that may lead to rivals over overloaded links, each with those links.
-internal type Suspects = Map<Feed, Set<Link>>
+type Suspects = Map<Feed, Set<Link>>
 
 internal fn Search.new(service: Service, roster: Roster, request: Request, level: Level) -> Search {
   proved require service.knows_sender_of(request)
@@ -45,7 +45,44 @@ internal fn Search.new(service: Service, roster: Roster, request: Request, level
   Search { service, roster, request, level, full, preview: Preview(plan) }
 }
 
-internal fn Search.suspects(self, flags: Flags) -> Suspects {
+// Returns the rivals, or fails if a cable is too full even without them. The flags that led to a
+// refusal are refreshed, but neither answer depends on which were stale.
+internal fn Search.run(self, edit flags: Flags) -> List<Subscription> fails CableFull {
+  proved require flags.cover(@service, @roster)
+  claim terminates
+  claim succeeds == @service.can_make_room(@request, @roster, @level)
+  claim if succeeds {
+    @service.are_rivals(result, @request, @roster, @level)
+      and result == @rivals_in_order(@feeds_in_order(old flags))
+      and identical(flags, old flags)
+  }
+
+  claim if fails CableFull(full) {
+    @service.fabric.is_true_refusal(
+      full,
+      @request.resizing(),
+      link => @service.least_load(@request, link, @roster, @level),
+    )
+      and full.link == @blamed_link()
+      and flags.are_refreshed_from(old flags, @service, @roster)
+  }
+
+  suspects = @suspects(flags)
+  (rivals, eased) = @rivals(flags, suspects)
+  @check(eased) catch refusal {
+    for feed, full in suspects {
+      invariant flags.are_refreshed_from(old flags, @service, @roster)
+
+      flags.refresh(@service, @roster, feed, full, @level)
+    }
+
+    fail refusal
+  }
+
+  rivals
+}
+
+fn Search.suspects(self, flags: Flags) -> Suspects {
   claim @has_suspects(flags, result)
 
   var suspects = Suspects()
@@ -164,11 +201,11 @@ fn Search.add_flagged(self, edit ordered: Set<Feed>, flags: Flags, feeds: Set<Fe
 
 // Returns the rivals, and the request's plan without the branches that only they need on full
 // links.
-internal fn Search.rivals(self, flags: Flags, suspects: Suspects) -> (Set<Subscription>, Plan) {
+fn Search.rivals(self, flags: Flags, suspects: Suspects) -> (List<Subscription>, Plan) {
   proved require flags.cover(@service, @roster) and @has_suspects(flags, suspects)
   claim terminates
   claim @service.are_rivals(result.0, @request, @roster, @level) and @is_eased(result.1)
-  claim result.0.keys() == @rivals_in_order(@feeds_in_order(flags))
+  claim result.0 == @rivals_in_order(@feeds_in_order(flags))
 
   var rivals = Set<Subscription>(), eased = copy @preview.plan
   feeds = @in_flag_order(flags, suspects)
@@ -213,11 +250,11 @@ internal fn Search.rivals(self, flags: Flags, suspects: Suspects) -> (Set<Subscr
   }
 
   proof only_suspects_have_rivals(self, flags)
-  (rivals, eased)
+  (rivals.into_list(), eased)
 }
 
 // Fails if a cable is too full even without the rivals.
-internal fn Search.check(self, eased: Plan) fails CableFull {
+fn Search.check(self, eased: Plan) fails CableFull {
   proved require @is_eased(eased)
   claim succeeds == @service.can_make_room(@request, @roster, @level)
   claim if fails CableFull(full) { full.link == @blamed_link() }
@@ -482,7 +519,7 @@ fn Search.stream(self, feed: Feed) -> Stream {
   @service.stream(feed) else panic("only a feed that's on the air has branches")
 }
 
-internal spec fn Search.has_suspects(self, flags: Flags, suspects: Suspects) -> Bool {
+spec fn Search.has_suspects(self, flags: Flags, suspects: Suspects) -> Bool {
   every feed: Feed {
     links_of(suspects, feed) == @full.filter(link => @may_lead_to_rival(flags, link, feed))
   }
@@ -493,7 +530,7 @@ spec fn links_of(suspects: Suspects, feed: Feed) -> [Link] {
 }
 
 // On each link that the request overloads, the plan only has what's left without the rivals.
-internal spec fn Search.is_eased(self, plan: Plan) -> Bool {
+spec fn Search.is_eased(self, plan: Plan) -> Bool {
   plan.resize == @request.resizing()
     and plan.links() == @preview.plan.links()
     and every link: Link {
@@ -508,7 +545,7 @@ internal spec fn Search.is_eased(self, plan: Plan) -> Bool {
     }
 }
 
-internal spec fn Search.is_suspect(self, flags: Flags, link: Link, feed: Feed) -> Bool {
+spec fn Search.is_suspect(self, flags: Flags, link: Link, feed: Feed) -> Bool {
   @is_full(link) and @may_lead_to_rival(flags, link, feed)
 }
 

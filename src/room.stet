@@ -1,7 +1,7 @@
 // Grants a request, and makes room for it if it has to by ending the lower priorities in its way.
-part proofs/room
+part proofs/admissions, proofs/room
 
-import ./fabric { Branches, CableFull, totals_compare }
+import ./fabric { Branches, CableFull, Stream, totals_compare }
 import ./flags { Flags, flags_outlast_cuts }
 import ./forwarding { Feed, Subscription }
 import ./priorities { Level, Roster, firm, level_of }
@@ -17,12 +17,14 @@ internal fn admit(
   roster: Roster,
   request: Request,
   level: Level,
-) -> Set<Subscription> fails CableFull {
+) -> List<Subscription> fails CableFull {
   proved require service.knows_sender_of(request) and flags.cover(service, roster)
   proved require request is :subscribe(_, _) or level == firm
   claim terminates
   claim if fails {
-    identical(service, old service) and flags.cover(service, roster)
+    identical(service, old service)
+      and flags.cover(service, roster)
+      and flags.have_order_of(old flags)
   }
 
   claim if fails CableFull(full) {
@@ -58,7 +60,7 @@ internal fn admit(
     return grant_over_rivals(edit service, edit flags, roster, request, level)
   }
 
-  Set()
+  []
 }
 
 fn grant(edit service: Service, edit flags: Flags, roster: ProofOnly<Roster>, request: Request)
@@ -79,7 +81,7 @@ fn grant_over_rivals(
   roster: Roster,
   request: Request,
   level: Level,
-) -> Set<Subscription> fails CableFull {
+) -> List<Subscription> fails CableFull {
   proved require service.knows_sender_of(request) and flags.cover(service, roster)
   claim if succeeds {
     service.has_granted(old service, request, other => result.has(other))
@@ -90,7 +92,7 @@ fn grant_over_rivals(
       )
   }
 
-  rivals = find_rivals(service, edit flags, roster, request, level)
+  rivals = Search(service, roster, request, level).run(edit flags)
   cuts = set_aside(edit service, rivals)
   flags.drop(service.fabric, cuts)
   proof flags_outlast_cuts(old service, old flags, service, flags, roster, cuts)
@@ -103,60 +105,15 @@ fn grant_over_rivals(
   rivals
 }
 
-// If the search ends in a refusal, the flags that it followed are refreshed.
-fn find_rivals(
-  service: Service,
-  edit flags: Flags,
-  roster: Roster,
-  request: Request,
-  level: Level,
-) -> Set<Subscription> fails CableFull {
-  proved require service.knows_sender_of(request) and flags.cover(service, roster)
-  claim terminates
-  claim flags.cover(service, roster)
-  claim if succeeds {
-    identical(flags, old flags)
-      and service.are_rivals(result, request, roster, level)
-      and service.can_make_room(request, roster, level)
-  }
-
-  claim if fails CableFull(full) {
-    service.fabric.is_true_refusal(
-      full,
-      request.resizing(),
-      link => service.least_load(request, link, roster, level),
-    )
-  }
-
-  search = Search(service, roster, request, level)
-  suspects = search.suspects(flags)
-  (rivals, eased) = search.rivals(flags, suspects)
-  search.check(eased) catch refusal {
-    for feed, full in suspects {
-      invariant flags.cover(service, roster)
-
-      flags.refresh(service, roster, feed, full, level)
-    }
-
-    fail refusal
-  }
-
-  rivals
-}
-
 // Ends these subscriptions, and returns the branches that only they needed.
-fn set_aside(edit service: Service, rivals: Set<Subscription>) -> Branches {
+fn set_aside(edit service: Service, rivals: [Subscription]) -> Branches {
   claim terminates
   claim has_set_aside(service, old service, other => rivals.has(other))
   claim service.has_only_lost(old service, result)
 
   var cuts = Branches()
-  for rival in rivals {
-    invariant has_set_aside(
-      service,
-      old service,
-      other => rivals.has(other) and not _rest.has(other),
-    )
+  for done, rival in rivals {
+    invariant has_set_aside(service, old service, other => rivals[..done].has(other))
     invariant service.has_only_lost(old service, cuts)
 
     cuts += service.grant(:subscribe(rival, :only([]))) catch _ {

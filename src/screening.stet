@@ -7,7 +7,7 @@ part proofs/screening
 
 import ./bandwidth { Overload }
 import ./fabric { CableFull, Stream, a_route_runs_from_cable_to_cable, totals_compare }
-import ./flags { Flags, flags_lead_all_the_way, leads_below }
+import ./flags { Flags, flags_lead_all_the_way }
 import ./forwarding { Feed, Subscription }
 import ./priorities { Roster, firm, level_of }
 import ./service { Request, Service }
@@ -33,35 +33,10 @@ internal fn screen(service: Service, edit flags: Flags, roster: Roster, stream: 
     )
   }
 
-  // Whether it refuses, and where, doesn't depend on which flags are stale.
-  spec first = first_firm_overload(service, roster, stream)?.link
-
-  claim if fails CableFull(full) { full.link == first }
-  claim fails
-    == (first is some(link)
-      and every feed: Feed { not leads_below(link, feed, service, roster, firm) })
-
   overload = first_firm_overload(service, roster, stream) else return
-  flagged = flags.feeds_below(overload.link, firm)
-  for done, feed in flagged {
-    invariant flags.are_refreshed_from(old flags, service, roster)
-    invariant every other in flagged[..done] {
-      flags.is_fresh(overload.link, other, service, roster, firm)
-    }
-
-    flags.refresh(service, roster, feed, Set.of([overload.link]), firm)
-  }
-
-  proof flags_lead_all_the_way(service, roster, flags)
-  left = flags.feeds_below(overload.link, firm)
-  prove left.is_empty() or leads_below(overload.link, left[0], service, roster, firm) by {
-    prove left.is_empty() or left.has(left[0])
-  }
-
-  if left.is_empty() {
-    proof an_unflagged_link_loses_nothing(service, stream, flags, roster, overload)
-    fail service.fabric.explain(overload, none)
-  }
+  if flags.refresh_link(service, roster, overload.link) { return }
+  proof an_unflagged_link_loses_nothing(service, stream, flags, roster, overload)
+  fail service.fabric.explain(overload, none)
 }
 
 // Tries the source's own cable, and then the routes of its first few firm listeners.

@@ -307,3 +307,18 @@ internal spec fn Service.has_only_lost(self, before: Service, cuts: [(Feed, Link
     }
   }
 }
+
+// These subscriptions have come to be served, and every listener still gets all that it got.
+internal spec fn Service.has_only_added(self, before: Service, served: [Subscription]) -> Bool {
+  identical(@fabric.tree, before.fabric.tree)
+    and (every feed: Feed { @rate(feed) == before.rate(feed) })
+    and every listener: Device {
+      every feed: Feed {
+        if before.gets(listener, feed) {
+          @gets(listener, feed)
+        } else {
+          not @gets(listener, feed) or served.has(Subscription { listener, group: feed.group })
+        }
+      }
+    }
+}

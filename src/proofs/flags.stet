@@ -192,6 +192,24 @@ internal proof fn flags_outlast_cuts(
   }
 }
 
+internal proof fn flags_outlast_new_routes(
+  before: Service,
+  after: Service,
+  roster: Roster,
+  flags: Flags,
+  served: [Subscription],
+) {
+  require flags.cover(before, roster), after.has_only_added(before, served)
+  claim flags.cover_all_but(after, roster, (listener, feed) => served.has(Subscription {
+    listener,
+    group: feed.group,
+  }))
+
+  prove after.has_only_lost(before, [])
+
+  flags_outlast_cuts(before, flags, after, flags, roster, [])
+}
+
 internal proof fn flags_outlast_a_new_cable(
   before: Service,
   after: Service,
@@ -215,8 +233,53 @@ internal spec fn may_give_way_over(
     and service.fabric.is_on_route(link, feed, listener)
 }
 
-// A link's order once a subscription's routes from these sources have been flagged.
-internal spec fn order_after_planting(
+// A link's order once a feed's audience has been flagged.
+internal spec fn order_after_announcing(
+  order: [Feed],
+  link: Link,
+  service: Service,
+  feed: Feed,
+  roster: Roster,
+) -> [Feed] {
+  opaque
+
+  is_flagged = any listener: Device {
+    service.gets(listener, feed) and may_give_way_over(link, feed, listener, service, roster)
+  }
+
+  if is_flagged and not order.has(feed) { order + [feed] } else { order }
+}
+
+// A link's order once each of these subscriptions has been flagged.
+internal spec fn order_after_serving(
+  order: [Feed],
+  link: Link,
+  service: Service,
+  served: [Subscription],
+) -> [Feed] {
+  last = served.last() else return order
+  order_after_granting(
+    order_after_serving(order, link, service, served[..served.size - 1]),
+    link,
+    service,
+    last,
+  )
+}
+
+// The same, for one subscription.
+internal spec fn order_after_granting(
+  order: [Feed],
+  link: Link,
+  service: Service,
+  own: Subscription,
+) -> [Feed] {
+  opaque
+
+  order_after_planting(order, link, service.fabric, own, service.granted(own.listener, own.group))
+}
+
+// The same, for just its routes from these sources.
+spec fn order_after_planting(
   order: [Feed],
   link: Link,
   fabric: Fabric,

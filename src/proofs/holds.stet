@@ -5,7 +5,7 @@ part of holds
 spec fn use_with(
   service: Service,
   roster: Roster,
-  rivals: Set<Subscription>,
+  rivals: [Subscription],
   link: Link,
   feed: Feed,
 ) -> Int {
@@ -23,7 +23,7 @@ spec fn use_with(
 internal spec fn leaves_only_their_betters(
   service: Service,
   roster: Roster,
-  rivals: Set<Subscription>,
+  rivals: [Subscription],
 ) -> Bool {
   opaque
 
@@ -49,7 +49,7 @@ internal proof fn rivals_leave_only_their_betters(
   after: Service,
   roster: Roster,
   request: Request,
-  rivals: Set<Subscription>,
+  rivals: [Subscription],
   earlier: Roster,
   level: Int,
 ) {
@@ -97,7 +97,7 @@ proof fn a_rival_is_held_by_its_betters(
   before: Service,
   after: Service,
   roster: Roster,
-  rivals: Set<Subscription>,
+  rivals: [Subscription],
   rival: Subscription,
   is_later: fn(Subscription) -> Bool,
 ) {
@@ -229,24 +229,4 @@ internal proof fn a_hold_asks_for_something(service: Service, roster: Roster, he
 
 spec fn is_in_line_from(line: [Subscription], start: Int, subscription: Subscription) -> Bool {
   any at, other in line { at >= start and other == subscription }
-}
-
-// A link's order of flags once each subscription in the line that's served has been flagged.
-spec fn order_after_serving(
-  order: [Feed],
-  link: Link,
-  service: Service,
-  held: Set<Subscription>,
-  line: [Subscription],
-) -> [Feed] {
-  last = line.last() else return order
-  earlier = order_after_serving(order, link, service, held, line[..line.size - 1])
-  if held.has(last) { return earlier }
-  order_after_planting(
-    earlier,
-    link,
-    service.fabric,
-    last,
-    service.granted(last.listener, last.group),
-  )
 }

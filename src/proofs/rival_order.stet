@@ -64,7 +64,10 @@ internal proof fn the_feeds_go_by_the_order_of_the_flags(
   flags: Flags,
   other: Flags,
 ) {
+  about search.feeds_in_order(flags), search.feeds_in_order(other)
+
   require flags.have_order_of(other)
+
   claim search.feeds_in_order(flags) == search.feeds_in_order(other)
 
   prove every count in 0..=search.full.size {

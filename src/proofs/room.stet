@@ -21,7 +21,7 @@ proof fn without_its_rivals_a_request_fits(
   before: Service,
   after: Service,
   request: Request,
-  rivals: Set<Subscription>,
+  rivals: [Subscription],
   roster: Roster,
   level: Int,
 ) {
