@@ -183,7 +183,7 @@ fn Service.plan_subscription(
   Subscription { listener, group } = own
   var plan = Plan()
   streams = @streams.get(group) else return plan
-  nothing = Filter(listener, :only([]))
+  nothing = Filter.nothing(listener)
   before = @filter(listener, group) else nothing
 
   changed = before.differences(after) else streams.keys()

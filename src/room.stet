@@ -11,7 +11,7 @@ import ./service { Request, Service }
 import ./tree { Device, Link }
 
 // Returns the rivals that it had to set aside. The caller has to flag any routes that are new.
-internal fn admit(
+internal inline fn admit(
   edit service: Service,
   edit flags: Flags,
   roster: Roster,
@@ -63,8 +63,12 @@ internal fn admit(
   []
 }
 
-fn grant(edit service: Service, edit flags: Flags, roster: ProofOnly<Roster>, request: Request)
-    fails CableFull {
+inline fn grant(
+  edit service: Service,
+  edit flags: Flags,
+  roster: ProofOnly<Roster>,
+  request: Request,
+) fails CableFull {
   proved require service.knows_sender_of(request) and flags.cover(service, roster)
   claim if succeeds {
     flags.cover_all_but(service, roster, (listener, feed) => not (old service).gets(listener, feed))

@@ -33,6 +33,13 @@ internal fn Filter.new(listener: Device, sources: Sources) -> Filter {
   }
 }
 
+// What a listener that has no subscription wants.
+internal fn Filter.nothing(listener: Device) -> Filter {
+  claim every source: Device { not result.wants(source) }
+
+  Filter { listener, wants_by_default: false, exceptions: Set() }
+}
+
 // No device gets its own packets back, since they would cross its cable twice.
 internal fn Filter.wants(self, source: Device) -> Bool {
   source != @listener and @exceptions.has(source) != @wants_by_default
@@ -79,6 +86,7 @@ internal fn Filter.differences(self, other: Filter) -> List<Device>? {
   }
 
   if @wants_by_default != other.wants_by_default { return none }
+  if other.exceptions.is_empty() { return @exceptions.keys() }
   @exceptions.union(other.exceptions).into_list()
 }
 
