@@ -71,3 +71,13 @@ test "flags are only refreshed where they lead to nobody who's lower" {
   w.flags.refresh(w.service, roster, w.feed, Set.of([links[0]]), 5)
   expect links.map(link => Int(w.flags.level(link, w.feed))) == [1, 3, 5, 5]
 }
+
+test "a flag that's refreshed to firm keeps its place among its link's flags" {
+  var w = Wings()
+  later = Feed { source: w.near, group }
+  w.grant(:announce(Stream { feed: later, rate: 10 }))
+  w.serve(w.left, 1)
+  expect not w.flags.refresh_link(w.service, Roster(), w.trunk)
+  expect w.flags.feeds_below(w.trunk, firm).is_empty()
+  expect w.flags.in_order(w.trunk, Set.of([later, w.feed])) == [w.feed, later]
+}

@@ -102,6 +102,7 @@ internal fn settle(
 internal fn why_blocked(service: Service, roster: Roster, held: Subscription) -> CableFull {
   proved require service.fabric.tree.is_device(held.listener.node)
     and is_blocked(service, roster, held, _ => false)
+  claim terminates
 
   service.check(:subscribe(held, roster[held].sources)) catch full { return full }
 

@@ -1,6 +1,6 @@
 // The calls that users make, and what each promises. changes.stet has the steps that they share.
 // The methods that just pass a call on have the rest of their claims in service.stet.
-part changes, proofs/later_answers, proofs/likeness, proofs/network
+part changes, specs/network, proofs/later_answers, proofs/likeness, proofs/network
 
 import ./bandwidth { Load, Rate, Resize }
 import ./fabric { CableFull, Stream, totals_compare }
@@ -224,7 +224,7 @@ pub fn Network.subscribe_and_report(
   claim if succeeds { @only_affects(result, old self, own) }
 
   @service.verify_device(listener)
-  @enroll(Subscription { listener, group }, sources, priority else firm)
+  @subscribe_at(Subscription { listener, group }, sources, priority else firm)
 }
 
 // Unsubscribes, and says who was restored.

@@ -1,4 +1,4 @@
-// The order in which a Set or a Map keeps its keys.
+// Specs and lemmas for the order in which a Set or a Map keeps its keys.
 
 // The keys once each of these has been added in turn.
 internal spec fn after_adding<T: Key + Copy>(keys: [T], added: [T]) -> [T] {

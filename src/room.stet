@@ -63,6 +63,7 @@ internal inline fn admit(
   []
 }
 
+// Grants a request that fits as it is, and drops the flags of any branches that it cuts.
 inline fn grant(
   edit service: Service,
   edit flags: Flags,
@@ -79,6 +80,7 @@ inline fn grant(
   proof flags_outlast_cuts(old service, old flags, service, flags, roster, cuts)
 }
 
+// Grants a request that doesn't fit, by first ending its rivals. Returns those.
 fn grant_over_rivals(
   edit service: Service,
   edit flags: Flags,

@@ -1,7 +1,7 @@
 // The feeds that are on the air and the subscriptions that are served. This keeps who sends to and
 // listens to each group. requests.stet changes them. A method that has the same name as one of
 // Network's is described there.
-part requests, proofs/service
+part requests, specs/requests, proofs/service
 
 import ./bandwidth { Load, Rate, Resize }
 import ./fabric {
