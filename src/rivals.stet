@@ -15,7 +15,8 @@ import ./orders {
 import ./priorities { Level, Roster, is_below, level_of }
 import ./service { Request, Service, a_plan_books_the_difference, a_request_that_adds_nothing_fits }
 import ./tree {
-  Device, Link, a_device_has_one_cable, a_finished_spread_stays, a_path_grows_by_one_link,
+  Device, Link, a_device_has_one_cable, a_device_is_a_dead_end, a_finished_spread_stays,
+  a_link_joins_two_nodes, a_path_grows_by_one_link, a_path_has_its_beginning,
   a_path_is_followed_to_its_end, detours_keep_the_order, ranks_rise_along_a_path,
 }
 

@@ -71,6 +71,7 @@ inline fn grant(
   request: Request,
 ) fails CableFull {
   proved require service.knows_sender_of(request) and flags.cover(service, roster)
+  claim if (old service).has_room_for(request, _ => false) { succeeds }
   claim if succeeds {
     flags.cover_all_but(service, roster, (listener, feed) => not (old service).gets(listener, feed))
   }

@@ -21,6 +21,22 @@ proof fn planned_branches_lead_away(search: Search, feed: Feed) {
         and tree.has_link(link)
         and tree.leads_away(link, feed.source.node)
     }
+  } by {
+    prove search.service.would_rate(search.request, feed) > 0
+    prove tree.is_device(feed.source.node)
+    if link.is_uplink_of(feed.source) {
+      a_device_has_one_cable(tree, feed.source.node)
+      a_link_joins_two_nodes(tree, link)
+      a_device_is_a_dead_end(tree, link, feed.source.node, tree.end(link))
+    } else {
+      prove every listener: Device {
+        if tree.is_on_path(link, feed.source.node, listener.node) {
+          tree.leads_away(link, feed.source.node)
+        }
+      } by {
+        a_path_has_its_beginning(tree, feed.source.node, link, listener.node)
+      }
+    }
   }
 }
 
