@@ -80,7 +80,6 @@ internal fn Flags.in_order(self, link: Link, feeds: Set<Feed>) -> List<Feed> {
   if levels.size <= feeds.size { return levels.keys().filter(feed => feeds.has(feed)) }
   positions = feeds.filter_map(feed => levels.position(feed)).sorted()
   proof positions_are_distinct(levels, feeds.keys())
-  prove every at in 0..levels.size { positions.has(at) == feeds.has(levels.keys()[at]) }
   proof picking_in_order_is_filtering(levels.keys(), positions, feed => feeds.has(feed))
   positions.map(at => levels.key_at(at))
 }
@@ -105,11 +104,6 @@ internal fn Flags.plant_for(edit self, service: Service, own: Subscription, prio
     invariant @are_rooted(service.fabric) and @are_no_higher_than(old self)
     invariant every earlier in sources[..done] {
       @level(own.listener.downlink(), Feed { source: earlier, group: own.group }) <= priority
-    }
-
-    invariant every link: Link {
-      @order(link)
-        == order_after_planting((old self).order(link), link, service.fabric, own, sources[..done])
     }
 
     @plant_along(service, Feed { source, group: own.group }, own.listener, priority)
@@ -140,10 +134,6 @@ internal fn Flags.plant_for_each(
       group: feed.group,
     }))
 
-    invariant every link: Link {
-      @order(link) == order_after_serving((old self).order(link), link, service, served[..done])
-    }
-
     @plant_for(service, own, roster[own].priority)
   }
 }
@@ -164,7 +154,6 @@ internal fn Flags.plant_for_audience(edit self, service: Service, feed: Feed, ro
   if roster.is_empty() { return }
   audience = service.audience(feed)
   for done, listener in audience {
-    invariant @are_rooted(service.fabric) and @are_no_higher_than(old self)
     invariant every earlier in audience[..done] { @lead_to(earlier, feed, roster) }
     invariant @have_gained(old self, feed, link => any earlier in audience[..done] {
       may_give_way_over(link, feed, earlier, service, roster)
@@ -208,12 +197,6 @@ fn Flags.plant_along(edit self, service: Service, feed: Feed, listener: Device, 
   }
 
   proof a_path_has_its_beginning(fabric.tree, feed.source.node, link, listener.node)
-  prove (old self).level(link, feed) <= level
-  prove every above: Link {
-    if fabric.tree.is_on_path(above, feed.source.node, fabric.tree.end(link)) {
-      (old self).level(above, feed) <= level
-    }
-  }
 }
 
 // Refreshes all of a link's flags, and returns whether they lead to anybody who isn't firm.
@@ -259,13 +242,6 @@ internal fn Flags.refresh(
   var seen = Set<Link>()
   for start in links {
     invariant @are_refreshed_from(old self, service, roster)
-    invariant every link in links {
-      _rest.has(link) or @is_fresh(link, feed, service, roster, level)
-    }
-
-    invariant every link in seen {
-      service.fabric.tree.has_link(link) and @is_fresh(link, feed, service, roster, level)
-    }
 
     if @level(start, feed) < level {
       @refresh_from(start, edit seen, service, roster, feed, level)
@@ -345,9 +321,6 @@ internal fn Flags.drop(edit self, fabric: Fabric, cuts: [(Feed, Link)]) {
   if @links.is_empty() { return }
   for done, (feed, link) in cuts {
     invariant @have_lost(old self, fabric, cuts[..done])
-    invariant every other: Link {
-      @order(other) == order_after_cuts((old self).order(other), other, fabric, cuts[..done])
-    }
 
     if not fabric.carries(link, feed) { @remove(link, feed) }
   }

@@ -70,7 +70,6 @@ internal proof fn picking_in_order_is_filtering<T: Key + Copy>(
 
   last = keys.last() else return
   earlier = if is_picked(last) { positions[..positions.size - 1] } else { positions }
-  prove if is_picked(last) { positions.last() == keys.size - 1 }
   picking_in_order_is_filtering(keys[..keys.size - 1], earlier, is_picked)
 }
 

@@ -69,11 +69,7 @@ internal fn Search.run(self, edit flags: Flags) -> List<Subscription> fails Cabl
   suspects = @suspects(flags)
   (rivals, eased) = @rivals(flags, suspects)
   @check(eased) catch refusal {
-    for feed, full in suspects {
-      invariant flags.are_refreshed_from(old flags, @service, @roster)
-
-      flags.refresh(@service, @roster, feed, full, @level)
-    }
+    for feed, full in suspects { flags.refresh(@service, @roster, feed, full, @level) }
 
     fail refusal
   }

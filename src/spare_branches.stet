@@ -142,8 +142,6 @@ fn Search.spare_among(self, feed: Feed, crossed: Set<Link>) -> Set<Link> {
     prove ordered.has(link) and crossed.has(link)
     prove every next: Link {
       if crossed.has(next) and tree.rank(next) > tree.rank(link) { ordered[..done].has(next) }
-    } by {
-      prove ordered.has(next)
     }
 
     end = @service.fabric.tree.ends(link).to

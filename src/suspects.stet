@@ -15,7 +15,6 @@ fn Search.suspects(self, flags: Flags) -> Suspects {
         == @full[..done].filter(other => @may_lead_to_rival(flags, other, feed))
     }
 
-    prove not @full[..done].has(link)
     @add_suspects(edit suspects, flags, link)
   }
 

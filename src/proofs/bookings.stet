@@ -52,7 +52,6 @@ internal proof fn totals_compare(
   feeds = SpecSet.of(fewer.keys() + more.keys()).keys()
   idle_feeds_add_nothing(fewer.keys(), feeds, less)
   idle_feeds_add_nothing(more.keys(), feeds, greater)
-  sum_le(feeds, less, greater)
 }
 
 spec fn lists_each_user(feeds: [Feed], used: fn(Feed) -> Int) -> Bool {

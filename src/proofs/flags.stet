@@ -32,10 +32,6 @@ proof fn flags_on_a_route_are_rooted(
   claim after.are_rooted(fabric)
 
   prove every link: Link {
-    if fabric.is_on_route(link, feed, listener) { fabric.forwards(link, feed) }
-  }
-
-  prove every link: Link {
     every above: Link {
       if fabric.is_on_route(link, feed, listener)
           and fabric.tree.is_on_path(above, feed.source.node, fabric.tree.end(link)) {
@@ -92,7 +88,6 @@ proof fn a_flag_leads_on(service: Service, flags: Flags, feed: Feed, link: Link)
       comes_before(link, next, feed, fabric)
     }
   } by {
-    a_feed_leads_away_from_its_source(fabric, feed, next)
     ranks_rise_along_a_path(fabric.tree, feed.source.node, link, next)
     a_path_grows_by_one_link(fabric.tree, feed.source.node, next)
     routes_share_their_beginning(fabric, feed, next)

@@ -35,6 +35,7 @@ pub fn a_refusal_changes_no_later_answer(
   var busy = copy net, spared = copy net
   if answer(edit busy, refused) is not :full(_) | :no_port(_) { return true }
   for call in later {
+    // The refusal left them alike, and each call keeps them so.
     invariant busy.is_like(spared)
 
     if not answer_alike(edit busy, edit spared, call) { return false }

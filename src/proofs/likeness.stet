@@ -71,6 +71,8 @@ proof fn like_networks_change_alike(
     prove first.settlement == second.settlement and first.refusal == second.refusal
     prove identical(first.net.service, second.net.service)
     prove identical(first.net.roster, second.net.roster)
+
+    // After the admission, nothing but the planting sees the flags.
     prove identical(first.net.held, second.net.held) and first.net.turns == second.net.turns
     prove first.net.flags.have_order_of(second.net.flags)
   }

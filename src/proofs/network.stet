@@ -31,11 +31,6 @@ proof fn a_new_capacity_leaves_the_firm_load(
   claim service.least_load(:resize(resize), link, roster, firm) == firm_load(service, roster, link)
   claim firm_load(service, roster, link) <= service.traffic(link)
 
-  a_request_that_adds_nothing_fits(
-    service,
-    :resize(resize),
-    other => level_of(roster, other) < firm,
-  )
   sum_same(
     service.feeds.keys(),
     feed => service.would_use(:resize(resize), link, feed, other => level_of(roster, other) < firm),

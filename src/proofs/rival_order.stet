@@ -69,11 +69,6 @@ internal proof fn the_feeds_go_by_the_order_of_the_flags(
   require flags.have_order_of(other)
 
   claim search.feeds_in_order(flags) == search.feeds_in_order(other)
-
-  prove every count in 0..=search.full.size {
-    search.flagged_in_order(flags, search.full[..count])
-      == search.flagged_in_order(other, search.full[..count])
-  }
 }
 
 proof fn feeds_with_rivals_are_suspects(search: Search, flags: Flags, suspects: Suspects) {
@@ -119,7 +114,6 @@ proof fn one_more_feed_adds_its_rivals(search: Search, feeds: [Feed], feed: Feed
 
   if not search.has_rivals(feed) {
     tree = search.service.fabric.tree
-    filter_none(search.full, link => search.leads_to_rival(link, feed))
     a_finished_spread_stays(
       tree,
       [],
@@ -127,7 +121,6 @@ proof fn one_more_feed_adds_its_rivals(search: Search, feeds: [Feed], feed: Feed
       tree.link_count(),
       link => search.leads_to_rival(link, feed),
     )
-    prove search.listeners_in_order(feed).size == 0
   }
 }
 
@@ -201,8 +194,5 @@ proof fn spare_cables_are_rivals(search: Search, feed: Feed, crossed: [Link], sp
 
   last = crossed.last() else return
   spare_cables_are_rivals(search, feed, crossed[..crossed.size - 1], spare)
-  if tree.is_device(tree.end(last)) {
-    a_device_needs_its_own_cable(search, feed, last)
-    prove spare.has(last) == search.leads_to_rival(last, feed)
-  }
+  if tree.is_device(tree.end(last)) { a_device_needs_its_own_cable(search, feed, last) }
 }

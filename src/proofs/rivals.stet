@@ -24,11 +24,7 @@ proof fn planned_branches_lead_away(search: Search, feed: Feed) {
   } by {
     prove search.service.would_rate(search.request, feed) > 0
     prove tree.is_device(feed.source.node)
-    if link.is_uplink_of(feed.source) {
-      a_device_has_one_cable(tree, feed.source.node)
-      a_link_joins_two_nodes(tree, link)
-      a_device_is_a_dead_end(tree, link, feed.source.node, tree.end(link))
-    } else {
+    if link.is_uplink_of(feed.source) {} else {
       prove every listener: Device {
         if tree.is_on_path(link, feed.source.node, listener.node) {
           tree.leads_away(link, feed.source.node)

@@ -39,7 +39,6 @@ proof fn without_its_rivals_a_request_fits(
         feed => before.would_use(request, link, feed, _ => false),
       )
     } else {
-      prove before.least_load(request, link, roster, level) <= before.capacity_after(request, link)
       totals_compare(
         after.feeds_after(request),
         feed => after.would_use(request, link, feed, _ => false),

@@ -80,21 +80,15 @@ proof fn detours_keep_the_order_so_far(
 
   if steps == 0 { return }
   earlier = tree.spread_for(starts, steps - 1, is_taken)
-  prove steps <= earlier.size
   detours_keep_the_order_so_far(tree, starts, steps - 1, is_taken, matters)
   link = earlier[steps - 1]
   exits = tree.exits(link)
-  done = earlier[..steps - 1].filter(matters)
   prove crossed[..steps] == earlier[..steps - 1] + [link]
   adding_commutes_with_filtering(earlier, exits.filter(is_taken), matters)
   a_narrower_filter_prevails(exits, is_taken, matters)
   if matters(link) {
-    prove crossed[..steps].filter(matters).size == done.size + 1
     filter_join(earlier[..steps - 1] + [link], earlier[steps..], matters)
-    prove earlier == earlier[..steps - 1] + [link] + earlier[steps..]
-    prove earlier.filter(matters).get(done.size) == link
   } else {
-    prove crossed[..steps].filter(matters).size == done.size
     filter_none(exits, matters)
   }
 }
