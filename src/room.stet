@@ -104,11 +104,14 @@ fn grant_over_rivals(
   flags.drop(service.fabric, cuts)
   proof flags_outlast_cuts(old service, old flags, service, flags, roster, cuts)
   proof without_its_rivals_a_request_fits(old service, service, request, rivals, roster, level)
+  spec cleared = service
   grant(edit service, edit flags, proof_only(roster), request) catch _ {
     prove false  // So a request is always refused before anything has been set aside.
     panic("a request fits once its rivals are set aside")
   }
 
+  // With this, the claim above takes the prover a short search and not a long one.
+  proof setting_aside_and_granting_add_up(old service, cleared, service, request, rivals)
   rivals
 }
 

@@ -49,6 +49,18 @@ proof fn without_its_rivals_a_request_fits(
   }
 }
 
+proof fn setting_aside_and_granting_add_up(
+  before: Service,
+  cleared: Service,
+  after: Service,
+  request: Request,
+  rivals: [Subscription],
+) {
+  require has_set_aside(cleared, before, other => rivals.has(other)),
+    after.has_granted(cleared, request, _ => false)
+  claim after.has_granted(before, request, other => rivals.has(other))
+}
+
 proof fn with_no_priorities_nobody_gives_way(
   service: Service,
   request: Request,
